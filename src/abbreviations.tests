@@ -1,0 +1,34 @@
+import ./fixtures { sample_library, sample_list }
+
+// The titles that the name at the start of `text` may mean. Those with no text are in brackets.
+fn titles(text: Str, list: Str = sample_list) -> Text {
+  sample = sample_library()
+  (meanings, _) = parse(list, sample).name_at(tokens.split(text), 0) else return "no name"
+  supplied = meanings.books.map(book => "{sample.books[book]}")
+  (supplied + meanings.missing.map(title => "[{title}]")).join(", ")
+}
+
+expect titles("Jo. 3") == "John, Joel, Jonah, Job"
+expect titles("JO 3") == "John, Joel, Jonah, Job"
+expect titles("Jonah 1") == "Jonah"
+expect titles("Gn 1") == "Genesis"
+expect titles("Jud. 2") == "Jude, [Judges], [Judith]"
+expect titles("Joseph") == "no name"
+
+test "a numbered book may have a Roman numeral" {
+  expect titles(each("1 Jo.", "1Jo", "I Jo.", "I John")) == "1 John"
+}
+
+test "a name needs its capital, unless it's listed without one" {
+  expect titles("job 1") == "no name"
+  expect titles("ps. 1", list: "ps. = Psalms") == "Psalms"
+}
+
+test "several lines may give meanings to one abbreviation" {
+  expect titles("J.", list: "J. = Joel\nJ = john, Joel") == "Joel, John"
+}
+
+test "a malformed line is refused by its number" {
+  line = each("Jo. John", "= John", "Jo. =", "Jo. = John,", "3 = John")
+  expect parse("\n{line}", sample_library()) fails BadLine { line: 2 }
+}
