@@ -1,6 +1,6 @@
 // The sample library, for other modules' tests.
 import ./abbreviations { Abbreviations }
-import ./library { Library }
+import ./library { Library, Passage }
 
 pub const sample_texts: Str = embed "../sample/texts.txt"
 pub const sample_list: Str = embed "../sample/abbreviations.txt"
@@ -12,3 +12,18 @@ pub fn sample_library() -> Library {
 }
 
 pub fn sample_names() -> Abbreviations { abbreviations.parse(sample_list, sample_library()) }
+
+// The passage of the sample library that has this label.
+pub fn passage(label: Str) -> Passage {
+  sample = sample_library()
+  for first in 0..sample.verses.size {
+    if not label.starts_with(sample.label(Passage { first, last: first })) { continue }
+    for last in first..sample.verses.size {
+      if sample.label(Passage { first, last }) == label { return Passage { first, last } }
+    }
+  }
+
+  panic("the sample has no {label}")
+}
+
+pub fn label_of(target: Passage?) -> Text { sample_library().label(target else return "nothing") }

@@ -1,0 +1,68 @@
+// What a reference says, and which passage that comes to in a given book or after a given passage.
+import ./abbreviations { Meanings }
+import ./library { Library, Passage, Place }
+
+pub type Reference = named(Meanings, Locator) | back(Step)
+
+pub data Point { chapter: Size, verse: Size }
+
+// A range within some book. Both ends are included.
+pub type Locator = verses(from: Point, to: Point) | chapters(from: Size, to: Size)
+
+// How a back reference gets from the passage that was cited before it to its own.
+pub type Step =
+  | same
+  | next_verse
+  | previous_verse
+  | same_chapter
+  | next_chapter
+  | previous_chapter
+  | in_chapter(from: Size, to: Size)
+  | in_book(Locator)
+
+pub fn locate(texts: Library, book: Size, locator: Locator) -> Passage? {
+  match locator {
+    :verses(from, to) => texts.between(from.in_book(book), to.in_book(book))
+    // "Jude 21" is a verse, since Jude has just one chapter.
+    :chapters(from, to) if to > 1 and has_one_chapter(texts, book) =>
+      verses(texts, book, 1, from, to)
+    :chapters(from, to) => texts.chapters(book, from, to)
+  }
+}
+
+pub fn follow(texts: Library, cited: Passage, step: Step) -> Passage? {
+  (start, end) = (texts.start(cited), texts.end(cited))
+  match step {
+    :same => cited
+    :next_verse => if runs_on(texts, cited.last) { single(cited.last + 1) } else { none }
+    :previous_verse => if runs_on(texts, cited.first - 1) { single(cited.first - 1) } else { none }
+    :same_chapter => texts.chapters(end.book, end.chapter, end.chapter)
+    :next_chapter => texts.chapters(end.book, end.chapter + 1, end.chapter + 1)
+    :previous_chapter => texts.chapters(start.book, start.chapter - 1, start.chapter - 1)
+    :in_chapter(from, to) => verses(texts, end.book, end.chapter, from, to)
+    :in_book(locator) => locate(texts, end.book, locator)
+  }
+}
+
+fn Point.in_book(self, book: Size) -> Place { Place { book, chapter: @chapter, verse: @verse } }
+
+fn single(position: Size) -> Passage { Passage { first: position, last: position } }
+
+fn verses(texts: Library, book: Size, chapter: Size, from: Size, to: Size) -> Passage? {
+  texts.between(Place { book, chapter, verse: from }, Place { book, chapter, verse: to })
+}
+
+fn has_one_chapter(texts: Library, book: Size) -> Bool {
+  opening = texts.chapters(book, 1, 1) else return false
+  texts.verses.get(opening.last + 1)?.place.book != book
+}
+
+// Whether the verse after this position comes straight after it by number too. In excerpts it may
+// not, and "the next verse" mustn't jump the gap.
+fn runs_on(texts: Library, position: Int) -> Bool {
+  before = texts.verses.get(position)?.place else return false
+  after = texts.verses.get(position + 1)?.place else return false
+  if after.book != before.book { return false }
+  if after.chapter == before.chapter { return after.verse == before.verse + 1 }
+  after.chapter == before.chapter + 1 and after.verse <= 1
+}
