@@ -1,0 +1,67 @@
+import ./fixtures { sample_names }
+
+// The wording of each citation in the text.
+fn cited(text: Str) -> Text {
+  find(text, sample_names()).map(found => text[found.span.start..found.span.end]).join("|")
+}
+
+fn step_of(text: Str) -> Step? {
+  if find(text, sample_names()).last()?.reference is some(:back(step)) { step } else { none }
+}
+
+expect cited("As Jo. 3:16 and Ps.\n23 say (cf. I John i. 5).") == "Jo. 3:16|Ps.\n23|I John i. 5"
+expect cited("In John, chapter 3, verse 16, he says") == "John, chapter 3, verse 16"
+expect cited("Job did his job 3 times, and John I think 2.5 times. In 1611, 47 men") == ""
+expect cited("He ends the verse. 3 things follow") == ""
+
+expect step_of("Ibid.") == :same
+expect step_of("and in the\nsame place he says") == :same
+expect step_of("In the following verse") == :next_verse
+expect step_of("the preceding chapter") == :previous_chapter
+expect step_of("vv. 3–5") == :in_chapter(3, 5)
+expect step_of("chap. iv") == :in_book(:chapters(4, 4))
+
+test "ibid. may be followed by a verse, or by a chapter and a verse" {
+  expect step_of(each("ibid. 18", "ibid., v. 18", "Ib., verse 18")) == :in_chapter(18, 18)
+  expect step_of(each("ibid. 4:2", "ibid., iv. 2")) is some(:in_book(:verses(_, _)))
+  expect cited("ibid., 1 Jo. 1:5") == "ibid|1 Jo. 1:5"
+}
+
+test "each item of a list is a citation" {
+  expect cited("Jo. 1:1, 3, and 5; 3:16, 1 Jo. 1:5") == "Jo. 1:1|3|5|3:16|1 Jo. 1:5"
+  expect cited("Jo. i. 1; iii. 16; 7 others") == "Jo. i. 1|iii. 16"
+  expect step_of("Jo. 1:1, 3-4") == :in_chapter(3, 4)
+}
+
+test "the numbers of notes aren't verses" {
+  expect cited("1. John 1:1.\n2. Ibid.\n3. So says John.\n4. Ibid.") == "John 1:1|Ibid|Ibid"
+}
+
+test "a book that isn't in the list is still a citation" {
+  expect cited("See 4:2, and Sir. xxiv. 3, and Wisdom 7:26") == "4:2|Sir. xxiv. 3|Wisdom 7:26"
+  expect step_of("Sir. 24:3") is none
+}
+
+test "a citation knows its line, and stays within its paragraph" {
+  found = find("Jo. 1:1\r\n\r\nPs.\r\n\r\n23 é\r\nibid.", sample_names())
+  expect found.map(citation => citation.line) == [1, 6]
+}
+
+test "a typed reference needs no capital, and has nothing after it" {
+  expect parse(each("john 3:16", " 1 jo. 1:5. ", "ps 23"), sample_names()) is some(:named(_, _))
+  expect parse(each("", "john", "john 3:16 or so", "Sir. 24:3"), sample_names()) is none
+}
+
+const pieces = [
+  "Jo", "1", "3", "ibid", "v", "ch", "iv", "f", "Sir", "é", ".", ",", ":", ";", "-", " ", "\n",
+  "72057594037927936",
+]
+
+test "citations are in order and don't overlap" (choices: List<u8>) {
+  text = choices.map(choice => pieces[choice % pieces.size]).join("")
+  var end = 0
+  for citation in find(text, sample_names()) {
+    expect end <= citation.span.start < citation.span.end <= text.size
+    end = citation.span.end
+  }
+}
