@@ -1,10 +1,11 @@
 // Finds the citations in a commentary. Each is a span of the text, which is never rewritten.
 import ./abbreviations { Abbreviations, Meanings }
 import ./numbering { Reader }
+import ./quotes
 import ./references { Reference, Step }
 import ./tokens { Phrases, Span, is_one_of, skip }
 
-pub data Citation { span: Span, line: Int, reference: Reference }
+pub data Citation { span: Span, line: Int, reference: Reference, quote: Span? }
 
 const back_phrases: Phrases<Step> = list_back_phrases()
 
@@ -41,10 +42,12 @@ pub fn find(commentary: Str, names: Abbreviations) -> List<Citation> {
   var found = List<Citation>(), line = 1, counted_to = 0
   for paragraph in paragraphs(commentary) {
     words = tokens.split(commentary[paragraph.start..paragraph.end], paragraph.start)
-    for (span, reference) in scan(Reader { words, names }) {
+    scanned = scan(Reader { words, names })
+    quoted = quotes.attach(words, scanned.map(((span, _)) => span))
+    for at, (span, reference) in scanned {
       line += commentary[counted_to..span.start].count("\n")
       counted_to = span.start
-      found.push(Citation { span, line, reference })
+      found.push(Citation { span, line, reference, quote: quoted[at] })
     }
   }
 

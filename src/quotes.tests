@@ -1,0 +1,37 @@
+import ./citations
+import ./fixtures { sample_names }
+
+// Each citation's quoted words, or a dash.
+fn quoted(text: Str) -> Text {
+  citations.find(text, sample_names())
+    .map(citation => if citation.quote is some(span) { text[span.start..span.end] } else { "-" })
+    .join("|")
+}
+
+test "each kind of quotation mark" {
+  (open, close) = each(("“", "”"), ("‘", "’"), ("«", "»"), ("„", "“"), ("\"", "\""), ("'", "'"))
+  expect quoted("John's {open}his name's sake{close} (Ps. 23:3)") == "his name's sake"
+}
+
+test "a quotation goes to the citation in its own sentence" {
+  expect quoted("“A” (Jo. 1:1). “B,” says the next verse.") == "A|B,"
+  expect quoted("Jo. 1:1 says this: “A.” Ibid.: “B”") == "A.|B"
+  expect quoted("See Jo. 1:1. “A.” (Gen. 1:1)") == "-|A."
+}
+
+expect quoted("“God said, ‘Let there be’” (Gen. 1:3)") == "God said, ‘Let there be’"
+expect quoted("“Never closed, and “A” (Gen. 1:3)") == "A"
+expect quoted("“A”\n\nJo. 1:1") == "-"
+expect quoted("“A”. So it is. And then Jo. 1:1") == "-"
+expect quoted("“As Jo. 1:1 says”") == "-"
+
+const pieces = ["Jo. 1:1", "ibid.", "“", "”", "'", "\"", "a", " ", ".", "("]
+
+test "a citation is never a part of its own quotation" (choices: List<u8>) {
+  text = choices.map(choice => pieces[choice % pieces.size]).join("")
+  for citation in citations.find(text, sample_names()) {
+    quote = citation.quote else continue
+    expect quote.start <= quote.end
+    expect quote.end <= citation.span.start or citation.span.end <= quote.start
+  }
+}
