@@ -1,5 +1,6 @@
 // The sample library, for other modules' tests.
 import ./abbreviations { Abbreviations }
+import ./commentary { Commentary }
 import ./library { Library, Passage }
 
 pub const sample_texts: Str = embed "../sample/texts.txt"
@@ -27,3 +28,7 @@ pub fn passage(label: Str) -> Passage {
 }
 
 pub fn label_of(target: Passage?) -> Text { sample_library().label(target else return "nothing") }
+
+pub fn commentary_of(text: Str) -> Commentary {
+  Commentary.new(text, sample_library(), sample_names())
+}

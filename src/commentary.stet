@@ -1,0 +1,44 @@
+// A commentary, with all that can be worked out about it before anyone decides anything.
+import ./abbreviations { Abbreviations }
+import ./citations { Citation }
+import ./concordance { Concordance, Quotation }
+import ./library { Library, Passage }
+
+// No method changes a Commentary, and no other module can.
+pub type Commentary {
+  pub readonly text: Text,
+  pub readonly texts: Library,
+  pub readonly names: Abbreviations,
+  pub readonly citations: List<Citation>,
+  // For each citation, the verses that its quoted words lead to by themselves.
+  pub readonly found_by_quote: List<List<Passage>>,
+  quotations: List<Quotation>,
+  words: Concordance,
+}
+
+pub fn Commentary.new(
+  take text: Text,
+  take texts: Library,
+  take names: Abbreviations,
+) -> Commentary {
+  found = citations.find(text, names)
+  words = Concordance.new(texts)
+  quotations = found.map(citation => words.quotation(quoted_in(text, citation)))
+  found_by_quote = quotations.map(quotation => words.search(quotation))
+  Commentary { text, texts, names, citations: found, found_by_quote, quotations, words }
+}
+
+fn quoted_in(text: Str, citation: Citation) -> Str {
+  if citation.quote is some(span) { text[span.start..span.end] } else { "" }
+}
+
+pub fn Commentary.wording(self, at: Size) -> Str {
+  span = @citations[at].span
+  @text[span.start..span.end]
+}
+
+pub fn Commentary.quoted_words(self, at: Size) -> Str { quoted_in(@text, @citations[at]) }
+
+pub fn Commentary.quoted_percent(self, at: Size, passage: Passage) -> Int {
+  @words.percent(@quotations[at], passage)
+}
