@@ -2,6 +2,7 @@
 import ./abbreviations { Abbreviations }
 import ./commentary { Commentary }
 import ./library { Library, Passage }
+import ./review { Review }
 
 pub const sample_texts: Str = embed "../sample/texts.txt"
 pub const sample_list: Str = embed "../sample/abbreviations.txt"
@@ -31,4 +32,26 @@ pub fn label_of(target: Passage?) -> Text { sample_library().label(target else r
 
 pub fn commentary_of(text: Str) -> Commentary {
   Commentary.new(text, sample_library(), sample_names())
+}
+
+pub fn review_of(text: Str) -> Review { Review.new(Frozen.of(commentary_of(text))) }
+
+// A review in which every proposal has been confirmed.
+pub fn confirmed(text: Str) -> Review {
+  var queue = review_of(text)
+  for at in 0..queue.entries.size { queue.decide(at, :confirm(queue.entries[at].basis)) }
+  queue
+}
+
+// Each citation's target, with ? if it's open and ! if it's reopened.
+pub fn summary(queue: Review) -> Text {
+  queue.entries
+    .map(entry => match entry.status {
+      :open => "{label_of(entry.target)}?"
+      :reopened(_) => "{label_of(entry.target)}!"
+      :confirmed => label_of(entry.target)
+      :outside => "outside"
+      :dismissed => "dismissed"
+    })
+    .join("; ")
 }
