@@ -1,0 +1,166 @@
+// A review as it's saved between sittings.
+//
+// The inputs may be edited in between, and one new abbreviation can add citations anywhere. So a
+// citation is known by the words around it, and a passage by its name, and neither by a position.
+import diff
+import json { Json }
+import ./commentary { Commentary }
+import ./library { Library, Passage, Place }
+import ./ranking { Basis }
+import ./review { Entry, Review }
+
+const surrounding_words = 4
+
+// How far to look for those words.
+const surrounding_bytes = 400
+
+data Saved { citations: List<Record> }
+Saved is Json { is_saved = true }
+
+// `line` is only for messages.
+data Record { line: Int, site: Site, state: State }
+
+data Site { before: Text, wording: Text, after: Text }
+
+type State = open | reopened(Link) | confirmed(Link) | outside | dismissed
+
+// `from` and `to` are a chapter and a verse.
+data Link { book: Text, from: (Size, Size), to: (Size, Size), follows: Follows? }
+
+// `earlier` is a position among the records.
+type Follows = previous | earlier(Size)
+
+pub table Reason | message: LogLine {
+  citation_gone  | "the commentary has changed there, or it's no longer read as a citation"
+  passage_gone   | "its passage is no longer in the texts"
+}
+
+// A decision that no longer fits the inputs.
+pub data Stale { line: Int, wording: Text, reason: Reason }
+
+pub fn encode(queue: Review) -> Text {
+  records = List.filled_by(queue.entries.size, at => Record {
+    line: queue.work.citations[at].line,
+    site: site_of(queue.work.value, at),
+    state: state_of(queue.work.texts, queue.entries[at]),
+  })
+
+  json.encode(Saved { citations: records }) + "\n"
+}
+
+// Spacing doesn't count, so that a commentary can be wrapped again.
+fn site_of(work: Commentary, at: Size) -> Site {
+  span = work.citations[at].span
+  before = work.text[..span.start].last_bytes(surrounding_bytes).words().list()
+  after = work.text[span.end..].first_bytes(surrounding_bytes).words().list()
+  Site {
+    before: before.last_items(surrounding_words).join(" "),
+    wording: work.wording(at).words().list().join(" "),
+    after: after.first_items(surrounding_words).join(" "),
+  }
+}
+
+fn state_of(texts: Library, entry: Entry) -> State {
+  match entry.status {
+    :open => :open
+    :reopened(was) => :reopened(link_of(texts, was, entry.basis))
+    :confirmed => {
+      target = entry.target else panic("a confirmed citation has a target")
+      :confirmed(link_of(texts, target, entry.basis))
+    }
+    :outside => :outside
+    :dismissed => :dismissed
+  }
+}
+
+fn link_of(texts: Library, passage: Passage, basis: Basis) -> Link {
+  (start, end) = (texts.start(passage), texts.end(passage))
+  Link {
+    book: texts.books[start.book],
+    from: (start.chapter, start.verse),
+    to: (end.chapter, end.verse),
+    follows: match basis {
+      :nothing | :fixed(_) => none
+      :previous => :previous
+      :earlier(at) => :earlier(at)
+    },
+  }
+}
+
+// Returns the review, without the decisions that are stale, and lists those.
+pub fn restore(work: Frozen<Commentary>, saved: [u8]) -> (Review, List<Stale>) {
+  records = json.decode_saved<Saved>(saved).citations
+  positions = align(
+    records.map(record => record.site),
+    List.filled_by(work.citations.size, at => site_of(work.value, at)),
+  )
+
+  var entries = List.filled(work.citations.size, Entry {}), stale = List<Stale>()
+  for index, record in records {
+    if record.state is :open { continue }
+    match (positions[index], entry_of(work.texts, record.state, positions)) {
+      (some(at), some(entry)) => entries[at] = entry
+      (at, _) => stale.push(Stale {
+        line: record.line,
+        wording: record.site.wording,
+        reason: if at is none { :citation_gone } else { :passage_gone },
+      })
+    }
+  }
+
+  (Review.resume(work, entries), stale)
+}
+
+// Returns the present position of each saved citation. The diff tells identical ones apart by their
+// order, and what it leaves over may have been moved.
+fn align(saved: [Site], present: [Site]) -> List<Size?> {
+  var positions: List<Size?> = saved.map(_ => none), added = Map<Site, List<Size>>()
+  for change in diff.items(saved, present) {
+    if change is :same(before, after) { positions[before] = after }
+    if change is :added(after) { added.get_or_insert(present[after], []).push(after) }
+  }
+
+  for at, site in reverse saved {
+    if positions[at] is not none { continue }
+    if edit added.get(site) is some(places) { positions[at] = places.pop() }
+  }
+
+  positions
+}
+
+fn entry_of(texts: Library, state: State, positions: [Size?]) -> Entry? {
+  match state {
+    :open => Entry {}
+    :reopened(link) => Entry {
+      status: :reopened(try link.passage(texts)),
+      basis: link.basis(positions) else :nothing,
+    }
+    :confirmed(link) => {
+      target = try link.passage(texts)
+      Entry { status: :confirmed, basis: link.basis(positions) else :fixed(target), target }
+    }
+    :outside => Entry { status: :outside }
+    :dismissed => Entry { status: :dismissed }
+  }
+}
+
+fn Link.passage(self, texts: Library) -> Passage? {
+  book = try texts.find_book(@book)
+  texts.between(
+    Place { book, chapter: @from.0, verse: @from.1 },
+    Place { book, chapter: @to.0, verse: @to.1 },
+  )
+}
+
+// Returns none if the link follows no citation. If the one that it followed is gone, it has nothing
+// to go on, and is reopened.
+fn Link.basis(self, positions: [Size?]) -> Basis? {
+  match try @follows {
+    :previous => Basis.previous
+    :earlier(index) => if positions.get(index) is some(some(at)) {
+      Basis.earlier(at)
+    } else {
+      Basis.nothing
+    }
+  }
+}

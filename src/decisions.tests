@@ -1,0 +1,65 @@
+import ./fixtures { commentary_of, confirmed, passage, summary }
+
+// A commentary with these citations, far enough apart not to be in each other's surroundings.
+fn prose(cited: [Str]) -> Text {
+  cited.map(citation => "And so we read {citation} as the author says.\n").join("")
+}
+
+fn restored(saved: Str, text: Str) -> (Review, List<Stale>) {
+  restore(Frozen.of(commentary_of(text)), saved)
+}
+
+fn after_editing(before: [Str], after: [Str]) -> Text {
+  summary(restored(encode(confirmed(prose(before))), prose(after)).0)
+}
+
+test "each kind of entry comes back, even if the text is wrapped again" {
+  text = prose(["Jo. 1:1-2", "ibid.", "Gen. 1:1", "v. 4", "Ps. 23", "Job 1:1", "Jo. 1:1"])
+  var queue = confirmed(text)
+  queue.decide(0, :confirm(:fixed(passage("Joel 1:1-2"))))
+  queue.decide(3, :confirm(:earlier(0)))
+  queue.decide(4, :dismiss)
+  queue.decide(5, :mark_outside)
+  queue.decide(6, :reset)
+  (again, stale) = restored(encode(queue), text.replace(" ", each(" ", "\r\n ")))
+  expect again.entries == queue.entries and stale.is_empty()
+}
+
+test "a new citation reopens the back reference that now follows it" {
+  expect after_editing(
+    ["Jo. 1:1", "ibid.", "Ps. 23:1"],
+    ["Jo. 1:1", "Gen. 1:1", "ibid.", "Ps. 23:1"],
+  ) == "John 1:1; Genesis 1:1?; Genesis 1:1!; Psalms 23:1"
+}
+
+test "a decision moves with its sentence" {
+  expect after_editing(["Jo. 1:1", "Gen. 1:1", "Ps. 23:1"], ["Ps. 23:1", "Jo. 1:1", "Gen. 1:1"])
+    == "Psalms 23:1; John 1:1; Genesis 1:1"
+}
+
+test "a reference past an aside keeps to its citation, and is reopened if that goes" {
+  back = "v. 4, “In him was life”"
+  expect after_editing(["Jo. 1:1", "Gen. 1:1", back], ["Joel 1:1", "Jo. 1:1", "Gen. 1:1", back])
+    == "Joel 1:1?; John 1:1; Genesis 1:1; John 1:4"
+  expect after_editing(["Jo. 1:1", "Gen. 1:1", back], ["Gen. 1:1", back]) == "Genesis 1:1; nothing!"
+}
+
+test "a decision isn't given to the same words in another sentence" {
+  (queue, stale) = restored(encode(confirmed("The evangelist, Jo. 1:1")), "The prophet, Jo. 1:1")
+  expect summary(queue) == "John 1:1?"
+  expect stale == [Stale { line: 1, wording: "Jo. 1:1", reason: :citation_gone }]
+}
+
+test "a link to a passage that's no longer supplied is stale" {
+  (from, to) = each(("Genesis", "Exodus"), ("[1,1]", "[1,9]"))
+  (queue, stale) = restored(encode(confirmed("Gen. 1:1")).replace(from, to), "Gen. 1:1")
+  expect queue.entries[0].status is :open and stale.map(each => each.reason) == [:passage_gone]
+}
+
+test "a damaged file is refused, or has only links that exist" (position: u16, byte: u8) {
+  queue = confirmed("Jo. 1:1, Gen. 1:1, v. 4, “In him was life”")
+  var saved = encode(queue).into_bytes()
+  saved[position % saved.size] = byte
+  (again, _) = restore(queue.work, saved) catch json.Error(_) { return }
+  expect again.entries.filter_map(entry => entry.link()).all(link => queue.work.texts.has(link))
+}
