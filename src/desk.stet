@@ -1,0 +1,145 @@
+// Where an editor is in a review, and what they can do there. It knows nothing about the screen.
+import ./citations
+import ./ranking { Candidate }
+import ./references
+import ./review { Decision, Entry, Review }
+
+// The entries that one decision changed, as they were before it.
+data Undo { at: Size, entries: List<(Size, Entry)> }
+
+pub table Refusal | message: Str {
+  unreadable      | "Type a book and its numbers, such as John 3:16-18."
+  missing         | "That passage isn't in the supplied texts."
+  ambiguous       | "That could be in several books. Type the book's title."
+}
+
+pub type Desk {
+  pub readonly queue: Review,
+  // The citation that's being looked at.
+  pub readonly at: Size = 0,
+  pub readonly choices: List<Candidate> = [],
+  // None if nothing is proposed, until the editor picks something.
+  pub readonly selected: Size? = none,
+  // What the last action did.
+  pub readonly notice: Text = "",
+  // Goes up whenever there's something new to save.
+  pub readonly revision: Int = 0,
+  history: List<Frozen<Undo>> = [],
+}
+
+// Starts at the first citation that's waiting.
+pub fn Desk.new(take queue: Review) -> Desk {
+  require queue.entries.size > 0
+
+  first = queue.entries.find_where(entry => entry.is_waiting()) else 0
+  var desk = Desk { queue }
+  desk.go_to(first)
+  desk
+}
+
+pub fn Desk.entry(self) -> Entry { @queue.entries[@at] }
+
+pub fn Desk.choice(self) -> Candidate? { @choices[try @selected] }
+
+// There's nowhere to go past either end of the queue.
+pub fn Desk.go_to(edit self, at: Int) {
+  if not 0 <= at < @queue.entries.size { return }
+  (@at, @choices, @selected, @notice) = (at, @queue.candidates(at), none, "")
+
+  // The present target starts out selected, so that Enter keeps it as it is.
+  entry = @entry()
+  target = entry.target else return
+  position = @choices.find_where(candidate => candidate.target == target) else @choices.size
+  if position == @choices.size { @choices.push(Candidate { target, basis: entry.basis }) }
+  @choices[position].basis = entry.basis
+  @selected = position
+}
+
+pub fn Desk.go_to_line(edit self, line: Int) {
+  @go_to(
+    min(
+      @queue.work.citations.partition_point(citation => citation.line < line),
+      @queue.entries.size - 1,
+    )
+  )
+}
+
+// Goes round to the start if need be.
+pub fn Desk.go_to_next_waiting(edit self) {
+  count = @queue.entries.size
+  for ahead in 1..=count {
+    if @queue.entries[(@at + ahead) % count].is_waiting() { return @go_to((@at + ahead) % count) }
+  }
+
+  @go_to(@at)
+  @notice = "Every citation is decided."
+}
+
+// The citation that the selected target is worked out from.
+pub fn Desk.antecedent(self) -> Size? {
+  review.antecedent(@queue.entries, @at, @choice()?.basis else @entry().basis)
+}
+
+pub fn Desk.select(edit self, position: Int) {
+  if 0 <= position < @choices.size { @selected = position }
+}
+
+pub fn Desk.move_selection(edit self, by: Int) {
+  @select(if @selected is some(position) { position + by } else { 0 })
+}
+
+pub fn Desk.confirm(edit self) {
+  match @choice() {
+    some(candidate) => @decide(:confirm(candidate.basis))
+    none => @notice = "No target is selected. Choose one, or press e to type one."
+  }
+}
+
+// A typed target that's among the choices is taken as that choice, so that it stays in its chain.
+pub fn Desk.confirm_typed(edit self, typed: Str) {
+  some(:named(meanings, locator)) =
+    citations.parse(typed, @queue.work.names) else fail Refusal.unreadable
+  targets = meanings.books.filter_map(book => references.locate(@queue.work.texts, book, locator))
+  if targets.size > 1 { fail Refusal.ambiguous }
+  target = targets.first() else fail Refusal.missing
+  @decide(
+    :confirm(
+      @choices.first_where(candidate => candidate.target == target)?.basis else :fixed(target)
+    )
+  )
+}
+
+pub fn Desk.decide(edit self, decision: Decision) {
+  before = copy @queue.entries
+  @queue.decide(@at, decision) catch _ { panic("only passages that exist are offered") }
+
+  var changed = List<(Size, Entry)>(), reopened = 0
+  for at, entry in @queue.entries {
+    if entry != before[at] { changed.push((at, before[at])) }
+    if before[at].status is :confirmed and entry.status is :reopened(_) { reopened += 1 }
+  }
+
+  if not changed.is_empty() {
+    @history.push(Frozen.of(Undo { at: @at, entries: changed }))
+    @revision += 1
+  }
+
+  if decision is :reset { @go_to(@at) } else { @go_to_next_waiting() }
+  if reopened > 0 {
+    @notice = "That reopened {reopened.with_noun("later citation", "later citations")}."
+  }
+}
+
+pub fn Desk.undo(edit self) {
+  last = @history.pop() else {
+    @notice = "There's nothing to undo."
+    return
+  }
+
+  var entries = copy @queue.entries
+  for (at, entry) in last.entries { entries[at] = entry }
+  @queue = Review.resume(@queue.work, entries)
+  @revision += 1
+  @go_to(last.at)
+  @notice = "Undone."
+}

@@ -1,0 +1,61 @@
+import ./fixtures { confirmed, label_of, review_of, summary }
+
+test "confirming moves on to the next citation that's waiting" {
+  var desk = Desk.new(review_of("Jo. 1:1, ibid., Gen. 1:1"))
+  desk.go_to(1)
+  desk.confirm()
+  expect desk.at == 2
+  desk.confirm()
+  expect desk.at == 0
+  desk.confirm()
+  expect summary(desk.queue) == "John 1:1; John 1:1; Genesis 1:1"
+  expect desk.notice == "Every citation is decided."
+}
+
+test "a correction says what it reopened, and one undo takes it all back" {
+  before = confirmed("Jo. 1:1, ibid., the next verse")
+  var desk = Desk.new(before)
+  desk.move_selection(1)
+  desk.confirm()
+  expect summary(desk.queue) == "Joel 1:1; Joel 1:1!; Joel 1:2!"
+  expect desk.at == 1 and desk.notice == "That reopened 2 later citations."
+  desk.undo()
+  expect desk.queue.entries == before.entries and desk.at == 0 and desk.revision == 2
+  desk.undo()
+  expect desk.notice == "There's nothing to undo."
+}
+
+test "with no proposal, nothing is confirmed until the editor chooses" {
+  var desk = Desk.new(review_of("Jo. 1:1, Ecclus. 1:1, ibid."))
+  desk.go_to(2)
+  desk.confirm()
+  expect desk.revision == 0
+  desk.move_selection(1)
+  expect desk.antecedent() == 0
+  desk.confirm()
+  expect summary(desk.queue) == "John 1:1?; nothing?; John 1:1"
+}
+
+test "a typed target has to be one passage of the texts" {
+  var desk = Desk.new(review_of("Jo. 1:1"))
+  expect desk.confirm_typed("the first one") fails :unreadable
+  expect desk.confirm_typed(each("John 1:99", "John 1:3-1", "Ecclus. 1:1")) fails :missing
+  expect desk.confirm_typed("Jo. 1:2") fails :ambiguous
+  desk.confirm_typed("ps 23")
+  expect summary(desk.queue) == "Psalms 23:1-6"
+  expect label_of(desk.choice()?.target) == "Psalms 23:1-6"
+}
+
+test "typing what a back reference comes to keeps it in its chain" {
+  var desk = Desk.new(review_of("Jo. 1:1, ibid."))
+  desk.go_to(1)
+  desk.confirm_typed("John 1:1")
+  expect desk.queue.entries[1].basis is :previous
+}
+
+test "going to a line finds the first citation from there on" {
+  var desk = Desk.new(review_of("Jo. 1:1\n\nGen. 1:1\nibid."))
+  (line, at) = each((-1, 0), (2, 1), (3, 1), (99, 2))
+  desk.go_to_line(line)
+  expect desk.at == at
+}
