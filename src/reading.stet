@@ -1,0 +1,84 @@
+// Draws the commentary and its sources. Only their styles and line breaks are chosen here.
+import extra/term_ui as ui
+import extra/tui { Frame, Run, Style, StyledRange }
+import ./commentary { Commentary }
+import ./concordance
+import ./library { Passage, Verse }
+import ./tokens { Span }
+
+const citation_style = Style { color: :yellow, reverse: true }
+const antecedent_style = Style { color: :yellow, underline: true }
+const quoted_style = Style { color: :green, bold: true }
+
+// Enough for a letter and its accents, to be sure that an excerpt fills the frame.
+const bytes_per_cell = 8
+
+// Shows the text around a citation, which is in the middle of the frame unless it's near the start.
+pub fn draw_commentary(edit frame: Frame, work: Commentary, at: Size, antecedent: Size?) {
+  citation = work.citations[at]
+  var marks = List<StyledRange>()
+  if citation.quote is some(span) { marks.push(marked(span, quoted_style)) }
+  if antecedent is some(earlier) {
+    marks.push(marked(work.citations[earlier].span, antecedent_style))
+  }
+
+  marks.push(marked(citation.span, citation_style))
+
+  reach = frame.columns * frame.rows * bytes_per_cell
+  before = work.text[..citation.span.start].last_bytes(reach)
+  excerpt = unwrapped(before + work.text[citation.span.start..].first_bytes(reach))
+  rows = tui.wrap(tui.styled_runs(excerpt, marks, citation.span.start - before.size), frame.columns)
+
+  // A frame with no room has no rows.
+  middle = rows.find_where(row => row.any(run => run.style == citation_style)) else return
+  for row, runs in rows[max(middle - frame.rows / 2, 0)..].first_items(frame.rows) {
+    frame.put_row(0, row, runs.map(run => Run { ..run, text: tui.without_line_break(run.text) }))
+  }
+}
+
+// Turns the line breaks within a paragraph into spaces, and leaves every byte in its position.
+fn unwrapped(text: Str) -> Text {
+  spaced = text.replace("\r", " ").replace("\t", " ")
+  lines = spaced.split('\n').list()
+  var out = ""
+  for at, line in lines {
+    if at > 0 {
+      out.add(if line.is_blank() or lines[at - 1].is_blank() { "\n" } else { " " })
+    }
+
+    out.add(line)
+  }
+
+  out
+}
+
+// Shows a passage with its quoted words marked. It comes first, and the next few verses are dimmed.
+pub fn show_passage(work: Commentary, at: Size, passage: Passage) {
+  quoted = concordance.words_of(work.quoted_words(at))
+  book = work.texts.start(passage).book
+  following =
+    work.texts.verses[passage.last + 1..].first_items(2).count(verse => verse.place.book == book)
+  verses = work.texts.verses[passage.first..passage.last + 1 + following]
+  ui.scroll_list("{at} {work.texts.label(passage)}", verses.size, takes_focus: false, index => {
+    is_cited = passage.first + index <= passage.last
+    ui.styled_text(verse_runs(verses[index], quoted, is_cited))
+  })
+}
+
+fn verse_runs(verse: Verse, quoted: Set<Text>, is_cited: Bool) -> List<Run> {
+  number = "{verse.place.chapter}:{verse.place.verse} "
+  if not is_cited {
+    return [Run { text: number + verse.text, style: Style { dim: true } }]
+  }
+
+  shared_words = tokens.split(verse.text).filter(word => quoted.has(word.key))
+  var runs: List<Run> = [Run { text: number, style: Style { color: :cyan } }]
+  runs.append(
+    tui.styled_runs(verse.text, shared_words.map(word => marked(word.span, quoted_style)))
+  )
+  runs
+}
+
+fn marked(span: Span, style: Style) -> StyledRange {
+  StyledRange { start: span.start, end: span.end, style }
+}
