@@ -2,13 +2,14 @@
 import extra/term_ui as ui
 import extra/tui { Run, Style }
 import ./desk { Desk }
+import ./dialogs { Dialog }
 import ./ranking { Candidate }
 import ./reading
 import ./review { Review, Status }
 
 const muted = Style { dim: true }
 
-pub data Screen { desk: Desk }
+pub data Screen { desk: Desk, dialog: Dialog? = none }
 
 table status_look(status: Status) -> (Str, Str, tui.Color) {
   :open        => ("·", "open", :usual)
@@ -21,6 +22,10 @@ table status_look(status: Status) -> (Str, Str, tui.Color) {
 pub fn show(edit screen: Screen) {
   // These come first, so that the arrows go to them and not to a list.
   handle_keys(edit screen.desk)
+  if ui.is_pressed(:char('e'), help: "type one") { screen.dialog = Dialog { kind: :target } }
+  if ui.is_pressed(:char('g')) { screen.dialog = Dialog { kind: :line } }
+  if ui.is_pressed(:char('?'), help: "keys") { screen.dialog = Dialog { kind: :help } }
+  if ui.is_pressed(:char('q'), help: "quit") { ui.quit() }
 
   ui.label(progress(screen.desk.queue), style: Style { bold: true })
   ui.row(height: :fill, () => {
@@ -35,6 +40,10 @@ pub fn show(edit screen: Screen) {
 
   ui.label(status_line(screen.desk), style: Style { color: :yellow })
   ui.key_help()
+
+  if edit screen.dialog is some(dialog) and dialogs.show(edit dialog, edit screen.desk) {
+    screen.dialog = none
+  }
 }
 
 fn handle_keys(edit editor: Desk) {
@@ -43,7 +52,6 @@ fn handle_keys(edit editor: Desk) {
   if ui.is_pressed(:char('o'), help: "outside") { editor.decide(:mark_outside) }
   if ui.is_pressed(:char('r')) { editor.decide(:reset) }
   if ui.is_pressed(:char('u'), help: "undo") { editor.undo() }
-  if ui.is_pressed(:char('q'), help: "quit") { ui.quit() }
 
   if ui.is_pressed(:up) or ui.is_pressed(:char('k')) { editor.move_selection(-1) }
   if ui.is_pressed(:down) or ui.is_pressed(:char('j')) { editor.move_selection(1) }

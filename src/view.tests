@@ -45,6 +45,22 @@ test "a correction leads to what it reopened" {
   expect shown.contains("3 citations: 2 linked, 1 waiting (1 reopened)")
 }
 
+test "a target can be typed, and mended if it's refused" {
+  expect typing("ejonah 1:17\r").0 == "Jonah 1:17; Jonah 2:1?; Genesis 1:1?"
+  expect typing("ejonah 1:18\r").1.contains("That passage isn't in the supplied texts.")
+  expect typing("ejonah 1:18\r\x7f\r\r").0 == "Jonah 1:1; Jonah 1:2; Genesis 1:1?"
+}
+
+test "keys in a dialog decide nothing, and Esc closes it" {
+  expect typing("{each("e", "g", "?")}xo\x1b") == typing("")
+}
+
+test "g goes to a line, and ? lists the keys" {
+  expect typing("g3\r", "Jo. 1:1\n\nGen. 1:1").1.contains("Commentary, line 3")
+  expect typing("gthree\r").1.contains("Type the number")
+  expect typing("?").1.contains("scroll the passage")
+}
+
 test "a long passage scrolls" {
   expect not typing("", "Ps. 23, ibid.").1.contains("Surely goodness")
   shown = typing(page_down.repeat(3), "Ps. 23, ibid.").1

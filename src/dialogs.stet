@@ -1,0 +1,80 @@
+// The boxes that open over the review.
+import extra/term_ui as ui
+import ./desk { Desk }
+
+pub table Kind | title: Str {
+  target       | "Which passage is meant?"
+  line         | "Go to a line of the commentary"
+  help         | "Keys"
+}
+
+pub data Dialog { kind: Kind, typed: Text = "", problem: Text = "" }
+
+const keys = [
+  ("↑ ↓ k j 1-9", "choose a target"),
+  ("Enter", "confirm it, and move on"),
+  ("e", "type another target"),
+  ("o", "it cites something outside the texts"),
+  ("x", "dismiss it, since it isn't a citation"),
+  ("r", "return it to the queue undecided"),
+  ("u", "undo"),
+  ("← → h l", "previous or next citation"),
+  ("Home End", "first or last citation"),
+  ("n", "next citation that's waiting"),
+  ("b", "back to the one that this follows"),
+  ("g", "go to a line"),
+  ("PgUp PgDn", "scroll the passage"),
+  ("q", "quit"),
+]
+
+// Returns true once the dialog should close.
+pub fn show(edit dialog: Dialog, edit editor: Desk) -> Bool {
+  var is_done = false
+  ui.dialog("dialog", dialog.kind.title, width: :fixed(58), () => {
+    is_done = match dialog.kind {
+      :target => ask_for_target(edit dialog, edit editor)
+      :line => ask_for_line(edit dialog, edit editor)
+      :help => list_keys()
+    }
+
+    if not dialog.problem.is_empty() { ui.text(dialog.problem, style: ui.theme().error) }
+    if ui.is_pressed(:escape, help: "close") { is_done = true }
+  })
+
+  is_done
+}
+
+fn ask_for_target(edit dialog: Dialog, edit editor: Desk) -> Bool {
+  if not ui.text_input("target", edit dialog.typed, placeholder: "book chapter:verse") {
+    return false
+  }
+
+  editor.confirm_typed(dialog.typed) catch refusal {
+    dialog.problem = refusal.message
+    return false
+  }
+
+  true
+}
+
+fn ask_for_line(edit dialog: Dialog, edit editor: Desk) -> Bool {
+  if not ui.text_input("line", edit dialog.typed) { return false }
+  line = dialog.typed.trim().to_int() else {
+    dialog.problem = "Type the number of a line."
+    return false
+  }
+
+  editor.go_to_line(line)
+  true
+}
+
+fn list_keys() -> Bool {
+  for (key, action) in keys {
+    ui.row(() => {
+      ui.label(key, style: ui.theme().focus, width: :fixed(14))
+      ui.label(action)
+    })
+  }
+
+  ui.is_pressed(:enter) or ui.is_pressed(:char('?')) or ui.is_pressed(:char('q'))
+}
