@@ -1,11 +1,13 @@
 // These tests run the real main on a simulated machine.
+import csv
+import tasks
 import server/scenarios {
   HostProcess, becomes_true, read_file, run_command, start_command, write_file,
 }
 import ./fixtures { sample_list, sample_texts }
 
 const prose = "We are told in Jo. 1:3, and in the next verse,\nand long before in Gen. 1:1.\n"
-const arguments = "in/prose --texts in/texts --abbreviations in/list"
+const arguments = "in/prose --texts in/texts --abbreviations in/list --out out"
 
 fn with_files(scene: fn()) {
   scenarios.run(
@@ -53,5 +55,100 @@ test "an input that can't be used is named" with scenarios {
     expect refusal().contains("found no citations")
     write_file("in/list", "Jo. John")
     expect refusal().contains("line 1: expected a line such as")
+  })
+}
+
+fn start() -> HostProcess {
+  program = start_command(arguments, has_terminal: true)
+  press(program, "", "citations")
+  program
+}
+
+fn sitting(keys: Str) {
+  program = start()
+  program.type_text("{keys}q")
+  expect program.wait_for_exit(5s) == 0
+}
+
+// The passages in the file of links.
+fn linked() -> Text {
+  links = read_file("out/links.csv") else return "no file"
+  csv.rows(links, ',')[1..].map(row => row[4]).join("; ")
+}
+
+test "a correction in a later sitting revises the results, and the inputs never change"
+    with scenarios {
+  with_files(() => {
+    sitting("\r\r\r")
+    expect linked() == "John 1:3; John 1:4; Genesis 1:1"
+    sitting("2\r")
+    expect linked() == "Joel 1:3; Genesis 1:1"
+    sitting("\r")
+    expect linked() == "Joel 1:3; Joel 1:4; Genesis 1:1"
+    expect read_file("out/index.txt") is some(index)
+      and index.ends_with("  1:4\n    line 1: the next verse\n")
+    expect read_file("in/prose") == prose
+      and read_file("in/texts") == sample_texts
+      and read_file("in/list") == sample_list
+  })
+}
+
+test "work is saved at a hangup, and within moments anyway" with scenarios {
+  is_killed = each(false, true)
+  with_files(() => {
+    program = start()
+    press(program, "2\r", "1 linked")
+    if is_killed { _ = tasks.sleep(2s) }
+    program.signal(if is_killed { :kill } else { :hup })
+    _ = program.wait_for_exit(10s)
+    expect linked() == "Joel 1:3"
+  })
+}
+
+test "with a full disk, q waits until the work can be saved" with scenarios {
+  with_files(() => {
+    program = start()
+    scenarios.main_host().edit_disk(disk => disk.free_bytes = 0)
+    press(program, "\rq", "Not saved")
+    expect program.wait_for_exit(3s) is none
+    scenarios.main_host().edit_disk(disk => disk.free_bytes = 1 << 30)
+    program.type_text("q")
+    expect program.wait_for_exit(5s) == 0 and linked() == "John 1:3"
+  })
+}
+
+test "a second editor can't write over the first one's work" with scenarios {
+  with_files(() => {
+    first = start()
+    expect refusal().contains("in use by another review")
+    first.type_text("\rq")
+    expect first.wait_for_exit(5s) == 0 and linked() == "John 1:3"
+  })
+}
+
+test "an input may not be in the output folder" with scenarios {
+  with_files(() => {
+    write_file("out/index.txt", prose)
+    expect refusal(arguments.replace("in/prose", "out/index.txt")).contains("is inside --out")
+    expect read_file("out/index.txt") == prose
+  })
+}
+
+test "damaged decisions are left alone" with scenarios {
+  with_files(() => {
+    write_file("out/decisions.json", "[")
+    expect refusal().contains("is damaged") and read_file("out/decisions.json") == "["
+  })
+}
+
+test "stale decisions are dropped only on request" with scenarios {
+  with_files(() => {
+    sitting("\r\r\r")
+    saved = read_file("out/decisions.json")
+    write_file("in/prose", prose.replace("Gen. 1:1", "Gen. 1:2"))
+    expect refusal().contains("once on line 2") and read_file("out/decisions.json") == saved
+
+    press(start_command("{arguments} --drop-stale", has_terminal: true), "", "2 linked, 1 waiting")
+    expect linked() == "John 1:3; John 1:4"
   })
 }

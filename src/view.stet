@@ -9,7 +9,13 @@ import ./review { Review, Status }
 
 const muted = Style { dim: true }
 
-pub data Screen { desk: Desk, dialog: Dialog? = none }
+pub data Screen {
+  desk: Desk,
+  dialog: Dialog? = none,
+  warning: Text? = none,
+  // The caller quits, since it knows whether the work is saved.
+  wants_to_quit: Bool = false,
+}
 
 table status_look(status: Status) -> (Str, Str, tui.Color) {
   :open        => ("·", "open", :usual)
@@ -25,7 +31,7 @@ pub fn show(edit screen: Screen) {
   if ui.is_pressed(:char('e'), help: "type one") { screen.dialog = Dialog { kind: :target } }
   if ui.is_pressed(:char('g')) { screen.dialog = Dialog { kind: :line } }
   if ui.is_pressed(:char('?'), help: "keys") { screen.dialog = Dialog { kind: :help } }
-  if ui.is_pressed(:char('q'), help: "quit") { ui.quit() }
+  if ui.is_pressed(:char('q'), help: "quit") { screen.wants_to_quit = true }
 
   ui.label(progress(screen.desk.queue), style: Style { bold: true })
   ui.row(height: :fill, () => {
@@ -39,6 +45,7 @@ pub fn show(edit screen: Screen) {
   })
 
   ui.label(status_line(screen.desk), style: Style { color: :yellow })
+  if screen.warning is some(warning) { ui.text(warning, style: Style { color: :red, bold: true }) }
   ui.key_help()
 
   if edit screen.dialog is some(dialog) and dialogs.show(edit dialog, edit screen.desk) {

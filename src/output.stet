@@ -1,0 +1,50 @@
+// The folder that holds a review's decisions and results. Nothing is written anywhere else.
+import io
+import json
+import ./commentary { Commentary }
+import ./decisions
+import ./exports
+import ./inputs { Failure, Inputs }
+import ./review { Review }
+
+// Makes the folder, and keeps other runs out of it until the result is dropped.
+pub fn reserve(folder: Path, sources: Inputs) -> io.Lock {
+  for path in sources.texts + [sources.commentary, sources.abbreviations] {
+    if io.is_within(path, folder) {
+      fail Failure { message: "{path.display()} is inside --out, where it could be overwritten" }
+    }
+  }
+
+  io.make_folders(folder)
+  io.lock("{folder}/", 0s) catch io.Error { reason: :busy, .. } {
+    fail Failure { message: "{folder.display()} is in use by another review" }
+  }
+}
+
+// Stale decisions may mean that the wrong file was named, so they're only dropped on request.
+pub fn load(folder: Path, work: Frozen<Commentary>, drops_stale: Bool) -> Review {
+  path: Path = "{folder}/decisions.json"
+  saved = io.read(path) catch io.Error { reason: :missing, .. } { return Review.new(work) }
+  (queue, stale) = decisions.restore(work, saved) catch json.Error(problem) {
+    fail Failure { message: "{path.display()} is damaged: {problem}" }
+  }
+
+  for decision in stale {
+    Log.line("{decision.wording}, once on line {decision.line}: {decision.reason.message}")
+  }
+
+  if not stale.is_empty() and not drops_stale {
+    fail Failure {
+      message: "the decisions above no longer fit. If these are the right files, add --drop-stale to go on without them",
+    }
+  }
+
+  queue
+}
+
+// The decisions go first, since the next run can make the other two files from them.
+pub fn save(folder: Path, queue: Review) {
+  io.save("{folder}/decisions.json", decisions.encode(queue))
+  io.save("{folder}/links.csv", exports.links_csv(queue))
+  io.save("{folder}/index.txt", exports.reverse_index(queue))
+}

@@ -1,0 +1,22 @@
+import sim
+import system { FakeDisk, FakeLog }
+import ./fixtures { confirmed, passage }
+
+with Log = FakeLog.new(), Fs, Disk, FileInfo, FileControl = FakeDisk.new()
+
+test "whatever fails during a save, the decisions are the old ones or the new ones" {
+  before = confirmed("Jo. 1:1, ibid.")
+  var after = copy before
+  after.decide(0, :confirm(:fixed(passage("Joel 1:1"))))
+  io.make_folders("out")
+  save("out", before)
+
+  is_saved = simulate(() => sim.with_crashes(() => {
+    save("out", after) catch _ { return false }
+    true
+  }))
+
+  Disk.restart(Sim.below(9))
+  loaded = load("out", before.work, drops_stale: false)
+  expect loaded.entries == after.entries or (not is_saved and loaded.entries == before.entries)
+}
