@@ -1,0 +1,83 @@
+#!/usr/bin/env python3
+"""Reviews a very large commentary with the built program, $PROGRAM, on a pseudo-terminal."""
+import csv
+import fcntl
+import itertools
+import os
+import pty
+import random
+import signal
+import struct
+import subprocess
+import termios
+import time
+from pathlib import Path
+
+CHAINS = 10_000  # of three citations each
+signal.alarm(300)
+
+# Texts the size of a Bible, whose words are about as unevenly used as real ones.
+rng = random.Random(1)
+vocabulary = ["w" + "".join(letters) for letters in itertools.product("abdeghknorst", repeat=4)]
+weights = list(itertools.accumulate(1 / rank for rank in range(1, len(vocabulary) + 1)))
+books = ["Book" + word for word in vocabulary[:60]]
+
+
+def words(count):
+    return rng.choices(vocabulary, cum_weights=weights, k=count)
+
+
+verses = {place: words(25) for place in itertools.product(books, range(1, 21), range(1, 27))}
+abbreviation = {book: "B" + vocabulary[at // 4] for at, book in enumerate(books)}
+
+# Each abbreviation has four meanings, and only the quotation tells them apart.
+paragraphs, expected = [], []
+for _ in range(CHAINS):
+    book, chapter, verse = rng.choice(books), rng.randint(2, 20), rng.randint(1, 25)
+    quoted = " ".join(verses[book, chapter, verse][:12])
+    paragraphs.append(
+        f"{' '.join(words(80))} “{quoted}” ({abbreviation[book]}. {chapter}:{verse}), "
+        f"and in the same place {' '.join(words(40))}, and in the next verse."
+    )
+    expected += [f"{book} {chapter}:{number}" for number in (verse, verse, verse + 1)]
+
+inputs = {
+    "commentary": "\n\n".join(paragraphs),
+    "texts": "".join(f"{b} {c}:{v}\t{' '.join(text)}\n" for (b, c, v), text in verses.items()),
+    "list": "".join(f"{short}. = {book}\n" for book, short in abbreviation.items()),
+}
+for name, text in inputs.items():
+    Path(name).write_bytes(text.encode())
+
+
+def sitting(keys):
+    """Types the keys and quits. Returns the passages in the file of links."""
+    keyboard, terminal = pty.openpty()
+    fcntl.ioctl(terminal, termios.TIOCSWINSZ, struct.pack("4H", 24, 80, 0, 0))
+    arguments = "commentary --texts texts --abbreviations list --out out".split()
+    started = time.monotonic()
+    program = subprocess.Popen([os.environ["PROGRAM"], *arguments], stdin=terminal, stdout=terminal)
+    os.close(terminal)
+
+    screen = b""
+    while b"waiting" not in screen:
+        screen += os.read(keyboard, 4096)
+
+    ready = time.monotonic()
+    os.write(keyboard, keys.encode() + b"q")
+    try:
+        while os.read(keyboard, 4096):
+            pass
+    except OSError:
+        pass  # On Linux, this is how a read says that the program has closed the terminal.
+
+    assert program.wait() == 0
+    print(f"{ready - started:.1f} s to start, {time.monotonic() - ready:.1f} s for {len(keys)} keys")
+    with open("out/links.csv", encoding="utf-8", newline="") as links:
+        return [row["passage"] for row in csv.DictReader(links)]
+
+
+assert sitting("\r" * 600) == expected[:600]
+assert sitting(f"g1\re{books[0]} 1:1\r") == [f"{books[0]} 1:1"] + expected[3:600]
+assert sitting("\r\r\ru") == [f"{books[0]} 1:{verse}" for verse in (1, 1, 2)] + expected[3:600]
+assert all(Path(name).read_bytes() == text.encode() for name, text in inputs.items())
