@@ -1,3 +1,5 @@
+import ./abbreviations
+import ./decisions
 import ./fixtures { confirmed, passage, review_of, summary }
 
 fn Review.change(edit self, at: Size, label: Str) { @decide(at, :confirm(:fixed(passage(label)))) }
@@ -70,4 +72,102 @@ test "what doesn't exist can't be confirmed" {
   var queue = review_of("ibid.")
   basis = each(Basis.nothing, :previous, :earlier(0), :fixed(Passage { first: 0, last: 999 }))
   expect queue.decide(0, :confirm(basis)) fails NoSuchPassage {}
+}
+
+// The rest compares the review with a slow model of the brief. Its library has two books of one
+// chapter, and it knows a verse by its book and its number.
+type Number = Int where 1 <= it <= 3
+type Book = Int where 0 <= it <= 1
+type Spot = (Book, Number)
+
+table Phrase | text: Str {
+  named      | "X 1:2"
+  same       | "ibid."
+  next       | "the next verse"
+  first      | "verse 1"
+}
+
+type Action = set(Spot) | follow | follow_one(u8) | outside | dismiss | reset
+
+// What the editor last did to a citation, and the verse that they saw, unless it has changed since.
+data Memory { action: Action = :reset, approved: Spot? = none }
+
+fn passage_at(spot: Spot) -> Passage {
+  position = spot.0 * 3 + spot.1 - 1
+  Passage { first: position, last: position }
+}
+
+// The model has no ranking, so it takes what an undecided citation means from `proposed`.
+fn meaning(phrases: [Phrase], memories: [Memory], proposed: [Entry], at: Int) -> Spot? {
+  var from = at - 1
+  match memories[at].action {
+    :set(spot) => return spot
+    :outside | :dismiss => return none
+    :reset => {
+      position = try proposed[at].target?.first
+      return (position / 3, position % 3 + 1)
+    }
+    :follow => while from >= 0 and memories[from].action is :dismiss { from -= 1 }
+    :follow_one(position) => from = position % phrases.size
+  }
+
+  if not 0 <= from < at { return none }
+  (book, number) = try meaning(phrases, memories, proposed, from)
+  match phrases[at] {
+    :named => none
+    :same => (book, number)
+    :next => (book, try Number.of(number + 1))
+    :first => (book, 1)
+  }
+}
+
+fn small_review(phrases: [Phrase]) -> Review {
+  var texts = library.Library.new()
+  texts.add_texts("A 1:1\t\nA 1:2\t\nA 1:3\t\nB 1:1\t\nB 1:2\t\nB 1:3\t")
+  text = phrases.map(phrase => phrase.text).join("\n\n")
+  Review.new(Frozen.of(Commentary.new(text, texts, abbreviations.parse("X = A, B", texts))))
+}
+
+test "any decisions leave the links that the model has" (
+  later: [Phrase; 11],
+  actions: List<(u8, Action)>,
+) {
+  phrases = List.filled(1, Phrase.named) + later
+  var queue = small_review(phrases), memories = List.filled(phrases.size, Memory {})
+
+  // The chains are confirmed first, so that there's something to reopen.
+  for (position, action) in List.filled_by(phrases.size, at => (u8(at), Action.follow)) + actions {
+    at = position % phrases.size
+    decision: Decision = match action {
+      :set(spot) => :confirm(:fixed(passage_at(spot)))
+      :follow => :confirm(:previous)
+      :follow_one(from) => :confirm(:earlier(from % phrases.size))
+      :outside => :mark_outside
+      :dismiss => :dismiss
+      :reset => :reset
+    }
+
+    var tried = copy memories
+    tried[at] = Memory { action }
+    if decision is :confirm(_) {
+      tried[at].approved = meaning(phrases, tried, queue.entries, at)
+    }
+
+    if decision is :confirm(_) and tried[at].approved is none {
+      expect queue.decide(at, decision) fails NoSuchPassage {}
+      continue
+    }
+
+    queue.decide(at, decision)
+    memories = tried
+    for index, entry in queue.entries {
+      now = meaning(phrases, memories, queue.entries, index)
+      if now != memories[index].approved { memories[index].approved = none }
+      expect entry.target == now.map(spot => passage_at(spot))
+      expect entry.link() == memories[index].approved.map(spot => passage_at(spot))
+    }
+
+    // Ranking everything afresh changes nothing, and nor does saving and restoring.
+    expect decisions.restore(queue.work, decisions.encode(queue)).0.entries == queue.entries
+  }
 }
