@@ -77,7 +77,7 @@ pub fn Desk.go_to_next_waiting(edit self) {
 
 // The citation that the selected target is worked out from.
 pub fn Desk.antecedent(self) -> Size? {
-  review.antecedent(@queue.entries, @at, @choice()?.basis else @entry().basis)
+  review.antecedent(@queue.entries[..@at], @choice()?.basis else @entry().basis)
 }
 
 pub fn Desk.select(edit self, position: Int) {

@@ -58,8 +58,17 @@ pub fn Library.find_book(self, name: Str) -> Size? {
     else @books.find_where(book => unicode.name_key(book) == unicode.name_key(name))
 }
 
-// Whether these verses are in the texts, in order, and all in one book.
+// A passage exists if both of its ends are verses of the texts, in order and in one book.
+pub spec fn is_supplied(texts: Library, passage: Passage) -> Bool {
+  texts.verses.get(passage.first) is some(first)
+    and texts.verses.get(passage.last) is some(last)
+    and passage.first <= passage.last
+    and first.place.book == last.place.book
+}
+
 pub fn Library.has(self, passage: Passage) -> Bool {
+  claim result == is_supplied(self, passage)
+
   passage.first <= passage.last < @verses.size
     and @verses[passage.first].place.book == @verses[passage.last].place.book
 }
@@ -74,12 +83,18 @@ fn Library.position(self, place: Place) -> Size? {
 
 // Both ends have to be in the texts. Editions omit verses, so those between them needn't all be.
 pub fn Library.between(self, from: Place, to: Place) -> Passage? {
+  claim if result is some(found) {
+    is_supplied(self, found) and @start(found) == from and @end(found) == to
+  }
+
   passage = Passage { first: try @position(from), last: try @position(to) }
   if @has(passage) { passage } else { none }
 }
 
 // All that the texts have of these chapters, if they have some of the first and of the last.
 pub fn Library.chapters(self, book: Size, from: Int, to: Int) -> Passage? {
+  claim if result is some(found) { is_supplied(self, found) }
+
   first =
     @verses.partition_point(verse => (verse.place.book, Int(verse.place.chapter)) < (book, from))
   end = @verses.partition_point(verse => (verse.place.book, Int(verse.place.chapter)) <= (book, to))

@@ -1,6 +1,6 @@
 // What a reference says, and which passage that comes to in a given book or after a given passage.
 import ./abbreviations { Meanings }
-import ./library { Library, Passage, Place }
+import ./library { Library, Passage, Place, is_supplied }
 
 pub type Reference = named(Meanings, Locator) | back(Step)
 
@@ -31,6 +31,8 @@ pub fn locate(texts: Library, book: Size, locator: Locator) -> Passage? {
 }
 
 pub fn follow(texts: Library, cited: Passage, step: Step) -> Passage? {
+  claim if is_supplied(texts, cited) and result is some(found) { is_supplied(texts, found) }
+
   (start, end) = (texts.start(cited), texts.end(cited))
   match step {
     :same => cited

@@ -1,6 +1,6 @@
 // What each citation means at present, and how a decision about one carries on to later ones.
 import ./commentary { Commentary }
-import ./library { Passage }
+import ./library { Library, Passage, is_supplied }
 import ./ranking { Basis, Candidate, Cited }
 import ./references
 
@@ -21,21 +21,62 @@ pub type Decision = confirm(Basis) | mark_outside | dismiss | reset
 
 pub data NoSuchPassage {}
 
-// There's an entry for each citation.
 pub type Review { pub readonly work: Frozen<Commentary>, pub readonly entries: List<Entry> }
+  claim @entries.size == @work.citations.size
+  // Every link, and every proposal, points to a passage that exists.
+  claim every entry in @entries { is_sound(@work.texts, entry) }
+  // No target is out of date with the citations before it.
+  claim every at in 0..@entries.size {
+    @entries[at].target == resolve(@work.value, @entries[..at], @entries[at].basis)
+  }
+
+spec fn is_sound(texts: Library, entry: Entry) -> Bool {
+  if entry.target is some(passage) {
+    is_supplied(texts, passage)
+  } else {
+    entry.status is not :confirmed
+  }
+}
+
+// A citation is reopened if it was confirmed and now resolves differently. No other status changes.
+spec fn is_reopened_exactly(before: Entry, after: Entry) -> Bool {
+  if before.status is :confirmed and before.target is some(was) and after.target != was {
+    after.status == :reopened(was)
+  } else {
+    after.status == before.status
+  }
+}
+
+// Only an undecided citation can be given another basis.
+spec fn keeps_choice(before: Entry, after: Entry) -> Bool {
+  before.status is :open or after.basis == before.basis
+}
 
 pub fn Review.new(work: Frozen<Commentary>) -> Review {
+  claim every entry in result.entries { entry.status is :open }
+
   Review.resume(work, List.filled(work.citations.size, Entry {}))
 }
 
-// Carries on from earlier entries. Any that were confirmed and now resolve differently are
-// reopened.
+// Carries on from entries that may be out of date.
 pub fn Review.resume(work: Frozen<Commentary>, earlier: [Entry]) -> Review {
   require earlier.size == work.citations.size
+  require earlier.all(entry => entry.status is not :confirmed or entry.target is not none)
+  claim result.entries.size == earlier.size
+  claim every at in 0..earlier.size { is_reopened_exactly(earlier[at], result.entries[at]) }
 
   var entries = List<Entry>()
-  for at, entry in earlier {
-    entries.push(revised(work.value, entries, at, entry, is_context_new: true))
+  for done, entry in earlier {
+    invariant entries.size == done
+    invariant every at in 0..done {
+      is_sound(work.texts, entries[at]) and is_reopened_exactly(earlier[at], entries[at])
+    }
+
+    invariant every at in 0..done {
+      entries[at].target == resolve(work.value, entries[..at], entries[at].basis)
+    }
+
+    entries.push(revised(work.value, entries, entry, is_context_new: true))
   }
 
   Review { work, entries }
@@ -43,58 +84,91 @@ pub fn Review.resume(work: Frozen<Commentary>, earlier: [Entry]) -> Review {
 
 pub fn Review.decide(edit self, at: Size, decision: Decision) {
   require at < @entries.size
+  claim identical(@work, old @work)
+  claim fails
+    == (decision is :confirm(basis) and resolve(@work.value, (old @entries)[..at], basis) is none)
+  claim if fails { @entries == old @entries }
+  claim if succeeds {
+    (@entries[at].status is :confirmed) == (decision is :confirm(_))
+  }
 
-  entry = decided(@work.value, @entries, at, decision) else fail NoSuchPassage {}
-  @entries[at] = entry
+  claim if succeeds and decision is :confirm(basis) { @entries[at].basis == basis }
+  claim every other in 0..at { @entries[other] == (old @entries)[other] }
+  claim every other in at + 1..@entries.size {
+    is_reopened_exactly((old @entries)[other], @entries[other])
+      and keeps_choice((old @entries)[other], @entries[other])
+  }
+
+  // No link appears or moves behind the editor's back.
+  claim every other in 0..@entries.size {
+    if other != at and @entries[other].status is :confirmed {
+      @entries[other] == (old @entries)[other]
+    }
+  }
+
+  // Nobody has to confirm a link again unless the passage that it follows has changed.
+  claim every other in at + 1..@entries.size {
+    if @entries[other].status != (old @entries)[other].status {
+      followed(@entries[..other], @entries[other].basis)
+        != followed((old @entries)[..other], @entries[other].basis)
+    }
+  }
+
+  entry = decided(@work.value, @entries[..at], decision) else fail NoSuchPassage {}
+  var entries = copy @entries[..at]
+  entries.push(entry)
 
   // Ranking is the slow part, so it's only done again while a change is still within the context.
   var since_change = 0
   for later in at + 1..@entries.size {
-    next = revised(
-      @work.value,
-      @entries,
-      later,
-      @entries[later],
-      is_context_new: since_change < ranking.context_size,
-    )
+    invariant entries.size == later and entries[at] == entry
+    invariant every other in 0..at { entries[other] == @entries[other] }
+    invariant every other in 0..later { is_sound(@work.texts, entries[other]) }
+    invariant every other in 0..later {
+      entries[other].target == resolve(@work.value, entries[..other], entries[other].basis)
+    }
+
+    invariant every other in at + 1..later {
+      is_reopened_exactly(@entries[other], entries[other])
+        and keeps_choice(@entries[other], entries[other])
+    }
+
+    is_context_new = since_change < ranking.context_size
+    next = revised(@work.value, entries, @entries[later], is_context_new)
     if next.target != @entries[later].target {
       since_change = 0
     } else if next.status is not :dismissed {
       since_change += 1
     }
 
-    @entries[later] = next
+    entries.push(next)
   }
+
+  @entries = entries
 }
 
-fn decided(work: Commentary, entries: [Entry], at: Size, decision: Decision) -> Entry? {
+// Here and below, `before` has the entries of all the citations before the one in question.
+fn decided(work: Commentary, before: [Entry], decision: Decision) -> Entry? {
   match decision {
-    :confirm(basis) => Entry {
-      status: :confirmed,
-      basis,
-      target: try resolve(work, entries, at, basis),
-    }
+    :confirm(basis) => Entry { status: :confirmed, basis, target: try resolve(work, before, basis) }
     :mark_outside => Entry { status: :outside }
     :dismiss => Entry { status: :dismissed }
-    :reset => revised(work, entries, at, Entry {}, is_context_new: true)
+    :reset => revised(work, before, Entry {}, is_context_new: true)
   }
 }
 
-// Brings an entry up to date. Like the functions below, it reads only the entries before `at`.
-fn revised(
-  work: Commentary,
-  entries: [Entry],
-  at: Size,
-  entry: Entry,
-  is_context_new: Bool,
-) -> Entry {
+// Brings an entry up to date.
+fn revised(work: Commentary, before: [Entry], entry: Entry, is_context_new: Bool) -> Entry {
+  claim is_reopened_exactly(entry, result) and keeps_choice(entry, result)
+  claim result.target == resolve(work, before, result.basis)
+
   basis = if entry.status is :open and is_context_new {
-    ranking.proposal(ranking.rank(work, at, context(entries, at)))
+    ranking.proposal(ranking.rank(work, before.size, context(before)))
   } else {
     entry.basis
   }
 
-  target = resolve(work, entries, at, basis)
+  target = resolve(work, before, basis)
   if entry.link() is some(was) and target != was {
     return Entry { status: :reopened(was), basis, target }
   }
@@ -102,38 +176,45 @@ fn revised(
   Entry { status: entry.status, basis, target }
 }
 
-fn resolve(work: Commentary, entries: [Entry], at: Size, basis: Basis) -> Passage? {
+fn resolve(work: Commentary, before: [Entry], basis: Basis) -> Passage? {
+  claim if (every entry in before { is_sound(work.texts, entry) }) and result is some(passage) {
+    is_supplied(work.texts, passage)
+  }
+
   if basis is :fixed(passage) {
     return if work.texts.has(passage) { passage } else { none }
   }
 
-  :back(step) = work.citations[at].reference else return none
-  cited = try entries[try antecedent(entries, at, basis)].target
-  references.follow(work.texts, cited, step)
+  :back(step) = work.citations[before.size].reference else return none
+  references.follow(work.texts, try followed(before, basis), step)
+}
+
+// The passage that a back reference starts from.
+fn followed(before: [Entry], basis: Basis) -> Passage? {
+  before[try antecedent(before, basis)].target
 }
 
 // The citation that a back reference follows.
-pub fn antecedent(entries: [Entry], at: Size, basis: Basis) -> Size? {
+pub fn antecedent(before: [Entry], basis: Basis) -> Size? {
   match basis {
     :nothing | :fixed(_) => none
-    :previous => entries[..at].find_last_where(entry => entry.status is not :dismissed)
-    :earlier(position) => if position < at { position } else { none }
+    :previous => before.find_last_where(entry => entry.status is not :dismissed)
+    :earlier(position) => if position < before.size { position } else { none }
   }
 }
 
-fn context(entries: [Entry], at: Size) -> List<Cited> {
+fn context(before: [Entry]) -> List<Cited> {
   var recent = List<Cited>()
-  for earlier in reverse 0..at {
+  for at, entry in reverse before {
     if recent.size == ranking.context_size { break }
-    if entries[earlier].status is :dismissed { continue }
-    recent.push(Cited { at: earlier, target: entries[earlier].target })
+    if entry.status is not :dismissed { recent.push(Cited { at, target: entry.target }) }
   }
 
   recent
 }
 
 pub fn Review.candidates(self, at: Size) -> List<Candidate> {
-  ranking.rank(@work.value, at, context(@entries, at))
+  ranking.rank(@work.value, at, context(@entries[..at]))
 }
 
 // Only a confirmed target is a link.

@@ -167,7 +167,7 @@ fn reasons(editor: Desk, candidate: Candidate) -> List<Text> {
   var found = List<Text>()
   if candidate.quoted_percent > 0 { found.push("quote {candidate.quoted_percent}%") }
   if not candidate.is_as_written { found.push("not as cited") }
-  if review.antecedent(editor.queue.entries, editor.at, candidate.basis) is some(earlier) {
+  if review.antecedent(editor.queue.entries[..editor.at], candidate.basis) is some(earlier) {
     return found + ["from {editor.at - earlier} back"]
   }
 
