@@ -1,6 +1,6 @@
 // The results of a review: a file of links, and a reverse index.
 import csv
-import ./library { Passage }
+import ./library { Passage, is_supplied }
 import ./review { Review }
 
 // `at` is the citation's position in the review.
@@ -13,6 +13,17 @@ const link_columns: List<Text> = [
 
 // In the commentary's order.
 fn links(queue: Review) -> List<Link> {
+  claim every link in result { is_supplied(queue.work.texts, link.passage) }
+  claim every link in result {
+    queue.entries.get(link.at) is some(entry)
+      and entry.status is :confirmed
+      and entry.target == link.passage
+  }
+
+  // None is listed twice or left out.
+  claim every at in 1..result.size { result[at - 1].at < result[at].at }
+  claim result.size == queue.entries.count(entry => entry.status is :confirmed)
+
   var found = List<Link>()
   for at, entry in queue.entries {
     if entry.link() is some(passage) { found.push(Link { at, passage }) }
@@ -22,7 +33,11 @@ fn links(queue: Review) -> List<Link> {
 }
 
 // In the library's order.
-fn links_by_passage(queue: Review) -> List<Link> { links(queue).sorted_by(link => link.passage) }
+fn links_by_passage(queue: Review) -> List<Link> {
+  claim is_permutation(result, links(queue))
+
+  links(queue).sorted_by(link => link.passage)
+}
 
 pub fn links_csv(queue: Review) -> Text {
   texts = queue.work.texts

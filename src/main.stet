@@ -10,6 +10,9 @@ import ./inputs { Failure, Inputs }
 import ./output
 import ./view { Screen }
 
+// The inputs are only read: nothing is written but the output folder and its three files.
+claim never uses files except [files.read, output.reserve, output.save]
+
 // Links a commentary's citations to the passages that they mean.
 data Options {
   commentary: cli.File,
