@@ -40,7 +40,13 @@ pub fn parse(list: Str, library: Library) -> Abbreviations {
 
 fn Abbreviations.add(edit self, written: Str, title: Str, library: Library) {
   for (arabic, roman) in numerals {
-    if written.strip_prefix(arabic) is some(rest) { @add("{roman}{rest}", title, library) }
+    rest = written.strip_prefix(arabic) else continue
+    @add("{roman}{rest}", title, library)
+
+    // If only 1 John is known, "2 John" is still a name, so that it isn't read as John.
+    for sibling in numerals {
+      for numeral in [sibling.0, sibling.1] { _ = @names.entry("{numeral}{rest}", Name {}) }
+    }
   }
 
   edit name = @names.entry(written, Name {})

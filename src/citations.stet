@@ -110,7 +110,7 @@ fn reference_at(reader: Reader, at: Size, is_list_item: Bool) -> (Reference, Siz
     return (:back(step), end)
   }
 
-  if is_list_item and not reader.starts_name(at) and reader.range(at) is some((from, to, end)) {
+  if is_list_item and not reader.starts_citation(at) and reader.range(at) is some((from, to, end)) {
     return (:back(:in_chapter(from, to)), end)
   }
 
@@ -142,7 +142,10 @@ fn phrase(reader: Reader, at: Size) -> (Step, Size)? {
   (step, end) = try back_phrases.longest(reader.words, at)
   next = skip(reader.words, skip(reader.words, end, "."), ",")
   is_latin = not is_one_of(reader.words, at, ["in", "the"])
-  if not is_latin or reader.starts_name(next) or is_note_number(reader, next) { return (step, end) }
+  if not is_latin or reader.starts_citation(next) or is_note_number(reader, next) {
+    return (step, end)
+  }
+
   if worded_step(reader, next) is some(found) { return found }
   if reader.locator(next) is some((locator, after)) and locator is :verses(_, _) {
     return (:in_book(locator), after)

@@ -42,6 +42,12 @@ test "a book that isn't in the list is still a citation" {
   expect step_of("Sir. 24:3") is none
 }
 
+test "a number goes with a book's name only if that begins a citation" {
+  expect cited("2 John 1:5 and III Jo. 4") == "2 John 1:5|III Jo. 4"
+  expect cited("Of Gen. i. 1 John says") == "Gen. i. 1"
+  expect cited("Ps. 23, 1 John, chapter 1") == "Ps. 23|1 John, chapter 1"
+}
+
 test "a citation knows its line, and stays within its paragraph" {
   found = find("Jo. 1:1\r\n\r\nPs.\r\n\r\n23 é\r\nibid.", sample_names())
   expect found.map(citation => citation.line) == [1, 6]

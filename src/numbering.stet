@@ -43,8 +43,13 @@ pub fn Reader.worded_range(self, at: Size) -> (Size, Size, Size)? {
   @range(try @after_word(at, verse_words))
 }
 
-// The 1 of "1 Cor." isn't a number of the citation before it.
-pub fn Reader.starts_name(self, at: Size) -> Bool { @names.name_at(@words, at) is not none }
+// The 1 of "1 Cor. 13" isn't a number of the citation before it.
+pub fn Reader.starts_citation(self, at: Size) -> Bool {
+  (_, after) = @names.name_at(@words, at) else return false
+  next = skip(@words, after, ".")
+  (@number(next) else @roman_number(next)) is not none
+    or is_one_of(@words, skip(@words, next, ","), chapter_words)
+}
 
 // Only a shortened word takes a period. After "verse", one ends the sentence.
 fn Reader.after_word(self, at: Size, keys: [Str]) -> Size? {
@@ -64,7 +69,7 @@ fn Reader.verse_of_chapter(self, at: Size) -> (Size, Size)? {
   if not has_separator { return none }
 
   gap = (try @words.get(next)).gap
-  if gap is not :nothing and @starts_name(next) { return none }
+  if gap is not :nothing and @starts_citation(next) { return none }
 
   // "Ps. 23." may end a line, and the next may begin with the number of a note.
   ends_line = gap is :line_break and @words[at].key == "." and @words[at - 1].kind is :number
