@@ -17,9 +17,10 @@ pub data Screen {
   wants_to_quit: Bool = false,
 }
 
+// A row's symbol, what it says if there's no target, and its color.
 table status_look(status: Status) -> (Str, Str, tui.Color) {
-  :open        => ("·", "open", :usual)
-  :reopened(_) => ("!", "reopened", :yellow)
+  :open        => ("·", "no target", :usual)
+  :reopened(_) => ("!", "no target now", :yellow)
   :confirmed   => ("✓", "confirmed", :green)
   :outside     => ("○", "outside the texts", :usual)
   :dismissed   => ("×", "not a citation", :usual)
@@ -189,6 +190,8 @@ fn status_line(editor: Desk) -> Text {
     } else if meanings.books.is_empty() {
       parts.push("That name isn't in the abbreviation list.")
     }
+  } else if editor.entry().status is :open and editor.entry().target is none {
+    parts.push("The previous citation doesn't lead to any supplied passage.")
   }
 
   parts.join(" ")

@@ -70,6 +70,7 @@ test "a long passage scrolls" {
 test "it says when a book wasn't supplied, or isn't listed" {
   expect typing("", "Jud. 1:2").1.contains("wasn't supplied: Judges, Judith.")
   expect typing("", "Sir. 1:2").1.contains("isn't in the abbreviation list")
+  expect typing("o", "Sir. 1:2, ibid.").1.contains("doesn't lead to any supplied passage")
 }
 
 test "any keys and clicks, on a screen of any size" (choices: List<u8>, columns: u8, rows: u8) {
