@@ -6,6 +6,10 @@
   references depend on other citations. A citation that nobody has decided is ranked again.
 - **What do the library's files look like?** The brief doesn't say. Taken as UTF-8 plain text, with
   passages numbered by book, chapter and verse, and a commentary in English.
+- **Is "Ps. 23, 24" one verse or two chapters?** Taken as chapter 23, verse 24, as commentaries from
+  the Continent write it.
+- **Should an editor be able to mark a citation that wasn't found?** Taken as no. One in a form that
+  README.md doesn't list, such as "the fifth verse", isn't in the queue.
 
 ## Rules that must always hold
 1. Every link points to a passage that exists in the supplied texts.
@@ -14,3 +18,27 @@
 4. Nothing is published as a link unless an editor confirmed that very passage.
 5. The file of links and the reverse index list the same links.
 6. An editor's decisions aren't lost, or moved to another citation, between sittings.
+
+## Other rules
+- A back reference follows the nearest citation before it that wasn't dismissed. If that has no
+  target, nothing is proposed from it.
+- It may follow another of the eight citations before it. That's proposed only if quoted words
+  support it, and the link then depends on that citation.
+- A target that was typed, or found by its quotation alone, depends on no citation. But typing one
+  that's on offer is the same as choosing it.
+- A reopened citation is out of the results until it's confirmed again, or the change is undone.
+- Quoted words outweigh context, and can propose a verse other than the one cited. They count if
+  they're in quotation marks, close to the citation and in its paragraph.
+- A name before "24:3" that isn't in the list is queued too. Only a quotation can give it a proposal.
+- A range needs both of its ends in the texts, but not every verse between. "16f." is 16 and 17,
+  and "16ff." is just 16. The index lists a range once, by its first verse.
+- The texts are all that says where a chapter or a book ends. "The next verse" after a chapter's
+  last supplied verse is the next chapter's verse 1. If only chapter 1 of a book is supplied, a lone
+  number above 1 is a verse, as in "Jude 21".
+- A saved decision is tied to its citation's wording and the four words on each side, and identical
+  ones go by their order. If those words change, or its passage is gone, the program lists it and
+  won't start without `--drop-stale`.
+- One run at a time may use an output folder. Undo goes back to the start of the sitting.
+- If a save fails, the screen says so and q won't quit, though Ctrl-C will.
+- It exits with 1 if an input can't be used, has no citations or the work can't be saved, with 2 for
+  a wrong option, and with 130 after Ctrl-C.
