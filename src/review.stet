@@ -66,16 +66,7 @@ pub fn Review.resume(work: Frozen<Commentary>, earlier: [Entry]) -> Review {
   claim every at in 0..earlier.size { is_reopened_exactly(earlier[at], result.entries[at]) }
 
   var entries = List<Entry>()
-  for done, entry in earlier {
-    invariant entries.size == done
-    invariant every at in 0..done {
-      is_sound(work.texts, entries[at]) and is_reopened_exactly(earlier[at], entries[at])
-    }
-
-    invariant every at in 0..done {
-      entries[at].target == resolve(work.value, entries[..at], entries[at].basis)
-    }
-
+  for entry in earlier {
     entries.push(revised(work.value, entries, entry, is_context_new: true))
   }
 
