@@ -1,13 +1,6 @@
 # Notes
 
 ## Open questions
-- **Does a confirmed abbreviation depend on the citations that helped to rank it?** Taken as no.
-  Once an editor confirms "Jo. 3:16" as John, a change of context doesn't reopen it. Only back
-  references depend on other citations. A citation that nobody has decided is ranked again.
-- **What do the library's files look like?** The brief doesn't say. Taken as UTF-8 plain text, with
-  passages numbered by book, chapter and verse, and a commentary in English.
-- **Is "Ps. 23, 24" one verse or two chapters?** Taken as chapter 23, verse 24, as commentaries from
-  the Continent write it.
 - **Should an editor be able to mark a citation that wasn't found?** Taken as no. One in a form that
   README.md doesn't list, such as "the fifth verse", isn't in the queue.
 
@@ -20,6 +13,10 @@
 6. An editor's decisions aren't lost, or moved to another citation, between sittings.
 
 ## Other rules
+- The commentary is in English, and passages are numbered by book, chapter and verse.
+- "Ps. 23, 24" is chapter 23, verse 24, and not two chapters.
+- Only back references depend on other citations. Once "Jo. 3:16" is confirmed as John, a change of
+  context doesn't reopen it. A citation that nobody has decided is ranked again.
 - A back reference follows the nearest citation before it that wasn't dismissed. If that has no
   target, nothing is proposed from it.
 - It may follow another of the eight citations before it. That's proposed only if quoted words
