@@ -28,7 +28,9 @@ pub fn passage(label: Str) -> Passage {
   panic("the sample has no {label}")
 }
 
-pub fn label_of(target: Passage?) -> Text { sample_library().label(target else return "nothing") }
+pub fn label_of(target: Passage?) -> Text { label_in(sample_library(), target) }
+
+fn label_in(texts: Library, target: Passage?) -> Text { texts.label(target else return "nothing") }
 
 pub fn commentary_of(text: Str) -> Commentary {
   Commentary.new(text, sample_library(), sample_names())
@@ -47,9 +49,9 @@ pub fn confirmed(text: Str) -> Review {
 pub fn summary(queue: Review) -> Text {
   queue.entries
     .map(entry => match entry.status {
-      :open => "{label_of(entry.target)}?"
-      :reopened(_) => "{label_of(entry.target)}!"
-      :confirmed => label_of(entry.target)
+      :open => "{label_in(queue.work.texts, entry.target)}?"
+      :reopened(_) => "{label_in(queue.work.texts, entry.target)}!"
+      :confirmed => label_in(queue.work.texts, entry.target)
       :outside => "outside"
       :dismissed => "dismissed"
     })

@@ -1,0 +1,37 @@
+// Each way of citing, from a commentary's words to the passages that are proposed.
+import ./abbreviations
+import ./commentary { Commentary }
+import ./desk { Desk }
+import ./fixtures { sample_library, sample_list, summary }
+import ./review { Review }
+
+fn queue_of(text: Str) -> Review {
+  var texts = sample_library()
+  texts.add_texts("John 5:3\tIn these lay a great multitude of impotent folk.")
+  names = abbreviations.parse("{sample_list}Joh. = John", texts)
+  Review.new(Frozen.of(Commentary.new(text, texts, names)))
+}
+
+fn proposed(text: Str) -> Text { summary(queue_of(text)).replace("?", "") }
+
+fn wordings(text: Str) -> Text {
+  work = queue_of(text).work
+  work.citations.map(found => text[found.span.start..found.span.end]).join("|")
+}
+
+// Confirms every proposal, and then types a target for the first citation.
+fn after_typing(text: Str, target: Str) -> Text {
+  var editor = Desk.new(queue_of(text))
+  for _ in 0..editor.queue.entries.size { editor.confirm() }
+  editor.go_to(0)
+  editor.confirm_typed(target)
+  summary(editor.queue)
+}
+
+test "a name before a comma or a bracket is the book that's cited" {
+  text = "See Gen. 1:1. As Joel (1:3) says, and the next verse, and Jonah, ii. 1. "
+    + "But John, 3 days later, left."
+  expect proposed(text) == "Genesis 1:1; Joel 1:3; Joel 1:4; Jonah 2:1"
+  expect wordings(text) == "Gen. 1:1|Joel (1:3)|the next verse|Jonah, ii. 1"
+  expect after_typing(text, "Job 1:1") == "Job 1:1; Joel 1:3; Joel 1:4; Jonah 2:1"
+}
