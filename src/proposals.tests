@@ -35,3 +35,41 @@ test "a name before a comma or a bracket is the book that's cited" {
   expect wordings(text) == "Gen. 1:1|Joel (1:3)|the next verse|Jonah, ii. 1"
   expect after_typing(text, "Job 1:1") == "Job 1:1; Joel 1:3; Joel 1:4; Jonah 2:1"
 }
+
+type Style = colon | point | roman | comma
+
+const numerals = ["", "i", "ii", "iii", "iv", "v", "vi", "vii", "viii", "ix", "x"]
+
+fn written(style: Style, chapter: Int, verse: Int) -> Text {
+  match style {
+    :colon => "{chapter}:{verse}"
+    :point => "{chapter}.{verse}"
+    :roman => "{numerals[chapter]}. {verse}"
+    :comma => "{chapter}, {verse}"
+  }
+}
+
+// A citation that names its book is read whole, and means the same wherever it stands.
+fn expect_cites(citation: Str, label: Str) {
+  for before in ["Gen. 1:1. As", "Gen. 1:1;", "Gen. i. 1,", "Gen. 1:1 and"] {
+    text = "{before} {citation} says, ibid."
+    expect proposed(text) == "Genesis 1:1; {label}; {label}"
+    expect wordings(text).ends_with("|{citation}|ibid")
+  }
+
+  for typed in ["{citation}", citation.lower_ascii()] {
+    if label == "nothing" {
+      expect after_typing("Gen. 1:1", typed) fails desk.Refusal.missing
+    } else {
+      expect after_typing("Gen. 1:1", typed) == label
+    }
+  }
+}
+
+test "a name keeps its numbers, however they're joined and written" {
+  (name, title, chapter, verse) =
+    each(("Joel", "Joel", 1, 3), ("Jon.", "Jonah", 2, 1), ("1 John", "1 John", 1, 5))
+  (opening, closing) = each((" ", ""), (", ", ""), (",\n", ""), (" (", ")"), (" (", ""))
+  numbers = written(each(Style.all), chapter, verse)
+  expect_cites("{name}{opening}{numbers}{closing}", "{title} {chapter}:{verse}")
+}
