@@ -3,6 +3,8 @@
 ## Open questions
 - **Should an editor be able to mark a citation that wasn't found?** Taken as no. One in a form that
   README.md doesn't list, such as "the fifth verse", isn't in the queue.
+- **Is the "v. 3" of "John (v. 3)" or "John, v. 3" chapter 5?** Taken as no, since it isn't after a
+  semicolon. It's verse 3 of the chapter that was cited last. "John v. 3" is John 5:3.
 
 ## Rules that must always hold
 1. Every link points to a passage that exists in the supplied texts.

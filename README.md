@@ -31,9 +31,15 @@ All are UTF-8 text, and sample/ has one of each.
 | It finds | Such as |
 |-|-|
 | a book and its numbers | Jo. 3:16, Jo. 3.16, Jo. 3, 16, John iii. 16, Ps. 23, Jo. 3:16-4:2 |
+| a book, a comma or a bracket, and a chapter and verse | Joel, 1:3; Joel, i. 3; Joel (1:3) |
 | the same place | ibid., loc. cit., in the same place, ibid. 18 |
 | a step | the next verse, the preceding verse, the same chapter, the following chapter |
 | numbers alone | verse 18, vv. 3-5, ch. 4, 4:2, and each item of "Jo. 1:1, 3; 3:16" |
+
+You can also type any form that names a book as a target. Some of the rules are guesses:
+- A name before a comma or a bracket is taken for the book, though in "the baptism of John (21:25)"
+  John may be only a man. A lone number there, as in "John, 3 days later", isn't a citation, but
+  "Job, 7,000 sheep" looks like a chapter and a verse.
 
 ## What it writes
 These are saved in the `--out` folder about a second after each change, and when you quit.

@@ -88,7 +88,9 @@ fn scan(reader: Reader) -> List<(Span, Reference)> {
       continue
     }
 
-    goes_on = ends_with_verse(reference) and is_one_of(reader.words, end, [",", "and", "&"])
+    goes_on = ends_with_verse(reference)
+      and reader.words[end - 1].key != ")"
+      and is_one_of(reader.words, end, [",", "and", "&"])
     list_item = if goes_on { skip(reader.words, end + 1, "and") } else { none }
     span = Span { start: reader.words[at].span.start, end: reader.words[end - 1].span.end }
     found.push((span, reference))
@@ -117,15 +119,16 @@ fn reference_at(reader: Reader, at: Size, is_list_item: Bool) -> (Reference, Siz
   unlisted(reader, at)
 }
 
-// "Jo. 3:16" or "John, chapter 3"
+// "Jo. 3:16", "John, chapter 3" or "John (3:16)"
 fn named(reader: Reader, at: Size) -> (Reference, Size)? {
   (meanings, after) = try reader.names.name_at(reader.words, at)
   next = skip(reader.words, after, ".")
 
   // A name may end a line's last sentence, and the next line begin "4. A note".
   if next > after and is_note_number(reader, next) { return none }
-  (locator, end) =
-    try (reader.locator(next) else reader.worded_locator(skip(reader.words, next, ",")))
+  (locator, end) = try (reader.locator(next)
+    else reader.worded_locator(skip(reader.words, next, ","))
+    else reader.set_off_locator(next))
   (:named(meanings, locator), end)
 }
 

@@ -8,6 +8,7 @@ import ./tokens { Token, is_one_of, skip }
 
 const verse_words = ["v", "vv", "vs", "ver", "verse", "verses"]
 const chapter_words = ["ch", "chs", "chap", "cap", "chapter", "chapters"]
+const onward_words = ["f", "ff", "sq", "sqq"]
 const dashes = ["-", "‐", "‑", "‒", "–"]
 
 // One paragraph's tokens.
@@ -15,7 +16,7 @@ pub data Reader { words: [Token], names: read Abbreviations }
 
 // Reads a chapter and its verses, or whole chapters.
 pub fn Reader.locator(self, at: Size) -> (Locator, Size)? {
-  (chapter, after) = try (@number(at) else @roman_number(at))
+  (chapter, after) = try @chapter_number(at)
   if @verse_of_chapter(after) is some((verse, end)) {
     return @verses_from(Point { chapter, verse }, end)
   }
@@ -29,6 +30,22 @@ pub fn Reader.locator(self, at: Size) -> (Locator, Size)? {
 // Reads a locator after "chapter" or the like.
 pub fn Reader.worded_locator(self, at: Size) -> (Locator, Size)? {
   @locator(try @after_word(at, chapter_words))
+}
+
+// Reads the ", 1:3" or "(1:3)" after a name. A lone number there isn't a citation.
+pub fn Reader.set_off_locator(self, at: Size) -> (Locator, Size)? {
+  start = try @after_set_off(at)
+  (locator, end) = try (@locator(start) else @worded_locator(start))
+  if locator is not :verses(_, _) { return none }
+
+  closing = if is_one_of(@words, end - 1, onward_words) { skip(@words, end, ".") } else { end }
+  is_bracketed = @words[at].key == "(" and is_one_of(@words, closing, [")"])
+  (locator, if is_bracketed { closing + 1 } else { end })
+}
+
+// The "v. 3" of "John (v. 3)" is a verse, and not chapter 5.
+fn Reader.after_set_off(self, at: Size) -> Size? {
+  if is_one_of(@words, at, [",", "("]) and @worded_range(at + 1) is none { at + 1 } else { none }
 }
 
 // Reads the first and last of "16" or "16-18".
@@ -47,8 +64,12 @@ pub fn Reader.worded_range(self, at: Size) -> (Size, Size, Size)? {
 pub fn Reader.starts_citation(self, at: Size) -> Bool {
   (_, after) = @names.name_at(@words, at) else return false
   next = skip(@words, after, ".")
-  (@number(next) else @roman_number(next)) is not none
-    or is_one_of(@words, skip(@words, next, ","), chapter_words)
+  if is_one_of(@words, skip(@words, next, ","), chapter_words) { return true }
+
+  // This doesn't read the locator, which could ask in turn about every citation after it.
+  start = @after_set_off(next) else next
+  (_, end) = @chapter_number(@after_word(start, chapter_words) else start) else return false
+  start == next or @verse_digits(end) is not none
 }
 
 // Only a shortened word takes a period. After "verse", one ends the sentence.
@@ -59,21 +80,27 @@ fn Reader.after_word(self, at: Size, keys: [Str]) -> Size? {
 
 // Reads what follows a chapter's number, such as ":16", ". 16" or ", verse 16".
 fn Reader.verse_of_chapter(self, at: Size) -> (Size, Size)? {
+  digits = try @verse_digits(at)
+  stands_apart =
+    digits == at + 1 and @words[at].kind is :mark and @words[digits].gap is not :nothing
+  if stands_apart and @starts_citation(digits) { none } else { @number(digits) }
+}
+
+// Where the verse would be, after a chapter's number.
+fn Reader.verse_digits(self, at: Size) -> Size? {
   has_separator = is_one_of(@words, at, [":", ".", ","]) and @words[at].gap is :nothing
   next = if has_separator { at + 1 } else { at }
   starts_sentence = is_one_of(@words, at, ["."]) and (try @words.get(next)).is_capitalized
   if not starts_sentence and @after_word(next, verse_words) is some(digits) {
-    return @number(digits)
+    return if @number(digits) is none { none } else { digits }
   }
 
-  if not has_separator { return none }
-
-  gap = (try @words.get(next)).gap
-  if gap is not :nothing and @starts_citation(next) { return none }
+  if not has_separator or @number(next) is none { return none }
 
   // "Ps. 23." may end a line, and the next may begin with the number of a note.
+  gap = @words[next].gap
   ends_line = gap is :line_break and @words[at].key == "." and @words[at - 1].kind is :number
-  if ends_line { none } else { @number(next) }
+  if ends_line { none } else { next }
 }
 
 // Reads what may follow a first verse, such as "-18" or "-4:2".
@@ -103,12 +130,12 @@ fn Reader.range_end(self, first: Size, at: Size) -> (Size, Size) {
 fn Reader.number(self, at: Size) -> (Size, Size)? {
   value = try library.parse_number((try @words.get(at)).key)
   has_suffix = @words.get(at + 1) is some(next) and next.kind is :word and next.gap is :nothing
-  if not has_suffix or is_one_of(@words, at + 1, ["f", "ff", "sq", "sqq"]) {
-    return (value, at + 1)
-  }
+  if not has_suffix or is_one_of(@words, at + 1, onward_words) { return (value, at + 1) }
 
   if is_one_of(@words, at + 1, ["a", "b", "c"]) { (value, at + 2) } else { none }
 }
+
+fn Reader.chapter_number(self, at: Size) -> (Size, Size)? { @number(at) else @roman_number(at) }
 
 fn Reader.roman_number(self, at: Size) -> (Size, Size)? {
   (try roman_values.get((try @words.get(at)).key), at + 1)

@@ -73,3 +73,17 @@ test "a name keeps its numbers, however they're joined and written" {
   numbers = written(each(Style.all), chapter, verse)
   expect_cites("{name}{opening}{numbers}{closing}", "{title} {chapter}:{verse}")
 }
+
+test "a bracket is taken in only if it's the name's own, and closes straight after the numbers" {
+  expect wordings("(Joel, 1:3) and (Joel 1:3)") == "Joel, 1:3|Joel 1:3"
+  expect wordings("Joel (1:3, 5) and Joel (1:3 above)") == "Joel (1:3|5|Joel (1:3"
+  expect wordings("Joel (1:3-4), 5 days later") == "Joel (1:3-4)"
+  expect_cites("Joel (1:3f.)", "Joel 1:3-4")
+  expect_cites("1 John (ch. 1, v. 5)", "1 John 1:5")
+}
+
+test "a lone number after a comma or a bracket doesn't cite the name" {
+  expect wordings("John (3), John, iii, John (2-3) and John, 1 John 1:5") == "1 John 1:5"
+  expect wordings("Of Gen. i. 1 John (3 times) says") == "Gen. i. 1"
+  expect proposed("Gen. 1:1, John (v. 3), John, v. 4") == "Genesis 1:1; Genesis 1:3; Genesis 1:4"
+}
