@@ -87,3 +87,18 @@ test "a lone number after a comma or a bracket doesn't cite the name" {
   expect wordings("Of Gen. i. 1 John (3 times) says") == "Gen. i. 1"
   expect proposed("Gen. 1:1, John (v. 3), John, v. 4") == "Genesis 1:1; Genesis 1:3; Genesis 1:4"
 }
+
+test "an epistle isn't taken for the Gospel" {
+  cited = [
+    "I. John i. 5", "1. John 1:5", "First John 1:5", "1 St. John i. 5", "1 Joh. 1:5",
+    "II. John i. 5",
+  ]
+  text = "See {cited.join(", then ")}."
+  expect proposed(text) == "1 John 1:5; ".repeat(5) + "nothing"
+  expect wordings(text) == cited.join("|")
+}
+
+test "the number of a note, or of the citation before, isn't a book's" {
+  expect proposed("1. John 1:5 is plain. See Gen. i. 1. John 1:5 agrees. First, John 1:5.")
+    == "John 1:5; Genesis 1:1; John 1:5; John 1:5"
+}
