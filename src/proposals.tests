@@ -49,9 +49,11 @@ fn written(style: Style, chapter: Int, verse: Int) -> Text {
   }
 }
 
+const openings = ["Gen. 1:1. As", "Gen. 1:1;", "Gen. i. 1,", "Gen. 1:1 and"]
+
 // A citation that names its book is read whole, and means the same wherever it stands.
-fn expect_cites(citation: Str, label: Str) {
-  for before in ["Gen. 1:1. As", "Gen. 1:1;", "Gen. i. 1,", "Gen. 1:1 and"] {
+fn expect_cites(citation: Str, label: Str, leads: [Str] = openings) {
+  for before in leads {
     text = "{before} {citation} says, ibid."
     expect proposed(text) == "Genesis 1:1; {label}; {label}"
     expect wordings(text).ends_with("|{citation}|ibid")
@@ -101,4 +103,23 @@ test "an epistle isn't taken for the Gospel" {
 test "the number of a note, or of the citation before, isn't a book's" {
   expect proposed("1. John 1:5 is plain. See Gen. i. 1. John 1:5 agrees. First, John 1:5.")
     == "John 1:5; Genesis 1:1; John 1:5; John 1:5"
+}
+
+test "a number before any name of a book means the numbered book, or nothing" {
+  (spellings, label) = each(
+    ("1 1. I I. First", "1 John 1:5"),
+    ("2 2. II II. Second", "nothing"),
+    ("3 3. III III. Third", "nothing"),
+    ("4 4. IV IV. Fourth", "nothing"),
+  )
+  name = each("", "St. ") + each("John", "Jo.", "Joh.")
+  for number in spellings.words() {
+    // After "Gen. 1:1,", the "2." would be the last verse of a list.
+    may_end_list = ["2.", "3.", "4."].has(number)
+    expect_cites(
+      "{number} {name} i. 5",
+      label,
+      leads: if may_end_list { openings[..2] } else { openings[..] },
+    )
+  }
 }
