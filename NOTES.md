@@ -5,6 +5,8 @@
   README.md doesn't list, such as "the fifth verse", isn't in the queue.
 - **Is the "v. 3" of "John (v. 3)" or "John, v. 3" chapter 5?** Taken as no, since it isn't after a
   semicolon. It's verse 3 of the chapter that was cited last. "John v. 3" is John 5:3.
+- **In "Gen. 1:2, 3. John 1:5", does the 3 end the list or number the book?** Taken as the list's
+  last verse if it's above the verse before it. So "Gen. 1:2, 1. John 1:5" cites 1 John.
 
 ## Rules that must always hold
 1. Every link points to a passage that exists in the supplied texts.
@@ -29,6 +31,10 @@
 - Quoted words outweigh context, and can propose a verse other than the one cited. They count if
   they're in quotation marks, close to the citation and in its paragraph.
 - A name before "24:3" that isn't in the list is queued too. Only a quotation can give it a proposal.
+- A figure with no full stop goes with a numbered book's name if that begins a citation, so
+  "Gen. i. 1 John 1:5" is Genesis 1 and 1 John 1:5. A small "i." never numbers a book.
+- With "Joh. = John" or "1 Joh. = 1 John" in the list, "2 Joh." means 2 John, unless the list gives
+  it a meaning of its own. Nothing is inferred from a line such as "3 Reg. = 1 Kings".
 - A range needs both of its ends in the texts, but not every verse between. "16f." is 16 and 17,
   and "16ff." is just 16. The index lists a range once, by its first verse.
 - The texts are all that says where a chapter or a book ends. "The next verse" after a chapter's

@@ -32,6 +32,7 @@ All are UTF-8 text, and sample/ has one of each.
 |-|-|
 | a book and its numbers | Jo. 3:16, Jo. 3.16, Jo. 3, 16, John iii. 16, Ps. 23, Jo. 3:16-4:2 |
 | a book, a comma or a bracket, and a chapter and verse | Joel, 1:3; Joel, i. 3; Joel (1:3) |
+| a numbered book, from 1 to 4 | 1 Jo. 1:5, 1. John 1:5, I. John i. 5, First John 1:5, 1 St. John i. 5 |
 | the same place | ibid., loc. cit., in the same place, ibid. 18 |
 | a step | the next verse, the preceding verse, the same chapter, the following chapter |
 | numbers alone | verse 18, vv. 3-5, ch. 4, 4:2, and each item of "Jo. 1:1, 3; 3:16" |
@@ -40,6 +41,10 @@ You can also type any form that names a book as a target. Some of the rules are 
 - A name before a comma or a bracket is taken for the book, though in "the baptism of John (21:25)"
   John may be only a man. A lone number there, as in "John, 3 days later", isn't a citation, but
   "Job, 7,000 sheep" looks like a chapter and a verse.
+- If the texts or the list have numbered books of a name, a number before that name or its
+  abbreviation means the numbered book, even in "on p. 2. John 1:5". If that book wasn't supplied,
+  the unnumbered one isn't proposed instead. But a number that ends a citation stays with it, as in
+  "Gen. i. 1. John 1:5", and a figure with a full stop that begins a line is a note's number.
 
 ## What it writes
 These are saved in the `--out` folder about a second after each change, and when you quit.

@@ -1,6 +1,6 @@
 // The names that a commentary may call a book by: its title, and the library's abbreviations.
 import ./library { Library }
-import ./tokens { Phrases, Token }
+import ./tokens { Phrases, Token, is_one_of, skip }
 
 // What one name can stand for, with the likeliest first.
 pub data Meanings {
@@ -12,16 +12,29 @@ pub data Meanings {
 // "Is." and "Am." would be ordinary words without their capitals.
 data Name { meanings: Meanings = Meanings {}, needs_capital: Bool = true }
 
-pub type Abbreviations { names: Phrases<Name> }
+pub type Abbreviations {
+  names: Phrases<Name>,
+  // For each number from 1 to 4, what a name means after it. They all have the same names, so that
+  // if only 1 John is known, "2 John" means nothing and isn't read as John.
+  numbered: List<Phrases<Name>>,
+}
 
 pub data BadLine { line: Int }
 
 const numerals = [("1 ", "I "), ("2 ", "II "), ("3 ", "III "), ("4 ", "IV ")]
 
+table book_number(key: Str) -> Size? {
+  "1" or "i" or "first"   => 1
+  "2" or "ii" or "second" => 2
+  "3" or "iii" or "third" => 3
+  "4" or "iv" or "fourth" => 4
+  else                    => none
+}
+
 // Reads lines such as "Jo. = John, Joel, Job".
 pub fn parse(list: Str, library: Library) -> Abbreviations {
-  var all = Abbreviations { names: Phrases.new<Name>() }
-  for title in library.books { all.add(title, title, library) }
+  var entries = List<(Text, Text)>()
+  for title in library.books { entries.push((title, title)) }
 
   for index, line in list.trim_prefix("\u{feff}").lines() {
     if line.is_blank() or line.starts_with("#") { continue }
@@ -30,10 +43,24 @@ pub fn parse(list: Str, library: Library) -> Abbreviations {
       for title in titles.split(',') {
         has_word = tokens.split(name).any(token => token.kind is :word)
         if not has_word or title.is_blank() { fail BadLine { line: index + 1 } }
-        all.add(name.trim(), title.trim(), library)
+        entries.push((name.trim(), title.trim()))
       }
     }
   }
+
+  var all = Abbreviations {
+    names: Phrases.new<Name>(),
+    numbered: List.filled(numerals.size, Phrases.new<Name>()),
+  }
+
+  for (written, title) in entries {
+    all.add(written, title, library)
+    all.add_numbered(written, title, library)
+    all.add_numbered(title, title, library)
+  }
+
+  listed = copy all.numbered
+  for (written, title) in entries { all.inherit_numbers(written, title, listed) }
 
   all
 }
@@ -42,26 +69,95 @@ fn Abbreviations.add(edit self, written: Str, title: Str, library: Library) {
   for (arabic, roman) in numerals {
     rest = written.strip_prefix(arabic) else continue
     @add("{roman}{rest}", title, library)
-
-    // If only 1 John is known, "2 John" is still a name, so that it isn't read as John.
-    for sibling in numerals {
-      for numeral in [sibling.0, sibling.1] { _ = @names.entry("{numeral}{rest}", Name {}) }
-    }
   }
 
-  edit name = @names.entry(written, Name {})
-  if not has_capital(tokens.split(written)) { name.needs_capital = false }
+  @names.entry(written, Name {}).add(written, title, library)
+}
+
+fn Abbreviations.add_numbered(edit self, written: Str, title: Str, library: Library) {
+  (some(number), stem) = split_number(written) else return
+  for edit names in @numbered { _ = names.entry(stem, Name {}) }
+  @numbered[number - 1].entry(stem, Name {}).add(written, title, library)
+}
+
+// Given "Joh. = John" or "1 Joh. = 1 John", "2 Joh." means what "2 John" does, unless it's listed.
+fn Abbreviations.inherit_numbers(edit self, written: Str, title: Str, listed: [Phrases<Name>]) {
+  (number, stem) = split_number(written)
+  (title_number, title_stem) = split_number(title)
+
+  // "3 Reg. = 1 Kings" counts the books another way.
+  if number is not none and number != title_number { return }
+
+  for index, names in listed {
+    inherited = names.get(title_stem)?.meanings else continue
+    if names.get(stem) is some(own) and own.meanings != Meanings {} { continue }
+    edit name = @numbered[index].entry(stem, Name {})
+    if not has_capital(tokens.split(written)) { name.needs_capital = false }
+    for book in inherited.books { name.meanings.books.push_unique(book) }
+    for missing in inherited.missing { name.meanings.missing.push_unique(missing) }
+  }
+}
+
+fn Name.add(edit self, written: Str, title: Str, library: Library) {
+  if not has_capital(tokens.split(written)) { @needs_capital = false }
   match library.find_book(title) {
-    some(book) => name.meanings.books.push_unique(book)
-    none => name.meanings.missing.push_unique(title)
+    some(book) => @meanings.books.push_unique(book)
+    none => @meanings.missing.push_unique(title)
   }
 }
 
 fn has_capital(words: [Token]) -> Bool { words.any(word => word.is_capitalized) }
 
+// Splits a name such as "1 St. John" into 1 and its stem, "John".
+fn split_number(name: Str) -> (Size?, Str) {
+  words = tokens.split(name)
+  found = number_at(words, 0)
+  stem = words.get(skip_saint(words, found?.1 else 0)) else return (none, name)
+  (found?.0, name[stem.span.start..])
+}
+
+// Reads a book's number, such as "1", "I." or "First", and returns it with the position after it.
+fn number_at(words: [Token], at: Size) -> (Size, Size)? {
+  token = try words.get(at)
+  number = try book_number(token.key)
+  if is_one_of(words, at, ["first", "second", "third", "fourth"]) {
+    return if token.is_capitalized { (number, at + 1) } else { none }
+  }
+
+  // A small "ii." is a chapter, or numbers a point in an argument.
+  takes_stop = token.kind is :number or token.is_capitalized
+  (number, if takes_stop { skip(words, at + 1, ".") } else { at + 1 })
+}
+
+fn skip_saint(words: [Token], at: Size) -> Size {
+  if is_one_of(words, at, ["st"]) { skip(words, at + 1, ".") } else { at }
+}
+
+// Whether there's a number such as "1." here, which may also end a sentence or number a note.
+pub fn is_stopped_figure(words: [Token], at: Size) -> Bool {
+  words.get(at)?.kind == :number and is_one_of(words, at + 1, ["."])
+}
+
 // Returns the meanings of the name that starts at `from`, and the position after it.
 pub fn Abbreviations.name_at(self, words: [Token], from: Size) -> (Meanings, Size)? {
+  listed = @listed_name_at(words, from)
+  numbered = @numbered_name_at(words, from) else return listed
+  if listed is some((_, end)) and end >= numbered.1 { listed } else { numbered }
+}
+
+// Like name_at, but only for a name that's spelled as the texts or the list have it.
+pub fn Abbreviations.listed_name_at(self, words: [Token], from: Size) -> (Meanings, Size)? {
   (name, end) = try @names.longest(words, from)
-  if name.needs_capital and not has_capital(words[from..end]) { return none }
-  (name.meanings, end)
+  (try name.meanings_of(words[from..end]), end)
+}
+
+fn Abbreviations.numbered_name_at(self, words: [Token], from: Size) -> (Meanings, Size)? {
+  (number, after) = try number_at(words, from)
+  if is_stopped_figure(words, from) and words[from].gap is :line_break { return none }
+  (name, end) = try @numbered[number - 1].longest(words, skip_saint(words, after))
+  (try name.meanings_of(words[from..end]), end)
+}
+
+fn Name.meanings_of(self, written: [Token]) -> Meanings? {
+  if @needs_capital and not has_capital(written) { none } else { @meanings }
 }

@@ -19,6 +19,22 @@ test "a numbered book may have a Roman numeral" {
   expect titles(each("1 Jo.", "1Jo", "I Jo.", "I John")) == "1 John"
 }
 
+test "an abbreviation takes the numbers of the name that it stands for" {
+  line = each("Jn = John", "I Jn = 1 John", "First Jn = 1 John", "Jn = Joel, 1 John", "jn = John")
+  list = "{line}\n2 Jo. = 2 John"
+  expect titles("1. Jn", list) == "1 John"
+  expect titles(each("2 Jn", "Second John"), list) == "[2 John]"
+  expect titles("III. Jn", list) == ""
+}
+
+test "the list's own numbering comes first" {
+  expect titles(each("1 J.", "First J."), list: "J. = John\n1 J. = Jude") == "Jude"
+  expect titles("Third Ep.", list: "3 Ep. = 1 John") == "1 John"
+  expect titles("First Ep.", list: "3 Ep. = 1 John") == ""
+}
+
+expect titles(each("1 Joel", "5 John", "first John", "First. John", "i. John")) == "no name"
+
 test "a name needs its capital, unless it's listed without one" {
   expect titles("job 1") == "no name"
   expect titles("ps. 1", list: "ps. = Psalms") == "Psalms"

@@ -41,7 +41,10 @@ fn list_back_phrases() -> Phrases<Step> {
 pub fn find(commentary: Str, names: Abbreviations) -> List<Citation> {
   var found = List<Citation>(), line = 1, counted_to = 0
   for paragraph in paragraphs(commentary) {
-    words = tokens.split(commentary[paragraph.start..paragraph.end], paragraph.start)
+    var words = tokens.split(commentary[paragraph.start..paragraph.end], paragraph.start)
+
+    // The commentary's first word begins a line too, even after a byte-order mark.
+    if edit words.get(skip(words, 0, "\u{feff}")) is some(first) { first.gap = :line_break }
     scanned = scan(Reader { words, names })
     quoted = quotes.attach(words, scanned.map(((span, _)) => span))
     for at, (span, reference) in scanned {
@@ -80,15 +83,16 @@ fn paragraphs(text: Str) -> List<Span> {
 fn scan(reader: Reader) -> List<(Span, Reference)> {
   var found = List<(Span, Reference)>(), at: Size = 0
 
-  // Where the next verse of a list such as "3:16, 18 and 20" would be.
-  var list_item: Size? = none
+  // Where the next verse of a list such as "3:16, 18 and 20" would be, and the verse before it.
+  var list_item: Size? = none, verse: Size? = none
   while at < reader.words.size {
-    (reference, end) = reference_at(reader, at, is_list_item: list_item == at) else {
+    (reference, end) = reference_at(reader, at, if list_item == at { verse } else { none }) else {
       at += 1
       continue
     }
 
-    goes_on = ends_with_verse(reference)
+    verse = last_verse(reference)
+    goes_on = verse is not none
       and reader.words[end - 1].key != ")"
       and is_one_of(reader.words, end, [",", "and", "&"])
     list_item = if goes_on { skip(reader.words, end + 1, "and") } else { none }
@@ -100,19 +104,35 @@ fn scan(reader: Reader) -> List<(Span, Reference)> {
   found
 }
 
-fn ends_with_verse(reference: Reference) -> Bool {
-  reference is :named(_, :verses(_, _)) | :back(:in_chapter(_, _)) | :back(:in_book(:verses(_, _)))
+fn last_verse(reference: Reference) -> Size? {
+  match reference {
+    :named(_, :verses(_, to)) | :back(:in_book(:verses(_, to))) => to.verse
+    :back(:in_chapter(_, to)) => to
+    else => none
+  }
 }
 
 // Like those below it, this returns what starts at a token, and the position after it.
-fn reference_at(reader: Reader, at: Size, is_list_item: Bool) -> (Reference, Size)? {
+fn reference_at(reader: Reader, at: Size, verse_before: Size?) -> (Reference, Size)? {
+  // A list's verses go up, so "1:2, 3. John" ends with verse 3, and "1:2, 1. John" goes on to 1
+  // John.
+  if verse_before is some(before)
+      and abbreviations.is_stopped_figure(reader.words, at)
+      and not reader.starts_citation(at)
+      and reader.range(at) is some((verse, _, end))
+      and verse > before {
+    return (:back(:in_chapter(verse, verse)), end)
+  }
+
   if named(reader, at) is some(found) { return found }
   if (phrase(reader, at) else worded_step(reader, at) else bare_step(reader, at))
       is some((step, end)) {
     return (:back(step), end)
   }
 
-  if is_list_item and not reader.starts_citation(at) and reader.range(at) is some((from, to, end)) {
+  if verse_before is not none
+      and not reader.starts_citation(at)
+      and reader.range(at) is some((from, to, end)) {
     return (:back(:in_chapter(from, to)), end)
   }
 

@@ -60,8 +60,12 @@ pub fn Reader.worded_range(self, at: Size) -> (Size, Size, Size)? {
   @range(try @after_word(at, verse_words))
 }
 
-// The 1 of "1 Cor. 13" isn't a number of the citation before it.
+// The 1 of "1 Cor. 13" isn't a number of the citation before it, but that of "i. 1. John" is.
 pub fn Reader.starts_citation(self, at: Size) -> Bool {
+  if abbreviations.is_stopped_figure(@words, at) and @names.listed_name_at(@words, at) is none {
+    return false
+  }
+
   (_, after) = @names.name_at(@words, at) else return false
   next = skip(@words, after, ".")
   if is_one_of(@words, skip(@words, next, ","), chapter_words) { return true }

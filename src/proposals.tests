@@ -123,3 +123,23 @@ test "a number before any name of a book means the numbered book, or nothing" {
     )
   }
 }
+
+test "a figure with a full stop is a note's number on any line" {
+  start = each("", "  ", "\u{feff}", "Notes\n", "Notes\r\n\r\n  ")
+  expect proposed("{start}1. John 1:5") == "John 1:5"
+  expect proposed("{start}{each("I.", "1")} John 1:5") == "1 John 1:5"
+}
+
+test "each kind of citation keeps the number that ends it" {
+  ending = each(
+    "Gen. 1",
+    "Gen. 1, 2",
+    "Gen. 1:1-2",
+    "Gen. 1:1, 2",
+    "Gen. 1:1 and 2",
+    "ibid. 2",
+    "v. 2",
+    "Jonah II",
+  )
+  expect proposed("Gen. 1:1; {ending}. John 1:5") == proposed("Gen. 1:1; {ending}") + "; John 1:5"
+}

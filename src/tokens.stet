@@ -92,6 +92,12 @@ pub fn Phrases.entry(edit self, phrase: Str, take initial: T) -> edit T {
   @meanings.get_or_insert(key, initial)
 }
 
+pub fn Phrases.get<T: Copy>(self, phrase: Str) -> T? {
+  words = split(phrase.trim_suffix("."))
+  (meaning, end) = try @longest(words, 0)
+  if end == words.size { meaning } else { none }
+}
+
 // Returns the meaning of the longest phrase that starts at `from`, and the position after it.
 pub fn Phrases.longest<T: Copy>(self, tokens: [Token], from: Size) -> (T, Size)? {
   var key = "", found: (T, Size)? = none
