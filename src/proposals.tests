@@ -143,3 +143,15 @@ test "each kind of citation keeps the number that ends it" {
   )
   expect proposed("Gen. 1:1; {ending}. John 1:5") == proposed("Gen. 1:1; {ending}") + "; John 1:5"
 }
+
+test "a list or a range keeps its second chapter" {
+  expect proposed("See John 1.1, 3.16 and 10.11. Then John i. 1, iii. 16, and the next verse.")
+    == "John 1:1; John 3:16; John 10:11; John 1:1; John 3:16; John 3:17"
+  expect proposed("See John i. 1f.; iii. 16, then John i. 4-ii. 2, then Jonah i.-ii.")
+    == "John 1:1-2; John 3:16; John 1:4-2:2; Jonah 1:1-2:2"
+}
+
+test "v. 3 is a chapter after a semicolon in a Roman list" {
+  expect proposed("See John i. 1; v. 3. Again John 1:1; v. 3. Again John i. 1, and in v. 3.")
+    == "John 1:1; John 5:3; John 1:1; John 1:3; John 1:1; John 1:3"
+}
