@@ -155,3 +155,87 @@ test "v. 3 is a chapter after a semicolon in a Roman list" {
   expect proposed("See John i. 1; v. 3. Again John 1:1; v. 3. Again John i. 1, and in v. 3.")
     == "John 1:1; John 5:3; John 1:1; John 1:3; John 1:1; John 1:3"
 }
+
+// The verses of John that are supplied.
+const places = [
+  (1, 1),
+  (1, 2),
+  (1, 3),
+  (1, 4),
+  (1, 5),
+  (2, 1),
+  (2, 2),
+  (3, 16),
+  (3, 17),
+  (5, 3),
+  (10, 11),
+]
+
+const separators = ["; ", ", ", " and ", ", and ", "; and ", " & "]
+
+type Extent = one | with_next | onward | up_to(u8)
+data Item { separator: u8, first: u8, extent: Extent, omits_chapter: Bool }
+
+// Writes a list of passages in a style, and returns it with the passages' labels.
+fn write_list(style: Style, items: [Item]) -> (Text, Text) {
+  var text = "John {written(style, 1, 1)}", labels = "John 1:1"
+  var latest_chapter = 1, latest_style = style
+  for item in items {
+    separator = separators[item.separator % separators.size]
+    first = item.first % places.size
+    (chapter, verse) = places[first]
+    may_omit =
+      chapter == latest_chapter and not separator.starts_with(";") and not text.ends_with(".")
+    if item.omits_chapter and may_omit {
+      text.add("{separator}{verse}")
+    } else {
+      // Elsewhere "v. 3" is a verse, so chapter 5 has to be written another way.
+      may_be_v = separator == "; " and latest_style is :roman
+      latest_style = if style is :roman and chapter == 5 and not may_be_v { :colon } else { style }
+      text.add(separator + written(latest_style, chapter, verse))
+    }
+
+    labels.add("; John {chapter}:{verse}")
+    latest_chapter = chapter
+    match item.extent {
+      :one => {}
+      :onward => text.add("ff.")
+      :with_next => if places.has((chapter, verse + 1)) {
+        text.add("f.")
+        labels.add("-{verse + 1}")
+      }
+      :up_to(distance) => {
+        (last_chapter, last_verse) = places[first + distance % (places.size - first)]
+        if last_chapter != chapter {
+          latest_chapter = last_chapter
+          latest_style = if style is :roman and last_chapter == 5 { :colon } else { style }
+          text.add("-{written(latest_style, last_chapter, last_verse)}")
+          labels.add("-{last_chapter}:{last_verse}")
+        } else if last_verse != verse {
+          text.add("–{last_verse}")
+          labels.add("-{last_verse}")
+        }
+      }
+    }
+  }
+
+  (text, labels)
+}
+
+test "any list of passages reads back, in each style" (items: List<Item>) {
+  for style in [Style.colon, :point, :roman] {
+    (text, labels) = write_list(style, items)
+    expect (text, proposed("See {text}. So")) == (text, labels)
+  }
+}
+
+test "whole chapters read the same in each style" {
+  next = written(each(Style.colon, :point, :roman), 3, 16)
+  (chapters, label) = each(("2 ii ii. II.", "2:1-2"), ("1-2 i-ii i.-ii. I.–II.", "1:1-2:2"))
+  for first in chapters.words() {
+    expect after_typing("Gen. 1:1", "John {first}") == "John {label}"
+    for separator in separators {
+      expect proposed("John {first}{separator}{next}") == "John {label}; John 3:16"
+    }
+  }
+}
