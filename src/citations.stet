@@ -61,6 +61,10 @@ pub fn find(commentary: Str, names: Abbreviations) -> List<Citation> {
 pub fn parse(typed: Str, names: Abbreviations) -> Reference? {
   var words = tokens.split(typed)
   for edit word in words { word.is_capitalized = true }
+
+  // Only the name needs capitals. With one, a short chapter number would be taken for an initial.
+  (_, after) = try names.name_at(words, 0)
+  for edit word in words[after..] { word.is_capitalized = false }
   (reference, end) = try named(Reader { words, names }, 0)
   if skip(words, end, ".") == words.size { reference } else { none }
 }
