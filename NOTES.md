@@ -18,7 +18,9 @@
 
 ## Other rules
 - The commentary is in English, and passages are numbered by book, chapter and verse.
-- "Ps. 23, 24" is chapter 23, verse 24, and not two chapters.
+- "Ps. 23, 24" is chapter 23, verse 24, and not two chapters. But "Ps. 22, 23:1" and
+  "Ps. 22, 23.1" are lists of a chapter and a verse, if there's a space after the comma.
+- A lone number isn't a list's next verse after a semicolon, a closing bracket or the period of "f.".
 - Only back references depend on other citations. Once "Jo. 3:16" is confirmed as John, a change of
   context doesn't reopen it. A citation that nobody has decided is ranked again.
 - A back reference follows the nearest citation before it that wasn't dismissed. If that has no

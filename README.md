@@ -36,6 +36,8 @@ All are UTF-8 text, and sample/ has one of each.
 | the same place | ibid., loc. cit., in the same place, ibid. 18 |
 | a step | the next verse, the preceding verse, the same chapter, the following chapter |
 | numbers alone | verse 18, vv. 3-5, ch. 4, 4:2, and each item of "Jo. 1:1, 3; 3:16" |
+| another chapter in a list | "John 1.1, 3.16", "John i. 1 and iii. 16", "John i. 1f.; iii. 16" |
+| another chapter in a range | John 1.4-2.2, John i. 4-ii. 2, John i.-ii., vv. 4-2:2 |
 
 You can also type any form that names a book as a target. Some of the rules are guesses:
 - A name before a comma or a bracket is taken for the book, though in "the baptism of John (21:25)"
@@ -45,6 +47,10 @@ You can also type any form that names a book as a target. Some of the rules are 
   abbreviation means the numbered book, even in "on p. 2. John 1:5". If that book wasn't supplied,
   the unnumbered one isn't proposed instead. But a number that ends a citation stays with it, as in
   "Gen. i. 1. John 1:5", and a figure with a full stop that begins a line is a note's number.
+- In a list or a range, "v. 3" is chapter 5 only straight after a semicolon, and only if the list's
+  latest chapter was in Roman numerals, as in "John i. 1; v. 3". Otherwise it's verse 3, even in
+  "John iv. 1-v. 3". It's also a verse in "John (v. 3)" and "John, v. 3".
+- A decimal that follows a citation, as in "John 1:1, 2.5 times", is taken for a chapter and a verse.
 
 ## What it writes
 These are saved in the `--out` folder about a second after each change, and when you quit.

@@ -1,11 +1,21 @@
 // Finds the citations in a commentary. Each is a span of the text, which is never rewritten.
 import ./abbreviations { Abbreviations, Meanings }
-import ./numbering { Reader }
+import ./numbering { Numerals, Parsed, Reader }
 import ./quotes
 import ./references { Reference, Step }
 import ./tokens { Phrases, Span, is_one_of, skip }
 
 pub data Citation { span: Span, line: Int, reference: Reference, quote: Span? }
+
+// A list such as "3:16, 18; 4:2", after a separator.
+data OpenList {
+  // Where its next item would be.
+  next: Size,
+  // The verse that it has reached, if a lone number would be another.
+  verse: Size?,
+  // How its latest chapter was written.
+  numerals: Numerals?,
+}
 
 const back_phrases: Phrases<Step> = list_back_phrases()
 
@@ -65,8 +75,8 @@ pub fn parse(typed: Str, names: Abbreviations) -> Reference? {
   // Only the name needs capitals. With one, a short chapter number would be taken for an initial.
   (_, after) = try names.name_at(words, 0)
   for edit word in words[after..] { word.is_capitalized = false }
-  (reference, end) = try named(Reader { words, names }, 0)
-  if skip(words, end, ".") == words.size { reference } else { none }
+  found = try named(Reader { words, names }, 0)
+  if skip(words, found.end, ".") == words.size { found.value } else { none }
 }
 
 fn paragraphs(text: Str) -> List<Span> {
@@ -85,75 +95,96 @@ fn paragraphs(text: Str) -> List<Span> {
 }
 
 fn scan(reader: Reader) -> List<(Span, Reference)> {
-  var found = List<(Span, Reference)>(), at: Size = 0
-
-  // Where the next verse of a list such as "3:16, 18 and 20" would be, and the verse before it.
-  var list_item: Size? = none, verse: Size? = none
+  var found = List<(Span, Reference)>(), at: Size = 0, open: OpenList? = none
   while at < reader.words.size {
-    (reference, end) = reference_at(reader, at, if list_item == at { verse } else { none }) else {
+    list = if open?.next == at { open } else { none }
+    cited = reference_at(reader, at, list) else {
       at += 1
       continue
     }
 
-    verse = last_verse(reference)
-    goes_on = verse is not none
-      and reader.words[end - 1].key != ")"
-      and is_one_of(reader.words, end, [",", "and", "&"])
-    list_item = if goes_on { skip(reader.words, end + 1, "and") } else { none }
-    span = Span { start: reader.words[at].span.start, end: reader.words[end - 1].span.end }
-    found.push((span, reference))
-    at = end
+    open = list_after(reader, cited, cited.numerals else list?.numerals)
+    span = Span { start: reader.words[at].span.start, end: reader.words[cited.end - 1].span.end }
+    found.push((span, cited.value))
+    at = cited.end
   }
 
   found
 }
 
+fn list_after(reader: Reader, cited: Parsed<Reference>, numerals: Numerals?) -> OpenList? {
+  verse = last_verse(cited.value)
+  if verse is none and cited.numerals is none { return none }
+
+  // The period of "1f.;" or "iii.," doesn't end the sentence.
+  starts_sentence = reader.words.get(cited.end + 1)?.is_capitalized == true
+  separator = if starts_sentence { cited.end } else { skip(reader.words, cited.end, ".") }
+  if not is_one_of(reader.words, separator, [",", ";", "and", "&"]) { return none }
+
+  takes_verse =
+    is_one_of(reader.words, cited.end, [",", "and", "&"]) and reader.words[cited.end - 1].key != ")"
+  OpenList {
+    next: skip(reader.words, separator + 1, "and"),
+    verse: if takes_verse { verse } else { none },
+    numerals,
+  }
+}
+
 fn last_verse(reference: Reference) -> Size? {
   match reference {
-    :named(_, :verses(_, to)) | :back(:in_book(:verses(_, to))) => to.verse
+    :named(_, :verses(_, to)) | :back(:in_book(:verses(_, to))) | :back(:from_verse(_, to)) =>
+      to.verse
     :back(:in_chapter(_, to)) => to
     else => none
   }
 }
 
-// Like those below it, this returns what starts at a token, and the position after it.
-fn reference_at(reader: Reader, at: Size, verse_before: Size?) -> (Reference, Size)? {
-  // A list's verses go up, so "1:2, 3. John" ends with verse 3, and "1:2, 1. John" goes on to 1
-  // John.
-  if verse_before is some(before)
-      and abbreviations.is_stopped_figure(reader.words, at)
-      and not reader.starts_citation(at)
-      and reader.range(at) is some((verse, _, end))
-      and verse > before {
-    return (:back(:in_chapter(verse, verse)), end)
-  }
-
+// Like those below it, this returns what starts at a token.
+fn reference_at(reader: Reader, at: Size, list: OpenList?) -> Parsed<Reference>? {
+  if list is some(open) and list_item(reader, at, open) is some(step) { return back(step) }
   if named(reader, at) is some(found) { return found }
-  if (phrase(reader, at) else worded_step(reader, at) else bare_step(reader, at))
-      is some((step, end)) {
-    return (:back(step), end)
-  }
-
-  if verse_before is not none
-      and not reader.starts_citation(at)
-      and reader.range(at) is some((from, to, end)) {
-    return (:back(:in_chapter(from, to)), end)
+  if (phrase(reader, at) else worded_step(reader, at) else bare_step(reader, at)) is some(step) {
+    return back(step)
   }
 
   unlisted(reader, at)
 }
 
+fn back(step: Parsed<Step>) -> Parsed<Reference> { step.with_value(Reference.back(step.value)) }
+
+// "18", "4.2" or "iv. 2"
+fn list_item(reader: Reader, at: Size, list: OpenList) -> Parsed<Step>? {
+  if reader.starts_citation(at) { return none }
+
+  gives_chapter = if reader.is_worded_verse(at) {
+    reader.words[at - 1].key == ";" and list.numerals == :roman
+  } else {
+    reader.chapter_and_verse(at) is not none
+  }
+
+  // The "Lv." of "Lv. 3:4" is a book, and not chapter 55.
+  if gives_chapter and not has_colon(reader, at + 2) and verses_in_book(reader, at) is some(found) {
+    return found
+  }
+
+  // A list's verses go up, so "1:2, 3. John" ends with verse 3, and "1:2, 1. John" cites 1 John.
+  before = try list.verse
+  found = try reader.range(at)
+  goes_back = found.value is :in_chapter(verse, _) and verse <= before
+  if goes_back and named(reader, at) is not none { none } else { found }
+}
+
 // "Jo. 3:16", "John, chapter 3" or "John (3:16)"
-fn named(reader: Reader, at: Size) -> (Reference, Size)? {
+fn named(reader: Reader, at: Size) -> Parsed<Reference>? {
   (meanings, after) = try reader.names.name_at(reader.words, at)
   next = skip(reader.words, after, ".")
 
   // A name may end a line's last sentence, and the next line begin "4. A note".
   if next > after and is_note_number(reader, next) { return none }
-  (locator, end) = try (reader.locator(next)
+  found = try (reader.locator(next)
     else reader.worded_locator(skip(reader.words, next, ","))
     else reader.set_off_locator(next))
-  (:named(meanings, locator), end)
+  found.with_value(Reference.named(meanings, found.value))
 }
 
 fn is_note_number(reader: Reader, at: Size) -> Bool {
@@ -165,39 +196,32 @@ fn is_note_number(reader: Reader, at: Size) -> Bool {
 }
 
 // "the next verse", "ibid." or "ibid., v. 18"
-fn phrase(reader: Reader, at: Size) -> (Step, Size)? {
+fn phrase(reader: Reader, at: Size) -> Parsed<Step>? {
   (step, end) = try back_phrases.longest(reader.words, at)
+  alone = Parsed { value: step, end }
   next = skip(reader.words, skip(reader.words, end, "."), ",")
   is_latin = not is_one_of(reader.words, at, ["in", "the"])
-  if not is_latin or reader.starts_citation(next) or is_note_number(reader, next) {
-    return (step, end)
-  }
+  if not is_latin or reader.starts_citation(next) or is_note_number(reader, next) { return alone }
 
-  if worded_step(reader, next) is some(found) { return found }
-  if reader.locator(next) is some((locator, after)) and locator is :verses(_, _) {
-    return (:in_book(locator), after)
-  }
-
-  if reader.range(next) is some((from, to, after)) {
-    (:in_chapter(from, to), after)
-  } else {
-    (step, end)
-  }
+  worded_step(reader, next) else verses_in_book(reader, next) else reader.range(next) else alone
 }
 
 // "verse 18" or "ch. 4:2"
-fn worded_step(reader: Reader, at: Size) -> (Step, Size)? {
-  if reader.worded_range(at) is some((from, to, end)) { return (:in_chapter(from, to), end) }
-  (locator, end) = try reader.worded_locator(at)
-  (:in_book(locator), end)
+fn worded_step(reader: Reader, at: Size) -> Parsed<Step>? {
+  if reader.worded_range(at) is some(verses) { return verses }
+  found = try reader.worded_locator(at)
+  found.with_value(Step.in_book(found.value))
 }
 
-// "4:2". Forms with no colon, such as "iv. 2", count only in a list, after a semicolon.
-fn bare_step(reader: Reader, at: Size) -> (Step, Size)? {
+// "4:2". Outside a list, forms with no colon, such as "iv. 2", need a number and a semicolon first.
+fn bare_step(reader: Reader, at: Size) -> Parsed<Step>? {
   is_listed = is_one_of(reader.words, at - 1, [";"]) and reader.words.get(at - 2)?.kind == :number
-  if not (is_listed or has_colon(reader, at)) { return none }
-  (locator, end) = try reader.locator(at)
-  if locator is :verses(_, _) { (:in_book(locator), end) } else { none }
+  if is_listed or has_colon(reader, at) { verses_in_book(reader, at) } else { none }
+}
+
+fn verses_in_book(reader: Reader, at: Size) -> Parsed<Step>? {
+  found = try reader.locator(at)
+  if found.value is :verses(_, _) { found.with_value(Step.in_book(found.value)) } else { none }
 }
 
 fn has_colon(reader: Reader, at: Size) -> Bool {
@@ -206,11 +230,14 @@ fn has_colon(reader: Reader, at: Size) -> Bool {
 
 // "Sir. 24:3", where the list has no "Sir.". If this were passed over, an "ibid." after it would be
 // taken for the citation before it.
-fn unlisted(reader: Reader, at: Size) -> (Reference, Size)? {
+fn unlisted(reader: Reader, at: Size) -> Parsed<Reference>? {
   if not reader.words[at].is_capitalized or is_one_of(reader.words, at, lead_ins) { return none }
   next = skip(reader.words, at + 1, ".")
-  (locator, end) = try reader.locator(next)
+  found = try reader.locator(next)
   is_abbreviated = next > at + 1
-  if locator is not :verses(_, _) or not (is_abbreviated or has_colon(reader, next)) { return none }
-  (:named(Meanings {}, locator), end)
+  has_verse = found.value is :verses(_, _)
+    or (is_one_of(reader.words, found.end, [","])
+      and reader.chapter_and_verse(found.end + 1) is not none)
+  if not has_verse or not (is_abbreviated or has_colon(reader, next)) { return none }
+  found.with_value(Reference.named(Meanings {}, found.value))
 }

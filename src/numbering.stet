@@ -3,7 +3,7 @@
 // Each function takes the position of a token, and returns what it read with the position after it.
 import ./abbreviations { Abbreviations }
 import ./library
-import ./references { Locator, Point }
+import ./references { Locator, Point, Step }
 import ./tokens { Token, is_one_of, skip }
 
 const verse_words = ["v", "vv", "vs", "ver", "verse", "verses"]
@@ -14,50 +14,105 @@ const dashes = ["-", "‐", "‑", "‒", "–"]
 // One paragraph's tokens.
 pub data Reader { words: [Token], names: read Abbreviations }
 
+// What was read, and the position after it.
+pub data Parsed<T> {
+  value: T,
+  end: Size,
+  // How its last chapter was written, if it gave one.
+  numerals: Numerals? = none,
+}
+
+pub type Numerals = arabic | roman
+
+pub fn Parsed.with_value<T, U>(self, take value: U) -> Parsed<U> {
+  Parsed { value, end: @end, numerals: @numerals }
+}
+
 // Reads a chapter and its verses, or whole chapters.
-pub fn Reader.locator(self, at: Size) -> (Locator, Size)? {
-  (chapter, after) = try @chapter_number(at)
-  if @verse_of_chapter(after) is some((verse, end)) {
-    return @verses_from(Point { chapter, verse }, end)
+pub fn Reader.locator(self, at: Size) -> Parsed<Locator>? {
+  (chapter, after_chapter) = try @chapter_number(at)
+  (verse, after) = @verse_of_chapter(after_chapter) else return @chapters(at)
+  from = Point { chapter, verse }
+  if @end_in_chapter(after) is some(to) { return to.with_value(Locator.verses(from, to.value)) }
+
+  (last, end) = @range_end(verse, after)
+  Parsed { value: :verses(from, Point { chapter, verse: last }), end, numerals: @numerals(at) }
+}
+
+// Reads "22", "22-23" or "i.-ii".
+fn Reader.chapters(self, at: Size) -> Parsed<Locator>? {
+  (first, after) = try @chapter_number(at)
+  dash = skip(@words, after, ".")
+  if @numerals(at) is :roman
+      and is_one_of(@words, dash, dashes)
+      and @roman_number(dash + 1) is some((last, end))
+      and @words[dash + 1].is_capitalized == @words[at].is_capitalized
+      and (last > first or not @is_lone_capital(dash + 1)) {
+    return Parsed { value: :chapters(first, last), end, numerals: :roman }
   }
 
-  // With no verse, a lone capital is likelier to be a word or an initial, as in "Am I".
-  if @words[at].is_capitalized and @words[at].key.size == 1 { return none }
-  (last, end) = @range_end(chapter, after)
-  (:chapters(chapter, last), end)
+  if @is_lone_capital(at) { return none }
+  (last, end) = @range_end(first, after)
+  Parsed { value: :chapters(first, last), end, numerals: @numerals(at) }
+}
+
+// With no verse, a lone capital is likelier to be a word or an initial, as in "Am I".
+fn Reader.is_lone_capital(self, at: Size) -> Bool {
+  @words[at].is_capitalized and @words[at].key.size == 1
 }
 
 // Reads a locator after "chapter" or the like.
-pub fn Reader.worded_locator(self, at: Size) -> (Locator, Size)? {
+pub fn Reader.worded_locator(self, at: Size) -> Parsed<Locator>? {
   @locator(try @after_word(at, chapter_words))
 }
 
 // Reads the ", 1:3" or "(1:3)" after a name. A lone number there isn't a citation.
-pub fn Reader.set_off_locator(self, at: Size) -> (Locator, Size)? {
+pub fn Reader.set_off_locator(self, at: Size) -> Parsed<Locator>? {
   start = try @after_set_off(at)
-  (locator, end) = try (@locator(start) else @worded_locator(start))
-  if locator is not :verses(_, _) { return none }
+  found = try (@locator(start) else @worded_locator(start))
+  if found.value is not :verses(_, _) { return none }
 
+  end = found.end
   closing = if is_one_of(@words, end - 1, onward_words) { skip(@words, end, ".") } else { end }
   is_bracketed = @words[at].key == "(" and is_one_of(@words, closing, [")"])
-  (locator, if is_bracketed { closing + 1 } else { end })
+  if is_bracketed { Parsed { ..found, end: closing + 1 } } else { found }
 }
 
 // The "v. 3" of "John (v. 3)" is a verse, and not chapter 5.
 fn Reader.after_set_off(self, at: Size) -> Size? {
-  if is_one_of(@words, at, [",", "("]) and @worded_range(at + 1) is none { at + 1 } else { none }
+  if is_one_of(@words, at, [",", "("]) and not @is_worded_verse(at + 1) { at + 1 } else { none }
 }
 
-// Reads the first and last of "16" or "16-18".
-pub fn Reader.range(self, at: Size) -> (Size, Size, Size)? {
+// Reads verses that begin in a chapter that was cited before: "16", "16-18" or "36-4:2".
+pub fn Reader.range(self, at: Size) -> Parsed<Step>? {
   (first, after) = try @number(at)
+  if @end_in_chapter(after) is some(to) { return to.with_value(Step.from_verse(first, to.value)) }
+
   (last, end) = @range_end(first, after)
-  (first, last, end)
+  Parsed { value: :in_chapter(first, last), end }
 }
 
 // Reads a range after "verse" or the like.
-pub fn Reader.worded_range(self, at: Size) -> (Size, Size, Size)? {
+pub fn Reader.worded_range(self, at: Size) -> Parsed<Step>? {
   @range(try @after_word(at, verse_words))
+}
+
+pub fn Reader.is_worded_verse(self, at: Size) -> Bool {
+  @after_word(at, verse_words) is some(digits) and @number(digits) is not none
+}
+
+// Reads "3:16", "3.16" or "iii. 16", where a verse alone could also stand. So this leaves out
+// "3, 16", "3. 16" and "v. 3".
+pub fn Reader.chapter_and_verse(self, at: Size) -> Parsed<Point>? {
+  (chapter, after) = try @chapter_number(at)
+  if not is_one_of(@words, after, [":", "."]) or @is_worded_verse(at) { return none }
+  (verse, end) = match @numerals(at) {
+    :roman => try @verse_of_chapter(after)
+    :arabic if @words.get(after + 1)?.gap == :nothing => try @number(after + 1)
+    :arabic => return none
+  }
+
+  Parsed { value: Point { chapter, verse }, end, numerals: @numerals(at) }
 }
 
 // The 1 of "1 Cor. 13" isn't a number of the citation before it, but that of "i. 1. John" is.
@@ -95,29 +150,23 @@ fn Reader.verse_digits(self, at: Size) -> Size? {
   has_separator = is_one_of(@words, at, [":", ".", ","]) and @words[at].gap is :nothing
   next = if has_separator { at + 1 } else { at }
   starts_sentence = is_one_of(@words, at, ["."]) and (try @words.get(next)).is_capitalized
-  if not starts_sentence and @after_word(next, verse_words) is some(digits) {
-    return if @number(digits) is none { none } else { digits }
-  }
-
+  if not starts_sentence and @is_worded_verse(next) { return @after_word(next, verse_words) }
   if not has_separator or @number(next) is none { return none }
 
-  // "Ps. 23." may end a line, and the next may begin with the number of a note.
+  // "Ps. 22, 23:1" is a list.
   gap = @words[next].gap
+  if @words[at].key == "," and gap is not :nothing and @chapter_and_verse(next) is not none {
+    return none
+  }
+
+  // "Ps. 23." may end a line, and the next may begin with the number of a note.
   ends_line = gap is :line_break and @words[at].key == "." and @words[at - 1].kind is :number
   if ends_line { none } else { next }
 }
 
-// Reads what may follow a first verse, such as "-18" or "-4:2".
-fn Reader.verses_from(self, from: Point, at: Size) -> (Locator, Size) {
-  (last, end) = @range_end(from.verse, at)
-  if is_one_of(@words, at, dashes)
-      and is_one_of(@words, end, [":", "."])
-      and @number(end + 1) is some((verse, after))
-      and @words[end + 1].gap is :nothing {
-    return (:verses(from, Point { chapter: last, verse }), after)
-  }
-
-  (:verses(from, Point { ..from, verse: last }), end)
+// Reads the end of a range that gives its chapter, such as "-4:2" or "-iv. 2".
+fn Reader.end_in_chapter(self, at: Size) -> Parsed<Point>? {
+  if is_one_of(@words, at, dashes) { @chapter_and_verse(at + 1) } else { none }
 }
 
 // Reads what may follow a range's first number. "f." adds one, and "ff." doesn't say how many.
@@ -140,6 +189,10 @@ fn Reader.number(self, at: Size) -> (Size, Size)? {
 }
 
 fn Reader.chapter_number(self, at: Size) -> (Size, Size)? { @number(at) else @roman_number(at) }
+
+fn Reader.numerals(self, at: Size) -> Numerals {
+  if @words[at].kind is :number { :arabic } else { :roman }
+}
 
 fn Reader.roman_number(self, at: Size) -> (Size, Size)? {
   (try roman_values.get((try @words.get(at)).key), at + 1)

@@ -4,13 +4,13 @@ import ./fixtures { sample_names }
 fn read(text: Str) -> Text {
   words = tokens.split(text)
   names = sample_names()
-  (locator, end) = Reader { words, names }.locator(0) else return "no locator"
-  numbers = match locator {
+  found = Reader { words, names }.locator(0) else return "no locator"
+  numbers = match found.value {
     :verses(from, to) => "{from.chapter}:{from.verse}-{to.chapter}:{to.verse}"
     :chapters(from, to) => "{from}-{to}"
   }
 
-  "{numbers}|{text[words[end - 1].span.end..]}"
+  "{numbers}|{text[words[found.end - 1].span.end..]}"
 }
 
 test "a chapter and a verse, in each style" {

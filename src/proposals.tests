@@ -239,3 +239,41 @@ test "whole chapters read the same in each style" {
     }
   }
 }
+
+fn last_proposed(text: Str) -> Text { proposed(text).cut_last(' ').1 else "" }
+
+test "only the latest chapter of the same list makes v. 3 a chapter" {
+  roman = each(
+    "John i. 1, 2",
+    "John i. 1, v. 2",
+    "John 1:4-ii. 2",
+    "John 1:1; ii. 1f.",
+    "John i.",
+    "John 1:1, ch. ii",
+  )
+  expect last_proposed("{roman}; v. 3") == "5:3"
+}
+
+test "elsewhere v. 3 is a verse" {
+  before = each(
+    "John i. 1, ",
+    "John i. 1; and ",
+    "John i. 1-",
+    "John ii. 1, 1:1; ",
+    "John i. 1. In verse 2; ",
+  )
+  expect last_proposed("{before}v. 3") == "1:3"
+}
+
+test "a list or a range doesn't take in the prose after it" {
+  expect wordings("Ps. xxiii. – I think, Ps. XXIII. – I think") == "Ps. xxiii|Ps. XXIII"
+  expect wordings("John 1:1f. And 2.5 times, in the same place, 2.5 times")
+    == "John 1:1f|in the same place"
+  expect wordings("John 1:1, 3. 16 men and I, 3 days later") == "John 1:1|3"
+  expect proposed("John 3,16.17") == "John 3:16"
+}
+
+test "a list doesn't take in a book that isn't listed" {
+  expect proposed("John 1:1, Sir. 2, 3:16") == "John 1:1; nothing; nothing"
+  expect wordings("John 1:1, Lv. 3:4") == "John 1:1|Lv. 3:4"
+}

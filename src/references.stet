@@ -18,6 +18,7 @@ pub type Step =
   | next_chapter
   | previous_chapter
   | in_chapter(from: Size, to: Size)
+  | from_verse(from: Size, to: Point)
   | in_book(Locator)
 
 pub fn locate(texts: Library, book: Size, locator: Locator) -> Passage? {
@@ -42,6 +43,7 @@ pub fn follow(texts: Library, cited: Passage, step: Step) -> Passage? {
     :next_chapter => texts.chapters(end.book, end.chapter + 1, end.chapter + 1)
     :previous_chapter => texts.chapters(start.book, start.chapter - 1, start.chapter - 1)
     :in_chapter(from, to) => verses(texts, end.book, end.chapter, from, to)
+    :from_verse(verse, to) => texts.between(Place { ..end, verse }, to.in_book(end.book))
     :in_book(locator) => locate(texts, end.book, locator)
   }
 }
