@@ -277,3 +277,11 @@ test "a list doesn't take in a book that isn't listed" {
   expect proposed("John 1:1, Sir. 2, 3:16") == "John 1:1; nothing; nothing"
   expect wordings("John 1:1, Lv. 3:4") == "John 1:1|Lv. 3:4"
 }
+
+test "a verse of a chapter is one back reference" {
+  text = "See Jo. 1:1 and verse 2 of the next chapter, then vv. 1-2 of chapter 1."
+  expect proposed(text) == "John 1:1; John 2:2; John 1:1-2"
+  expect after_typing(text, "John 1:4") == "John 1:4; John 2:2; John 1:1-2"
+  expect after_typing(text, "Jonah 1:1") == "Jonah 1:1; Jonah 2:2!; Jonah 1:1-2!"
+  expect after_typing(text, "Joel 1:1") == "Joel 1:1; nothing!; nothing!"
+}
