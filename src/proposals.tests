@@ -285,3 +285,32 @@ test "a verse of a chapter is one back reference" {
   expect after_typing(text, "Jonah 1:1") == "Jonah 1:1; Jonah 2:2!; Jonah 1:1-2!"
   expect after_typing(text, "Joel 1:1") == "Joel 1:1; nothing!; nothing!"
 }
+
+test "any worded verses, of any chapter, are one citation" {
+  (chapter, number) = each(
+    ("the same chapter", 2),
+    ("the previous chapter", 1),
+    ("the preceding chapter", 1),
+    ("the foregoing chapter", 1),
+    ("the next chapter", 3),
+    ("the following chapter", 3),
+    ("chapter 3", 3),
+    ("ch. iii", 3),
+    ("chap. I", 1),
+  )
+  first = if number == 3 { 16 } else { 1 }
+  range = "{first}-{first + 1}"
+  (verses, label) = each(
+    ("verse {first}", "John {number}:{first}"),
+    ("v. {first}", "John {number}:{first}"),
+    ("ibid., v. {first}", "John {number}:{first}"),
+    ("vv. {range}", "John {number}:{range}"),
+    ("verses {first}f.", "John {number}:{range}"),
+    ("vv. {first}-99", "nothing"),
+  )
+  for before in ["John 2:1-2 and", "John ii. 1-2;", "John 2,"] {
+    text = "{before} {verses} of {chapter}, 3 days later"
+    expect proposed(text) == "John 2:1-2; {label}"
+    expect wordings(text).ends_with("|{verses} of {chapter}")
+  }
+}

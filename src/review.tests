@@ -74,17 +74,21 @@ test "what doesn't exist can't be confirmed" {
   expect queue.decide(0, :confirm(basis)) fails NoSuchPassage {}
 }
 
-// The rest compares the review with a slow model of the brief. Its library has two books of one
-// chapter, and it knows a verse by its book and its number.
+// The rest compares the review with a slow model of the brief. Its library has two books of two
+// chapters, and it knows a verse by its book, its chapter and its number.
 type Number = Int where 1 <= it <= 3
 type Book = Int where 0 <= it <= 1
-type Spot = (Book, Number)
+type Chapter = Int where 1 <= it <= 2
+type Spot = (Book, Chapter, Number)
 
 table Phrase | text: Str {
   named      | "X 1:2"
   same       | "ibid."
   next       | "the next verse"
   first      | "verse 1"
+  ahead      | "verse 2 of the next chapter"
+  behind     | "verse 3 of the previous chapter"
+  numbered   | "verse 1 of chapter 2"
 }
 
 type Action = set(Spot) | follow | follow_one(u8) | outside | dismiss | reset
@@ -93,7 +97,7 @@ type Action = set(Spot) | follow | follow_one(u8) | outside | dismiss | reset
 data Memory { action: Action = :reset, approved: Spot? = none }
 
 fn passage_at(spot: Spot) -> Passage {
-  position = spot.0 * 3 + spot.1 - 1
+  position = spot.0 * 6 + (spot.1 - 1) * 3 + spot.2 - 1
   Passage { first: position, last: position }
 }
 
@@ -105,25 +109,32 @@ fn meaning(phrases: [Phrase], memories: [Memory], proposed: [Entry], at: Int) ->
     :outside | :dismiss => return none
     :reset => {
       position = try proposed[at].target?.first
-      return (position / 3, position % 3 + 1)
+      return (position / 6, position / 3 % 2 + 1, position % 3 + 1)
     }
     :follow => while from >= 0 and memories[from].action is :dismiss { from -= 1 }
     :follow_one(position) => from = position % phrases.size
   }
 
   if not 0 <= from < at { return none }
-  (book, number) = try meaning(phrases, memories, proposed, from)
+  (book, chapter, number) = try meaning(phrases, memories, proposed, from)
   match phrases[at] {
     :named => none
-    :same => (book, number)
-    :next => (book, try Number.of(number + 1))
-    :first => (book, 1)
+    :same => (book, chapter, number)
+    :next if number < 3 => (book, chapter, number + 1)
+    :next => (book, try Chapter.of(chapter + 1), 1)
+    :first => (book, chapter, 1)
+    :ahead => (book, try Chapter.of(chapter + 1), 2)
+    :behind => (book, try Chapter.of(chapter - 1), 3)
+    :numbered => (book, 2, 1)
   }
 }
 
 fn small_review(phrases: [Phrase]) -> Review {
   var texts = library.Library.new()
-  texts.add_texts("A 1:1\t\nA 1:2\t\nA 1:3\t\nB 1:1\t\nB 1:2\t\nB 1:3\t")
+  for chapter in ["A 1", "A 2", "B 1", "B 2"] {
+    texts.add_texts("{chapter}:1\t\n{chapter}:2\t\n{chapter}:3\t")
+  }
+
   text = phrases.map(phrase => phrase.text).join("\n\n")
   Review.new(Frozen.of(Commentary.new(text, texts, abbreviations.parse("X = A, B", texts))))
 }
