@@ -36,6 +36,7 @@ All are UTF-8 text, and sample/ has one of each.
 | the same place | ibid., loc. cit., in the same place, ibid. 18 |
 | a step | the next verse, the preceding verse, the same chapter, the following chapter |
 | numbers alone | verse 18, vv. 3-5, ch. 4, 4:2, and each item of "Jo. 1:1, 3; 3:16" |
+| verses of a chapter | verse 2 of chapter 2, vv. 1-2 of the next chapter |
 | another chapter in a list | "John 1.1, 3.16", "John i. 1 and iii. 16", "John i. 1f.; iii. 16" |
 | another chapter in a range | John 1.4-2.2, John i. 4-ii. 2, John i.-ii., vv. 4-2:2 |
 
@@ -51,6 +52,8 @@ You can also type any form that names a book as a target. Some of the rules are 
   latest chapter was in Roman numerals, as in "John i. 1; v. 3". Otherwise it's verse 3, even in
   "John iv. 1-v. 3". It's also a verse in "John (v. 3)" and "John, v. 3".
 - A decimal that follows a citation, as in "John 1:1, 2.5 times", is taken for a chapter and a verse.
+- "Of chapter 2" goes with the one verse or range just before it. So "verses 1 and 2 of chapter 2"
+  is three citations, which you have to correct.
 
 ## What it writes
 These are saved in the `--out` folder about a second after each change, and when you quit.

@@ -2,8 +2,8 @@
 import ./abbreviations { Abbreviations, Meanings }
 import ./numbering { Numerals, Parsed, Reader }
 import ./quotes
-import ./references { Reference, Step }
-import ./tokens { Phrases, Span, is_one_of, skip }
+import ./references { Reference, Step, back_phrases }
+import ./tokens { Span, is_one_of, skip }
 
 pub data Citation { span: Span, line: Int, reference: Reference, quote: Span? }
 
@@ -17,35 +17,11 @@ data OpenList {
   numerals: Numerals?,
 }
 
-const back_phrases: Phrases<Step> = list_back_phrases()
-
 // Capitalized words that may stand before "4:2" without being the name of a book.
 const lead_ins = [
   "see", "cf", "cp", "comp", "compare", "in", "at", "and", "also", "but", "so", "thus", "from",
   "on",
 ]
-
-fn list_back_phrases() -> Phrases<Step> {
-  var phrases = Phrases.new<Step>()
-  for phrase in [
-    "ibid", "ibidem", "ib", "loc. cit", "in the same place", "the same place", "the same passage",
-  ] {
-    _ = phrases.entry(phrase, :same)
-  }
-
-  for (adjectives, verse, chapter) in [
-    ("same", Step.same, Step.same_chapter),
-    ("next following", Step.next_verse, Step.next_chapter),
-    ("previous preceding foregoing", Step.previous_verse, Step.previous_chapter),
-  ] {
-    for adjective in adjectives.words() {
-      _ = phrases.entry("the {adjective} verse", verse)
-      _ = phrases.entry("the {adjective} chapter", chapter)
-    }
-  }
-
-  phrases
-}
 
 // Returns the citations in the order of the text.
 pub fn find(commentary: Str, names: Abbreviations) -> List<Citation> {
@@ -121,8 +97,7 @@ fn list_after(reader: Reader, cited: Parsed<Reference>, numerals: Numerals?) -> 
   separator = if starts_sentence { cited.end } else { skip(reader.words, cited.end, ".") }
   if not is_one_of(reader.words, separator, [",", ";", "and", "&"]) { return none }
 
-  takes_verse =
-    is_one_of(reader.words, cited.end, [",", "and", "&"]) and reader.words[cited.end - 1].key != ")"
+  takes_verse = is_one_of(reader.words, cited.end, [",", "and", "&"]) and not cited.is_closed
   OpenList {
     next: skip(reader.words, separator + 1, "and"),
     verse: if takes_verse { verse } else { none },
@@ -154,7 +129,7 @@ fn back(step: Parsed<Step>) -> Parsed<Reference> { step.with_value(Reference.bac
 
 // "18", "4.2" or "iv. 2"
 fn list_item(reader: Reader, at: Size, list: OpenList) -> Parsed<Step>? {
-  if reader.starts_citation(at) { return none }
+  if reader.starts_citation(at) or reader.verses_with_chapter(at) is not none { return none }
 
   gives_chapter = if reader.is_worded_verse(at) {
     reader.words[at - 1].key == ";" and list.numerals == :roman
@@ -206,9 +181,9 @@ fn phrase(reader: Reader, at: Size) -> Parsed<Step>? {
   worded_step(reader, next) else verses_in_book(reader, next) else reader.range(next) else alone
 }
 
-// "verse 18" or "ch. 4:2"
+// "verse 18", "verse 2 of the next chapter" or "ch. 4:2"
 fn worded_step(reader: Reader, at: Size) -> Parsed<Step>? {
-  if reader.worded_range(at) is some(verses) { return verses }
+  if (reader.verses_with_chapter(at) else reader.worded_range(at)) is some(verses) { return verses }
   found = try reader.worded_locator(at)
   found.with_value(Step.in_book(found.value))
 }

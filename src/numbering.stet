@@ -3,7 +3,7 @@
 // Each function takes the position of a token, and returns what it read with the position after it.
 import ./abbreviations { Abbreviations }
 import ./library
-import ./references { Locator, Point, Step }
+import ./references { Locator, Point, Step, back_phrases }
 import ./tokens { Token, is_one_of, skip }
 
 const verse_words = ["v", "vv", "vs", "ver", "verse", "verses"]
@@ -20,12 +20,14 @@ pub data Parsed<T> {
   end: Size,
   // How its last chapter was written, if it gave one.
   numerals: Numerals? = none,
+  // Whether a bracket or a chapter came after its verses, so that no more of them can be listed.
+  is_closed: Bool = false,
 }
 
-pub type Numerals = arabic | roman
+pub type Numerals = arabic | roman | words
 
 pub fn Parsed.with_value<T, U>(self, take value: U) -> Parsed<U> {
-  Parsed { value, end: @end, numerals: @numerals }
+  Parsed { value, end: @end, numerals: @numerals, is_closed: @is_closed }
 }
 
 // Reads a chapter and its verses, or whole chapters.
@@ -72,10 +74,9 @@ pub fn Reader.set_off_locator(self, at: Size) -> Parsed<Locator>? {
   found = try (@locator(start) else @worded_locator(start))
   if found.value is not :verses(_, _) { return none }
 
-  end = found.end
-  closing = if is_one_of(@words, end - 1, onward_words) { skip(@words, end, ".") } else { end }
+  closing = @after_range(found.end)
   is_bracketed = @words[at].key == "(" and is_one_of(@words, closing, [")"])
-  if is_bracketed { Parsed { ..found, end: closing + 1 } } else { found }
+  if is_bracketed { Parsed { ..found, end: closing + 1, is_closed: true } } else { found }
 }
 
 // The "v. 3" of "John (v. 3)" is a verse, and not chapter 5.
@@ -97,6 +98,36 @@ pub fn Reader.worded_range(self, at: Size) -> Parsed<Step>? {
   @range(try @after_word(at, verse_words))
 }
 
+// Reads "verse 2 of the next chapter" or "vv. 1-2 of chapter 3".
+pub fn Reader.verses_with_chapter(self, at: Size) -> Parsed<Step>? {
+  (first, after_first) = try @number(try @after_word(at, verse_words))
+  (last, after_last) = @range_end(first, after_first)
+  of = @after_range(after_last)
+  if not is_one_of(@words, of, ["of"]) { return none }
+
+  if back_phrases.longest(@words, of + 1) is some((step, end)) {
+    value: Step = match step {
+      :same_chapter => :in_chapter(first, last)
+      :next_chapter => :in_next_chapter(first, last)
+      :previous_chapter => :in_previous_chapter(first, last)
+      else => return none
+    }
+
+    return Parsed { value, end, numerals: :words, is_closed: true }
+  }
+
+  numeral = try @after_word(of + 1, chapter_words)
+  (chapter, end) = try @chapter_number(numeral)
+
+  // "chapters 2-3" and "chapter 2:1" aren't one chapter.
+  is_range = @chapters(numeral) is some(found) and found.end > end
+  has_verse = @numerals(numeral) is :arabic and @chapter_and_verse(numeral) is not none
+  if is_range or has_verse { return none }
+
+  verses = Locator.verses(Point { chapter, verse: first }, Point { chapter, verse: last })
+  Parsed { value: :in_book(verses), end, numerals: @numerals(numeral), is_closed: true }
+}
+
 pub fn Reader.is_worded_verse(self, at: Size) -> Bool {
   @after_word(at, verse_words) is some(digits) and @number(digits) is not none
 }
@@ -109,7 +140,7 @@ pub fn Reader.chapter_and_verse(self, at: Size) -> Parsed<Point>? {
   (verse, end) = match @numerals(at) {
     :roman => try @verse_of_chapter(after)
     :arabic if @words.get(after + 1)?.gap == :nothing => try @number(after + 1)
-    :arabic => return none
+    else => return none
   }
 
   Parsed { value: Point { chapter, verse }, end, numerals: @numerals(at) }
@@ -150,7 +181,10 @@ fn Reader.verse_digits(self, at: Size) -> Size? {
   has_separator = is_one_of(@words, at, [":", ".", ","]) and @words[at].gap is :nothing
   next = if has_separator { at + 1 } else { at }
   starts_sentence = is_one_of(@words, at, ["."]) and (try @words.get(next)).is_capitalized
-  if not starts_sentence and @is_worded_verse(next) { return @after_word(next, verse_words) }
+  if not starts_sentence and @is_worded_verse(next) and @verses_with_chapter(next) is none {
+    return @after_word(next, verse_words)
+  }
+
   if not has_separator or @number(next) is none { return none }
 
   // "Ps. 22, 23:1" is a list.
@@ -177,6 +211,11 @@ fn Reader.range_end(self, first: Size, at: Size) -> (Size, Size) {
   }
 
   (first, if is_one_of(@words, at, ["ff", "sqq"]) { at + 1 } else { at })
+}
+
+// Goes from the end of a range past the period of its "f.", if it has one.
+fn Reader.after_range(self, end: Size) -> Size {
+  if is_one_of(@words, end - 1, onward_words) { skip(@words, end, ".") } else { end }
 }
 
 // "16b" is a part of verse 16, but "3rd" isn't a number of a citation.

@@ -314,3 +314,10 @@ test "any worded verses, of any chapter, are one citation" {
     expect wordings(text).ends_with("|{verses} of {chapter}")
   }
 }
+
+test "a verse is joined only to a single chapter" {
+  expect wordings("verse 1 of chapter 2, verse 16 of chapter 3")
+    == "verse 1 of chapter 2|verse 16 of chapter 3"
+  rest = each("chapters 1-2", "chapter 2:1", "the same passage", "Joel 1")
+  expect wordings("verse 2 of {rest}") == "verse 2|{rest}"
+}

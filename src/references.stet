@@ -1,6 +1,7 @@
 // What a reference says, and which passage that comes to in a given book or after a given passage.
 import ./abbreviations { Meanings }
 import ./library { Library, Passage, Place, is_supplied }
+import ./tokens { Phrases }
 
 pub type Reference = named(Meanings, Locator) | back(Step)
 
@@ -18,8 +19,35 @@ pub type Step =
   | next_chapter
   | previous_chapter
   | in_chapter(from: Size, to: Size)
+  | in_next_chapter(from: Size, to: Size)
+  | in_previous_chapter(from: Size, to: Size)
+  // From a verse of the same chapter to one of any, as in "vv. 36-4:2".
   | from_verse(from: Size, to: Point)
   | in_book(Locator)
+
+pub const back_phrases: Phrases<Step> = list_back_phrases()
+
+fn list_back_phrases() -> Phrases<Step> {
+  var phrases = Phrases.new<Step>()
+  for phrase in [
+    "ibid", "ibidem", "ib", "loc. cit", "in the same place", "the same place", "the same passage",
+  ] {
+    _ = phrases.entry(phrase, :same)
+  }
+
+  for (adjectives, verse, chapter) in [
+    ("same", Step.same, Step.same_chapter),
+    ("next following", Step.next_verse, Step.next_chapter),
+    ("previous preceding foregoing", Step.previous_verse, Step.previous_chapter),
+  ] {
+    for adjective in adjectives.words() {
+      _ = phrases.entry("the {adjective} verse", verse)
+      _ = phrases.entry("the {adjective} chapter", chapter)
+    }
+  }
+
+  phrases
+}
 
 pub fn locate(texts: Library, book: Size, locator: Locator) -> Passage? {
   match locator {
@@ -43,6 +71,9 @@ pub fn follow(texts: Library, cited: Passage, step: Step) -> Passage? {
     :next_chapter => texts.chapters(end.book, end.chapter + 1, end.chapter + 1)
     :previous_chapter => texts.chapters(start.book, start.chapter - 1, start.chapter - 1)
     :in_chapter(from, to) => verses(texts, end.book, end.chapter, from, to)
+    :in_next_chapter(from, to) => verses(texts, end.book, try Size.of(end.chapter + 1), from, to)
+    :in_previous_chapter(from, to) =>
+      verses(texts, start.book, try Size.of(start.chapter - 1), from, to)
     :from_verse(verse, to) => texts.between(Place { ..end, verse }, to.in_book(end.book))
     :in_book(locator) => locate(texts, end.book, locator)
   }
