@@ -34,7 +34,10 @@
   they're in quotation marks, close to the citation and in its paragraph.
 - A name before "24:3" that isn't in the list is queued too. Only a quotation can give it a proposal.
 - A figure with no full stop goes with a numbered book's name if that begins a citation, so
-  "Gen. i. 1 John 1:5" is Genesis 1 and 1 John 1:5. A small "i." never numbers a book.
+  "Gen. i. 1 John 1:5" is Genesis 1 and 1 John 1:5. But a Roman chapter keeps its verse before
+  "St. John 1:5" or "John (1:5)". A small "i." never numbers a book.
+- A name that the list spells with a figure and a full stop, such as "1. Mose", is read as that name
+  even at the start of a line.
 - With "Joh. = John" or "1 Joh. = 1 John" in the list, "2 Joh." means 2 John, unless the list gives
   it a meaning of its own. Nothing is inferred from a line such as "3 Reg. = 1 Kings".
 - A range needs both of its ends in the texts, but not every verse between. "16f." is 16 and 17,

@@ -47,6 +47,7 @@ fn Reader.chapters(self, at: Size) -> Parsed<Locator>? {
   dash = skip(@words, after, ".")
   if @numerals(at) is :roman
       and is_one_of(@words, dash, dashes)
+      and not @is_worded_verse(dash + 1)
       and @roman_number(dash + 1) is some((last, end))
       and @words[dash + 1].is_capitalized == @words[at].is_capitalized
       and (last > first or not @is_lone_capital(dash + 1)) {
@@ -147,10 +148,11 @@ pub fn Reader.chapter_and_verse(self, at: Size) -> Parsed<Point>? {
 }
 
 // The 1 of "1 Cor. 13" isn't a number of the citation before it, but that of "i. 1. John" is.
-pub fn Reader.starts_citation(self, at: Size) -> Bool {
-  if abbreviations.is_stopped_figure(@words, at) and @names.listed_name_at(@words, at) is none {
-    return false
-  }
+// `only_plain` leaves out the forms that could be about a man: "1 St. John" and "1 John (1:5)".
+pub fn Reader.starts_citation(self, at: Size, only_plain: Bool = false) -> Bool {
+  is_doubtful = abbreviations.is_stopped_figure(@words, at)
+    or (only_plain and is_one_of(@words, at + 1, ["st"]))
+  if is_doubtful and @names.listed_name_at(@words, at) is none { return false }
 
   (_, after) = @names.name_at(@words, at) else return false
   next = skip(@words, after, ".")
@@ -159,7 +161,7 @@ pub fn Reader.starts_citation(self, at: Size) -> Bool {
   // This doesn't read the locator, which could ask in turn about every citation after it.
   start = @after_set_off(next) else next
   (_, end) = @chapter_number(@after_word(start, chapter_words) else start) else return false
-  start == next or @verse_digits(end) is not none
+  start == next or (not only_plain and @verse_digits(end) is not none)
 }
 
 // Only a shortened word takes a period. After "verse", one ends the sentence.
@@ -173,7 +175,10 @@ fn Reader.verse_of_chapter(self, at: Size) -> (Size, Size)? {
   digits = try @verse_digits(at)
   stands_apart =
     digits == at + 1 and @words[at].kind is :mark and @words[digits].gap is not :nothing
-  if stands_apart and @starts_citation(digits) { none } else { @number(digits) }
+
+  // A figure after "i." is nearly always its verse.
+  only_plain = @words[at].key == "." and @numerals(at - 1) is :roman
+  if stands_apart and @starts_citation(digits, only_plain) { none } else { @number(digits) }
 }
 
 // Where the verse would be, after a chapter's number.

@@ -144,6 +144,11 @@ test "each kind of citation keeps the number that ends it" {
   expect proposed("Gen. 1:1; {ending}. John 1:5") == proposed("Gen. 1:1; {ending}") + "; John 1:5"
 }
 
+test "a Roman chapter keeps its verse before a name that could be a man's" {
+  expect proposed("In Gen. i. 1 {each("St. John i. 5", "John (1:5)")}") == "Genesis 1:1; John 1:5"
+  expect proposed("Gen. i. 1 {each("John", "Jo.", "Joh.")} 1:5") == "Genesis 1:1-5; 1 John 1:5"
+}
+
 test "a list or a range keeps its second chapter" {
   expect proposed("See John 1.1, 3.16 and 10.11. Then John i. 1, iii. 16, and the next verse.")
     == "John 1:1; John 3:16; John 10:11; John 1:1; John 3:16; John 3:17"
@@ -259,6 +264,7 @@ test "elsewhere v. 3 is a verse" {
     "John i. 1, ",
     "John i. 1; and ",
     "John i. 1-",
+    "John i. - ",
     "John ii. 1, 1:1; ",
     "John i. 1. In verse 2; ",
   )
