@@ -50,6 +50,18 @@ test "a decision isn't given to the same words in another sentence" {
   expect stale == [Stale { line: 1, wording: "Jo. 1:1", reason: :citation_gone }]
 }
 
+test "a decision about a half-read citation is stale if its wording has changed, or else reopened" {
+  saved = [
+    `{"citations":[{"line":1,"site":{"before":"Joel (","wording":"1:3","after":") Jo. i. 1;"},`,
+    `"state":{"confirmed":{"book":"Joel","from":[1,3],"to":[1,3]}}},`,
+    `{"line":1,"site":{"before":"(1:3) Jo. i. 1;","wording":"v. 3","after":""},`,
+    `"state":{"confirmed":{"book":"John","from":[1,3],"to":[1,3],"follows":"previous"}}}]}`,
+  ]
+  (queue, stale) = restored(saved.join(""), "Joel (1:3) Jo. i. 1; v. 3")
+  expect stale == [Stale { line: 1, wording: "1:3", reason: :citation_gone }]
+  expect summary(queue) == "Joel 1:3?; Joel 1:1?; nothing!"
+}
+
 test "a link to a passage that's no longer supplied is stale" {
   (from, to) = each(("Genesis", "Exodus"), ("[1,1]", "[1,9]"))
   (queue, stale) = restored(encode(confirmed("Gen. 1:1")).replace(from, to), "Gen. 1:1")
