@@ -20,6 +20,7 @@
 - The commentary is in English, and passages are numbered by book, chapter and verse.
 - "Ps. 23, 24" is chapter 23, verse 24, and not two chapters. But "Ps. 22, 23:1" and
   "Ps. 22, 23.1" are lists of a chapter and a verse, if there's a space after the comma.
+- Only a citation with numbers begins a list, so "the next verse, 2.5 times" is one citation.
 - A lone number isn't a list's next verse after a semicolon, a closing bracket or the period of "f.".
 - Only back references depend on other citations. Once "Jo. 3:16" is confirmed as John, a change of
   context doesn't reopen it. A citation that nobody has decided is ranked again.

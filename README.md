@@ -75,4 +75,5 @@ files. Checked at run time: nothing outside that folder is written, and no input
 Only tested: reading the inputs, finding citations and quotations, which verse a phrase comes to,
 the ranking, undo, the screen, the text of the two files, that wording is shown and exported as it
 was written, and that decisions survive a restart, a failing disk and edits to the inputs. One test
-runs 30,000 citations against texts the size of a Bible.
+runs 30,000 citations against texts the size of a Bible. Generated texts test that citations never
+overlap, and that a list or a range gives the same passages as 3:16, 3.16 or iii. 16.
