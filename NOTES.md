@@ -3,10 +3,6 @@
 ## Open questions
 - **Should an editor be able to mark a citation that wasn't found?** Taken as no. One in a form that
   README.md doesn't list, such as "the fifth verse", isn't in the queue.
-- **Is the "v. 3" of "John (v. 3)" or "John, v. 3" chapter 5?** Taken as no, since it isn't after a
-  semicolon. It's verse 3 of the chapter that was cited last. "John v. 3" is John 5:3.
-- **In "Gen. 1:2, 3. John 1:5", does the 3 end the list or number the book?** Taken as the list's
-  last verse if it's above the verse before it. So "Gen. 1:2, 1. John 1:5" cites 1 John.
 
 ## Rules that must always hold
 1. Every link points to a passage that exists in the supplied texts.
@@ -22,6 +18,10 @@
   "Ps. 22, 23.1" are lists of a chapter and a verse, if there's a space after the comma.
 - Only a citation with numbers begins a list, so "the next verse, 2.5 times" is one citation.
 - A lone number isn't a list's next verse after a semicolon, a closing bracket or the period of "f.".
+- The "v. 3" of "John (v. 3)" or "John, v. 3" is verse 3 of the chapter that was cited last, but
+  "John v. 3" is John 5:3. "v. 3" is the one exception to a list reading the same in each style.
+- In "Gen. 1:2, 3. John 1:5", the figure is the list's last verse, since it's above the verse before
+  it. "Gen. 1:2, 1. John 1:5" cites 1 John.
 - Only back references depend on other citations. Once "Jo. 3:16" is confirmed as John, a change of
   context doesn't reopen it. A citation that nobody has decided is ranked again.
 - A back reference follows the nearest citation before it that wasn't dismissed. If that has no
