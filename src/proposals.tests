@@ -327,3 +327,48 @@ test "a verse is joined only to a single chapter" {
   rest = each("chapters 1-2", "chapter 2:1", "the same passage", "Joel 1")
   expect wordings("verse 2 of {rest}") == "verse 2|{rest}"
 }
+
+test "a book after a chapter's number is the book that's cited" {
+  text = "See John 1:1. In chapter 2 of Jonah he prays, and verse 2 gives his words."
+  expect proposed(text) == "John 1:1; Jonah 2:1-2; Jonah 2:2"
+  expect wordings(text) == "John 1:1|chapter 2 of Jonah|verse 2"
+  expect after_typing(text, "Genesis 1:1") == "Genesis 1:1; Jonah 2:1-2; Jonah 2:2"
+}
+
+test "a book and a chapter after a verse are the ones that are cited" {
+  text = "See John 1:1. David is fearless in verse 4 of Psalm 23, and fed in the next verse."
+  expect proposed(text) == "John 1:1; Psalms 23:4; Psalms 23:5"
+  expect wordings(text) == "John 1:1|verse 4 of Psalm 23|the next verse"
+  expect after_typing(text, "verse 4 of Psalm 23") == "Psalms 23:4; Psalms 23:4; Psalms 23:5"
+}
+
+test "a book may come last in several ways" {
+  cited = [
+    "vv. 1-2 of Jonah ii.",
+    "verse 2 of chapter 2 of St. John",
+    "chapter 1, verse 2 of the book of Job",
+    "ch. 1:5 of I. John",
+  ]
+  expect proposed("See Gen. 1:1, then {cited.join(", then ")}.")
+    == "Genesis 1:1; Jonah 2:1-2; John 2:2; Job 1:2; 1 John 1:5"
+}
+
+test "an ambiguous name that comes last offers each of its books" {
+  text = "In chapter 1 of Jo. we read it, and in verse 3 again."
+  queue = queue_of(text)
+  expect proposed(text) == "John 1:1-5; John 1:3"
+  expect queue.candidates(0).map(offered => queue.work.texts.label(offered.target))
+    == ["John 1:1-5", "Joel 1:1-5", "Jonah 1:1-17", "Job 1:1-2"]
+  expect after_typing(text, "Joel 1:1-5") == "Joel 1:1-5; Joel 1:3!"
+}
+
+test "a chapter that its book lacks isn't looked for in the book before" {
+  expect proposed("See John 1:1, then chapter 3 of Jonah, and ibid.")
+    == "John 1:1; nothing; nothing"
+}
+
+test "a name isn't joined if it lacks a chapter, isn't known or has numbers of its own" {
+  text = "See Gen. 1:1. He speaks in verse 3 of John, in chapter 1 of Adam, "
+    + "and in verse 4 of John 3:16."
+  expect proposed(text) == "Genesis 1:1; Genesis 1:3; Genesis 1:1-5; Genesis 1:4; John 3:16"
+}
