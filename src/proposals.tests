@@ -1,8 +1,10 @@
 // Each way of citing, from a commentary's words to the passages that are proposed.
 import ./abbreviations
+import ./citations
 import ./commentary { Commentary }
 import ./desk { Desk }
 import ./fixtures { sample_library, sample_list, summary }
+import ./ranking
 import ./review { Review }
 
 fn queue_of(text: Str) -> Review {
@@ -371,4 +373,98 @@ test "a name isn't joined if it lacks a chapter, isn't known or has numbers of i
   text = "See Gen. 1:1. He speaks in verse 3 of John, in chapter 1 of Adam, "
     + "and in verse 4 of John 3:16."
   expect proposed(text) == "Genesis 1:1; Genesis 1:3; Genesis 1:1-5; Genesis 1:4; John 3:16"
+}
+
+// Each has a chapter and a verse that one of its books has, unless it wasn't supplied.
+const cited_names: List<(Text, Int, Int)> = [
+  ("John", 1, 1),
+  ("John", 5, 3),
+  ("John", 10, 11),
+  ("Jon.", 2, 1),
+  ("Jo.", 1, 2),
+  ("Jo.", 2, 1),
+  ("Job", 2, 1),
+  ("Jud.", 1, 2),
+  ("Ecclus.", 1, 1),
+  ("1 Jo.", 1, 5),
+  ("I. John", 1, 5),
+  ("First John", 1, 5),
+  ("1 St. John", 1, 5),
+  ("2 Joh.", 1, 5),
+]
+
+const titles = [
+  "", "the book of ", "the Book of ", "the gospel of ", "the Gospel of St. ", "St. ", "St ",
+]
+
+type Order = chapter | chapters | numbers | chapter_first | verse_first | verse_of_name
+type Figures = arabic | small | stopped | capital
+
+data Cited { name: u8, title: u8, order: Order, figures: Figures, range: u8, joiner: u8 }
+
+// Writes one citation twice, with its name first and with its name last.
+fn both_ways(cited: Cited) -> (Text, Text) {
+  (name, number, verse) = cited_names[cited.name % cited_names.size]
+  book = "{titles[cited.title % titles.size]}{name}"
+  chapter: Text = match cited.figures {
+    :arabic => "{number}"
+    :small => numerals[number]
+    :stopped => "{numerals[number]}."
+    :capital => numerals[number].upper_ascii()
+  }
+
+  ranges = ["{verse}", "{verse}-{verse + 1}", "{verse}f.", "{verse}ff."]
+  verses = ranges[cited.range % ranges.size]
+  first = "{name} {number}:{verses}"
+  match cited.order {
+    :chapter => ("{name} {number}", "chapter {chapter} of {book}")
+    :chapters => ("{name} 1-{number}", "chs. 1-{number} of {book}")
+    :numbers => (first, "ch. {chapter.trim_suffix(".")}:{verses} of {book}")
+    :chapter_first => (first, "chapter {chapter.trim_suffix(".")}, verse {verses} of {book}")
+    :verse_first => (first, "verse {verses} of chapter {chapter} of {book}")
+    :verse_of_name => (first, "v. {verses} of {book} {chapter}")
+  }
+}
+
+// What's offered for each citation, and what each choice would follow.
+fn offers(text: Str) -> List<List<ranking.Candidate>> {
+  queue = queue_of(text)
+  List.filled_by(queue.entries.size, at => queue.candidates(at))
+}
+
+// What stands between two citations, and the back reference in it.
+const joiners = [
+  (", ", ""),
+  ("; ", ""),
+  (" and ", ""),
+  (".\n", ""),
+  (" (", ""),
+  (", ibid., ", "ibid"),
+  (", and verse 2 again, ", "verse 2"),
+  (". So says David. ", ""),
+]
+
+test "the same passages are offered whether the book comes first or last" (drawn: List<Cited>) {
+  var name_first = "Gen. 1:1", name_last = "Gen. 1:1", expected = "Gen. 1:1"
+  for cited in drawn {
+    (first, last) = both_ways(cited)
+    (joiner, between) = joiners[cited.joiner % joiners.size]
+    name_first.add(" then {between} then {first}")
+    name_last.add(joiner + last)
+    if not between.is_empty() { expected.add("|{between}") }
+    expected.add("|{last.trim_suffix(".")}")
+  }
+
+  expect (name_last, wordings(name_last)) == (name_last, expected)
+  expect offers(name_last) == offers(name_first)
+}
+
+test "a typed target means the same whether the book comes first or last" (cited: Cited) {
+  (first, last) = both_ways(cited)
+  names = queue_of("").work.names
+  meant = citations.parse(first, names)
+  expect meant is not none
+  for typed in [last, last.lower_ascii()] {
+    expect (typed, citations.parse(typed, names)) == (typed, meant)
+  }
 }

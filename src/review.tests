@@ -89,6 +89,8 @@ table Phrase | text: Str {
   ahead      | "verse 2 of the next chapter"
   behind     | "verse 3 of the previous chapter"
   numbered   | "verse 1 of chapter 2"
+  book_last  | "verse 3 of chapter 2 of X"
+  both_last  | "verse 1 of B 2"
 }
 
 type Action = set(Spot) | follow | follow_one(u8) | outside | dismiss | reset
@@ -118,7 +120,7 @@ fn meaning(phrases: [Phrase], memories: [Memory], proposed: [Entry], at: Int) ->
   if not 0 <= from < at { return none }
   (book, chapter, number) = try meaning(phrases, memories, proposed, from)
   match phrases[at] {
-    :named => none
+    :named | :book_last | :both_last => none
     :same => (book, chapter, number)
     :next if number < 3 => (book, chapter, number + 1)
     :next => (book, try Chapter.of(chapter + 1), 1)
