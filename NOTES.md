@@ -11,6 +11,8 @@
 4. Nothing is published as a link unless an editor confirmed that very passage.
 5. The file of links and the reverse index list the same links.
 6. An editor's decisions aren't lost, or moved to another citation, between sittings.
+7. Citations never overlap, and each link's wording is the commentary's own.
+8. The same passages are proposed whether the book and chapter come before the verses or after them.
 
 ## Other rules
 - The commentary is in English, and passages are numbered by book, chapter and verse.
@@ -22,6 +24,10 @@
   "John v. 3" is John 5:3. "v. 3" is the one exception to a list reading the same in each style.
 - In "Gen. 1:2, 3. John 1:5", the figure is the list's last verse, since it's above the verse before
   it. "Gen. 1:2, 1. John 1:5" cites 1 John.
+- Numbers that have their book after them don't go with a name or an "ibid." before them. So
+  "chapter 1 of John, chapter 2 of Jonah" and "ibid., v. 4 of Psalm 23" are two citations each.
+- A lone capital is a chapter in "chapter I of John" and "verse 11 of John X". But an I after the
+  name is the pronoun if an apostrophe or any word but "and" follows, as in "verse 3 of John I find".
 - Only back references depend on other citations. Once "Jo. 3:16" is confirmed as John, a change of
   context doesn't reopen it. A citation that nobody has decided is ranked again.
 - A back reference follows the nearest citation before it that wasn't dismissed. If that has no

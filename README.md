@@ -37,6 +37,9 @@ All are UTF-8 text, and sample/ has one of each.
 | a step | the next verse, the preceding verse, the same chapter, the following chapter |
 | numbers alone | verse 18, vv. 3-5, ch. 4, 4:2, and each item of "Jo. 1:1, 3; 3:16" |
 | verses of a chapter | verse 2 of chapter 2, vv. 1-2 of the next chapter |
+| a book after its chapter | chapter 2 of Jonah, chs. 1-2 of Jon., ch. 2:1 of the book of Jonah |
+| the same, with a verse | chapter 2, verse 1 of St. John; verse 2 of chapter 2 of the Gospel of John |
+| a book and a chapter after a verse | verse 4 of Psalm 23, vv. 1-2 of Jonah ii. |
 | another chapter in a list | "John 1.1, 3.16", "John i. 1 and iii. 16", "John i. 1f.; iii. 16" |
 | another chapter in a range | John 1.4-2.2, John i. 4-ii. 2, John i.-ii., vv. 4-2:2 |
 
@@ -52,6 +55,12 @@ You can also type any form that names a book as a target. Some of the rules are 
   latest chapter was in Roman numerals, as in "John i. 1; v. 3". Otherwise it's verse 3, even in
   "John iv. 1-v. 3". It's also a verse in "John (v. 3)" and "John, v. 3".
 - A decimal that follows a citation, as in "John 1:1, 2.5 times", is taken for a chapter and a verse.
+- A known name after a numbered chapter and "of" is taken for the book, even in "chapter 1 of John
+  the Baptist". Only "the book of", "the Gospel of" and "St." may come between. The name is passed
+  over if the verse has no chapter ("verse 3 of John") or the chapter no number ("the next chapter
+  of John"), and so is an unknown one ("chapter 1 of Adam"). Those are back references.
+- So are the numbers before a name that begins a citation of its own, as in "verse 4 of John 3:16".
+  That includes "verse 4 of Psalm 23, 3 days later" and "chapter 2 of Jonah. Chapter 1 tells".
 - "Of chapter 2" goes with the one verse or range just before it. So "verses 1 and 2 of chapter 2"
   is three citations, which you have to correct.
 

@@ -129,7 +129,7 @@ fn number_at(words: [Token], at: Size) -> (Size, Size)? {
   (number, if takes_stop { skip(words, at + 1, ".") } else { at + 1 })
 }
 
-fn skip_saint(words: [Token], at: Size) -> Size {
+pub fn skip_saint(words: [Token], at: Size) -> Size {
   if is_one_of(words, at, ["st"]) { skip(words, at + 1, ".") } else { at }
 }
 

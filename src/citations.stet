@@ -31,7 +31,7 @@ pub fn find(commentary: Str, names: Abbreviations) -> List<Citation> {
 
     // The commentary's first word begins a line too, even after a byte-order mark.
     if edit words.get(skip(words, 0, "\u{feff}")) is some(first) { first.gap = :line_break }
-    scanned = scan(Reader { words, names })
+    scanned = scan(Reader(words, names))
     quoted = quotes.attach(words, scanned.map(((span, _)) => span))
     for at, (span, reference) in scanned {
       line += commentary[counted_to..span.start].count("\n")
@@ -46,13 +46,22 @@ pub fn find(commentary: Str, names: Abbreviations) -> List<Citation> {
 // Reads text that's a reference and nothing else, as when an editor types one.
 pub fn parse(typed: Str, names: Abbreviations) -> Reference? {
   var words = tokens.split(typed)
-  for edit word in words { word.is_capitalized = true }
 
-  // Only the name needs capitals. With one, a short chapter number would be taken for an initial.
-  (_, after) = try names.name_at(words, 0)
-  for edit word in words[after..] { word.is_capitalized = false }
-  found = try named(Reader { words, names }, 0)
-  if skip(words, found.end, ".") == words.size { found.value } else { none }
+  // Only the name needs capitals, wherever it is. With one, a short chapter number would be taken
+  // for an initial.
+  var capitals = copy words
+  for edit word in capitals { word.is_capitalized = true }
+  for start in 0..words.size {
+    (_, end) = names.name_at(capitals, start) else continue
+    for at, edit word in words { word.is_capitalized = start <= at < end }
+    reader = Reader(words, names)
+    found = reader.numbers_first.get(0) else named(reader, 0) else continue
+    if found.value is :named(_, _) and skip(words, found.end, ".") == words.size {
+      return found.value
+    }
+  }
+
+  none
 }
 
 fn paragraphs(text: Str) -> List<Span> {
@@ -116,11 +125,10 @@ fn last_verse(reference: Reference) -> Size? {
 
 // Like those below it, this returns what starts at a token.
 fn reference_at(reader: Reader, at: Size, list: OpenList?) -> Parsed<Reference>? {
+  if reader.numbers_first.get(at) is some(found) { return found }
   if list is some(open) and list_item(reader, at, open) is some(step) { return back(step) }
-  if named(reader, at) is some(found) { return found }
-  if (phrase(reader, at) else worded_step(reader, at) else bare_step(reader, at)) is some(step) {
-    return back(step)
-  }
+  if (named(reader, at) else phrase(reader, at)) is some(found) { return found }
+  if (worded_step(reader, at) else bare_step(reader, at)) is some(step) { return back(step) }
 
   unlisted(reader, at)
 }
@@ -129,7 +137,7 @@ fn back(step: Parsed<Step>) -> Parsed<Reference> { step.with_value(Reference.bac
 
 // "18", "4.2" or "iv. 2"
 fn list_item(reader: Reader, at: Size, list: OpenList) -> Parsed<Step>? {
-  if reader.starts_citation(at) or reader.verses_with_chapter(at) is not none { return none }
+  if reader.starts_citation(at) { return none }
 
   gives_chapter = if reader.is_worded_verse(at) {
     reader.words[at - 1].key == ";" and list.numerals == :roman
@@ -152,38 +160,28 @@ fn list_item(reader: Reader, at: Size, list: OpenList) -> Parsed<Step>? {
 // "Jo. 3:16", "John, chapter 3" or "John (3:16)"
 fn named(reader: Reader, at: Size) -> Parsed<Reference>? {
   (meanings, after) = try reader.names.name_at(reader.words, at)
-  next = skip(reader.words, after, ".")
-
-  // A name may end a line's last sentence, and the next line begin "4. A note".
-  if next > after and is_note_number(reader, next) { return none }
-  found = try (reader.locator(next)
-    else reader.worded_locator(skip(reader.words, next, ","))
-    else reader.set_off_locator(next))
+  found = try reader.locator_after_name(after)
   found.with_value(Reference.named(meanings, found.value))
 }
 
-fn is_note_number(reader: Reader, at: Size) -> Bool {
-  reader.words.get(at) is some(token)
-    and token.kind is :number
-    and token.gap is :line_break
-    and is_one_of(reader.words, at + 1, ["."])
-    and reader.words.get(at + 2)?.kind == :word
-}
-
-// "the next verse", "ibid." or "ibid., v. 18"
-fn phrase(reader: Reader, at: Size) -> Parsed<Step>? {
+// "the next verse", "ibid.", "ibid., v. 18" or "ibid., v. 2 of chapter 4"
+fn phrase(reader: Reader, at: Size) -> Parsed<Reference>? {
   (step, end) = try back_phrases.longest(reader.words, at)
   alone = Parsed { value: step, end }
   next = skip(reader.words, skip(reader.words, end, "."), ",")
   is_latin = not is_one_of(reader.words, at, ["in", "the"])
-  if not is_latin or reader.starts_citation(next) or is_note_number(reader, next) { return alone }
+  starts_another = reader.starts_citation(next) or reader.has_book_last(next)
+  if not is_latin or starts_another or reader.is_note_number(next) { return back(alone) }
+  if reader.numbers_first.get(next) is some(found) { return found }
 
-  worded_step(reader, next) else verses_in_book(reader, next) else reader.range(next) else alone
+  back(
+    worded_step(reader, next) else verses_in_book(reader, next) else reader.range(next) else alone
+  )
 }
 
-// "verse 18", "verse 2 of the next chapter" or "ch. 4:2"
+// "verse 18" or "ch. 4:2"
 fn worded_step(reader: Reader, at: Size) -> Parsed<Step>? {
-  if (reader.verses_with_chapter(at) else reader.worded_range(at)) is some(verses) { return verses }
+  if reader.worded_range(at) is some(verses) { return verses }
   found = try reader.worded_locator(at)
   found.with_value(Step.in_book(found.value))
 }

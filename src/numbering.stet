@@ -1,9 +1,11 @@
 // Reads the numbers of a citation, such as "3:16-18", "iii. 16" or "chapter 3, verse 16".
 //
 // Each function takes the position of a token, and returns what it read with the position after it.
-import ./abbreviations { Abbreviations }
+part numbers_first
+
+import ./abbreviations { Abbreviations, Meanings }
 import ./library
-import ./references { Locator, Point, Step, back_phrases }
+import ./references { Locator, Point, Reference, Step, back_phrases }
 import ./tokens { Token, is_one_of, skip }
 
 const verse_words = ["v", "vv", "vs", "ver", "verse", "verses"]
@@ -12,7 +14,24 @@ const onward_words = ["f", "ff", "sq", "sqq"]
 const dashes = ["-", "‐", "‑", "‒", "–"]
 
 // One paragraph's tokens.
-pub data Reader { words: [Token], names: read Abbreviations }
+pub type Reader {
+  pub readonly words: [Token],
+  pub readonly names: read Abbreviations,
+  // The citations whose chapter or book comes after an "of", by where they start.
+  pub readonly numbers_first: Map<Size, Parsed<Reference>>,
+}
+
+pub fn Reader.new(words: [Token], names: Abbreviations) -> Reader {
+  // Where one of these ends depends on the next, as in "chapter 1 of John, chapter 2 of Jonah". So
+  // they're read from the last to the first.
+  var reader = Reader { words, names, numbers_first: Map() }
+  for at in reverse 0..words.size {
+    found = reader.verses_first(at) else reader.chapter_first(at) else continue
+    reader.numbers_first[at] = found
+  }
+
+  reader
+}
 
 // What was read, and the position after it.
 pub data Parsed<T> {
@@ -30,8 +49,29 @@ pub fn Parsed.with_value<T, U>(self, take value: U) -> Parsed<U> {
   Parsed { value, end: @end, numerals: @numerals, is_closed: @is_closed }
 }
 
+// Reads what follows a book's name: " 3:16", ", chapter 3" or " (3:16)".
+pub fn Reader.locator_after_name(self, at: Size) -> Parsed<Locator>? {
+  next = try @after_name(at)
+  @locator(next) else @worded_locator(skip(@words, next, ",")) else @set_off_locator(next)
+}
+
+// Goes past a name's period. But that may end a line, and the next line begin "4. A note".
+fn Reader.after_name(self, at: Size) -> Size? {
+  next = skip(@words, at, ".")
+  if next > at and @is_note_number(next) { none } else { next }
+}
+
+pub fn Reader.is_note_number(self, at: Size) -> Bool {
+  @words.get(at) is some(token)
+    and token.kind is :number
+    and token.gap is :line_break
+    and is_one_of(@words, at + 1, ["."])
+    and @words.get(at + 2)?.kind == :word
+}
+
 // Reads a chapter and its verses, or whole chapters.
 pub fn Reader.locator(self, at: Size) -> Parsed<Locator>? {
+  if @has_book_last(at) { return none }
   (chapter, after_chapter) = try @chapter_number(at)
   (verse, after) = @verse_of_chapter(after_chapter) else return @chapters(at)
   from = Point { chapter, verse }
@@ -66,11 +106,11 @@ fn Reader.is_lone_capital(self, at: Size) -> Bool {
 
 // Reads a locator after "chapter" or the like.
 pub fn Reader.worded_locator(self, at: Size) -> Parsed<Locator>? {
-  @locator(try @after_word(at, chapter_words))
+  if @has_book_last(at) { none } else { @locator(try @after_word(at, chapter_words)) }
 }
 
 // Reads the ", 1:3" or "(1:3)" after a name. A lone number there isn't a citation.
-pub fn Reader.set_off_locator(self, at: Size) -> Parsed<Locator>? {
+fn Reader.set_off_locator(self, at: Size) -> Parsed<Locator>? {
   start = try @after_set_off(at)
   found = try (@locator(start) else @worded_locator(start))
   if found.value is not :verses(_, _) { return none }
@@ -97,36 +137,6 @@ pub fn Reader.range(self, at: Size) -> Parsed<Step>? {
 // Reads a range after "verse" or the like.
 pub fn Reader.worded_range(self, at: Size) -> Parsed<Step>? {
   @range(try @after_word(at, verse_words))
-}
-
-// Reads "verse 2 of the next chapter" or "vv. 1-2 of chapter 3".
-pub fn Reader.verses_with_chapter(self, at: Size) -> Parsed<Step>? {
-  (first, after_first) = try @number(try @after_word(at, verse_words))
-  (last, after_last) = @range_end(first, after_first)
-  of = @after_range(after_last)
-  if not is_one_of(@words, of, ["of"]) { return none }
-
-  if back_phrases.longest(@words, of + 1) is some((step, end)) {
-    value: Step = match step {
-      :same_chapter => :in_chapter(first, last)
-      :next_chapter => :in_next_chapter(first, last)
-      :previous_chapter => :in_previous_chapter(first, last)
-      else => return none
-    }
-
-    return Parsed { value, end, numerals: :words, is_closed: true }
-  }
-
-  numeral = try @after_word(of + 1, chapter_words)
-  (chapter, end) = try @chapter_number(numeral)
-
-  // "chapters 2-3" and "chapter 2:1" aren't one chapter.
-  is_range = @chapters(numeral) is some(found) and found.end > end
-  has_verse = @numerals(numeral) is :arabic and @chapter_and_verse(numeral) is not none
-  if is_range or has_verse { return none }
-
-  verses = Locator.verses(Point { chapter, verse: first }, Point { chapter, verse: last })
-  Parsed { value: :in_book(verses), end, numerals: @numerals(numeral), is_closed: true }
 }
 
 pub fn Reader.is_worded_verse(self, at: Size) -> Bool {
@@ -186,7 +196,7 @@ fn Reader.verse_digits(self, at: Size) -> Size? {
   has_separator = is_one_of(@words, at, [":", ".", ","]) and @words[at].gap is :nothing
   next = if has_separator { at + 1 } else { at }
   starts_sentence = is_one_of(@words, at, ["."]) and (try @words.get(next)).is_capitalized
-  if not starts_sentence and @is_worded_verse(next) and @verses_with_chapter(next) is none {
+  if not starts_sentence and @is_worded_verse(next) and not @numbers_first.has(next) {
     return @after_word(next, verse_words)
   }
 

@@ -4,7 +4,7 @@ import ./fixtures { sample_names }
 fn read(text: Str) -> Text {
   words = tokens.split(text)
   names = sample_names()
-  found = Reader { words, names }.locator(0) else return "no locator"
+  found = Reader(words, names).locator(0) else return "no locator"
   numbers = match found.value {
     :verses(from, to) => "{from.chapter}:{from.verse}-{to.chapter}:{to.verse}"
     :chapters(from, to) => "{from}-{to}"

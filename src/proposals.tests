@@ -326,7 +326,7 @@ test "any worded verses, of any chapter, are one citation" {
 test "a verse is joined only to a single chapter" {
   expect wordings("verse 1 of chapter 2, verse 16 of chapter 3")
     == "verse 1 of chapter 2|verse 16 of chapter 3"
-  rest = each("chapters 1-2", "chapter 2:1", "the same passage", "Joel 1")
+  rest = each("chapters 1-2", "chapter 2:1", "the same passage", "Joel 1:2", "Jonah 1-2")
   expect wordings("verse 2 of {rest}") == "verse 2|{rest}"
 }
 
@@ -467,4 +467,34 @@ test "a typed target means the same whether the book comes first or last" (cited
   for typed in [last, last.lower_ascii()] {
     expect (typed, citations.parse(typed, names)) == (typed, meant)
   }
+}
+
+test "a name that begins a citation of its own is left to it" {
+  own = each("John 3:16", "Jo. 3, 16", "John iii. 16", "John 1-2", "John, ch. 2", "John (2:1)")
+  before = each("verse 2", "chapter 1", "verse 2 of chapter 1", "chapter 1, verse 2")
+  expect wordings("{before} of {own}") == "{before}|{own}"
+  expect wordings("chapter 1 of Psalm 23") == "chapter 1|Psalm 23"
+  expect wordings("verse 1 of Psalm 23, verse 4 of John 3:16")
+    == "verse 1|Psalm 23, verse 4|John 3:16"
+}
+
+test "a book that comes last doesn't take in the prose around it" {
+  rest = each(" I find", " I'm sure", ".\n4. A note")
+  expect wordings("In verse 3 of John{rest}") == "verse 3"
+  expect wordings("See ch. ii. Of Jonah little is known") == "ch. ii"
+  expect wordings("See v. 3f. Of Psalm 23 little is known") == "v. 3f|Psalm 23"
+  expect wordings("chapter 1 of job, the next chapter of Job") == "chapter 1|the next chapter"
+  expect wordings("ch. 2:1 of Jonah, 2 days, v. 4 of Psalm 23 and 2 more")
+    == "ch. 2:1 of Jonah|v. 4 of Psalm 23"
+}
+
+test "a list may go on to another chapter of a book that came last" {
+  expect proposed("v. 1 of John i.; v. 3 and 3:16") == "John 1:1; John 5:3; John 3:16"
+}
+
+test "a book that comes last may be typed, but a back reference may not" {
+  expect after_typing("Gen. 1:1", "chapter 3 of Jonah") fails desk.Refusal.missing
+  expect after_typing("Gen. 1:1", "chapter 1 of Jo.") fails desk.Refusal.ambiguous
+  typed = each("verse 2 of chapter 1", "verse 3 of John", "verse 4 of John 3:16")
+  expect after_typing("Gen. 1:1", typed) fails desk.Refusal.unreadable
 }

@@ -1,0 +1,125 @@
+// Reads the citations whose chapter or book comes after an "of", such as "verse 4 of Psalm 23".
+part of numbering
+
+// The chapter that some verses are said to be of.
+type Chapter = same | next | previous | numbered(Size) | named(Meanings, Size)
+
+fn Chapter.verses(self, first: Size, last: Size) -> Reference {
+  match self {
+    :same => :back(:in_chapter(first, last))
+    :next => :back(:in_next_chapter(first, last))
+    :previous => :back(:in_previous_chapter(first, last))
+    :numbered(chapter) => :back(:in_book(verses_of(chapter, first, last)))
+    :named(meanings, chapter) => :named(meanings, verses_of(chapter, first, last))
+  }
+}
+
+fn verses_of(chapter: Size, first: Size, last: Size) -> Locator {
+  :verses(Point { chapter, verse: first }, Point { chapter, verse: last })
+}
+
+// Whether a citation such as "chapter 2 of Jonah" starts here. Nothing before it may take it in.
+pub fn Reader.has_book_last(self, at: Size) -> Bool {
+  @numbers_first.get(at) is some(found) and found.value is :named(_, _)
+}
+
+// Reads "chapter 2 of Jonah" or "ch. 2:1 of Jonah".
+fn Reader.chapter_first(self, at: Size) -> Parsed<Reference>? {
+  numeral = try @after_word(at, chapter_words)
+  found = try (@locator(numeral) else @lone_chapter(numeral))
+  (meanings, end) = try @of_book(found.end)
+  Parsed { value: :named(meanings, found.value), end, numerals: found.numerals, is_closed: true }
+}
+
+// Unlike a locator, this takes the I of "chapter I".
+fn Reader.lone_chapter(self, at: Size) -> Parsed<Locator>? {
+  (chapter, end) = try @chapter_number(at)
+  Parsed { value: :chapters(chapter, chapter), end, numerals: @numerals(at) }
+}
+
+// Reads "verse 2 of the next chapter" or "vv. 1-2 of Jonah ii".
+fn Reader.verses_first(self, at: Size) -> Parsed<Reference>? {
+  (first, after_first) = try @number(try @after_word(at, verse_words))
+  (last, after_last) = @range_end(first, after_first)
+  chapter = try (@of_chapter(after_last) else @of_name_and_chapter(after_last))
+  chapter.with_value(chapter.value.verses(first, last))
+}
+
+// Reads "of the next chapter", "of chapter 2" or "of chapter 2 of Jonah".
+fn Reader.of_chapter(self, at: Size) -> Parsed<Chapter>? {
+  of = @after_range(at)
+  if not is_one_of(@words, of, ["of"]) { return none }
+
+  if back_phrases.longest(@words, of + 1) is some((step, end)) {
+    value: Chapter = match step {
+      :same_chapter => :same
+      :next_chapter => :next
+      :previous_chapter => :previous
+      else => return none
+    }
+
+    return Parsed { value, end, numerals: :words, is_closed: true }
+  }
+
+  numeral = try @after_word(of + 1, chapter_words)
+  (chapter, after) = try @chapter_number(numeral)
+
+  // "chapters 2-3" and "chapter 2:1" aren't one chapter.
+  is_range = @chapters(numeral) is some(found) and found.end > after
+  has_verse = @numerals(numeral) is :arabic and @chapter_and_verse(numeral) is not none
+  if is_range or has_verse { return none }
+
+  (value, end) = match @of_book(after) {
+    some((meanings, after_book)) => (Chapter.named(meanings, chapter), after_book)
+    none => (Chapter.numbered(chapter), after)
+  }
+
+  Parsed { value, end, numerals: @numerals(numeral), is_closed: true }
+}
+
+// Reads "of Psalm 23", but not "of Psalm 23:4" or "of Psalms 22-23".
+fn Reader.of_name_and_chapter(self, at: Size) -> Parsed<Chapter>? {
+  (meanings, after) = try @of_name(at)
+  numeral = try @after_name(after)
+  (chapter, end) = try @chapter_number(numeral)
+  has_more = @locator(numeral) is some(found) and found.end > end
+  if has_more or @is_pronoun(numeral) { return none }
+  Parsed { value: :named(meanings, chapter), end, numerals: @numerals(numeral), is_closed: true }
+}
+
+// The I of "in verse 3 of John I find" isn't a chapter.
+fn Reader.is_pronoun(self, at: Size) -> Bool {
+  runs_on = @words.get(at + 1)?.kind == :word or is_one_of(@words, at + 1, ["'", "’"])
+  @words[at].key == "i"
+    and @words[at].is_capitalized
+    and runs_on
+    and not is_one_of(@words, at + 1, ["and"])
+}
+
+// Reads "of Jonah", unless the name begins a citation of its own.
+fn Reader.of_book(self, at: Size) -> (Meanings, Size)? {
+  (meanings, end) = try @of_name(at)
+  if @locator_after_name(end) is none { (meanings, end) } else { none }
+}
+
+// Reads "of Jonah", "of the book of Job" or "of the Gospel of St. John".
+fn Reader.of_name(self, at: Size) -> (Meanings, Size)? {
+  of = @after_shortened(at)
+  if not is_one_of(@words, of, ["of"]) { return none }
+
+  has_title = is_one_of(@words, of + 1, ["the"])
+    and is_one_of(@words, of + 2, ["book", "gospel"])
+    and is_one_of(@words, of + 3, ["of"])
+  after_title = if has_title { of + 4 } else { of + 1 }
+
+  // The list may have a name that begins with those words.
+  @names.name_at(@words, of + 1)
+    else @names.name_at(@words, after_title)
+    else @names.name_at(@words, abbreviations.skip_saint(@words, after_title))
+}
+
+// Goes past the period of "3f." or "ii.", unless it ends a sentence.
+fn Reader.after_shortened(self, end: Size) -> Size {
+  starts_sentence = @words.get(end + 1)?.is_capitalized == true
+  if @words[end - 1].kind is :word and not starts_sentence { skip(@words, end, ".") } else { end }
+}
