@@ -498,3 +498,26 @@ test "a book that comes last may be typed, but a back reference may not" {
   typed = each("verse 2 of chapter 1", "verse 3 of John", "verse 4 of John 3:16")
   expect after_typing("Gen. 1:1", typed) fails desk.Refusal.unreadable
 }
+
+test "listed verses share the chapter after them" {
+  expect proposed("See John 1:1, then verses 1 and 2 of chapter 2")
+    == "John 1:1; John 2:1; John 2:2"
+
+  text = "See John 1:1 and verses 1 and 2 of the next chapter."
+  expect proposed(text) == "John 1:1; John 2:1; John 2:2"
+  expect wordings(text) == "John 1:1|verses 1|2 of the next chapter"
+  expect after_typing(text, "John 1:4") == "John 1:4; John 2:1; John 2:2"
+  expect after_typing(text, "Jonah 1:1") == "Jonah 1:1; Jonah 2:1!; Jonah 2:2!"
+}
+
+test "the first listed verse names the book, and the others follow it" {
+  var editor = Desk.new(queue_of("See John 1:1, then verses 1, 3 and 5-6 of Psalm 22."))
+  expect summary(editor.queue) == "John 1:1?; Psalms 22:1?; nothing?; nothing?"
+  editor.go_to(1)
+  editor.confirm_typed("Psalms 23:1")
+  expect summary(editor.queue) == "John 1:1?; Psalms 23:1; Psalms 23:3?; Psalms 23:5-6?"
+  for _ in 0..3 { editor.confirm() }
+  editor.go_to(0)
+  editor.confirm_typed("Genesis 1:1")
+  expect summary(editor.queue) == "Genesis 1:1; Psalms 23:1; Psalms 23:3; Psalms 23:5-6"
+}
