@@ -63,7 +63,7 @@ test "a typed reference needs no capital, and has nothing after it" {
 const pieces = [
   "Jo", "1", "3", "ibid", "v", "ch", "iv", "f", "Sir", "é", ".", ",", ":", ";", "-", " ", "\n",
   "72057594037927936", "(", ")", "I", "First ", "St", " of ", "the next chapter", " and ",
-  "Jo. i. 1", "v. 3", "ch. 2", " of Jo", " of Ps. 23", "the book of ",
+  "Jo. i. 1", "v. 3", "ch. 2", " of Jo", " of Ps. 23", "the book of ", "vv. 1, 2",
 ]
 
 test "citations are in order and don't overlap" (choices: List<u8>) {

@@ -521,3 +521,54 @@ test "the first listed verse names the book, and the others follow it" {
   editor.confirm_typed("Genesis 1:1")
   expect summary(editor.queue) == "Genesis 1:1; Psalms 23:1; Psalms 23:3; Psalms 23:5-6"
 }
+
+// Each comes after John 2, and has the chapter that it means there.
+const shared_chapters: List<(Text, Text)> = [
+  ("the same chapter", "John 2"),
+  ("the previous chapter", "John 1"),
+  ("the next chapter", "John 3"),
+  ("chapter 1", "John 1"),
+  ("ch. i", "John 1"),
+  ("Psalm 23", "Psalms 23"),
+  ("the book of Joel i", "Joel 1"),
+  ("chapter 23 of Psalms", "Psalms 23"),
+  ("ch. i. of St. John", "John 1"),
+]
+
+const verse_joiners = [", ", ",", " and ", ", and ", " & ", ",\n"]
+
+type Verse = Int where 1 <= it <= 5
+data Listed { joiner: u8, verse: Verse, extent: u8 }
+
+// As it's written, and without "f." or "ff.".
+fn Listed.spellings(self) -> (Text, Text) {
+  (one, two) = ("{@verse}", "{@verse}-{@verse + 1}")
+  match @extent % 4 {
+    0 => (one, one)
+    1 => (two, two)
+    2 => ("{one}f.", two)
+    else => ("{one}ff.", one)
+  }
+}
+
+test "any list of verses means the same before its chapter as after it" (
+  first: Listed,
+  later: List<Listed>,
+  chapter: u8,
+  lead: u8,
+) {
+  (wording, meant) = shared_chapters[chapter % shared_chapters.size]
+  var chapter_last = "vv. {first.spellings().0}", chapter_first = "{meant}:{first.spellings().1}"
+  var expected = chapter_last
+  for item in later {
+    (spelled, plain) = item.spellings()
+    chapter_last.add(verse_joiners[item.joiner % verse_joiners.size] + spelled)
+    chapter_first.add(", {plain}")
+    expected = "{expected.trim_suffix(".")}|{spelled}"
+  }
+
+  leads = ["John 2:1-2 and", "John 2,", "John ii. 1f.;", "chapter 2 of John,", "v. 1f. of John 2,"]
+  text = "{leads[lead % leads.size]} {chapter_last} of {wording} and 3 more, ibid."
+  expect (text, proposed(text)) == (text, proposed("John 2; {chapter_first}; ibid."))
+  expect wordings(text).ends_with("|{expected} of {wording}|ibid")
+}

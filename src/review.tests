@@ -91,6 +91,25 @@ table Phrase | text: Str {
   numbered   | "verse 1 of chapter 2"
   book_last  | "verse 3 of chapter 2 of X"
   both_last  | "verse 1 of B 2"
+  listed     | "verse 3"
+}
+
+// A listed verse joins the verses before it if they have an "of", and otherwise stands alone.
+fn write_out(phrases: [Phrase]) -> Text {
+  var text = "", chapter: Str? = none
+  for phrase in phrases {
+    if phrase is :listed and chapter is not none {
+      text.add(" and 3")
+      continue
+    }
+
+    if chapter is some(ending) { text.add(" of {ending}") }
+    (verses, rest) = phrase.text.cut_text(" of ")
+    text.add("\n\n{verses}")
+    chapter = rest
+  }
+
+  if chapter is some(ending) { "{text} of {ending}" } else { text }
 }
 
 type Action = set(Spot) | follow | follow_one(u8) | outside | dismiss | reset
@@ -128,6 +147,7 @@ fn meaning(phrases: [Phrase], memories: [Memory], proposed: [Entry], at: Int) ->
     :ahead => (book, try Chapter.of(chapter + 1), 2)
     :behind => (book, try Chapter.of(chapter - 1), 3)
     :numbered => (book, 2, 1)
+    :listed => (book, chapter, 3)
   }
 }
 
@@ -137,7 +157,7 @@ fn small_review(phrases: [Phrase]) -> Review {
     texts.add_texts("{chapter}:1\t\n{chapter}:2\t\n{chapter}:3\t")
   }
 
-  text = phrases.map(phrase => phrase.text).join("\n\n")
+  text = write_out(phrases)
   Review.new(Frozen.of(Commentary.new(text, texts, abbreviations.parse("X = A, B", texts))))
 }
 
