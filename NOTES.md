@@ -3,6 +3,10 @@
 ## Open questions
 - **Should an editor be able to mark a citation that wasn't found?** Taken as no. One in a form that
   README.md doesn't list, such as "the fifth verse", isn't in the queue.
+- **Is "verse 1 and verse 2 of Psalm 23" one list?** Taken as no, since each "verse" begins a list of
+  its own. Verse 1 is in the chapter that was cited last.
+- **Should "chapter 2, verses 1 and 2 of Jonah" and "chapters 1 and 2 of Jonah" be in Jonah?** Taken
+  as no, since a list shares only a chapter that comes after it. They're in the book cited last.
 
 ## Rules that must always hold
 1. Every link points to a passage that exists in the supplied texts.
@@ -20,6 +24,7 @@
   "Ps. 22, 23.1" are lists of a chapter and a verse, if there's a space after the comma.
 - Only a citation with numbers begins a list, so "the next verse, 2.5 times" is one citation.
 - A lone number isn't a list's next verse after a semicolon, a closing bracket or the period of "f.".
+  But it is in "vv. 1f., 4 of Psalm 23", where the chapter after it shows that the list goes on.
 - The "v. 3" of "John (v. 3)" or "John, v. 3" is verse 3 of the chapter that was cited last, but
   "John v. 3" is John 5:3. "v. 3" is the one exception to a list reading the same in each style.
 - In "Gen. 1:2, 3. John 1:5", the figure is the list's last verse, since it's above the verse before

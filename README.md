@@ -40,10 +40,11 @@ All are UTF-8 text, and sample/ has one of each.
 | a book after its chapter | chapter 2 of Jonah, chs. 1-2 of Jon., ch. 2:1 of the book of Jonah |
 | the same, with a verse | chapter 2, verse 1 of St. John; verse 2 of chapter 2 of the Gospel of John |
 | a book and a chapter after a verse | verse 4 of Psalm 23, vv. 1-2 of Jonah ii. |
+| each verse of a list before its chapter | verses 1 and 2 of the next chapter; vv. 1, 3 & 5-6 of Psalm 23 |
 | another chapter in a list | "John 1.1, 3.16", "John i. 1 and iii. 16", "John i. 1f.; iii. 16" |
 | another chapter in a range | John 1.4-2.2, John i. 4-ii. 2, John i.-ii., vv. 4-2:2 |
 
-You can also type any form that names a book as a target. Some of the rules are guesses:
+You can also type any one citation that names a book as a target. Some of the rules are guesses:
 - A name before a comma or a bracket is taken for the book, though in "the baptism of John (21:25)"
   John may be only a man. A lone number there, as in "John, 3 days later", isn't a citation, but
   "Job, 7,000 sheep" looks like a chapter and a verse.
@@ -61,8 +62,11 @@ You can also type any form that names a book as a target. Some of the rules are 
   of John"), and so is an unknown one ("chapter 1 of Adam"). Those are back references.
 - So are the numbers before a name that begins a citation of its own, as in "verse 4 of John 3:16".
   That includes "verse 4 of Psalm 23, 3 days later" and "chapter 2 of Jonah. Chapter 1 tells".
-- "Of chapter 2" goes with the one verse or range just before it. So "verses 1 and 2 of chapter 2"
-  is three citations, which you have to correct.
+- In "verses 1 and 2 of Psalm 23", the first item gets the chapter, and each later one follows the
+  item before it. So correct the first, and the rest come right. The list has to be of plain verses
+  and ranges, with its chapter straight after it. "Verse 1 and verse 2 of Psalm 23" puts only verse
+  2 in the psalm, and the name is passed over in "chapter 2, verses 1 and 2 of Jonah" and "chapters
+  1 and 2 of Jonah". "Vv. 4-2:2 of John 1" is two citations.
 
 ## What it writes
 These are saved in the `--out` folder about a second after each change, and when you quit.
@@ -85,4 +89,5 @@ Only tested: reading the inputs, finding citations and quotations, which verse a
 the ranking, undo, the screen, the text of the two files, that wording is shown and exported as it
 was written, and that decisions survive a restart, a failing disk and edits to the inputs. One test
 runs 30,000 citations against texts the size of a Bible. Generated texts test that citations never
-overlap, and that a list or a range gives the same passages as 3:16, 3.16 or iii. 16.
+overlap, that a list or a range gives the same passages as 3:16, 3.16 or iii. 16, and that the
+passages are the same whether the book and chapter come before the verses or after them.

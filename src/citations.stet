@@ -1,6 +1,6 @@
 // Finds the citations in a commentary. Each is a span of the text, which is never rewritten.
 import ./abbreviations { Abbreviations, Meanings }
-import ./numbering { Numerals, Parsed, Reader }
+import ./numbering { Numerals, Parsed, Reader, verse_joiners }
 import ./quotes
 import ./references { Reference, Step, back_phrases }
 import ./tokens { Span, is_one_of, skip }
@@ -12,9 +12,11 @@ data OpenList {
   // Where its next item would be.
   next: Size,
   // The verse that it has reached, if a lone number would be another.
-  verse: Size?,
+  verse: Size? = none,
   // How its latest chapter was written.
-  numerals: Numerals?,
+  numerals: Numerals? = none,
+  // Whether its chapter is still to come, as in "verses 1, 3 and 5 of chapter 2".
+  ends_with_chapter: Bool = false,
 }
 
 // Capitalized words that may stand before "4:2" without being the name of a book.
@@ -98,6 +100,8 @@ fn scan(reader: Reader) -> List<(Span, Reference)> {
 }
 
 fn list_after(reader: Reader, cited: Parsed<Reference>, numerals: Numerals?) -> OpenList? {
+  if cited.next_sharer is some(next) { return OpenList { next, ends_with_chapter: true } }
+
   verse = last_verse(cited.value)
   if verse is none and cited.numerals is none { return none }
 
@@ -106,7 +110,7 @@ fn list_after(reader: Reader, cited: Parsed<Reference>, numerals: Numerals?) -> 
   separator = if starts_sentence { cited.end } else { skip(reader.words, cited.end, ".") }
   if not is_one_of(reader.words, separator, [",", ";", "and", "&"]) { return none }
 
-  takes_verse = is_one_of(reader.words, cited.end, [",", "and", "&"]) and not cited.is_closed
+  takes_verse = is_one_of(reader.words, cited.end, verse_joiners) and not cited.is_closed
   OpenList {
     next: skip(reader.words, separator + 1, "and"),
     verse: if takes_verse { verse } else { none },
@@ -137,6 +141,7 @@ fn back(step: Parsed<Step>) -> Parsed<Reference> { step.with_value(Reference.bac
 
 // "18", "4.2" or "iv. 2"
 fn list_item(reader: Reader, at: Size, list: OpenList) -> Parsed<Step>? {
+  if list.ends_with_chapter { return reader.sharer(at) }
   if reader.starts_citation(at) { return none }
 
   gives_chapter = if reader.is_worded_verse(at) {

@@ -11,6 +11,7 @@ import ./tokens { Token, is_one_of, skip }
 const verse_words = ["v", "vv", "vs", "ver", "verse", "verses"]
 const chapter_words = ["ch", "chs", "chap", "cap", "chapter", "chapters"]
 const onward_words = ["f", "ff", "sq", "sqq"]
+pub const verse_joiners = [",", "and", "&"]
 const dashes = ["-", "‐", "‑", "‒", "–"]
 
 // One paragraph's tokens.
@@ -41,12 +42,14 @@ pub data Parsed<T> {
   numerals: Numerals? = none,
   // Whether a bracket or a chapter came after its verses, so that no more of them can be listed.
   is_closed: Bool = false,
+  // Where the next item is, in a list that ends with its chapter, such as "vv. 1, 3 of Psalm 23".
+  next_sharer: Size? = none,
 }
 
 pub type Numerals = arabic | roman | words
 
 pub fn Parsed.with_value<T, U>(self, take value: U) -> Parsed<U> {
-  Parsed { value, end: @end, numerals: @numerals, is_closed: @is_closed }
+  Parsed { value, end: @end, numerals: @numerals, is_closed: @is_closed, next_sharer: @next_sharer }
 }
 
 // Reads what follows a book's name: " 3:16", ", chapter 3" or " (3:16)".

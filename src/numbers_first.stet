@@ -37,12 +37,40 @@ fn Reader.lone_chapter(self, at: Size) -> Parsed<Locator>? {
   Parsed { value: :chapters(chapter, chapter), end, numerals: @numerals(at) }
 }
 
-// Reads "verse 2 of the next chapter" or "vv. 1-2 of Jonah ii".
+// Reads "verse 2 of the next chapter", "vv. 1-2 of Jonah ii" or the "vv. 1" of "vv. 1, 3 of Ps.
+// 23".
 fn Reader.verses_first(self, at: Size) -> Parsed<Reference>? {
-  (first, after_first) = try @number(try @after_word(at, verse_words))
-  (last, after_last) = @range_end(first, after_first)
-  chapter = try (@of_chapter(after_last) else @of_name_and_chapter(after_last))
-  chapter.with_value(chapter.value.verses(first, last))
+  (first, last, end) = try @verse_range(try @after_word(at, verse_words))
+  var list_end = end
+  while @after_joiner(list_end) is some(next) { list_end = (try @verse_range(next)).2 }
+  chapter = try @shared_chapter(list_end)
+  value = chapter.value.verses(first, last)
+  if list_end == end { return chapter.with_value(value) }
+  Parsed { value, end, next_sharer: @after_joiner(end) }
+}
+
+// Reads a later item of that list, which follows the one before it. The last takes in the chapter.
+pub fn Reader.sharer(self, at: Size) -> Parsed<Step>? {
+  (first, last, end) = try @verse_range(at)
+  value = Step.in_chapter(first, last)
+  if @shared_chapter(end) is some(chapter) { return chapter.with_value(value) }
+  Parsed { value, end, next_sharer: @after_joiner(end) }
+}
+
+// Returns the first verse, the last, and the position after them.
+fn Reader.verse_range(self, at: Size) -> (Size, Size, Size)? {
+  (first, after) = try @number(at)
+  (last, end) = @range_end(first, after)
+  (first, last, end)
+}
+
+fn Reader.after_joiner(self, end: Size) -> Size? {
+  joiner = @after_shortened(end)
+  if is_one_of(@words, joiner, verse_joiners) { skip(@words, joiner + 1, "and") } else { none }
+}
+
+fn Reader.shared_chapter(self, at: Size) -> Parsed<Chapter>? {
+  @of_chapter(at) else @of_name_and_chapter(at)
 }
 
 // Reads "of the next chapter", "of chapter 2" or "of chapter 2 of Jonah".

@@ -572,3 +572,21 @@ test "any list of verses means the same before its chapter as after it" (
   expect (text, proposed(text)) == (text, proposed("John 2; {chapter_first}; ibid."))
   expect wordings(text).ends_with("|{expected} of {wording}|ibid")
 }
+
+test "an ibid. stays with the first listed verse, unless that names its book" {
+  text = "John 1:1, ibid., vv. 1 and 2 of {each("chapter 2", "the next chapter")}"
+  expect proposed(text) == "John 1:1; John 2:1; John 2:2"
+  expect wordings(text).starts_with("John 1:1|ibid., vv. 1|2 of ")
+  expect wordings("ibid., vv. 1 and 2 of Jonah 2") == "ibid|vv. 1|2 of Jonah 2"
+}
+
+test "verses share only a single chapter that comes straight after their list" {
+  rest = each("chapters 1-2", "John 3:16", "Jonah 1-2", "the same passage")
+  expect wordings("verses 1 and 2 of {rest}") == "verses 1|2|{rest}"
+  expect wordings("verses 1 and 2 of John") == "verses 1|2"
+  expect wordings("verses 1 and 2, of chapter 2") == "verses 1|2|chapter 2"
+  expect wordings("verses 1; 2 of chapter 2") == "verses 1|chapter 2"
+  expect wordings("verses 1, 2:1 of chapter 2") == "verses 1|2:1|chapter 2"
+  expect wordings("John 1:1, 2 of chapter 2") == "John 1:1|2|chapter 2"
+  expect proposed("John 1:1, verse 3 and verse 2 of chapter 2") == "John 1:1; John 1:3; John 2:2"
+}
