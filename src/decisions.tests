@@ -62,6 +62,21 @@ test "a decision about a half-read citation is stale if its wording has changed,
   expect summary(queue) == "Joel 1:3?; Joel 1:1?; nothing!"
 }
 
+test "a back reference that now names its book is reopened only if it resolves differently" {
+  (cited, expected) = each(
+    ("Ps. 23:6", "Psalms 23:6; Psalms 23:1; Psalms 23:3; Psalms 23:5?"),
+    ("John 1:5", "John 1:5; Psalms 23:1!; Psalms 23:3!; Psalms 23:5?"),
+  )
+
+  // With "ov" for "of", the psalm is passed over, as it once was.
+  text = "{cited}, and so in verses 1, 3 and 5 ov Psalm 23"
+  saved = encode(confirmed(text)).replace("ov", "of")
+  (queue, stale) = restored(saved, text.replace("ov", "of"))
+  expect summary(queue) == expected
+  expect stale.map(decision => decision.wording) == ["5", "Psalm 23"]
+  expect queue.entries[1].basis == :fixed(passage("Psalms 23:1"))
+}
+
 test "a link to a passage that's no longer supplied is stale" {
   (from, to) = each(("Genesis", "Exodus"), ("[1,1]", "[1,9]"))
   (queue, stale) = restored(encode(confirmed("Gen. 1:1")).replace(from, to), "Gen. 1:1")
