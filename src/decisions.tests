@@ -1,4 +1,4 @@
-import ./fixtures { commentary_of, confirmed, passage, summary }
+import ./fixtures { commentary_of, confirmed, passage, review_of, summary }
 
 // A commentary with these citations, far enough apart not to be in each other's surroundings.
 fn prose(cited: [Str]) -> Text {
@@ -75,6 +75,25 @@ test "a back reference that now names its book is reopened only if it resolves d
   expect summary(queue) == expected
   expect stale.map(decision => decision.wording) == ["5", "Psalm 23"]
   expect queue.entries[1].basis == :fixed(passage("Psalms 23:1"))
+}
+
+test "whatever a named citation was saved as following, it comes back following nothing" {
+  (cited, readings) = each(
+    ("v. 1 of Joel 1", ["Joel 1:1"][..]),
+    ("v. 1 of Jo. 1", ["John 1:1", "Joel 1:1", "Jonah 1:1", "Job 1:1"][..]),
+    ("v. 1 of Joel 9", ["nothing"][..]),
+  )
+  (state, book) = (each("confirmed", "reopened"), each("Genesis", "Joel"))
+  follows = each(`"previous"`, `{"earlier":0}`)
+  text = "Gen. 1:1, {cited}"
+  link = `{"book":"` + book + `","from":[1,1],"to":[1,1],"follows":` + follows + "}"
+  saved = encode(review_of(text)).replace(`"open"}]`, "\{\"{state}\":{link}}}]")
+
+  was = "{book} 1:1"
+  expected: Text = if state == "confirmed" and readings.has(was) { was } else { "{readings[0]}!" }
+  (queue, stale) = restored(saved, text)
+  expect summary(queue) == "Genesis 1:1?; {expected}" and stale.is_empty()
+  expect queue.entries[1].basis is :fixed(_) | :nothing
 }
 
 test "a link to a passage that's no longer supplied is stale" {
