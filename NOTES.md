@@ -60,6 +60,8 @@
 - A saved decision is tied to its citation's wording and the four words on each side, and identical
   ones go by their order. If those words change, or its passage is gone, the program lists it and
   won't start without `--drop-stale`.
+- If a saved back reference keeps its wording but now names its book, it stays confirmed if it names
+  the saved passage. Otherwise it's reopened, with the first passage that it does name.
 - One run at a time may use an output folder. Undo goes back to the start of the sitting.
 - If a save fails, the screen says so and q won't quit, though Ctrl-C will.
 - It exits with 1 if an input can't be used, has no citations or the work can't be saved, with 2 for

@@ -7,6 +7,7 @@ import json { Json }
 import ./commentary { Commentary }
 import ./library { Library, Passage, Place }
 import ./ranking { Basis }
+import ./references
 import ./review { Entry, Review }
 
 const surrounding_words = 4
@@ -99,7 +100,7 @@ pub fn restore(work: Frozen<Commentary>, saved: [u8]) -> (Review, List<Stale>) {
   for index, record in records {
     if record.state is :open { continue }
     match (positions[index], entry_of(work.texts, record.state, positions)) {
-      (some(at), some(entry)) => entries[at] = entry
+      (some(at), some(entry)) => entries[at] = fit_to_citation(work.value, at, entry)
       (at, _) => stale.push(Stale {
         line: record.line,
         wording: record.site.wording,
@@ -142,6 +143,18 @@ fn entry_of(texts: Library, state: State, positions: [Size?]) -> Entry? {
     :outside => Entry { status: :outside }
     :dismissed => Entry { status: :dismissed }
   }
+}
+
+// A citation may have been saved as a back reference, and now name its book, so that it follows no
+// other. It keeps its link if it names that passage, and is otherwise reopened with one that it
+// does.
+fn fit_to_citation(work: Commentary, at: Size, entry: Entry) -> Entry {
+  :named(meanings, locator) = work.citations[at].reference else return entry
+  if entry.basis is :nothing | :fixed(_) { return entry }
+
+  meant = references.locate_each(work.texts, meanings, locator)
+  target = meant.first_where(passage => entry.target == passage) else meant.first()
+  Entry { ..entry, basis: if target is some(passage) { :fixed(passage) } else { :nothing } }
 }
 
 fn Link.passage(self, texts: Library) -> Passage? {

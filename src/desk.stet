@@ -99,7 +99,7 @@ pub fn Desk.confirm(edit self) {
 pub fn Desk.confirm_typed(edit self, typed: Str) {
   some(:named(meanings, locator)) =
     citations.parse(typed, @queue.work.names) else fail Refusal.unreadable
-  targets = meanings.books.filter_map(book => references.locate(@queue.work.texts, book, locator))
+  targets = references.locate_each(@queue.work.texts, meanings, locator)
   if targets.size > 1 { fail Refusal.ambiguous }
   target = targets.first() else fail Refusal.missing
   @decide(

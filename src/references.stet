@@ -59,6 +59,11 @@ pub fn locate(texts: Library, book: Size, locator: Locator) -> Passage? {
   }
 }
 
+// The passage in each of a name's books that has it, with the likeliest first.
+pub fn locate_each(texts: Library, meanings: Meanings, locator: Locator) -> List<Passage> {
+  meanings.books.filter_map(book => locate(texts, book, locator))
+}
+
 pub fn follow(texts: Library, cited: Passage, step: Step) -> Passage? {
   claim if is_supplied(texts, cited) and result is some(found) { is_supplied(texts, found) }
 
