@@ -37,8 +37,8 @@ fn Reader.lone_chapter(self, at: Size) -> Parsed<Locator>? {
   Parsed { value: :chapters(chapter, chapter), end, numerals: @numerals(at) }
 }
 
-// Reads "verse 2 of the next chapter", "vv. 1-2 of Jonah ii" or the "vv. 1" of "vv. 1, 3 of Ps.
-// 23".
+// Reads "verse 2 of the next chapter" or "vv. 1-2 of Jonah ii". Of a list, such as
+// "vv. 1, 3 of Psalm 23", it returns the first item.
 fn Reader.verses_first(self, at: Size) -> Parsed<Reference>? {
   (first, last, end) = try @verse_range(try @after_word(at, verse_words))
   var list_end = end
@@ -111,17 +111,18 @@ fn Reader.of_name_and_chapter(self, at: Size) -> Parsed<Chapter>? {
   numeral = try @after_name(after)
   (chapter, end) = try @chapter_number(numeral)
   has_more = @locator(numeral) is some(found) and found.end > end
-  if has_more or @is_pronoun(numeral) { return none }
+  if has_more or @is_other_letter(numeral) { return none }
   Parsed { value: :named(meanings, chapter), end, numerals: @numerals(numeral), is_closed: true }
 }
 
-// The I of "in verse 3 of John I find" isn't a chapter.
-fn Reader.is_pronoun(self, at: Size) -> Bool {
+// Whether a letter after a name only looks like a chapter, as in "verse 3 of John I find". It may
+// also begin the next citation, such as "I. John 1:5" or "V. 4 of Psalm 23".
+fn Reader.is_other_letter(self, at: Size) -> Bool {
+  if @has_book_last(at) { return true }
+  if not @is_lone_capital(at) or @words[at].key != "i" { return false }
+
   runs_on = @words.get(at + 1)?.kind == :word or is_one_of(@words, at + 1, ["'", "’"])
-  @words[at].key == "i"
-    and @words[at].is_capitalized
-    and runs_on
-    and not is_one_of(@words, at + 1, ["and"])
+  @starts_citation(at) or (runs_on and not is_one_of(@words, at + 1, ["and"]))
 }
 
 // Reads "of Jonah", unless the name begins a citation of its own.

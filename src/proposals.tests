@@ -488,6 +488,11 @@ test "a book that comes last doesn't take in the prose around it" {
     == "ch. 2:1 of Jonah|v. 4 of Psalm 23"
 }
 
+test "a name with no chapter doesn't take a letter from the next citation" {
+  next = each("I. John 1:5", "I John 1:5", "V. 4 of Psalm 23")
+  expect wordings("So says verse 3 of John. {next}") == "verse 3|{next}"
+}
+
 test "a list may go on to another chapter of a book that came last" {
   expect proposed("v. 1 of John i.; v. 3 and 3:16") == "John 1:1; John 5:3; John 3:16"
 }
