@@ -74,3 +74,9 @@ test "citations are in order and don't overlap" (choices: List<u8>) {
     end = citation.span.end
   }
 }
+
+test "a list before its chapter, or a run of books that come last, may be of any length" {
+  text = each("verses 1{", 2".repeat(9999)} of Ps. 23", "ch. 1 of John, ".repeat(10_000))
+  found = find(text, sample_names())
+  expect found.size == 10_000 and found[0].reference is :named(_, _)
+}
