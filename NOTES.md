@@ -3,10 +3,13 @@
 ## Open questions
 - **Should an editor be able to mark a citation that wasn't found?** Taken as no. One in a form that
   README.md doesn't list, such as "the fifth verse", isn't in the queue.
-- **Is "verse 1 and verse 2 of Psalm 23" one list?** Taken as no, since each "verse" begins a list of
-  its own. Verse 1 is in the chapter that was cited last.
+- **Is "verse 1 and verse 2 of Psalm 23" one list?** Taken as no, since each "verse" begins a list
+  of its own. Verse 1 is in the chapter that was cited last.
 - **Should "chapter 2, verses 1 and 2 of Jonah" and "chapters 1 and 2 of Jonah" be in Jonah?** Taken
   as no, since a list shares only a chapter that comes after it. They're in the book cited last.
+- **Should the 4 of "Ps. 23:1f., 4" be a verse?** Taken as no, by the rule on lone numbers below.
+  But it is one in "vv. 1f., 4 of Psalm 23", since the chapter shows that the list goes on. So that
+  order finds one more citation, despite rule 8.
 
 ## Rules that must always hold
 1. Every link points to a passage that exists in the supplied texts.
@@ -23,8 +26,8 @@
 - "Ps. 23, 24" is chapter 23, verse 24, and not two chapters. But "Ps. 22, 23:1" and
   "Ps. 22, 23.1" are lists of a chapter and a verse, if there's a space after the comma.
 - Only a citation with numbers begins a list, so "the next verse, 2.5 times" is one citation.
-- A lone number isn't a list's next verse after a semicolon, a closing bracket or the period of "f.".
-  But it is in "vv. 1f., 4 of Psalm 23", where the chapter after it shows that the list goes on.
+- A lone number isn't a list's next verse after a semicolon, a closing bracket or the period of
+  "f.".
 - The "v. 3" of "John (v. 3)" or "John, v. 3" is verse 3 of the chapter that was cited last, but
   "John v. 3" is John 5:3. "v. 3" is the one exception to a list reading the same in each style.
 - In "Gen. 1:2, 3. John 1:5", the figure is the list's last verse, since it's above the verse before
@@ -32,7 +35,8 @@
 - Numbers that have their book after them don't go with a name or an "ibid." before them. So
   "chapter 1 of John, chapter 2 of Jonah" and "ibid., v. 4 of Psalm 23" are two citations each.
 - A lone capital is a chapter in "chapter I of John" and "verse 11 of John X". But an I after the
-  name is the pronoun if an apostrophe or any word but "and" follows, as in "verse 3 of John I find".
+  name is the pronoun if an apostrophe or any word but "and" follows, as in "verse 3 of John I
+  find".
 - Only back references depend on other citations. Once "Jo. 3:16" is confirmed as John, a change of
   context doesn't reopen it. A citation that nobody has decided is ranked again.
 - A back reference follows the nearest citation before it that wasn't dismissed. If that has no
@@ -44,7 +48,8 @@
 - A reopened citation is out of the results until it's confirmed again, or the change is undone.
 - Quoted words outweigh context, and can propose a verse other than the one cited. They count if
   they're in quotation marks, close to the citation and in its paragraph.
-- A name before "24:3" that isn't in the list is queued too. Only a quotation can give it a proposal.
+- A name before "24:3" that isn't in the list is queued too. Only a quotation can give it a
+  proposal.
 - A figure with no full stop goes with a numbered book's name if that begins a citation, so
   "Gen. i. 1 John 1:5" is Genesis 1 and 1 John 1:5. But a Roman chapter keeps its verse before
   "St. John 1:5" or "John (1:5)". A small "i." never numbers a book.
