@@ -2,26 +2,19 @@
 //
 // The inputs may be edited in between, and one new abbreviation can add citations anywhere. So a
 // citation is known by the words around it, and a passage by its name, and neither by a position.
-import diff
 import json { Json }
 import ./commentary { Commentary }
 import ./library { Library, Passage, Place }
 import ./ranking { Basis }
 import ./references
 import ./review { Entry, Review }
-
-const surrounding_words = 4
-
-// How far to look for those words.
-const surrounding_bytes = 400
+import ./sites { Site, site_of }
 
 data Saved { citations: List<Record> }
 Saved is Json { is_saved = true }
 
 // `line` is only for messages.
 data Record { line: Int, site: Site, state: State }
-
-data Site { before: Text, wording: Text, after: Text }
 
 type State = open | reopened(Link) | confirmed(Link) | outside | dismissed
 
@@ -33,6 +26,7 @@ type Follows = previous | earlier(Size)
 
 pub table Reason | message: LogLine {
   citation_gone  | "the commentary has changed there, or it's no longer read as a citation"
+  has_twin       | "another citation reads just like it, and the commentary has changed around them"
   passage_gone   | "its passage is no longer in the texts"
 }
 
@@ -47,18 +41,6 @@ pub fn encode(queue: Review) -> Text {
   })
 
   json.encode(Saved { citations: records }) + "\n"
-}
-
-// Spacing doesn't count, so that a commentary can be wrapped again.
-fn site_of(work: Commentary, at: Size) -> Site {
-  span = work.citations[at].span
-  before = work.text[..span.start].last_bytes(surrounding_bytes).words().list()
-  after = work.text[span.end..].first_bytes(surrounding_bytes).words().list()
-  Site {
-    before: before.last_items(surrounding_words).join(" "),
-    wording: work.wording(at).words().list().join(" "),
-    after: after.first_items(surrounding_words).join(" "),
-  }
 }
 
 fn state_of(texts: Library, entry: Entry) -> State {
@@ -91,10 +73,9 @@ fn link_of(texts: Library, passage: Passage, basis: Basis) -> Link {
 // Returns the review, without the decisions that are stale, and lists those.
 pub fn restore(work: Frozen<Commentary>, saved: [u8]) -> (Review, List<Stale>) {
   records = json.decode_saved<Saved>(saved).citations
-  positions = align(
-    records.map(record => record.site),
-    List.filled_by(work.citations.size, at => site_of(work.value, at)),
-  )
+  present = List.filled_by(work.citations.size, at => site_of(work.value, at))
+  positions = sites.align(records.map(record => record.site), present)
+  unclaimed = sites.unclaimed(present, positions)
 
   var entries = List.filled(work.citations.size, Entry {}), stale = List<Stale>()
   for index, record in records {
@@ -104,29 +85,16 @@ pub fn restore(work: Frozen<Commentary>, saved: [u8]) -> (Review, List<Stale>) {
       (at, _) => stale.push(Stale {
         line: record.line,
         wording: record.site.wording,
-        reason: if at is none { :citation_gone } else { :passage_gone },
+        reason: match at {
+          some(_) => :passage_gone
+          none if unclaimed.has(record.site) => :has_twin
+          none => :citation_gone
+        },
       })
     }
   }
 
   (Review.resume(work, entries), stale)
-}
-
-// Returns the present position of each saved citation. The diff tells identical ones apart by their
-// order, and what it leaves over may have been moved.
-fn align(saved: [Site], present: [Site]) -> List<Size?> {
-  var positions: List<Size?> = saved.map(_ => none), added = Map<Site, List<Size>>()
-  for change in diff.items(saved, present) {
-    if change is :same(before, after) { positions[before] = after }
-    if change is :added(after) { added.get_or_insert(present[after], []).push(after) }
-  }
-
-  for at, site in reverse saved {
-    if positions[at] is not none { continue }
-    if edit added.get(site) is some(places) { positions[at] = places.pop() }
-  }
-
-  positions
 }
 
 fn entry_of(texts: Library, state: State, positions: [Size?]) -> Entry? {

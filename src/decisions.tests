@@ -50,6 +50,37 @@ test "a decision isn't given to the same words in another sentence" {
   expect stale == [Stale { line: 1, wording: "Jo. 1:1", reason: :citation_gone }]
 }
 
+const twin = "As it is written in Jo. 1:3 and so we believe."
+
+// Confirms the citations in order, and gives what comes back after an edit, and what's stale.
+fn twins_after_editing(before: [Str], chosen: [Str], after: [Str]) -> (Text, List<Reason>) {
+  var queue = review_of(before.join("\n\n"))
+  for at, label in chosen { queue.decide(at, :confirm(:fixed(passage(label)))) }
+  (again, stale) = restored(encode(queue), after.join("\n\n"))
+  (summary(again), stale.map(decision => decision.reason))
+}
+
+test "twins keep their own decisions if nothing has changed" {
+  expect twins_after_editing([twin, twin], ["Joel 1:3", "John 1:3"], [twin, twin])
+    == ("Joel 1:3; John 1:3", [])
+}
+
+test "if one of two twins is deleted, the survivor gets neither decision" {
+  expect twins_after_editing([twin, twin], ["Joel 1:3", "John 1:3"], [twin])
+    == ("John 1:3?", [:has_twin, :has_twin])
+}
+
+test "a new twin doesn't take a confirmation" {
+  expect twins_after_editing([twin], ["Joel 1:3"], [twin, twin])
+    == ("John 1:3?; John 1:3?", [:has_twin])
+}
+
+test "a citation doesn't take the decision of one whose surroundings it's left with" {
+  short = "As it is written in Jo. 1:3."
+  expect twins_after_editing([short, short], ["Joel 1:3", "Jonah 1:3"], [short])
+    == ("John 1:3?", [:citation_gone, :has_twin])
+}
+
 test "a decision about a half-read citation is stale if its wording has changed, or else reopened" {
   saved = [
     `{"citations":[{"line":1,"site":{"before":"Joel (","wording":"1:3","after":") Jo. i. 1;"},`,

@@ -152,3 +152,17 @@ test "stale decisions are dropped only on request" with scenarios {
     expect linked() == "John 1:3; John 1:4"
   })
 }
+
+test "a deleted twin's link isn't published for the one that's left" with scenarios {
+  twin = "As it is written in Jo. 1:3 and so we believe.\n\n"
+  with_files(() => {
+    write_file("in/prose", twin.repeat(2))
+    sitting("2\rejohn 1:3\r")
+    expect linked() == "Joel 1:3; John 1:3"
+    write_file("in/prose", twin)
+    expect refusal().contains("once on line 1: another citation reads just like it")
+
+    press(start_command("{arguments} --drop-stale", has_terminal: true), "", "0 linked, 1 waiting")
+    expect linked() == ""
+  })
+}
