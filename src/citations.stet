@@ -66,7 +66,8 @@ pub fn parse(typed: Str, names: Abbreviations) -> Reference? {
   none
 }
 
-fn paragraphs(text: Str) -> List<Span> {
+// Some of these may be blank.
+pub fn paragraphs(text: Str) -> List<Span> {
   var spans = List<Span>(), start = 0, at = 0
   for line in text.split('\n') {
     if line.is_blank() {

@@ -3,6 +3,7 @@ import ./abbreviations { Abbreviations }
 import ./citations { Citation }
 import ./concordance { Concordance, Quotation }
 import ./library { Library, Passage }
+import ./sites { Outline }
 
 // No method changes a Commentary, and no other module can.
 pub type Commentary {
@@ -10,6 +11,7 @@ pub type Commentary {
   pub readonly texts: Library,
   pub readonly names: Abbreviations,
   pub readonly citations: List<Citation>,
+  pub readonly outline: Outline,
   // For each citation, the verses that its quoted words lead to by themselves.
   pub readonly found_by_quote: List<List<Passage>>,
   quotations: List<Quotation>,
@@ -22,10 +24,11 @@ pub fn Commentary.new(
   take names: Abbreviations,
 ) -> Commentary {
   found = citations.find(text, names)
+  outline = sites.outline(text, found.map(citation => citation.span))
   words = Concordance.new(texts)
   quotations = found.map(citation => words.quotation(quoted_in(text, citation)))
   found_by_quote = quotations.map(quotation => words.search(quotation))
-  Commentary { text, texts, names, citations: found, found_by_quote, quotations, words }
+  Commentary { text, texts, names, citations: found, outline, found_by_quote, quotations, words }
 }
 
 fn quoted_in(text: Str, citation: Citation) -> Str {

@@ -8,13 +8,13 @@ import ./library { Library, Passage, Place }
 import ./ranking { Basis }
 import ./references
 import ./review { Entry, Review }
-import ./sites { Site, site_of }
+import ./sites { Outline, Site, Spot }
 
-data Saved { citations: List<Record> }
+data Saved { paragraphs: List<Text> = [], citations: List<Record> }
 Saved is Json { is_saved = true }
 
 // `line` is only for messages.
-data Record { line: Int, site: Site, state: State }
+data Record { line: Int, site: Site, spot: Spot? = none, state: State }
 
 type State = open | reopened(Link) | confirmed(Link) | outside | dismissed
 
@@ -34,13 +34,15 @@ pub table Reason | message: LogLine {
 pub data Stale { line: Int, wording: Text, reason: Reason }
 
 pub fn encode(queue: Review) -> Text {
+  outline = queue.work.outline
   records = List.filled_by(queue.entries.size, at => Record {
     line: queue.work.citations[at].line,
-    site: site_of(queue.work.value, at),
+    site: outline.sites[at],
+    spot: outline.spots[at],
     state: state_of(queue.work.texts, queue.entries[at]),
   })
 
-  json.encode(Saved { citations: records }) + "\n"
+  json.encode(Saved { paragraphs: outline.paragraphs, citations: records }) + "\n"
 }
 
 fn state_of(texts: Library, entry: Entry) -> State {
@@ -72,10 +74,15 @@ fn link_of(texts: Library, passage: Passage, basis: Basis) -> Link {
 
 // Returns the review, without the decisions that are stale, and lists those.
 pub fn restore(work: Frozen<Commentary>, saved: [u8]) -> (Review, List<Stale>) {
-  records = json.decode_saved<Saved>(saved).citations
-  present = List.filled_by(work.citations.size, at => site_of(work.value, at))
-  positions = sites.align(records.map(record => record.site), present)
-  unclaimed = sites.unclaimed(present, positions)
+  Saved { paragraphs, citations: records } = json.decode_saved<Saved>(saved)
+  earlier = Outline {
+    paragraphs,
+    sites: records.map(record => record.site),
+    spots: records.map(record => record.spot),
+  }
+
+  positions = sites.align(earlier, work.outline)
+  unclaimed = sites.unclaimed(work.outline.sites, positions)
 
   var entries = List.filled(work.citations.size, Entry {}), stale = List<Stale>()
   for index, record in records {

@@ -81,6 +81,60 @@ test "a citation doesn't take the decision of one whose surroundings it's left w
     == ("John 1:3?", [:citation_gone, :has_twin])
 }
 
+test "twins keep their own decisions through edits that leave them apart" {
+  (joel, john, chosen) = ("Of Joel.", "Of John.", ["Joel 1:3", "Jonah 1:3"][..])
+  expect twins_after_editing([twin, twin, joel], chosen, [john, twin, "New.", twin, "Reworded."])
+    == ("Joel 1:3; Jonah 1:3", [])
+  expect twins_after_editing([joel, twin, john, twin], chosen, [joel, john, twin])
+    == ("Jonah 1:3", [:citation_gone])
+  expect twins_after_editing([joel, twin], chosen[..1], [twin, joel, twin])
+    == ("John 1:3?; Joel 1:3", [])
+  expect twins_after_editing([twin, joel, twin], chosen, ["{john} {twin}", joel, twin])
+    == ("Joel 1:3; Jonah 1:3", [])
+}
+
+test "twins in different paragraphs go where those do" {
+  (joel, jonah, chosen) = ("Of Joel. {twin}", "Of Jonah. {twin}", ["Joel 1:3", "Jonah 1:3"][..])
+  expect twins_after_editing([joel, jonah], chosen, [jonah, joel]) == ("Jonah 1:3; Joel 1:3", [])
+  expect twins_after_editing([joel, jonah], chosen, [jonah, "Of Job. {twin}"])
+    == ("Jonah 1:3; Jonah 1:3?", [:has_twin])
+}
+
+test "twins that may have changed places are stale" {
+  (joel, jonah, chosen) = ("Of Joel. {twin}", "Of Jonah. {twin}", ["Joel 1:3", "Jonah 1:3"][..])
+  expect twins_after_editing(["{joel} {jonah}"], chosen, ["{jonah} {joel}"])
+    == ("John 1:3?; John 1:3?", [:has_twin, :has_twin])
+  expect twins_after_editing(["A.", twin, "B.", twin], chosen, ["B.", twin, "A.", twin])
+    == ("John 1:3?; John 1:3?", [:has_twin, :has_twin])
+}
+
+test "a twin doesn't take a decision along with a paragraph's number" {
+  expect twins_after_editing(["1. {twin}", "2. {twin}"], ["Joel 1:3", "John 1:3"], ["1. {twin}"])
+    == ("John 1:3?", [:has_twin, :has_twin])
+}
+
+// Restores two twins as an earlier release saved them, with no paragraphs, and a citation between.
+fn from_earlier_release(between: Str, text: Str) -> (Text, Int) {
+  record = `{"line":1,"site":{"before":"it is written in","wording":"Jo. 1:3",`
+    + `"after":"and so we believe."},"state":`
+  link = `{"confirmed":{"book":"Joel","from":[1,3],"to":[1,3]}}`
+  (queue, stale) =
+    restored(`{"citations":[` + "{record}\"outside\"},{between}{record}{link}}]}", text)
+  (summary(queue), stale.size)
+}
+
+test "twins that an earlier release saved are told apart by the citations around them" {
+  expect from_earlier_release("", "{twin}\n\n{twin}") == ("outside; Joel 1:3", 0)
+  expect from_earlier_release("", twin) == ("John 1:3?", 2)
+
+  genesis = `{"line":1,"site":{"before":"and so we believe.","wording":"Gen. 1:1",`
+    + `"after":"As it is written"},"state":"dismissed"},`
+  expect from_earlier_release(genesis, "{twin} Gen. 1:1 {twin} Ps. 23:1")
+    == ("outside; dismissed; Joel 1:3; Psalms 23:1?", 0)
+  expect from_earlier_release(genesis, "{twin} {twin} Gen. 1:1 As it is written")
+    == ("John 1:3?; John 1:3?; dismissed", 2)
+}
+
 test "a decision about a half-read citation is stale if its wording has changed, or else reopened" {
   saved = [
     `{"citations":[{"line":1,"site":{"before":"Joel (","wording":"1:3","after":") Jo. i. 1;"},`,

@@ -3,7 +3,9 @@
 
 // A landmark is an item that each version has just once. A stretch lies between two of them, or an
 // end of the list, and they're given by their positions in the earlier version.
-pub data Stretch { from: Size?, to: Size? }
+pub data Stretch { from: Size? = none, to: Size? = none }
+
+pub fn Stretch.is_landmark(self) -> Bool { @from is not none and @from == @to }
 
 // For each item of `before` that's a landmark, its position in `after`.
 pub fn landmarks<K: Key + Copy>(before: [K], after: [K]) -> List<Size?> {
@@ -33,23 +35,53 @@ pub fn origins(positions: [Size?], count: Size) -> List<Size?> {
   found
 }
 
+// The same for the earlier version, in which each item that's paired is its own origin.
+pub fn own_origins(positions: [Size?]) -> List<Size?> {
+  List.filled_by(positions.size, at => positions[at].map(_ => Size(at)))
+}
+
 // The stretch of each item, in each version. A landmark is a stretch by itself, wherever it goes.
 pub fn stretches<K: Key + Copy>(before: [K], after: [K]) -> (List<Stretch>, List<Stretch>) {
   positions = landmarks(before, after)
-  marks: List<Size?> = List.filled_by(before.size, at => positions[at].map(_ => Size(at)))
-  (between(marks), between(origins(positions, after.size)))
+  (between(own_origins(positions)), between(origins(positions, after.size)))
 }
 
 fn between(marks: [Size?]) -> List<Stretch> {
   var found = List<Stretch>(), from: Size? = none, to: Size? = none
   for mark in marks {
     from = mark else from
-    found.push(Stretch { from, to: none })
+    found.push(Stretch { from })
   }
 
   for at, mark in reverse marks {
     to = mark else to
     found[at].to = to
+  }
+
+  found
+}
+
+// Pairs the landmarks, and the repeated items of each stretch that has the same ones in the same
+// order. An item that only one version has makes no difference.
+pub fn in_order<K: Key + Copy>(before: [K], after: [K]) -> List<Size?> {
+  (earlier, later) = stretches(before, after)
+  later_runs = runs(after, later, before)
+  var positions = List.filled<Size?>(before.size, none)
+  for stretch, run in runs(before, earlier, after) {
+    later_run = later_runs.get(stretch) else continue
+    if run.map(at => before[at]) != later_run.map(at => after[at]) { continue }
+    for turn, at in run { positions[at] = later_run[turn] }
+  }
+
+  positions
+}
+
+// For each stretch, the positions of its items that the other version has too.
+fn runs<K: Key + Copy>(items: [K], within: [Stretch], others: [K]) -> Map<Stretch, List<Size>> {
+  known = Set.of(others)
+  var found = Map<Stretch, List<Size>>()
+  for at, item in items {
+    if known.has(item) { found.get_or_insert(within[at], []).push(at) }
   }
 
   found

@@ -3,8 +3,10 @@
 // A citation is known by its wording and the words around it. Twins have all of those in common, so
 // they're told apart by where they stand. A decision that went to the wrong twin would be published
 // unseen, so a citation that's in doubt isn't found at all.
-import ./commentary { Commentary }
+import xxh
+import ./citations
 import ./pairing { Stretch }
+import ./tokens { Span }
 
 const surrounding_words = 4
 
@@ -13,34 +15,118 @@ const surrounding_bytes = 400
 
 pub data Site { before: Text, wording: Text, after: Text }
 
-// Spacing doesn't count, so that a commentary can be wrapped again.
-pub fn site_of(work: Commentary, at: Size) -> Site {
-  span = work.citations[at].span
-  before = work.text[..span.start].last_bytes(surrounding_bytes).words().list()
-  after = work.text[span.end..].first_bytes(surrounding_bytes).words().list()
+// `paragraph` is a position in the outline's list. `offset` counts that paragraph's bytes, apart
+// from spacing, up to the citation's end.
+pub data Spot { paragraph: Size, offset: Size }
+
+// What's remembered of a commentary. Spacing doesn't count, so that it can be wrapped again.
+pub data Outline {
+  // A hash of each. Earlier releases saved none of these, and no spots.
+  paragraphs: List<Text>,
+  // Each citation has one of each.
+  sites: List<Site>,
+  spots: List<Spot?>,
+}
+
+// `cited` has the citations' spans, in order.
+pub fn outline(text: Str, cited: [Span]) -> Outline {
+  var paragraphs = List<Text>(), spots = List<Spot?>()
+  for paragraph in citations.paragraphs(text) {
+    if text[paragraph.start..paragraph.end].is_blank() { continue }
+
+    var unspaced = "", from = after_number(text, paragraph)
+    while cited.get(spots.size) is some(span) and span.end <= paragraph.end {
+      end = max(span.end, from)
+      for word in text[from..end].words() { unspaced.add(word) }
+      spots.push(Spot { paragraph: paragraphs.size, offset: unspaced.size })
+      from = end
+    }
+
+    for word in text[from..paragraph.end].words() { unspaced.add(word) }
+    paragraphs.push(xxh.xxh64(unspaced).hex(16))
+  }
+
+  Outline { paragraphs, sites: cited.map(span => site_of(text, span)), spots }
+}
+
+// A number such as "12." passes to the next paragraph when its own is deleted, so it doesn't count.
+fn after_number(text: Str, paragraph: Span) -> Size {
+  opening = text[paragraph.start..paragraph.end].trim_start()
+  word = opening.words().first() else ""
+  if word.strip_suffix(".")?.parse_digits(10) is none { return paragraph.start }
+  paragraph.end - opening.size + word.size
+}
+
+fn site_of(text: Str, span: Span) -> Site {
+  before = text[..span.start].last_bytes(surrounding_bytes).words().list()
+  after = text[span.end..].first_bytes(surrounding_bytes).words().list()
   Site {
     before: before.last_items(surrounding_words).join(" "),
-    wording: work.wording(at).words().list().join(" "),
+    wording: text[span.start..span.end].words().list().join(" "),
     after: after.first_items(surrounding_words).join(" "),
   }
 }
 
-// Returns the present position of each saved citation.
-pub fn align(saved: [Site], present: [Site]) -> List<Size?> {
-  if saved == present { return List.filled_by(saved.size, at => some(at)) }
+// What a citation has to have kept, besides its site. Positions are those of the saved version.
+type Bearing =
+  // Its paragraph is still there, word for word, and is known from any others like it.
+  | unchanged(Spot)
+  // It has no twin, so it may go anywhere.
+  | alone
+  // The paragraphs and the citations on each side of it that occur only once.
+  | between(paragraphs: Stretch, citations: Stretch)
 
-  (before, after) = pairing.stretches(saved, present)
-  var positions = pairing.landmarks(keys(saved, before), keys(present, after))
-  unpaired = unpaired_halves(saved, present, positions)
-  for at, site in saved {
+// Returns the present position of each saved citation.
+pub fn align(saved: Outline, present: Outline) -> List<Size?> {
+  is_same = saved.sites == present.sites
+    and (saved.paragraphs.is_empty() or saved.paragraphs == present.paragraphs)
+  if is_same { return List.filled_by(saved.sites.size, at => some(at)) }
+
+  (before, after) = keys(saved, present)
+  var positions = pairing.landmarks(before, after)
+  unpaired = unpaired_halves(saved.sites, present.sites, positions)
+  for at, (site, bearing) in before {
+    if bearing is :unchanged(_) { continue }
     if halves(site).any(half => unpaired.has(half)) { positions[at] = none }
   }
 
   positions
 }
 
-fn keys(sites: [Site], stretches: [Stretch]) -> List<(Site, Stretch)> {
-  List.filled_by(sites.size, at => (sites[at], stretches[at]))
+// A saved citation and a present one are the same if they alone have their key.
+fn keys(saved: Outline, present: Outline) -> (List<(Site, Bearing)>, List<(Site, Bearing)>) {
+  kept = pairing.in_order(saved.paragraphs, present.paragraphs)
+  origins = pairing.origins(kept, present.paragraphs.size)
+  paragraphs = pairing.stretches(saved.paragraphs, present.paragraphs)
+  cited = pairing.stretches(saved.sites, present.sites)
+  (
+    keys_in(saved, pairing.own_origins(kept), paragraphs.0, cited.0),
+    keys_in(present, origins, paragraphs.1, cited.1),
+  )
+}
+
+// `kept` has the saved position of each paragraph that's unchanged.
+fn keys_in(
+  version: Outline,
+  kept: [Size?],
+  paragraphs: [Stretch],
+  cited: [Stretch],
+) -> List<(Site, Bearing)> {
+  List.filled_by(version.sites.size, at => {
+    (version.sites[at], bearing_of(version.spots[at], kept, paragraphs, cited[at]))
+  })
+}
+
+fn bearing_of(spot: Spot?, kept: [Size?], paragraphs: [Stretch], cited: Stretch) -> Bearing {
+  if spot is some(own) and kept.get(own.paragraph) is some(some(paragraph)) {
+    return :unchanged(Spot { ..own, paragraph })
+  }
+
+  if cited.is_landmark() { return :alone }
+
+  // With no paragraphs saved, none is a landmark, so the whole commentary is one stretch.
+  around = if spot is some(own) { paragraphs.get(own.paragraph) } else { none }
+  :between(around else Stretch {}, cited)
 }
 
 // An edit beside a citation changes the words on one side of it. That may give it the very site of
