@@ -30,6 +30,8 @@ pub data Outline {
 
 // `cited` has the citations' spans, in order.
 pub fn outline(text: Str, cited: [Span]) -> Outline {
+  require cited.all(span => text.slice(span.start, span.end) is not none)
+
   var paragraphs = List<Text>(), spots = List<Spot?>()
   for paragraph in citations.paragraphs(text) {
     if text[paragraph.start..paragraph.end].is_blank() { continue }
@@ -75,6 +77,8 @@ type Bearing =
   | alone
   // The paragraphs and the citations on each side of it that occur only once.
   | between(paragraphs: Stretch, citations: Stretch)
+  // Nothing would show which one it is.
+  | lost
 
 // Returns the present position of each saved citation.
 pub fn align(saved: Outline, present: Outline) -> List<Size?> {
@@ -84,6 +88,10 @@ pub fn align(saved: Outline, present: Outline) -> List<Size?> {
 
   (before, after) = keys(saved, present)
   var positions = pairing.landmarks(before, after)
+  for at, (_, bearing) in before {
+    if bearing is :lost { positions[at] = none }
+  }
+
   unpaired = unpaired_halves(saved.sites, present.sites, positions)
   for at, (site, bearing) in before {
     if bearing is :unchanged(_) { continue }
@@ -96,37 +104,54 @@ pub fn align(saved: Outline, present: Outline) -> List<Size?> {
 // A saved citation and a present one are the same if they alone have their key.
 fn keys(saved: Outline, present: Outline) -> (List<(Site, Bearing)>, List<(Site, Bearing)>) {
   kept = pairing.in_order(saved.paragraphs, present.paragraphs)
+  around = pairing.stretches(saved.paragraphs, present.paragraphs)
+  before = fates(saved.paragraphs, present.paragraphs, pairing.own_origins(kept), around.0)
   origins = pairing.origins(kept, present.paragraphs.size)
-  paragraphs = pairing.stretches(saved.paragraphs, present.paragraphs)
+  after = fates(present.paragraphs, saved.paragraphs, origins, around.1)
   cited = pairing.stretches(saved.sites, present.sites)
-  (
-    keys_in(saved, pairing.own_origins(kept), paragraphs.0, cited.0),
-    keys_in(present, origins, paragraphs.1, cited.1),
-  )
+  (keys_in(saved, before, cited.0), keys_in(present, after, cited.1))
 }
 
-// `kept` has the saved position of each paragraph that's unchanged.
-fn keys_in(
-  version: Outline,
-  kept: [Size?],
-  paragraphs: [Stretch],
-  cited: [Stretch],
-) -> List<(Site, Bearing)> {
-  List.filled_by(version.sites.size, at => {
-    (version.sites[at], bearing_of(version.spots[at], kept, paragraphs, cited[at]))
+// What became of a paragraph.
+type Fate =
+  | kept(origin: Size)
+  // The other version doesn't have its wording.
+  | changed(Stretch)
+  // The other version has its wording, but that's repeated, and this one may have moved.
+  | repeated(Stretch)
+  // It can't be told from a copy in the same stretch.
+  | confused
+
+fn fates(paragraphs: [Text], others: [Text], origins: [Size?], around: [Stretch]) -> List<Fate> {
+  placed = List.filled_by(paragraphs.size, at => (paragraphs[at], around[at]))
+  (distinct, known) = (pairing.landmarks(placed, placed), Set.of(others))
+  List.filled_by(paragraphs.size, at => match origins[at] {
+    some(origin) => Fate.kept(origin)
+    none if distinct[at] is none => Fate.confused
+    none if known.has(paragraphs[at]) => Fate.repeated(around[at])
+    none => Fate.changed(around[at])
   })
 }
 
-fn bearing_of(spot: Spot?, kept: [Size?], paragraphs: [Stretch], cited: Stretch) -> Bearing {
-  if spot is some(own) and kept.get(own.paragraph) is some(some(paragraph)) {
-    return :unchanged(Spot { ..own, paragraph })
-  }
+fn keys_in(version: Outline, paragraphs: [Fate], cited: [Stretch]) -> List<(Site, Bearing)> {
+  List.filled_by(version.sites.size, at => {
+    (version.sites[at], bearing_of(version.spots[at], paragraphs, cited[at]))
+  })
+}
 
-  if cited.is_landmark() { return :alone }
-
+fn bearing_of(spot: Spot?, paragraphs: [Fate], cited: Stretch) -> Bearing {
   // With no paragraphs saved, none is a landmark, so the whole commentary is one stretch.
-  around = if spot is some(own) { paragraphs.get(own.paragraph) } else { none }
-  :between(around else Stretch {}, cited)
+  own = spot else return in_changed(Stretch {}, cited)
+  match paragraphs.get(own.paragraph) else :confused {
+    :kept(paragraph) => :unchanged(Spot { ..own, paragraph })
+    :changed(around) => in_changed(around, cited)
+    :repeated(around) => :between(around, cited)
+    :confused => :lost
+  }
+}
+
+fn in_changed(around: Stretch, cited: Stretch) -> Bearing {
+  if cited.is_landmark() { :alone } else { :between(around, cited) }
 }
 
 // An edit beside a citation changes the words on one side of it. That may give it the very site of
