@@ -81,9 +81,42 @@ pub fn restore(work: Frozen<Commentary>, saved: [u8]) -> (Review, List<Stale>) {
     spots: records.map(record => record.spot),
   }
 
-  positions = sites.align(earlier, work.outline)
-  unclaimed = sites.unclaimed(work.outline.sites, positions)
+  carry_over(work, records, sites.align(earlier, work.outline))
+}
 
+// Gives each record's decision to the citation at its position.
+fn carry_over(
+  work: Frozen<Commentary>,
+  records: [Record],
+  positions: [Size?],
+) -> (Review, List<Stale>) {
+  proved require positions.size == records.size
+  proved require every index in 0..records.size {
+    if positions[index] is some(at) { work.outline.sites.get(at) == records[index].site }
+  }
+
+  proved require every index in 0..records.size {
+    every other in 0..index {
+      positions[index] is none or positions[index] != positions[other]
+    }
+  }
+
+  // No decision is lost unless it's listed.
+  claim every index in 0..records.size {
+    records[index].state is :open
+      or is_listed(records[index], result.1)
+      or (positions[index] is some(at)
+        and is_carried(work.texts, records[index].state, result.0.entries[at]))
+  }
+
+  // And none is made up, so every link was confirmed, for that very passage.
+  claim every at in 0..result.0.entries.size {
+    result.0.entries[at].status is :open or any index in 0..records.size {
+      positions[index] == at and is_carried(work.texts, records[index].state, result.0.entries[at])
+    }
+  }
+
+  unclaimed = sites.unclaimed(work.outline.sites, positions)
   var entries = List.filled(work.citations.size, Entry {}), stale = List<Stale>()
   for index, record in records {
     if record.state is :open { continue }
@@ -102,6 +135,30 @@ pub fn restore(work: Frozen<Commentary>, saved: [u8]) -> (Review, List<Stale>) {
   }
 
   (Review.resume(work, entries), stale)
+}
+
+// A confirmation may come back reopened, but never as a link to another passage.
+spec fn is_carried(texts: Library, state: State, entry: Entry) -> Bool {
+  match (state, entry.status) {
+    (:confirmed(link), :confirmed) => entry.target is some(target) and names(texts, link, target)
+    (:confirmed(link) | :reopened(link), :reopened(was)) => names(texts, link, was)
+    (:outside, :outside) | (:dismissed, :dismissed) => true
+    else => false
+  }
+}
+
+spec fn names(texts: Library, link: Link, passage: Passage) -> Bool {
+  texts.verses.get(passage.first) is some(first)
+    and texts.verses.get(passage.last) is some(last)
+    and texts.find_book(link.book) == first.place.book
+    and (first.place.chapter, first.place.verse) == link.from
+    and (last.place.chapter, last.place.verse) == link.to
+}
+
+spec fn is_listed(record: Record, stale: [Stale]) -> Bool {
+  any listed in stale {
+    listed.line == record.line and listed.wording == record.site.wording
+  }
 }
 
 fn entry_of(texts: Library, state: State, positions: [Size?]) -> Entry? {

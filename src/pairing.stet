@@ -9,14 +9,29 @@ pub fn Stretch.is_landmark(self) -> Bool { @from is not none and @from == @to }
 
 // For each item of `before` that's a landmark, its position in `after`.
 pub fn landmarks<K: Key + Copy>(before: [K], after: [K]) -> List<Size?> {
+  claim result.size == before.size
+  claim every at in 0..before.size {
+    if result[at] is some(now) {
+      is_only_at(before, before[at], at) and is_only_at(after, before[at], now)
+    }
+  }
+
   (earlier, later) = (sole_positions(before), sole_positions(after))
   List.filled_by(before.size, at => {
     if earlier.get(before[at]) == some(some(at)) { try later.get(before[at]) } else { none }
   })
 }
 
+pub spec fn is_only_at<K: Exact>(items: [K], item: K, at: Int) -> Bool {
+  0 <= at < items.size and every other in 0..items.size { (items[other] == item) == (other == at) }
+}
+
 // The position is none if the item is repeated.
 fn sole_positions<K: Key + Copy>(items: [K]) -> Map<K, Size?> {
+  claim every item: K {
+    if result.get(item) is some(some(at)) { is_only_at(items, item, at) }
+  }
+
   var positions = Map<K, Size?>()
   for at, item in items {
     positions[item] = if positions.has(item) { none } else { at }

@@ -82,6 +82,16 @@ type Bearing =
 
 // Returns the present position of each saved citation.
 pub fn align(saved: Outline, present: Outline) -> List<Size?> {
+  claim result.size == saved.sites.size
+  claim every at in 0..result.size {
+    if result[at] is some(now) { present.sites.get(now) == saved.sites[at] }
+  }
+
+  // No two are taken for the same one.
+  claim every at in 0..result.size {
+    every other in 0..at { result[at] is none or result[at] != result[other] }
+  }
+
   is_same = saved.sites == present.sites
     and (saved.paragraphs.is_empty() or saved.paragraphs == present.paragraphs)
   if is_same { return List.filled_by(saved.sites.size, at => some(at)) }
