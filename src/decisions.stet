@@ -182,7 +182,7 @@ fn entry_of(texts: Library, state: State, positions: [Size?]) -> Entry? {
 // does.
 fn fit_to_citation(work: Commentary, at: Size, entry: Entry) -> Entry {
   :named(meanings, locator) = work.citations[at].reference else return entry
-  if entry.basis is :nothing | :fixed(_) { return entry }
+  if entry.basis is :fixed(_) or entry.status is :outside | :dismissed { return entry }
 
   meant = references.locate_each(work.texts, meanings, locator)
   target = meant.first_where(passage => entry.target == passage) else meant.first()

@@ -1,3 +1,4 @@
+import ./abbreviations
 import ./fixtures { commentary_of, confirmed, passage, review_of, summary }
 
 // A commentary with these citations, far enough apart not to be in each other's surroundings.
@@ -179,12 +180,42 @@ test "whatever a named citation was saved as following, it comes back following 
   (queue, stale) = restored(saved, text)
   expect summary(queue) == "Genesis 1:1?; {expected}" and stale.is_empty()
   expect queue.entries[1].basis is :fixed(_) | :nothing
+  expect restored(encode(queue), text).0.entries == queue.entries
 }
 
 test "a link to a passage that's no longer supplied is stale" {
   (from, to) = each(("Genesis", "Exodus"), ("[1,1]", "[1,9]"))
   (queue, stale) = restored(encode(confirmed("Gen. 1:1")).replace(from, to), "Gen. 1:1")
   expect queue.entries[0].status is :open and stale.map(each => each.reason) == [:passage_gone]
+}
+
+test "a link keeps its passage or is stale, whatever verses the texts lose or reorder" (
+  dropped: List<u8>,
+  is_reversed: Bool,
+) {
+  text = prose(["Jo. 1:3", "Gen. 1:1-3", "Joel 1:2", "Ps. 23", "Jonah 1:17-2:1"])
+  before = confirmed(text)
+  var lines = fixtures.sample_texts.lines(), texts = Library.new()
+  for position in dropped.first_items(12) { lines.remove(position % lines.size) }
+  if is_reversed { lines.reverse() }
+  texts.add_texts(lines.join("\n"))
+
+  work = Commentary.new(text, texts, abbreviations.parse(fixtures.sample_list, texts))
+  (after, stale) = restore(Frozen.of(work), encode(before))
+  ends = [
+    ("John 1:3", "John 1:3"),
+    ("Genesis 1:1", "Genesis 1:3"),
+    ("Joel 1:2", "Joel 1:2"),
+    ("Psalms 23:1", "Psalms 23:6"),
+    ("Jonah 1:17", "Jonah 2:1"),
+  ]
+  for at, (first, last) in ends {
+    is_there = [first, last].all(verse => lines.any(line => line.starts_with("{verse}\t")))
+    was = before.entries[at].link().map(link => before.work.texts.label(link))
+    expect after.entries[at].link().map(link => texts.label(link))
+      == if is_there { was } else { none }
+    expect stale.any(decision => decision.line == at + 1) == not is_there
+  }
 }
 
 test "a damaged file is refused, or has only links that exist" (position: u16, byte: u8) {
