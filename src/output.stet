@@ -44,7 +44,11 @@ pub fn load(folder: Path, work: Frozen<Commentary>, drops_stale: Bool) -> Review
 
 // The decisions go first, since the next run can make the other two files from them.
 pub fn save(folder: Path, queue: Review) {
+  (links, index) = (exports.links_csv(queue), exports.reverse_index(queue))
   io.save("{folder}/decisions.json", decisions.encode(queue))
-  io.save("{folder}/links.csv", exports.links_csv(queue))
-  io.save("{folder}/index.txt", exports.reverse_index(queue))
+
+  // A save that's cut short then leaves no index, and not one that disagrees with the links.
+  io.remove("{folder}/index.txt")
+  io.save("{folder}/links.csv", links)
+  io.save("{folder}/index.txt", index)
 }
