@@ -59,3 +59,44 @@ test "going to a line finds the first citation from there on" {
   desk.go_to_line(line)
   expect desk.at == at
 }
+
+// Chains, an aside, a quotation that leads elsewhere and an unknown book. It's longer than the
+// context, so that a decision can be out of a later citation's reach.
+const tangle =
+  "Jo. 1:1, ibid., the next verse, Gen. 1:1, and verse 4, “In him was life”. Then Jo. 1:3, "
+    + "Sir. 1:2, ibid., Ps. 22:1 “The Lord is my shepherd”, v. 2, Jo. 1:2, the preceding verse, Jo. 1:4"
+
+type Act = go_to(u8) | choose(u8) | confirm | type_in(Bool) | dismiss | outside | reset | undo
+
+test "undo goes back through every review that there has been" (
+  is_confirmed: Bool,
+  acts: List<Act>,
+) {
+  start = if is_confirmed { confirmed(tangle.replace("Sir.", "Job")) } else { review_of(tangle) }
+  var desk = Desk.new(start), past = List<(Size, List<Entry>)>()
+  for act in acts.first_items(40) {
+    (at, before, revision) = (desk.at, copy desk.queue.entries, desk.revision)
+    match act {
+      :go_to(position) => desk.go_to(position % before.size)
+      :choose(position) => desk.select(position % 4)
+      :confirm => desk.confirm()
+      :type_in(is_joel) => desk.confirm_typed(if is_joel { "Joel 1:2" } else { "John 1:1" })
+      :dismiss => desk.decide(:dismiss)
+      :outside => desk.decide(:mark_outside)
+      :reset => desk.decide(:reset)
+      :undo => desk.undo()
+    }
+
+    if act is :undo {
+      expect (desk.at, desk.queue.entries) == (past.pop() else (at, before))
+    } else if desk.queue.entries != before {
+      past.push((at, before))
+    }
+
+    // Otherwise the change wouldn't be saved.
+    expect (desk.revision > revision) == (desk.queue.entries != before)
+  }
+
+  for _ in past { desk.undo() }
+  expect desk.queue.entries == start.entries
+}
