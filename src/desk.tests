@@ -1,4 +1,4 @@
-import ./fixtures { confirmed, label_of, review_of, summary }
+import ./fixtures { confirmed, label_of, review_of, summary, tangle }
 
 test "confirming moves on to the next citation that's waiting" {
   var desk = Desk.new(review_of("Jo. 1:1, ibid., Gen. 1:1"))
@@ -59,12 +59,6 @@ test "going to a line finds the first citation from there on" {
   desk.go_to_line(line)
   expect desk.at == at
 }
-
-// Chains, an aside, a quotation that leads elsewhere and an unknown book. It's longer than the
-// context, so that a decision can be out of a later citation's reach.
-const tangle =
-  "Jo. 1:1, ibid., the next verse, Gen. 1:1, and verse 4, “In him was life”. Then Jo. 1:3, "
-    + "Sir. 1:2, ibid., Ps. 22:1 “The Lord is my shepherd”, v. 2, Jo. 1:2, the preceding verse, Jo. 1:4"
 
 type Act = go_to(u8) | choose(u8) | confirm | type_in(Bool) | dismiss | outside | reset | undo
 

@@ -7,6 +7,12 @@ import ./review { Review }
 pub const sample_texts: Str = embed "../sample/texts.txt"
 pub const sample_list: Str = embed "../sample/abbreviations.txt"
 
+// Chains, an aside, a quotation that leads elsewhere and an unknown book. It's longer than the
+// context, so that a decision can be out of a later citation's reach.
+pub const tangle =
+  "Jo. 1:1, ibid., the next verse, Gen. 1:1, and verse 4, “In him was life”. Then Jo. 1:3, "
+    + "Sir. 1:2, ibid., Ps. 22:1 “The Lord is my shepherd”, v. 2, Jo. 1:2, the preceding verse, Jo. 1:4"
+
 pub fn sample_library() -> Library {
   var sample = Library.new()
   sample.add_texts(sample_texts)

@@ -1,11 +1,15 @@
-import ./fixtures { review_of, summary }
+import ./fixtures { confirmed, review_of, summary, tangle }
 
 const down = "\x1b[B"
 const page_down = "\x1b[6~"
 const chain = "We are told in Jo. 1:3, and in the next verse, and in Gen. 1:1."
 
+fn frame_of(edit session: ui.Session, edit screen: Screen) -> tui.Frame {
+  session.render((edit provider) => with ui.View = edit provider { show(edit screen) })
+}
+
 fn render(edit session: ui.Session, edit screen: Screen) -> Text {
-  session.render((edit provider) => with ui.View = edit provider { show(edit screen) }).text()
+  frame_of(edit session, edit screen).text()
 }
 
 // Returns the review and the text on the screen, after these keys are typed.
@@ -82,4 +86,73 @@ test "any keys and clicks, on a screen of any size" (choices: List<u8>, columns:
     session.send_event(events[choice % events.size])
     _ = render(edit session, edit screen)
   }
+}
+
+// What's between two marks, at the first place where they occur.
+fn text_between(text: Str, start: Str, end: Str) -> Str {
+  (text.cut_text(start).1 else panic("the screen has no {start}")).cut_text(end).0
+}
+
+// Presses Enter on copies. All that's expected is read from the frame, and not from the desk.
+fn check_enter(frame: tui.Frame, take session: ui.Session, take screen: Screen) {
+  shown = frame.text()
+  at = (text_between(shown, "╭ Citation ", " of").to_int() else panic("it's a number")) - 1
+  title = text_between(shown, "╮╭ ", " ─")
+  highlighted = frame.runs().flat_map(row => row.filter(run => run.style.reverse))
+  before = copy screen.desk.queue.entries
+  session.send_keys("\r")
+  _ = render(edit session, edit screen)
+
+  queue = screen.desk.queue
+  if title == "Passage" {
+    expect queue.entries == before
+    return
+  }
+
+  link = queue.entries[at].link() else panic("Enter didn't confirm {title}")
+  expect queue.work.texts.label(link) == title
+  expect highlighted.any(run => run.text.trim().cut(' ').1 == title)  // after its number
+
+  // The passage may have been scrolled, as far as the two verses that are shown after it.
+  top_row = text_between(shown, "││ ", "│").replace("┃", "").trim()
+  expect queue.work.texts.verses[link.first..].first_items(link.last - link.first + 3)
+    .any(verse => {
+      "{verse.place.chapter}:{verse.place.verse} {verse.text}".contains(top_row)
+    })
+
+  for other, entry in queue.entries {
+    if other != at and entry.link() is not none { expect entry == before[other] }
+  }
+}
+
+// A click is in the lower panels, which have the queue and the targets.
+type Input = listened_for(u8) | click(is_on_target: Bool, row: u8) | type_in(is_joel: Bool)
+
+test "Enter confirms the target that's on the screen, whatever came before" (
+  is_confirmed: Bool,
+  inputs: List<Input>,
+) {
+  start = if is_confirmed { confirmed(tangle.replace("Sir.", "Job")) } else { review_of(tangle) }
+  var screen = Screen { desk: Desk.new(start) }, session = ui.Session.new((80, 24))
+  _ = render(edit session, edit screen)
+  for input in inputs.first_items(20) {
+    events = session.active_events()
+    match input {
+      :listened_for(choice) => session.send_event(events[choice % events.size])
+      :click(is_on_target, row) => {
+        cell = "{if is_on_target { 45 } else { 5 }};{14 + row % 8}"
+        session.send_keys("\x1b[<0;{cell}M\x1b[<0;{cell}m")
+      }
+      :type_in(is_joel) => session.send_keys(if is_joel { "eJoel 1:2-3\r" } else { "eJohn 1:1\r" })
+    }
+
+    _ = render(edit session, edit screen)
+    if screen.dialog is not none { session.send_event(:key(:escape, :plain)) }
+    check_enter(frame_of(edit session, edit screen), session, screen)
+  }
+}
+
+test "a click chooses a target, and Home and End go to the ends of the queue" {
+  expect typing("\x1b[<0;45;15M\r").0 == "Joel 1:3; Joel 1:4?; Genesis 1:1?"
+  expect typing("\x1b[Flx\x1b[Hho").0 == "outside; nothing?; dismissed"
 }
