@@ -2,7 +2,7 @@
 import ./abbreviations { Abbreviations }
 import ./citations { Citation }
 import ./concordance { Concordance, Quotation }
-import ./library { Library, Passage }
+import ./library { Library, Passage, is_supplied }
 import ./sites { Outline }
 
 // No method changes a Commentary, and no other module can.
@@ -17,6 +17,9 @@ pub type Commentary {
   quotations: List<Quotation>,
   words: Concordance,
 }
+  claim every found in @found_by_quote {
+    every passage in found { is_supplied(@texts, passage) }
+  }
 
 pub fn Commentary.new(
   take text: Text,

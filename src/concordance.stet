@@ -9,7 +9,14 @@ const min_search_percent = 70
 const max_search_results = 3
 
 // For each word, the positions of the verses that have it, in order.
-pub type Concordance { ids: Map<Text, Size>, verses: List<List<Size>>, verse_count: Size }
+pub type Concordance {
+  ids: Map<Text, Size>,
+  verses: List<List<Size>>,
+  pub readonly verse_count: Size,
+}
+  claim every positions in @verses {
+    every position in positions { position < @verse_count }
+  }
 
 // `id` is none if the texts don't have the word.
 data Term { id: Size?, weight: Int }
@@ -18,6 +25,8 @@ data Term { id: Size?, weight: Int }
 pub type Quotation { terms: List<Term>, weight: Int }
 
 pub fn Concordance.new(texts: Library) -> Concordance {
+  claim result.verse_count == texts.verses.size
+
   var ids = Map<Text, Size>(), verses = List<List<Size>>()
   for position, verse in texts.verses {
     for word in words_of(verse.text) {
@@ -63,11 +72,15 @@ fn Concordance.is_in(self, term: Term, passage: Passage) -> Bool {
 
 // The verses that match the quotation best, wherever they are.
 pub fn Concordance.search(self, quotation: Quotation) -> List<Passage> {
+  claim every found in result { found.first == found.last and found.last < @verse_count }
+
   if quotation.terms.size < min_search_words { return [] }
 
   // A verse that has none of the rarer words can't make up for them with the rest.
   var worth_trying = Set<Size>(), remaining = quotation.weight
   for term in quotation.terms {
+    invariant every position in worth_trying { position < @verse_count }
+
     if remaining * 100 < min_search_percent * quotation.weight { break }
     if term.id is some(id) { worth_trying.extend(@verses[id]) }
     remaining -= term.weight
@@ -75,6 +88,10 @@ pub fn Concordance.search(self, quotation: Quotation) -> List<Passage> {
 
   var matches = List<(Int, Passage)>()
   for position in worth_trying {
+    invariant every found in matches {
+      found.1.first == found.1.last and found.1.last < @verse_count
+    }
+
     verse = Passage { first: position, last: position }
     percent = @percent(quotation, verse)
     if percent >= min_search_percent { matches.push((-percent, verse)) }

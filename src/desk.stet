@@ -26,6 +26,9 @@ pub type Desk {
   pub readonly revision: Int = 0,
   history: List<Frozen<Undo>> = [],
 }
+  claim @at < @queue.entries.size
+  // Each choice is what the citation would be linked to now, so none is out of date.
+  claim every choice in @choices { @queue.meaning(@at, choice.basis) == choice.target }
 
 // Starts at the first citation that's waiting.
 pub fn Desk.new(take queue: Review) -> Desk {
@@ -89,6 +92,11 @@ pub fn Desk.move_selection(edit self, by: Int) {
 }
 
 pub fn Desk.confirm(edit self) {
+  claim match (old self).choice() {
+    some(chosen) => @queue.entries[old @at].link() == chosen.target
+    none => @queue.entries == old @queue.entries
+  }
+
   match @choice() {
     some(candidate) => @decide(:confirm(candidate.basis))
     none => @notice = "No target is selected. Choose one, or press e to type one."
@@ -110,7 +118,13 @@ pub fn Desk.confirm_typed(edit self, typed: Str) {
 }
 
 pub fn Desk.decide(edit self, decision: Decision) {
+  claim @queue.entries.size == old @queue.entries.size
+  claim if decision is :confirm(basis) {
+    @queue.entries[old @at].link() == (old @queue).meaning(old @at, basis)
+  }
+
   before = copy @queue.entries
+  @choices.clear()
   @queue.decide(@at, decision) catch _ { panic("only passages that exist are offered") }
 
   var changed = List<(Size, Entry)>(), reopened = 0
@@ -138,6 +152,7 @@ pub fn Desk.undo(edit self) {
 
   var entries = copy @queue.entries
   for (at, entry) in last.entries { entries[at] = entry }
+  @choices.clear()
   @queue = Review.resume(@queue.work, entries)
   @revision += 1
   @go_to(last.at)

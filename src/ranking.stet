@@ -1,6 +1,6 @@
 // Lists the passages that a citation may mean, the likeliest first.
 import ./commentary { Commentary }
-import ./library { Library, Passage }
+import ./library { Library, Passage, is_supplied }
 import ./references
 
 // How many earlier citations count as context.
@@ -40,9 +40,29 @@ pub data Candidate {
   points: Int = 0,
 }
 
+// Whether a candidate's basis leads to its target.
+pub spec fn is_grounded(work: Commentary, at: Size, recent: [Cited], candidate: Candidate) -> Bool {
+  match candidate.basis {
+    :nothing => false
+    :fixed(passage) => passage == candidate.target and is_supplied(work.texts, passage)
+    :previous => recent.first() is some(cited) and leads_to(work, at, cited, candidate.target)
+    :earlier(position) => any cited in recent {
+      cited.at == position and leads_to(work, at, cited, candidate.target)
+    }
+  }
+}
+
+spec fn leads_to(work: Commentary, at: Size, cited: Cited, target: Passage) -> Bool {
+  work.citations.get(at)?.reference is some(:back(step))
+    and cited.target is some(from)
+    and references.follow(work.texts, from, step) == target
+}
+
 // `recent` has the citations before this one, the nearest first. Ties keep the order of the
 // abbreviation list, or of `recent`.
 pub fn rank(work: Commentary, at: Size, recent: [Cited]) -> List<Candidate> {
+  claim every candidate in result { is_grounded(work, at, recent, candidate) }
+
   var ranked = List<Candidate>()
   quoted = work.found_by_quote[at].map(target => Candidate {
     target,
@@ -51,6 +71,8 @@ pub fn rank(work: Commentary, at: Size, recent: [Cited]) -> List<Candidate> {
   })
 
   for candidate in readings(work, at, recent) + quoted {
+    invariant every other in ranked { is_grounded(work, at, recent, other) }
+
     if ranked.any(other => other.target == candidate.target) { continue }
     ranked.push(scored(work, at, recent, candidate))
   }
@@ -69,6 +91,8 @@ pub fn proposal(ranked: [Candidate]) -> Basis {
 
 // Each passage that the citation's own words could stand for.
 fn readings(work: Commentary, at: Size, recent: [Cited]) -> List<Candidate> {
+  claim every candidate in result { is_grounded(work, at, recent, candidate) }
+
   var found = List<Candidate>()
   match work.citations[at].reference {
     :named(meanings, locator) => for book in meanings.books {
@@ -88,6 +112,8 @@ fn readings(work: Commentary, at: Size, recent: [Cited]) -> List<Candidate> {
 }
 
 fn scored(work: Commentary, at: Size, recent: [Cited], candidate: Candidate) -> Candidate {
+  claim result.target == candidate.target and result.basis == candidate.basis
+
   percent = work.quoted_percent(at, candidate.target)
   quoted_percent = if percent >= min_quoted_percent { percent } else { 0 }
   (context, context_points) = best_context(work.texts, recent, candidate.target)

@@ -83,7 +83,10 @@ pub fn Review.decide(edit self, at: Size, decision: Decision) {
     (@entries[at].status is :confirmed) == (decision is :confirm(_))
   }
 
-  claim if succeeds and decision is :confirm(basis) { @entries[at].basis == basis }
+  claim if succeeds and decision is :confirm(basis) {
+    @entries[at].basis == basis and @entries[at].target == (old self).meaning(at, basis)
+  }
+
   claim every other in 0..at { @entries[other] == (old @entries)[other] }
   claim every other in at + 1..@entries.size {
     is_reopened_exactly((old @entries)[other], @entries[other])
@@ -195,6 +198,12 @@ pub fn antecedent(before: [Entry], basis: Basis) -> Size? {
 }
 
 fn context(before: [Entry]) -> List<Cited> {
+  claim every cited in result {
+    cited.at < before.size and cited.target == before[cited.at].target
+  }
+
+  claim result.first()?.at == antecedent(before, :previous)
+
   var recent = List<Cited>()
   for at, entry in reverse before {
     if recent.size == ranking.context_size { break }
@@ -204,7 +213,14 @@ fn context(before: [Entry]) -> List<Cited> {
   recent
 }
 
+// The passage that a citation would be linked to, if it were confirmed on this basis.
+pub fn Review.meaning(self, at: Size, basis: Basis) -> Passage? {
+  resolve(@work.value, @entries[..at], basis)
+}
+
 pub fn Review.candidates(self, at: Size) -> List<Candidate> {
+  claim every candidate in result { @meaning(at, candidate.basis) == candidate.target }
+
   ranking.rank(@work.value, at, context(@entries[..at]))
 }
 
