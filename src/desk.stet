@@ -2,10 +2,10 @@
 import ./citations
 import ./ranking { Candidate }
 import ./references
-import ./review { Decision, Entry, Review }
+import ./review { Change, Decision, Entry, Review }
 
-// The entries that one decision changed, as they were before it.
-data Undo { at: Size, entries: List<(Size, Entry)> }
+// Where a decision was made, and what it changed.
+data Undo { at: Size, change: Change }
 
 pub table Refusal | message: Str {
   unreadable      | "Type a book and its numbers, such as John 3:16-18."
@@ -29,6 +29,12 @@ pub type Desk {
   claim @at < @queue.entries.size
   // Each choice is what the citation would be linked to now, so none is out of date.
   claim every choice in @choices { @queue.meaning(@at, choice.basis) == choice.target }
+  // The history leads to the present review, and nothing has been changed outside it.
+  claim every step in @history { identical(step.change.before.work, @queue.work) }
+  claim every at in 1..@history.size {
+    @history[at - 1].change.after == @history[at].change.before.entries
+  }
+  claim if @history.last() is some(last) { last.change.after == @queue.entries }
 
 // Starts at the first citation that's waiting.
 pub fn Desk.new(take queue: Review) -> Desk {
@@ -123,19 +129,28 @@ pub fn Desk.decide(edit self, decision: Decision) {
     @queue.entries[old @at].link() == (old @queue).meaning(old @at, basis)
   }
 
-  before = copy @queue.entries
-  @choices.clear()
-  @queue.decide(@at, decision) catch _ { panic("only passages that exist are offered") }
-
-  var changed = List<(Size, Entry)>(), reopened = 0
-  for at, entry in @queue.entries {
-    if entry != before[at] { changed.push((at, before[at])) }
-    if before[at].status is :confirmed and entry.status is :reopened(_) { reopened += 1 }
+  // Whatever changes is saved, and is the next thing to be undone.
+  claim if @queue.entries == old @queue.entries {
+    identical(@history, old @history)
+  } else {
+    @revision > old @revision
+      and @history.last() is some(last)
+      and identical(@history[..@history.size - 1], old @history)
+      and last.at == old @at
+      and last.change.before.entries == old @queue.entries
   }
 
-  if not changed.is_empty() {
-    @history.push(Frozen.of(Undo { at: @at, entries: changed }))
+  before = copy @queue
+  @choices.clear()
+  @queue.decide(@at, decision) catch _ { panic("only passages that exist are offered") }
+  if @queue.change_since(before) is some(change) {
+    @history.push(Frozen.of(Undo { at: @at, change }))
     @revision += 1
+  }
+
+  var reopened = 0
+  for at, entry in @queue.entries {
+    if before.entries[at].status is :confirmed and entry.status is :reopened(_) { reopened += 1 }
   }
 
   if decision is :reset { @go_to(@at) } else { @go_to_next_waiting() }
@@ -145,15 +160,20 @@ pub fn Desk.decide(edit self, decision: Decision) {
 }
 
 pub fn Desk.undo(edit self) {
+  claim match (old @history).last() {
+    some(last) => @queue.entries == last.change.before.entries
+      and @revision > old @revision
+      and identical(@history, (old @history)[..old @history.size - 1])
+    none => @queue.entries == old @queue.entries
+  }
+
   last = @history.pop() else {
     @notice = "There's nothing to undo."
     return
   }
 
-  var entries = copy @queue.entries
-  for (at, entry) in last.entries { entries[at] = entry }
   @choices.clear()
-  @queue = Review.resume(@queue.work, entries)
+  @queue.take_back(last.change)
   @revision += 1
   @go_to(last.at)
   @notice = "Undone."

@@ -141,6 +141,53 @@ pub fn Review.decide(edit self, at: Size, decision: Decision) {
   @entries = entries
 }
 
+// The entries in which two reviews differ, as they were in the earlier one.
+pub type Change {
+  entries: List<(Size, Entry)>,
+  pub readonly before: ProofOnly<Review>,
+  pub readonly after: ProofOnly<List<Entry>>,
+}
+  claim @before.entries.size == @after.size
+  claim every item in @entries { @before.entries.get(item.0) == item.1 }
+  claim every at in 0..@after.size {
+    @after[at] == @before.entries[at] or any item in @entries { item.0 == at }
+  }
+
+pub fn Review.change_since(self, before: Review) -> Change? {
+  proved require before.entries.size == @entries.size
+  claim (result is none) == (@entries == before.entries)
+  claim if result is some(change) {
+    identical(change.before, before) and change.after == @entries
+  }
+
+  var entries = List<(Size, Entry)>()
+  for at, entry in before.entries {
+    if entry != @entries[at] { entries.push((at, entry)) }
+  }
+
+  if entries.is_empty() { return none }
+  Change { entries, before: proof_only(before), after: proof_only(@entries) }
+}
+
+pub fn Review.take_back(edit self, change: Change) {
+  proved require identical(change.before.work, @work) and change.after == @entries
+  claim identical(@work, old @work) and @entries == change.before.entries
+
+  var entries = copy @entries
+  for done, (at, entry) in change.entries {
+    invariant entries.size == @entries.size
+    invariant every other in 0..entries.size {
+      entries[other] == change.before.entries[other]
+        or any next in done..change.entries.size { change.entries[next].0 == other }
+    }
+
+    entries[at] = entry
+  }
+
+  prove entries == change.before.entries
+  @entries = entries
+}
+
 // Here and below, `before` has the entries of all the citations before the one in question.
 fn decided(work: Commentary, before: [Entry], decision: Decision) -> Entry? {
   match decision {
