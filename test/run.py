@@ -81,3 +81,14 @@ assert sitting("\r" * 600) == expected[:600]
 assert sitting(f"g1\re{books[0]} 1:1\r") == [f"{books[0]} 1:1"] + expected[3:600]
 assert sitting("\r\r\ru") == [f"{books[0]} 1:{verse}" for verse in (1, 1, 2)] + expected[3:600]
 assert all(Path(name).read_bytes() == text.encode() for name, text in inputs.items())
+
+# Paragraphs are added, so every citation has to be found again. Then many twins are put before two
+# that have been decided, which keep their own links.
+linked = [f"{books[0]} 1:{verse}" for verse in (1, 1, 2)] + expected[3:600]
+twin = f"As it is written in {abbreviation[books[0]]}. 1:3 and so we believe."
+paragraphs += ["The end of it all.", twin, twin]
+Path("commentary").write_text("\n\n".join(paragraphs), encoding="utf-8")
+linked += [f"{books[1]} 1:3", f"{books[2]} 1:3"]
+assert sitting(f"g99999\re{books[2]} 1:3\rg99999\rhe{books[1]} 1:3\r") == linked
+Path("commentary").write_text("\n\n".join([twin] * 5000 + paragraphs), encoding="utf-8")
+assert sitting("") == linked
