@@ -1,6 +1,12 @@
 # Notes
 
 ## Open questions
+- **Should a twin's decision be guessed when an edit leaves it in doubt?** Taken as no. If one of two
+  identical paragraphs in a row is deleted, the text doesn't show which, so both decisions are
+  stale, even if they agree.
+- **Can rule 6 hold for edits that the text doesn't show?** Taken as no. A twin that's deleted and
+  written again in the same place keeps its decision, and identical paragraphs that change places
+  trade theirs. Only marks in the commentary could show that, and rule 3 forbids those.
 - **Should an editor be able to mark a citation that wasn't found?** Taken as no. One in a form that
   README.md doesn't list, such as "the fifth verse", isn't in the queue.
 - **Is "verse 1 and verse 2 of Psalm 23" one list?** Taken as no, since each "verse" begins a list
@@ -62,12 +68,23 @@
 - The texts are all that says where a chapter or a book ends. "The next verse" after a chapter's
   last supplied verse is the next chapter's verse 1. If only chapter 1 of a book is supplied, a lone
   number above 1 is a verse, as in "Jude 21".
-- A saved decision is tied to its citation's wording and the four words on each side, and identical
-  ones go by their order. If those words change, or its passage is gone, the program lists it and
-  won't start without `--drop-stale`.
+- A saved decision is tied to its citation's wording and the four words on each side. If those words
+  change, or its passage is gone, it's stale: the program lists it and won't start without
+  `--drop-stale`.
+- Twins are citations with the same wording and the same four words on each side. A twin's decision
+  goes with its paragraph. Spacing, and a number such as "12." that begins it, don't count.
+- A paragraph that's repeated is known by the nearest one on each side that isn't, and by its order
+  among the repeated ones between those. If some of those come, go or move, the decisions of copies
+  that are between the same two are stale.
+- In an edited paragraph, a twin keeps its decision only if it's the only one between the same
+  paragraphs and citations as before. And any decision there is stale if a citation has come or gone,
+  anywhere, that has its wording and its four words on either side.
+- Earlier releases saved no paragraphs. Their twins go by order if every citation and its
+  surrounding words are as they were, and otherwise every paragraph counts as edited.
 - If a saved back reference keeps its wording but now names its book, it stays confirmed if it names
   the saved passage. Otherwise it's reopened, with the first passage that it does name.
 - One run at a time may use an output folder. Undo goes back to the start of the sitting.
+- A save that's cut short may leave no index.txt, until the next save or run.
 - If a save fails, the screen says so and q won't quit, though Ctrl-C will.
 - It exits with 1 if an input can't be used, has no citations or the work can't be saved, with 2 for
   a wrong option, and with 130 after Ctrl-C.

@@ -74,20 +74,39 @@ These are saved in the `--out` folder about a second after each change, and when
 - **index.txt** is the reverse index: each cited passage, with the lines that cite it.
 - **decisions.json** lets the same command carry on where you left off.
 
+You can edit the inputs between sittings. A decision that no longer fits is listed, and dropped only
+if you add `--drop-stale`. So is one that could belong to either of two citations that read alike.
+
 ## What's proved, and what isn't
 Proved:
 - Every link and every proposal begins and ends at verses of the texts as they were read, in order
   and in one book.
 - A decision reopens another citation exactly if that was confirmed and now resolves differently,
-  and only if the passage that it follows has changed. No other link appears or moves.
+  and only if the passage that it follows has changed. No other link appears or moves. Which
+  citation a phrase follows, and which verse it comes to, are only tested.
+- Confirming links the citation to the selected target, and changes nothing if none is selected.
+  That the screen shows that target, and that Enter is what confirms it, are only tested.
+- Undo puts every citation back exactly as it was before the last decision that changed anything,
+  and so on back to the start of the sitting.
 - The list of links that both files are made from has every confirmed citation once, and no other.
+  The text of the files is only tested.
+- Each decision that's read from decisions.json is either listed as stale, or given to a citation
+  with the same wording and surrounding words, which gets no other. A confirmation comes back as a
+  link to the same passage, or else reopened, and no other link appears. Finding those words and the
+  book, telling twins apart, and that a decision isn't listed or reopened needlessly are only tested.
 
 Checked by the compiler: only the two functions that set up and save the output folder can change
 files. Checked at run time: nothing outside that folder is written, and no input is inside it.
 
-Only tested: reading the inputs, finding citations and quotations, which verse a phrase comes to,
-the ranking, undo, the screen, the text of the two files, that wording is shown and exported as it
-was written, and that decisions survive a restart, a failing disk and edits to the inputs. One test
-runs 30,000 citations against texts the size of a Bible. Generated texts test that citations never
-overlap, that a list or a range gives the same passages as 3:16, 3.16 or iii. 16, and that the
-passages are the same whether the book and chapter come before the verses or after them.
+Also only tested: reading the inputs, finding citations and quotations, the ranking, typed targets,
+that wording is shown and exported as it was written, and writing and reading decisions.json. One
+test runs 30,000 citations against texts the size of a Bible. Tests with generated inputs check that:
+- Citations never overlap, a list or a range gives the same passages as 3:16, 3.16 or iii. 16, and
+  the passages are the same whether the book and chapter come before the verses or after them.
+- After any keys and clicks, Enter confirms the passage that's shown and highlighted.
+- The text of links.csv and of index.txt has just the confirmed links. If the disk or the power
+  fails during a save, the two never disagree, and the decisions are the old ones or the new ones.
+- No citation is taken for another after one insertion, deletion or move of paragraphs, or one
+  insertion or deletion of sentences, unless the text is left as it was. Several edits together can
+  look like a different edit, and NOTES.md says what happens then.
+- A link keeps its passage, or is stale, when verses are dropped or reordered.
