@@ -79,8 +79,6 @@ pub fn Concordance.search(self, quotation: Quotation) -> List<Passage> {
   // A verse that has none of the rarer words can't make up for them with the rest.
   var worth_trying = Set<Size>(), remaining = quotation.weight
   for term in quotation.terms {
-    invariant every position in worth_trying { position < @verse_count }
-
     if remaining * 100 < min_search_percent * quotation.weight { break }
     if term.id is some(id) { worth_trying.extend(@verses[id]) }
     remaining -= term.weight

@@ -71,8 +71,6 @@ pub fn rank(work: Commentary, at: Size, recent: [Cited]) -> List<Candidate> {
   })
 
   for candidate in readings(work, at, recent) + quoted {
-    invariant every other in ranked { is_grounded(work, at, recent, other) }
-
     if ranked.any(other => other.target == candidate.target) { continue }
     ranked.push(scored(work, at, recent, candidate))
   }

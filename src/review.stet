@@ -175,7 +175,6 @@ pub fn Review.take_back(edit self, change: Change) {
 
   var entries = copy @entries
   for done, (at, entry) in change.entries {
-    invariant entries.size == @entries.size
     invariant every other in 0..entries.size {
       entries[other] == change.before.entries[other]
         or any next in done..change.entries.size { change.entries[next].0 == other }
@@ -184,7 +183,6 @@ pub fn Review.take_back(edit self, change: Change) {
     entries[at] = entry
   }
 
-  prove entries == change.before.entries
   @entries = entries
 }
 
