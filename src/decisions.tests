@@ -51,6 +51,13 @@ test "a decision isn't given to the same words in another sentence" {
   expect stale == [Stale { line: 1, wording: "Jo. 1:1", reason: :citation_gone }]
 }
 
+test "a listed verse doesn't keep its link once its list is of another chapter" {
+  saved = encode(confirmed("See verses 1 and 2 of Psalm 22."))
+  (queue, stale) = restored(saved, "See verses 1 and 2 of Psalm 23.")
+  expect summary(queue) == "Psalms 23:1?; Psalms 23:2?"
+  expect stale.map(decision => decision.wording) == ["verses 1", "2 of Psalm 22"]
+}
+
 const twin = "As it is written in Jo. 1:3 and so we believe."
 
 // Confirms the citations in order, and gives what comes back after an edit, and what's stale.
