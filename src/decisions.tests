@@ -58,6 +58,40 @@ test "a listed verse doesn't keep its link once its list is of another chapter" 
   expect stale.map(decision => decision.wording) == ["verses 1", "2 of Psalm 22"]
 }
 
+// None is ambiguous, so the words alone say which passages are meant. A # is a list of verses.
+const list_forms = [
+  "Psalm 23:#",
+  "Joel i. #",
+  "verses #",
+  "verses # of Psalm 23",
+  "verses # of Joel 1",
+  "verses # of Psalm 22",
+  "verses # of chapter 1 of the book of Job",
+  "verses # of chapter 2",
+  "verses # of chapter 1 of the book of Jonah",
+  "verses # of the next chapter",
+  "verses # of Adam",
+  "ibid., vv. # of chapter 2",
+  "ibid., vv. # of the same chapter",
+]
+
+test "after any change of a list's book or chapter, no link is left that its words don't mean" {
+  verses = "1" + ", 2".repeat(each(0..6))
+  texts = list_forms.map(form => prose(["John 1:3", form.replace("#", verses), "ibid."]))
+  reviews = texts.map(text => confirmed(text))
+  for from, before in reviews {
+    for to, meant in reviews {
+      (queue, stale) = restore(meant.work, encode(before))
+      if from == to { expect queue.entries == before.entries and stale.is_empty() }
+      for at, entry in queue.entries {
+        link = entry.link() else continue
+        expect (texts[from], texts[to], some(link))
+          == (texts[from], texts[to], meant.entries[at].link())
+      }
+    }
+  }
+}
+
 const twin = "As it is written in Jo. 1:3 and so we believe."
 
 // Confirms the citations in order, and gives what comes back after an edit, and what's stale.
