@@ -71,6 +71,8 @@
 - A saved decision is tied to its citation's wording and the four words on each side. If those words
   change, or its passage is gone, it's stale: the program lists it and won't start without
   `--drop-stale`.
+- The first item of "verses 1 and 2 of Psalm 23" is also tied to "of Psalm 23", however long the
+  list is. Earlier releases didn't save those words, so that holds from this release's first run.
 - Twins are citations with the same wording and the same four words on each side. A twin's decision
   goes with its paragraph. Spacing, and a number such as "12." that begins it, don't count.
 - A paragraph that's repeated is known by the nearest one on each side that isn't, and by its order

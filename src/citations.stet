@@ -5,7 +5,14 @@ import ./quotes
 import ./references { Reference, Step, back_phrases }
 import ./tokens { Span, is_one_of, skip }
 
-pub data Citation { span: Span, line: Int, reference: Reference, quote: Span? }
+pub data Citation {
+  span: Span,
+  line: Int,
+  reference: Reference,
+  quote: Span?,
+  // A part of the reference that's outside the span: the "of Psalm 23" of "vv. 1, 3 of Psalm 23".
+  chapter_words: Span?,
+}
 
 // A list such as "3:16, 18; 4:2", after a separator.
 data OpenList {
@@ -35,10 +42,16 @@ pub fn find(commentary: Str, names: Abbreviations) -> List<Citation> {
     if edit words.get(skip(words, 0, "\u{feff}")) is some(first) { first.gap = :line_break }
     scanned = scan(Reader(words, names))
     quoted = quotes.attach(words, scanned.map(((span, _)) => span))
-    for at, (span, reference) in scanned {
+    for at, (span, cited) in scanned {
       line += commentary[counted_to..span.start].count("\n")
       counted_to = span.start
-      found.push(Citation { span, line, reference, quote: quoted[at] })
+      found.push(Citation {
+        span,
+        line,
+        reference: cited.value,
+        quote: quoted[at],
+        chapter_words: cited.chapter_words,
+      })
     }
   }
 
@@ -82,8 +95,8 @@ pub fn paragraphs(text: Str) -> List<Span> {
   spans
 }
 
-fn scan(reader: Reader) -> List<(Span, Reference)> {
-  var found = List<(Span, Reference)>(), at: Size = 0, open: OpenList? = none
+fn scan(reader: Reader) -> List<(Span, Parsed<Reference>)> {
+  var found = List<(Span, Parsed<Reference>)>(), at: Size = 0, open: OpenList? = none
   while at < reader.words.size {
     list = if open?.next == at { open } else { none }
     cited = reference_at(reader, at, list) else {
@@ -93,7 +106,7 @@ fn scan(reader: Reader) -> List<(Span, Reference)> {
 
     open = list_after(reader, cited, cited.numerals else list?.numerals)
     span = Span { start: reader.words[at].span.start, end: reader.words[cited.end - 1].span.end }
-    found.push((span, cited.value))
+    found.push((span, cited))
     at = cited.end
   }
 

@@ -43,6 +43,12 @@ pub fn Commentary.wording(self, at: Size) -> Str {
   @text[span.start..span.end]
 }
 
+// With single spaces. It's empty unless the citation begins a list that ends with its chapter.
+pub fn Commentary.chapter_words(self, at: Size) -> Text {
+  span = @citations[at].chapter_words else return ""
+  @text[span.start..span.end].words().list().join(" ")
+}
+
 pub fn Commentary.quoted_words(self, at: Size) -> Str { quoted_in(@text, @citations[at]) }
 
 pub fn Commentary.quoted_percent(self, at: Size, passage: Passage) -> Int {

@@ -13,8 +13,8 @@ import ./sites { Outline, Site, Spot }
 data Saved { paragraphs: List<Text> = [], citations: List<Record> }
 Saved is Json { is_saved = true }
 
-// `line` is only for messages.
-data Record { line: Int, site: Site, spot: Spot? = none, state: State }
+// `line` is only for messages. Earlier releases saved no `spot` or `chapter_words`.
+data Record { line: Int, site: Site, spot: Spot? = none, chapter_words: Text? = none, state: State }
 
 type State = open | reopened(Link) | confirmed(Link) | outside | dismissed
 
@@ -39,6 +39,7 @@ pub fn encode(queue: Review) -> Text {
     line: queue.work.citations[at].line,
     site: outline.sites[at],
     spot: outline.spots[at],
+    chapter_words: queue.work.chapter_words(at),
     state: state_of(queue.work.texts, queue.entries[at]),
   })
 
@@ -112,7 +113,9 @@ fn carry_over(
   // And none is made up, so every link was confirmed, for that very passage.
   claim every at in 0..result.0.entries.size {
     result.0.entries[at].status is :open or any index in 0..records.size {
-      positions[index] == at and is_carried(work.texts, records[index].state, result.0.entries[at])
+      positions[index] == at
+        and keeps_chapter(work.value, at, records[index])
+        and is_carried(work.texts, records[index].state, result.0.entries[at])
     }
   }
 
@@ -120,7 +123,12 @@ fn carry_over(
   var entries = List.filled(work.citations.size, Entry {}), stale = List<Stale>()
   for index, record in records {
     if record.state is :open { continue }
-    match (positions[index], entry_of(work.texts, record.state, positions)) {
+    position: Size? = match positions[index] {
+      some(at) if keeps_chapter(work.value, at, record) => at
+      else => none
+    }
+
+    match (position, entry_of(work.texts, record.state, positions)) {
       (some(at), some(entry)) => entries[at] = fit_to_citation(work.value, at, entry)
       (at, _) => stale.push(Stale {
         line: record.line,
@@ -135,6 +143,11 @@ fn carry_over(
   }
 
   (Review.resume(work, entries), stale)
+}
+
+// A list's chapter may be further off than the words around its first verse.
+fn keeps_chapter(work: Commentary, at: Size, record: Record) -> Bool {
+  record.chapter_words is none or record.chapter_words == work.chapter_words(at)
 }
 
 // A confirmation may come back reopened, but never as a link to another passage.

@@ -56,6 +56,7 @@ test "a listed verse doesn't keep its link once its list is of another chapter" 
   (queue, stale) = restored(saved, "See verses 1 and 2 of Psalm 23.")
   expect summary(queue) == "Psalms 23:1?; Psalms 23:2?"
   expect stale.map(decision => decision.wording) == ["verses 1", "2 of Psalm 22"]
+  expect restored(saved, "See verses 1 and 2 of\r\n Psalm 22.").1.is_empty()
 }
 
 // None is ambiguous, so the words alone say which passages are meant. A # is a list of verses.
@@ -197,7 +198,7 @@ test "a back reference that now names its book is reopened only if it resolves d
 
   // With "ov" for "of", the psalm is passed over, as it once was.
   text = "{cited}, and so in verses 1, 3 and 5 ov Psalm 23"
-  saved = encode(confirmed(text)).replace("ov", "of")
+  saved = encode(confirmed(text)).replace("ov", "of").replace(`"chapter_words":"",`, "")
   (queue, stale) = restored(saved, text.replace("ov", "of"))
   expect summary(queue) == expected
   expect stale.map(decision => decision.wording) == ["5", "Psalm 23"]

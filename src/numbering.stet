@@ -6,7 +6,7 @@ part numbers_first
 import ./abbreviations { Abbreviations, Meanings }
 import ./library
 import ./references { Locator, Point, Reference, Step, back_phrases }
-import ./tokens { Token, is_one_of, skip }
+import ./tokens { Span, Token, is_one_of, skip }
 
 const verse_words = ["v", "vv", "vs", "ver", "verse", "verses"]
 const chapter_words = ["ch", "chs", "chap", "cap", "chapter", "chapters"]
@@ -44,12 +44,21 @@ pub data Parsed<T> {
   is_closed: Bool = false,
   // Where the next item is, in a list that ends with its chapter, such as "vv. 1, 3 of Psalm 23".
   next_sharer: Size? = none,
+  // For that list's first item, the words that give its chapter.
+  chapter_words: Span? = none,
 }
 
 pub type Numerals = arabic | roman | words
 
 pub fn Parsed.with_value<T, U>(self, take value: U) -> Parsed<U> {
-  Parsed { value, end: @end, numerals: @numerals, is_closed: @is_closed, next_sharer: @next_sharer }
+  Parsed {
+    value,
+    end: @end,
+    numerals: @numerals,
+    is_closed: @is_closed,
+    next_sharer: @next_sharer,
+    chapter_words: @chapter_words,
+  }
 }
 
 // Reads what follows a book's name: " 3:16", ", chapter 3" or " (3:16)".

@@ -46,7 +46,9 @@ fn Reader.verses_first(self, at: Size) -> Parsed<Reference>? {
   chapter = try @shared_chapter(list_end)
   value = chapter.value.verses(first, last)
   if list_end == end { return chapter.with_value(value) }
-  Parsed { value, end, next_sharer: @after_joiner(end) }
+
+  ending = Span { start: @words[list_end].span.start, end: @words[chapter.end - 1].span.end }
+  Parsed { value, end, next_sharer: @after_joiner(end), chapter_words: ending }
 }
 
 // Reads a later item of that list, which follows the one before it. The last takes in the chapter.
