@@ -369,6 +369,13 @@ test "a chapter that its book lacks isn't looked for in the book before" {
     == "John 1:1; nothing; nothing"
 }
 
+test "a chapter that wasn't supplied isn't taken for a verse" {
+  expect proposed("Joel 1:1, then chapter 2 of Jo.") == "Joel 1:1; John 2:1-2"
+  expect proposed("Joel 1:1, and in chapter 3") == "Joel 1:1; nothing"
+  expect after_typing("John 1:1", "chapter 3 of Genesis") fails desk.Refusal.missing
+  expect proposed("Jude 21, and Jude 2-21") == "Jude 1:21; Jude 1:2-21"
+}
+
 test "a name isn't joined if it lacks a chapter, isn't known or has numbers of its own" {
   text = "See Gen. 1:1. He speaks in verse 3 of John, in chapter 1 of Adam, "
     + "and in verse 4 of John 3:16."
