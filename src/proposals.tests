@@ -4,6 +4,7 @@ import ./citations
 import ./commentary { Commentary }
 import ./desk { Desk }
 import ./fixtures { sample_library, sample_list, summary }
+import ./library { Library }
 import ./ranking
 import ./review { Review }
 
@@ -374,6 +375,36 @@ test "a chapter that wasn't supplied isn't taken for a verse" {
   expect proposed("Joel 1:1, and in chapter 3") == "Joel 1:1; nothing"
   expect after_typing("John 1:1", "chapter 3 of Genesis") fails desk.Refusal.missing
   expect proposed("Jude 21, and Jude 2-21") == "Jude 1:21; Jude 1:2-21"
+}
+
+test "whatever is written as chapters is offered as just those chapters, or not at all" {
+  (supplied, first, more) = (each(1..=3), each(1..=3), each(0, 1))
+  var texts = Library.new()
+  for chapter in 1..=supplied {
+    for verse in 1..=4 { texts.add_texts("Odes {chapter}:{verse}\t") }
+  }
+
+  last = first + more
+  arabic: Text = if more == 0 { "{first}" } else { "{first}-{last}" }
+  roman: Text = if more == 0 { numerals[first] } else { "{numerals[first]}.-{numerals[last]}" }
+  expected: Text = if last > supplied {
+    ""
+  } else if more == 0 {
+    "Odes {first}:1-4"
+  } else {
+    "Odes {first}:1-{last}:4"
+  }
+
+  var forms: List<Text> = ["Odes {roman}"]
+  for form in ["Odes, chapter #", "Odes ch. #", "chapters # of Odes", "chap. #", "ibid., ch. #"] {
+    forms.append([form.replace("#", arabic), form.replace("#", roman)])
+  }
+
+  for form in forms {
+    work = Commentary.new("Odes 1:1, then {form}", texts, abbreviations.parse("", texts))
+    offered = Review.new(Frozen.of(work)).candidates(1).map(choice => texts.label(choice.target))
+    expect "{form}: {offered.join("; ")}" == "{form}: {expected}"
+  }
 }
 
 test "a name isn't joined if it lacks a chapter, isn't known or has numbers of its own" {
