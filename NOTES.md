@@ -67,7 +67,7 @@
   and "16ff." is just 16. The index lists a range once, by its first verse.
 - The texts are all that says where a chapter or a book ends. "The next verse" after a chapter's
   last supplied verse is the next chapter's verse 1. If only chapter 1 of a book is supplied, a lone
-  number above 1 is a verse, as in "Jude 21".
+  figure above 1 is a verse, as in "Jude 21". "Chapter 21" and "xxi" are never verses.
 - A saved decision is tied to its citation's wording and the four words on each side. If those words
   change, or its passage is gone, it's stale: the program lists it and won't start without
   `--drop-stale`.

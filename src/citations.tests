@@ -55,8 +55,8 @@ test "a citation knows its line, and stays within its paragraph" {
 
 test "a typed reference needs no capital, and has nothing after it" {
   expect parse(each("john 3:16", " 1 jo. 1:5. ", "ps 23"), sample_names()) is some(:named(_, _))
-  expect parse(each("John 1", "john i", "John I"), sample_names())
-    is some(:named(_, :chapters(1, 1)))
+  expect parse("John 1", sample_names()) is some(:named(_, :figures(1, 1)))
+  expect parse(each("john i", "John I"), sample_names()) is some(:named(_, :chapters(1, 1)))
   expect parse(each("", "john", "john 3:16 or so", "Sir. 24:3"), sample_names()) is none
 }
 

@@ -108,7 +108,13 @@ fn Reader.chapters(self, at: Size) -> Parsed<Locator>? {
 
   if @is_lone_capital(at) { return none }
   (last, end) = @range_end(first, after)
-  Parsed { value: :chapters(first, last), end, numerals: @numerals(at) }
+  value: Locator = if @numerals(at) is :roman {
+    :chapters(first, last)
+  } else {
+    :figures(first, last)
+  }
+
+  Parsed { value, end, numerals: @numerals(at) }
 }
 
 // With no verse, a lone capital is likelier to be a word or an initial, as in "Am I".
@@ -118,7 +124,9 @@ fn Reader.is_lone_capital(self, at: Size) -> Bool {
 
 // Reads a locator after "chapter" or the like.
 pub fn Reader.worded_locator(self, at: Size) -> Parsed<Locator>? {
-  if @has_book_last(at) { none } else { @locator(try @after_word(at, chapter_words)) }
+  if @has_book_last(at) { return none }
+  found = try @locator(try @after_word(at, chapter_words))
+  found.with_value(found.value.as_chapters())
 }
 
 // Reads the ", 1:3" or "(1:3)" after a name. A lone number there isn't a citation.

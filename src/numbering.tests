@@ -7,7 +7,7 @@ fn read(text: Str) -> Text {
   found = Reader(words, names).locator(0) else return "no locator"
   numbers = match found.value {
     :verses(from, to) => "{from.chapter}:{from.verse}-{to.chapter}:{to.verse}"
-    :chapters(from, to) => "{from}-{to}"
+    :chapters(from, to) | :figures(from, to) => "{from}-{to}"
   }
 
   "{numbers}|{text[words[found.end - 1].span.end..]}"

@@ -28,7 +28,12 @@ fn Reader.chapter_first(self, at: Size) -> Parsed<Reference>? {
   numeral = try @after_word(at, chapter_words)
   found = try (@locator(numeral) else @lone_chapter(numeral))
   (meanings, end) = try @of_book(found.end)
-  Parsed { value: :named(meanings, found.value), end, numerals: found.numerals, is_closed: true }
+  Parsed {
+    value: :named(meanings, found.value.as_chapters()),
+    end,
+    numerals: found.numerals,
+    is_closed: true,
+  }
 }
 
 // Unlike a locator, this takes the I of "chapter I".

@@ -455,8 +455,8 @@ fn both_ways(cited: Cited) -> (Text, Text) {
   verses = ranges[cited.range % ranges.size]
   first = "{name} {number}:{verses}"
   match cited.order {
-    :chapter => ("{name} {number}", "chapter {chapter} of {book}")
-    :chapters => ("{name} 1-{number}", "chs. 1-{number} of {book}")
+    :chapter => ("{name}, chapter {number}", "chapter {chapter} of {book}")
+    :chapters => ("{name}, chs. 1-{number}", "chs. 1-{number} of {book}")
     :numbers => (first, "ch. {chapter.trim_suffix(".")}:{verses} of {book}")
     :chapter_first => (first, "chapter {chapter.trim_suffix(".")}, verse {verses} of {book}")
     :verse_first => (first, "verse {verses} of chapter {chapter} of {book}")

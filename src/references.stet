@@ -8,7 +8,16 @@ pub type Reference = named(Meanings, Locator) | back(Step)
 pub data Point { chapter: Size, verse: Size }
 
 // A range within some book. Both ends are included.
-pub type Locator = verses(from: Point, to: Point) | chapters(from: Size, to: Size)
+pub type Locator =
+  | verses(from: Point, to: Point)
+  | chapters(from: Size, to: Size)
+  // Numbers that don't say which they are, as in "Ps. 23" and "Jude 21".
+  | figures(from: Size, to: Size)
+
+// What it means after "chapter" or the like.
+pub fn Locator.as_chapters(self) -> Locator {
+  if self is :figures(from, to) { :chapters(from, to) } else { self }
+}
 
 // How a back reference gets from the passage that was cited before it to its own.
 pub type Step =
@@ -53,9 +62,9 @@ pub fn locate(texts: Library, book: Size, locator: Locator) -> Passage? {
   match locator {
     :verses(from, to) => texts.between(from.in_book(book), to.in_book(book))
     // "Jude 21" is a verse, since Jude has just one chapter.
-    :chapters(from, to) if to > 1 and has_one_chapter(texts, book) =>
+    :figures(from, to) if to > 1 and has_one_chapter(texts, book) =>
       verses(texts, book, 1, from, to)
-    :chapters(from, to) => texts.chapters(book, from, to)
+    :chapters(from, to) | :figures(from, to) => texts.chapters(book, from, to)
   }
 }
 

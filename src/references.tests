@@ -26,6 +26,6 @@ test "a step doesn't leave its book, or jump over what wasn't supplied" {
 }
 
 test "a lone number is a verse in a book of one chapter" {
-  expect after("Jude 1:2", :in_book(:chapters(21, 21))) == "Jude 1:21"
-  expect after("John 1:2", :in_book(:chapters(4, 4))) == "nothing"
+  expect after("Jude 1:2", :in_book(:figures(21, 21))) == "Jude 1:21"
+  expect after("John 1:2", :in_book(:figures(4, 4))) == "nothing"
 }
