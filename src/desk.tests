@@ -1,4 +1,4 @@
-import ./fixtures { confirmed, label_of, review_of, summary, tangle }
+import ./fixtures { confirmed, label_of, review_of, review_with_list, summary, tangle }
 
 test "confirming moves on to the next citation that's waiting" {
   var desk = Desk.new(review_of("Jo. 1:1, ibid., Gen. 1:1"))
@@ -44,6 +44,13 @@ test "a typed target has to be one passage of the texts" {
   desk.confirm_typed("ps 23")
   expect summary(desk.queue) == "Psalms 23:1-6"
   expect label_of(desk.choice()?.target) == "Psalms 23:1-6"
+}
+
+test "a typed title is that book, even if the list gives it other meanings" {
+  var desk = Desk.new(review_with_list("Job 1:1", "1 John = 1 John, John"))
+  expect desk.confirm_typed("1 John 1:4") fails :missing
+  desk.confirm_typed(each("1 John 1:5", "first john i. 5"))
+  expect summary(desk.queue) == "1 John 1:5"
 }
 
 test "typing what a back reference comes to keeps it in its chain" {

@@ -44,6 +44,11 @@ pub fn commentary_of(text: Str) -> Commentary {
 
 pub fn review_of(text: Str) -> Review { Review.new(Frozen.of(commentary_of(text))) }
 
+pub fn review_with_list(text: Str, list: Str) -> Review {
+  texts = sample_library()
+  Review.new(Frozen.of(Commentary.new(text, texts, abbreviations.parse(list, texts))))
+}
+
 // A review in which every proposal has been confirmed.
 pub fn confirmed(text: Str) -> Review {
   var queue = review_of(text)
