@@ -1,4 +1,5 @@
 import ./fixtures { confirmed, label_of, review_of, review_with_list, summary, tangle }
+import ./library
 
 test "confirming moves on to the next citation that's waiting" {
   var desk = Desk.new(review_of("Jo. 1:1, ibid., Gen. 1:1"))
@@ -51,6 +52,24 @@ test "a typed title is that book, even if the list gives it other meanings" {
   expect desk.confirm_typed("1 John 1:4") fails :missing
   desk.confirm_typed(each("1 John 1:5", "first john i. 5"))
   expect summary(desk.queue) == "1 John 1:5"
+}
+
+test "typing a passage as it's shown links that passage, whatever the list says" (
+  lines: List<(u8, u8)>,
+  start: u8,
+  length: u8,
+) {
+  texts = fixtures.sample_library()
+  titles = texts.books
+  list =
+    lines.map(((name, meant)) => "{titles[name % titles.size]} = {titles[meant % titles.size]}")
+  first = start % texts.verses.size
+  in_book = texts.verses[first..].count(verse => verse.place.book == texts.verses[first].place.book)
+  target = library.Passage { first, last: first + length % in_book }
+
+  var desk = Desk.new(review_with_list("ibid.", list.join("\n")))
+  desk.confirm_typed(texts.label(target))
+  expect desk.queue.entries[0].link() == target
 }
 
 test "typing what a back reference comes to keeps it in its chain" {
