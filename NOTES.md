@@ -51,6 +51,7 @@
   support it, and the link then depends on that citation.
 - A target that was typed, or found by its quotation alone, depends on no citation. But typing one
   that's on offer is the same as choosing it.
+- A typed title means that book alone, even if the list has "1 Kings = 1 Samuel, 1 Kings".
 - A reopened citation is out of the results until it's confirmed again, or the change is undone.
 - Quoted words outweigh context, and can propose a verse other than the one cited. They count if
   they're in quotation marks, close to the citation and in its paragraph.

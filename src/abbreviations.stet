@@ -34,8 +34,6 @@ table book_number(key: Str) -> Size? {
 // Reads lines such as "Jo. = John, Joel, Job".
 pub fn parse(list: Str, library: Library) -> Abbreviations {
   var entries = List<(Text, Text)>()
-  for title in library.books { entries.push((title, title)) }
-
   for index, line in list.trim_prefix("\u{feff}").lines() {
     if line.is_blank() or line.starts_with("#") { continue }
     (names, some(titles)) = line.cut('=') else fail BadLine { line: index + 1 }
@@ -48,6 +46,14 @@ pub fn parse(list: Str, library: Library) -> Abbreviations {
     }
   }
 
+  with_titles(entries, library)
+}
+
+// The names that the books have if there's no list.
+pub fn titles_only(library: Library) -> Abbreviations { with_titles([], library) }
+
+fn with_titles(from_list: [(Text, Text)], library: Library) -> Abbreviations {
+  entries = library.books.map(title => (title, title)) + from_list
   var all = Abbreviations {
     names: Phrases.new<Name>(),
     numbered: List.filled(numerals.size, Phrases.new<Name>()),

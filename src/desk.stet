@@ -1,7 +1,9 @@
 // Where an editor is in a review, and what they can do there. It knows nothing about the screen.
+import ./abbreviations
 import ./citations
+import ./commentary { Commentary }
 import ./ranking { Candidate }
-import ./references
+import ./references { Reference }
 import ./review { Change, Decision, Entry, Review }
 
 // Where a decision was made, and what it changed.
@@ -112,7 +114,7 @@ pub fn Desk.confirm(edit self) {
 // A typed target that's among the choices is taken as that choice, so that it stays in its chain.
 pub fn Desk.confirm_typed(edit self, typed: Str) {
   some(:named(meanings, locator)) =
-    citations.parse(typed, @queue.work.names) else fail Refusal.unreadable
+    read_typed(@queue.work.value, typed) else fail Refusal.unreadable
   targets = references.locate_each(@queue.work.texts, meanings, locator)
   if targets.size > 1 { fail Refusal.ambiguous }
   target = targets.first() else fail Refusal.missing
@@ -121,6 +123,13 @@ pub fn Desk.confirm_typed(edit self, typed: Str) {
       @choices.first_where(candidate => candidate.target == target)?.basis else :fixed(target)
     )
   )
+}
+
+// The editor means a title as the library does, whatever the commentary's author may mean by it.
+fn read_typed(work: Commentary, typed: Str) -> Reference? {
+  titled = citations.parse(typed, abbreviations.titles_only(work.texts))
+  if titled is some(:named(meanings, _)) and not meanings.books.is_empty() { return titled }
+  citations.parse(typed, work.names)
 }
 
 pub fn Desk.decide(edit self, decision: Decision) {
