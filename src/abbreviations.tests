@@ -44,6 +44,11 @@ test "several lines may give meanings to one abbreviation" {
   expect titles("J.", list: "J. = Joel\nJ = john, Joel") == "Joel, John"
 }
 
+test "the list may say that a title is likelier to mean another book" {
+  list = "3 John = 1 John\n1 John = Jude, 1 John"
+  expect titles(each("1 John", "I John", "First John"), list) == "Jude, 1 John"
+}
+
 test "a malformed line is refused by its number" {
   line = each("Jo. John", "= John", "Jo. =", "Jo. = John,", "3 = John")
   expect parse("\n{line}", sample_library()) fails BadLine { line: 2 }
