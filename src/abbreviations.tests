@@ -49,6 +49,19 @@ test "the list may say that a title is likelier to mean another book" {
   expect titles(each("1 John", "I John", "First John"), list) == "Jude, 1 John"
 }
 
+test "any name's meanings are in the list's order, after its own book if that's left out" (
+  drawn: List<u8>,
+) {
+  books = sample_library().books
+  (name, cited) =
+    each(("Jo.", "Jo."), ("John", "John"), ("1 John", "1 John"), ("1 John", "I. John"))
+  meant = drawn.map(book => books[book % books.size])
+  var expected = Set.of(meant).keys()
+  if books.has(name) and not expected.has(name) { expected.insert(0, name) }
+  list = meant.map(title => "{name} = {title}").join("\n")
+  expect titles(cited, list) == if expected.is_empty() { "no name" } else { expected.join(", ") }
+}
+
 test "a malformed line is refused by its number" {
   line = each("Jo. John", "= John", "Jo. =", "Jo. = John,", "3 = John")
   expect parse("\n{line}", sample_library()) fails BadLine { line: 2 }
