@@ -64,6 +64,7 @@
   even at the start of a line.
 - With "Joh. = John" or "1 Joh. = 1 John" in the list, "2 Joh." means 2 John, unless the list gives
   it a meaning of its own. Nothing is inferred from a line such as "3 Reg. = 1 Kings".
+- A title's own book is its likeliest meaning, unless the list gives that book another place.
 - A range needs both of its ends in the texts, but not every verse between. "16f." is 16 and 17,
   and "16ff." is just 16. The index lists a range once, by its first verse.
 - The texts are all that says where a chapter or a book ends. "The next verse" after a chapter's

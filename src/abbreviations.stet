@@ -21,6 +21,11 @@ pub type Abbreviations {
 
 pub data BadLine { line: Int }
 
+// One meaning of a name. That a title means its own book is implied, and needn't be listed.
+data Definition { written: Text, title: Text, is_implied: Bool = false }
+
+fn implied_by(title: Str) -> Definition { Definition { written: title, title, is_implied: true } }
+
 const numerals = [("1 ", "I "), ("2 ", "II "), ("3 ", "III "), ("4 ", "IV ")]
 
 table book_number(key: Str) -> Size? {
@@ -33,7 +38,7 @@ table book_number(key: Str) -> Size? {
 
 // Reads lines such as "Jo. = John, Joel, Job".
 pub fn parse(list: Str, library: Library) -> Abbreviations {
-  var entries = List<(Text, Text)>()
+  var entries = List<Definition>()
   for index, line in list.trim_prefix("\u{feff}").lines() {
     if line.is_blank() or line.starts_with("#") { continue }
     (names, some(titles)) = line.cut('=') else fail BadLine { line: index + 1 }
@@ -41,7 +46,7 @@ pub fn parse(list: Str, library: Library) -> Abbreviations {
       for title in titles.split(',') {
         has_word = tokens.split(name).any(token => token.kind is :word)
         if not has_word or title.is_blank() { fail BadLine { line: index + 1 } }
-        entries.push((name.trim(), title.trim()))
+        entries.push(Definition { written: name.trim(), title: title.trim() })
       }
     }
   }
@@ -52,38 +57,39 @@ pub fn parse(list: Str, library: Library) -> Abbreviations {
 // The names that the books have if there's no list.
 pub fn titles_only(library: Library) -> Abbreviations { with_titles([], library) }
 
-fn with_titles(from_list: [(Text, Text)], library: Library) -> Abbreviations {
-  entries = library.books.map(title => (title, title)) + from_list
+fn with_titles(from_list: [Definition], library: Library) -> Abbreviations {
+  implied = library.books.map(title => implied_by(title))
   var all = Abbreviations {
     names: Phrases.new<Name>(),
     numbered: List.filled(numerals.size, Phrases.new<Name>()),
   }
 
-  for (written, title) in entries {
-    all.add(written, title, library)
-    all.add_numbered(written, title, library)
-    all.add_numbered(title, title, library)
+  for entry in from_list + implied.reversed() {
+    all.add(entry, library)
+    all.add_numbered(entry, library)
   }
 
+  for entry in from_list { all.add_numbered(implied_by(entry.title), library) }
+
   listed = copy all.numbered
-  for (written, title) in entries { all.inherit_numbers(written, title, listed) }
+  for entry in implied + from_list { all.inherit_numbers(entry.written, entry.title, listed) }
 
   all
 }
 
-fn Abbreviations.add(edit self, written: Str, title: Str, library: Library) {
+fn Abbreviations.add(edit self, entry: Definition, library: Library) {
   for (arabic, roman) in numerals {
-    rest = written.strip_prefix(arabic) else continue
-    @add("{roman}{rest}", title, library)
+    rest = entry.written.strip_prefix(arabic) else continue
+    @add(Definition { ..entry, written: "{roman}{rest}" }, library)
   }
 
-  @names.entry(written, Name {}).add(written, title, library)
+  @names.entry(entry.written, Name {}).add(entry, library)
 }
 
-fn Abbreviations.add_numbered(edit self, written: Str, title: Str, library: Library) {
-  (some(number), stem) = split_number(written) else return
+fn Abbreviations.add_numbered(edit self, entry: Definition, library: Library) {
+  (some(number), stem) = split_number(entry.written) else return
   for edit names in @numbered { _ = names.entry(stem, Name {}) }
-  @numbered[number - 1].entry(stem, Name {}).add(written, title, library)
+  @numbered[number - 1].entry(stem, Name {}).add(entry, library)
 }
 
 // Given "Joh. = John" or "1 Joh. = 1 John", "2 Joh." means what "2 John" does, unless it's listed.
@@ -104,11 +110,14 @@ fn Abbreviations.inherit_numbers(edit self, written: Str, title: Str, listed: [P
   }
 }
 
-fn Name.add(edit self, written: Str, title: Str, library: Library) {
-  if not has_capital(tokens.split(written)) { @needs_capital = false }
-  match library.find_book(title) {
+fn Name.add(edit self, entry: Definition, library: Library) {
+  if not has_capital(tokens.split(entry.written)) { @needs_capital = false }
+  match library.find_book(entry.title) {
+    // A title's own book is the likeliest, unless the list has given it a place.
+    some(book) if entry.is_implied and not @meanings.books.has(book) =>
+      @meanings.books.insert(0, book)
     some(book) => @meanings.books.push_unique(book)
-    none => @meanings.missing.push_unique(title)
+    none => @meanings.missing.push_unique(entry.title)
   }
 }
 
