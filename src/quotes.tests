@@ -25,6 +25,11 @@ expect quoted("“A”\n\nJo. 1:1") == "-"
 expect quoted("“A”. So it is. And then Jo. 1:1") == "-"
 expect quoted("“As Jo. 1:1 says”") == "-"
 
+test "a quotation isn't hidden by a mark that's still open" {
+  expect quoted("{each("'Tis said,", "The word is ‘olam:")} “A” (Jo. 1:3)") == "A"
+  expect quoted("Augustine writes: “It says ‘A’ (Jo. 1:3), and so we believe.”") == "A"
+}
+
 const pieces = ["Jo. 1:1", "ibid.", "“", "”", "'", "\"", "a", " ", ".", "("]
 
 test "a citation is never a part of its own quotation" (choices: List<u8>) {
