@@ -8,8 +8,10 @@ fn quoted(text: Str) -> Text {
     .join("|")
 }
 
+const marks = [("“", "”"), ("‘", "’"), ("«", "»"), ("„", "“"), ("\"", "\""), ("'", "'")]
+
 test "each kind of quotation mark" {
-  (open, close) = each(("“", "”"), ("‘", "’"), ("«", "»"), ("„", "“"), ("\"", "\""), ("'", "'"))
+  (open, close) = each(marks)
   expect quoted("John's {open}his name's sake{close} (Ps. 23:3)") == "his name's sake"
 }
 
@@ -38,5 +40,26 @@ test "a citation is never a part of its own quotation" (choices: List<u8>) {
     quote = citation.quote else continue
     expect quote.start <= quote.end
     expect quote.end <= citation.span.start or citation.span.end <= quote.start
+  }
+}
+
+// Words with any quotation marks before or after them, whether those pair up or not.
+fn stray_marks(choices: [u8]) -> Text {
+  var text = ""
+  for choice in choices {
+    (open, close) = marks[choice / 2 % marks.size]
+    text.add(if choice % 2 == 0 { " {open}so" } else { " so{close}" })
+  }
+
+  text
+}
+
+test "a quotation beside its citation counts, whatever marks are around them" (
+  before: List<u8>,
+  after: List<u8>,
+) {
+  for (open, close) in marks {
+    text = "{stray_marks(before)} {open}A{close} (Jo. 1:3) and so{stray_marks(after)}"
+    expect (text, quoted(text)) == (text, "A")
   }
 }
