@@ -54,7 +54,8 @@
 - A typed title means that book alone, even if the list has "1 Kings = 1 Samuel, 1 Kings".
 - A reopened citation is out of the results until it's confirmed again, or the change is undone.
 - Quoted words outweigh context, and can propose a verse other than the one cited. They count if
-  they're in quotation marks, close to the citation and in its paragraph.
+  they're in quotation marks, close to the citation and in its paragraph. A quotation that has the
+  citation inside it doesn't count, but a shorter one within that does.
 - A name before "24:3" that isn't in the list is queued too. Only a quotation can give it a
   proposal.
 - A figure with no full stop goes with a numbered book's name if that begins a citation, so

@@ -9,6 +9,7 @@ const sentence_end = 12
 
 // Positions of tokens. Both ends are included.
 data Stretch { first: Size, last: Size }
+Stretch is Ordered
 
 table closing_marks(opening: Str) -> Str {
   "“"  => "”"
@@ -23,26 +24,28 @@ table closing_marks(opening: Str) -> Str {
 // Returns the quoted words of each citation, if it has any. The closest pairs are made first, and
 // no quotation goes to two citations.
 pub fn attach(words: [Token], citations: [Span]) -> List<Span?> {
-  quotations = find(words)
-  var pairs = List<(Int, Size, Size)>()
+  by_end = find(words)
+  by_start = by_end.sorted()
+  var pairs = List<(Int, Size, Stretch)>()
   for citation, span in citations {
     cited = Stretch {
       first: words.partition_point(word => word.span.start < span.start),
       last: words.partition_point(word => word.span.end < span.end),
     }
 
-    next = quotations.partition_point(quoted => quoted.first < cited.first)
-    for quotation in max(next - 1, 0)..min(next + 1, quotations.size) {
-      gap = distance(words, cited, quotations[quotation]) else continue
-      pairs.push((gap, citation, quotation))
+    // The nearest on each side is the outermost that doesn't have the citation inside it.
+    before = by_end[..by_end.partition_point(quoted => quoted.last < cited.first)]
+    after = by_start[by_start.partition_point(quoted => quoted.first <= cited.last)..]
+    for quoted in before.last_items(1) + after.first_items(1) {
+      gap = distance(words, cited, quoted) else continue
+      pairs.push((gap, citation, quoted))
     }
   }
 
   pairs.sort()
-  var attached: List<Span?> = citations.map(_ => none), taken = Set<Size>()
-  for (_, citation, quotation) in pairs {
-    if attached[citation] is not none or not taken.add(quotation) { continue }
-    quoted = quotations[quotation]
+  var attached: List<Span?> = citations.map(_ => none), taken = Set<Stretch>()
+  for (_, citation, quoted) in pairs {
+    if attached[citation] is not none or not taken.add(quoted) { continue }
     attached[citation] = Span {
       start: words[quoted.first].span.end,
       end: words[quoted.last].span.start,
@@ -52,30 +55,30 @@ pub fn attach(words: [Token], citations: [Span]) -> List<Span?> {
   attached
 }
 
-// Returns the outermost quotations, with their marks.
+// Returns the quotations, with their marks, in the order of their ends. One may be inside another.
 fn find(words: [Token]) -> List<Stretch> {
-  var found = List<Stretch>(), open: Size? = none
+  var found = List<Stretch>(), open = List<Size>()
   for at, token in words {
     if token.kind is not :mark { continue }
 
     // A mark that's joined to a word on the wrong side is an apostrophe.
     follows_word = token.gap is :nothing and words[at - 1].kind is not :mark
     precedes_word = words.get(at + 1) is some(next) and next.gap is :nothing and next.kind is :word
-    if open is some(first)
-        and closing_marks(words[first].key).contains(token.key)
-        and not precedes_word {
-      found.push(Stretch { first, last: at })
-      open = none
+    closed = open.find_last_where(first => closing_marks(words[first].key).contains(token.key))
+    if closed is some(depth) and not precedes_word {
+      found.push(Stretch { first: open[depth], last: at })
+      open.truncate(depth)
     } else if not follows_word and not closing_marks(token.key).is_empty() {
       // A second opening mark of one kind means that the first was never closed.
-      if open is none or (open is some(first) and words[first].key == token.key) { open = at }
+      open.retain(first => words[first].key != token.key)
+      open.push(at)
     }
   }
 
   found
 }
 
-// Returns none if they're too far apart, or the citation is inside the quotation.
+// Returns none if they're too far apart.
 fn distance(words: [Token], cited: Stretch, quoted: Stretch) -> Int? {
   is_quoted_first = quoted.first < cited.first
   (from, to) = if is_quoted_first {
@@ -84,7 +87,7 @@ fn distance(words: [Token], cited: Stretch, quoted: Stretch) -> Int? {
     (cited.last + 1, quoted.first)
   }
 
-  if not 0 <= to - from <= reach { return none }
+  if to - from > reach { return none }
 
   // A sentence may end inside the closing mark, but a citation in brackets still belongs to it.
   ends_inside = is_quoted_first
