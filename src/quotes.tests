@@ -32,6 +32,12 @@ test "a quotation isn't hidden by a mark that's still open" {
   expect quoted("Augustine writes: “It says ‘A’ (Jo. 1:3), and so we believe.”") == "A"
 }
 
+test "the period of a shortened word doesn't end a sentence" {
+  expect quoted("“A,” as we read in St. Jo. 1:3") == "A,"
+  expect quoted("And ibid. he goes on to say, “A”") == "A"
+  expect quoted("“A” is what we read. In Jo. 1:3") == "-"
+}
+
 const pieces = ["Jo. 1:1", "ibid.", "“", "”", "'", "\"", "a", " ", ".", "("]
 
 test "a citation is never a part of its own quotation" (choices: List<u8>) {
