@@ -38,6 +38,23 @@ test "the period of a shortened word doesn't end a sentence" {
   expect quoted("“A” is what we read. In Jo. 1:3") == "-"
 }
 
+test "a quotation reaches as far with a shortened word's period as without it" {
+  form = each(
+    "“A”~ St# Jo. 1:3",
+    "“A”~ (cf# Jo. 1:3)",
+    "“A”~ (Cp# Jo. 1:3)",
+    "“A”~ comp# 1 Jo. 1:5",
+    "“A”~ viz# Jo. 1:3",
+    "“A”~ etc# in Jo. 1:3",
+    "“A”~ on p# 3, Jo. 1:3",
+    "ibid#~ so “A”",
+    "Jo. 1:3f#~ so “A”",
+    "Ps. xxiii#~ so “A”",
+  )
+  text = form.replace("~", " so".repeat(each(0..=10)))
+  expect (text, quoted(text.replace("#", each("", ".")))) == (text, "A")
+}
+
 const pieces = ["Jo. 1:1", "ibid.", "“", "”", "'", "\"", "a", " ", ".", "("]
 
 test "a citation is never a part of its own quotation" (choices: List<u8>) {
