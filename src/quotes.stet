@@ -7,6 +7,9 @@ const reach = 16
 // The end of a sentence counts as this many tokens.
 const sentence_end = 12
 
+// A capital or a figure after one of these and its period doesn't begin a sentence.
+const shortened_words = ["st", "cf", "cp", "comp", "viz", "p", "pp"]
+
 // Positions of tokens. Both ends are included.
 data Stretch { first: Size, last: Size }
 Stretch is Ordered
@@ -95,10 +98,18 @@ fn distance(words: [Token], cited: Stretch, quoted: Stretch) -> Int? {
     and not tokens.is_one_of(words, from, ["(", "["])
   var total = to - from + if ends_inside { sentence_end } else { 0 }
   for at in from..to {
-    if is_stop(words, at) and words[at + 1].gap is not :nothing { total += sentence_end }
+    if ends_sentence(words, at) { total += sentence_end }
   }
 
   if total <= reach { total } else { none }
+}
+
+fn ends_sentence(words: [Token], at: Int) -> Bool {
+  next = words[at + 1]
+  runs_on = next.kind is :word and not next.is_capitalized
+  is_shortening =
+    words[at].key == "." and (runs_on or tokens.is_one_of(words, at - 1, shortened_words))
+  is_stop(words, at) and next.gap is not :nothing and not is_shortening
 }
 
 fn is_stop(words: [Token], at: Int) -> Bool { tokens.is_one_of(words, at, [".", "!", "?"]) }
