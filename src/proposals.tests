@@ -616,6 +616,11 @@ test "any list of verses means the same before its chapter as after it" (
   expect wordings(text).ends_with("|{expected} of {wording}|ibid")
 }
 
+test "a list of verses goes on after the period of f." {
+  expect proposed("Ps. 23:1f., 4, and the next verse") == "Psalms 23:1-2; Psalms 23:4; Psalms 23:5"
+  expect wordings("Ps. 23:1f. And 4 more. Joel (1:3f.), 5 days") == "Ps. 23:1f|Joel (1:3f.)"
+}
+
 test "an ibid. stays with the first listed verse, unless that names its book" {
   text = "John 1:1, ibid., vv. 1 and 2 of {each("chapter 2", "the next chapter")}"
   expect proposed(text) == "John 1:1; John 2:1; John 2:2"
