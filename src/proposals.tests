@@ -614,6 +614,10 @@ test "any list of verses means the same before its chapter as after it" (
   text = "{leads[lead % leads.size]} {chapter_last} of {wording} and 3 more, ibid."
   expect (text, proposed(text)) == (text, proposed("John 2; {chapter_first}; ibid."))
   expect wordings(text).ends_with("|{expected} of {wording}|ibid")
+
+  // The same again, with the very same spelling of the list in both orders.
+  reordered = "John 2; {meant}:{chapter_last.trim_prefix("vv. ")}; ibid."
+  expect (reordered, proposed(reordered)) == (reordered, proposed(text))
 }
 
 test "a list of verses goes on after the period of f." {
