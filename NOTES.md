@@ -13,9 +13,6 @@
   of its own. Verse 1 is in the chapter that was cited last.
 - **Should "chapter 2, verses 1 and 2 of Jonah" and "chapters 1 and 2 of Jonah" be in Jonah?** Taken
   as no, since a list shares only a chapter that comes after it. They're in the book cited last.
-- **Should the 4 of "Ps. 23:1f., 4" be a verse?** Taken as no, by the rule on lone numbers below.
-  But it is one in "vv. 1f., 4 of Psalm 23", since the chapter shows that the list goes on. So that
-  order finds one more citation, despite rule 8.
 
 ## Rules that must always hold
 1. Every link points to a passage that exists in the supplied texts.
@@ -32,8 +29,7 @@
 - "Ps. 23, 24" is chapter 23, verse 24, and not two chapters. But "Ps. 22, 23:1" and
   "Ps. 22, 23.1" are lists of a chapter and a verse, if there's a space after the comma.
 - Only a citation with numbers begins a list, so "the next verse, 2.5 times" is one citation.
-- A lone number isn't a list's next verse after a semicolon, a closing bracket or the period of
-  "f.".
+- A lone number isn't a list's next verse after a semicolon or a closing bracket.
 - The "v. 3" of "John (v. 3)" or "John, v. 3" is verse 3 of the chapter that was cited last, but
   "John v. 3" is John 5:3. "v. 3" is the one exception to a list reading the same in each style.
 - In "Gen. 1:2, 3. John 1:5", the figure is the list's last verse, since it's above the verse before

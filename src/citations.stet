@@ -124,7 +124,8 @@ fn list_after(reader: Reader, cited: Parsed<Reference>, numerals: Numerals?) -> 
   separator = if starts_sentence { cited.end } else { skip(reader.words, cited.end, ".") }
   if not is_one_of(reader.words, separator, [",", ";", "and", "&"]) { return none }
 
-  takes_verse = is_one_of(reader.words, cited.end, verse_joiners) and not cited.is_closed
+  takes_verse =
+    is_one_of(reader.words, reader.after_range(cited.end), verse_joiners) and not cited.is_closed
   OpenList {
     next: skip(reader.words, separator + 1, "and"),
     verse: if takes_verse { verse } else { none },

@@ -249,7 +249,7 @@ fn Reader.range_end(self, first: Size, at: Size) -> (Size, Size) {
 }
 
 // Goes from the end of a range past the period of its "f.", if it has one.
-fn Reader.after_range(self, end: Size) -> Size {
+pub fn Reader.after_range(self, end: Size) -> Size {
   if is_one_of(@words, end - 1, onward_words) { skip(@words, end, ".") } else { end }
 }
 

@@ -192,8 +192,7 @@ fn write_list(style: Style, items: [Item]) -> (Text, Text) {
     separator = separators[item.separator % separators.size]
     first = item.first % places.size
     (chapter, verse) = places[first]
-    may_omit =
-      chapter == latest_chapter and not separator.starts_with(";") and not text.ends_with(".")
+    may_omit = chapter == latest_chapter and not separator.starts_with(";")
     if item.omits_chapter and may_omit {
       text.add("{separator}{verse}")
     } else {
