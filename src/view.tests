@@ -71,6 +71,12 @@ test "a long passage scrolls" {
   expect shown.contains("Surely goodness") and shown.contains("Citation 1 of 2")
 }
 
+test "with no target selected, a click still chooses one and PgDn stays on the citation" {
+  text = "Jo. 1:1, Ecclus. 1:1, ibid., Gen. 1:1"
+  (keys, expected) = each((page_down, "Citation 3 of 4"), ("\x1b[<0;45;14M", "╮╭ John 1:1"))
+  expect typing("ll{keys}", text).1.contains(expected)
+}
+
 test "it says when a book wasn't supplied, or isn't listed" {
   expect typing("", "Jud. 1:2").1.contains("wasn't supplied: Judges, Judith.")
   expect typing("", "Sir. 1:2").1.contains("isn't in the abbreviation list")
