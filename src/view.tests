@@ -1,6 +1,7 @@
 import ./fixtures { confirmed, review_of, summary, tangle }
 
 const down = "\x1b[B"
+const page_up = "\x1b[5~"
 const page_down = "\x1b[6~"
 const chain = "We are told in Jo. 1:3, and in the next verse, and in Gen. 1:1."
 
@@ -161,4 +162,29 @@ test "Enter confirms the target that's on the screen, whatever came before" (
 test "a click chooses a target, and Home and End go to the ends of the queue" {
   expect typing("\x1b[<0;45;15M\r").0 == "Joel 1:3; Joel 1:4?; Genesis 1:1?"
   expect typing("\x1b[Flx\x1b[Hho").0 == "outside; nothing?; dismissed"
+}
+
+test "at any citation, the page keys change nothing, and a click selects the target under it" {
+  var screen = Screen { desk: Desk.new(review_of(tangle)) }, session = ui.Session.new((80, 24))
+  at = each(0..screen.desk.queue.entries.size)
+  screen.desk.go_to(at)
+  screen.desk.decide(each(review.Decision.reset, :dismiss, :mark_outside))
+  screen.desk.go_to(at)
+
+  selected = screen.desk.selected
+  for key in [page_down, page_down, page_up, page_up] {
+    session.send_keys(key)
+    _ = render(edit session, edit screen)
+    expect (screen.desk.at, screen.desk.selected) == (at, selected)
+  }
+
+  for position in reverse 0..screen.desk.choices.size {
+    row = render(edit session, edit screen)
+        .lines()
+        .find_last_where(line => line.contains("││ {position + 1} "))
+      else panic("each target is on the screen")
+    session.send_keys("\x1b[<0;45;{row + 1}M")
+    _ = render(edit session, edit screen)
+    expect (screen.desk.at, screen.desk.selected) == (at, some(position))
+  }
 }
