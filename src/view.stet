@@ -108,7 +108,10 @@ fn passage_panel(editor: Desk) {
   title = if target is some(passage) { work.texts.label(passage) } else { "Passage" }
   ui.panel(title, width: :fill, padding: (1, 0), () => match target {
     some(passage) => reading.show_passage(work.value, editor.at, passage)
-    none => ui.text("No target is selected.", style: muted)
+    // This takes PgUp and PgDn as a passage does, or they'd go to the queue.
+    none => ui.scroll("no passage", takes_focus: false, () => {
+      ui.text("No target is selected.", style: muted)
+    })
   })
 }
 
@@ -140,7 +143,13 @@ fn targets_panel(edit editor: Desk) {
 
     // A list always has a selection, so plain rows stand in for it until there is one.
     selected = editor.selected else {
-      for position in 0..editor.choices.size { target_row(editor, position) }
+      for position in 0..editor.choices.size {
+        ui.column(() => {
+          target_row(editor, position)
+          if ui.is_clicked() { editor.select(position) }
+        })
+      }
+
       return
     }
 
