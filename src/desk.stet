@@ -102,6 +102,7 @@ pub fn Desk.move_selection(edit self, by: Int) {
 pub fn Desk.confirm(edit self) {
   claim match (old self).choice() {
     some(chosen) => @queue.entries[old @at].link() == chosen.target
+      and @queue.entries[old @at].basis == chosen.basis
     none => @queue.entries == old @queue.entries
   }
 
@@ -136,6 +137,7 @@ pub fn Desk.decide(edit self, decision: Decision) {
   claim @queue.entries.size == old @queue.entries.size
   claim if decision is :confirm(basis) {
     @queue.entries[old @at].link() == (old @queue).meaning(old @at, basis)
+      and @queue.entries[old @at].basis == basis
   }
 
   // Whatever changes is saved, and is the next thing to be undone.

@@ -80,7 +80,12 @@ pub fn Review.decide(edit self, at: Size, decision: Decision) {
     == (decision is :confirm(basis) and resolve(@work.value, (old @entries)[..at], basis) is none)
   claim if fails { @entries == old @entries }
   claim if succeeds {
-    (@entries[at].status is :confirmed) == (decision is :confirm(_))
+    match decision {
+      :confirm(_) => @entries[at].status is :confirmed
+      :mark_outside => @entries[at].status is :outside and @entries[at].target is none
+      :dismiss => @entries[at].status is :dismissed and @entries[at].target is none
+      :reset => @entries[at].status is :open
+    }
   }
 
   claim if succeeds and decision is :confirm(basis) {
