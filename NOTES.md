@@ -6,13 +6,29 @@
   stale, even if they agree.
 - **Can rule 6 hold for edits that the text doesn't show?** Taken as no. A twin that's deleted and
   written again in the same place keeps its decision, and identical paragraphs that change places
-  trade theirs. Only marks in the commentary could show that, and rule 3 forbids those.
+  trade theirs. If a citation with no twin is deleted, and one with the same surrounding words is
+  written anywhere else, it's taken to have moved. Only marks in the commentary could show the
+  difference, and rule 3 forbids those.
+- **Should a paragraph's number count among the four words around a citation?** Taken as yes, so
+  renumbering makes the decisions near each number stale. So does adding a byte-order mark or a
+  no-break space there. Leaving those out would keep more decisions, and make more twins.
+- **Should it refuse an output folder that has links.csv or index.txt but no decisions.json?** Taken
+  as no, so deleting that file starts afresh. Both are replaced at once, whoever wrote them.
+- **Is "Gen. 3" a verse if only chapter 1 of Genesis is supplied?** Taken as yes, as "Jude 21" is,
+  even when it's typed. To tell them apart, the library would have to say which books have one
+  chapter.
 - **Should an editor be able to mark a citation that wasn't found?** Taken as no. One in a form that
   README.md doesn't list, such as "the fifth verse", isn't in the queue.
+- **Should more forms be read?** Taken as no, though these get a plausible wrong proposal.
+  "John 1-2:1" is two whole chapters, "verse 3:16" is verse 3, and "3:16—17" and "3:16 to 17" are
+  one verse. "Jude 1" is the whole book, and "the First Epistle of John 1:5" is the Gospel. If the
+  list lacks the name, "John 1:1, 2 Cor. 5:17" has a verse 2, "Romans (3:16)" is a back reference,
+  and an "ibid." passes over "Romans iii. 16".
 - **Is "verse 1 and verse 2 of Psalm 23" one list?** Taken as no, since each "verse" begins a list
   of its own. Verse 1 is in the chapter that was cited last.
 - **Should "chapter 2, verses 1 and 2 of Jonah" and "chapters 1 and 2 of Jonah" be in Jonah?** Taken
-  as no, since a list shares only a chapter that comes after it. They're in the book cited last.
+  as no, since a list shares only a chapter that comes after it. They're in the book cited last, and
+  the 2 of "chapters 1 and 2" isn't queued.
 
 ## Rules that must always hold
 1. Every link points to a passage that exists in the supplied texts.
@@ -51,7 +67,8 @@
 - A reopened citation is out of the results until it's confirmed again, or the change is undone.
 - Quoted words outweigh context, and can propose a verse other than the one cited. They count if
   they're in quotation marks, close to the citation and in its paragraph. A quotation that has the
-  citation inside it doesn't count, but a shorter one within that does.
+  citation inside it doesn't count, but a shorter one within that does. In single marks, an
+  apostrophe such as that of "fathers’" ends the quotation.
 - A name before "24:3" that isn't in the list is queued too. Only a quotation can give it a
   proposal.
 - A figure with no full stop goes with a numbered book's name if that begins a citation, so

@@ -84,8 +84,9 @@ Proved:
 - A decision reopens another citation exactly if that was confirmed and now resolves differently,
   and only if the passage that it follows has changed. No other link appears or moves. Which
   citation a phrase follows, and which verse it comes to, are only tested.
-- Confirming links the citation to the selected target, and changes nothing if none is selected.
-  That the screen shows that target, and that Enter is what confirms it, are only tested.
+- Confirming links the citation to the selected target, and has it follow whatever citation that
+  target came from. It changes nothing if none is selected. That the screen shows that target, and
+  that Enter is what confirms it, are only tested.
 - Undo puts every citation back exactly as it was before the last decision that changed anything,
   and so on back to the start of the sitting.
 - The list of links that both files are made from has every confirmed citation once, and no other.
@@ -94,6 +95,7 @@ Proved:
   with the same wording and surrounding words, which gets no other. A confirmation comes back as a
   link to the same passage, or else reopened, and no other link appears. Finding those words and the
   book, telling twins apart, and that a decision isn't listed or reopened needlessly are only tested.
+  So are which citation a restored link follows, and that the list is printed and stops the start.
 
 Checked by the compiler: only the two functions that set up and save the output folder can change
 files. Checked at run time: nothing outside that folder is written, and no input is inside it.
@@ -110,3 +112,5 @@ test runs 30,000 citations against texts the size of a Bible. Tests with generat
   insertion or deletion of sentences, unless the text is left as it was. Several edits together can
   look like a different edit, and NOTES.md says what happens then.
 - A link keeps its passage, or is stale, when verses are dropped or reordered.
+- If a list's book or chapter is edited, no link is left that the new words don't mean.
+- Typing a passage as it's shown links that passage, whatever else the list says its title means.
