@@ -64,6 +64,7 @@ fn with_titles(from_list: [Definition], library: Library) -> Abbreviations {
     numbered: List.filled(numerals.size, Phrases.new<Name>()),
   }
 
+  // The list has its say first. Each implied meaning then goes to the front, so they go in reverse.
   for entry in from_list + implied.reversed() {
     all.add(entry, library)
     all.add_numbered(entry, library)
