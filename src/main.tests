@@ -2,10 +2,11 @@
 import csv
 import tasks
 import server/scenarios {
-  HostProcess, becomes_true, read_file, run_command, start_command, write_file,
+  HostProcess, becomes_true, read_file, remove_file, run_command, start_command, write_file,
 }
 import ./fixtures { sample_list, sample_texts }
 
+const sample_commentary: Str = embed "../sample/commentary.txt"
 const prose = "We are told in Jo. 1:3, and in the next verse,\nand long before in Gen. 1:1.\n"
 const arguments = "in/prose --texts in/texts --abbreviations in/list --out out"
 
@@ -164,5 +165,32 @@ test "a deleted twin's link isn't published for the one that's left" with scenar
 
     press(start_command("{arguments} --drop-stale", has_terminal: true), "", "0 linked, 1 waiting")
     expect linked() == ""
+  })
+}
+
+test "results whose decisions are gone are left alone" with scenarios {
+  option = each("", " --drop-stale")
+  with_files(() => {
+    write_file("in/prose", sample_commentary)
+    sitting("\r".repeat(10))
+    results = (read_file("out/links.csv"), read_file("out/index.txt"))
+    expect linked().split(';').count() == 10
+    remove_file("out/decisions.json")
+
+    message = refusal("{arguments}{option}")
+    expect (read_file("out/links.csv"), read_file("out/index.txt")) == results
+    expect read_file("out/decisions.json") is none
+    expect message.contains("links.csv") and message.contains("Move it, or choose another folder")
+  })
+}
+
+test "a file of the editor's own stops the start only if it would be replaced" with scenarios {
+  with_files(() => {
+    write_file("out/notes.txt", "Mine")
+    write_file("other/index.txt", "Mine")
+    sitting("\r")
+    message = refusal(arguments.replace("--out out", "--out other"))
+    expect read_file("out/notes.txt") == "Mine" and read_file("other/index.txt") == "Mine"
+    expect message.contains("index.txt")
   })
 }
