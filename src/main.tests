@@ -194,3 +194,37 @@ test "a file of the editor's own stops the start only if it would be replaced" w
     expect message.contains("index.txt")
   })
 }
+
+// The names come from a real run, so that a result that's added later is covered too.
+test "with no saved decisions, a run changes no file that's already there" with scenarios {
+  option = each("", " --drop-stale")
+  with_files(() => {
+    sitting("\r")
+    remove_file("out/decisions.json")
+    results = files_in_out().keys()
+    var kept = Map<Text, List<u8>>()
+    for path in results {
+      remove_file(path)
+      contents: Str? = each(none, "", "Mine")
+      if contents is some(text) { kept[path] = copy text.bytes }
+    }
+
+    for path, contents in kept { write_file(path, contents) }
+    if kept.is_empty() { return sitting("") }
+
+    message = refusal("{arguments}{option}")
+    expect files_in_out() == kept
+    expect kept.any((path, _) => message.contains(path))
+  })
+}
+
+fn files_in_out() -> Map<Text, List<u8>> {
+  var found = Map<Text, List<u8>>()
+  scenarios.main_host().edit_disk(disk => {
+    for path, contents in disk.files {
+      if path.starts_with("out/") { found[path] = contents }
+    }
+  })
+
+  found
+}

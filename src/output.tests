@@ -44,3 +44,15 @@ test "whatever fails during a save, the file of links and the index never disagr
   expect index == exports.reverse_index(shown) or (index is none and not is_saved)
   expect shown.entries == after.entries or not is_saved
 }
+
+test "whatever fails during the first save, the folder still opens" {
+  queue = confirmed("Jo. 1:1, ibid.")
+  io.make_folders("out")
+  simulate(() => sim.with_crashes(() => {
+    save("out", queue) catch _ {}
+  }))
+
+  Disk.restart(Sim.below(9))
+  loaded = load("out", queue.work, drops_stale: false)
+  expect loaded.entries == queue.entries or loaded.entries == Review.new(queue.work).entries
+}
