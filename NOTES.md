@@ -12,8 +12,8 @@
 - **Should a paragraph's number count among the four words around a citation?** Taken as yes, so
   renumbering makes the decisions near each number stale. So does adding a byte-order mark or a
   no-break space there. Leaving those out would keep more decisions, and make more twins.
-- **Should it refuse an output folder that has links.csv or index.txt but no decisions.json?** Taken
-  as no, so deleting that file starts afresh. Both are replaced at once, whoever wrote them.
+- **Does rule 9 cover a links.csv or an index.txt that's edited by hand?** Taken as no, if there's a
+  decisions.json beside it. Both files are then made again from that.
 - **Is "Gen. 3" a verse if only chapter 1 of Genesis is supplied?** Taken as yes, as "Jude 21" is,
   even when it's typed. To tell them apart, the library would have to say which books have one
   chapter.
@@ -39,6 +39,7 @@
 6. An editor's decisions aren't lost, or moved to another citation, between sittings.
 7. Citations never overlap, and each link's wording is the commentary's own.
 8. The same passages are proposed whether the book and chapter come before the verses or after them.
+9. Results that the program can't make again from saved decisions are never overwritten.
 
 ## Other rules
 - The commentary is in English, and passages are numbered by book, chapter and verse.
@@ -104,5 +105,5 @@
 - One run at a time may use an output folder. Undo goes back to the start of the sitting.
 - A save that's cut short may leave no index.txt, until the next save or run.
 - If a save fails, the screen says so and q won't quit, though Ctrl-C will.
-- It exits with 1 if an input can't be used, has no citations or the work can't be saved, with 2 for
-  a wrong option, and with 130 after Ctrl-C.
+- It exits with 1 if an input or the output folder can't be used, there are no citations or the work
+  can't be saved, with 2 for a wrong option, and with 130 after Ctrl-C.

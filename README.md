@@ -74,6 +74,9 @@ These are saved in the `--out` folder about a second after each change, and when
 - **index.txt** is the reverse index: each cited passage, with the lines that cite it.
 - **decisions.json** lets the same command carry on where you left off.
 
+If the folder has links.csv or index.txt but no decisions.json, the program won't start, even with
+`--drop-stale`. Move the file, or choose another folder.
+
 You can edit the inputs between sittings. A decision that no longer fits is listed, and dropped only
 if you add `--drop-stale`. So is one that could belong to either of two citations that read alike.
 
@@ -108,6 +111,7 @@ test runs 30,000 citations against texts the size of a Bible. Tests with generat
 - After any keys and clicks, Enter confirms the passage that's shown and highlighted.
 - The text of links.csv and of index.txt has just the confirmed links. If the disk or the power
   fails during a save, the two never disagree, and the decisions are the old ones or the new ones.
+- With no decisions.json, no file is replaced. A folder whose first save was cut short still opens.
 - No citation is taken for another after one insertion, deletion or move of paragraphs, or one
   insertion or deletion of sentences, unless the text is left as it was. Several edits together can
   look like a different edit, and NOTES.md says what happens then.

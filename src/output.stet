@@ -24,7 +24,11 @@ pub fn reserve(folder: Path, sources: Inputs) -> io.Lock {
 // Stale decisions may mean that the wrong file was named, so they're only dropped on request.
 pub fn load(folder: Path, work: Frozen<Commentary>, drops_stale: Bool) -> Review {
   path: Path = "{folder}/decisions.json"
-  saved = io.read(path) catch io.Error { reason: :missing, .. } { return Review.new(work) }
+  saved = io.read(path) catch io.Error { reason: :missing, .. } {
+    refuse_orphaned_results(folder)
+    return Review.new(work)
+  }
+
   (queue, stale) = decisions.restore(work, saved) catch json.Error(problem) {
     fail Failure { message: "{path.display()} is damaged: {problem}" }
   }
@@ -42,7 +46,20 @@ pub fn load(folder: Path, work: Frozen<Commentary>, drops_stale: Bool) -> Review
   queue
 }
 
-// The decisions go first, since the next run can make the other two files from them.
+// With no decisions to make them from, these files would be lost at the first save.
+fn refuse_orphaned_results(folder: Path) {
+  for name in ["links.csv", "index.txt"] {
+    path: Path = "{folder}/{name}"
+    if io.exists(path) {
+      fail Failure {
+        message: "{path.display()} would be overwritten, and there's no decisions.json to make it again. Move it, or choose another folder for --out",
+      }
+    }
+  }
+}
+
+// The decisions go first, since the next run can make the other two files from them, and refuses a
+// folder that has those alone.
 pub fn save(folder: Path, queue: Review) {
   (links, index) = (exports.links_csv(queue), exports.reverse_index(queue))
   io.save("{folder}/decisions.json", decisions.encode(queue))
