@@ -641,3 +641,10 @@ test "verses share only a single chapter that comes straight after their list" {
   expect wordings("John 1:1, 2 of chapter 2") == "John 1:1|2|chapter 2"
   expect proposed("John 1:1, verse 3 and verse 2 of chapter 2") == "John 1:1; John 1:3; John 2:2"
 }
+
+test "the First Epistle of John isn't the Gospel" {
+  expect proposed("See the First Epistle of John 1:5.") == "1 John 1:5"
+  expect proposed("See Gen. 1:1 and chapter 1, verse 5 of the first epistle of St. John.")
+    == "Genesis 1:1; 1 John 1:5"
+  expect proposed("See the Second Epistle of John 1:5.") == "nothing"
+}
