@@ -66,3 +66,10 @@ test "a malformed line is refused by its number" {
   line = each("Jo. John", "= John", "Jo. =", "Jo. = John,", "3 = John")
   expect parse("\n{line}", sample_library()) fails BadLine { line: 2 }
 }
+
+test "a title in full has the list's numbering, and its name needs a capital" {
+  list = "1 Kings = Job, Joel\nSecond Book of Kings = Jude"
+  expect titles("first book of Kings", list) == "Job, Joel"
+  expect titles("Second Book of Kings", list) == "Jude"
+  expect titles(each("First Book of kings", "Fifth Book of Kings", "First Book"), list) == "no name"
+}

@@ -648,3 +648,33 @@ test "the First Epistle of John isn't the Gospel" {
     == "Genesis 1:1; 1 John 1:5"
   expect proposed("See the Second Epistle of John 1:5.") == "nothing"
 }
+
+const ordinals = ["First", "Second", "Third", "Fourth"]
+
+// A # is the book, with "the" if it needs one.
+const book_forms = [
+  "# 1:5",
+  "# i. 5",
+  "#, chapter 1",
+  "# (1:5)",
+  "chapter 1, verse 5 of #",
+  "verse 5 of # 1",
+  "vv. 5, 5 of chapter 1 of #",
+]
+
+data LongTitle { number: u8, noun: u8, link: u8, name: u8, capitals: u8, form: u8 }
+
+test "a numbered book means the same with its title in full" (drawn: LongTitle) {
+  number = drawn.number % 4
+  noun = ["Epistle", "Letter", "Book"][drawn.noun % 3]
+  link = ["of", "to", "to the"][drawn.link % 3]
+  name = ["John", "Jo.", "Joh.", "St. John", "St John", "Joel"][drawn.name % 6]
+  words = "the {ordinals[number]} {noun} {link}"
+  spelled = [words, words.lower_ascii(), words.upper_ascii()][drawn.capitals % 3]
+  form = book_forms[drawn.form % book_forms.size]
+  (long, short) = (form.replace("#", "{spelled} {name}"), form.replace("#", "{number + 1} {name}"))
+  expect (long, offers("Gen. 1:1; {long}; ibid.")) == (long, offers("Gen. 1:1; {short}; ibid."))
+
+  names = queue_of("").work.names
+  expect (long, citations.parse(long.lower_ascii(), names)) == (long, citations.parse(short, names))
+}
