@@ -21,7 +21,7 @@
   README.md doesn't list, such as "the fifth verse", isn't in the queue.
 - **Should more forms be read?** Taken as no, though these get a plausible wrong proposal.
   "John 1-2:1" is two whole chapters, "verse 3:16" is verse 3, and "3:16—17" and "3:16 to 17" are
-  one verse. "Jude 1" is the whole book, and "the First Epistle of John 1:5" is the Gospel. If the
+  one verse. "Jude 1" is the whole book. If the
   list lacks the name, "John 1:1, 2 Cor. 5:17" has a verse 2, "Romans (3:16)" is a back reference,
   and an "ibid." passes over "Romans iii. 16".
 - **Is "verse 1 and verse 2 of Psalm 23" one list?** Taken as no, since each "verse" begins a list
@@ -79,6 +79,8 @@
   even at the start of a line.
 - With "Joh. = John" or "1 Joh. = 1 John" in the list, "2 Joh." means 2 John, unless the list gives
   it a meaning of its own. Nothing is inferred from a line such as "3 Reg. = 1 Kings".
+- "First" to "Fourth", then "Epistle", "Letter" or "Book", then "of", "to" or "to the", is a book's
+  number, with capitals or without. The "the" before it isn't a part of the citation's wording.
 - A title's own book is its likeliest meaning, unless the list gives that book another place.
 - A range needs both of its ends in the texts, but not every verse between. "16f." is 16 and 17,
   and "16ff." is just 16. The index lists a range once, by its first verse.

@@ -33,6 +33,7 @@ All are UTF-8 text, and sample/ has one of each.
 | a book and its numbers | Jo. 3:16, Jo. 3.16, Jo. 3, 16, John iii. 16, Ps. 23, Jo. 3:16-4:2 |
 | a book, a comma or a bracket, and a chapter and verse | Joel, 1:3; Joel, i. 3; Joel (1:3) |
 | a numbered book, from 1 to 4 | 1 Jo. 1:5, 1. John 1:5, I. John i. 5, First John 1:5, 1 St. John i. 5 |
+| the same, in full | the First Epistle of John 1:5, second letter to the Corinthians 5:17, ch. 1 of the Third Book of Kings |
 | the same place | ibid., loc. cit., in the same place, ibid. 18 |
 | a step | the next verse, the preceding verse, the same chapter, the following chapter |
 | numbers alone | verse 18, vv. 3-5, ch. 4, 4:2, and each item of "Jo. 1:1, 3; 3:16" |
@@ -57,9 +58,10 @@ You can also type any one citation that names a book as a target. Some of the ru
   "John iv. 1-v. 3". It's also a verse in "John (v. 3)" and "John, v. 3".
 - A decimal that follows a citation, as in "John 1:1, 2.5 times", is taken for a chapter and a verse.
 - A known name after a numbered chapter and "of" is taken for the book, even in "chapter 1 of John
-  the Baptist". Only "the book of", "the Gospel of" and "St." may come between. The name is passed
-  over if the verse has no chapter ("verse 3 of John") or the chapter no number ("the next chapter
-  of John"), and so is an unknown one ("chapter 1 of Adam"). Those are back references.
+  the Baptist". Only "the book of", "the Gospel of", "the First Epistle of" or the like, and "St."
+  may come between. The name is passed over if the verse has no chapter ("verse 3 of John") or the
+  chapter no number ("the next chapter of John"), and so is an unknown one ("chapter 1 of Adam").
+  Those are back references.
 - So are the numbers before a name that begins a citation of its own, as in "verse 4 of John 3:16".
   That includes "verse 4 of Psalm 23, 3 days later" and "chapter 2 of Jonah. Chapter 1 tells".
 - In "verses 1 and 2 of Psalm 23", the first item gets the chapter, and each later one follows the

@@ -27,6 +27,7 @@ data Definition { written: Text, title: Text, is_implied: Bool = false }
 fn implied_by(title: Str) -> Definition { Definition { written: title, title, is_implied: true } }
 
 const numerals = [("1 ", "I "), ("2 ", "II "), ("3 ", "III "), ("4 ", "IV ")]
+const ordinals = ["first", "second", "third", "fourth"]
 
 table book_number(key: Str) -> Size? {
   "1" or "i" or "first"   => 1
@@ -136,13 +137,28 @@ fn split_number(name: Str) -> (Size?, Str) {
 fn number_at(words: [Token], at: Size) -> (Size, Size)? {
   token = try words.get(at)
   number = try book_number(token.key)
-  if is_one_of(words, at, ["first", "second", "third", "fourth"]) {
+  if is_one_of(words, at, ordinals) {
     return if token.is_capitalized { (number, at + 1) } else { none }
   }
 
   // A small "ii." is a chapter, or numbers a point in an argument.
   takes_stop = token.kind is :number or token.is_capitalized
   (number, if takes_stop { skip(words, at + 1, ".") } else { at + 1 })
+}
+
+// Like number_at, for a title in full, such as "First Epistle of" or "second letter to the".
+fn full_number_at(words: [Token], at: Size) -> (Size, Size)? {
+  is_full = is_one_of(words, at, ordinals)
+    and is_one_of(words, at + 1, ["epistle", "letter", "book"])
+    and is_one_of(words, at + 2, ["of", "to"])
+  if not is_full { return none }
+  end = if words[at + 2].key == "to" { skip(words, at + 3, "the") } else { at + 3 }
+  (try book_number(words[at].key), end)
+}
+
+// Goes past the "the" of "the First Epistle of John". No other name takes one.
+pub fn skip_article(words: [Token], at: Size) -> Size {
+  if full_number_at(words, at + 1) is none { at } else { skip(words, at, "the") }
 }
 
 pub fn skip_saint(words: [Token], at: Size) -> Size {
@@ -157,7 +173,7 @@ pub fn is_stopped_figure(words: [Token], at: Size) -> Bool {
 // Returns the meanings of the name that starts at `from`, and the position after it.
 pub fn Abbreviations.name_at(self, words: [Token], from: Size) -> (Meanings, Size)? {
   listed = @listed_name_at(words, from)
-  numbered = @numbered_name_at(words, from) else return listed
+  numbered = @full_title_at(words, from) else @numbered_name_at(words, from) else return listed
   if listed is some((_, end)) and end >= numbered.1 { listed } else { numbered }
 }
 
@@ -172,6 +188,12 @@ fn Abbreviations.numbered_name_at(self, words: [Token], from: Size) -> (Meanings
   if is_stopped_figure(words, from) and words[from].gap is :line_break { return none }
   (name, end) = try @numbered[number - 1].longest(words, skip_saint(words, after))
   (try name.meanings_of(words[from..end]), end)
+}
+
+fn Abbreviations.full_title_at(self, words: [Token], from: Size) -> (Meanings, Size)? {
+  (number, after) = try full_number_at(words, from)
+  (name, end) = try @numbered[number - 1].longest(words, skip_saint(words, after))
+  (try name.meanings_of(words[after..end]), end)
 }
 
 fn Name.meanings_of(self, written: [Token]) -> Meanings? {

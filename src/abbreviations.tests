@@ -68,8 +68,8 @@ test "a malformed line is refused by its number" {
 }
 
 test "a title in full has the list's numbering, and its name needs a capital" {
-  list = "1 Kings = Job, Joel\nSecond Book of Kings = Jude"
+  list = "1 Kings = Job, Joel"
   expect titles("first book of Kings", list) == "Job, Joel"
-  expect titles("Second Book of Kings", list) == "Jude"
+  expect titles("Second Book of Kings", "{list}\nSecond Book of Kings = Jude") == "Jude"
   expect titles(each("First Book of kings", "Fifth Book of Kings", "First Book"), list) == "no name"
 }

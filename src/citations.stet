@@ -70,7 +70,9 @@ pub fn parse(typed: Str, names: Abbreviations) -> Reference? {
     (_, end) = names.name_at(capitals, start) else continue
     for at, edit word in words { word.is_capitalized = start <= at < end }
     reader = Reader(words, names)
-    found = reader.numbers_first.get(0) else named(reader, 0) else continue
+    found = reader.numbers_first.get(0)
+      else named(reader, abbreviations.skip_article(words, 0))
+      else continue
     if found.value is :named(_, _) and skip(words, found.end, ".") == words.size {
       return found.value
     }

@@ -138,7 +138,8 @@ fn Reader.of_book(self, at: Size) -> (Meanings, Size)? {
   if @locator_after_name(end) is none { (meanings, end) } else { none }
 }
 
-// Reads "of Jonah", "of the book of Job" or "of the Gospel of St. John".
+// Reads "of Jonah", "of the book of Job", "of the Gospel of St. John" or "of the First Epistle of
+// John".
 fn Reader.of_name(self, at: Size) -> (Meanings, Size)? {
   of = @after_shortened(at)
   if not is_one_of(@words, of, ["of"]) { return none }
@@ -150,7 +151,7 @@ fn Reader.of_name(self, at: Size) -> (Meanings, Size)? {
 
   // The list may have a name that begins with those words.
   @names.name_at(@words, of + 1)
-    else @names.name_at(@words, after_title)
+    else @names.name_at(@words, abbreviations.skip_article(@words, after_title))
     else @names.name_at(@words, abbreviations.skip_saint(@words, after_title))
 }
 
