@@ -678,3 +678,9 @@ test "a numbered book means the same with its title in full" (drawn: LongTitle) 
   names = queue_of("").work.names
   expect (long, citations.parse(long.lower_ascii(), names)) == (long, citations.parse(short, names))
 }
+
+test "the number of an unlisted book isn't a verse of the list before it" {
+  text = "See John 1:1, 2 Cor. 5:17."
+  expect wordings(text) == "John 1:1|2 Cor. 5:17"
+  expect proposed(text) == "John 1:1; nothing"
+}
