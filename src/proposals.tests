@@ -684,3 +684,45 @@ test "the number of an unlisted book isn't a verse of the list before it" {
   expect wordings(text) == "John 1:1|2 Cor. 5:17"
   expect proposed(text) == "John 1:1; nothing"
 }
+
+test "a figure goes with an unlisted name wherever it would go with a listed one" {
+  before = each(
+    "See ",
+    "John 1:1, ",
+    "John 1:1 and ",
+    "John 1:1f., ",
+    "John 1:1; ",
+    "verse 1 & ",
+    "Ps. 23, ",
+    "Gen. i. ",
+    "Gen. 1:1, ibid., ",
+    "John 1:",
+    "John 1:1-",
+    "verse ",
+  )
+  for figure in 1..=4 {
+    for rest in ["#. 5:17", "# 5:17", "#. v. 17", "#. 5, 17", "#. 5:17, 18"] {
+      text = "{before}{figure} {rest}"
+      expect wordings(text.replace("#", "Cor"))
+        == wordings(text.replace("#", "Joh")).replace("Joh ", "Cor ").replace("Joh.", "Cor.")
+    }
+  }
+}
+
+test "a list keeps a figure that no unlisted name takes" {
+  (figure, rest) = each(
+    ("5", " Cor. 5:17"),
+    ("2", ". Cor. 5:17"),
+    ("2", " Cor. says"),
+    ("2", " Joel 1:3"),
+    ("2", " Cf. 3:16"),
+    ("2", " Ibid. 3:16"),
+    ("2", " Chap. 3:16"),
+  )
+  expect wordings("John 1:1, {figure}{rest}").split('|').get(1) == figure
+}
+
+// Each name depends on the next. One that loses its verse to it isn't queued.
+test "a run of unlisted books may be of any length" {
+  expect citations.find("Cor. i. 1 ".repeat(10_000), queue_of("").work.names).size == 5000
+}
