@@ -21,9 +21,7 @@
   README.md doesn't list, such as "the fifth verse", isn't in the queue.
 - **Should more forms be read?** Taken as no, though these get a plausible wrong proposal.
   "John 1-2:1" is two whole chapters, "verse 3:16" is verse 3, and "3:16—17" and "3:16 to 17" are
-  one verse. "Jude 1" is the whole book. If the
-  list lacks the name, "John 1:1, 2 Cor. 5:17" has a verse 2, "Romans (3:16)" is a back reference,
-  and an "ibid." passes over "Romans iii. 16".
+  one verse. "Jude 1" is the whole book.
 - **Is "verse 1 and verse 2 of Psalm 23" one list?** Taken as no, since each "verse" begins a list
   of its own. Verse 1 is in the chapter that was cited last.
 - **Should "chapter 2, verses 1 and 2 of Jonah" and "chapters 1 and 2 of Jonah" be in Jonah?** Taken
@@ -71,7 +69,8 @@
   citation inside it doesn't count, but a shorter one within that does. In single marks, an
   apostrophe such as that of "fathers’" ends the quotation.
 - A name before "24:3" that isn't in the list is queued too. Only a quotation can give it a
-  proposal.
+  proposal. A figure from 1 to 4 straight before it goes with it, as it would with a numbered book.
+  So "Ps. 23, 2 Cor. 5:17" cites the whole psalm, but "John 1:2 Sir. 24:3" keeps its verse.
 - A figure with no full stop goes with a numbered book's name if that begins a citation, so
   "Gen. i. 1 John 1:5" is Genesis 1 and 1 John 1:5. But a Roman chapter keeps its verse before
   "St. John 1:5" or "John (1:5)". A small "i." never numbers a book.

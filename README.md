@@ -56,6 +56,9 @@ You can also type any one citation that names a book as a target. Some of the ru
 - In a list or a range, "v. 3" is chapter 5 only straight after a semicolon, and only if the list's
   latest chapter was in Roman numerals, as in "John i. 1; v. 3". Otherwise it's verse 3, even in
   "John iv. 1-v. 3". It's also a verse in "John (v. 3)" and "John, v. 3".
+- A name that isn't in the list is queued, as in "Sir. 24:3" and "2 Cor. 5:17". But it isn't read in
+  "Romans (3:16)", which is a back reference, or in "Romans iii. 16", which an "ibid." passes over.
+- If only chapter 1 of Genesis is supplied, "Gen. 3" is verse 3, like "Jude 21", even when typed.
 - A decimal that follows a citation, as in "John 1:1, 2.5 times", is taken for a chapter and a verse.
 - A known name after a numbered chapter and "of" is taken for the book, even in "chapter 1 of John
   the Baptist". Only "the book of", "the Gospel of", "the First Epistle of" or the like, and "St."

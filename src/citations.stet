@@ -1,5 +1,5 @@
 // Finds the citations in a commentary. Each is a span of the text, which is never rewritten.
-import ./abbreviations { Abbreviations, Meanings }
+import ./abbreviations { Abbreviations }
 import ./numbering { Numerals, Parsed, Reader, verse_joiners }
 import ./quotes
 import ./references { Reference, Step, back_phrases }
@@ -25,12 +25,6 @@ data OpenList {
   // Whether its chapter is still to come, as in "verses 1, 3 and 5 of chapter 2".
   ends_with_chapter: Bool = false,
 }
-
-// Capitalized words that may stand before "4:2" without being the name of a book.
-const lead_ins = [
-  "see", "cf", "cp", "comp", "compare", "in", "at", "and", "also", "but", "so", "thus", "from",
-  "on",
-]
 
 // Returns the citations in the order of the text.
 pub fn find(commentary: Str, names: Abbreviations) -> List<Citation> {
@@ -151,7 +145,7 @@ fn reference_at(reader: Reader, at: Size, list: OpenList?) -> Parsed<Reference>?
   if (named(reader, at) else phrase(reader, at)) is some(found) { return found }
   if (worded_step(reader, at) else bare_step(reader, at)) is some(step) { return back(step) }
 
-  unlisted(reader, at)
+  reader.unlisted(at)
 }
 
 fn back(step: Parsed<Step>) -> Parsed<Reference> { step.with_value(Reference.back(step.value)) }
@@ -168,7 +162,7 @@ fn list_item(reader: Reader, at: Size, list: OpenList) -> Parsed<Step>? {
   }
 
   // The "Lv." of "Lv. 3:4" is a book, and not chapter 55.
-  if gives_chapter and not has_colon(reader, at + 2) and verses_in_book(reader, at) is some(found) {
+  if gives_chapter and not reader.has_colon(at + 2) and verses_in_book(reader, at) is some(found) {
     return found
   }
 
@@ -211,28 +205,10 @@ fn worded_step(reader: Reader, at: Size) -> Parsed<Step>? {
 // "4:2". Outside a list, forms with no colon, such as "iv. 2", need a number and a semicolon first.
 fn bare_step(reader: Reader, at: Size) -> Parsed<Step>? {
   is_listed = is_one_of(reader.words, at - 1, [";"]) and reader.words.get(at - 2)?.kind == :number
-  if is_listed or has_colon(reader, at) { verses_in_book(reader, at) } else { none }
+  if is_listed or reader.has_colon(at) { verses_in_book(reader, at) } else { none }
 }
 
 fn verses_in_book(reader: Reader, at: Size) -> Parsed<Step>? {
   found = try reader.locator(at)
   if found.value is :verses(_, _) { found.with_value(Step.in_book(found.value)) } else { none }
-}
-
-fn has_colon(reader: Reader, at: Size) -> Bool {
-  is_one_of(reader.words, at + 1, [":"]) and reader.words.get(at + 2)?.gap == :nothing
-}
-
-// "Sir. 24:3", where the list has no "Sir.". If this were passed over, an "ibid." after it would be
-// taken for the citation before it.
-fn unlisted(reader: Reader, at: Size) -> Parsed<Reference>? {
-  if not reader.words[at].is_capitalized or is_one_of(reader.words, at, lead_ins) { return none }
-  next = skip(reader.words, at + 1, ".")
-  found = try reader.locator(next)
-  is_abbreviated = next > at + 1
-  has_verse = found.value is :verses(_, _)
-    or (is_one_of(reader.words, found.end, [","])
-      and reader.chapter_and_verse(found.end + 1) is not none)
-  if not has_verse or not (is_abbreviated or has_colon(reader, next)) { return none }
-  found.with_value(Reference.named(Meanings {}, found.value))
 }

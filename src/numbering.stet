@@ -1,7 +1,7 @@
 // Reads the numbers of a citation, such as "3:16-18", "iii. 16" or "chapter 3, verse 16".
 //
 // Each function takes the position of a token, and returns what it read with the position after it.
-part numbers_first
+part numbers_first, unlisted
 
 import ./abbreviations { Abbreviations, Meanings }
 import ./library
@@ -20,13 +20,16 @@ pub type Reader {
   pub readonly names: read Abbreviations,
   // The citations whose chapter or book comes after an "of", by where they start.
   pub readonly numbers_first: Map<Size, Parsed<Reference>>,
+  // The figures that number a book that isn't listed, as in "2 Cor. 5:17".
+  unlisted_figures: Set<Size>,
 }
 
 pub fn Reader.new(words: [Token], names: Abbreviations) -> Reader {
   // Where one of these ends depends on the next, as in "chapter 1 of John, chapter 2 of Jonah". So
   // they're read from the last to the first.
-  var reader = Reader { words, names, numbers_first: Map() }
+  var reader = Reader { words, names, numbers_first: Map(), unlisted_figures: Set() }
   for at in reverse 0..words.size {
+    if reader.numbers_unlisted_name(at) { reader.unlisted_figures.add(at) }
     found = reader.verses_first(at) else reader.chapter_first(at) else continue
     reader.numbers_first[at] = found
   }
@@ -177,9 +180,15 @@ pub fn Reader.chapter_and_verse(self, at: Size) -> Parsed<Point>? {
   Parsed { value: Point { chapter, verse }, end, numerals: @numerals(at) }
 }
 
+pub fn Reader.has_colon(self, at: Size) -> Bool {
+  is_one_of(@words, at + 1, [":"]) and @words.get(at + 2)?.gap == :nothing
+}
+
 // The 1 of "1 Cor. 13" isn't a number of the citation before it, but that of "i. 1. John" is.
 // `only_plain` leaves out the forms that could be about a man: "1 St. John" and "1 John (1:5)".
 pub fn Reader.starts_citation(self, at: Size, only_plain: Bool = false) -> Bool {
+  if @unlisted_figures.has(at) { return true }
+
   is_doubtful = abbreviations.is_stopped_figure(@words, at)
     or (only_plain and is_one_of(@words, at + 1, ["st"]))
   if is_doubtful and @names.listed_name_at(@words, at) is none { return false }
