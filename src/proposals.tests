@@ -726,3 +726,12 @@ test "a list keeps a figure that no unlisted name takes" {
 test "a run of unlisted books may be of any length" {
   expect citations.find("Cor. i. 1 ".repeat(10_000), queue_of("").work.names).size == 5000
 }
+
+test "to, through and an em dash join a range" {
+  expect proposed("See Gen. 1:1 and verses 2 to 4 of Psalm 23, and the next verse.")
+    == "Genesis 1:1; Psalms 23:2-4; Psalms 23:5"
+  expect proposed("See {each("John 1:1—3", "John i. 1 through 3")} and the next verse.")
+    == "John 1:1-3; John 1:4"
+  expect proposed("Compare John 1:1 to 1 John 1:5.") == "John 1:1; 1 John 1:5"
+  expect proposed("He read John 3:16 to 12 men.") == "John 3:16"
+}
