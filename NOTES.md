@@ -20,8 +20,8 @@
 - **Should an editor be able to mark a citation that wasn't found?** Taken as no. One in a form that
   README.md doesn't list, such as "the fifth verse", isn't in the queue.
 - **Should more forms be read?** Taken as no, though these get a plausible wrong proposal.
-  "John 1-2:1" is two whole chapters, "verse 3:16" is verse 3, and "3:16—17" and "3:16 to 17" are
-  one verse. "Jude 1" is the whole book.
+  "John 1-2:1" is two whole chapters, and "verse 3:16" is verse 3.
+  "Jude 1" is the whole book.
 - **Is "verse 1 and verse 2 of Psalm 23" one list?** Taken as no, since each "verse" begins a list
   of its own. Verse 1 is in the chapter that was cited last.
 - **Should "chapter 2, verses 1 and 2 of Jonah" and "chapters 1 and 2 of Jonah" be in Jonah?** Taken
@@ -49,6 +49,10 @@
   "John v. 3" is John 5:3. "v. 3" is the one exception to a list reading the same in each style.
 - In "Gen. 1:2, 3. John 1:5", the figure is the list's last verse, since it's above the verse before
   it. "Gen. 1:2, 1. John 1:5" cites 1 John.
+- So it is after "to": "Gen. 1:1 to 3. John 1:5" has a range, and "Gen. 1:1 to 1. John 1:5" cites
+  1 John. With no full stop, "John 1:1 to 3 John says" has a numbered book's name, and no range.
+- Whether "verse 17 to 2:1" runs backwards goes by the last chapter that's written in its paragraph.
+  With none, it starts from chapter 1. A decision never changes where a citation ends.
 - Numbers that have their book after them don't go with a name or an "ibid." before them. So
   "chapter 1 of John, chapter 2 of Jonah" and "ibid., v. 4 of Psalm 23" are two citations each.
 - A lone capital is a chapter in "chapter I of John" and "verse 11 of John X". But an I after the

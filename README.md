@@ -43,6 +43,7 @@ All are UTF-8 text, and sample/ has one of each.
 | a book and a chapter after a verse | verse 4 of Psalm 23, vv. 1-2 of Jonah ii. |
 | each verse of a list before its chapter | verses 1 and 2 of the next chapter; vv. 1, 3 & 5-6 of Psalm 23 |
 | another chapter in a list | "John 1.1, 3.16", "John i. 1 and iii. 16", "John i. 1f.; iii. 16" |
+| a range | John 1:1-3, John 1:1—3, John i. 1 through 3, verses 2 to 4 of Psalm 23 |
 | another chapter in a range | John 1.4-2.2, John i. 4-ii. 2, John i.-ii., vv. 4-2:2 |
 
 You can also type any one citation that names a book as a target. Some of the rules are guesses:
@@ -59,6 +60,9 @@ You can also type any one citation that names a book as a target. Some of the ru
 - A name that isn't in the list is queued, as in "Sir. 24:3" and "2 Cor. 5:17". But it isn't read in
   "Romans (3:16)", which is a back reference, or in "Romans iii. 16", which an "ibid." passes over.
 - If only chapter 1 of Genesis is supplied, "Gen. 3" is verse 3, like "Jude 21", even when typed.
+- "To", "through" and an em dash with no spaces join a range, so "compare John 1:1 to 3:16" is one.
+  They don't if the numbers run backwards, as in "he read John 3:16 to 12 men", or if the second
+  begins a numbered book's name, as in "John 1:1 to 1 John 1:5".
 - A decimal that follows a citation, as in "John 1:1, 2.5 times", is taken for a chapter and a verse.
 - A known name after a numbered chapter and "of" is taken for the book, even in "chapter 1 of John
   the Baptist". Only "the book of", "the Gospel of", "the First Epistle of" or the like, and "St."

@@ -93,14 +93,16 @@ pub fn paragraphs(text: Str) -> List<Span> {
 
 fn scan(reader: Reader) -> List<(Span, Parsed<Reference>)> {
   var found = List<(Span, Parsed<Reference>)>(), at: Size = 0, open: OpenList? = none
+  var chapter: Size = 1
   while at < reader.words.size {
     list = if open?.next == at { open } else { none }
-    cited = reference_at(reader, at, list) else {
+    cited = reference_at(reader, at, list, chapter) else {
       at += 1
       continue
     }
 
     open = list_after(reader, cited, cited.numerals else list?.numerals)
+    chapter = chapter_after(cited.value, chapter)
     span = Span { start: reader.words[at].span.start, end: reader.words[cited.end - 1].span.end }
     found.push((span, cited))
     at = cited.end
@@ -138,12 +140,24 @@ fn last_verse(reference: Reference) -> Size? {
   }
 }
 
+// The chapter that was written last, or 1 if a step may have gone back from it.
+fn chapter_after(reference: Reference, before: Size) -> Size {
+  match reference {
+    :named(_, locator) | :back(:in_book(locator)) => locator.last_chapter()
+    :back(:from_verse(_, to)) => to.chapter
+    :back(:previous_verse | :previous_chapter | :in_previous_chapter(_, _)) => 1
+    else => before
+  }
+}
+
 // Like those below it, this returns what starts at a token.
-fn reference_at(reader: Reader, at: Size, list: OpenList?) -> Parsed<Reference>? {
+fn reference_at(reader: Reader, at: Size, list: OpenList?, chapter: Size) -> Parsed<Reference>? {
   if reader.numbers_first.get(at) is some(found) { return found }
-  if list is some(open) and list_item(reader, at, open) is some(step) { return back(step) }
-  if (named(reader, at) else phrase(reader, at)) is some(found) { return found }
-  if (worded_step(reader, at) else bare_step(reader, at)) is some(step) { return back(step) }
+  if list is some(open) and list_item(reader, at, open, chapter) is some(step) { return back(step) }
+  if (named(reader, at) else phrase(reader, at, chapter)) is some(found) { return found }
+  if (worded_step(reader, at, chapter) else bare_step(reader, at)) is some(step) {
+    return back(step)
+  }
 
   reader.unlisted(at)
 }
@@ -151,7 +165,7 @@ fn reference_at(reader: Reader, at: Size, list: OpenList?) -> Parsed<Reference>?
 fn back(step: Parsed<Step>) -> Parsed<Reference> { step.with_value(Reference.back(step.value)) }
 
 // "18", "4.2" or "iv. 2"
-fn list_item(reader: Reader, at: Size, list: OpenList) -> Parsed<Step>? {
+fn list_item(reader: Reader, at: Size, list: OpenList, chapter: Size) -> Parsed<Step>? {
   if list.ends_with_chapter { return reader.sharer(at) }
   if reader.starts_citation(at) { return none }
 
@@ -168,7 +182,7 @@ fn list_item(reader: Reader, at: Size, list: OpenList) -> Parsed<Step>? {
 
   // A list's verses go up, so "1:2, 3. John" ends with verse 3, and "1:2, 1. John" cites 1 John.
   before = try list.verse
-  found = try reader.range(at)
+  found = try reader.range(at, chapter)
   goes_back = found.value is :in_chapter(verse, _) and verse <= before
   if goes_back and named(reader, at) is not none { none } else { found }
 }
@@ -181,7 +195,7 @@ fn named(reader: Reader, at: Size) -> Parsed<Reference>? {
 }
 
 // "the next verse", "ibid.", "ibid., v. 18" or "ibid., v. 2 of chapter 4"
-fn phrase(reader: Reader, at: Size) -> Parsed<Reference>? {
+fn phrase(reader: Reader, at: Size, chapter: Size) -> Parsed<Reference>? {
   (step, end) = try back_phrases.longest(reader.words, at)
   alone = Parsed { value: step, end }
   next = skip(reader.words, skip(reader.words, end, "."), ",")
@@ -191,13 +205,16 @@ fn phrase(reader: Reader, at: Size) -> Parsed<Reference>? {
   if reader.numbers_first.get(next) is some(found) { return found }
 
   back(
-    worded_step(reader, next) else verses_in_book(reader, next) else reader.range(next) else alone
+    worded_step(reader, next, chapter)
+      else verses_in_book(reader, next)
+      else reader.range(next, chapter)
+      else alone
   )
 }
 
 // "verse 18" or "ch. 4:2"
-fn worded_step(reader: Reader, at: Size) -> Parsed<Step>? {
-  if reader.worded_range(at) is some(verses) { return verses }
+fn worded_step(reader: Reader, at: Size, chapter: Size) -> Parsed<Step>? {
+  if reader.worded_range(at, chapter) is some(verses) { return verses }
   found = try reader.worded_locator(at)
   found.with_value(Step.in_book(found.value))
 }

@@ -13,6 +13,7 @@ const chapter_words = ["ch", "chs", "chap", "cap", "chapter", "chapters"]
 const onward_words = ["f", "ff", "sq", "sqq"]
 pub const verse_joiners = [",", "and", "&"]
 const dashes = ["-", "‐", "‑", "‒", "–"]
+const range_words = ["to", "through"]
 
 // One paragraph's tokens.
 pub type Reader {
@@ -90,7 +91,9 @@ pub fn Reader.locator(self, at: Size) -> Parsed<Locator>? {
   (chapter, after_chapter) = try @chapter_number(at)
   (verse, after) = @verse_of_chapter(after_chapter) else return @chapters(at)
   from = Point { chapter, verse }
-  if @end_in_chapter(after) is some(to) { return to.with_value(Locator.verses(from, to.value)) }
+  if @end_in_chapter(from, after) is some(to) {
+    return to.with_value(Locator.verses(from, to.value))
+  }
 
   (last, end) = @range_end(verse, after)
   Parsed { value: :verses(from, Point { chapter, verse: last }), end, numerals: @numerals(at) }
@@ -101,9 +104,9 @@ fn Reader.chapters(self, at: Size) -> Parsed<Locator>? {
   (first, after) = try @chapter_number(at)
   dash = skip(@words, after, ".")
   if @numerals(at) is :roman
-      and is_one_of(@words, dash, dashes)
       and not @is_worded_verse(dash + 1)
       and @roman_number(dash + 1) is some((last, end))
+      and @joins(dash, first, last)
       and @words[dash + 1].is_capitalized == @words[at].is_capitalized
       and (last > first or not @is_lone_capital(dash + 1)) {
     return Parsed { value: :chapters(first, last), end, numerals: :roman }
@@ -149,17 +152,20 @@ fn Reader.after_set_off(self, at: Size) -> Size? {
 }
 
 // Reads verses that begin in a chapter that was cited before: "16", "16-18" or "36-4:2".
-pub fn Reader.range(self, at: Size) -> Parsed<Step>? {
+// `chapter` is which that seems to be, and only tells whether "36 to 4:2" runs backwards.
+pub fn Reader.range(self, at: Size, chapter: Size) -> Parsed<Step>? {
   (first, after) = try @number(at)
-  if @end_in_chapter(after) is some(to) { return to.with_value(Step.from_verse(first, to.value)) }
+  if @end_in_chapter(Point { chapter, verse: first }, after) is some(to) {
+    return to.with_value(Step.from_verse(first, to.value))
+  }
 
   (last, end) = @range_end(first, after)
   Parsed { value: :in_chapter(first, last), end }
 }
 
 // Reads a range after "verse" or the like.
-pub fn Reader.worded_range(self, at: Size) -> Parsed<Step>? {
-  @range(try @after_word(at, verse_words))
+pub fn Reader.worded_range(self, at: Size, chapter: Size) -> Parsed<Step>? {
+  @range(try @after_word(at, verse_words), chapter)
 }
 
 pub fn Reader.is_worded_verse(self, at: Size) -> Bool {
@@ -243,18 +249,52 @@ fn Reader.verse_digits(self, at: Size) -> Size? {
 }
 
 // Reads the end of a range that gives its chapter, such as "-4:2" or "-iv. 2".
-fn Reader.end_in_chapter(self, at: Size) -> Parsed<Point>? {
-  if is_one_of(@words, at, dashes) { @chapter_and_verse(at + 1) } else { none }
+fn Reader.end_in_chapter(self, from: Point, at: Size) -> Parsed<Point>? {
+  if not @is_range_mark(at) { return none }
+  to = try @chapter_and_verse(at + 1)
+  if @joins(at, from, to.value) { to } else { none }
 }
 
 // Reads what may follow a range's first number. "f." adds one, and "ff." doesn't say how many.
 fn Reader.range_end(self, first: Size, at: Size) -> (Size, Size) {
-  if is_one_of(@words, at, dashes) and @number(at + 1) is some(last) { return last }
+  if @number(at + 1) is some((last, end))
+      and @joins(at, first, last)
+      and @chapter_and_verse(at + 1) is none {
+    return (last, end)
+  }
+
   if is_one_of(@words, at, ["f", "sq"]) and Size.of(first + 1) is some(next) {
     return (next, at + 1)
   }
 
   (first, if is_one_of(@words, at, ["ff", "sqq"]) { at + 1 } else { at })
+}
+
+// Whether this token makes a range of the numbers on each side. Unlike a hyphen, "to" and an em
+// dash are also prose, as in "he read John 3:16 to 12 men" and "compare John 1:1 to 1 John 1:5".
+fn Reader.joins<T: Ordered>(self, at: Size, from: T, to: T) -> Bool {
+  if is_one_of(@words, at, dashes) { return true }
+  if not @is_range_mark(at) or to < from { return false }
+
+  // As in a list, the figure of "1:1 to 3. John 1:5" ends the citation, since it goes up.
+  next = at + 1
+  ends_sentence = abbreviations.is_stopped_figure(@words, next) and from < to
+  is_book = @names.name_at(@words, next) is not none and not ends_sentence
+  not is_book and not @starts_citation(next) and not @is_numeral_name(next)
+}
+
+// The "Lv." of "Lv. 3:4" is a book, and not chapter 55.
+fn Reader.is_numeral_name(self, at: Size) -> Bool {
+  @roman_number(at) is not none and is_one_of(@words, at + 1, ["."]) and @has_colon(at + 2)
+}
+
+fn Reader.is_range_mark(self, at: Size) -> Bool {
+  if is_one_of(@words, at, ["—"]) {
+    return @words[at].gap is :nothing and @words.get(at + 1)?.gap == :nothing
+  }
+
+  starts_sentence = is_one_of(@words, at - 1, ["."]) and @words.get(at)?.is_capitalized == true
+  is_one_of(@words, at, dashes) or (is_one_of(@words, at, range_words) and not starts_sentence)
 }
 
 // Goes from the end of a range past the period of its "f.", if it has one.

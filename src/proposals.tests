@@ -794,6 +794,7 @@ const unjoined_forms = [
   "John 1:1#1. John 1:5",
   "John 1:1#2 Joh.",
   "John 1:1#2 Cor. 5:17",
+  "John 1:1#Lv. 3:4",
   "John 1#3 St. John 1:5",
   "John i.#II John 1:5",
 ]

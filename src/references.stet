@@ -6,6 +6,7 @@ import ./tokens { Phrases }
 pub type Reference = named(Meanings, Locator) | back(Step)
 
 pub data Point { chapter: Size, verse: Size }
+pub Point is Ordered
 
 // A range within some book. Both ends are included.
 pub type Locator =
@@ -17,6 +18,13 @@ pub type Locator =
 // What it means after "chapter" or the like.
 pub fn Locator.as_chapters(self) -> Locator {
   if self is :figures(from, to) { :chapters(from, to) } else { self }
+}
+
+pub fn Locator.last_chapter(self) -> Size {
+  match self {
+    :verses(_, to) => to.chapter
+    :chapters(_, to) | :figures(_, to) => to
+  }
 }
 
 // How a back reference gets from the passage that was cited before it to its own.
