@@ -811,3 +811,7 @@ test "an em dash with a space, or a To that begins a sentence, joins nothing" {
   expect wordings("John 1:1{each(" —", "— ", " — ", "—\n")}3 men") == "John 1:1"
   expect wordings("John i. To ii. we come later") == "John i"
 }
+
+test "a range may run from a whole chapter to a verse" {
+  expect proposed("See John 1-2:1 and the next verse.") == "John 1:1-2:1; John 2:2"
+}
