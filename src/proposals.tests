@@ -815,3 +815,28 @@ test "an em dash with a space, or a To that begins a sentence, joins nothing" {
 test "a range may run from a whole chapter to a verse" {
   expect proposed("See John 1-2:1 and the next verse.") == "John 1:1-2:1; John 2:2"
 }
+
+test "any range from a whole chapter begins at that chapter's first supplied verse" {
+  (style, joiner) = (each(Style.colon, :point, :roman), each("-", "—", " to "))
+  form = each("John #", "John, chapters #", "John (#)", "chs. # of John")
+  for first in [1, 3] {
+    (_, first_verse) = places.first_where(place => place.0 == first) else panic("it's supplied")
+    for (chapter, verse) in places {
+      // In a range, "v. 3" is a verse.
+      if chapter < first or (chapter == 5 and style is :roman) { continue }
+      opening: Text = if style is :roman { "{numerals[first]}." } else { "{first}" }
+      cited = form.replace("#", "{opening}{joiner}{written(style, chapter, verse)}")
+      in_full = "John {first}:{first_verse}-{chapter}:{verse}"
+      expect (cited, proposed("Gen. 1:1; {cited}")) == (cited, proposed("Gen. 1:1; {in_full}"))
+      expect wordings(cited) == cited
+      expect after_typing("Gen. 1:1", cited) == proposed(in_full)
+    }
+  }
+}
+
+test "a range from a whole chapter is like others that end at a verse" {
+  expect proposed("John 1-2:1, 2") == "John 1:1-2:1; John 2:2"
+  expect proposed("John 2:2, chs. 1-2:1") == "John 2:2; John 1:1-2:1"
+  expect proposed(each("John 4-10:11", "John 1-2:9", "John 2-1:1", "Sir. 1-2:1")) == "nothing"
+  expect wordings("Gen. 1:1, 2 John (1-2:1)") == "Gen. 1:1|2 John (1-2:1)"
+}
