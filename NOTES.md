@@ -20,8 +20,7 @@
 - **Should an editor be able to mark a citation that wasn't found?** Taken as no. One in a form that
   README.md doesn't list, such as "the fifth verse", isn't in the queue.
 - **Should more forms be read?** Taken as no, though these get a plausible wrong proposal.
-  "John 1-2:1" is two whole chapters, and "verse 3:16" is verse 3.
-  "Jude 1" is the whole book.
+  "Verse 3:16" is verse 3, and "Jude 1" is the whole book.
 - **Is "verse 1 and verse 2 of Psalm 23" one list?** Taken as no, since each "verse" begins a list
   of its own. Verse 1 is in the chapter that was cited last.
 - **Should "chapter 2, verses 1 and 2 of Jonah" and "chapters 1 and 2 of Jonah" be in Jonah?** Taken
@@ -87,6 +86,8 @@
 - A title's own book is its likeliest meaning, unless the list gives that book another place.
 - A range needs both of its ends in the texts, but not every verse between. "16f." is 16 and 17,
   and "16ff." is just 16. The index lists a range once, by its first verse.
+- "John 3-4:2" begins at the first verse of chapter 3 that's supplied. But the 3 of "ibid. 3-4:2" and
+  "John 3:1, 3-4:2" is a verse.
 - The texts are all that says where a chapter or a book ends. "The next verse" after a chapter's
   last supplied verse is the next chapter's verse 1. If only chapter 1 of a book is supplied, a lone
   figure above 1 is a verse, as in "Jude 21". "Chapter 21" and "xxi" are never verses.

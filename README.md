@@ -44,7 +44,7 @@ All are UTF-8 text, and sample/ has one of each.
 | each verse of a list before its chapter | verses 1 and 2 of the next chapter; vv. 1, 3 & 5-6 of Psalm 23 |
 | another chapter in a list | "John 1.1, 3.16", "John i. 1 and iii. 16", "John i. 1f.; iii. 16" |
 | a range | John 1:1-3, John 1:1—3, John i. 1 through 3, verses 2 to 4 of Psalm 23 |
-| another chapter in a range | John 1.4-2.2, John i. 4-ii. 2, John i.-ii., vv. 4-2:2 |
+| another chapter in a range | John 1.4-2.2, John i. 4-ii. 2, John i.-ii., John 1-2:1, vv. 4-2:2 |
 
 You can also type any one citation that names a book as a target. Some of the rules are guesses:
 - A name before a comma or a bracket is taken for the book, though in "the baptism of John (21:25)"

@@ -133,8 +133,8 @@ fn list_after(reader: Reader, cited: Parsed<Reference>, numerals: Numerals?) -> 
 
 fn last_verse(reference: Reference) -> Size? {
   match reference {
-    :named(_, :verses(_, to)) | :back(:in_book(:verses(_, to))) | :back(:from_verse(_, to)) =>
-      to.verse
+    :named(_, locator) | :back(:in_book(locator)) => locator.last_verse()
+    :back(:from_verse(_, to)) => to.verse
     :back(:in_chapter(_, to)) => to
     else => none
   }

@@ -99,15 +99,17 @@ pub fn Reader.locator(self, at: Size) -> Parsed<Locator>? {
   Parsed { value: :verses(from, Point { chapter, verse: last }), end, numerals: @numerals(at) }
 }
 
-// Reads "22", "22-23" or "i.-ii".
+// Reads "22", "22-23", "i.-ii" or "22-23:1".
 fn Reader.chapters(self, at: Size) -> Parsed<Locator>? {
   (first, after) = try @chapter_number(at)
-  dash = skip(@words, after, ".")
-  if @numerals(at) is :roman
-      and not @is_worded_verse(dash + 1)
+  dash = @roman_dash(at) else after
+  if @end_in_chapter(Point { chapter: first, verse: 0 }, dash) is some(to) {
+    return to.with_value(Locator.from_chapter(first, to.value))
+  }
+
+  if @roman_dash(at) is not none
       and @roman_number(dash + 1) is some((last, end))
       and @joins(dash, first, last)
-      and @words[dash + 1].is_capitalized == @words[at].is_capitalized
       and (last > first or not @is_lone_capital(dash + 1)) {
     return Parsed { value: :chapters(first, last), end, numerals: :roman }
   }
@@ -121,6 +123,16 @@ fn Reader.chapters(self, at: Size) -> Parsed<Locator>? {
   }
 
   Parsed { value, end, numerals: @numerals(at) }
+}
+
+// Where the dash would be, if a Roman numeral here has another like it after that.
+fn Reader.roman_dash(self, at: Size) -> Size? {
+  dash = skip(@words, at + 1, ".")
+  is_pair = @numerals(at) is :roman
+    and @roman_number(dash + 1) is not none
+    and not @is_worded_verse(dash + 1)
+    and @words[dash + 1].is_capitalized == @words[at].is_capitalized
+  if is_pair { dash } else { none }
 }
 
 // With no verse, a lone capital is likelier to be a word or an initial, as in "Am I".
@@ -139,7 +151,7 @@ pub fn Reader.worded_locator(self, at: Size) -> Parsed<Locator>? {
 fn Reader.set_off_locator(self, at: Size) -> Parsed<Locator>? {
   start = try @after_set_off(at)
   found = try (@locator(start) else @worded_locator(start))
-  if found.value is not :verses(_, _) { return none }
+  if found.value.last_verse() is none { return none }
 
   closing = @after_range(found.end)
   is_bracketed = @words[at].key == "(" and is_one_of(@words, closing, [")"])
@@ -206,7 +218,13 @@ pub fn Reader.starts_citation(self, at: Size, only_plain: Bool = false) -> Bool 
   // This doesn't read the locator, which could ask in turn about every citation after it.
   start = @after_set_off(next) else next
   (_, end) = @chapter_number(@after_word(start, chapter_words) else start) else return false
-  start == next or (not only_plain and @verse_digits(end) is not none)
+  start == next or (not only_plain and @verse_digits(@after_last_chapter(end)) is not none)
+}
+
+// Goes from the 1 of "1-2:1" to the colon.
+fn Reader.after_last_chapter(self, end: Size) -> Size {
+  dash = skip(@words, end, ".")
+  if @is_range_mark(dash) and @chapter_number(dash + 1) is some((_, after)) { after } else { end }
 }
 
 // Only a shortened word takes a period. After "verse", one ends the sentence.

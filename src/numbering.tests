@@ -7,6 +7,7 @@ fn read(text: Str) -> Text {
   found = Reader(words, names).locator(0) else return "no locator"
   numbers = match found.value {
     :verses(from, to) => "{from.chapter}:{from.verse}-{to.chapter}:{to.verse}"
+    :from_chapter(from, to) => "{from}-{to.chapter}:{to.verse}"
     :chapters(from, to) | :figures(from, to) => "{from}-{to}"
   }
 

@@ -12,6 +12,8 @@ pub Point is Ordered
 pub type Locator =
   | verses(from: Point, to: Point)
   | chapters(from: Size, to: Size)
+  // From the start of a chapter to a verse, as in "John 1-2:1".
+  | from_chapter(from: Size, to: Point)
   // Numbers that don't say which they are, as in "Ps. 23" and "Jude 21".
   | figures(from: Size, to: Size)
 
@@ -22,8 +24,15 @@ pub fn Locator.as_chapters(self) -> Locator {
 
 pub fn Locator.last_chapter(self) -> Size {
   match self {
-    :verses(_, to) => to.chapter
+    :verses(_, to) | :from_chapter(_, to) => to.chapter
     :chapters(_, to) | :figures(_, to) => to
+  }
+}
+
+pub fn Locator.last_verse(self) -> Size? {
+  match self {
+    :verses(_, to) | :from_chapter(_, to) => to.verse
+    :chapters(_, _) | :figures(_, _) => none
   }
 }
 
@@ -69,6 +78,8 @@ fn list_back_phrases() -> Phrases<Step> {
 pub fn locate(texts: Library, book: Size, locator: Locator) -> Passage? {
   match locator {
     :verses(from, to) => texts.between(from.in_book(book), to.in_book(book))
+    :from_chapter(from, to) =>
+      texts.between(texts.start(try texts.chapters(book, from, from)), to.in_book(book))
     // "Jude 21" is a verse, since Jude has just one chapter.
     :figures(from, to) if to > 1 and has_one_chapter(texts, book) =>
       verses(texts, book, 1, from, to)

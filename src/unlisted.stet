@@ -19,7 +19,7 @@ fn Reader.unlisted_name(self, at: Size) -> Parsed<Locator>? {
   next = skip(@words, at + 1, ".")
   found = try @locator(next)
   is_abbreviated = next > at + 1
-  has_verse = found.value is :verses(_, _)
+  has_verse = found.value.last_verse() is not none
     or (is_one_of(@words, found.end, [","]) and @chapter_and_verse(found.end + 1) is not none)
   if has_verse and (is_abbreviated or @has_colon(next)) { found } else { none }
 }
