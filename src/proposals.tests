@@ -840,3 +840,7 @@ test "a range from a whole chapter is like others that end at a verse" {
   expect proposed(each("John 4-10:11", "John 1-2:9", "John 2-1:1", "Sir. 1-2:1")) == "nothing"
   expect wordings("Gen. 1:1, 2 John (1-2:1)") == "Gen. 1:1|2 John (1-2:1)"
 }
+
+test "verse 3:16 isn't verse 3" {
+  expect proposed("See John 1:1 and verse 3:16.") == "John 1:1; John 3:16"
+}
