@@ -844,3 +844,35 @@ test "a range from a whole chapter is like others that end at a verse" {
 test "verse 3:16 isn't verse 3" {
   expect proposed("See John 1:1 and verse 3:16.") == "John 1:1; John 3:16"
 }
+
+// A # is where the word may stand.
+const full_verse_forms = [
+  "John 1:1 and #3:16",
+  "John 1:1. Read #3:16-17, and #1:4 to 2:1",
+  "John 1:1, #3:16, 17",
+  "John i. 1; #3:16",
+  "John 1, #3:16",
+  "John 1:1, ch. 2, #3:16",
+  "John 1:1, ibid., #3:16",
+  "Gen. 1:1; John #3:16",
+  "Gen. 1:1; John, #3:16",
+  "Gen. 1:1; John (#3:16)",
+  "Gen. 1:1, 2 John, #1:5",
+  "Gen. 1:1, 2 John (#1:5)",
+]
+
+test "a chapter and a verse mean the same after a word for verse" {
+  word = each("verse ", "verses ", "v. ", "vv. ", "ver. ", "vs ")
+  for form in full_verse_forms {
+    text = form.replace("#", word)
+    expect (text, offers("{text}; ibid.")) == (text, offers("{form.replace("#", "")}; ibid."))
+  }
+
+  expect offers("Gen. 1:1; {word}3:16 of John") == offers("Gen. 1:1; John, {word}3:16")
+}
+
+test "a verse takes a chapter only before a colon, and only from its own sentence" {
+  expect proposed("John 1:1, verse 3{each(": 16 men", " :16", ".16")}") == "John 1:1; John 1:3"
+  expect wordings("chapter 1 of Jonah. Verse 2:1 tells of God. Verse 2:2")
+    == "chapter 1 of Jonah|Verse 2:1|Verse 2:2"
+}
