@@ -20,7 +20,7 @@
 - **Should an editor be able to mark a citation that wasn't found?** Taken as no. One in a form that
   README.md doesn't list, such as "the fifth verse", isn't in the queue.
 - **Should more forms be read?** Taken as no, though these get a plausible wrong proposal.
-  "Verse 3:16" is verse 3, and "Jude 1" is the whole book.
+  "Verse 3.16" is verse 3, and "Jude 1" is the whole book.
 - **Is "verse 1 and verse 2 of Psalm 23" one list?** Taken as no, since each "verse" begins a list
   of its own. Verse 1 is in the chapter that was cited last.
 - **Should "chapter 2, verses 1 and 2 of Jonah" and "chapters 1 and 2 of Jonah" be in Jonah?** Taken
@@ -46,6 +46,7 @@
 - A lone number isn't a list's next verse after a semicolon or a closing bracket.
 - The "v. 3" of "John (v. 3)" or "John, v. 3" is verse 3 of the chapter that was cited last, but
   "John v. 3" is John 5:3. "v. 3" is the one exception to a list reading the same in each style.
+- "John, verse 3:16" and "verse 3:16 of John" are both in John.
 - In "Gen. 1:2, 3. John 1:5", the figure is the list's last verse, since it's above the verse before
   it. "Gen. 1:2, 1. John 1:5" cites 1 John.
 - So it is after "to": "Gen. 1:1 to 3. John 1:5" has a range, and "Gen. 1:1 to 1. John 1:5" cites

@@ -36,7 +36,7 @@ All are UTF-8 text, and sample/ has one of each.
 | the same, in full | the First Epistle of John 1:5, second letter to the Corinthians 5:17, ch. 1 of the Third Book of Kings |
 | the same place | ibid., loc. cit., in the same place, ibid. 18 |
 | a step | the next verse, the preceding verse, the same chapter, the following chapter |
-| numbers alone | verse 18, vv. 3-5, ch. 4, 4:2, and each item of "Jo. 1:1, 3; 3:16" |
+| numbers alone | verse 18, vv. 3-5, ch. 4, 4:2, verse 4:2, and each item of "Jo. 1:1, 3; 3:16" |
 | verses of a chapter | verse 2 of chapter 2, vv. 1-2 of the next chapter |
 | a book after its chapter | chapter 2 of Jonah, chs. 1-2 of Jon., ch. 2:1 of the book of Jonah |
 | the same, with a verse | chapter 2, verse 1 of St. John; verse 2 of chapter 2 of the Gospel of John |

@@ -68,13 +68,15 @@ pub fn Parsed.with_value<T, U>(self, take value: U) -> Parsed<U> {
 // Reads what follows a book's name: " 3:16", ", chapter 3" or " (3:16)".
 pub fn Reader.locator_after_name(self, at: Size) -> Parsed<Locator>? {
   next = try @after_name(at)
-  @locator(next) else @worded_locator(skip(@words, next, ",")) else @set_off_locator(next)
+  @worded_locator(skip(@words, next, ",")) else @locator(next) else @set_off_locator(next)
 }
 
-// Goes past a name's period. But that may end a line, and the next line begin "4. A note".
+// Goes past a name's period, unless that ends a sentence before "4. A note" or "Verse 3:16".
 fn Reader.after_name(self, at: Size) -> Size? {
   next = skip(@words, at, ".")
-  if next > at and @is_note_number(next) { none } else { next }
+  starts_sentence =
+    @is_note_number(next) or (@full_verse(next) is not none and @words[next].is_capitalized)
+  if next > at and starts_sentence { none } else { next }
 }
 
 pub fn Reader.is_note_number(self, at: Size) -> Bool {
@@ -140,17 +142,29 @@ fn Reader.is_lone_capital(self, at: Size) -> Bool {
   @words[at].is_capitalized and @words[at].key.size == 1
 }
 
-// Reads a locator after "chapter" or the like.
+// Reads a locator that has a word before it, such as "chapter 3" or "verse 3:16".
 pub fn Reader.worded_locator(self, at: Size) -> Parsed<Locator>? {
   if @has_book_last(at) { return none }
-  found = try @locator(try @after_word(at, chapter_words))
+  found = try @locator(try @after_locator_word(at))
   found.with_value(found.value.as_chapters())
+}
+
+fn Reader.after_locator_word(self, at: Size) -> Size? {
+  @after_word(at, chapter_words) else @full_verse(at)
+}
+
+// Where the numbers of "verse 3:16" start. Only a colon counts, since "vv. 3.4" may be two verses.
+fn Reader.full_verse(self, at: Size) -> Size? {
+  digits = try @after_word(at, verse_words)
+  is_full =
+    @number(digits) is not none and @has_colon(digits) and @words[digits + 1].gap is :nothing
+  if is_full and @number(digits + 2) is not none { digits } else { none }
 }
 
 // Reads the ", 1:3" or "(1:3)" after a name. A lone number there isn't a citation.
 fn Reader.set_off_locator(self, at: Size) -> Parsed<Locator>? {
   start = try @after_set_off(at)
-  found = try (@locator(start) else @worded_locator(start))
+  found = try (@worded_locator(start) else @locator(start))
   if found.value.last_verse() is none { return none }
 
   closing = @after_range(found.end)
@@ -160,7 +174,7 @@ fn Reader.set_off_locator(self, at: Size) -> Parsed<Locator>? {
 
 // The "v. 3" of "John (v. 3)" is a verse, and not chapter 5.
 fn Reader.after_set_off(self, at: Size) -> Size? {
-  if is_one_of(@words, at, [",", "("]) and not @is_worded_verse(at + 1) { at + 1 } else { none }
+  if is_one_of(@words, at, [",", "("]) and not @is_verse_alone(at + 1) { at + 1 } else { none }
 }
 
 // Reads verses that begin in a chapter that was cited before: "16", "16-18" or "36-4:2".
@@ -177,7 +191,13 @@ pub fn Reader.range(self, at: Size, chapter: Size) -> Parsed<Step>? {
 
 // Reads a range after "verse" or the like.
 pub fn Reader.worded_range(self, at: Size, chapter: Size) -> Parsed<Step>? {
+  if not @is_verse_alone(at) { return none }
   @range(try @after_word(at, verse_words), chapter)
+}
+
+// Whether this is "verse 3", and not "verse 3:16".
+fn Reader.is_verse_alone(self, at: Size) -> Bool {
+  @is_worded_verse(at) and @full_verse(at) is none
 }
 
 pub fn Reader.is_worded_verse(self, at: Size) -> Bool {
@@ -213,11 +233,11 @@ pub fn Reader.starts_citation(self, at: Size, only_plain: Bool = false) -> Bool 
 
   (_, after) = @names.name_at(@words, at) else return false
   next = skip(@words, after, ".")
-  if is_one_of(@words, skip(@words, next, ","), chapter_words) { return true }
+  if @after_locator_word(skip(@words, next, ",")) is not none { return true }
 
   // This doesn't read the locator, which could ask in turn about every citation after it.
   start = @after_set_off(next) else next
-  (_, end) = @chapter_number(@after_word(start, chapter_words) else start) else return false
+  (_, end) = @chapter_number(@after_locator_word(start) else start) else return false
   start == next or (not only_plain and @verse_digits(@after_last_chapter(end)) is not none)
 }
 
@@ -249,7 +269,7 @@ fn Reader.verse_digits(self, at: Size) -> Size? {
   has_separator = is_one_of(@words, at, [":", ".", ","]) and @words[at].gap is :nothing
   next = if has_separator { at + 1 } else { at }
   starts_sentence = is_one_of(@words, at, ["."]) and (try @words.get(next)).is_capitalized
-  if not starts_sentence and @is_worded_verse(next) and not @numbers_first.has(next) {
+  if not starts_sentence and @is_verse_alone(next) and not @numbers_first.has(next) {
     return @after_word(next, verse_words)
   }
 

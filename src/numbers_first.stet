@@ -25,7 +25,7 @@ pub fn Reader.has_book_last(self, at: Size) -> Bool {
 
 // Reads "chapter 2 of Jonah" or "ch. 2:1 of Jonah".
 fn Reader.chapter_first(self, at: Size) -> Parsed<Reference>? {
-  numeral = try @after_word(at, chapter_words)
+  numeral = try @after_locator_word(at)
   found = try (@locator(numeral) else @lone_chapter(numeral))
   (meanings, end) = try @of_book(found.end)
   Parsed {

@@ -848,7 +848,7 @@ test "verse 3:16 isn't verse 3" {
 // A # is where the word may stand.
 const full_verse_forms = [
   "John 1:1 and #3:16",
-  "John 1:1. Read #3:16-17, and #1:4 to 2:1",
+  "John 1:1. See #3:16-17, and #1:4 to 2:1",
   "John 1:1, #3:16, 17",
   "John i. 1; #3:16",
   "John 1, #3:16",
