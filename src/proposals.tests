@@ -876,3 +876,15 @@ test "a verse takes a chapter only before a colon, and only from its own sentenc
   expect wordings("chapter 1 of Jonah. Verse 2:1 tells of God. Verse 2:2")
     == "chapter 1 of Jonah|Verse 2:1|Verse 2:2"
 }
+
+test "each chapter of a list is cited, in the list's book" {
+  cited = each("chapters 1 and 2 of Jonah", "chs. 1, 2 of Jonah", "Jonah, chapters 1 and 2")
+  text = "See Gen. 1:1 and {cited}."
+  expect proposed(text) == "Genesis 1:1; Jonah 1:1-17; Jonah 2:1-2"
+
+  var editor = Desk.new(queue_of(text))
+  for _ in 0..3 { editor.confirm() }
+  editor.go_to(1)
+  editor.confirm_typed("John 1:1-5")
+  expect summary(editor.queue) == "Genesis 1:1; John 1:1-5; John 2:1-2!"
+}
