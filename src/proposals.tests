@@ -888,3 +888,71 @@ test "each chapter of a list is cited, in the list's book" {
   editor.confirm_typed("John 1:1-5")
   expect summary(editor.queue) == "Genesis 1:1; John 1:1-5; John 2:1-2!"
 }
+
+// The chapters of John that are supplied.
+const john_chapters = [1, 2, 3, 5, 10]
+
+// A # is the list. Each comes after John 1:1, or names its book.
+const chapter_list_forms = [
+  "John 1:1 and chapters #",
+  "John 1:1; ibid., chs. #",
+  "Gen. 1:1; John, chapters #",
+  "Gen. 1:1; John chs. #",
+  "Gen. 1:1; John (chapters #)",
+  "Gen. 1:1 and chapters # of John",
+  "Gen. 1:1, Chs. # of the Gospel of St. John",
+]
+
+data Chapters { joiner: u8, first: u8, more: u8 }
+
+fn Chapters.spelled(self, figures: Figures) -> Text {
+  first = @first % john_chapters.size
+  last = first + @more % (john_chapters.size - first)
+  ends = [john_chapters[first], john_chapters[last]].map(chapter => match figures {
+    :arabic => "{chapter}"
+    :small => "{numerals[chapter]}"
+    :stopped => "{numerals[chapter]}."
+    :capital => numerals[chapter].upper_ascii()
+  })
+
+  if first == last {
+    ends[0]
+  } else {
+    ends.join(if @more < 128 { "-" } else { " to " })
+  }
+}
+
+test "any list of chapters gives each of them whole, wherever its book is" (
+  first: Chapters,
+  second: Chapters,
+  later: List<Chapters>,
+  figures: Figures,
+) {
+  var list = first.spelled(figures), apart = "John, ch. {first.spelled(:arabic)}"
+  for item in [second] + later {
+    list.add(verse_joiners[item.joiner % verse_joiners.size] + item.spelled(figures))
+    apart.add(", then John, ch. {item.spelled(:arabic)}")
+  }
+
+  expected = proposed("{apart}; ibid.")
+  for form in chapter_list_forms {
+    text = "{form.replace("#", list)}; ibid."
+    expect (text, proposed(text).cut_text("; ").1) == (text, some(expected[..]))
+  }
+}
+
+test "only the plural makes a list of chapters" {
+  expect proposed(each("John, chapter 1, 2", "ch. 1, 2 of John", "John 1, 2")) == "John 1:2"
+  expect wordings("chapter 1 and 2 of Jonah") == "chapter 1"
+  expect proposed("Jonah, chs. 1:1, 2") == "Jonah 1:1; Jonah 1:2"
+}
+
+test "a list of chapters doesn't take in what follows it" {
+  next = each("3:16", "verse 3", "1 John 1:5", "1. John 1:5", "2 Cor. 5:17", "3 John (chs. 1-2)")
+  expect wordings("chapters 1 and 2, {next}") == "chapters 1|2|{next}"
+  expect wordings("chs. i, ii, {each("iii. 16", "v. 3")}").split('|').count() == 3
+  expect wordings("In chapters 1 and 2 John says") == "chapters 1|2"
+  expect wordings("chapters II and I think, chapters 2 and I") == "chapters II|chapters 2"
+  expect wordings("chapters 1 and 2 of Jonah, 3 days later") == "chapters 1|2 of Jonah"
+  expect wordings("verse 2 of chapters 1 and 2") == "verse 2|chapters 1|2"
+}
