@@ -23,9 +23,6 @@
   "Verse 3.16" is verse 3, and "Jude 1" is the whole book.
 - **Is "verse 1 and verse 2 of Psalm 23" one list?** Taken as no, since each "verse" begins a list
   of its own. Verse 1 is in the chapter that was cited last.
-- **Should "chapter 2, verses 1 and 2 of Jonah" and "chapters 1 and 2 of Jonah" be in Jonah?** Taken
-  as no, since a list shares only a chapter that comes after it. They're in the book cited last, and
-  the 2 of "chapters 1 and 2" isn't queued.
 
 ## Rules that must always hold
 1. Every link points to a passage that exists in the supplied texts.
@@ -42,6 +39,9 @@
 - The commentary is in English, and passages are numbered by book, chapter and verse.
 - "Ps. 23, 24" is chapter 23, verse 24, and not two chapters. But "Ps. 22, 23:1" and
   "Ps. 22, 23.1" are lists of a chapter and a verse, if there's a space after the comma.
+- A list of chapters keeps to one kind of numeral, so "chs. i, 2" is a chapter and a verse. Each item
+  is whole, so "chapters 1 and 2, verse 3" is three citations, and so is "verse 3 of chapters 1, 2".
+- "Jonah (chapters 1-2)" names its book, but "Jonah (chapter 2)" is a back reference.
 - Only a citation with numbers begins a list, so "the next verse, 2.5 times" is one citation.
 - A lone number isn't a list's next verse after a semicolon or a closing bracket.
 - The "v. 3" of "John (v. 3)" or "John, v. 3" is verse 3 of the chapter that was cited last, but
@@ -96,7 +96,8 @@
   change, or its passage is gone, it's stale: the program lists it and won't start without
   `--drop-stale`.
 - The first item of "verses 1 and 2 of Psalm 23" is also tied to "of Psalm 23", however long the
-  list is. Earlier releases didn't save those words, so that holds from this release's first run.
+  list is, and that of "chapters 1 and 2 of Jonah" to "of Jonah". A decision from a release that
+  passed over such a book is stale. One from a release that saved no such words isn't tied to them.
 - Twins are citations with the same wording and the same four words on each side. A twin's decision
   goes with its paragraph. Spacing, and a number such as "12." that begins it, don't count.
 - A paragraph that's repeated is known by the nearest one on each side that isn't, and by its order

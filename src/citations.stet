@@ -1,6 +1,6 @@
 // Finds the citations in a commentary. Each is a span of the text, which is never rewritten.
 import ./abbreviations { Abbreviations }
-import ./numbering { Numerals, Parsed, Reader, verse_joiners }
+import ./numbering { Numerals, Parsed, Reader, Sharer, verse_joiners }
 import ./quotes
 import ./references { Reference, Step, back_phrases }
 import ./tokens { Span, is_one_of, skip }
@@ -22,8 +22,8 @@ data OpenList {
   verse: Size? = none,
   // How its latest chapter was written.
   numerals: Numerals? = none,
-  // Whether its chapter is still to come, as in "verses 1, 3 and 5 of chapter 2".
-  ends_with_chapter: Bool = false,
+  // Its next item, if that's already known, as in "verses 1, 3 and 5 of chapter 2".
+  sharer: Sharer? = none,
 }
 
 // Returns the citations in the order of the text.
@@ -103,8 +103,7 @@ fn scan(reader: Reader) -> List<(Span, Parsed<Reference>)> {
 
     open = list_after(reader, cited, cited.numerals else list?.numerals)
     chapter = chapter_after(cited.value, chapter)
-    span = Span { start: reader.words[at].span.start, end: reader.words[cited.end - 1].span.end }
-    found.push((span, cited))
+    found.push((reader.span(at, cited.end), cited))
     at = cited.end
   }
 
@@ -112,7 +111,7 @@ fn scan(reader: Reader) -> List<(Span, Parsed<Reference>)> {
 }
 
 fn list_after(reader: Reader, cited: Parsed<Reference>, numerals: Numerals?) -> OpenList? {
-  if cited.next_sharer is some(next) { return OpenList { next, ends_with_chapter: true } }
+  if cited.next_sharer is some(sharer) { return OpenList { next: sharer.at, sharer } }
 
   verse = last_verse(cited.value)
   if verse is none and cited.numerals is none { return none }
@@ -166,7 +165,7 @@ fn back(step: Parsed<Step>) -> Parsed<Reference> { step.with_value(Reference.bac
 
 // "18", "4.2" or "iv. 2"
 fn list_item(reader: Reader, at: Size, list: OpenList, chapter: Size) -> Parsed<Step>? {
-  if list.ends_with_chapter { return reader.sharer(at) }
+  if list.sharer is some(next) { return reader.sharer(next) }
   if reader.starts_citation(at) { return none }
 
   gives_chapter = if reader.is_worded_verse(at) {

@@ -43,7 +43,7 @@ pub fn Commentary.wording(self, at: Size) -> Str {
   @text[span.start..span.end]
 }
 
-// With single spaces. It's empty unless the citation begins a list that ends with its chapter.
+// With single spaces. It's empty unless the citation begins a list whose chapter or book is last.
 pub fn Commentary.chapter_words(self, at: Size) -> Text {
   span = @citations[at].chapter_words else return ""
   @text[span.start..span.end].words().list().join(" ")

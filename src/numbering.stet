@@ -1,7 +1,7 @@
 // Reads the numbers of a citation, such as "3:16-18", "iii. 16" or "chapter 3, verse 16".
 //
 // Each function takes the position of a token, and returns what it read with the position after it.
-part numbers_first, unlisted
+part chapter_lists, numbers_first, unlisted
 
 import ./abbreviations { Abbreviations, Meanings }
 import ./library
@@ -46,11 +46,14 @@ pub data Parsed<T> {
   numerals: Numerals? = none,
   // Whether a bracket or a chapter came after its verses, so that no more of them can be listed.
   is_closed: Bool = false,
-  // Where the next item is, in a list that ends with its chapter, such as "vv. 1, 3 of Psalm 23".
-  next_sharer: Size? = none,
-  // For that list's first item, the words that give its chapter.
+  // The next item of a list that's read as a whole: "vv. 1, 3 of Psalm 23" or "chapters 1 and 2".
+  next_sharer: Sharer? = none,
+  // For that list's first item, any words after the list that give its chapter or book.
   chapter_words: Span? = none,
 }
+
+pub data Sharer { at: Size, listing: Listing }
+pub type Listing = verses | chapters
 
 pub type Numerals = arabic | roman | words
 
@@ -77,6 +80,11 @@ fn Reader.after_name(self, at: Size) -> Size? {
   starts_sentence =
     @is_note_number(next) or (@full_verse(next) is not none and @words[next].is_capitalized)
   if next > at and starts_sentence { none } else { next }
+}
+
+// The text of these tokens. `end` isn't included.
+pub fn Reader.span(self, start: Size, end: Size) -> Span {
+  Span { start: @words[start].span.start, end: @words[end - 1].span.end }
 }
 
 pub fn Reader.is_note_number(self, at: Size) -> Bool {
@@ -145,7 +153,7 @@ fn Reader.is_lone_capital(self, at: Size) -> Bool {
 // Reads a locator that has a word before it, such as "chapter 3" or "verse 3:16".
 pub fn Reader.worded_locator(self, at: Size) -> Parsed<Locator>? {
   if @has_book_last(at) { return none }
-  found = try @locator(try @after_locator_word(at))
+  found = try (@chapter_list(at) else @locator(try @after_locator_word(at)))
   found.with_value(found.value.as_chapters())
 }
 
@@ -161,11 +169,11 @@ fn Reader.full_verse(self, at: Size) -> Size? {
   if is_full and @number(digits + 2) is not none { digits } else { none }
 }
 
-// Reads the ", 1:3" or "(1:3)" after a name. A lone number there isn't a citation.
+// Reads the ", 1:3", "(1:3)" or "(chs. 1, 2)" after a name. A lone number there isn't a citation.
 fn Reader.set_off_locator(self, at: Size) -> Parsed<Locator>? {
   start = try @after_set_off(at)
   found = try (@worded_locator(start) else @locator(start))
-  if found.value.last_verse() is none { return none }
+  if found.value.last_verse() is none and not is_one_of(@words, start, plural_words) { return none }
 
   closing = @after_range(found.end)
   is_bracketed = @words[at].key == "(" and is_one_of(@words, closing, [")"])
@@ -238,7 +246,10 @@ pub fn Reader.starts_citation(self, at: Size, only_plain: Bool = false) -> Bool 
   // This doesn't read the locator, which could ask in turn about every citation after it.
   start = @after_set_off(next) else next
   (_, end) = @chapter_number(@after_locator_word(start) else start) else return false
-  start == next or (not only_plain and @verse_digits(@after_last_chapter(end)) is not none)
+  if start == next { return true }
+
+  has_verse = @verse_digits(@after_last_chapter(end)) is not none
+  not only_plain and (has_verse or is_one_of(@words, start, plural_words))
 }
 
 // Goes from the 1 of "1-2:1" to the colon.

@@ -23,8 +23,12 @@ pub fn Reader.has_book_last(self, at: Size) -> Bool {
   @numbers_first.get(at) is some(found) and found.value is :named(_, _)
 }
 
-// Reads "chapter 2 of Jonah" or "ch. 2:1 of Jonah".
+// Reads "chapter 2 of Jonah" or "ch. 2:1 of Jonah". Of a list, it returns the first item.
 fn Reader.chapter_first(self, at: Size) -> Parsed<Reference>? {
+  if @chapter_list(at) is some(first) {
+    return @with_book_last(first, list_end: try @after_chapter_list(first))
+  }
+
   numeral = try @after_locator_word(at)
   found = try (@locator(numeral) else @lone_chapter(numeral))
   (meanings, end) = try @of_book(found.end)
@@ -34,6 +38,13 @@ fn Reader.chapter_first(self, at: Size) -> Parsed<Reference>? {
     numerals: found.numerals,
     is_closed: true,
   }
+}
+
+// Gives a list's first item the book that comes after the list.
+fn Reader.with_book_last(self, first: Parsed<Locator>, list_end: Size) -> Parsed<Reference>? {
+  (meanings, end) = try @of_book(list_end)
+  item = first.with_value(Reference.named(meanings, first.value))
+  Parsed { ..item, chapter_words: @span(list_end, end) }
 }
 
 // Unlike a locator, this takes the I of "chapter I".
@@ -52,16 +63,26 @@ fn Reader.verses_first(self, at: Size) -> Parsed<Reference>? {
   value = chapter.value.verses(first, last)
   if list_end == end { return chapter.with_value(value) }
 
-  ending = Span { start: @words[list_end].span.start, end: @words[chapter.end - 1].span.end }
-  Parsed { value, end, next_sharer: @after_joiner(end), chapter_words: ending }
+  Parsed { value, end, next_sharer: @next_verses(end), chapter_words: @span(list_end, chapter.end) }
 }
 
-// Reads a later item of that list, which follows the one before it. The last takes in the chapter.
-pub fn Reader.sharer(self, at: Size) -> Parsed<Step>? {
+pub fn Reader.sharer(self, next: Sharer) -> Parsed<Step>? {
+  match next.listing {
+    :verses => @later_verses(next.at)
+    :chapters => @later_chapters(next.at)
+  }
+}
+
+// Reads a later item of a list, which follows the one before it. The last takes in the chapter.
+fn Reader.later_verses(self, at: Size) -> Parsed<Step>? {
   (first, last, end) = try @verse_range(at)
   value = Step.in_chapter(first, last)
   if @shared_chapter(end) is some(chapter) { return chapter.with_value(value) }
-  Parsed { value, end, next_sharer: @after_joiner(end) }
+  Parsed { value, end, next_sharer: @next_verses(end) }
+}
+
+fn Reader.next_verses(self, end: Size) -> Sharer? {
+  Sharer { at: try @after_joiner(end), listing: :verses }
 }
 
 // Returns the first verse, the last, and the position after them.
@@ -99,10 +120,10 @@ fn Reader.of_chapter(self, at: Size) -> Parsed<Chapter>? {
   numeral = try @after_word(of + 1, chapter_words)
   (chapter, after) = try @chapter_number(numeral)
 
-  // "chapters 2-3" and "chapter 2:1" aren't one chapter.
+  // "chapters 2-3", "chapters 2, 3" and "chapter 2:1" aren't one chapter.
   is_range = @chapters(numeral) is some(found) and found.end > after
   has_verse = @numerals(numeral) is :arabic and @chapter_and_verse(numeral) is not none
-  if is_range or has_verse { return none }
+  if is_range or has_verse or @chapter_list(of + 1) is not none { return none }
 
   (value, end) = match @of_book(after) {
     some((meanings, after_book)) => (Chapter.named(meanings, chapter), after_book)
