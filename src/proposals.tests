@@ -956,3 +956,8 @@ test "a list of chapters doesn't take in what follows it" {
   expect wordings("chapters 1 and 2 of Jonah, 3 days later") == "chapters 1|2 of Jonah"
   expect wordings("verse 2 of chapters 1 and 2") == "verse 2|chapters 1|2"
 }
+
+test "a chapter's listed verses are in the book after them" {
+  expect proposed("See John 1:1 and chapter 2, verses 1 and 2 of Jonah.")
+    == "John 1:1; Jonah 2:1; Jonah 2:2"
+}
