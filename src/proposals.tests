@@ -961,3 +961,32 @@ test "a chapter's listed verses are in the book after them" {
   expect proposed("See John 1:1 and chapter 2, verses 1 and 2 of Jonah.")
     == "John 1:1; Jonah 2:1; Jonah 2:2"
 }
+
+// A # is a list of verses.
+const chapter_openings = [
+  "chapter 1, verses #",
+  "ch. i, vv. #",
+  "ch. 1:#",
+  "chap. i. #",
+  "chapter 1, #",
+  "verses 1:#",
+]
+
+test "any list of a chapter's verses means the same before its book as after it" (
+  first: Listed,
+  later: List<Listed>,
+  name: u8,
+) {
+  var list = first.spellings().0
+  for item in later {
+    list.add(verse_joiners[item.joiner % verse_joiners.size] + item.spellings().0)
+  }
+
+  book = ["John", "Jo.", "Joel", "1 John", "the First Epistle of John"][name % 5]
+  for opening in chapter_openings {
+    cited = opening.replace("#", list)
+    (text, reordered) = ("Gen. 1:1; {cited} of {book}", "Gen. 1:1; {book}, {cited}")
+    expect (text, offers("{text}; v. 3; ibid.")) == (text, offers("{reordered}; v. 3; ibid."))
+    expect wordings("{text}, 3 days later").ends_with(" of {book.trim_suffix(".")}")
+  }
+}
