@@ -42,6 +42,7 @@ All are UTF-8 text, and sample/ has one of each.
 | the same, with a verse | chapter 2, verse 1 of St. John; verse 2 of chapter 2 of the Gospel of John |
 | a book and a chapter after a verse | verse 4 of Psalm 23, vv. 1-2 of Jonah ii. |
 | each verse of a list before its chapter | verses 1 and 2 of the next chapter; vv. 1, 3 & 5-6 of Psalm 23 |
+| the same, before its book | chapter 2, verses 1 and 2 of Jonah; ch. 2:1, 2 of Jonah |
 | each chapter of a list | chapters 1 and 2 of Jonah; Jonah, chs. i, ii; Jonah (chapters 1 & 2); chapters 1, 3-4 |
 | another chapter in a list | "John 1.1, 3.16", "John i. 1 and iii. 16", "John i. 1f.; iii. 16" |
 | a range | John 1:1-3, John 1:1—3, John i. 1 through 3, verses 2 to 4 of Psalm 23 |
@@ -74,9 +75,8 @@ You can also type any one citation that names a book as a target. Some of the ru
   That includes "verse 4 of Psalm 23, 3 days later" and "chapter 2 of Jonah. Chapter 1 tells".
 - In "verses 1 and 2 of Psalm 23", the first item gets the chapter, and each later one follows the
   item before it. So correct the first, and the rest come right. The list has to be of plain verses
-  and ranges, with its chapter straight after it. "Verse 1 and verse 2 of Psalm 23" puts only verse
-  2 in the psalm, and the name is passed over in "chapter 2, verses 1 and 2 of Jonah".
-  "Vv. 4-2:2 of John 1" is two citations.
+  and ranges, with its chapter or book straight after it. "Verse 1 and verse 2 of Psalm 23" puts
+  only verse 2 in the psalm, and "vv. 4-2:2 of John 1" is two citations.
 - So it is with a list of chapters, which needs the plural: "chs. 1, 2" is two chapters, but
   "chapter 1, 2" and "Ps. 23, 24" are each a chapter and a verse. With no book straight before or
   after it, it's in the book cited last. So is "chapters 1 and 2:1 of Jonah", which isn't plain.

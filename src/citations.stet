@@ -111,7 +111,7 @@ fn scan(reader: Reader) -> List<(Span, Parsed<Reference>)> {
 }
 
 fn list_after(reader: Reader, cited: Parsed<Reference>, numerals: Numerals?) -> OpenList? {
-  if cited.next_sharer is some(sharer) { return OpenList { next: sharer.at, sharer } }
+  if cited.next_sharer is some(sharer) { return OpenList { next: sharer.at, numerals, sharer } }
 
   verse = last_verse(cited.value)
   if verse is none and cited.numerals is none { return none }

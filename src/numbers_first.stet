@@ -23,7 +23,8 @@ pub fn Reader.has_book_last(self, at: Size) -> Bool {
   @numbers_first.get(at) is some(found) and found.value is :named(_, _)
 }
 
-// Reads "chapter 2 of Jonah" or "ch. 2:1 of Jonah". Of a list, it returns the first item.
+// Reads "chapter 2 of Jonah" or "ch. 2:1 of Jonah". Of a list, such as "chs. 1, 2 of Jonah" or
+// "ch. 2, vv. 1, 2 of Jonah", it returns the first item.
 fn Reader.chapter_first(self, at: Size) -> Parsed<Reference>? {
   if @chapter_list(at) is some(first) {
     return @with_book_last(first, list_end: try @after_chapter_list(first))
@@ -31,6 +32,11 @@ fn Reader.chapter_first(self, at: Size) -> Parsed<Reference>? {
 
   numeral = try @after_locator_word(at)
   found = try (@locator(numeral) else @lone_chapter(numeral))
+  if found.value.last_verse() is not none and @next_verses(found.end) is some(next_sharer) {
+    list_end = try @after_verse_list(found.end)
+    return @with_book_last(Parsed { ..found, next_sharer }, list_end)
+  }
+
   (meanings, end) = try @of_book(found.end)
   Parsed {
     value: :named(meanings, found.value.as_chapters()),
@@ -57,13 +63,19 @@ fn Reader.lone_chapter(self, at: Size) -> Parsed<Locator>? {
 // "vv. 1, 3 of Psalm 23", it returns the first item.
 fn Reader.verses_first(self, at: Size) -> Parsed<Reference>? {
   (first, last, end) = try @verse_range(try @after_word(at, verse_words))
-  var list_end = end
-  while @after_joiner(list_end) is some(next) { list_end = (try @verse_range(next)).2 }
+  list_end = try @after_verse_list(end)
   chapter = try @shared_chapter(list_end)
   value = chapter.value.verses(first, last)
   if list_end == end { return chapter.with_value(value) }
 
   Parsed { value, end, next_sharer: @next_verses(end), chapter_words: @span(list_end, chapter.end) }
+}
+
+// Goes from the end of a list's first item to the end of its last.
+fn Reader.after_verse_list(self, first_end: Size) -> Size? {
+  var end = first_end
+  while @after_joiner(end) is some(next) { end = (try @verse_range(next)).2 }
+  end
 }
 
 pub fn Reader.sharer(self, next: Sharer) -> Parsed<Step>? {
@@ -73,11 +85,13 @@ pub fn Reader.sharer(self, next: Sharer) -> Parsed<Step>? {
   }
 }
 
-// Reads a later item of a list, which follows the one before it. The last takes in the chapter.
+// Reads a later item of a list, which follows the one before it. The last takes in the chapter or
+// the book.
 fn Reader.later_verses(self, at: Size) -> Parsed<Step>? {
   (first, last, end) = try @verse_range(at)
   value = Step.in_chapter(first, last)
   if @shared_chapter(end) is some(chapter) { return chapter.with_value(value) }
+  if @of_book(end) is some((_, after)) { return Parsed { value, end: after, is_closed: true } }
   Parsed { value, end, next_sharer: @next_verses(end) }
 }
 
