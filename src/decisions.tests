@@ -59,6 +59,18 @@ test "a listed verse doesn't keep its link once its list is of another chapter" 
   expect restored(saved, "See verses 1 and 2 of\r\n Psalm 22.").1.is_empty()
 }
 
+test "a typed chapter doesn't keep its link once its list is of another book" {
+  // John 4 isn't supplied, so nothing is proposed for the chapter that follows it.
+  text = "See chapters 4, 1, 2, 3, 5 and 10 of John."
+  var queue = review_of(text)
+  queue.decide(1, :confirm(:fixed(passage("John 1:1-5"))))
+  queue.decide(2, :confirm(:previous))
+  expect restored(encode(queue), text).0.entries == queue.entries
+
+  (edited, _) = restored(encode(queue), text.replace("John", "Jonah"))
+  expect summary(edited).starts_with("nothing?; nothing!; nothing!; ")
+}
+
 // None is ambiguous, so the words alone say which passages are meant. A # is a list of verses.
 const list_forms = [
   "Psalm 23:#",
