@@ -71,7 +71,7 @@ test "a typed chapter doesn't keep its link once its list is of another book" {
   expect summary(edited).starts_with("nothing?; nothing!; nothing!; ")
 }
 
-// None is ambiguous, so the words alone say which passages are meant. A # is a list of verses.
+// None is ambiguous, so the words alone say which passages are meant. A # is a list of numbers.
 const list_forms = [
   "Psalm 23:#",
   "Joel i. #",
@@ -86,12 +86,30 @@ const list_forms = [
   "verses # of Adam",
   "ibid., vv. # of chapter 2",
   "ibid., vv. # of the same chapter",
+  "chapter 2, verses # of Jonah",
+  "chapter 2, verses # of John",
+  "chapters #",
+  "chapters # of Jonah",
+  "chapters # of the Gospel of John",
+  "Jonah, chapters #",
+  "John, chapters #",
 ]
+
+// The same links, but those of the list between the first and the last depend on no citation.
+fn with_list_typed(take queue: Review) -> Review {
+  for at in 1..queue.entries.size - 1 {
+    if queue.entries[at].link() is some(link) { queue.decide(at, :confirm(:fixed(link))) }
+  }
+
+  queue
+}
 
 test "after any change of a list's book or chapter, no link is left that its words don't mean" {
   verses = "1" + ", 2".repeat(each(0..6))
   texts = list_forms.map(form => prose(["John 1:3", form.replace("#", verses), "ibid."]))
-  reviews = texts.map(text => confirmed(text))
+  is_typed = each(false, true)
+  reviews =
+    texts.map(text => if is_typed { with_list_typed(confirmed(text)) } else { confirmed(text) })
   for from, before in reviews {
     for to, meant in reviews {
       (queue, stale) = restore(meant.work, encode(before))
@@ -103,6 +121,18 @@ test "after any change of a list's book or chapter, no link is left that its wor
       }
     }
   }
+}
+
+test "a quotation doesn't keep a list's links in the book that it no longer names" {
+  text = "“Three days and three nights,” chapters 1, 2, 2, 2, 2, 2 of Jonah."
+  (queue, _) = restored(encode(confirmed(text)), text.replace("Jonah", "John"))
+  expect queue.entries.all(entry => entry.link() is none)
+}
+
+test "a list's items keep their links if its book is only spelled another way" {
+  text = "See Ps. 23:1, 2, 3, 4, 5, 6."
+  (queue, _) = restored(encode(confirmed(text)), text.replace("Ps.", "Psalm"))
+  expect summary(queue).ends_with("; Psalms 23:5; Psalms 23:6")
 }
 
 const twin = "As it is written in Jo. 1:3 and so we believe."
