@@ -34,6 +34,8 @@
 7. Citations never overlap, and each link's wording is the commentary's own.
 8. The same passages are proposed whether the book and chapter come before the verses or after them.
 9. Results that the program can't make again from saved decisions are never overwritten.
+10. If a list's book is edited between sittings, no link stays published that the new words don't
+    mean.
 
 ## Other rules
 - The commentary is in English, and passages are numbered by book, chapter and verse.
@@ -98,6 +100,9 @@
 - The first item of "verses 1 and 2 of Psalm 23" is also tied to "of Psalm 23", however long the
   list is, and that of "chapters 1 and 2 of Jonah" to "of Jonah". A decision from a release that
   passed over such a book is stale. One from a release that saved no such words isn't tied to them.
+- If a list's first item or its book is edited, each later item is reopened, unless it follows the
+  item before, comes to the same passage and is in a book that the list may mean. So a typed one is
+  always reopened. That holds from this release's first run, since earlier ones didn't save the words.
 - Twins are citations with the same wording and the same four words on each side. A twin's decision
   goes with its paragraph. Spacing, and a number such as "12." that begins it, don't count.
 - A paragraph that's repeated is known by the nearest one on each side that isn't, and by its order

@@ -129,5 +129,6 @@ test runs 30,000 citations against texts the size of a Bible. Tests with generat
   insertion or deletion of sentences, unless the text is left as it was. Several edits together can
   look like a different edit, and NOTES.md says what happens then.
 - A link keeps its passage, or is stale, when verses are dropped or reordered.
-- If a list's book or chapter is edited, no link is left that the new words don't mean.
+- If a list's book or chapter is edited, no link is left that the new words don't mean, even one
+  that was typed.
 - Typing a passage as it's shown links that passage, whatever else the list says its title means.

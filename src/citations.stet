@@ -12,7 +12,12 @@ pub data Citation {
   quote: Span?,
   // A part of the reference that's outside the span: the "of Psalm 23" of "vv. 1, 3 of Psalm 23".
   chapter_words: Span?,
+  // For a later item of a list, the position of the first, which has the list's book.
+  first_item: Size?,
 }
+
+// `first_item` is a position among the paragraph's citations.
+data Scanned { span: Span, cited: Parsed<Reference>, first_item: Size? }
 
 // A list such as "3:16, 18; 4:2", after a separator.
 data OpenList {
@@ -35,8 +40,9 @@ pub fn find(commentary: Str, names: Abbreviations) -> List<Citation> {
     // The commentary's first word begins a line too, even after a byte-order mark.
     if edit words.get(skip(words, 0, "\u{feff}")) is some(first) { first.gap = :line_break }
     scanned = scan(Reader(words, names))
-    quoted = quotes.attach(words, scanned.map(((span, _)) => span))
-    for at, (span, cited) in scanned {
+    quoted = quotes.attach(words, scanned.map(item => item.span))
+    earlier = found.size
+    for at, Scanned { span, cited, first_item } in scanned {
       line += commentary[counted_to..span.start].count("\n")
       counted_to = span.start
       found.push(Citation {
@@ -45,6 +51,7 @@ pub fn find(commentary: Str, names: Abbreviations) -> List<Citation> {
         reference: cited.value,
         quote: quoted[at],
         chapter_words: cited.chapter_words,
+        first_item: first_item.map(first => earlier + first),
       })
     }
   }
@@ -91,9 +98,9 @@ pub fn paragraphs(text: Str) -> List<Span> {
   spans
 }
 
-fn scan(reader: Reader) -> List<(Span, Parsed<Reference>)> {
-  var found = List<(Span, Parsed<Reference>)>(), at: Size = 0, open: OpenList? = none
-  var chapter: Size = 1
+fn scan(reader: Reader) -> List<Scanned> {
+  var found = List<Scanned>(), at: Size = 0, open: OpenList? = none
+  var chapter: Size = 1, list_start: Size = 0
   while at < reader.words.size {
     list = if open?.next == at { open } else { none }
     cited = reference_at(reader, at, list, chapter) else {
@@ -103,7 +110,14 @@ fn scan(reader: Reader) -> List<(Span, Parsed<Reference>)> {
 
     open = list_after(reader, cited, cited.numerals else list?.numerals)
     chapter = chapter_after(cited.value, chapter)
-    found.push((reader.span(at, cited.end), cited))
+    is_later_item = list is not none and cited.value is :back(_) and cited.chapter_words is none
+    if not is_later_item { list_start = found.size }
+    found.push(Scanned {
+      span: reader.span(at, cited.end),
+      cited,
+      first_item: if is_later_item { list_start } else { none },
+    })
+
     at = cited.end
   }
 

@@ -49,6 +49,12 @@ pub fn Commentary.chapter_words(self, at: Size) -> Text {
   @text[span.start..span.end].words().list().join(" ")
 }
 
+// For a later item of a list, the first item's wording and chapter words. Otherwise it's empty.
+pub fn Commentary.list_words(self, at: Size) -> Text {
+  first = @citations[at].first_item else return ""
+  "{@wording(first)} {@chapter_words(first)}".words().list().join(" ")
+}
+
 pub fn Commentary.quoted_words(self, at: Size) -> Str { quoted_in(@text, @citations[at]) }
 
 pub fn Commentary.quoted_percent(self, at: Size, passage: Passage) -> Int {

@@ -13,8 +13,15 @@ import ./sites { Outline, Site, Spot }
 data Saved { paragraphs: List<Text> = [], citations: List<Record> }
 Saved is Json { is_saved = true }
 
-// `line` is only for messages. Earlier releases saved no `spot` or `chapter_words`.
-data Record { line: Int, site: Site, spot: Spot? = none, chapter_words: Text? = none, state: State }
+// `line` is only for messages. Earlier releases saved no `spot`, `chapter_words` or `list_words`.
+data Record {
+  line: Int,
+  site: Site,
+  spot: Spot? = none,
+  chapter_words: Text? = none,
+  list_words: Text? = none,
+  state: State,
+}
 
 type State = open | reopened(Link) | confirmed(Link) | outside | dismissed
 
@@ -40,6 +47,7 @@ pub fn encode(queue: Review) -> Text {
     site: outline.sites[at],
     spot: outline.spots[at],
     chapter_words: queue.work.chapter_words(at),
+    list_words: queue.work.list_words(at),
     state: state_of(queue.work.texts, queue.entries[at]),
   })
 
@@ -129,7 +137,8 @@ fn carry_over(
     }
 
     match (position, entry_of(work.texts, record.state, positions)) {
-      (some(at), some(entry)) => entries[at] = fit_to_citation(work.value, at, entry)
+      (some(at), some(entry)) =>
+        entries[at] = fit_to_list(work.value, at, record, fit_to_citation(work.value, at, entry))
       (at, _) => stale.push(Stale {
         line: record.line,
         wording: record.site.wording,
@@ -200,6 +209,22 @@ fn fit_to_citation(work: Commentary, at: Size, entry: Entry) -> Entry {
   meant = references.locate_each(work.texts, meanings, locator)
   target = meant.first_where(passage => entry.target == passage) else meant.first()
   Entry { ..entry, basis: if target is some(passage) { :fixed(passage) } else { :nothing } }
+}
+
+// A list's book may be edited far from its later items. Their links then stay only if they follow
+// the item before, and so are worked out again, and are in a book that the list may mean.
+fn fit_to_list(work: Commentary, at: Size, record: Record, entry: Entry) -> Entry {
+  link = entry.link() else return entry
+  first = work.citations[at].first_item else return entry
+  if record.list_words is none or record.list_words == work.list_words(at) { return entry }
+
+  is_in_book = match work.citations[first].reference {
+    :named(meanings, _) => meanings.books.has(work.texts.start(link).book)
+    :back(_) => true
+  }
+
+  if entry.basis is :previous and is_in_book { return entry }
+  Entry { status: :reopened(link), basis: :previous }
 }
 
 fn Link.passage(self, texts: Library) -> Passage? {
