@@ -63,7 +63,8 @@ test "a typed reference needs no capital, and has nothing after it" {
 const pieces = [
   "Jo", "1", "3", "ibid", "v", "ch", "iv", "f", "Sir", "é", ".", ",", ":", ";", "-", " ", "\n",
   "72057594037927936", "(", ")", "I", "First ", "St", " of ", "the next chapter", " and ",
-  "Jo. i. 1", "v. 3", "ch. 2", " of Jo", " of Ps. 23", "the book of ", "vv. 1, 2",
+  "Jo. i. 1", "v. 3", "ch. 2", " of Jo", " of Ps. 23", "the book of ", "vv. 1, 2", " to ", "—",
+  "chs. ", "chapters i, ii", "First Book of ", "2 Sir. 3:1", "v. 1:1",
 ]
 
 test "citations are in order and don't overlap" (choices: List<u8>) {
@@ -76,7 +77,13 @@ test "citations are in order and don't overlap" (choices: List<u8>) {
 }
 
 test "a list before its chapter, or a run of books that come last, may be of any length" {
-  text = each("verses 1{", 2".repeat(9999)} of Ps. 23", "ch. 1 of John, ".repeat(10_000))
+  later = ", 2".repeat(9999)
+  text = each(
+    "verses 1{later} of Ps. 23",
+    "chs. 1{later} of John",
+    "ch. 1:1{later} of John",
+    "ch. 1 of John, ".repeat(10_000),
+  )
   found = find(text, sample_names())
   expect found.size == 10_000 and found[0].reference is :named(_, _)
 }

@@ -247,6 +247,19 @@ test "a back reference that now names its book is reopened only if it resolves d
   expect queue.entries[1].basis == :fixed(passage("Psalms 23:1"))
 }
 
+test "the last release's decisions are kept, unless their words are now read differently" {
+  saved = [
+    `{"citations":[{"line":1,"site":{"before":"","wording":"Gen. 1:1","after":"and chapters 1 and"},`,
+    `"chapter_words":"","state":{"confirmed":{"book":"Genesis","from":[1,1],"to":[1,1]}}},`,
+    `{"line":1,"site":{"before":"Gen. 1:1 and","wording":"chapters 1","after":"and 2 of Jonah"},`,
+    `"chapter_words":"",`,
+    `"state":{"confirmed":{"book":"Genesis","from":[1,1],"to":[1,5],"follows":"previous"}}}]}`,
+  ]
+  (queue, stale) = restored(saved.join(""), "Gen. 1:1 and chapters 1 and 2 of Jonah")
+  expect summary(queue) == "Genesis 1:1; Jonah 1:1-17?; Jonah 2:1-2?"
+  expect stale.map(decision => decision.wording) == ["chapters 1"]
+}
+
 test "whatever a named citation was saved as following, it comes back following nothing" {
   (cited, readings) = each(
     ("v. 1 of Joel 1", ["Joel 1:1"][..]),
