@@ -1,28 +1,15 @@
 # Notes
 
 ## Open questions
-- **Should a twin's decision be guessed when an edit leaves it in doubt?** Taken as no. If one of two
-  identical paragraphs in a row is deleted, the text doesn't show which, so both decisions are
-  stale, even if they agree.
-- **Can rule 6 hold for edits that the text doesn't show?** Taken as no. A twin that's deleted and
-  written again in the same place keeps its decision, and identical paragraphs that change places
-  trade theirs. If a citation with no twin is deleted, and one with the same surrounding words is
-  written anywhere else, it's taken to have moved. Only marks in the commentary could show the
-  difference, and rule 3 forbids those.
-- **Should a paragraph's number count among the four words around a citation?** Taken as yes, so
-  renumbering makes the decisions near each number stale. So does adding a byte-order mark or a
-  no-break space there. Leaving those out would keep more decisions, and make more twins.
 - **Does rule 9 cover a links.csv or an index.txt that's edited by hand?** Taken as no, if there's a
   decisions.json beside it. Both files are then made again from that.
-- **Is "Gen. 3" a verse if only chapter 1 of Genesis is supplied?** Taken as yes, as "Jude 21" is,
-  even when it's typed. To tell them apart, the library would have to say which books have one
-  chapter.
+- **Does rule 10 cover a list's item whose target was typed?** Taken as yes, so it's reopened. That
+  happens at any edit of the list's first item, even one that leaves the book as it was.
 - **Should an editor be able to mark a citation that wasn't found?** Taken as no. One in a form that
   README.md doesn't list, such as "the fifth verse", isn't in the queue.
 - **Should more forms be read?** Taken as no, though these get a plausible wrong proposal.
-  "Verse 3.16" is verse 3, and "Jude 1" is the whole book.
-- **Is "verse 1 and verse 2 of Psalm 23" one list?** Taken as no, since each "verse" begins a list
-  of its own. Verse 1 is in the chapter that was cited last.
+  "Verse 3.16" is verse 3, and "Jude 1" is the whole book. "Jonah (chapter 2)", "2:1 of Jonah" and
+  "chapters 1:17 and 2:1 of Jonah" are in the book cited last.
 
 ## Rules that must always hold
 1. Every link points to a passage that exists in the supplied texts.
@@ -32,7 +19,7 @@
 5. The file of links and the reverse index list the same links.
 6. An editor's decisions aren't lost, or moved to another citation, between sittings.
 7. Citations never overlap, and each link's wording is the commentary's own.
-8. The same passages are proposed whether the book and chapter come before the verses or after them.
+8. The same passages are proposed whether the book and chapter come before the numbers or after them.
 9. Results that the program can't make again from saved decisions are never overwritten.
 10. If a list's book is edited between sittings, no link stays published that the new words don't
     mean.
@@ -43,7 +30,7 @@
   "Ps. 22, 23.1" are lists of a chapter and a verse, if there's a space after the comma.
 - A list of chapters keeps to one kind of numeral, so "chs. i, 2" is a chapter and a verse. Each item
   is whole, so "chapters 1 and 2, verse 3" is three citations, and so is "verse 3 of chapters 1, 2".
-- "Jonah (chapters 1-2)" names its book, but "Jonah (chapter 2)" is a back reference.
+- In a bracket, whole chapters go with the name only after the plural, as in "Jonah (chapters 1-2)".
 - Only a citation with numbers begins a list, so "the next verse, 2.5 times" is one citation.
 - A lone number isn't a list's next verse after a semicolon or a closing bracket.
 - The "v. 3" of "John (v. 3)" or "John, v. 3" is verse 3 of the chapter that was cited last, but
@@ -96,7 +83,8 @@
   figure above 1 is a verse, as in "Jude 21". "Chapter 21" and "xxi" are never verses.
 - A saved decision is tied to its citation's wording and the four words on each side. If those words
   change, or its passage is gone, it's stale: the program lists it and won't start without
-  `--drop-stale`.
+  `--drop-stale`. A paragraph's number is such a word, so renumbering makes the decisions near it
+  stale. So does adding a byte-order mark or a no-break space there.
 - The first item of "verses 1 and 2 of Psalm 23" is also tied to "of Psalm 23", however long the
   list is, and that of "chapters 1 and 2 of Jonah" to "of Jonah". A decision from a release that
   passed over such a book is stale. One from a release that saved no such words isn't tied to them.
@@ -105,6 +93,11 @@
   always reopened. That holds from this release's first run, since earlier ones didn't save the words.
 - Twins are citations with the same wording and the same four words on each side. A twin's decision
   goes with its paragraph. Spacing, and a number such as "12." that begins it, don't count.
+- A twin's decision is never guessed. If one of two identical paragraphs in a row is deleted, both
+  decisions are stale, even if they agree.
+- Rule 6 goes by what the text shows. A twin that's deleted and written again in the same place keeps
+  its decision, and identical paragraphs that change places trade theirs. If a citation with no twin
+  is deleted, and one with the same surrounding words is written elsewhere, it's taken to have moved.
 - A paragraph that's repeated is known by the nearest one on each side that isn't, and by its order
   among the repeated ones between those. If some of those come, go or move, the decisions of copies
   that are between the same two are stale.

@@ -120,7 +120,9 @@ Also only tested: reading the inputs, finding citations and quotations, the rank
 that wording is shown and exported as it was written, and writing and reading decisions.json. One
 test runs 30,000 citations against texts the size of a Bible. Tests with generated inputs check that:
 - Citations never overlap, a list or a range gives the same passages as 3:16, 3.16 or iii. 16, and
-  the passages are the same whether the book and chapter come before the verses or after them.
+  the passages are the same whether the book and chapter come before the numbers or after them.
+- A range means the same with "to", "through" or an em dash as with a hyphen, each listed chapter is
+  whole and in the list's book, and "the First Epistle of John" means what "1 John" does.
 - After any keys and clicks, Enter confirms the passage that's shown and highlighted.
 - The text of links.csv and of index.txt has just the confirmed links. If the disk or the power
   fails during a save, the two never disagree, and the decisions are the old ones or the new ones.
