@@ -214,6 +214,8 @@ fn fit_to_citation(work: Commentary, at: Size, entry: Entry) -> Entry {
 // A list's book may be edited far from its later items. Their links then stay only if they follow
 // the item before, and so are worked out again, and are in a book that the list may mean.
 fn fit_to_list(work: Commentary, at: Size, record: Record, entry: Entry) -> Entry {
+  claim result == entry or (entry.link() is some(was) and result.status == :reopened(was))
+
   link = entry.link() else return entry
   first = work.citations[at].first_item else return entry
   if record.list_words is none or record.list_words == work.list_words(at) { return entry }
