@@ -1,15 +1,12 @@
 # Notes
 
 ## Open questions
-- **Does rule 9 cover a links.csv or an index.txt that's edited by hand?** Taken as no, if there's a
-  decisions.json beside it. Both files are then made again from that.
-- **Does rule 10 cover a list's item whose target was typed?** Taken as yes, so it's reopened. That
-  happens at any edit of the list's first item, even one that leaves the book as it was.
-- **Should an editor be able to mark a citation that wasn't found?** Taken as no. One in a form that
-  README.md doesn't list, such as "the fifth verse", isn't in the queue.
-- **Should more forms be read?** Taken as no, though these get a plausible wrong proposal.
-  "Verse 3.16" is verse 3, and "Jude 1" is the whole book. "Jonah (chapter 2)", "2:1 of Jonah" and
-  "chapters 1:17 and 2:1 of Jonah" are in the book cited last.
+- **When the mark that a link follows is removed, what is "the nearest citation before it"?** Taken
+  as the nearest before the link, like any back reference, and not the nearest before the mark.
+- **Does rule 10 cover a mark that replaces an item of a list?** Taken as yes, though the ticket ties
+  a mark to just four words on each side. It's tied to the list's book as that item was.
+- **Does punctuation count in a search?** Taken as only where it's typed between two words. So
+  "3 16" finds "3:16", but "3:16" doesn't find "3, 16". Accents don't count.
 
 ## Rules that must always hold
 1. Every link points to a passage that exists in the supplied texts.
@@ -23,6 +20,12 @@
 9. Results that the program can't make again from saved decisions are never overwritten.
 10. If a list's book is edited between sittings, no link stays published that the new words don't
     mean.
+11. A mark stays on the very words that were marked, or is listed as stale. It's never lost
+    unannounced.
+12. Marking, replacing or removing reopens exactly the links that now resolve differently, and no
+    link appears or moves. Each is one step to undo.
+
+A mark is a citation in all of these.
 
 ## Other rules
 - The commentary is in English, and passages are numbered by book, chapter and verse.
@@ -108,8 +111,23 @@
   surrounding words are as they were, and otherwise every paragraph counts as edited.
 - If a saved back reference keeps its wording but now names its book, it stays confirmed if it names
   the saved passage. Otherwise it's reopened, with the first passage that it does name.
+- A reading is read by itself, with the commentary's abbreviations, and a listed name needs no
+  capitals. So are marked words that have no reading, and the "3" of "John 1:1, 3" is then no
+  citation. A reading is taken even if its book or passage wasn't supplied.
+- A mark takes a quotation from its neighbor if it's the closer of the two. It doesn't change how
+  the words around it are read, so it begins no list.
+- Marking the same words again replaces their mark, and its decision goes.
+- Esc goes back one step: from a question to the reading, then out of the selection, then to the
+  queue. With no citations there's no queue, and `u` works while reading. `q` always does.
+- While reading, Home and End go to the commentary's first and last words. A search stays within a
+  paragraph, and leaves the cursor on its last word.
+- If a mark's passage is gone, only its decision is stale. If its reading can no longer be read, as
+  when an abbreviation is taken off the list, the mark stays, with its link.
+- A links.csv or an index.txt that's edited by hand is made again from decisions.json.
+- "Verse 3.16" is verse 3, and "Jude 1" is the whole book. "Jonah (chapter 2)", "2:1 of Jonah" and
+  "chapters 1:17 and 2:1 of Jonah" are in the book cited last. A mark can mend them.
 - One run at a time may use an output folder. Undo goes back to the start of the sitting.
 - A save that's cut short may leave no index.txt, until the next save or run.
 - If a save fails, the screen says so and q won't quit, though Ctrl-C will.
-- It exits with 1 if an input or the output folder can't be used, there are no citations or the work
-  can't be saved, with 2 for a wrong option, and with 130 after Ctrl-C.
+- It exits with 1 if an input or the output folder can't be used, the commentary has no words or the
+  work can't be saved, with 2 for a wrong option, and with 130 after Ctrl-C.
