@@ -82,6 +82,17 @@ pub fn parse(typed: Str, names: Abbreviations) -> Reference? {
   none
 }
 
+// Like parse, but for any one citation that a commentary could have, such as a back reference.
+pub fn parse_any(typed: Str, names: Abbreviations) -> Reference? {
+  words = tokens.split(typed)
+  if reference_at(Reader(words, names), 0, none, 1) is some(found)
+      and skip(words, found.end, ".") == words.size {
+    return found.value
+  }
+
+  parse(typed, names)
+}
+
 // Some of these may be blank.
 pub fn paragraphs(text: Str) -> List<Span> {
   var spans = List<Span>(), start = 0, at = 0

@@ -60,6 +60,44 @@ test "a typed reference needs no capital, and has nothing after it" {
   expect parse(each("", "john", "john 3:16 or so", "Sir. 24:3"), sample_names()) is none
 }
 
+test "a reading means what it would in the commentary" {
+  typed = each(
+    "Ps. 23",
+    "Jo. 1:1-3.",
+    "verse 5",
+    "ibid.",
+    "Ibid., v. 18",
+    "the next verse",
+    "3:16",
+    "ch. 2",
+    "verse 4 of Psalm 23",
+    "the First Epistle of John 1:5",
+    "Joel (1:3",
+    "Sir. 24:3",
+    "John 99:1",
+  )
+  expect parse_any(typed, sample_names()) == find(typed, sample_names())[0].reference
+}
+
+test "a reading needs no capital, and is just one citation" {
+  expect parse_any("psalm 23", sample_names()) is some(:named(_, :figures(23, 23)))
+  typed = each(
+    "",
+    ".",
+    "banana",
+    "5",
+    "John",
+    "John 1:1, 3",
+    "ibid. ibid.",
+    "see verse 5",
+    "verse 5 or so",
+    "verses 1 and 2 of Psalm 23",
+    "chapters 1 and 2",
+    "Confessions x. 27",
+  )
+  expect parse_any(typed, sample_names()) is none
+}
+
 const pieces = [
   "Jo", "1", "3", "ibid", "v", "ch", "iv", "f", "Sir", "é", ".", ",", ":", ";", "-", " ", "\n",
   "72057594037927936", "(", ")", "I", "First ", "St", " of ", "the next chapter", " and ",
@@ -73,6 +111,16 @@ test "citations are in order and don't overlap" (choices: List<u8>) {
   for citation in find(text, sample_names()) {
     expect end <= citation.span.start < citation.span.end <= text.size
     end = citation.span.end
+  }
+}
+
+test "text that's found as one whole citation is read the same when it's typed" (
+  choices: List<u8>,
+) {
+  text = choices.first_items(5).map(choice => pieces[choice % pieces.size]).join("").trim()
+  typed = parse_any(text, sample_names())
+  if find(text, sample_names()) is [only] and only.span == (Span { start: 0, end: text.size }) {
+    expect typed == only.reference
   }
 }
 
