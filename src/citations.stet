@@ -12,9 +12,14 @@ pub data Citation {
   quote: Span?,
   // A part of the reference that's outside the span: the "of Psalm 23" of "vv. 1, 3 of Psalm 23".
   chapter_words: Span?,
-  // For a later item of a list, the position of the first, which has the list's book.
+  // For a later item of a list, the first, which has the list's book. It's a position among the
+  // citations that were found, whatever has been marked since.
   first_item: Size?,
+  // Only a mark has one. It's empty if the marked words are read as they stand.
+  reading: Text? = none,
 }
+
+pub fn Citation.is_mark(self) -> Bool { @reading is not none }
 
 // `first_item` is a position among the paragraph's citations.
 data Scanned { span: Span, cited: Parsed<Reference>, first_item: Size? }

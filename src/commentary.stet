@@ -1,23 +1,34 @@
-// A commentary, with all that can be worked out about it before anyone decides anything.
+// A commentary and its marks, with all that can be worked out before anyone decides anything.
 import ./abbreviations { Abbreviations }
 import ./citations { Citation }
 import ./concordance { Concordance, Quotation }
 import ./library { Library, Passage, is_supplied }
+import ./marks { Mark, Splice }
+import ./quotes
 import ./sites { Outline }
+import ./tokens { Span }
 
-// No method changes a Commentary, and no other module can.
+// No method changes a Commentary, and no other module can. Marking makes another, which shares all
+// that's frozen.
 pub type Commentary {
-  pub readonly text: Text,
-  pub readonly texts: Library,
-  pub readonly names: Abbreviations,
-  pub readonly citations: List<Citation>,
-  pub readonly outline: Outline,
-  // For each citation, the verses that its quoted words lead to by themselves.
-  pub readonly found_by_quote: List<List<Passage>>,
-  quotations: List<Quotation>,
-  words: Concordance,
+  pub readonly text: Frozen<Text>,
+  pub readonly texts: Frozen<Library>,
+  pub readonly names: Frozen<Abbreviations>,
+  // The marks, and the found citations that no mark overlaps, in the order of the text.
+  pub readonly citations: List<Frozen<Citation>>,
+  // The citations as they'd be with no marks, and the outline of those.
+  pub readonly found: Frozen<List<Frozen<Citation>>>,
+  pub readonly outline: Frozen<Outline>,
+  // None is blank.
+  pub readonly paragraphs: Frozen<List<Span>>,
+  line_starts: Frozen<List<Size>>,
+  // What's known of the found citations' quotations. Any other is looked up when it's needed.
+  quotations: Frozen<Map<Span, Quotation>>,
+  searches: Frozen<Map<Span, List<Passage>>>,
+  words: Frozen<Concordance>,
 }
-  claim every found in @found_by_quote {
+  claim @words.verse_count == @texts.verses.size
+  claim every _, found in @searches.value {
     every passage in found { is_supplied(@texts, passage) }
   }
 
@@ -26,37 +37,139 @@ pub fn Commentary.new(
   take texts: Library,
   take names: Abbreviations,
 ) -> Commentary {
-  found = citations.find(text, names)
-  outline = sites.outline(text, found.map(citation => citation.span))
+  found = citations.find(text, names).map(citation => Frozen.of(citation))
   words = Concordance.new(texts)
-  quotations = found.map(citation => words.quotation(quoted_in(text, citation)))
-  found_by_quote = quotations.map(quotation => words.search(quotation))
-  Commentary { text, texts, names, citations: found, outline, found_by_quote, quotations, words }
+  var quotations = Map<Span, Quotation>(), searches = Map<Span, List<Passage>>()
+  for span in found.filter_map(citation => citation.quote) {
+    quotation = words.quotation(text[span.start..span.end])
+    searches[span] = words.search(quotation)
+    quotations[span] = quotation
+  }
+
+  outline = sites.outline(text, found.map(citation => citation.span))
+  paragraphs = citations.paragraphs(text).filter(span => not text[span.start..span.end].is_blank())
+  line_starts = find_line_starts(text)
+  Commentary {
+    text: Frozen.of(text),
+    texts: Frozen.of(texts),
+    names: Frozen.of(names),
+    citations: found,
+    found: Frozen.of(found),
+    outline: Frozen.of(outline),
+    paragraphs: Frozen.of(paragraphs),
+    line_starts: Frozen.of(line_starts),
+    quotations: Frozen.of(quotations),
+    searches: Frozen.of(searches),
+    words: Frozen.of(words),
+  }
 }
 
-fn quoted_in(text: Str, citation: Citation) -> Str {
-  if citation.quote is some(span) { text[span.start..span.end] } else { "" }
+pub fn Commentary.with_mark(self, mark: Mark) -> (Commentary, Splice) {
+  var cited = copy @citations
+  splice = marks.place(edit cited, @found, Frozen.of(@citation_of(mark)))
+  attach_quotes(edit cited, @text, @paragraph_at(mark.span.start))
+  (Commentary { ..self, citations: cited }, splice)
 }
 
-pub fn Commentary.wording(self, at: Size) -> Str {
-  span = @citations[at].span
-  @text[span.start..span.end]
+pub fn Commentary.without_mark(self, at: Size) -> (Commentary, Splice) {
+  require at < @citations.size and @citations[at].is_mark()
+
+  var cited = copy @citations
+  splice = marks.remove(edit cited, @found, at)
+  attach_quotes(edit cited, @text, @paragraph_at(@citations[at].span.start))
+  (Commentary { ..self, citations: cited }, splice)
 }
+
+// With these marks in place of any that it has.
+pub fn Commentary.with_only(self, wanted: [Mark]) -> Commentary {
+  var cited = copy @found.value
+  for mark in wanted {
+    _ = marks.place(edit cited, @found, Frozen.of(@citation_of(mark)))
+  }
+
+  for paragraph in Set.of(wanted.map(mark => @paragraph_at(mark.span.start))) {
+    attach_quotes(edit cited, @text, paragraph)
+  }
+
+  Commentary { ..self, citations: cited }
+}
+
+fn Commentary.citation_of(self, mark: Mark) -> Citation {
+  Mark { span, reading } = mark
+  written: Str = if reading.is_empty() { @text[span.start..span.end] } else { reading }
+  Citation {
+    span,
+    line: @line_at(span.start),
+    reference: citations.parse_any(written, @names) else :unread,
+    quote: none,
+    chapter_words: none,
+    first_item: none,
+    reading,
+  }
+}
+
+// A mark may take a quotation from its neighbor, which may then take another.
+fn attach_quotes(edit cited: List<Frozen<Citation>>, text: Str, paragraph: Span) {
+  (from, end) = marks.overlapped(cited, paragraph)
+  words = tokens.split(text[paragraph.start..paragraph.end], paragraph.start)
+  quoted = quotes.attach(words, cited[from..end].map(citation => citation.span))
+  for at in from..end {
+    quote = quoted[at - from]
+    if cited[at].quote != quote { cited[at].edit_value(citation => citation.quote = quote) }
+  }
+}
+
+// The paragraph of the word that has this byte.
+pub fn Commentary.paragraph_at(self, offset: Size) -> Span {
+  @paragraphs[@paragraphs.partition_point(paragraph => paragraph.end <= offset)]
+}
+
+pub fn Commentary.line_at(self, offset: Size) -> Int {
+  @line_starts.partition_point(start => start <= offset)
+}
+
+fn find_line_starts(text: Str) -> List<Size> {
+  var starts = List<Size>(), at = 0
+  for line in text.split('\n') {
+    starts.push(at)
+    at += line.size + 1
+  }
+
+  starts
+}
+
+fn Commentary.words_at(self, place: Span?) -> Str {
+  if place is some(span) { @text[span.start..span.end] } else { "" }
+}
+
+pub fn Commentary.wording(self, at: Size) -> Str { @words_at(@citations[at].span) }
 
 // With single spaces. It's empty unless the citation begins a list whose chapter or book is last.
 pub fn Commentary.chapter_words(self, at: Size) -> Text {
-  span = @citations[at].chapter_words else return ""
-  @text[span.start..span.end].words().list().join(" ")
+  @words_at(@citations[at].chapter_words).words().list().join(" ")
 }
 
 // For a later item of a list, the first item's wording and chapter words. Otherwise it's empty.
 pub fn Commentary.list_words(self, at: Size) -> Text {
-  first = @citations[at].first_item else return ""
-  "{@wording(first)} {@chapter_words(first)}".words().list().join(" ")
+  first = @found[@citations[at].first_item else return ""]
+  "{@words_at(first.span)} {@words_at(first.chapter_words)}".words().list().join(" ")
 }
 
-pub fn Commentary.quoted_words(self, at: Size) -> Str { quoted_in(@text, @citations[at]) }
+pub fn Commentary.quoted_words(self, at: Size) -> Str { @words_at(@citations[at].quote) }
 
 pub fn Commentary.quoted_percent(self, at: Size, passage: Passage) -> Int {
-  @words.percent(@quotations[at], passage)
+  match @quotations.get(@citations[at].quote else return 0) {
+    some(known) => @words.percent(known, passage)
+    none => @words.percent(@words.quotation(@quoted_words(at)), passage)
+  }
+}
+
+// The verses that a citation's quoted words lead to by themselves.
+pub fn Commentary.found_by_quote(self, at: Size) -> List<Passage> {
+  claim every passage in result { is_supplied(@texts, passage) }
+
+  match @searches.get(@citations[at].quote else return []) {
+    some(known) => known
+    none => @words.search(@words.quotation(@quoted_words(at)))
+  }
 }

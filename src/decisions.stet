@@ -220,9 +220,9 @@ fn fit_to_list(work: Commentary, at: Size, record: Record, entry: Entry) -> Entr
   first = work.citations[at].first_item else return entry
   if record.list_words is none or record.list_words == work.list_words(at) { return entry }
 
-  is_in_book = match work.citations[first].reference {
+  is_in_book = match work.found[first].reference {
     :named(meanings, _) => meanings.books.has(work.texts.start(link).book)
-    :back(_) => true
+    :back(_) | :unread => true
   }
 
   if entry.basis is :previous and is_in_book { return entry }

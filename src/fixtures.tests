@@ -2,7 +2,9 @@
 import ./abbreviations { Abbreviations }
 import ./commentary { Commentary }
 import ./library { Library, Passage }
+import ./marks { Mark }
 import ./review { Review }
+import ./tokens { Span }
 
 pub const sample_texts: Str = embed "../sample/texts.txt"
 pub const sample_list: Str = embed "../sample/abbreviations.txt"
@@ -40,6 +42,28 @@ fn label_in(texts: Library, target: Passage?) -> Text { texts.label(target else 
 
 pub fn commentary_of(text: Str) -> Commentary {
   Commentary.new(text, sample_library(), sample_names())
+}
+
+// A mark on the first place where the text has these words.
+pub fn mark_on(text: Str, wording: Str, reading: Str = "") -> Mark {
+  start = text.find_bytes(wording) else panic("the text has no {wording}")
+  Mark { span: Span { start, end: start + wording.size }, reading }
+}
+
+const readings = ["", "Jo. 1:2", "Ps. 23", "ibid.", "verse 4", "the next verse"]
+
+// A mark on up to six words, as a test draws it.
+pub data DrawnMark { first: u8, length: u8, reading: u8 }
+
+pub fn DrawnMark.in_text(self, work: Commentary) -> Mark {
+  words = tokens.split(work.text).filter(token => token.kind is not :mark)
+  chosen = words[@first % words.size..].first_items(@length % 6 + 1)
+  start = chosen[0].span.start
+  last = chosen.count(word => word.span.end <= work.paragraph_at(start).end) - 1
+  Mark {
+    span: Span { start, end: chosen[last].span.end },
+    reading: readings[@reading % readings.size],
+  }
 }
 
 pub fn review_of(text: Str) -> Review { Review.new(Frozen.of(commentary_of(text))) }

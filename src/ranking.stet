@@ -64,11 +64,8 @@ pub fn rank(work: Commentary, at: Size, recent: [Cited]) -> List<Candidate> {
   claim every candidate in result { is_grounded(work, at, recent, candidate) }
 
   var ranked = List<Candidate>()
-  quoted = work.found_by_quote[at].map(target => Candidate {
-    target,
-    basis: :fixed(target),
-    is_as_written: false,
-  })
+  quoted = work.found_by_quote(at)
+    .map(target => Candidate { target, basis: :fixed(target), is_as_written: false })
 
   for candidate in readings(work, at, recent) + quoted {
     if ranked.any(other => other.target == candidate.target) { continue }
@@ -104,6 +101,7 @@ fn readings(work: Commentary, at: Size, recent: [Cited]) -> List<Candidate> {
         basis: if distance == 0 { :previous } else { :earlier(cited.at) },
       })
     }
+    :unread => {}
   }
 
   found

@@ -3,7 +3,11 @@ import ./abbreviations { Meanings }
 import ./library { Library, Passage, Place, is_supplied }
 import ./tokens { Phrases }
 
-pub type Reference = named(Meanings, Locator) | back(Step)
+pub type Reference =
+  | named(Meanings, Locator)
+  | back(Step)
+  // An editor marked words that can't be read as either.
+  | unread
 
 pub data Point { chapter: Size, verse: Size }
 pub Point is Ordered

@@ -1,0 +1,80 @@
+import ./fixtures { DrawnMark, commentary_of, mark_on, tangle }
+
+fn Commentary.marking(self, wording: Str, reading: Str = "") -> Commentary {
+  @with_mark(mark_on(@text, wording, reading)).0
+}
+
+// The wording of each citation, with the marks in brackets.
+fn Commentary.listed(self) -> Text {
+  List
+    .filled_by(@citations.size, at => {
+      if @citations[at].is_mark() { "[{@wording(at)}]" } else { "{@wording(at)}" }
+    })
+    .join("|")
+}
+
+test "a mark is read as its reading, or else as its words stand" {
+  work = commentary_of("Title\n\nThe\nfifth verse of psalm\n23")
+  expect work.marking("fifth verse", "verse 5").citations[0].reference == :back(:in_chapter(5, 5))
+  expect work.marking("fifth verse").citations[0].reference is :unread
+  expect work.marking("psalm\n23").citations[0].reference is :named(_, :figures(23, 23))
+  expect work.marking("fifth verse").citations[0].line == 4
+}
+
+test "a found citation is hidden for as long as any mark overlaps it" {
+  work = commentary_of("Compare John 1:1 to 3:16, and ibid.").marking("3:16").marking("John 1:1")
+  expect work.listed() == "[John 1:1]|[3:16]|ibid"
+  expect work.without_mark(0).0.listed() == "[3:16]|ibid"
+  expect work.without_mark(0).0.without_mark(0).0.listed() == "John 1:1 to 3:16|ibid"
+}
+
+test "a shorter mark brings back what a longer one hid" {
+  work = commentary_of("Gen. 1:1 or so, ibid.").marking("1 or so, ibid")
+  expect work.listed() == "[1 or so, ibid]"
+  expect work.marking("so").listed() == "Gen. 1:1|[so]|ibid"
+}
+
+test "a mark takes the quotation that its reading would, and gives it back" {
+  work = commentary_of("See Gen. 1:1 and what David says, “The Lord is my shepherd”.")
+  marked = work.marking("David")
+  expect marked.quoted_words(0) == "" and marked.quoted_words(1) == "The Lord is my shepherd"
+  expect marked.without_mark(1).0.quoted_words(0) == "The Lord is my shepherd"
+}
+
+test "a quotation that no found citation had leads to its verse" {
+  work = commentary_of("David says, “The Lord is my shepherd”.").marking("David")
+  verse = fixtures.passage("Psalms 23:1")
+  expect work.found_by_quote(0) == [verse] and work.quoted_percent(0, verse) == 100
+}
+
+fn overlaps(one: Span, other: Span) -> Bool { one.start < other.end and other.start < one.end }
+
+type Edit = mark(DrawnMark) | remove(u8)
+
+test "the citations are the marks that stand, and the found ones that none overlaps" (
+  edits: List<Edit>,
+) {
+  unmarked = commentary_of(tangle.replace(" Then", "\n\nThen"))
+  var work = copy unmarked, standing = List<Mark>()
+  for step in edits {
+    match step {
+      :mark(drawn) => {
+        mark = drawn.in_text(work)
+        work = work.with_mark(mark).0
+        standing = standing.filter(other => not overlaps(other.span, mark.span)) + [mark]
+      }
+      :remove(choice) => if not standing.is_empty() {
+        mark = standing.remove(choice % standing.size)
+        work = work.without_mark(work.citations.count(each => each.span.start < mark.span.start)).0
+      }
+    }
+
+    shown = unmarked.citations
+      .filter(found => not standing.any(mark => overlaps(mark.span, found.span)))
+      .map(found => (found.span, found.reading))
+    expected = shown + standing.map(mark => (mark.span, some(mark.reading)))
+    expect work.citations.map(each => (each.span, each.reading))
+      == expected.sorted_by(((span, _)) => span.start)
+    expect work.citations == unmarked.with_only(standing).citations
+  }
+}
