@@ -7,6 +7,7 @@ import ./review { Review }
 import ./tokens { Span }
 
 pub const sample_texts: Str = embed "../sample/texts.txt"
+pub const sample_commentary: Str = embed "../sample/commentary.txt"
 pub const sample_list: Str = embed "../sample/abbreviations.txt"
 
 // Chains, an aside, a quotation that leads elsewhere and an unknown book. It's longer than the

@@ -4,9 +4,8 @@ import tasks
 import server/scenarios {
   HostProcess, becomes_true, read_file, remove_file, run_command, start_command, write_file,
 }
-import ./fixtures { sample_list, sample_texts }
+import ./fixtures { sample_commentary, sample_list, sample_texts }
 
-const sample_commentary: Str = embed "../sample/commentary.txt"
 const prose = "We are told in Jo. 1:3, and in the next verse,\nand long before in Gen. 1:1.\n"
 const arguments = "in/prose --texts in/texts --abbreviations in/list --out out"
 

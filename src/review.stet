@@ -1,8 +1,10 @@
 // What each citation means at present, and how a decision about one carries on to later ones.
 import ./commentary { Commentary }
 import ./library { Library, Passage, is_supplied }
+import ./marks { Mark, Splice }
 import ./ranking { Basis, Candidate, Cited }
 import ./references
+import ./tokens { Span }
 
 pub type Status =
   // Nobody has decided, so its target is the best candidate.
@@ -134,16 +136,64 @@ pub fn Review.decide(edit self, at: Size, decision: Decision) {
 
     is_context_new = since_change < ranking.context_size
     next = revised(@work.value, entries, @entries[later], is_context_new)
-    if next.target != @entries[later].target {
-      since_change = 0
-    } else if next.status is not :dismissed {
-      since_change += 1
-    }
-
+    since_change = count_since_change(since_change, @entries[later], next)
     entries.push(next)
   }
 
   @entries = entries
+}
+
+// Returns the mark's position.
+pub fn Review.mark(edit self, mark: Mark) -> Size {
+  (work, splice) = @work.with_mark(mark)
+  self = rechained(Frozen.of(work), spliced(@entries, splice), @work.paragraph_at(mark.span.start))
+  splice.mark else panic("the mark was placed")
+}
+
+pub fn Review.remove_mark(edit self, at: Size) {
+  require at < @entries.size and @work.citations[at].is_mark()
+
+  (work, splice) = @work.without_mark(at)
+  paragraph = @work.paragraph_at(@work.citations[at].span.start)
+  self = rechained(Frozen.of(work), spliced(@entries, splice), paragraph)
+}
+
+// Each citation that's left keeps its entry, and the new ones are undecided.
+fn spliced(entries: [Entry], splice: Splice) -> List<Entry> {
+  later =
+    entries[splice.old_end..].map(entry => Entry { ..entry, basis: rebased(entry.basis, splice) })
+  entries[..splice.from] + List.filled(splice.end - splice.from, Entry {}) + later
+}
+
+// A link keeps to the citation that it follows. If that goes, it follows the mark that replaced it,
+// or else the nearest citation.
+fn rebased(basis: Basis, splice: Splice) -> Basis {
+  :earlier(at) = basis else return basis
+  if at < splice.from { return basis }
+  if at >= splice.old_end { return :earlier(at - splice.old_end + splice.end) }
+  if splice.mark is some(mark) { :earlier(mark) } else { :previous }
+}
+
+// Brings entries up to date after a paragraph's citations, and so their quotations, have changed.
+fn rechained(work: Frozen<Commentary>, earlier: [Entry], paragraph: Span) -> Review {
+  (from, end) = marks.overlapped(work.citations, paragraph)
+
+  // As after a decision, ranking is only done again while a change is still within the context.
+  var entries = List<Entry>(), since_change = ranking.context_size
+  for at, entry in earlier {
+    if from <= at <= end { since_change = 0 }
+    next = revised(work.value, entries, entry, since_change < ranking.context_size)
+    since_change = count_since_change(since_change, entry, next)
+    entries.push(next)
+  }
+
+  Review { work, entries }
+}
+
+// How many citations of the context have kept their targets, once this one has been revised too.
+fn count_since_change(count: Int, entry: Entry, next: Entry) -> Int {
+  if next.target != entry.target { return 0 }
+  if next.status is :dismissed { count } else { count + 1 }
 }
 
 // The entries in which two reviews differ, as they were in the earlier one.

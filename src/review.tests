@@ -1,6 +1,6 @@
 import ./abbreviations
 import ./decisions
-import ./fixtures { confirmed, passage, review_of, summary }
+import ./fixtures { DrawnMark, confirmed, mark_on, passage, review_of, summary, tangle }
 
 fn Review.change(edit self, at: Size, label: Str) { @decide(at, :confirm(:fixed(passage(label)))) }
 
@@ -72,6 +72,134 @@ test "what doesn't exist can't be confirmed" {
   var queue = review_of("ibid.")
   basis = each(Basis.nothing, :previous, :earlier(0), :fixed(Passage { first: 0, last: 999 }))
   expect queue.decide(0, :confirm(basis)) fails NoSuchPassage {}
+}
+
+fn Review.mark_as(edit self, wording: Str, reading: Str) {
+  _ = @mark(mark_on(@work.text, wording, reading))
+}
+
+test "a mark reopens the links that it changes, and they stay reopened once it's removed" {
+  var queue = confirmed("John 1:1, the Shepherd Psalm, verse 4, and Gen. 1:1, the next verse")
+  queue.mark_as("Shepherd Psalm", "Ps. 23")
+  expect summary(queue) == "John 1:1; Psalms 23:1-6?; Psalms 23:4!; Genesis 1:1; Genesis 1:2"
+  queue.remove_mark(1)
+  expect summary(queue) == "John 1:1; John 1:4!; Genesis 1:1; Genesis 1:2"
+}
+
+test "a mark is ranked and followed as if its reading were written there" {
+  text = each(
+    "Joel 1:1 and #, then ibid. and Jo. 1:4",
+    "Ps. 22:1 or #, “The Lord is my shepherd”, and the next verse",
+    "Jo. 1:1 and Gen. 1:1 and #, “In him was life”.\n\nIbid.",
+    "# and ibid.",
+  )
+  reading = each("Jo. 1:2", "Ps. 22:2", "verse 4", "ibid", "the next verse", "Sir. 24:3")
+  var queue = review_of(text.replace("#", "those very words"))
+  queue.mark_as("those very words", reading)
+  written = review_of(text.replace("#", reading))
+  expect queue.entries == written.entries
+  for at in 0..queue.entries.size { expect queue.candidates(at) == written.candidates(at) }
+}
+
+const aside =
+  "Take Jo. 1:1, aa bb cc dd ee ff gg hh jj kk, Gen. 1:1, and then verse 4, “In him was life”"
+
+test "a link past an aside keeps to its citation, however many marks come before or between" {
+  var queue = confirmed(aside)
+  for wording in "Take aa bb cc dd ee ff gg hh jj kk".words() { queue.mark_as(wording, "Ps. 23") }
+  expect summary(queue).ends_with("Genesis 1:1; John 1:4")
+  queue.change(1, "Joel 1:1")
+  expect summary(queue).ends_with("Genesis 1:1; Joel 1:4!")
+}
+
+test "such a link follows the mark that replaces its citation, and the nearest if that's removed" {
+  var queue = confirmed(aside)
+  queue.mark_as("Take Jo", "John 1:2")
+  expect summary(queue) == "John 1:2?; Genesis 1:1; John 1:4"
+  queue.mark_as("Take", "Joel 1:1")
+  expect summary(queue) == "Joel 1:1?; Joel 1:1?; Genesis 1:1; Joel 1:4!"
+  expect queue.entries[3].basis == :earlier(0)
+  queue.remove_mark(0)
+  expect summary(queue) == "John 1:1?; Genesis 1:1; Genesis 1:4!"
+}
+
+test "marks in the sample leave its chains as they were" {
+  var queue = review_of(fixtures.sample_commentary)
+  for at in 0..10 { queue.decide(at, :confirm(queue.entries[at].basis)) }
+  queue.mark_as("The evangelist", "John 2:1")
+  queue.mark_as("our author", "Jude 21")
+  expect queue.entries.count(entry => entry.status is :confirmed) == 10
+
+  queue.change(3, "Jonah 1:1")
+  var reopened = List<Text>()
+  for at, entry in queue.entries {
+    if entry.status is :reopened(_) {
+      reopened.push("{queue.work.wording(at)}: {fixtures.label_of(entry.target)}")
+    }
+  }
+
+  expect reopened == ["in the same place: Jonah 1:1", "verse 4: Jonah 1:4"]
+}
+
+// A mark isn't the found citation that had the same words.
+fn Review.identities(self) -> List<(Span, Bool)> {
+  @work.citations.map(citation => (citation.span, citation.is_mark()))
+}
+
+// This knows a citation by its words in the text, where the review goes by positions.
+fn check_carried(before: Review, after: Review, mark: Size?) {
+  expect after.entries == Review.resume(after.work, after.entries).entries
+  (earlier, present) = (before.identities(), after.identities())
+  for at, entry in after.entries {
+    origin = if mark == at { none } else { earlier.find(present[at]) }
+    was = if origin is some(position) { before.entries[position] } else { Entry {} }
+    expect entry.status == match was.link() {
+      some(link) if entry.target != link => Status.reopened(link)
+      else => was.status
+    }
+
+    if was.status is :open { continue }
+    expect entry.basis == match was.basis {
+      :earlier(from) => match (present.find(earlier[from]), mark) {
+        (some(kept), _) => Basis.earlier(kept)
+        (none, some(replacement)) => Basis.earlier(replacement)
+        (none, none) => Basis.previous
+      }
+      else => was.basis
+    }
+  }
+}
+
+type Marking = mark(DrawnMark) | remove(u8) | choose(at: u8, choice: u8) | dismiss(u8)
+
+test "marking and removing reopen just the links that change, and leave no proposal out of date" (
+  is_confirmed: Bool,
+  steps: List<Marking>,
+) {
+  text = tangle.replace("Sir.", "Job").replace(" Then", "\n\nThen").replace(" ibid.,", "\n\nibid.,")
+  var queue = if is_confirmed { confirmed(text) } else { review_of(text) }
+  for step in steps {
+    before = copy queue
+    count = queue.entries.size
+    match step {
+      :mark(drawn) => {
+        mark = drawn.in_text(queue.work)
+        at = queue.mark(mark)
+        expect queue.work.citations[at].span == mark.span
+        check_carried(before, queue, at)
+      }
+      :remove(from) => {
+        at = queue.work.citations[..count - from % count].find_last_where(each => each.is_mark())
+          else continue
+        queue.remove_mark(at)
+        check_carried(before, queue, none)
+      }
+      :choose(at, choice) => if queue.candidates(at % count).get(choice % 3) is some(candidate) {
+        queue.decide(at % count, :confirm(candidate.basis))
+      }
+      :dismiss(at) => queue.decide(at % count, :dismiss)
+    }
+  }
 }
 
 // The rest compares the review with a slow model of the brief. Its library has two books of two
