@@ -59,7 +59,7 @@ fn after_number(text: Str, paragraph: Span) -> Size {
   paragraph.end - opening.size + word.size
 }
 
-fn site_of(text: Str, span: Span) -> Site {
+pub fn site_of(text: Str, span: Span) -> Site {
   before = text[..span.start].last_bytes(surrounding_bytes).words().list()
   after = text[span.end..].first_bytes(surrounding_bytes).words().list()
   Site {

@@ -44,7 +44,7 @@ pub fn split(text: Str, offset: Size = 0) -> List<Token> {
   tokens
 }
 
-fn kind_of(char: Char) -> Kind {
+pub fn kind_of(char: Char) -> Kind {
   if char is 'a'..='z' | 'A'..='Z' { return :word }
   if char is '0'..='9' { return :number }
   if unicode.is_letter(char) or unicode.category(char).label.starts_with("M") {
