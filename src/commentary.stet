@@ -5,7 +5,7 @@ import ./concordance { Concordance, Quotation }
 import ./library { Library, Passage, is_supplied }
 import ./marks { Mark, Splice }
 import ./quotes
-import ./sites { Outline }
+import ./sites { Outline, Site }
 import ./tokens { Span }
 
 // No method changes a Commentary, and no other module can. Marking makes another, which shares all
@@ -143,6 +143,8 @@ fn Commentary.words_at(self, place: Span?) -> Str {
 }
 
 pub fn Commentary.wording(self, at: Size) -> Str { @words_at(@citations[at].span) }
+
+pub fn Commentary.site(self, at: Size) -> Site { sites.site_of(@text, @citations[at].span) }
 
 // With single spaces. It's empty unless the citation begins a list whose chapter or book is last.
 pub fn Commentary.chapter_words(self, at: Size) -> Text {

@@ -5,6 +5,8 @@
 import json { Json }
 import ./commentary { Commentary }
 import ./library { Library, Passage, Place }
+import ./marks { Mark }
+import ./places { Places }
 import ./ranking { Basis }
 import ./references
 import ./review { Entry, Review }
@@ -13,6 +15,7 @@ import ./sites { Outline, Site, Spot }
 data Saved { paragraphs: List<Text> = [], citations: List<Record> }
 Saved is Json { is_saved = true }
 
+// Each place has one. It's open if no citation is there, since it then only tells others apart.
 // `line` is only for messages. Earlier releases saved no `spot`, `chapter_words` or `list_words`.
 data Record {
   line: Int,
@@ -20,8 +23,13 @@ data Record {
   spot: Spot? = none,
   chapter_words: Text? = none,
   list_words: Text? = none,
+  // Only a mark has one.
+  reading: Text? = none,
   state: State,
 }
+
+// Whether the editor has left anything here that could be lost.
+fn Record.has_work(self) -> Bool { @state is not :open or @reading is not none }
 
 type State = open | reopened(Link) | confirmed(Link) | outside | dismissed
 
@@ -34,40 +42,53 @@ type Follows = previous | earlier(Size)
 pub table Reason | message: LogLine {
   citation_gone  | "the commentary has changed there, or it's no longer read as a citation"
   has_twin       | "another citation reads just like it, and the commentary has changed around them"
+  mark_gone      | "the commentary has changed around this mark, or around words just like it"
   passage_gone   | "its passage is no longer in the texts"
 }
 
-// A decision that no longer fits the inputs.
+// A decision or a mark that no longer fits the inputs.
 pub data Stale { line: Int, wording: Text, reason: Reason }
 
 pub fn encode(queue: Review) -> Text {
-  outline = queue.work.outline
-  records = List.filled_by(queue.entries.size, at => Record {
-    line: queue.work.citations[at].line,
-    site: outline.sites[at],
-    spot: outline.spots[at],
-    chapter_words: queue.work.chapter_words(at),
-    list_words: queue.work.list_words(at),
-    state: state_of(queue.work.texts, queue.entries[at]),
+  work = queue.work
+  marked = work.citations.filter(citation => citation.is_mark())
+  present = Places(work, marked.map(mark => sites.site_of(work.text, mark.span)))
+  var records = List.filled_by(present.spans.size, index => Record {
+    line: work.line_at(present.spans[index].start),
+    site: present.outline.sites[index],
+    spot: present.outline.spots[index],
+    state: :open,
   })
 
-  json.encode(Saved { paragraphs: outline.paragraphs, citations: records }) + "\n"
+  indexes = work.citations.map(
+    citation => present.find(citation.span) else panic("each citation has a place")
+  )
+  for at, entry in queue.entries {
+    edit record = records[indexes[at]]
+    record.chapter_words = work.chapter_words(at)
+    record.list_words = work.list_words(at)
+    record.reading = work.citations[at].reading
+    record.state = state_of(work.texts, entry, indexes)
+  }
+
+  json.encode(Saved { paragraphs: present.outline.paragraphs, citations: records }) + "\n"
 }
 
-fn state_of(texts: Library, entry: Entry) -> State {
+// `indexes` has the position of each citation's record.
+fn state_of(texts: Library, entry: Entry, indexes: [Size]) -> State {
   match entry.status {
     :open => :open
-    :reopened(was) => :reopened(link_of(texts, was, entry.basis))
+    :reopened(was) => :reopened(link_of(texts, was, entry.basis, indexes))
     :confirmed => {
       target = entry.target else panic("a confirmed citation has a target")
-      :confirmed(link_of(texts, target, entry.basis))
+      :confirmed(link_of(texts, target, entry.basis, indexes))
     }
     :outside => :outside
     :dismissed => :dismissed
   }
 }
 
-fn link_of(texts: Library, passage: Passage, basis: Basis) -> Link {
+fn link_of(texts: Library, passage: Passage, basis: Basis, indexes: [Size]) -> Link {
   (start, end) = (texts.start(passage), texts.end(passage))
   Link {
     book: texts.books[start.book],
@@ -76,12 +97,12 @@ fn link_of(texts: Library, passage: Passage, basis: Basis) -> Link {
     follows: match basis {
       :nothing | :fixed(_) => none
       :previous => :previous
-      :earlier(at) => :earlier(at)
+      :earlier(at) => :earlier(indexes[at])
     },
   }
 }
 
-// Returns the review, without the decisions that are stale, and lists those.
+// Returns the review, without the decisions and marks that are stale, and lists those.
 pub fn restore(work: Frozen<Commentary>, saved: [u8]) -> (Review, List<Stale>) {
   Saved { paragraphs, citations: records } = json.decode_saved<Saved>(saved)
   earlier = Outline {
@@ -90,7 +111,19 @@ pub fn restore(work: Frozen<Commentary>, saved: [u8]) -> (Review, List<Stale>) {
     spots: records.map(record => record.spot),
   }
 
-  carry_over(work, records, sites.align(earlier, work.outline))
+  present = Places(work, records.filter_map(record => record.reading.map(_ => record.site)))
+  aligned = sites.align(earlier, present.outline)
+  var kept = List<Mark>()
+  for index, record in records {
+    if record.reading is some(reading) and aligned[index] is some(place) {
+      kept.push(Mark { span: present.spans[place], reading })
+    }
+  }
+
+  marked = Frozen.of(work.with_only(kept))
+  occupants = present.occupants(marked)
+  positions = aligned.map(place => occupants[try place])
+  carry_over(marked, records, positions, sites.unclaimed(present.outline.sites, aligned))
 }
 
 // Gives each record's decision to the citation at its position.
@@ -98,10 +131,13 @@ fn carry_over(
   work: Frozen<Commentary>,
   records: [Record],
   positions: [Size?],
+  unclaimed: Set<Site>,
 ) -> (Review, List<Stale>) {
   proved require positions.size == records.size
   proved require every index in 0..records.size {
-    if positions[index] is some(at) { work.outline.sites.get(at) == records[index].site }
+    if positions[index] is some(at) {
+      at < work.citations.size and work.site(at) == records[index].site
+    }
   }
 
   proved require every index in 0..records.size {
@@ -110,11 +146,12 @@ fn carry_over(
     }
   }
 
-  // No decision is lost unless it's listed.
+  // No decision or mark is lost unless it's listed.
   claim every index in 0..records.size {
-    records[index].state is :open
+    (records[index].state is :open and records[index].reading is none)
       or is_listed(records[index], result.1)
       or (positions[index] is some(at)
+        and work.citations[at].reading == records[index].reading
         and is_carried(work.texts, records[index].state, result.0.entries[at]))
   }
 
@@ -127,12 +164,13 @@ fn carry_over(
     }
   }
 
-  unclaimed = sites.unclaimed(work.outline.sites, positions)
   var entries = List.filled(work.citations.size, Entry {}), stale = List<Stale>()
   for index, record in records {
-    if record.state is :open { continue }
+    if not record.has_work() { continue }
     position: Size? = match positions[index] {
-      some(at) if keeps_chapter(work.value, at, record) => at
+      some(at)
+        if work.citations[at].reading == record.reading and keeps_chapter(work.value, at, record) =>
+          at
       else => none
     }
 
@@ -144,6 +182,7 @@ fn carry_over(
         wording: record.site.wording,
         reason: match at {
           some(_) => :passage_gone
+          none if record.reading is not none => :mark_gone
           none if unclaimed.has(record.site) => :has_twin
           none => :citation_gone
         },
@@ -164,7 +203,7 @@ spec fn is_carried(texts: Library, state: State, entry: Entry) -> Bool {
   match (state, entry.status) {
     (:confirmed(link), :confirmed) => entry.target is some(target) and names(texts, link, target)
     (:confirmed(link) | :reopened(link), :reopened(was)) => names(texts, link, was)
-    (:outside, :outside) | (:dismissed, :dismissed) => true
+    (:open, :open) | (:outside, :outside) | (:dismissed, :dismissed) => true
     else => false
   }
 }

@@ -1,5 +1,8 @@
 import ./abbreviations
-import ./fixtures { commentary_of, confirmed, passage, review_of, summary }
+import ./fixtures {
+  DrawnMark, commentary_of, confirmed, confirming, marking, passage, review_of, summary,
+}
+import ./tokens { Span }
 
 // A commentary with these citations, far enough apart not to be in each other's surroundings.
 fn prose(cited: [Str]) -> Text {
@@ -321,4 +324,90 @@ test "a damaged file is refused, or has only links that exist" (position: u16, b
   saved[position % saved.size] = byte
   (again, _) = restore(queue.work, saved) catch json.Error(_) { return }
   expect again.entries.filter_map(entry => entry.link()).all(link => queue.work.texts.has(link))
+}
+
+test "any marks come back with their readings and decisions, wherever the text has moved to" (
+  steps: List<(DrawnMark, u8, u8)>,
+) {
+  text = "{fixtures.tangle}\n\n{twin}\n\n{twin}"
+  var queue = review_of(text)
+  for (drawn, position, choice) in steps.first_items(12) {
+    _ = queue.mark(drawn.in_text(queue.work))
+    at = position % queue.entries.size
+    if queue.candidates(at).get(choice % 3) is some(chosen) {
+      queue.decide(at, :confirm(chosen.basis))
+    }
+  }
+
+  (same, stale) = restored(encode(queue), text)
+  expect same.entries == queue.entries and stale.is_empty()
+  expect same.work.citations == queue.work.citations
+
+  (moved, _) = restored(encode(queue), "\n\n" + text.replace(" ", " \t"))
+  expect moved.entries == queue.entries
+  for at in 0..queue.entries.size { expect moved.work.site(at) == queue.work.site(at) }
+}
+
+test "a mark is stale once its words or those around them change, even if it's undecided" {
+  text = "John 1:1. And so David sings in the Shepherd Psalm, as we all know, ibid."
+  saved = encode(marking(review_of(text), "Shepherd Psalm", "Ps. 23"))
+  (from, to) = each(
+    ("the Shepherd", "his Shepherd"),
+    ("the Shepherd", "theShepherd"),
+    ("Psalm", "Psalms"),
+    ("Shepherd", "shepherd"),
+    ("we all", "you all"),
+    (" Psalm", "\n\nPsalm"),
+  )
+  (queue, stale) = restored(saved, text.replace(from, to))
+  expect summary(queue) == "John 1:1?; John 1:1?"
+  expect stale == [Stale { line: 1, wording: "Shepherd Psalm", reason: :mark_gone }]
+}
+
+test "a mark goes with its paragraph, and doesn't pass to an unmarked twin" {
+  sentence = "As it is written in the Shepherd Psalm and so we all believe."
+  (david, prayer) = ("{sentence} Thus far David.", "{sentence} Let us pray.")
+  var queue = review_of("{david}\n\n{prayer}")
+  start = "{david}\n\nAs it is written in the ".size
+  _ = queue.mark(Mark {
+    span: Span { start, end: start + "Shepherd Psalm".size },
+    reading: "Ps. 23",
+  })
+
+  (swapped, stale) = restored(encode(queue), "{prayer}\n\n{david}")
+  expect summary(swapped) == "Psalms 23:1-6?" and swapped.work.citations[0].line == 1
+  expect stale.is_empty()
+
+  (deleted, lost) = restored(encode(queue), each("{david}", "{sentence} Reworded."))
+  expect deleted.entries.is_empty()
+  expect lost == [Stale { line: 3, wording: "Shepherd Psalm", reason: :mark_gone }]
+}
+
+test "a mark wins over a citation that's found later" {
+  text = "As the Psalter 23, verse 1 says, and ibid."
+  wording = each("Psalter 23", "the Psalter", "Psalter 23, verse 1")
+  saved = encode(confirming(marking(review_of(text), wording, "Ps. 22:1")))
+  later = fixtures.review_with_list(text, "Ps., Psalter = Psalms")
+  expect summary(later) == "Psalms 23:1?; Psalms 23:1?"
+  (queue, _) = restore(later.work, saved)
+  expect summary(queue) == "Psalms 22:1; Psalms 22:1" and queue.work.wording(0) == wording
+}
+
+test "a mark outlasts its passage, and the abbreviation in its reading" {
+  saved = encode(confirming(marking(review_of("David"), "David", "Ps. 23:1")))
+  (queue, stale) = restored(saved.replace("[23,1]", "[23,9]"), "David")
+  expect summary(queue) == "Psalms 23:1?" and stale.map(each => each.reason) == [:passage_gone]
+  expect summary(restore(fixtures.review_with_list("David", "").work, saved).0) == "Psalms 23:1"
+}
+
+test "a damaged file with marks is refused, or has only links that exist" (
+  position: u16,
+  byte: u8,
+) {
+  text = "Jo. 1:1 to 3, a, v. 4, “In him was life”"
+  var saved =
+    encode(confirming(marking(marking(review_of(text), "Jo. 1:1"), "a", "Ps. 23"))).into_bytes()
+  if byte == 0 { saved.remove(position % saved.size) } else { saved[position % saved.size] = byte }
+  (again, _) = restore(review_of(text).work, saved) catch json.Error(_) { return }
+  expect again.entries.filter_map(entry => entry.link()).all(link => again.work.texts.has(link))
 }

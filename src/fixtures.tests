@@ -75,9 +75,15 @@ pub fn review_with_list(text: Str, list: Str) -> Review {
 }
 
 // A review in which every proposal has been confirmed.
-pub fn confirmed(text: Str) -> Review {
-  var queue = review_of(text)
+pub fn confirmed(text: Str) -> Review { confirming(review_of(text)) }
+
+pub fn confirming(take queue: Review) -> Review {
   for at in 0..queue.entries.size { queue.decide(at, :confirm(queue.entries[at].basis)) }
+  queue
+}
+
+pub fn marking(take queue: Review, wording: Str, reading: Str = "") -> Review {
+  _ = queue.mark(mark_on(queue.work.text, wording, reading))
   queue
 }
 

@@ -1,5 +1,11 @@
 // These edit a commentary in which the test knows which citation is which, and `align` doesn't.
+import ./abbreviations
+import ./commentary
+import ./decisions
 import ./fixtures
+import ./library
+import ./marks { Mark }
+import ./review { Review }
 
 const cited = "Jo. 1:3"
 
@@ -34,15 +40,21 @@ fn text_of(paragraph: [Sentence]) -> Text {
   paragraph.map(sentence => sentence.wording.text.replace("#", "{sentence.id}")).join(" ")
 }
 
+fn written(draft: Draft) -> Text { draft.map(paragraph => text_of(paragraph)).join("\n\n") }
+
 fn outline_of(draft: Draft) -> Outline {
-  text = draft.map(paragraph => text_of(paragraph)).join("\n\n")
+  text = written(draft)
+  outline(text, spans_in(text))
+}
+
+fn spans_in(text: Str) -> List<Span> {
   var spans = List<Span>(), from = 0
   while text[from..].find_bytes(cited) is some(skipped) {
     from += skipped + cited.size
     spans.push(Span { start: from - cited.size, end: from })
   }
 
-  outline(text, spans)
+  spans
 }
 
 // The ids of the sentences that have a citation.
@@ -94,6 +106,36 @@ test "no single edit takes one citation for another" (drawn: Drawn, added: [(Wor
     ids_now = ids_of(after)
     for at, position in align(saved, outline_of(after)) {
       if position is some(now) { expect ids_now[now] == ids[at] }
+    }
+  }
+}
+
+// Plain words of the same length stand in for each citation, so its twins are all unmarked.
+fn with_none_found(draft: Draft) -> Review {
+  texts = library.Library.new()
+  text = written(draft).replace(cited, "the one")
+  Review.new(Frozen.of(commentary.Commentary.new(text, texts, abbreviations.titles_only(texts))))
+}
+
+test "no single edit moves a mark to other words, or loses it unannounced" (
+  drawn: Drawn,
+  added: (Wording, Bool),
+  choice: u8,
+) {
+  before = draft_of(drawn, 0)
+  ids = ids_of(before)
+  if ids.is_empty() { return }
+
+  var queue = with_none_found(before)
+  _ = queue.mark(Mark { span: spans_in(written(before))[choice % ids.size] })
+  saved = decisions.encode(queue)
+  for after in single_edits(before, draft_of([added], 100)) {
+    if written(after) == written(before) { continue }
+    (restored, stale) = decisions.restore(with_none_found(after).work, saved)
+    expect restored.entries.size + stale.size == 1
+    for mark in restored.work.citations {
+      expect spans_in(written(after)).find(mark.span).map(at => ids_of(after)[at])
+        == ids[choice % ids.size]
     }
   }
 }
