@@ -4,7 +4,8 @@
 - **When the mark that a link follows is removed, what is "the nearest citation before it"?** Taken
   as the nearest before the link, like any back reference, and not the nearest before the mark.
 - **Does rule 10 cover a mark that replaces an item of a list?** Taken as yes, though the ticket ties
-  a mark to just four words on each side. It's tied to the list's book as that item was.
+  a mark to just four words on each side. If the list's first item or book is edited, the mark
+  stays, but its link and the rest of the list's are reopened.
 - **Does punctuation count in a search?** Taken as only where it's typed between two words. So
   "3 16" finds "3:16", but "3:16" doesn't find "3, 16". Accents don't count.
 

@@ -12,8 +12,8 @@ pub data Citation {
   quote: Span?,
   // A part of the reference that's outside the span: the "of Psalm 23" of "vv. 1, 3 of Psalm 23".
   chapter_words: Span?,
-  // For a later item of a list, the first, which has the list's book. It's a position among the
-  // citations that were found, whatever has been marked since.
+  // For a later item of a list, or a mark on one of its items, the first, which has the list's
+  // book. It's a position among the citations that were found, whatever has been marked since.
   first_item: Size?,
   // Only a mark has one. It's empty if the marked words are read as they stand.
   reading: Text? = none,

@@ -103,9 +103,16 @@ fn Commentary.citation_of(self, mark: Mark) -> Citation {
     reference: citations.parse_any(written, @names) else :unread,
     quote: none,
     chapter_words: none,
-    first_item: none,
+    first_item: @list_under(span),
     reading,
   }
+}
+
+// The first item of any list whose book or chapter a mark here would have been in.
+fn Commentary.list_under(self, span: Span) -> Size? {
+  (from, end) = marks.overlapped(@found, span)
+  hidden = try @found[from..end].first()
+  if hidden.chapter_words is none { hidden.first_item } else { from }
 }
 
 // A mark may take a quotation from its neighbor, which may then take another.
@@ -151,7 +158,7 @@ pub fn Commentary.chapter_words(self, at: Size) -> Text {
   @words_at(@citations[at].chapter_words).words().list().join(" ")
 }
 
-// For a later item of a list, the first item's wording and chapter words. Otherwise it's empty.
+// The wording and chapter words of the citation's first item. It's empty if that's none.
 pub fn Commentary.list_words(self, at: Size) -> Text {
   first = @found[@citations[at].first_item else return ""]
   "{@words_at(first.span)} {@words_at(first.chapter_words)}".words().list().join(" ")

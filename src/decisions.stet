@@ -66,12 +66,18 @@ pub fn encode(queue: Review) -> Text {
   for at, entry in queue.entries {
     edit record = records[indexes[at]]
     record.chapter_words = work.chapter_words(at)
-    record.list_words = work.list_words(at)
+    record.list_words = list_words_of(work, at)
     record.reading = work.citations[at].reading
     record.state = state_of(work.texts, entry, indexes)
   }
 
   json.encode(Saved { paragraphs: present.outline.paragraphs, citations: records }) + "\n"
+}
+
+// A mark that's in no list isn't tied to one that's found under it later.
+fn list_words_of(work: Commentary, at: Size) -> Text? {
+  citation = work.citations[at]
+  if citation.is_mark() and citation.first_item is none { none } else { work.list_words(at) }
 }
 
 // `indexes` has the position of each citation's record.
@@ -164,6 +170,7 @@ fn carry_over(
     }
   }
 
+  marked_lists = lists_with_marks(work)
   var entries = List.filled(work.citations.size, Entry {}), stale = List<Stale>()
   for index, record in records {
     if not record.has_work() { continue }
@@ -175,8 +182,8 @@ fn carry_over(
     }
 
     match (position, entry_of(work.texts, record.state, positions)) {
-      (some(at), some(entry)) =>
-        entries[at] = fit_to_list(work.value, at, record, fit_to_citation(work.value, at, entry))
+      (some(at), some(entry)) => entries[at] =
+        fit_to_list(work.value, at, record, fit_to_citation(work.value, at, entry), marked_lists)
       (at, _) => stale.push(Stale {
         line: record.line,
         wording: record.site.wording,
@@ -251,21 +258,36 @@ fn fit_to_citation(work: Commentary, at: Size, entry: Entry) -> Entry {
 }
 
 // A list's book may be edited far from its later items. Their links then stay only if they follow
-// the item before, and so are worked out again, and are in a book that the list may mean.
-fn fit_to_list(work: Commentary, at: Size, record: Record, entry: Entry) -> Entry {
+// the item before, and so are worked out again, and are in a book that the list may mean. A mark's
+// reading doesn't change with the list, so no link stays in a list that has one.
+fn fit_to_list(
+  work: Commentary,
+  at: Size,
+  record: Record,
+  entry: Entry,
+  marked_lists: Set<Size>,
+) -> Entry {
   claim result == entry or (entry.link() is some(was) and result.status == :reopened(was))
 
   link = entry.link() else return entry
-  first = work.citations[at].first_item else return entry
   if record.list_words is none or record.list_words == work.list_words(at) { return entry }
 
+  reopened = Entry { status: :reopened(link), basis: :previous }
+  if work.citations[at].is_mark() { return reopened }
+
+  first = work.citations[at].first_item else return entry
   is_in_book = match work.found[first].reference {
     :named(meanings, _) => meanings.books.has(work.texts.start(link).book)
     :back(_) | :unread => true
   }
 
-  if entry.basis is :previous and is_in_book { return entry }
-  Entry { status: :reopened(link), basis: :previous }
+  if entry.basis is :previous and is_in_book and not marked_lists.has(first) { return entry }
+  reopened
+}
+
+// The first item of each.
+fn lists_with_marks(work: Commentary) -> Set<Size> {
+  Set.of(work.citations.filter(citation => citation.is_mark()).filter_map(mark => mark.first_item))
 }
 
 fn Link.passage(self, texts: Library) -> Passage? {

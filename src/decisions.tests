@@ -393,6 +393,23 @@ test "a mark wins over a citation that's found later" {
   expect summary(queue) == "Psalms 22:1; Psalms 22:1" and queue.work.wording(0) == wording
 }
 
+test "a mark in a list keeps no link in the book or chapter that the list no longer names" {
+  (text, from, to) = each(
+    ("So verses 1 and 4 and 5 and 6 and 1 and 1 and 1 of Psalm 23.", "Psalm 23", "Joel 1"),
+    ("So verses 1 and 4 and 5 and 6 and 1 and 1 and 1 of Psalm 23.", "Psalm 23", "Psalm 22"),
+    ("So Ps. 23, verses 1 and 1 and 1 and 4 and 5 and 6.", "Ps. 23", "Joel 1"),
+    ("So Ps. 23, verses 1 and 1 and 1 and 4 and 5 and 6.", "Ps. 23", "Ps. 22"),
+  )
+  (wording, reading) = each(("verses 1", "Ps. 23:1"), ("4", "Ps. 23:4"), ("5", "verse 5"))
+  var before = confirming(marking(review_of(text), wording, reading))
+  at = before.work.citations.find_where(citation => citation.is_mark()) else panic("it's marked")
+  if each(false, true) { before.decide(at, :reset) }
+  expect restored(encode(before), text).0.entries == before.entries
+
+  (queue, _) = restored(encode(before), text.replace(from, to))
+  expect queue.entries.all(entry => entry.link() is none)
+}
+
 test "a mark outlasts its passage, and the abbreviation in its reading" {
   saved = encode(confirming(marking(review_of("David"), "David", "Ps. 23:1")))
   (queue, stale) = restored(saved.replace("[23,1]", "[23,9]"), "David")
