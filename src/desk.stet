@@ -2,22 +2,25 @@
 import ./abbreviations
 import ./citations
 import ./commentary { Commentary }
+import ./marks { Mark }
 import ./ranking { Candidate }
 import ./references { Reference }
 import ./review { Change, Decision, Entry, Review }
+import ./tokens { Span }
 
-// Where a decision was made, and what it changed.
+// Where the editor was, and what they changed.
 data Undo { at: Size, change: Change }
 
 pub table Refusal | message: Str {
   unreadable      | "Type a book and its numbers, such as John 3:16-18."
   missing         | "That passage isn't in the supplied texts."
   ambiguous       | "That could be in several books. Type the book's title."
+  not_a_reading   | "Type just one citation, such as Ps. 23, verse 5 or ibid."
 }
 
 pub type Desk {
   pub readonly queue: Review,
-  // The citation that's being looked at.
+  // The citation that's being looked at, if there are any.
   pub readonly at: Size = 0,
   pub readonly choices: List<Candidate> = [],
   // None if nothing is proposed, until the editor picks something.
@@ -28,25 +31,24 @@ pub type Desk {
   pub readonly revision: Int = 0,
   history: List<Frozen<Undo>> = [],
 }
-  claim @at < @queue.entries.size
+  claim @at < @queue.entries.size or (@at == 0 and @choices.is_empty())
   // Each choice is what the citation would be linked to now, so none is out of date.
   claim every choice in @choices { @queue.meaning(@at, choice.basis) == choice.target }
   // The history leads to the present review, and nothing has been changed outside it.
-  claim every step in @history { identical(step.change.before.work, @queue.work) }
   claim every at in 1..@history.size {
-    @history[at - 1].change.after == @history[at].change.before.entries
+    identical(@history[at - 1].change.after, @history[at].change.before)
   }
-  claim if @history.last() is some(last) { last.change.after == @queue.entries }
+  claim if @history.last() is some(last) { identical(last.change.after, @queue) }
 
 // Starts at the first citation that's waiting.
 pub fn Desk.new(take queue: Review) -> Desk {
-  require queue.entries.size > 0
-
   first = queue.entries.find_where(entry => entry.is_waiting()) else 0
   var desk = Desk { queue }
   desk.go_to(first)
   desk
 }
+
+pub fn Desk.is_empty(self) -> Bool { @queue.entries.is_empty() }
 
 pub fn Desk.entry(self) -> Entry { @queue.entries[@at] }
 
@@ -133,7 +135,17 @@ fn read_typed(work: Commentary, typed: Str) -> Reference? {
   citations.parse(typed, work.names)
 }
 
+// Whether there's something new to save, and one more step to undo, which leads back to `before`.
+spec fn is_one_step(before: Desk, after: Desk) -> Bool {
+  after.revision > before.revision
+    and after.history.last() is some(last)
+    and identical(after.history[..after.history.size - 1], before.history)
+    and last.at == before.at
+    and identical(last.change.before, before.queue)
+}
+
 pub fn Desk.decide(edit self, decision: Decision) {
+  require not @is_empty()
   claim @queue.entries.size == old @queue.entries.size
   claim if decision is :confirm(basis) {
     @queue.entries[old @at].link() == (old @queue).meaning(old @at, basis)
@@ -144,27 +156,73 @@ pub fn Desk.decide(edit self, decision: Decision) {
   claim if @queue.entries == old @queue.entries {
     identical(@history, old @history)
   } else {
-    @revision > old @revision
-      and @history.last() is some(last)
-      and identical(@history[..@history.size - 1], old @history)
-      and last.at == old @at
-      and last.change.before.entries == old @queue.entries
+    is_one_step(old self, self)
   }
 
-  before = copy @queue
-  @choices.clear()
-  @queue.decide(@at, decision) catch _ { panic("only passages that exist are offered") }
-  if @queue.change_since(before) is some(change) {
-    @history.push(Frozen.of(Undo { at: @at, change }))
-    @revision += 1
-  }
-
-  var reopened = 0
-  for at, entry in @queue.entries {
-    if before.entries[at].status is :confirmed and entry.status is :reopened(_) { reopened += 1 }
-  }
-
+  var next = copy @queue
+  next.decide(@at, decision) catch _ { panic("only passages that exist are offered") }
+  reopened = count_reopened(@queue, next)
+  if next.entries != @queue.entries { @advance(next, @at) }
   if decision is :reset { @go_to(@at) } else { @go_to_next_waiting() }
+  @report(reopened)
+}
+
+// With nothing typed, the marked words are read as they stand.
+pub fn Desk.mark(edit self, span: Span, typed: Str) {
+  reading = typed.trim()
+  if not reading.is_empty() and citations.parse_any(reading, @queue.work.names) is none {
+    fail Refusal.not_a_reading
+  }
+
+  var next = copy @queue
+  at = next.mark(Mark { span, reading })
+  reopened = count_reopened(@queue, next)
+  @advance(next, at)
+  @report(reopened)
+}
+
+pub fn Desk.remove_mark(edit self) {
+  require not @is_empty()
+
+  if not @queue.work.citations[@at].is_mark() {
+    @notice = "Only a mark can be removed. Use x to dismiss a citation that was found."
+    return
+  }
+
+  var next = copy @queue
+  next.remove_mark(@at)
+  reopened = count_reopened(@queue, next)
+
+  // Whatever has taken its place comes next, unless it was the last.
+  @advance(next, if @at == next.entries.size and @at > 0 { @at - 1 } else { @at })
+  @notice = "The mark is removed."
+  @report(reopened)
+}
+
+// Moves on to another review, as one step to undo.
+fn Desk.advance(edit self, take next: Review, at: Size) {
+  require at < next.entries.size or at == 0
+  claim identical(@queue, next) and @at == at and is_one_step(old self, self)
+
+  @history.push(Frozen.of(Undo { at: @at, change: next.change_since(@queue) }))
+  (@queue, @at, @choices, @selected) = (next, at, [], none)
+  @revision += 1
+  @go_to(at)
+}
+
+// Positions shift as marks come and go, so this knows a citation by where it starts.
+fn count_reopened(before: Review, after: Review) -> Int {
+  var reopened = 0
+  for at, entry in after.entries {
+    if entry.status is not :reopened(_) { continue }
+    (origin, _) = marks.overlapped(before.work.citations, after.work.citations[at].span)
+    if before.entries[origin].status is :confirmed { reopened += 1 }
+  }
+
+  reopened
+}
+
+fn Desk.report(edit self, reopened: Int) {
   if reopened > 0 {
     @notice = "That reopened {reopened.with_noun("later citation", "later citations")}."
   }
@@ -172,10 +230,10 @@ pub fn Desk.decide(edit self, decision: Decision) {
 
 pub fn Desk.undo(edit self) {
   claim match (old @history).last() {
-    some(last) => @queue.entries == last.change.before.entries
+    some(last) => identical(@queue, last.change.before)
       and @revision > old @revision
       and identical(@history, (old @history)[..old @history.size - 1])
-    none => @queue.entries == old @queue.entries
+    none => identical(@queue, old @queue)
   }
 
   last = @history.pop() else {
@@ -183,7 +241,7 @@ pub fn Desk.undo(edit self) {
     return
   }
 
-  @choices.clear()
+  (@at, @choices, @selected) = (0, [], none)
   @queue.take_back(last.change)
   @revision += 1
   @go_to(last.at)

@@ -1,4 +1,6 @@
-import ./fixtures { confirmed, label_of, review_of, review_with_list, summary, tangle }
+import ./fixtures {
+  DrawnMark, confirmed, label_of, mark_on, review_of, review_with_list, summary, tangle,
+}
 import ./library
 
 test "confirming moves on to the next citation that's waiting" {
@@ -86,18 +88,72 @@ test "going to a line finds the first citation from there on" {
   expect desk.at == at
 }
 
-type Act = go_to(u8) | choose(u8) | confirm | type_in(Bool) | dismiss | outside | reset | undo
+fn Desk.mark_as(edit self, wording: Str, typed: Str = "") {
+  @mark(mark_on(@queue.work.text, wording).span, typed)
+}
+
+test "a reading has to be one citation, and its mark becomes the current one" {
+  var desk = Desk.new(confirmed("See Jo. 1:1, then the fourth verse, and the next verse."))
+  expect desk.mark_as("the fourth verse", each("banana", "John 1:1, 3")) fails :not_a_reading
+  expect desk.revision == 0
+  desk.mark_as("the fourth verse", " verse 4 ")
+  expect summary(desk.queue) == "John 1:1; John 1:4?; John 1:5!"
+  expect desk.at == 1 and desk.notice == "That reopened 1 later citation."
+}
+
+test "a range is cut in two and put back, and undo restores its link" {
+  var desk = Desk.new(confirmed("Compare John 1:1 to 3:16, and the next verse."))
+  desk.mark_as("3:16", "John 3:16")
+  expect summary(desk.queue) == "John 3:16?; John 3:17"
+  desk.mark_as("John 1:1")
+  expect summary(desk.queue) == "John 1:1?; John 3:16?; John 3:17"
+  desk.remove_mark()
+  expect summary(desk.queue) == "John 3:16?; John 3:17"
+  desk.remove_mark()
+  expect summary(desk.queue) == "John 1:1-3:16?; John 3:17"
+  desk.remove_mark()
+  expect desk.revision == 4 and desk.notice.contains("Use x")
+  for _ in 0..4 { desk.undo() }
+  expect summary(desk.queue) == "John 1:1-3:16; John 3:17"
+}
+
+test "the only citation can be removed, and brought back" {
+  var desk = Desk.new(review_of("The Shepherd Psalm"))
+  desk.mark_as("Psalm", "Ps. 23")
+  desk.confirm()
+  desk.remove_mark()
+  expect desk.is_empty()
+  desk.undo()
+  expect summary(desk.queue) == "Psalms 23:1-6"
+}
+
+type Act =
+  | go_to(u8)
+  | choose(u8)
+  | confirm
+  | type_in(Bool)
+  | dismiss
+  | outside
+  | reset
+  | undo
+  | mark(DrawnMark)
+  | remove_mark
+
+// All that an editor can change.
+fn Desk.contents(self) -> (List<Entry>, List<Frozen<citations.Citation>>) {
+  (@queue.entries, @queue.work.citations)
+}
 
 test "undo goes back through every review that there has been" (
   is_confirmed: Bool,
   acts: List<Act>,
 ) {
   start = if is_confirmed { confirmed(tangle.replace("Sir.", "Job")) } else { review_of(tangle) }
-  var desk = Desk.new(start), past = List<(Size, List<Entry>)>()
+  var desk = Desk.new(start), past = List<Desk>()
   for act in acts.first_items(40) {
-    (at, before, revision) = (desk.at, copy desk.queue.entries, desk.revision)
+    before = copy desk
     match act {
-      :go_to(position) => desk.go_to(position % before.size)
+      :go_to(position) => desk.go_to(position % desk.queue.entries.size)
       :choose(position) => desk.select(position % 4)
       :confirm => desk.confirm()
       :type_in(is_joel) => desk.confirm_typed(if is_joel { "Joel 1:2" } else { "John 1:1" })
@@ -105,18 +161,31 @@ test "undo goes back through every review that there has been" (
       :outside => desk.decide(:mark_outside)
       :reset => desk.decide(:reset)
       :undo => desk.undo()
+      :mark(drawn) => {
+        mark = drawn.in_text(desk.queue.work)
+        desk.mark(mark.span, mark.reading)
+      }
+      :remove_mark => desk.remove_mark()
+    }
+
+    // Marking is a step even if it only repeats a mark.
+    is_step = if act is :undo {
+      not past.is_empty()
+    } else {
+      act is :mark(_) or desk.contents() != before.contents()
     }
 
     if act is :undo {
-      expect (desk.at, desk.queue.entries) == (past.pop() else (at, before))
-    } else if desk.queue.entries != before {
-      past.push((at, before))
+      expected = past.pop() else before
+      expect (desk.at, desk.contents()) == (expected.at, expected.contents())
+    } else if is_step {
+      past.push(before)
     }
 
     // Otherwise the change wouldn't be saved.
-    expect (desk.revision > revision) == (desk.queue.entries != before)
+    expect (desk.revision > before.revision) == is_step
   }
 
   for _ in past { desk.undo() }
-  expect desk.queue.entries == start.entries
+  expect desk.contents() == (start.entries, start.work.citations)
 }

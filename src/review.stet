@@ -196,39 +196,55 @@ fn count_since_change(count: Int, entry: Entry, next: Entry) -> Int {
   if next.status is :dismissed { count } else { count + 1 }
 }
 
-// The entries in which two reviews differ, as they were in the earlier one.
+// What it takes to make an earlier review from a later one.
 pub type Change {
+  work: Frozen<Commentary>,
+  // This many entries are lined up from the start, and the rest from the end. So a citation that
+  // comes or goes doesn't make all those after it differ.
+  leading: Size,
+  // The entries that differ, as they were in the earlier one.
   entries: List<(Size, Entry)>,
   pub readonly before: ProofOnly<Review>,
-  pub readonly after: ProofOnly<List<Entry>>,
+  pub readonly after: ProofOnly<Review>,
 }
-  claim @before.entries.size == @after.size
+  claim identical(@work, @before.work)
   claim every item in @entries { @before.entries.get(item.0) == item.1 }
-  claim every at in 0..@after.size {
-    @after[at] == @before.entries[at] or any item in @entries { item.0 == at }
+  claim every at in 0..@before.entries.size {
+    lined_up(@after.entries, @leading, @before.entries.size, at) == @before.entries[at]
+      or any item in @entries { item.0 == at }
   }
 
-pub fn Review.change_since(self, before: Review) -> Change? {
-  proved require before.entries.size == @entries.size
-  claim (result is none) == (@entries == before.entries)
-  claim if result is some(change) {
-    identical(change.before, before) and change.after == @entries
-  }
+// The entry that's in line with this position of a list of `size` entries.
+fn lined_up(entries: [Entry], leading: Size, size: Size, at: Size) -> Entry? {
+  entries.get(if at < leading { at } else { at + entries.size - size })
+}
 
-  var entries = List<(Size, Entry)>()
+pub fn Review.change_since(self, before: Review) -> Change {
+  claim identical(result.before, before) and identical(result.after, self)
+
+  size = before.entries.size
+  var leading: Size = 0, entries = List<(Size, Entry)>()
+  while leading < size and @entries.get(leading) == before.entries[leading] { leading += 1 }
   for at, entry in before.entries {
-    if entry != @entries[at] { entries.push((at, entry)) }
+    if lined_up(@entries, leading, size, at) != entry { entries.push((at, entry)) }
   }
 
-  if entries.is_empty() { return none }
-  Change { entries, before: proof_only(before), after: proof_only(@entries) }
+  Change {
+    work: before.work,
+    leading,
+    entries,
+    before: proof_only(before),
+    after: proof_only(self),
+  }
 }
 
 pub fn Review.take_back(edit self, change: Change) {
-  proved require identical(change.before.work, @work) and change.after == @entries
-  claim identical(@work, old @work) and @entries == change.before.entries
+  proved require identical(change.after, self)
+  claim identical(self, change.before)
 
-  var entries = copy @entries
+  size = change.work.citations.size
+  var entries =
+    List.filled_by(size, at => lined_up(@entries, change.leading, size, at) else Entry {})
   for done, (at, entry) in change.entries {
     invariant every other in 0..entries.size {
       entries[other] == change.before.entries[other]
@@ -238,7 +254,7 @@ pub fn Review.take_back(edit self, change: Change) {
     entries[at] = entry
   }
 
-  @entries = entries
+  self = Review { work: change.work, entries }
 }
 
 // Here and below, `before` has the entries of all the citations before the one in question.
