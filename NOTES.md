@@ -6,8 +6,8 @@
 - **Does rule 10 cover a mark that replaces an item of a list?** Taken as yes, though the ticket ties
   a mark to just four words on each side. If the list's first item or book is edited, the mark
   stays, but its link and the rest of the list's are reopened.
-- **Does punctuation count in a search?** Taken as only where it's typed between two words. So
-  "3 16" finds "3:16", but "3:16" doesn't find "3, 16". Accents don't count.
+- **Do punctuation and accents count in a search?** Taken as no, since it matches words. So "16-17"
+  finds "16–17", but "3:16" also finds "3, 16".
 
 ## Rules that must always hold
 1. Every link points to a passage that exists in the supplied texts.

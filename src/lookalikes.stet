@@ -1,7 +1,6 @@
 // Finds all the words that a mark could be taken for. Unlike a found citation's twins, nothing else
 // picks them out, and one that's overlooked could be given the mark after an edit.
 import extra/multi_search
-import ./citations
 import ./sites { Site }
 import ./tokens { Span }
 import ./words
@@ -26,8 +25,7 @@ pub fn find(text: Str, marked: [Site]) -> List<Span> {
   }
 
   respaced(text, follow(clues.keys(), unspaced(text))).filter(span => {
-    words.is_whole(text, span)
-      and citations.paragraphs(text[span.start..span.end]).size == 1
+    words.can_be_marked(text, span)
       and sides(sites.site_of(text, span)).any(side => wanted.has(side))
   })
 }

@@ -1,4 +1,5 @@
 import ./fixtures { mark_on }
+import ./citations
 
 // The lines that have a lookalike of the first "Shepherd Psalm".
 fn lines_of(text: Str) -> List<Int> {
@@ -45,7 +46,7 @@ test "the lookalikes are those that trying every run of words finds" (
   for paragraph in citations.paragraphs(text) {
     for start in paragraph.start..paragraph.end {
       for end in start..=paragraph.end {
-        if words.is_whole(text, Span { start, end }) { runs.push(Span { start, end }) }
+        if words.can_be_marked(text, Span { start, end }) { runs.push(Span { start, end }) }
       }
     }
   }

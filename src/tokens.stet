@@ -55,7 +55,7 @@ pub fn kind_of(char: Char) -> Kind {
 }
 
 // Unlike text_search.fold, this handles polytonic Greek and pointed Hebrew.
-fn fold(word: Str) -> Text {
+pub fn fold(word: Str) -> Text {
   if word.is_ascii() { return word.lower_ascii() }
 
   var key = ""
