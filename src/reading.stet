@@ -37,7 +37,7 @@ pub fn draw_commentary(edit frame: Frame, work: Commentary, at: Size, antecedent
 }
 
 // Turns the line breaks within a paragraph into spaces, and leaves every byte in its position.
-fn unwrapped(text: Str) -> Text {
+pub fn unwrapped(text: Str) -> Text {
   spaced = text.replace("\r", " ").replace("\t", " ")
   lines = spaced.split('\n').list()
   var out = ""
