@@ -21,7 +21,7 @@ pub type Commentary {
   pub readonly outline: Frozen<Outline>,
   // None is blank.
   pub readonly paragraphs: Frozen<List<Span>>,
-  line_starts: Frozen<List<Size>>,
+  pub readonly line_starts: Frozen<List<Size>>,
   // What's known of the found citations' quotations. Any other is looked up when it's needed.
   quotations: Frozen<Map<Span, Quotation>>,
   searches: Frozen<Map<Span, List<Passage>>>,
