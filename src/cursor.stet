@@ -5,13 +5,15 @@ import ./tokens { Span }
 import ./words
 
 pub type Cursor {
-  work: Frozen<Commentary>,
+  pub readonly work: Frozen<Commentary>,
   pub readonly layout: Layout,
   pub readonly word: Span,
   // The selection's other end, if one has been started. It's in the same paragraph.
   anchor: Span? = none,
   // The column that moves up and down aim for, so that short rows don't pull the cursor aside.
   goal: Size? = none,
+  // Why the last search selected nothing, until the cursor moves.
+  pub readonly notice: Text = "",
 }
 
 // Starts on the first word from this offset.
@@ -41,7 +43,7 @@ pub fn Cursor.drop_selection(edit self) { @anchor = none }
 
 // A selection stops at the ends of its paragraph.
 fn Cursor.go_to(edit self, word: Span) {
-  (@word, @goal) = (word, none)
+  (@word, @goal, @notice) = (word, none, "")
   paragraph = @work.paragraph_at(@anchor?.start else return)
   if word.start < paragraph.start { @word = word_from(@work.text, paragraph.start) }
   if word.end > paragraph.end { @word = word_before(@work.text, paragraph.end) }
@@ -88,10 +90,18 @@ fn word_at_column(text: Str, row: Row, column: Size) -> Span {
   word
 }
 
-// Selects the next place that has these words. It returns false, and stays put, if there's none.
-pub fn Cursor.search(edit self, typed: Str) -> Bool {
-  found = words.search(@work.text, typed, @word) else return false
+// Selects the next place that has these words.
+pub fn Cursor.search(edit self, typed: Str) {
+  found = words.search(@work.text, typed, @word) else {
+    @notice = if typed.is_empty() {
+      "There's no search to repeat."
+    } else {
+      "No match for “{typed}”."
+    }
+
+    return
+  }
+
   @anchor = word_from(@work.text, found.start)
   @go_to(word_before(@work.text, found.end))
-  true
 }

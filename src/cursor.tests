@@ -34,12 +34,15 @@ test "moving by rows keeps to a column, and passes over rows in which no word st
 
 test "a selection extends either way, as far as its paragraph does" {
   var cursor = cursor_in("Title\n\n(One two,\nthree.)\n\nEnd")
-  expect cursor.search("two") and not cursor.search("four") and cursor.selected() == "two"
+  cursor.search("two")
+  cursor.search("four")
+  expect cursor.selected() == "two" and cursor.notice == "No match for “four”."
   cursor.go_to_end()
   expect cursor.selected() == "two,\nthree"
   cursor.go_to_start()
   expect cursor.selected() == "One two"
-  expect cursor.search("end") and cursor.selected() == "End"
+  cursor.search("end")
+  expect cursor.selected() == "End" and cursor.notice == ""
 }
 
 const pieces = [
@@ -75,8 +78,9 @@ test "after any moves, the selection is whole words of one paragraph" (
       :rows(count, width) => cursor.go_down(count % 4, width % 12 + 1)
       :select => cursor.start_selection()
       :drop => cursor.drop_selection()
-      :search(choice) => if not cursor.search(pieces[choice % pieces.size]) {
-        expect cursor.word.start == before
+      :search(choice) => {
+        cursor.search(pieces[choice % pieces.size])
+        expect cursor.notice == "" or cursor.word.start == before
       }
     }
 

@@ -1,10 +1,12 @@
 // The boxes that open over the review.
 import extra/term_ui as ui
+import ./cursor { Cursor }
 import ./desk { Desk }
 
 pub table Kind | title: Str {
   target       | "Which passage is meant?"
   line         | "Go to a line of the commentary"
+  search       | "Search for words"
   help         | "Keys"
 }
 
@@ -17,6 +19,7 @@ const keys = [
   ("o", "it cites something outside the texts"),
   ("x", "dismiss it, since it isn't a citation"),
   ("r", "return it to the queue undecided"),
+  ("m", "read the commentary, and mark words"),
   ("u", "undo"),
   ("← → h l", "previous or next citation"),
   ("Home End", "first or last citation"),
@@ -27,13 +30,20 @@ const keys = [
   ("q", "quit"),
 ]
 
-// Returns true once the dialog should close.
-pub fn show(edit dialog: Dialog, edit editor: Desk) -> Bool {
+// Returns true once the dialog should close. There's a cursor while the commentary is being read.
+pub fn show(
+  edit dialog: Dialog,
+  edit editor: Desk,
+  edit cursor: Cursor?,
+  edit last_search: Text,
+) -> Bool {
   var is_done = false
   ui.dialog("dialog", dialog.kind.title, width: :fixed(58), () => {
     is_done = match dialog.kind {
       :target => ask_for_target(edit dialog, edit editor)
-      :line => ask_for_line(edit dialog, edit editor)
+      :line => ask_for_line(edit dialog, edit editor, edit cursor)
+      :search =>
+        edit cursor is some(open) and ask_for_words(edit dialog, edit open, edit last_search)
       :help => list_keys()
     }
 
@@ -57,14 +67,21 @@ fn ask_for_target(edit dialog: Dialog, edit editor: Desk) -> Bool {
   true
 }
 
-fn ask_for_line(edit dialog: Dialog, edit editor: Desk) -> Bool {
+fn ask_for_line(edit dialog: Dialog, edit editor: Desk, edit cursor: Cursor?) -> Bool {
   if not ui.text_input("line", edit dialog.typed) { return false }
   line = dialog.typed.trim().to_int() else {
     dialog.problem = "Type the number of a line."
     return false
   }
 
-  editor.go_to_line(line)
+  if edit cursor is some(open) { open.go_to_line(line) } else { editor.go_to_line(line) }
+  true
+}
+
+fn ask_for_words(edit dialog: Dialog, edit cursor: Cursor, edit last_search: Text) -> Bool {
+  if not ui.text_input("words", edit dialog.typed, placeholder: last_search) { return false }
+  if not dialog.typed.is_blank() { last_search = dialog.typed.trim() }
+  cursor.search(last_search)
   true
 }
 

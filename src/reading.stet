@@ -79,6 +79,6 @@ fn verse_runs(verse: Verse, quoted: Set<Text>, is_cited: Bool) -> List<Run> {
   runs
 }
 
-fn marked(span: Span, style: Style) -> StyledRange {
+pub fn marked(span: Span, style: Style) -> StyledRange {
   StyledRange { start: span.start, end: span.end, style }
 }

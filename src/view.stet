@@ -1,8 +1,10 @@
 // What the screen shows, and what each key does.
 import extra/term_ui as ui
 import extra/tui { Run, Style }
+import ./cursor { Cursor }
 import ./desk { Desk }
 import ./dialogs { Dialog }
+import ./page
 import ./ranking { Candidate }
 import ./reading
 import ./review { Review, Status }
@@ -11,6 +13,9 @@ const muted = Style { dim: true }
 
 pub data Screen {
   desk: Desk,
+  // While there's one, the whole commentary is shown in place of the queue.
+  cursor: Cursor? = none,
+  last_search: Text = "",
   dialog: Dialog? = none,
   warning: Text? = none,
   // The caller quits, since it knows whether the work is saved.
@@ -27,14 +32,45 @@ table status_look(status: Status) -> (Str, Str, tui.Color) {
 }
 
 pub fn show(edit screen: Screen) {
+  ui.label(progress(screen.desk.queue), style: Style { bold: true })
+  if screen.cursor is none { show_queue(edit screen) } else { show_page(edit screen) }
+  if ui.is_pressed(:char('g')) { screen.dialog = Dialog { kind: :line } }
+  if ui.is_pressed(:char('q'), help: "quit") { screen.wants_to_quit = true }
+  if screen.warning is some(warning) { ui.text(warning, style: Style { color: :red, bold: true }) }
+  ui.key_help()
+
+  if edit screen.dialog is some(dialog)
+      and dialogs.show(edit dialog, edit screen.desk, edit screen.cursor, edit screen.last_search) {
+    screen.dialog = none
+  }
+}
+
+fn show_page(edit screen: Screen) {
+  edit cursor = screen.cursor else return
+  page.show(edit cursor)
+  ui.label(cursor.notice, style: Style { color: :yellow })
+  ui.label("← → word  ↑ ↓ row  PgUp PgDn page  Home End first or last word  g line", style: muted)
+
+  if ui.is_pressed(:char(' '), help: "select") { cursor.start_selection() }
+  if ui.is_pressed(:char('/'), help: "search") { screen.dialog = Dialog { kind: :search } }
+  if cursor.is_selecting() {
+    if ui.is_pressed(:escape, help: "unselect") { cursor.drop_selection() }
+  } else if ui.is_pressed(:escape, help: "back") {
+    screen.cursor = none
+  }
+}
+
+fn show_queue(edit screen: Screen) {
   // These come first, so that the arrows go to them and not to a list.
   handle_keys(edit screen.desk)
   if ui.is_pressed(:char('e'), help: "type one") { screen.dialog = Dialog { kind: :target } }
-  if ui.is_pressed(:char('g')) { screen.dialog = Dialog { kind: :line } }
-  if ui.is_pressed(:char('?'), help: "keys") { screen.dialog = Dialog { kind: :help } }
-  if ui.is_pressed(:char('q'), help: "quit") { screen.wants_to_quit = true }
+  if ui.is_pressed(:char('m'), help: "mark") {
+    work = screen.desk.queue.work
+    screen.cursor = Cursor(work, work.citations[screen.desk.at].span.start)
+  }
 
-  ui.label(progress(screen.desk.queue), style: Style { bold: true })
+  if ui.is_pressed(:char('?'), help: "keys") { screen.dialog = Dialog { kind: :help } }
+
   ui.row(height: :fill, () => {
     commentary_panel(screen.desk)
     passage_panel(screen.desk)
@@ -46,12 +82,6 @@ pub fn show(edit screen: Screen) {
   })
 
   ui.label(status_line(screen.desk), style: Style { color: :yellow })
-  if screen.warning is some(warning) { ui.text(warning, style: Style { color: :red, bold: true }) }
-  ui.key_help()
-
-  if edit screen.dialog is some(dialog) and dialogs.show(edit dialog, edit screen.desk) {
-    screen.dialog = none
-  }
 }
 
 fn handle_keys(edit editor: Desk) {

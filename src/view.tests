@@ -154,7 +154,11 @@ test "Enter confirms the target that's on the screen, whatever came before" (
     }
 
     _ = render(edit session, edit screen)
-    if screen.dialog is not none { session.send_event(:key(:escape, :plain)) }
+    while screen.dialog is not none or screen.cursor is not none {
+      session.send_event(:key(:escape, :plain))
+      _ = render(edit session, edit screen)
+    }
+
     check_enter(frame_of(edit session, edit screen), session, screen)
   }
 }
@@ -187,4 +191,55 @@ test "at any citation, the page keys change nothing, and a click selects the tar
     _ = render(edit session, edit screen)
     expect (screen.desk.at, screen.desk.selected) == (at, some(position))
   }
+}
+
+const up = "\x1b[A"
+const right = "\x1b[C"
+const left = "\x1b[D"
+const escape = "\x1b"
+
+fn frame_after(keys: Str, text: Str) -> tui.Frame {
+  var screen = Screen { desk: Desk.new(review_of(text)) }, session = ui.Session.new((80, 24))
+  session.send_keys(keys, uses_alt: false)
+  frame_of(edit session, edit screen)
+}
+
+fn selected_by(keys: Str, text: Str = chain) -> Text {
+  ui.highlighted_text(frame_after(keys, text)).trim()
+}
+
+test "m opens the commentary at the current citation, and the citations stand out" {
+  expect selected_by("m") == "Jo" and selected_by("lm") == "the"
+  underlined =
+    frame_after("m{left}", chain).runs().flat_map(row => row.filter(run => run.style.underline))
+  expect underlined.map(run => run.text) == ["Jo. 1:3", "the next verse", "Gen. 1:1"]
+}
+
+test "the keys that move through the commentary" {
+  // Each line fills a row.
+  text = List.filled_by(100, at => "a{at + 1} b{at + 1} {"x".repeat(68)}").join("\n") + " ibid."
+  (keys, word) = each(
+    ("{right}", "b1"),
+    ("{right}{down}{down}{up}", "b2"),
+    ("{page_down}", "a19"),
+    ("g50\r{page_up}", "a32"),
+    ("\x1b[F", "ibid"),
+  )
+  expect selected_by("m\x1b[H{keys}", text) == word
+}
+
+test "Space selects, and Esc backs out a step at a time" {
+  expect selected_by("m {right}{right}") == "Jo. 1:3"
+  expect selected_by("m {right}{left}{left}") == "in Jo"
+  expect selected_by("m {right}/x{escape}") == "Jo. 1"
+  expect selected_by("m {right}{escape}") == "1"
+  expect typing("\rm {right}xodur{escape}{escape}") == typing("\r")
+}
+
+test "a search selects its words, is repeated if it's left empty, and says if there's no match" {
+  expect selected_by("m/AND  in\r") == "and in"
+  expect selected_by("m/and in\r/\r{right}") == "and in Gen"
+  expect selected_by("m/told\r{escape}{escape}m/\r") == "told"
+  expect typing("m/banana\r").1.contains("No match for “banana”.")
+  expect typing("m/\r").1.contains("no search to repeat")
 }
