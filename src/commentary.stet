@@ -6,7 +6,7 @@ import ./library { Library, Passage, is_supplied }
 import ./marks { Mark, Splice }
 import ./quotes
 import ./sites { Outline, Site }
-import ./tokens { Span }
+import ./tokens { Span, single_spaced }
 
 // No method changes a Commentary, and no other module can. Marking makes another, which shares all
 // that's frozen.
@@ -155,13 +155,13 @@ pub fn Commentary.site(self, at: Size) -> Site { sites.site_of(@text, @citations
 
 // With single spaces. It's empty unless the citation begins a list whose chapter or book is last.
 pub fn Commentary.chapter_words(self, at: Size) -> Text {
-  @words_at(@citations[at].chapter_words).words().list().join(" ")
+  single_spaced(@words_at(@citations[at].chapter_words))
 }
 
 // The wording and chapter words of the citation's first item. It's empty if that's none.
 pub fn Commentary.list_words(self, at: Size) -> Text {
   first = @found[@citations[at].first_item else return ""]
-  "{@words_at(first.span)} {@words_at(first.chapter_words)}".words().list().join(" ")
+  single_spaced("{@words_at(first.span)} {@words_at(first.chapter_words)}")
 }
 
 pub fn Commentary.quoted_words(self, at: Size) -> Str { @words_at(@citations[at].quote) }

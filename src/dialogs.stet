@@ -2,15 +2,21 @@
 import extra/term_ui as ui
 import ./cursor { Cursor }
 import ./desk { Desk }
+import ./marks
+import ./tokens { single_spaced }
 
 pub table Kind | title: Str {
   target       | "Which passage is meant?"
   line         | "Go to a line of the commentary"
   search       | "Search for words"
+  reading      | "What should these words be read as?"
   help         | "Keys"
 }
 
 pub data Dialog { kind: Kind, typed: Text = "", problem: Text = "" }
+
+// A longer list scrolls, so that the question and a refusal still fit in 24 rows.
+const replaced_rows = 16
 
 const keys = [
   ("↑ ↓ k j 1-9", "choose a target"),
@@ -20,6 +26,7 @@ const keys = [
   ("x", "dismiss it, since it isn't a citation"),
   ("r", "return it to the queue undecided"),
   ("m", "read the commentary, and mark words"),
+  ("d", "remove this mark"),
   ("u", "undo"),
   ("← → h l", "previous or next citation"),
   ("Home End", "first or last citation"),
@@ -44,6 +51,7 @@ pub fn show(
       :line => ask_for_line(edit dialog, edit editor, edit cursor)
       :search =>
         edit cursor is some(open) and ask_for_words(edit dialog, edit open, edit last_search)
+      :reading => ask_for_reading(edit dialog, edit editor, edit cursor)
       :help => list_keys()
     }
 
@@ -82,6 +90,37 @@ fn ask_for_words(edit dialog: Dialog, edit cursor: Cursor, edit last_search: Tex
   if not ui.text_input("words", edit dialog.typed, placeholder: last_search) { return false }
   if not dialog.typed.is_blank() { last_search = dialog.typed.trim() }
   cursor.search(last_search)
+  true
+}
+
+// Once the words are marked, it's back to the queue.
+fn ask_for_reading(edit dialog: Dialog, edit editor: Desk, edit cursor: Cursor?) -> Bool {
+  span = cursor?.selection() else return true
+  work = editor.queue.work
+  ui.label(single_spaced(work.text[span.start..span.end]), style: ui.theme().focus)
+  (from, end) = marks.overlapped(work.citations, span)
+  if from < end {
+    ui.label(
+      "This replaces {(end - from).with_noun("citation", "citations")}, and any decisions go:"
+    )
+    ui.scroll_list(
+      "replaced",
+      end - from,
+      takes_focus: false,
+      height: :fixed(min(end - from, replaced_rows)),
+      index => { ui.label("· {single_spaced(work.wording(from + index))}") },
+    )
+  }
+
+  hint = "one citation, or nothing to read them as they stand"
+  if not ui.text_input("reading", edit dialog.typed, placeholder: hint) { return false }
+
+  editor.mark(span, dialog.typed) catch refusal {
+    dialog.problem = refusal.message
+    return false
+  }
+
+  cursor = none
   true
 }
 

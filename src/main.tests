@@ -227,3 +227,48 @@ fn files_in_out() -> Map<Text, List<u8>> {
 
   found
 }
+
+test "a marked citation is linked by its own words, until those around it change" with scenarios {
+  text = "For all of this see John 1:1. David sings so in the Shepherd Psalm, and in verse 4 he is "
+    + "unafraid. See Gen. 1:1 and the next verse."
+  marking = "m/shepherd psalm\r\rPs. 23\r"
+  with_files(() => {
+    write_file("in/prose", text)
+    sitting("\r\r\r\r{marking}u")
+    expect linked() == "John 1:1; John 1:4; Genesis 1:1; Genesis 1:2"
+
+    program = start()
+    press(program, marking, "5 citations: 3 linked, 2 waiting (1 reopened)")
+    for part in ["Citation 2 of 5", "· Shepherd Psalm → Psalms 23:1-6", "! verse 4 → Psalms 23:4"] {
+      expect shown(program).contains(part)
+    }
+
+    program.type_text("\r\rq")
+    expect program.wait_for_exit(5s) == 0
+    expect read_file("out/links.csv")?.contains("1,52,66,Shepherd Psalm,Psalms 23:1-6,") == true
+    for name in ["links.csv", "index.txt"] {
+      expect read_file("out/{name}")?.contains("Ps. 23") == false
+    }
+
+    write_file("in/prose", "Preface.\n\n{text}")
+    sitting("")
+    expect read_file("out/links.csv")?.count("\n3,") == 5
+
+    write_file("in/prose", "Preface.\n\n{text.replace("the Shepherd", "his Shepherd")}")
+    expect refusal().contains("once on line 3: the commentary has changed around this mark")
+    press(start_command("{arguments} --drop-stale", has_terminal: true), "", "! verse 4 → John 1:4")
+    expect linked() == "John 1:1; Genesis 1:1; Genesis 1:2"
+  })
+}
+
+test "a marked back reference stays in its chain in a later sitting" with scenarios {
+  with_files(() => {
+    write_file("in/prose", "See Jo. 1:1, then the fourth verse, and the next verse.")
+    sitting("m/the fourth verse\r\rverse 4\r\r\r\r")
+    expect linked() == "John 1:1; John 1:4; John 1:5"
+    sitting("2\r")
+    expect linked() == "Joel 1:1"
+    sitting("\r\r")
+    expect linked() == "Joel 1:1; Joel 1:4; Joel 1:5"
+  })
+}

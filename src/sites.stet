@@ -6,7 +6,7 @@
 import xxh
 import ./citations
 import ./pairing { Stretch }
-import ./tokens { Span }
+import ./tokens { Span, single_spaced }
 
 const surrounding_words = 4
 
@@ -64,7 +64,7 @@ pub fn site_of(text: Str, span: Span) -> Site {
   after = text[span.end..].first_bytes(surrounding_bytes).words().list()
   Site {
     before: before.last_items(surrounding_words).join(" "),
-    wording: text[span.start..span.end].words().list().join(" "),
+    wording: single_spaced(text[span.start..span.end]),
     after: after.first_items(surrounding_words).join(" "),
   }
 }

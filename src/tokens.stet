@@ -66,6 +66,8 @@ pub fn fold(word: Str) -> Text {
   key
 }
 
+pub fn single_spaced(text: Str) -> Text { text.words().list().join(" ") }
+
 // Whether there's a token at this position, and it has one of these keys.
 pub fn is_one_of(tokens: [Token], at: Int, keys: [Str]) -> Bool {
   tokens.get(at) is some(token) and keys.any(key => key == token.key)

@@ -53,6 +53,7 @@ fn show_page(edit screen: Screen) {
 
   if ui.is_pressed(:char(' '), help: "select") { cursor.start_selection() }
   if ui.is_pressed(:char('/'), help: "search") { screen.dialog = Dialog { kind: :search } }
+  if ui.is_pressed(:enter, help: "mark") { screen.dialog = Dialog { kind: :reading } }
   if cursor.is_selecting() {
     if ui.is_pressed(:escape, help: "unselect") { cursor.drop_selection() }
   } else if ui.is_pressed(:escape, help: "back") {
@@ -81,6 +82,10 @@ fn show_queue(edit screen: Screen) {
     targets_panel(edit screen.desk)
   })
 
+  if screen.desk.queue.work.citations[screen.desk.at].reading is some(typed) {
+    ui.label(mark_line(typed), style: Style { color: :cyan })
+  }
+
   ui.label(status_line(screen.desk), style: Style { color: :yellow })
 }
 
@@ -89,6 +94,7 @@ fn handle_keys(edit editor: Desk) {
   if ui.is_pressed(:char('x'), help: "dismiss") { editor.decide(:dismiss) }
   if ui.is_pressed(:char('o'), help: "outside") { editor.decide(:mark_outside) }
   if ui.is_pressed(:char('r')) { editor.decide(:reset) }
+  if ui.is_pressed(:char('d')) { editor.remove_mark() }
   if ui.is_pressed(:char('u'), help: "undo") { editor.undo() }
 
   if ui.is_pressed(:up) or ui.is_pressed(:char('k')) { editor.move_selection(-1) }
@@ -218,6 +224,10 @@ fn reasons(editor: Desk, candidate: Candidate) -> List<Text> {
   }
 }
 
+fn mark_line(typed: Str) -> Text {
+  "Marked, and read as {if typed.is_empty() { "it stands" } else { "“{typed}”" }}. Press d to remove the mark."
+}
+
 fn status_line(editor: Desk) -> Text {
   work = editor.queue.work
   var parts = List<Text>()
@@ -229,6 +239,8 @@ fn status_line(editor: Desk) -> Text {
     } else if meanings.books.is_empty() {
       parts.push("That name isn't in the abbreviation list.")
     }
+  } else if work.citations[editor.at].reference is :unread {
+    parts.push("Only a quotation can give this a proposal.")
   } else if editor.entry().status is :open and editor.entry().target is none {
     parts.push("The previous citation doesn't lead to any supplied passage.")
   }

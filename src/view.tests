@@ -243,3 +243,40 @@ test "a search selects its words, is repeated if it's left empty, and says if th
   expect typing("m/banana\r").1.contains("No match for “banana”.")
   expect typing("m/\r").1.contains("no search to repeat")
 }
+
+const backspace = "\x7f"
+
+test "a reading that's refused can be typed again, and the screen shows the one that's taken" {
+  text = "See Jo. 1:1, then the fourth verse, and the next verse."
+  wrong = each("banana", "John 1:1, 3")
+  keys = "m/the fourth verse\r\r{wrong}\r"
+  (before, question) = typing(keys, text)
+  expect before == "John 1:1?; John 1:2?" and question.contains("Type just one citation")
+  expect typing(keys + escape.repeat(3), text) == typing("", text)
+
+  (queue, shown) = typing("{keys}{backspace.repeat(wrong.size)}verse 4\r", text)
+  expect queue == "John 1:1?; John 1:4?; John 1:5?" and shown.contains("Citation 2 of 3")
+  expect shown.contains("Marked, and read as “verse 4”.")
+}
+
+test "words with no reading have no target, and d removes only a mark" {
+  text = "See John 1:1. Augustine agrees (Confessions x. 27), and ibid. he weeps."
+  keys = "\r\rm{left}{left} {left}{left}\r\r"
+  expect typing(keys, text).0 == "John 1:1; nothing?; nothing!"
+  expect typing(keys, text).1.contains("· Confessions x. 27 → no target")
+  expect typing("{keys}o", text).0 == "John 1:1; outside; nothing!"
+  expect typing("{keys}ohd", text).0 == "John 1:1; John 1:1!"
+  (queue, shown) = typing("{keys}ohdhd", text)
+  expect queue == "John 1:1; John 1:1!" and shown.contains("Use x to dismiss")
+}
+
+test "the question names what the mark would replace" {
+  shown = typing("m/3 and in the next\r\r").1
+  expect shown.contains("· Jo. 1:3") and shown.contains("· the next verse")
+  expect not shown.contains("· Gen") and not typing("m{left}\r").1.contains("replaces")
+
+  (text, keys) = ("ibid., ".repeat(29) + "Jo. 1:1", "m \x1b[F\r")
+  expect typing(keys, text).1.contains("replaces 30 citations")
+  expect typing(keys + page_down, text).1.contains("· Jo. 1:1")
+  expect typing("{keys}banana\r", text).1.contains("Type just one citation")
+}
