@@ -3,6 +3,7 @@ import io
 import ./abbreviations
 import ./commentary { Commentary }
 import ./library { Library }
+import ./words
 
 pub data Inputs { commentary: Path, texts: List<Path>, abbreviations: Path }
 
@@ -27,8 +28,8 @@ pub fn Inputs.load(self) -> Commentary {
   }
 
   work = Commentary.new(io.read_text(@commentary), texts, names)
-  if work.citations.is_empty() {
-    fail Failure { message: "found no citations in {@commentary.display()}" }
+  if words.first_from(work.text, 0) is none {
+    fail Failure { message: "found no citations, and no words to mark, in {@commentary.display()}" }
   }
 
   work

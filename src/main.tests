@@ -51,7 +51,7 @@ test "an input that can't be used is named" with scenarios {
     expect refusal().contains("can't use the terminal")
     expect refusal("{arguments} --texts lost").contains("no such file")
     expect refusal("{arguments} --texts in/texts").contains("line 2: that verse was already given")
-    write_file("in/prose", "Nothing is cited.")
+    write_file("in/prose", each("", "* * *\n"))
     expect refusal().contains("found no citations")
     write_file("in/list", "Jo. John")
     expect refusal().contains("line 1: expected a line such as")
@@ -270,5 +270,24 @@ test "a marked back reference stays in its chain in a later sitting" with scenar
     expect linked() == "Joel 1:1"
     sitting("\r\r")
     expect linked() == "Joel 1:1; Joel 1:4; Joel 1:5"
+  })
+}
+
+test "a commentary with no citations opens for reading, and its marks are saved" with scenarios {
+  sentence = "As it is written in the Shepherd Psalm and so we all believe."
+  (david, prayer) = ("{sentence} Thus far David.", "{sentence} Let us pray.")
+  with_files(() => {
+    write_file("in/prose", "{david}\n\n{prayer}")
+    sitting("")
+    sitting("/shepherd psalm\r/\r\rPs. 23\r")
+
+    write_file("in/prose", david)
+    expect refusal().contains("once on line 3: the commentary has changed around this mark")
+
+    write_file("in/prose", "{prayer}\n\n{david}")
+    program = start_command(arguments, has_terminal: true)
+    for part in ["1 citation: 0 linked", "Commentary, line 1", "· Shepherd Psalm → Psalms 23:1-6"] {
+      press(program, "", part)
+    }
   })
 }

@@ -32,6 +32,11 @@ table status_look(status: Status) -> (Str, Str, tui.Color) {
 }
 
 pub fn show(edit screen: Screen) {
+  // With no citations there's no queue, and only the commentary to read.
+  if screen.desk.is_empty() and screen.cursor is none {
+    screen.cursor = Cursor(screen.desk.queue.work, 0)
+  }
+
   ui.label(progress(screen.desk.queue), style: Style { bold: true })
   if screen.cursor is none { show_queue(edit screen) } else { show_page(edit screen) }
   if ui.is_pressed(:char('g')) { screen.dialog = Dialog { kind: :line } }
@@ -56,18 +61,26 @@ fn show_page(edit screen: Screen) {
   if ui.is_pressed(:enter, help: "mark") { screen.dialog = Dialog { kind: :reading } }
   if cursor.is_selecting() {
     if ui.is_pressed(:escape, help: "unselect") { cursor.drop_selection() }
-  } else if ui.is_pressed(:escape, help: "back") {
+  } else if not screen.desk.is_empty() and ui.is_pressed(:escape, help: "back") {
     screen.cursor = none
+  }
+
+  // Otherwise the removal of the only citation couldn't be undone.
+  if screen.desk.is_empty() and ui.is_pressed(:char('u'), help: "undo") {
+    screen.desk.undo()
+    if not screen.desk.is_empty() { screen.cursor = none }
   }
 }
 
 fn show_queue(edit screen: Screen) {
+  offset = screen.desk.queue.work.citations[screen.desk.at].span.start
+
   // These come first, so that the arrows go to them and not to a list.
   handle_keys(edit screen.desk)
   if ui.is_pressed(:char('e'), help: "type one") { screen.dialog = Dialog { kind: :target } }
-  if ui.is_pressed(:char('m'), help: "mark") {
-    work = screen.desk.queue.work
-    screen.cursor = Cursor(work, work.citations[screen.desk.at].span.start)
+  if screen.desk.is_empty() or ui.is_pressed(:char('m'), help: "mark") {
+    screen.cursor = Cursor(screen.desk.queue.work, offset)
+    return
   }
 
   if ui.is_pressed(:char('?'), help: "keys") { screen.dialog = Dialog { kind: :help } }

@@ -1,4 +1,4 @@
-import ./fixtures { confirmed, review_of, summary, tangle }
+import ./fixtures { DrawnMark, confirmed, review_of, summary, tangle }
 
 const down = "\x1b[B"
 const page_up = "\x1b[5~"
@@ -85,7 +85,7 @@ test "it says when a book wasn't supplied, or isn't listed" {
 }
 
 test "any keys and clicks, on a screen of any size" (choices: List<u8>, columns: u8, rows: u8) {
-  var screen = Screen { desk: Desk.new(review_of(chain)) }
+  var screen = Screen { desk: Desk.new(review_of(each(chain, "Nothing\n\nis cited."))) }
   var session = ui.Session.new((Int(columns), Int(rows)))
   _ = render(edit session, edit screen)
   for choice in choices.first_items(30) {
@@ -133,7 +133,11 @@ fn check_enter(frame: tui.Frame, take session: ui.Session, take screen: Screen) 
 }
 
 // A click is in the lower panels, which have the queue and the targets.
-type Input = listened_for(u8) | click(is_on_target: Bool, row: u8) | type_in(is_joel: Bool)
+type Input =
+  | listened_for(u8)
+  | click(is_on_target: Bool, row: u8)
+  | type_in(is_joel: Bool)
+  | mark(DrawnMark)
 
 test "Enter confirms the target that's on the screen, whatever came before" (
   is_confirmed: Bool,
@@ -151,6 +155,10 @@ test "Enter confirms the target that's on the screen, whatever came before" (
         session.send_keys("\x1b[<0;{cell}M\x1b[<0;{cell}m")
       }
       :type_in(is_joel) => session.send_keys(if is_joel { "eJoel 1:2-3\r" } else { "eJohn 1:1\r" })
+      :mark(drawn) => {
+        mark = drawn.in_text(screen.desk.queue.work)
+        screen.desk.mark(mark.span, mark.reading)
+      }
     }
 
     _ = render(edit session, edit screen)
@@ -279,4 +287,11 @@ test "the question names what the mark would replace" {
   expect typing(keys, text).1.contains("replaces 30 citations")
   expect typing(keys + page_down, text).1.contains("· Jo. 1:1")
   expect typing("{keys}banana\r", text).1.contains("Type just one citation")
+}
+
+test "removing the only citation goes back to reading, where it can be undone" {
+  (text, keys) = ("The Shepherd Psalm", "{escape}{right}\rPs. 23\r\r")
+  expect selected_by(keys + each("d", "uu"), text) == "Shepherd"
+  (queue, shown) = typing("{keys}du", text)
+  expect queue == "Psalms 23:1-6" and shown.contains("Citation 1 of 1")
 }
