@@ -60,13 +60,31 @@ fn after_number(text: Str, paragraph: Span) -> Size {
 }
 
 pub fn site_of(text: Str, span: Span) -> Site {
-  before = text[..span.start].last_bytes(surrounding_bytes).words().list()
-  after = text[span.end..].first_bytes(surrounding_bytes).words().list()
   Site {
-    before: before.last_items(surrounding_words).join(" "),
+    before: last_words(text[..span.start].last_bytes(surrounding_bytes)),
     wording: single_spaced(text[span.start..span.end]),
-    after: after.first_items(surrounding_words).join(" "),
+    after: first_words(text[span.end..].first_bytes(surrounding_bytes)),
   }
+}
+
+// These two read no further than they have to, since every save with marks calls them many times.
+fn first_words(text: Str) -> Text {
+  var kept = List<Str>()
+  for word in text.words() {
+    kept.push(word)
+    if kept.size == surrounding_words { break }
+  }
+
+  kept.join(" ")
+}
+
+fn last_words(text: Str) -> Text {
+  var start = text.size
+  for _ in 0..surrounding_words {
+    start = text[..start].trim_end().bytes.find_last_where(byte => byte.is_space()) else 0
+  }
+
+  single_spaced(text[start..])
 }
 
 // What a citation has to have kept, besides its site. Positions are those of the saved version.

@@ -170,3 +170,10 @@ test "an outline doesn't depend on spacing" (drawn: Drawn) {
   wrapped = "\r\n" + text.replace("\n", " \r\n\r\n").replace(" ", each("  ", "\t")) + "\n"
   expect fixtures.commentary_of(wrapped).outline == fixtures.commentary_of(text).outline
 }
+
+test "the surrounding words are those that splitting all of the text gives" (choices: List<u8>) {
+  pieces = ["a", "é.", " ", "\t", "\r", "\n", "\x0b", "\x0c", "\u{a0}"]
+  text = choices.map(choice => pieces[choice % pieces.size]).join("")
+  expect first_words(text) == text.words().list().first_items(4).join(" ")
+  expect last_words(text) == text.words().list().last_items(4).join(" ")
+}
