@@ -6,7 +6,9 @@ import itertools
 import os
 import pty
 import random
+import shutil
 import signal
+import statistics
 import struct
 import subprocess
 import termios
@@ -14,6 +16,7 @@ import time
 from pathlib import Path
 
 CHAINS = 10_000  # of three citations each
+MARKS = 1_000
 signal.alarm(300)
 
 # Texts the size of a Bible, whose words are about as unevenly used as real ones.
@@ -50,8 +53,17 @@ for name, text in inputs.items():
     Path(name).write_bytes(text.encode())
 
 
-def sitting(keys):
-    """Types the keys and quits. Returns the passages in the file of links."""
+def wait_for(keyboard, text):
+    screen = b""
+    while text.encode() not in screen:
+        screen += os.read(keyboard, 4096)
+
+
+def sitting(keys, steps=()):
+    """Types the keys and quits. Returns the passages in the file of links.
+
+    The steps come first. Each has a name, its keys and what the screen then shows, and is timed.
+    """
     keyboard, terminal = pty.openpty()
     fcntl.ioctl(terminal, termios.TIOCSWINSZ, struct.pack("4H", 24, 80, 0, 0))
     arguments = "commentary --texts texts --abbreviations list --out out".split()
@@ -59,9 +71,18 @@ def sitting(keys):
     program = subprocess.Popen([os.environ["PROGRAM"], *arguments], stdin=terminal, stdout=terminal)
     os.close(terminal)
 
-    screen = b""
-    while b"waiting" not in screen:
-        screen += os.read(keyboard, 4096)
+    wait_for(keyboard, "waiting")
+    print(f"{time.monotonic() - started:.1f} s to start")
+
+    times = {}
+    for name, typed, shown in steps:
+        pressed = time.monotonic()
+        os.write(keyboard, typed.encode())
+        wait_for(keyboard, shown)
+        times.setdefault(name, []).append(time.monotonic() - pressed)
+    for name, seconds in times.items():
+        print(f"{max(seconds):.2f} s at most to {name}")
+        assert statistics.mean(seconds) < 1
 
     ready = time.monotonic()
     os.write(keyboard, keys.encode() + b"q")
@@ -72,7 +93,7 @@ def sitting(keys):
         pass  # On Linux, this is how a read says that the program has closed the terminal.
 
     assert program.wait() == 0
-    print(f"{ready - started:.1f} s to start, {time.monotonic() - ready:.1f} s for {len(keys)} keys")
+    print(f"{time.monotonic() - ready:.1f} s for {len(keys)} keys")
     with open("out/links.csv", encoding="utf-8", newline="") as links:
         return [row["passage"] for row in csv.DictReader(links)]
 
@@ -91,4 +112,25 @@ Path("commentary").write_text("\n\n".join(paragraphs), encoding="utf-8")
 linked += [f"{books[1]} 1:3", f"{books[2]} 1:3"]
 assert sitting(f"g99999\re{books[2]} 1:3\rg99999\rhe{books[1]} 1:3\r") == linked
 Path("commentary").write_text("\n\n".join([twin] * 5000 + paragraphs), encoding="utf-8")
+assert sitting("") == linked
+
+# A mark near the start is made, removed and brought back. Then a thousand are saved, many of them on
+# common words, and are all found again after an edit.
+shutil.rmtree("out")
+Path("commentary").write_text("The Shepherd Psalm. " + inputs["commentary"], encoding="utf-8")
+reading = f"{books[0]} 1:1"
+steps = [
+    ("open for reading", "m", "Reading, line 1 "),
+    ("search all of it", "/shepherd psalm\r\r", "be read as"),
+    ("mark", f"{reading}\r", "Citation 1 of 30001"),
+    ("remove", "d", "Citation 1 of 30000"),
+    ("undo", "u", "Citation 1 of 30001"),
+] + [
+    ("make each further mark", f"\rmg{count * 20 + 1}\r\rib\r", f" of {30001 + count} ")
+    for count in range(1, MARKS)
+]
+linked = [reading] + expected[29::30][: MARKS - 1]
+assert sitting("\r", steps) == linked
+with open("commentary", "a", encoding="utf-8") as commentary:
+    commentary.write("\n\nThe end of it all.")
 assert sitting("") == linked
