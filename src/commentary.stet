@@ -3,9 +3,9 @@ import ./abbreviations { Abbreviations }
 import ./citations { Citation }
 import ./concordance { Concordance, Quotation }
 import ./library { Library, Passage, is_supplied }
-import ./marks { Mark, Splice }
+import ./marks { Mark, Splice, is_in_order, is_same, is_spliced }
 import ./quotes
-import ./sites { Outline, Site }
+import ./sites { Outline }
 import ./tokens { Span, single_spaced }
 
 // No method changes a Commentary, and no other module can. Marking makes another, which shares all
@@ -27,6 +27,10 @@ pub type Commentary {
   searches: Frozen<Map<Span, List<Passage>>>,
   words: Frozen<Concordance>,
 }
+  // However marks come and go, they make no citations overlap.
+  claim if is_in_order(@found) { is_in_order(@citations) }
+  claim @outline.sites.size == @found.size
+  claim every at in 0..@found.size { @outline.sites[at] == sites.site_of(@text, @found[at].span) }
   claim @words.verse_count == @texts.verses.size
   claim every _, found in @searches.value {
     every passage in found { is_supplied(@texts, passage) }
@@ -64,7 +68,19 @@ pub fn Commentary.new(
   }
 }
 
+pub spec fn Commentary.has_mark(self, at: Int, mark: Mark) -> Bool {
+  @citations.get(at) is some(citation)
+    and citation.span == mark.span
+    and citation.reading == mark.reading
+}
+
 pub fn Commentary.with_mark(self, mark: Mark) -> (Commentary, Splice) {
+  claim is_spliced(@citations, result.0.citations, result.1)
+  claim (result.1.from, result.1.old_end) == marks.overlapped(@citations, mark.span)
+  claim result.1.mark is some(at)
+    and result.1.from <= at < result.1.end
+    and result.0.has_mark(at, mark)
+
   var cited = copy @citations
   splice = marks.place(edit cited, @found, Frozen.of(@citation_of(mark)))
   attach_quotes(edit cited, @text, @paragraph_at(mark.span.start))
@@ -73,6 +89,8 @@ pub fn Commentary.with_mark(self, mark: Mark) -> (Commentary, Splice) {
 
 pub fn Commentary.without_mark(self, at: Size) -> (Commentary, Splice) {
   require at < @citations.size and @citations[at].is_mark()
+  claim is_spliced(@citations, result.0.citations, result.1)
+  claim result.1.from == at and result.1.old_end == at + 1 and result.1.mark is none
 
   var cited = copy @citations
   splice = marks.remove(edit cited, @found, at)
@@ -82,6 +100,8 @@ pub fn Commentary.without_mark(self, at: Size) -> (Commentary, Splice) {
 
 // With these marks in place of any that it has.
 pub fn Commentary.with_only(self, wanted: [Mark]) -> Commentary {
+  claim identical(result.text, @text)
+
   var cited = copy @found.value
   for mark in wanted {
     _ = marks.place(edit cited, @found, Frozen.of(@citation_of(mark)))
@@ -117,6 +137,9 @@ fn Commentary.list_under(self, span: Span) -> Size? {
 
 // A mark may take a quotation from its neighbor, which may then take another.
 fn attach_quotes(edit cited: List<Frozen<Citation>>, text: Str, paragraph: Span) {
+  claim cited.size == old cited.size
+  claim every at in 0..cited.size { is_same((old cited)[at], cited[at]) }
+
   (from, end) = marks.overlapped(cited, paragraph)
   words = tokens.split(text[paragraph.start..paragraph.end], paragraph.start)
   quoted = quotes.attach(words, cited[from..end].map(citation => citation.span))
@@ -150,8 +173,6 @@ fn Commentary.words_at(self, place: Span?) -> Str {
 }
 
 pub fn Commentary.wording(self, at: Size) -> Str { @words_at(@citations[at].span) }
-
-pub fn Commentary.site(self, at: Size) -> Site { sites.site_of(@text, @citations[at].span) }
 
 // With single spaces. It's empty unless the citation begins a list whose chapter or book is last.
 pub fn Commentary.chapter_words(self, at: Size) -> Text {

@@ -142,7 +142,8 @@ fn carry_over(
   proved require positions.size == records.size
   proved require every index in 0..records.size {
     if positions[index] is some(at) {
-      at < work.citations.size and work.site(at) == records[index].site
+      at < work.citations.size
+        and sites.site_of(work.text, work.citations[at].span) == records[index].site
     }
   }
 
@@ -152,12 +153,14 @@ fn carry_over(
     }
   }
 
+  claim identical(result.0.work, work)
+
   // No decision or mark is lost unless it's listed.
   claim every index in 0..records.size {
     (records[index].state is :open and records[index].reading is none)
       or is_listed(records[index], result.1)
       or (positions[index] is some(at)
-        and work.citations[at].reading == records[index].reading
+        and result.0.work.citations[at].reading == records[index].reading
         and is_carried(work.texts, records[index].state, result.0.entries[at]))
   }
 
@@ -165,7 +168,7 @@ fn carry_over(
   claim every at in 0..result.0.entries.size {
     result.0.entries[at].status is :open or any index in 0..records.size {
       positions[index] == at
-        and keeps_chapter(work.value, at, records[index])
+        and is_read_as_before(work.value, at, records[index])
         and is_carried(work.texts, records[index].state, result.0.entries[at])
     }
   }
@@ -173,11 +176,18 @@ fn carry_over(
   marked_lists = lists_with_marks(work)
   var entries = List.filled(work.citations.size, Entry {}), stale = List<Stale>()
   for index, record in records {
+    invariant entries.size == work.citations.size
+    invariant every done in 0..index {
+      not records[done].has_work()
+        or is_listed(records[done], stale)
+        or (positions[done] is some(at)
+          and work.citations[at].reading == records[done].reading
+          and is_carried(work.texts, records[done].state, entries[at]))
+    }
+
     if not record.has_work() { continue }
     position: Size? = match positions[index] {
-      some(at)
-        if work.citations[at].reading == record.reading and keeps_chapter(work.value, at, record) =>
-          at
+      some(at) if is_read_as_before(work.value, at, record) => at
       else => none
     }
 
@@ -201,8 +211,9 @@ fn carry_over(
 }
 
 // A list's chapter may be further off than the words around its first verse.
-fn keeps_chapter(work: Commentary, at: Size, record: Record) -> Bool {
-  record.chapter_words is none or record.chapter_words == work.chapter_words(at)
+fn is_read_as_before(work: Commentary, at: Size, record: Record) -> Bool {
+  record.reading == work.citations[at].reading
+    and (record.chapter_words is none or record.chapter_words == work.chapter_words(at))
 }
 
 // A confirmation may come back reopened, but never as a link to another passage.

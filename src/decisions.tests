@@ -345,7 +345,9 @@ test "any marks come back with their readings and decisions, wherever the text h
 
   (moved, _) = restored(encode(queue), "\n\n" + text.replace(" ", " \t"))
   expect moved.entries == queue.entries
-  for at in 0..queue.entries.size { expect moved.work.site(at) == queue.work.site(at) }
+  for at in 0..queue.entries.size {
+    expect moved.work.wording(at) == queue.work.wording(at).replace(" ", " \t")
+  }
 }
 
 test "a mark is stale once its words or those around them change, even if it's undecided" {

@@ -169,13 +169,20 @@ pub fn Desk.decide(edit self, decision: Decision) {
 
 // With nothing typed, the marked words are read as they stand.
 pub fn Desk.mark(edit self, span: Span, typed: Str) {
+  claim if fails { identical(self, old self) }
+  claim if succeeds {
+    is_one_step(old self, self)
+      and review.has_no_new_link(old @queue, @queue)
+      and @queue.work.citations.get(@at)?.span == span
+  }
+
   reading = typed.trim()
   if not reading.is_empty() and citations.parse_any(reading, @queue.work.names) is none {
     fail Refusal.not_a_reading
   }
 
   var next = copy @queue
-  at = next.mark(Mark { span, reading })
+  at = next.mark(Mark { span, reading }).mark else panic("the mark was placed")
   reopened = count_reopened(@queue, next)
   @advance(next, at)
   @report(reopened)
@@ -183,6 +190,11 @@ pub fn Desk.mark(edit self, span: Span, typed: Str) {
 
 pub fn Desk.remove_mark(edit self) {
   require not @is_empty()
+  claim if (old @queue).work.citations[old @at].is_mark() {
+    is_one_step(old self, self) and review.has_no_new_link(old @queue, @queue)
+  } else {
+    identical(@queue, old @queue) and identical(@history, old @history)
+  }
 
   if not @queue.work.citations[@at].is_mark() {
     @notice = "Only a mark can be removed. Use x to dismiss a citation that was found."

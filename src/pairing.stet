@@ -42,6 +42,11 @@ fn sole_positions<K: Key + Copy>(items: [K]) -> Map<K, Size?> {
 
 // Turns where each item went into where each of `count` items came from.
 pub fn origins(positions: [Size?], count: Size) -> List<Size?> {
+  claim result.size == count
+  claim every now in 0..count {
+    if result[now] is some(at) { at < positions.size and positions[at] == now }
+  }
+
   var found = List.filled<Size?>(count, none)
   for at, position in positions {
     if position is some(now) { found[now] = at }

@@ -10,6 +10,11 @@ import ./tokens { Span }
 pub type Places { pub readonly spans: List<Span>, pub readonly outline: Frozen<Outline> }
 
 pub fn Places.new(work: Commentary, marked: [Site]) -> Places {
+  claim result.outline.sites.size == result.spans.size
+  claim every at in 0..result.spans.size {
+    result.outline.sites[at] == sites.site_of(work.text, result.spans[at])
+  }
+
   var spans = work.found.map(citation => citation.span)
   if marked.is_empty() { return Places { spans, outline: work.outline } }
 
@@ -27,5 +32,14 @@ pub fn Places.find(self, span: Span) -> Size? {
 
 // The citation that's in each place, if any is.
 pub fn Places.occupants(self, work: Commentary) -> List<Size?> {
+  claim result.size == @spans.size
+  claim every place in 0..result.size {
+    if result[place] is some(at) {
+      at < work.citations.size
+        and work.citations[at].span == @spans[place]
+        and @find(work.citations[at].span) == place
+    }
+  }
+
   pairing.origins(work.citations.map(citation => @find(citation.span)), @spans.size)
 }

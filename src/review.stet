@@ -1,7 +1,7 @@
 // What each citation means at present, and how a decision about one carries on to later ones.
 import ./commentary { Commentary }
 import ./library { Library, Passage, is_supplied }
-import ./marks { Mark, Splice }
+import ./marks { Mark, Splice, moved }
 import ./ranking { Basis, Candidate, Cited }
 import ./references
 import ./tokens { Span }
@@ -64,7 +64,7 @@ pub fn Review.new(work: Frozen<Commentary>) -> Review {
 pub fn Review.resume(work: Frozen<Commentary>, earlier: [Entry]) -> Review {
   require earlier.size == work.citations.size
   require earlier.all(entry => entry.status is not :confirmed or entry.target is not none)
-  claim result.entries.size == earlier.size
+  claim identical(result.work, work) and result.entries.size == earlier.size
   claim every at in 0..earlier.size { is_reopened_exactly(earlier[at], result.entries[at]) }
 
   var entries = List<Entry>()
@@ -143,19 +143,64 @@ pub fn Review.decide(edit self, at: Size, decision: Decision) {
   @entries = entries
 }
 
-// Returns the mark's position.
-pub fn Review.mark(edit self, mark: Mark) -> Size {
-  (work, splice) = @work.with_mark(mark)
-  self = rechained(Frozen.of(work), spliced(@entries, splice), @work.paragraph_at(mark.span.start))
-  splice.mark else panic("the mark was placed")
+// Whether the citations that a splice left are as they were, apart from exactly those links that
+// now resolve differently, and the ones that it added are undecided.
+spec fn is_rechained(before: Review, after: Review, splice: Splice) -> Bool {
+  marks.is_spliced(before.work.citations, after.work.citations, splice)
+    and (every at in splice.from..splice.end { after.entries[at].status is :open })
+    and every at in 0..before.entries.size {
+      splice.from <= at < splice.old_end
+        or is_reopened_exactly(before.entries[at], after.entries[moved(splice, at)])
+    }
 }
 
-pub fn Review.remove_mark(edit self, at: Size) {
+// Whether every link was there before, on the same words and to the same passage.
+pub spec fn has_no_new_link(before: Review, after: Review) -> Bool {
+  every at in 0..after.entries.size {
+    after.entries[at].status is not :confirmed or any origin in 0..before.entries.size {
+      before.entries[origin].status is :confirmed
+        and before.entries[origin].target == after.entries[at].target
+        and before.work.citations[origin].span == after.work.citations[at].span
+    }
+  }
+}
+
+pub fn Review.mark(edit self, mark: Mark) -> Splice {
+  claim is_rechained(old self, self, result)
+  claim has_no_new_link(old self, self)
+  claim result.mark is some(at) and @work.has_mark(at, mark) and @entries[at].status is :open
+
+  // It replaces just what it overlaps.
+  claim if marks.is_in_order((old @work).found) {
+    every at in 0..old @entries.size {
+      (result.from <= at < result.old_end)
+        == marks.overlaps((old @work).citations[at].span, mark.span)
+    }
+  }
+
+  (work, splice) = @work.with_mark(mark)
+  self = @across(splice, Frozen.of(work), @work.paragraph_at(mark.span.start))
+  splice
+}
+
+pub fn Review.remove_mark(edit self, at: Size) -> ignorable Splice {
   require at < @entries.size and @work.citations[at].is_mark()
+  claim is_rechained(old self, self, result)
+  claim has_no_new_link(old self, self)
+  claim result.from == at and result.old_end == at + 1
 
   (work, splice) = @work.without_mark(at)
-  paragraph = @work.paragraph_at(@work.citations[at].span.start)
-  self = rechained(Frozen.of(work), spliced(@entries, splice), paragraph)
+  self = @across(splice, Frozen.of(work), @work.paragraph_at(@work.citations[at].span.start))
+  splice
+}
+
+// This review, for the commentary that a splice in one paragraph has made.
+fn Review.across(self, splice: Splice, work: Frozen<Commentary>, paragraph: Span) -> Review {
+  proved require marks.is_spliced(@work.citations, work.citations, splice)
+  claim identical(result.work, work) and is_rechained(self, result, splice)
+  claim has_no_new_link(self, result)
+
+  rechained(work, spliced(@entries, splice), paragraph)
 }
 
 // Each citation that's left keeps its entry, and the new ones are undecided.
@@ -176,6 +221,14 @@ fn rebased(basis: Basis, splice: Splice) -> Basis {
 
 // Brings entries up to date after a paragraph's citations, and so their quotations, have changed.
 fn rechained(work: Frozen<Commentary>, earlier: [Entry], paragraph: Span) -> Review {
+  proved require earlier.size == work.citations.size
+  proved require every entry in earlier {
+    entry.status is not :confirmed or entry.target is not none
+  }
+
+  claim identical(result.work, work)
+  claim every at in 0..earlier.size { is_reopened_exactly(earlier[at], result.entries[at]) }
+
   (from, end) = marks.overlapped(work.citations, paragraph)
 
   // As after a decision, ranking is only done again while a change is still within the context.

@@ -184,7 +184,7 @@ test "marking and removing reopen just the links that change, and leave no propo
     match step {
       :mark(drawn) => {
         mark = drawn.in_text(queue.work)
-        at = queue.mark(mark)
+        at = queue.mark(mark).mark else panic("it was placed")
         expect queue.work.citations[at].span == mark.span
         check_carried(before, queue, at)
       }

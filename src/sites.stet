@@ -28,9 +28,11 @@ pub data Outline {
   spots: List<Spot?>,
 }
 
-// `cited` has the citations' spans, in order.
+// `cited` has the citations' spans, in the order of their ends.
 pub fn outline(text: Str, cited: [Span]) -> Outline {
   require cited.all(span => text.slice(span.start, span.end) is not none)
+  claim result.sites.size == cited.size
+  claim every at in 0..cited.size { result.sites[at] == site_of(text, cited[at]) }
 
   var paragraphs = List<Text>(), spots = List<Spot?>()
   for paragraph in citations.paragraphs(text) {
