@@ -68,6 +68,10 @@ pub fn Commentary.new(
   }
 }
 
+pub spec fn Commentary.has_inputs_of(self, other: Commentary) -> Bool {
+  identical(@text, other.text) and identical(@texts, other.texts)
+}
+
 pub spec fn Commentary.has_mark(self, at: Int, mark: Mark) -> Bool {
   @citations.get(at) is some(citation)
     and citation.span == mark.span
@@ -76,6 +80,7 @@ pub spec fn Commentary.has_mark(self, at: Int, mark: Mark) -> Bool {
 
 pub fn Commentary.with_mark(self, mark: Mark) -> (Commentary, Splice) {
   claim is_spliced(@citations, result.0.citations, result.1)
+  claim result.0.has_inputs_of(self)
   claim (result.1.from, result.1.old_end) == marks.overlapped(@citations, mark.span)
   claim result.1.mark is some(at)
     and result.1.from <= at < result.1.end
@@ -90,6 +95,7 @@ pub fn Commentary.with_mark(self, mark: Mark) -> (Commentary, Splice) {
 pub fn Commentary.without_mark(self, at: Size) -> (Commentary, Splice) {
   require at < @citations.size and @citations[at].is_mark()
   claim is_spliced(@citations, result.0.citations, result.1)
+  claim result.0.has_inputs_of(self)
   claim result.1.from == at and result.1.old_end == at + 1 and result.1.mark is none
 
   var cited = copy @citations
@@ -100,7 +106,7 @@ pub fn Commentary.without_mark(self, at: Size) -> (Commentary, Splice) {
 
 // With these marks in place of any that it has.
 pub fn Commentary.with_only(self, wanted: [Mark]) -> Commentary {
-  claim identical(result.text, @text)
+  claim result.has_inputs_of(self)
 
   var cited = copy @found.value
   for mark in wanted {

@@ -168,6 +168,7 @@ pub spec fn has_no_new_link(before: Review, after: Review) -> Bool {
 pub fn Review.mark(edit self, mark: Mark) -> Splice {
   claim is_rechained(old self, self, result)
   claim has_no_new_link(old self, self)
+  claim @work.has_inputs_of(old @work)
   claim result.mark is some(at) and @work.has_mark(at, mark) and @entries[at].status is :open
 
   // It replaces just what it overlaps.
@@ -187,6 +188,7 @@ pub fn Review.remove_mark(edit self, at: Size) -> ignorable Splice {
   require at < @entries.size and @work.citations[at].is_mark()
   claim is_rechained(old self, self, result)
   claim has_no_new_link(old self, self)
+  claim @work.has_inputs_of(old @work)
   claim result.from == at and result.old_end == at + 1
 
   (work, splice) = @work.without_mark(at)
