@@ -122,6 +122,8 @@ A mark is a citation in all of these.
   queue. With no citations there's no queue, and `u` works while reading. `q` always does.
 - While reading, Home and End go to the commentary's first and last words. A search stays within a
   paragraph, and leaves the cursor on its last word.
+- A link that follows a mark further back than the nearest is reopened with no target if that mark
+  is dropped as stale, as it is when a found citation goes.
 - If a mark's passage is gone, only its decision is stale. If its reading can no longer be read, as
   when an abbreviation is taken off the list, the mark stays, with its link.
 - A links.csv or an index.txt that's edited by hand is made again from decisions.json.

@@ -19,7 +19,29 @@ press 2 and Enter. The three references that followed it are reopened.
 | o | mark it as citing something outside the texts |
 | x | dismiss it, since it isn't a citation |
 | ← →, n | go to another citation, or to the next that's waiting |
+| m, d | read the commentary and mark words in it, remove the current mark |
 | u, ?, q | undo, list every key, quit |
+
+## Marking what was missed
+`m` shows the whole commentary, with its citations underlined. One that has none opens there.
+
+| Key | What it does while reading |
+|-|-|
+| ← →, ↑ ↓ | move by a word, or by a row |
+| PgUp PgDn, Home End, g | move by a page, to the first or last word, or to a line |
+| Space | start a selection, which the cursor extends within its paragraph |
+| / | select the next occurrence of some words. Left empty, it repeats the last search |
+| Enter | mark the selection, or else the cursor's word |
+| Esc, q | back out, quit |
+
+You're then asked what to read the words as. Type any one citation, such as "Ps. 23", "verse 5" or
+"ibid.", or nothing to read them as they stand. The mark joins the queue, and is treated as if its
+reading were written there, but the links and the index give the commentary's own wording. If words
+with no reading aren't a citation, only a quotation can give them a proposal.
+
+A mark replaces every citation or mark that it overlaps, so it can mend one that's cut in the wrong
+place. Their decisions go, and the question names them first. A found citation comes back undecided
+once no mark overlaps it, and `u` brings it back with its decision.
 
 ## What it reads
 All are UTF-8 text, and sample/ has one of each.
@@ -87,11 +109,16 @@ These are saved in the `--out` folder about a second after each change, and when
 - **index.txt** is the reverse index: each cited passage, with the lines that cite it.
 - **decisions.json** lets the same command carry on where you left off.
 
+**Don't edit links.csv or index.txt by hand.** Both are made again from decisions.json at every start
+and every save, and your changes are lost without a warning. Edit a copy.
+
 If the folder has links.csv or index.txt but no decisions.json, the program won't start, even with
 `--drop-stale`. Move the file, or choose another folder.
 
 You can edit the inputs between sittings. A decision that no longer fits is listed, and dropped only
 if you add `--drop-stale`. So is one that could belong to either of two citations that read alike.
+Marks are saved even if they're undecided, and go stale in the same way. Words that read just like a
+mark count for that, though they aren't marked. A mark wins over a citation that's found later.
 
 ## What's proved, and what isn't
 Proved:
@@ -103,8 +130,14 @@ Proved:
 - Confirming links the citation to the selected target, and has it follow whatever citation that
   target came from. It changes nothing if none is selected. That the screen shows that target, and
   that Enter is what confirms it, are only tested.
-- Undo puts every citation back exactly as it was before the last decision that changed anything,
-  and so on back to the start of the sitting.
+- Marking, replacing or removing leaves every other citation on its words, and reopens it exactly if
+  it was confirmed and now resolves differently. No link appears or moves. The new mark, and any
+  citation that comes back, is undecided. Which ones come back, how a reading is understood, and
+  which citation a link follows afterwards are only tested.
+- So long as the found citations don't overlap, which is only tested, marks never make any overlap,
+  and a mark replaces just the citations that it overlaps.
+- Undo puts every citation and mark back exactly as it was before the last marking, removal or
+  decision that changed anything, and so on back to the start of the sitting.
 - The list of links that both files are made from has every confirmed citation once, and no other.
   The text of the files is only tested.
 - Each decision that's read from decisions.json is either listed as stale, or given to a citation
@@ -112,13 +145,17 @@ Proved:
   link to the same passage, or else reopened, and no other link appears. Finding those words and the
   book, telling twins apart, and that a decision isn't listed or reopened needlessly are only tested.
   So are which citation a restored link follows, and that the list is printed and stops the start.
+- Each mark that's read from decisions.json, even an undecided one, is either listed as stale, or put
+  back with its reading on the same wording between the same words. That it's never put on a twin,
+  and that no other mark appears, are only tested.
 
 Checked by the compiler: only the two functions that set up and save the output folder can change
 files. Checked at run time: nothing outside that folder is written, and no input is inside it.
 
 Also only tested: reading the inputs, finding citations and quotations, the ranking, typed targets,
-that wording is shown and exported as it was written, and writing and reading decisions.json. One
-test runs 30,000 citations against texts the size of a Bible. Tests with generated inputs check that:
+the cursor and the search, that wording is shown and exported as it was written, and writing and
+reading decisions.json. One test runs 30,000 citations and 1,000 marks against texts the size of a
+Bible. Tests with generated inputs check that:
 - Citations never overlap, a list or a range gives the same passages as 3:16, 3.16 or iii. 16, and
   the passages are the same whether the book and chapter come before the numbers or after them.
 - A range means the same with "to", "through" or an em dash as with a hyphen, each listed chapter is
@@ -130,6 +167,7 @@ test runs 30,000 citations against texts the size of a Bible. Tests with generat
 - No citation is taken for another after one insertion, deletion or move of paragraphs, or one
   insertion or deletion of sentences, unless the text is left as it was. Several edits together can
   look like a different edit, and NOTES.md says what happens then.
+- No such edit moves a mark to other words, and a selection is always whole words of one paragraph.
 - A link keeps its passage, or is stale, when verses are dropped or reordered.
 - If a list's book or chapter is edited, no link is left that the new words don't mean, even one
   that was typed.
