@@ -1,13 +1,8 @@
 # Notes
 
 ## Open questions
-- **When the mark that a link follows is removed, what is "the nearest citation before it"?** Taken
-  as the nearest before the link, like any back reference, and not the nearest before the mark.
-- **Does rule 10 cover a mark that replaces an item of a list?** Taken as yes, though the ticket ties
-  a mark to just four words on each side. If the list's first item or book is edited, the mark
-  stays, but its link and the rest of the list's are reopened.
-- **Do punctuation and accents count in a search?** Taken as no, since it matches words. So "16-17"
-  finds "16–17", but "3:16" also finds "3, 16".
+- **For `X`, is no space at all an amount of space?** Taken as no, since dismissing too few is the
+  safer mistake. So "Ps.23" and "Ps. 23" are different wordings, and each needs its own `X`.
 
 ## Rules that must always hold
 1. Every link points to a passage that exists in the supplied texts.
@@ -25,6 +20,9 @@
     unannounced.
 12. Marking, replacing or removing reopens exactly the links that now resolve differently, and no
     link appears or moves. Each is one step to undo.
+13. `X` never dismisses a citation with other wording. Apart from the current one, it dismisses only
+    those that are undecided and aren't marks.
+14. One `u` takes back all that an `X` did.
 
 A mark is a citation in all of these.
 
@@ -61,6 +59,12 @@ A mark is a citation in all of these.
   that's on offer is the same as choosing it.
 - A typed title means that book alone, even if the list has "1 Kings = 1 Samuel, 1 Kings".
 - A reopened citation is out of the results until it's confirmed again, or the change is undone.
+- `X` is one change, so it reopens only the links that resolve differently once all of its citations
+  are dismissed. Those may be before the current one. It says how many, after its own count.
+- For `X`, capitals are those of any alphabet, letter for letter, so "ß" isn't "SS". A tab or a
+  no-break space is space. Accents and punctuation count. On a mark, it goes by the marked words, and
+  not by their reading.
+- An `X` with nothing left to dismiss says "Dismissed 0 citations." and moves on. It's no step to undo.
 - Quoted words outweigh context, and can propose a verse other than the one cited. They count if
   they're in quotation marks, close to the citation and in its paragraph. A quotation that has the
   citation inside it doesn't count, but a shorter one within that does. In single marks, an
@@ -117,11 +121,15 @@ A mark is a citation in all of these.
   citation. A reading is taken even if its book or passage wasn't supplied.
 - A mark takes a quotation from its neighbor if it's the closer of the two. It doesn't change how
   the words around it are read, so it begins no list.
+- If the mark that a link follows is removed, it follows the nearest citation before the link.
+- If a mark replaces an item of a list, and the list's first item or book is edited, the mark stays,
+  but its link and the rest of the list's are reopened.
 - Marking the same words again replaces their mark, and its decision goes.
 - Esc goes back one step: from a question to the reading, then out of the selection, then to the
   queue. With no citations there's no queue, and `u` works while reading. `q` always does.
 - While reading, Home and End go to the commentary's first and last words. A search stays within a
   paragraph, and leaves the cursor on its last word.
+- A search ignores punctuation and accents, so "16-17" finds "16–17", and "3:16" finds "3, 16".
 - A link that follows a mark further back than the nearest is reopened with no target if that mark
   is dropped as stale, as it is when a found citation goes.
 - If a mark's passage is gone, only its decision is stale. If its reading can no longer be read, as
