@@ -1,4 +1,5 @@
 // A commentary and its marks, with all that can be worked out before anyone decides anything.
+import unicode
 import ./abbreviations { Abbreviations }
 import ./citations { Citation }
 import ./concordance { Concordance, Quotation }
@@ -179,6 +180,12 @@ fn Commentary.words_at(self, place: Span?) -> Str {
 }
 
 pub fn Commentary.wording(self, at: Size) -> Str { @words_at(@citations[at].span) }
+
+// Two wordings have the same key if they differ only in capitals, or in how much space is between
+// their words. Unlike a token's key, it keeps accents.
+pub fn Commentary.wording_key(self, at: Size) -> Text {
+  unicode.fold_simple(unicode.words(@wording(at)).join(" "))
+}
 
 // With single spaces. It's empty unless the citation begins a list whose chapter or book is last.
 pub fn Commentary.chapter_words(self, at: Size) -> Text {

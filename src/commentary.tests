@@ -21,6 +21,22 @@ test "a mark is read as its reading, or else as its words stand" {
   expect work.marking("fifth verse").citations[0].line == 4
 }
 
+fn key_of(wording: Str) -> Text { commentary_of(wording).marking(wording).wording_key(0) }
+
+test "wording is the same if it differs only in capitals, or in how much space it has" {
+  expect key_of(each("PSALM 23", "Psalm  23", "psalm\n23", "Psalm \r\n\t23", "Psalm\u{a0}23"))
+    == key_of("Psalm 23")
+  expect key_of("GENÈSE 1") == key_of("Genèse 1") and key_of("ΨΑΛΜΌΣ 23") == key_of("Ψαλμός 23")
+}
+
+test "any other difference makes it other wording" {
+  wordings = [
+    "Psalm 23", "Psalm 23:1", "Psalm 23.1", "Psalm 2 3", "Ps. 23", "Ps 23", "Ps.23", "Genèse 1",
+    "Genese 1",
+  ]
+  expect Set.of(wordings.map(wording => key_of(wording))).size == wordings.size
+}
+
 test "a found citation is hidden for as long as any mark overlaps it" {
   work = commentary_of("Compare John 1:1 to 3:16, and ibid.").marking("3:16").marking("John 1:1")
   expect work.listed() == "[John 1:1]|[3:16]|ibid"
