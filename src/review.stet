@@ -143,6 +143,26 @@ pub fn Review.decide(edit self, at: Size, decision: Decision) {
   @entries = entries
 }
 
+// Dismisses a citation, and each undecided one that was found with the same wording. They all go at
+// once, since one at a time could reopen a link that ends up resolving as it did before.
+pub fn Review.dismiss_alike(edit self, at: Size) {
+  require at < @entries.size
+
+  key = @work.wording_key(at)
+  chosen = List.filled_by(@entries.size, other => other == at or @is_repeat(other, key))
+  entries = List.filled_by(@entries.size, other => {
+    if chosen[other] { Entry { status: :dismissed } } else { @entries[other] }
+  })
+
+  self = rechained(@work, entries, other => chosen[other])
+}
+
+fn Review.is_repeat(self, at: Size, key: Str) -> Bool {
+  @entries[at].status is :open
+    and not @work.citations[at].is_mark()
+    and @work.wording_key(at) == key
+}
+
 // Whether the citations that a splice left are as they were, apart from exactly those links that
 // now resolve differently, and the ones that it added are undecided.
 spec fn is_rechained(before: Review, after: Review, splice: Splice) -> Bool {
@@ -202,7 +222,9 @@ fn Review.across(self, splice: Splice, work: Frozen<Commentary>, paragraph: Span
   claim identical(result.work, work) and is_rechained(self, result, splice)
   claim has_no_new_link(self, result)
 
-  rechained(work, spliced(@entries, splice), paragraph)
+  // Any of the paragraph's citations may have another quotation now.
+  (from, end) = marks.overlapped(work.citations, paragraph)
+  rechained(work, spliced(@entries, splice), at => from <= at <= end)
 }
 
 // Each citation that's left keeps its entry, and the new ones are undecided.
@@ -221,8 +243,8 @@ fn rebased(basis: Basis, splice: Splice) -> Basis {
   if splice.mark is some(mark) { :earlier(mark) } else { :previous }
 }
 
-// Brings entries up to date after a paragraph's citations, and so their quotations, have changed.
-fn rechained(work: Frozen<Commentary>, earlier: [Entry], paragraph: Span) -> Review {
+// Brings entries up to date after changes at any number of positions.
+fn rechained(work: Frozen<Commentary>, earlier: [Entry], is_changed: fn(Size) -> Bool) -> Review {
   proved require earlier.size == work.citations.size
   proved require every entry in earlier {
     entry.status is not :confirmed or entry.target is not none
@@ -231,12 +253,10 @@ fn rechained(work: Frozen<Commentary>, earlier: [Entry], paragraph: Span) -> Rev
   claim identical(result.work, work)
   claim every at in 0..earlier.size { is_reopened_exactly(earlier[at], result.entries[at]) }
 
-  (from, end) = marks.overlapped(work.citations, paragraph)
-
   // As after a decision, ranking is only done again while a change is still within the context.
   var entries = List<Entry>(), since_change = ranking.context_size
   for at, entry in earlier {
-    if from <= at <= end { since_change = 0 }
+    if is_changed(at) { since_change = 0 }
     next = revised(work.value, entries, entry, since_change < ranking.context_size)
     since_change = count_since_change(since_change, entry, next)
     entries.push(next)

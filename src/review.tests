@@ -74,6 +74,83 @@ test "what doesn't exist can't be confirmed" {
   expect queue.decide(0, :confirm(basis)) fails NoSuchPassage {}
 }
 
+test "repeats are dismissed on both sides, and what they misled is proposed again" {
+  var queue = review_of("Jo. 1:1, then PSALM 23, and verse 4, Psalm 23, Ps. 23, Psalm 23, ibid.")
+  queue.dismiss_alike(each(1, 3, 5))
+  expect summary(queue)
+    == "John 1:1?; dismissed; John 1:4?; dismissed; Psalms 23:1-6?; dismissed; Psalms 23:1-6?"
+}
+
+test "a link stays if it resolves as before once all the repeats are dismissed" {
+  // With only the typed one gone, "verse 17" would have no target.
+  (repeat, at, typed) = each(("the next chapter", 1, "John 2:1"), ("Psalm 23", 2, "John 3:16"))
+  var queue = review_of("John 3:16. Then {repeat}. Then {repeat}. Then verse 17.")
+  queue.change(at, typed)
+  queue.decide(3, :confirm(:previous))
+  queue.dismiss_alike(at)
+  expect summary(queue) == "John 3:16?; dismissed; dismissed; John 3:17"
+}
+
+test "a repeat with no target is taken out of the context too, however far off it is" {
+  page = "Gen. 1:1, Sir. 1:2, ibid." + ", Ps. 23:1".repeat(9) + "\n\n"
+  var queue = review_of(page.repeat(3))
+  queue.dismiss_alike(13)
+  expect summary(queue).count("Genesis 1:1?; dismissed; Genesis 1:1?") == 3
+}
+
+// Those in one group have the same wording.
+table Wording | text: Str                    | group: Int {
+  head        | "PSALM 23"                   | 1
+  spaced_head | "Psalm \n 23"                | 1
+  short_head  | "Ps. 23"                     | 2
+  long_head   | "Psalm 23:1"                 | 3
+  ambiguous   | "Jo. 1:2"                    | 4
+  plain       | "Joel 1:1"                   | 5
+  unknown     | "Sir. 1:2"                   | 6
+  next        | "the next verse"             | 7
+  loud_next   | "The  NEXT verse"            | 7
+  verse       | "verse 4"                    | 8
+  quoted      | "verse 4, “In him was life”" | 8
+}
+
+type Preparation = leave | choose(u8) | outside | dismiss | mark
+
+test "dismissing repeats takes just what the ticket says, and leaves nothing out of date" (
+  wordings: [Wording; 24],
+  steps: List<(u8, Preparation)>,
+) {
+  var queue = review_of(wordings.map(wording => "See {wording.text} here.").join("\n\n"))
+  expect queue.entries.size == wordings.size
+  for (position, step) in steps {
+    at = position % wordings.size
+    match step {
+      :leave => {}
+      :choose(choice) => if queue.candidates(at).get(choice % 2) is some(candidate) {
+        queue.decide(at, :confirm(candidate.basis))
+      }
+      :outside => queue.decide(at, :mark_outside)
+      :dismiss => queue.decide(at, :dismiss)
+      :mark => _ = queue.mark(Mark { span: queue.work.citations[at].span, reading: "Psalm 23" })
+    }
+
+    check_dismiss_alike(queue, wordings, at)
+  }
+}
+
+// The model picks the citations by their groups, and then ranks every citation afresh.
+fn check_dismiss_alike(take queue: Review, wordings: [Wording], current: Size) {
+  var expected = copy queue.entries
+  for at, edit entry in expected {
+    is_undecided = entry.status is :open and queue.work.citations[at].reading is none
+    if at == current or (is_undecided and wordings[at].group == wordings[current].group) {
+      entry = Entry { status: :dismissed }
+    }
+  }
+
+  queue.dismiss_alike(current)
+  expect queue.entries == Review.resume(queue.work, expected).entries
+}
+
 fn Review.mark_as(edit self, wording: Str, reading: Str) {
   _ = @mark(mark_on(@work.text, wording, reading))
 }
