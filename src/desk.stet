@@ -167,6 +167,24 @@ pub fn Desk.decide(edit self, decision: Decision) {
   @report(reopened)
 }
 
+// Dismisses the current citation, and the undecided ones with the same wording.
+pub fn Desk.dismiss_alike(edit self) {
+  require not @is_empty()
+
+  var next = copy @queue
+  next.dismiss_alike(@at)
+  dismissed = count_dismissed(next) - count_dismissed(@queue)
+  reopened = count_reopened(@queue, next)
+  if next.entries != @queue.entries { @advance(next, @at) }
+  @go_to_next_waiting()
+  @report(reopened)
+  @notice = "Dismissed {dismissed.with_noun("citation", "citations")}. {@notice}".trim_end()
+}
+
+fn count_dismissed(queue: Review) -> Int {
+  queue.entries.count(entry => entry.status is :dismissed)
+}
+
 // With nothing typed, the marked words are read as they stand.
 pub fn Desk.mark(edit self, span: Span, typed: Str) {
   claim if fails { identical(self, old self) }

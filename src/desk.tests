@@ -1,5 +1,5 @@
 import ./fixtures {
-  DrawnMark, confirmed, label_of, mark_on, review_of, review_with_list, summary, tangle,
+  DrawnMark, confirmed, label_of, mark_on, review_of, review_with_list, sermon, summary, tangle,
 }
 import ./library
 
@@ -127,12 +127,105 @@ test "the only citation can be removed, and brought back" {
   expect summary(desk.queue) == "Psalms 23:1-6"
 }
 
+test "running heads are dismissed together, and one undo takes it all back" {
+  before = review_of(sermon)
+  expect label_of(before.entries[3].target) == "Psalms 23:4"
+  var desk = Desk.new(before)
+  desk.go_to_line(5)
+  desk.dismiss_alike()
+  expect summary(desk.queue)
+    == "dismissed; John 1:1?; dismissed; John 1:4?; Psalms 23:1-6?; Psalms 23:1?; dismissed"
+  expect desk.at == 3 and desk.notice == "Dismissed 3 citations."
+  desk.undo()
+  expect desk.queue.entries == before.entries and desk.at == 2
+}
+
+test "a repeat that's confirmed or outside the texts is passed over" {
+  var desk = Desk.new(review_of(sermon))
+  desk.confirm()
+  desk.go_to_line(9)
+  desk.decide(:mark_outside)
+  desk.go_to_line(5)
+  desk.dismiss_alike()
+  expect summary(desk.queue)
+    == "Psalms 23:1-6; John 1:1?; dismissed; John 1:4?; Psalms 23:1-6?; Psalms 23:1?; outside"
+  expect desk.notice == "Dismissed 1 citation."
+}
+
+test "a marked repeat is passed over, and one that was already dismissed isn't counted" {
+  var desk = Desk.new(review_of(sermon))
+  desk.mark_as("Psalm  23")
+  desk.go_to_line(5)
+  desk.decide(:dismiss)
+  desk.go_to_line(5)
+  desk.dismiss_alike()
+  expect summary(desk.queue)
+    == "dismissed; John 1:1?; dismissed; John 1:4?; Psalms 23:1-6?; Psalms 23:1?; Psalms 23:1-6?"
+  expect desk.notice == "Dismissed 1 citation." and desk.revision == 3
+
+  desk.go_to_line(5)
+  desk.dismiss_alike()
+  expect desk.notice == "Dismissed 0 citations." and desk.revision == 3 and desk.at == 3
+}
+
+test "a reopened repeat is passed over" {
+  var desk = Desk.new(
+    review_of("See Jo. 1:1 and ibid. for this. See Gen. 1:1 and ibid. for that, and ibid. again.")
+  )
+  desk.confirm()
+  desk.confirm()
+  desk.go_to(0)
+  desk.confirm_typed("Joel 1:1")
+  desk.go_to(4)
+  desk.dismiss_alike()
+  expect summary(desk.queue) == "Joel 1:1; Joel 1:1!; Genesis 1:1?; dismissed; dismissed"
+  expect desk.at == 1 and desk.notice == "Dismissed 2 citations."
+}
+
+test "a repeat may have a line break in it" {
+  text =
+    "See Gen. 1:1. They met in the same place, and slept in the\nsame place. See the next verse."
+  var desk = Desk.new(review_of(text))
+  desk.go_to(1)
+  desk.dismiss_alike()
+  expect summary(desk.queue) == "Genesis 1:1?; dismissed; dismissed; Genesis 1:2?" and desk.at == 3
+}
+
+test "the current citation goes with its repeats, whatever its state" {
+  var desk = Desk.new(review_of("Jo. 1:1, ibid., Ibid."))
+  desk.go_to(1)
+  if each(false, true) { desk.mark_as("ibid", "verse 4") }
+  desk.decide(each(Decision.reset, :confirm(:previous), :mark_outside))
+
+  // Changing this one reopens the other, if that was confirmed.
+  desk.go_to(0)
+  target = each("John 1:1", "Joel 1:1")
+  desk.confirm_typed(target)
+  desk.go_to(1)
+  desk.dismiss_alike()
+  expect summary(desk.queue) == "{target}; dismissed; dismissed"
+  expect desk.notice == "Dismissed 2 citations. Every citation is decided."
+}
+
+test "a link that followed a repeat is reopened, even before the current citation" {
+  var desk = Desk.new(review_of(sermon))
+  desk.go_to_line(7)
+  desk.confirm()
+  desk.go_to_line(9)
+  desk.dismiss_alike()
+  expect summary(desk.queue).contains("dismissed; John 1:4!;")
+  expect desk.notice == "Dismissed 3 citations. That reopened 1 later citation."
+  desk.undo()
+  expect label_of(desk.queue.entries[3].link()) == "Psalms 23:4"
+}
+
 type Act =
   | go_to(u8)
   | choose(u8)
   | confirm
   | type_in(Bool)
   | dismiss
+  | dismiss_alike
   | outside
   | reset
   | undo
@@ -158,6 +251,7 @@ test "undo goes back through every review that there has been" (
       :confirm => desk.confirm()
       :type_in(is_joel) => desk.confirm_typed(if is_joel { "Joel 1:2" } else { "John 1:1" })
       :dismiss => desk.decide(:dismiss)
+      :dismiss_alike => desk.dismiss_alike()
       :outside => desk.decide(:mark_outside)
       :reset => desk.decide(:reset)
       :undo => desk.undo()

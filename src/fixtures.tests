@@ -16,6 +16,11 @@ pub const tangle =
   "Jo. 1:1, ibid., the next verse, Gen. 1:1, and verse 4, “In him was life”. Then Jo. 1:3, "
     + "Sir. 1:2, ibid., Ps. 22:1 “The Lord is my shepherd”, v. 2, Jo. 1:2, the preceding verse, Jo. 1:4"
 
+// It has a running head on lines 1, 5 and 9.
+pub const sermon = "PSALM 23\n\nHe begins at John 1:1 and goes on.\n\nPsalm 23\n\n"
+  + "Then verse 4 speaks of life, as do Ps. 23 and Psalm 23:1 in their way.\n\n"
+  + "Psalm  23\n\nSo ends the first of his sermons.\n"
+
 pub fn sample_library() -> Library {
   var sample = Library.new()
   sample.add_texts(sample_texts)
