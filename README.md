@@ -18,9 +18,17 @@ press 2 and Enter. The three references that followed it are reopened.
 | e | type another target |
 | o | mark it as citing something outside the texts |
 | x | dismiss it, since it isn't a citation |
+| X | dismiss it, and every undecided citation with the same wording |
 | ← →, n | go to another citation, or to the next that's waiting |
 | m, d | read the commentary and mark words in it, remove the current mark |
 | u, ?, q | undo, list every key, quit |
+
+`X` is for a false citation that's repeated, such as a running head. Wording is the same if it differs
+only in capitals, or in how much space is between its words, so "PSALM 23" goes with "Psalm 23", but
+"Ps. 23" doesn't. Apart from the current citation, it passes over every mark, and any that's
+confirmed, reopened or outside the texts. As with `x`, a link that followed a dismissed citation is
+reopened if it now resolves differently. One `u` takes it all back, and `r` returns just the current
+one to the queue. The wording isn't remembered, so one that's added later is queued as usual.
 
 ## Marking what was missed
 `m` shows the whole commentary, with its citations underlined. One that has none opens there.

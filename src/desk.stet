@@ -177,7 +177,12 @@ pub fn Desk.dismiss_alike(edit self) {
   reopened = count_reopened(@queue, next)
   if next.entries != @queue.entries { @advance(next, @at) }
   @go_to_next_waiting()
-  @report(reopened)
+
+  // These links may be before the current citation, so they aren't reported as later ones.
+  if reopened > 0 {
+    @notice = "That reopened {reopened.with_noun("link", "links")}."
+  }
+
   @notice = "Dismissed {dismissed.with_noun("citation", "citations")}. {@notice}".trim_end()
 }
 

@@ -214,7 +214,7 @@ test "a link that followed a repeat is reopened, even before the current citatio
   desk.go_to_line(9)
   desk.dismiss_alike()
   expect summary(desk.queue).contains("dismissed; John 1:4!;")
-  expect desk.notice == "Dismissed 3 citations. That reopened 1 later citation."
+  expect desk.notice == "Dismissed 3 citations. That reopened 1 link."
   desk.undo()
   expect label_of(desk.queue.entries[3].link()) == "Psalms 23:4"
 }

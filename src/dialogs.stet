@@ -24,6 +24,7 @@ const keys = [
   ("e", "type another target"),
   ("o", "it cites something outside the texts"),
   ("x", "dismiss it, since it isn't a citation"),
+  ("X", "dismiss it and its undecided repeats"),
   ("r", "return it to the queue undecided"),
   ("m", "read the commentary, and mark words"),
   ("d", "remove this mark"),

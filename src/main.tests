@@ -4,7 +4,7 @@ import tasks
 import server/scenarios {
   HostProcess, becomes_true, read_file, remove_file, run_command, start_command, write_file,
 }
-import ./fixtures { sample_commentary, sample_list, sample_texts }
+import ./fixtures { sample_commentary, sample_list, sample_texts, sermon }
 
 const prose = "We are told in Jo. 1:3, and in the next verse,\nand long before in Gen. 1:1.\n"
 const arguments = "in/prose --texts in/texts --abbreviations in/list --out out"
@@ -289,5 +289,23 @@ test "a commentary with no citations opens for reading, and its marks are saved"
     for part in ["1 citation: 0 linked", "Commentary, line 1", "· Shepherd Psalm → Psalms 23:1-6"] {
       press(program, "", part)
     }
+  })
+}
+
+test "what X dismissed is saved as ordinary dismissals, and its wording isn't" with scenarios {
+  with_files(() => {
+    write_file("in/prose", sermon)
+    sitting("g5\rX")
+    write_file("in/prose", "{sermon}\nPsalm 23\n")
+
+    program = start()
+    press(program, "g13\r", "Citation 8 of 8")
+    for part in ["0 linked, 5 waiting", "× PSALM 23", "× Psalm 23", "× Psalm  23", "· Psalm 23 →"] {
+      expect shown(program).contains(part)
+    }
+
+    press(program, "g5\rr", "0 linked, 6 waiting")
+    expect shown(program).contains("× PSALM 23") and shown(program).contains("× Psalm  23")
+    expect not shown(program).contains("× Psalm 23")
   })
 }

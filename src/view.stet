@@ -105,6 +105,7 @@ fn show_queue(edit screen: Screen) {
 fn handle_keys(edit editor: Desk) {
   if ui.is_pressed(:enter, help: "confirm") { editor.confirm() }
   if ui.is_pressed(:char('x'), help: "dismiss") { editor.decide(:dismiss) }
+  if ui.is_pressed(:char('X')) { editor.dismiss_alike() }
   if ui.is_pressed(:char('o'), help: "outside") { editor.decide(:mark_outside) }
   if ui.is_pressed(:char('r')) { editor.decide(:reset) }
   if ui.is_pressed(:char('d')) { editor.remove_mark() }

@@ -1,4 +1,4 @@
-import ./fixtures { DrawnMark, confirmed, review_of, summary, tangle }
+import ./fixtures { DrawnMark, confirmed, review_of, sermon, summary, tangle }
 
 const down = "\x1b[B"
 const page_up = "\x1b[5~"
@@ -50,6 +50,25 @@ test "a correction leads to what it reopened" {
   expect shown.contains("3 citations: 2 linked, 1 waiting (1 reopened)")
 }
 
+test "X dismisses a citation's repeats too, and x doesn't" {
+  shown = typing("g5\rX", sermon).1
+  for part in ["Dismissed 3 citations.", "4 waiting", "Citation 4 of 7", "· verse 4 → John 1:4"] {
+    expect shown.contains(part)
+  }
+
+  undone = typing("g5\rXu", sermon).1
+  for part in ["7 waiting", "Commentary, line 5", "· verse 4 → Psalms 23:4"] {
+    expect undone.contains(part)
+  }
+
+  expect typing("g5\rx", sermon).1.contains("6 waiting")
+}
+
+test "after hundreds are dismissed, there's still room to say what was reopened" {
+  expect typing("g7\r\rg5\rX", sermon + "\nPSALM 23\n".repeat(300)).1
+    .contains("Dismissed 303 citations. That reopened 1 link. This one was Psalms 23:4.")
+}
+
 test "a target can be typed, and mended if it's refused" {
   expect typing("ejonah 1:17\r").0 == "Jonah 1:17; Jonah 2:1?; Genesis 1:1?"
   expect typing("ejonah 1:18\r").1.contains("That passage isn't in the supplied texts.")
@@ -57,13 +76,21 @@ test "a target can be typed, and mended if it's refused" {
 }
 
 test "keys in a dialog decide nothing, and Esc closes it" {
-  expect typing("{each("e", "g", "?")}xo\x1b") == typing("")
+  expect typing("{each("e", "g", "?")}xXo\x1b") == typing("")
 }
 
 test "g goes to a line, and ? lists the keys" {
   expect typing("g3\r", "Jo. 1:1\n\nGen. 1:1").1.contains("Commentary, line 3")
   expect typing("gthree\r").1.contains("Type the number")
   expect typing("?").1.contains("scroll the passage")
+}
+
+test "the list of keys has X, and all of it fits 80 by 24" {
+  rows = typing("?").1.lines()
+  top = rows.find_where(row => row.contains("╭ Keys")) else panic("the list has a title")
+  last = rows.find_where(row => row.contains("│ q ")) else panic("the list has q")
+  expect rows[top + 1].contains("choose a target") and rows[last + 1].contains("╰─")
+  expect rows[top..last].any(row => row.contains("│ X ") and row.contains("its undecided repeats"))
 }
 
 test "a long passage scrolls" {
@@ -241,7 +268,7 @@ test "Space selects, and Esc backs out a step at a time" {
   expect selected_by("m {right}{left}{left}") == "in Jo"
   expect selected_by("m {right}/x{escape}") == "Jo. 1"
   expect selected_by("m {right}{escape}") == "1"
-  expect typing("\rm {right}xodur{escape}{escape}") == typing("\r")
+  expect typing("\rm {right}xXodur{escape}{escape}") == typing("\r")
 }
 
 test "a search selects its words, is repeated if it's left empty, and says if there's no match" {
