@@ -3,6 +3,7 @@
 import csv
 import fcntl
 import itertools
+import json
 import os
 import pty
 import random
@@ -98,6 +99,11 @@ def sitting(keys, steps=()):
         return [row["passage"] for row in csv.DictReader(links)]
 
 
+def count_undecided():
+    records = json.loads(Path("out/decisions.json").read_bytes())["citations"]
+    return sum(record["state"] == "open" for record in records)
+
+
 assert sitting("\r" * 600) == expected[:600]
 assert sitting(f"g1\re{books[0]} 1:1\r") == [f"{books[0]} 1:1"] + expected[3:600]
 assert sitting("\r\r\ru") == [f"{books[0]} 1:{verse}" for verse in (1, 1, 2)] + expected[3:600]
@@ -134,3 +140,18 @@ assert sitting("\r", steps) == linked
 with open("commentary", "a", encoding="utf-8") as commentary:
     commentary.write("\n\nThe end of it all.")
 assert sitting("") == linked
+
+# One key dismisses a citation in every paragraph, and one takes that back. That's done among the
+# quotations, and then in paragraphs that are all alike.
+dismiss = ("dismiss 10,000 repeats", "lX", "Dismissed")
+undo = ("undo that", "u", "Undone.")
+shutil.rmtree("out")
+assert sitting("X\r\r", [dismiss, undo]) == expected[2:4]
+
+shutil.rmtree("out")
+alike = "See John 1:1. They met in the same place. Read the next verse."
+Path("commentary").write_text("\n\n".join([alike] * CHAINS), encoding="utf-8")
+Path("texts").write_text("John 1:1\tIn the beginning\nJohn 1:2\tThe same was\n", encoding="utf-8")
+assert sitting("", [dismiss, undo]) == [] and count_undecided() == 30_000
+assert sitting("", [dismiss]) == [] and count_undecided() == 20_000
+assert sitting("\r\r") == ["John 1:1", "John 1:2"]
