@@ -138,6 +138,10 @@ Proved:
 - Confirming links the citation to the selected target, and has it follow whatever citation that
   target came from. It changes nothing if none is selected. That the screen shows that target, and
   that Enter is what confirms it, are only tested.
+- Dismissing repeats takes the current citation, each undecided one with the same wording that isn't
+  a mark, and no other. It reopens exactly the links that then resolve differently, no link appears
+  or moves, and all that it changes is one step to undo. Which wordings count as the same, the count
+  that's shown, where it moves on to and that `X` is its key are only tested.
 - Marking, replacing or removing leaves every other citation on its words, and reopens it exactly if
   it was confirmed and now resolves differently. No link appears or moves. The new mark, and any
   citation that comes back, is undecided. Which ones come back, how a reading is understood, and
@@ -168,6 +172,7 @@ Bible. Tests with generated inputs check that:
   the passages are the same whether the book and chapter come before the numbers or after them.
 - A range means the same with "to", "through" or an em dash as with a hyphen, each listed chapter is
   whole and in the list's book, and "the First Epistle of John" means what "1 John" does.
+- Dismissing repeats leaves the same proposals as ranking every citation afresh.
 - After any keys and clicks, Enter confirms the passage that's shown and highlighted.
 - The text of links.csv and of index.txt has just the confirmed links. If the disk or the power
   fails during a save, the two never disagree, and the decisions are the old ones or the new ones.

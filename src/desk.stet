@@ -170,6 +170,18 @@ pub fn Desk.decide(edit self, decision: Decision) {
 // Dismisses the current citation, and the undecided ones with the same wording.
 pub fn Desk.dismiss_alike(edit self) {
   require not @is_empty()
+  claim identical(@queue.work, old @queue.work)
+  claim every at, was in old @queue.entries {
+    (@queue.entries[at].status is :dismissed)
+      == (was.status is :dismissed or review.goes_with(old @queue, old @at, at))
+  }
+
+  // However many go, they're saved, and are undone together.
+  claim if @queue.entries == old @queue.entries {
+    identical(@history, old @history)
+  } else {
+    is_one_step(old self, self)
+  }
 
   var next = copy @queue
   next.dismiss_alike(@at)

@@ -143,10 +143,46 @@ pub fn Review.decide(edit self, at: Size, decision: Decision) {
   @entries = entries
 }
 
+// Whether dismissing the citation at `at` with its repeats takes this one.
+pub spec fn goes_with(queue: Review, at: Size, other: Size) -> Bool {
+  other == at
+    or (queue.entries[other].status is :open
+      and queue.work.citations[other].reading is none
+      and queue.work.wording_key(other) == queue.work.wording_key(at))
+}
+
 // Dismisses a citation, and each undecided one that was found with the same wording. They all go at
 // once, since one at a time could reopen a link that ends up resolving as it did before.
 pub fn Review.dismiss_alike(edit self, at: Size) {
   require at < @entries.size
+  claim identical(@work, old @work)
+  claim every other in 0..@entries.size {
+    if goes_with(old self, at, other) {
+      @entries[other].status is :dismissed and @entries[other].target is none
+    } else {
+      is_reopened_exactly((old @entries)[other], @entries[other])
+        and keeps_choice((old @entries)[other], @entries[other])
+    }
+  }
+
+  // A citation with other wording is never dismissed.
+  claim every other in 0..@entries.size {
+    if @entries[other].status is :dismissed and (old @entries)[other].status is not :dismissed {
+      @work.wording_key(other) == @work.wording_key(at)
+    }
+  }
+
+  // No link appears or moves behind the editor's back.
+  claim every other in 0..@entries.size {
+    if @entries[other].status is :confirmed { @entries[other] == (old @entries)[other] }
+  }
+
+  // No other decision has to be made again, unless the passage that it follows has changed.
+  claim every other, was in old @entries {
+    if other != at and was.status is not :open and @entries[other].status != was.status {
+      followed(@entries[..other], was.basis) != followed((old @entries)[..other], was.basis)
+    }
+  }
 
   key = @work.wording_key(at)
   chosen = List.filled_by(@entries.size, other => other == at or @is_repeat(other, key))
@@ -252,6 +288,7 @@ fn rechained(work: Frozen<Commentary>, earlier: [Entry], is_changed: fn(Size) ->
 
   claim identical(result.work, work)
   claim every at in 0..earlier.size { is_reopened_exactly(earlier[at], result.entries[at]) }
+  claim every at in 0..earlier.size { keeps_choice(earlier[at], result.entries[at]) }
 
   // As after a decision, ranking is only done again while a change is still within the context.
   var entries = List<Entry>(), since_change = ranking.context_size
