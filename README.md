@@ -130,44 +130,43 @@ mark count for that, though they aren't marked. A mark wins over a citation that
 
 ## What's proved, and what isn't
 Proved:
-- Every link and every proposal begins and ends at verses of the texts as they were read, in order
-  and in one book.
-- A decision reopens another citation exactly if that was confirmed and now resolves differently,
-  and only if the passage that it follows has changed. No other link appears or moves. Which
-  citation a phrase follows, and which verse it comes to, are only tested.
-- Confirming links the citation to the selected target, and has it follow whatever citation that
-  target came from. It changes nothing if none is selected. That the screen shows that target, and
-  that Enter is what confirms it, are only tested.
-- Dismissing repeats takes the current citation, each undecided one with the same wording that isn't
-  a mark, and no other. It reopens exactly the links that then resolve differently, no link appears
-  or moves, and all that it changes is one step to undo. Which wordings count as the same, the count
-  that's shown, where it moves on to and that `X` is its key are only tested.
-- Marking, replacing or removing leaves every other citation on its words, and reopens it exactly if
-  it was confirmed and now resolves differently. No link appears or moves. The new mark, and any
-  citation that comes back, is undecided. Which ones come back, how a reading is understood, and
-  which citation a link follows afterwards are only tested.
-- So long as the found citations don't overlap, which is only tested, marks never make any overlap,
-  and a mark replaces just the citations that it overlaps.
-- Undo puts every citation and mark back exactly as it was before the last marking, removal or
-  decision that changed anything, and so on back to the start of the sitting.
-- The list of links that both files are made from has every confirmed citation once, and no other.
-  The text of the files is only tested.
-- Each decision that's read from decisions.json is either listed as stale, or given to a citation
-  with the same wording and surrounding words, which gets no other. A confirmation comes back as a
-  link to the same passage, or else reopened, and no other link appears. Finding those words and the
-  book, telling twins apart, and that a decision isn't listed or reopened needlessly are only tested.
-  So are which citation a restored link follows, and that the list is printed and stops the start.
-- Each mark that's read from decisions.json, even an undecided one, is either listed as stale, or put
-  back with its reading on the same wording between the same words. That it's never put on a twin,
-  and that no other mark appears, are only tested.
+- **Passages exist.** Every link and every proposal begins and ends at verses of the texts as they
+  were read, in order and in one book.
+- **Confirming** links the citation to the selected target. If that target came from an earlier
+  citation, the link follows that one. With no target selected, nothing changes.
+- **Reopening.** When you decide a citation, dismiss repeats, or add or remove a mark, exactly those
+  other links that now resolve differently are reopened. No other link appears or moves. Only links
+  are reopened: an "ibid." that you set outside the texts stays there, even if you then correct the
+  citation before it. Which citation a phrase follows, and which verse it comes to, are only tested.
+- **Dismissing repeats** takes the current citation, each undecided one with the same wording that
+  isn't a mark, and no other. It's one step to undo. Which wordings count as the same is only tested.
+- **Adding or removing a mark** leaves the other citations on their words. A new mark is undecided,
+  and so is any citation that comes back. Which ones come back is only tested.
+- **Marks cause no overlaps,** and each replaces just the citations that it overlaps. This assumes
+  that the citations that the program found don't overlap, which is only tested.
+- **Undo** puts every citation and mark back exactly as it was before the last change. Going all the
+  way back to the start of the sitting is only tested.
+- **The results.** links.csv and index.txt are made from a list that has every confirmed citation
+  once, and no other. The text of the files is only tested.
+- **Carrying on.** Each decision or mark that's read from decisions.json is either listed as stale,
+  or put back on the same wording between the same surrounding words. A mark keeps its reading, and
+  no citation gets two decisions. A link that's put back keeps its passage or is reopened, and no
+  other link appears. The rest of carrying on is only tested:
+  - finding the surrounding words and a link's book, and telling apart places that read alike
+  - which links an edit reopens, and that nothing is stale needlessly
+  - that no other mark appears
+  - that the stale list is printed and stops the start, and that it lists both of two stale
+    citations with the same wording on one line.
+
+In all of these, which key does what, what the screen shows and where it moves on to are only tested.
 
 Checked by the compiler: only the two functions that set up and save the output folder can change
 files. Checked at run time: nothing outside that folder is written, and no input is inside it.
 
-Also only tested: reading the inputs, finding citations and quotations, the ranking, typed targets,
-the cursor and the search, that wording is shown and exported as it was written, and writing and
-reading decisions.json. One test runs 30,000 citations and 1,000 marks against texts the size of a
-Bible. Tests with generated inputs check that:
+Also only tested: reading the inputs, finding citations and quotations, the ranking, typed targets
+and readings, the cursor and the search, that wording is shown and exported as it was written, and
+writing and reading decisions.json. One test runs 30,000 citations and 1,000 marks against texts the
+size of a Bible. Tests with generated inputs check that:
 - Citations never overlap, a list or a range gives the same passages as 3:16, 3.16 or iii. 16, and
   the passages are the same whether the book and chapter come before the numbers or after them.
 - A range means the same with "to", "through" or an em dash as with a hyphen, each listed chapter is
@@ -183,5 +182,6 @@ Bible. Tests with generated inputs check that:
 - No such edit moves a mark to other words, and a selection is always whole words of one paragraph.
 - A link keeps its passage, or is stale, when verses are dropped or reordered.
 - If a list's book or chapter is edited, no link is left that the new words don't mean, even one
-  that was typed.
+  that was typed. That's checked only for known names. A wrong link can stay if the new name isn't
+  read at all, as in "Romans i. 1, 2, 3; ii. 1" (see REVIEWS.md).
 - Typing a passage as it's shown links that passage, whatever else the list says its title means.
