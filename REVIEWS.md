@@ -97,3 +97,109 @@ Wrong proposals that look like any other, so that Enter publishes them:
   moved, made again or inside another. Two runs at once, and Ctrl-C, SIGHUP and SIGTERM after a change.
 - 30,000 running heads, 30,000 citations in one paragraph, a list of 20,000 items, and 3,000
   quotations of common words, with texts the size of a Bible. No sitting took over 4 seconds.
+
+## 2027-01-08, second review, at 71cfa6e
+The code is as it was for the review above, so its five bugs are still open, and these are numbered
+on from them. I ran the built program in the same way, with the sample's texts and abbreviations.
+
+### Bugs, worst first
+**6. Each citation takes the quotation of the one before it.** Press Enter three times in
+
+    Gen. 1:3, “Let there be light;” John 1:1, “In the beginning was the Word;”
+    Ps. 23:1, “The Lord is my shepherd.”
+
+- Right: Genesis 1:3, John 1:1 and Psalms 23:1. Each is unambiguous, and is followed by its own
+  verse's exact words. Those are proposed if the semicolons are outside the quotation marks.
+- Seen: links.csv has "John 1:1" as Genesis 1:3, and "Ps. 23:1" as John 1:1. Beside the wrong target
+  is a dim "quote 100%, not as cited". The same happens with a citation and its quotation on each
+  line of a paragraph, and in `Gen. 1:3 says, “Let there be light,” and John 1:1 says, “In the
+  beginning was the Word.”`
+
+**7. With a space after the colon, a later chapter is read as a verse.**
+
+| Commentary | Right | Seen |
+|-|-|-|
+| See John 1: 3, 2: 1. | John 1:3 and John 2:1 | John 1:3, and John 1:2 for "2" |
+| See John 1: 1-3: 16. | John 1:1-3:16 | John 1:1-3, for "John 1: 1-3" |
+
+The program reads this style in the first item, and in "John 1: 3; 2: 1", and a list should read the
+same in each style (NOTES.md). The wrong proposals look like any other. "John 1: 3 and 2: 1" and
+"John 1. 1-3. 16" are misread too.
+
+**8. "John, chapter I" isn't found, so the next verse goes to another book.**
+
+    See Gen. 1:1. Read John, chapter I, and above all verse 3.
+
+- Right: John 1:1-5 and John 1:3, as with "chapter I of John" (NOTES.md, rule 8). "John, chapter i"
+  and "John, chapter II" are found.
+- Seen: the chapter isn't queued, and "verse 3" has Genesis 1:3. Chapters V, X, L and C are missed
+  too. So is the heading "CHAPTER I.", and a "Verse 2" under it stays in the chapter cited before.
+
+**9. Wrong links stay published after the book that ends their list is edited.** This is like bug 1,
+but with the book last, and with "Rom.", which was safe there. Confirm all seven citations of
+
+    He begins at Psalm 23:1 and goes on.
+
+    Read verses 1, 2, 3, 4, 5 and 6 of Psalm 23.
+
+Quit, change "of Psalm 23" to "of Rom. 8", and start again with `--drop-stale`.
+- Right: no link of the list is left (NOTES.md, rule 10). So it is with "of Ecclus. 8".
+- Seen: "2", "3" and "4" aren't listed, and stay in links.csv as Psalms 23:2, 23:3 and 23:4. They do
+  go if the editor then sets "verses 1" outside the texts.
+
+**10. A sentence's last word is taken for a book, and swallows a back reference.**
+
+    See John 1:1. The Word was God. V. 3 adds more, as does the next verse.
+
+- Right: John 1:3 and John 1:4, as they are if the sentence ends with "divine".
+- Seen: the citation is "God. V. 3", and neither it nor "the next verse" has a proposal. So it is if
+  "V. 3" begins a new line, and with "God. 2:1" and "Then 2:1". NOTES.md does queue unlisted names,
+  but these are ordinary words of a commentary.
+
+**11. A mark's reading is refused because its book wasn't supplied.** In "Some words here.", press
+Enter, and type "Rom. 8".
+- Right: the mark is made. "A reading is taken even if its book or passage wasn't supplied"
+  (NOTES.md), and "Romans 8:1" and "Ecclus. 24" are taken.
+- Seen: "Type just one citation, such as Ps. 23…". "Sirach 24", "Romans viii. 1", "II Kings 2:1" and
+  "Song of Songs 1:1" are refused too.
+
+### For the owner to decide
+Each was seen, and could hurt a user.
+- In "John 1:14; 3:16", where only 3:16 is supplied, it has no proposal, and the screen says "No
+  supplied passage fits" and suggests `o`. An editor who believes that loses a link.
+- Wrapping the commentary again can lose a citation. If "Ps. 23. Then" breaks after "Ps.", the 23 is
+  taken for a note's number. Its decision is listed as stale, but it isn't queued again, and a later
+  "verse 4" is proposed in the book before.
+- Alt-Backspace in a typed target closes the question, and what's typed next acts on the queue. The
+  "o" of "Job 1:2" then sets the citation outside the texts.
+- A quotation can outweigh a citation that's correct. `“Let there be light” (Gen. 1:1, 3)` proposes
+  Genesis 1:3 twice, and `“And God said” (Gen. 1:1-2)` proposes Genesis 1:3 on three common words.
+
+More wrong proposals that look like any other:
+
+| Commentary | Proposed for the last citation |
+|-|-|
+| `John 1:1 and _Joel_ 1:3`, with italics as in plain text | John 1:3 |
+| John 1:1, and then "Gene-" ending a line before "sis 1:3" | John 1:3 |
+| John 1 : 3, or John 1:3ab | John 1:1-5 |
+| `John 1:1--3` | John 1:1 |
+| Psalms 22 and 23, and verse 1 | Psalms 22:1, and the 23 isn't queued |
+| John 1:1 and verse 1 of the second chapter | John 1:1 |
+| Joel 1:1 and chapter 1, verse 3, of John | Joel 1:3 |
+| Joel 1:1 and chapter 1 of the Gospel according to John | Joel 1:1-5 |
+| the Revelation of John 1:5 | John 1:5 |
+| John 1:1. He is greater than Jonah. Chapter 2 tells | Jonah 2:1-2 |
+| John 1:5. The preceding verse and the following verse | John 1:5 |
+
+### Tried, with no bug found
+- Output folders saved by three earlier commits (0de0d1b, 5e25f30 and f961da9), the last with a mark.
+  All their links were kept. So they were with the sample wrapped to seven widths, or given CRLF.
+- 60 random sittings with clicks, the wheel and resizing, with heights and widths down to 1. None
+  panicked, and each had the same links after a restart.
+- Keys and clicks behind an open question, pasting, control keys, and scrolling a verse that's taller
+  than its panel. Greek, Hebrew and escape codes in what's shown.
+- SIGKILL a second and a half after a change, even with a question open, and closing the terminal
+  straight after one. The change was saved each time.
+- 1,189 `--texts` files, 3,000 books, a chain of 30,000 "ibid.", marks in one paragraph of 20,000
+  citations, a mark among 30,000 identical paragraphs, and reading across 500,000 blank lines. No
+  sitting took over 5 seconds.
