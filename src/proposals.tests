@@ -990,3 +990,25 @@ test "any list of a chapter's verses means the same before its book as after it"
     expect wordings("{text}, 3 days later").ends_with(" of {book.trim_suffix(".")}")
   }
 }
+
+test "a quotation between two citations goes to the first, if it's of that one's passage" {
+  expect proposed(
+    "Gen. 1:3, “Let there be light;” John 1:1, “In the beginning was the Word;” "
+      + "Ps. 23:1, “The Lord is my shepherd.”"
+  ) == "Genesis 1:3; John 1:1; Psalms 23:1"
+  expect proposed(
+    "Gen. 1:3 says, “Let there be light,” and John 1:1 says, “In the beginning was the Word.”"
+  ) == "Genesis 1:3; John 1:1"
+  expect proposed(
+    "See John 1:5. Verse 1, “In the beginning was the Word;” verse 3, “All things were made by him.”"
+  ) == "John 1:5; John 1:1; John 1:3"
+  expect proposed("Jo. 1:3, “Tell ye your children of it;” Gen. 1:1.") == "Joel 1:3; Genesis 1:1"
+}
+
+test "any other quotation goes to a bracket straight after it, or else to the closer citation" {
+  expect proposed("Compare Gen. 1:1 with “Tell ye your children of it” (Jo. 1:3).")
+    == "Genesis 1:1; Joel 1:3"
+  expect proposed("“Let there be light” Gen. 1:3 “In the beginning was the Word” John 1:1")
+    == "Genesis 1:3; John 1:1"
+  expect proposed("“Let there be light” (Gen. 1:4).") == "Genesis 1:3"
+}
