@@ -1012,3 +1012,46 @@ test "any other quotation goes to a bracket straight after it, or else to the cl
     == "Genesis 1:3; John 1:1"
   expect proposed("“Let there be light” (Gen. 1:4).") == "Genesis 1:3"
 }
+
+// Each has a book, a chapter, a verse and some of its words. Several have words in common.
+const sayings: List<(Text, Int, Int, Text)> = [
+  ("Genesis", 1, 1, "In the beginning God created the heaven"),
+  ("Genesis", 1, 3, "Let there be light"),
+  ("John", 1, 1, "In the beginning was the Word"),
+  ("John", 1, 4, "the life was the light of men"),
+  ("John", 1, 5, "the light shineth in darkness"),
+  ("John", 3, 16, "God so loved the world"),
+  ("Psalms", 23, 2, "He maketh me to lie down"),
+]
+
+// A # is a citation, and a ~ its quotation.
+const quoting_forms = [
+  "#, “~;” ", "# says, “~,” and ", "#: “~.”\n", "# “~” ", "“~” (#), ", "“~” [cf. #] ",
+]
+
+data Quoting { saying: u8, form: u8, is_short: Bool }
+
+test "citations that each quote their own verse are proposed as written, in any order" (
+  drawn: List<Quoting>,
+) {
+  var text = "", labels = List<Text>(), latest: Size? = none
+  for item in drawn {
+    index = item.saying % sayings.size
+    (book, chapter, verse, words) = sayings[index]
+    cited: Text = match latest.map(at => sayings[at]) {
+      some(before) if item.is_short and (before.0, before.1) == (book, chapter) => if before.2 + 1
+          == verse {
+        "the next verse"
+      } else {
+        "verse {verse}"
+      }
+      else => "{book} {chapter}:{verse}"
+    }
+
+    text.add(quoting_forms[item.form % quoting_forms.size].replace("#", cited).replace("~", words))
+    labels.push("{book} {chapter}:{verse}")
+    latest = index
+  }
+
+  expect (text, proposed(text)) == (text, labels.join("; "))
+}
