@@ -69,6 +69,15 @@ A mark is a citation in all of these.
   they're in quotation marks, close to the citation and in its paragraph. A quotation that has the
   citation inside it doesn't count, but a shorter one within that does. In single marks, an
   apostrophe such as that of "fathers’" ends the quotation.
+- Words "quote" a passage if it has 30% of them, by weight, and isn't over 20 points behind a verse
+  that they find by themselves, or a passage of the next citation. So "In the beginning was the
+  Word" doesn't quote Genesis 1:1.
+- For that, a back reference may mean whatever it comes to from the citation before it, as that's
+  written. What it comes to from the other seven, or from verses that their quotations find, counts
+  only if the words fit that better than the next citation. A mark can move a quotation, but no
+  decision can.
+- A citation has one quotation. If two belong to it, it takes the one of its passage, or else the
+  closer, and the other counts for nobody.
 - A name before "24:3" that isn't in the list is queued too. Only a quotation can give it a
   proposal. A figure from 1 to 4 straight before it goes with it, as it would with a numbered book.
   So "Ps. 23, 2 Cor. 5:17" cites the whole psalm, but "John 1:2 Sir. 24:3" keeps its verse.
@@ -119,7 +128,7 @@ A mark is a citation in all of these.
 - A reading is read by itself, with the commentary's abbreviations, and a listed name needs no
   capitals. So are marked words that have no reading, and the "3" of "John 1:1, 3" is then no
   citation. A reading is taken even if its book or passage wasn't supplied.
-- A mark takes a quotation from its neighbor if it's the closer of the two. It doesn't change how
+- A mark takes a quotation from its neighbor as a found citation would. It doesn't change how
   the words around it are read, so it begins no list.
 - If the mark that a link follows is removed, it follows the nearest citation before the link.
 - If a mark replaces an item of a list, and the list's first item or book is edited, the mark stays,

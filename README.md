@@ -111,6 +111,18 @@ You can also type any one citation that names a book as a target. Some of the ru
   "chapter 1, 2" and "Ps. 23, 24" are each a chapter and a verse. With no book straight before or
   after it, it's in the book cited last. So is "chapters 1 and 2:1 of Jonah", which isn't plain.
 
+### Whose quotation it is
+A quotation between two citations belongs to the first, if it's close enough to count and quotes a
+passage which that one may mean as written. Failing that, it belongs to the second, if that's in a
+bracket straight after it. Otherwise it goes to the closest citation that has none. A citation that
+loses one quotation may take the one on its other side.
+
+The rule's limit is that it trusts the first citation as it's written, even after you correct it.
+- One that's misprinted, numbered another way or not supplied can still lose its quotation to the
+  next. In `Ps. 22:1, “The Lord is my shepherd;” John 1:1`, Psalms 23:1 is proposed for "John 1:1".
+- One that happens to fit takes the next one's. In `Jo. 1:3 is like “All things were made by him”
+  (John 1:3)`, John is proposed for the first, even if Joel was meant.
+
 ## What it writes
 These are saved in the `--out` folder about a second after each change, and when you quit.
 - **links.csv** has each confirmed citation's line, byte range, exact wording and passage.

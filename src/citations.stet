@@ -1,7 +1,7 @@
 // Finds the citations in a commentary. Each is a span of the text, which is never rewritten.
 import ./abbreviations { Abbreviations }
 import ./numbering { Numerals, Parsed, Reader, Sharer, verse_joiners }
-import ./quotes
+import ./quotes { Nearby }
 import ./references { Reference, Step, back_phrases }
 import ./tokens { Span, is_one_of, skip }
 
@@ -9,7 +9,9 @@ pub data Citation {
   span: Span,
   line: Int,
   reference: Reference,
-  quote: Span?,
+  nearby_quotes: List<Nearby> = [],
+  // Which of those is its own. That depends on the texts, so a Commentary fills it in.
+  quote: Span? = none,
   // A part of the reference that's outside the span: the "of Psalm 23" of "vv. 1, 3 of Psalm 23".
   chapter_words: Span?,
   // For a later item of a list, or a mark on one of its items, the first, which has the list's
@@ -45,7 +47,7 @@ pub fn find(commentary: Str, names: Abbreviations) -> List<Citation> {
     // The commentary's first word begins a line too, even after a byte-order mark.
     if edit words.get(skip(words, 0, "\u{feff}")) is some(first) { first.gap = :line_break }
     scanned = scan(Reader(words, names))
-    quoted = quotes.attach(words, scanned.map(item => item.span))
+    nearby = quotes.nearby(words, scanned.map(item => item.span))
     earlier = found.size
     for at, Scanned { span, cited, first_item } in scanned {
       line += commentary[counted_to..span.start].count("\n")
@@ -54,7 +56,7 @@ pub fn find(commentary: Str, names: Abbreviations) -> List<Citation> {
         span,
         line,
         reference: cited.value,
-        quote: quoted[at],
+        nearby_quotes: nearby[at],
         chapter_words: cited.chapter_words,
         first_item: first_item.map(first => earlier + first),
       })

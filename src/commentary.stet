@@ -1,6 +1,7 @@
 // A commentary and its marks, with all that can be worked out before anyone decides anything.
 import unicode
 import ./abbreviations { Abbreviations }
+import ./attribution
 import ./citations { Citation }
 import ./concordance { Concordance, Quotation }
 import ./library { Library, Passage, is_supplied }
@@ -23,7 +24,7 @@ pub type Commentary {
   // None is blank.
   pub readonly paragraphs: Frozen<List<Span>>,
   pub readonly line_starts: Frozen<List<Size>>,
-  // What's known of the found citations' quotations. Any other is looked up when it's needed.
+  // What's known of the quotations near the found citations. Any other is looked up when needed.
   quotations: Frozen<Map<Span, Quotation>>,
   searches: Frozen<Map<Span, List<Passage>>>,
   words: Frozen<Concordance>,
@@ -45,7 +46,7 @@ pub fn Commentary.new(
   found = citations.find(text, names).map(citation => Frozen.of(citation))
   words = Concordance.new(texts)
   var quotations = Map<Span, Quotation>(), searches = Map<Span, List<Passage>>()
-  for span in found.filter_map(citation => citation.quote) {
+  for span in Set.of(found.flat_map(citation => citation.nearby_quotes.map(near => near.words))) {
     quotation = words.quotation(text[span.start..span.end])
     searches[span] = words.search(quotation)
     quotations[span] = quotation
@@ -54,7 +55,7 @@ pub fn Commentary.new(
   outline = sites.outline(text, found.map(citation => citation.span))
   paragraphs = citations.paragraphs(text).filter(span => not text[span.start..span.end].is_blank())
   line_starts = find_line_starts(text)
-  Commentary {
+  unquoted = Commentary {
     text: Frozen.of(text),
     texts: Frozen.of(texts),
     names: Frozen.of(names),
@@ -67,6 +68,10 @@ pub fn Commentary.new(
     searches: Frozen.of(searches),
     words: Frozen.of(words),
   }
+
+  var cited = found
+  unquoted.attach_quotes(edit cited, 0, cited.size)
+  Commentary { ..unquoted, citations: cited, found: Frozen.of(cited) }
 }
 
 pub spec fn Commentary.has_inputs_of(self, other: Commentary) -> Bool {
@@ -89,7 +94,7 @@ pub fn Commentary.with_mark(self, mark: Mark) -> (Commentary, Splice) {
 
   var cited = copy @citations
   splice = marks.place(edit cited, @found, Frozen.of(@citation_of(mark)))
-  attach_quotes(edit cited, @text, @paragraph_at(mark.span.start))
+  @revise_quotes(edit cited, [@paragraph_at(mark.span.start)])
   (Commentary { ..self, citations: cited }, splice)
 }
 
@@ -101,7 +106,7 @@ pub fn Commentary.without_mark(self, at: Size) -> (Commentary, Splice) {
 
   var cited = copy @citations
   splice = marks.remove(edit cited, @found, at)
-  attach_quotes(edit cited, @text, @paragraph_at(@citations[at].span.start))
+  @revise_quotes(edit cited, [@paragraph_at(@citations[at].span.start)])
   (Commentary { ..self, citations: cited }, splice)
 }
 
@@ -114,10 +119,7 @@ pub fn Commentary.with_only(self, wanted: [Mark]) -> Commentary {
     _ = marks.place(edit cited, @found, Frozen.of(@citation_of(mark)))
   }
 
-  for paragraph in Set.of(wanted.map(mark => @paragraph_at(mark.span.start))) {
-    attach_quotes(edit cited, @text, paragraph)
-  }
-
+  @revise_quotes(edit cited, Set.of(wanted.map(mark => @paragraph_at(mark.span.start))).keys())
   Commentary { ..self, citations: cited }
 }
 
@@ -142,14 +144,37 @@ fn Commentary.list_under(self, span: Span) -> Size? {
   if hidden.chapter_words is none { hidden.first_item } else { from }
 }
 
-// A mark may take a quotation from its neighbor, which may then take another.
-fn attach_quotes(edit cited: List<Frozen<Citation>>, text: Str, paragraph: Span) {
+// A mark may take a quotation from its neighbor, which may then take another. It also changes what
+// the back references after it may mean, even beyond these paragraphs.
+fn Commentary.revise_quotes(self, edit cited: List<Frozen<Citation>>, changed: [Span]) {
+  claim cited.size == old cited.size
+  claim every at in 0..cited.size { is_same((old cited)[at], cited[at]) }
+
+  for paragraph in changed { find_nearby_quotes(edit cited, @text, paragraph) }
+
+  ranges = changed.map(paragraph => marks.overlapped(cited, paragraph))
+  (some((from, _)), some((_, end))) = (ranges.min(), ranges.max()) else return
+  last = attribution.last_affected(cited, end) else return
+  @attach_quotes(edit cited, from, marks.overlapped(cited, @paragraph_at(last.span.start)).1)
+}
+
+fn find_nearby_quotes(edit cited: List<Frozen<Citation>>, text: Str, paragraph: Span) {
   claim cited.size == old cited.size
   claim every at in 0..cited.size { is_same((old cited)[at], cited[at]) }
 
   (from, end) = marks.overlapped(cited, paragraph)
   words = tokens.split(text[paragraph.start..paragraph.end], paragraph.start)
-  quoted = quotes.attach(words, cited[from..end].map(citation => citation.span))
+  nearby = quotes.nearby(words, cited[from..end].map(citation => citation.span))
+  for at in from..end {
+    cited[at].edit_value(citation => citation.nearby_quotes = nearby[at - from])
+  }
+}
+
+fn Commentary.attach_quotes(self, edit cited: List<Frozen<Citation>>, from: Size, end: Size) {
+  claim cited.size == old cited.size
+  claim every at in 0..cited.size { is_same((old cited)[at], cited[at]) }
+
+  quoted = attribution.quotes_of(self, cited, from, end)
   for at in from..end {
     quote = quoted[at - from]
     if cited[at].quote != quote { cited[at].edit_value(citation => citation.quote = quote) }
@@ -201,9 +226,13 @@ pub fn Commentary.list_words(self, at: Size) -> Text {
 pub fn Commentary.quoted_words(self, at: Size) -> Str { @words_at(@citations[at].quote) }
 
 pub fn Commentary.quoted_percent(self, at: Size, passage: Passage) -> Int {
-  match @quotations.get(@citations[at].quote else return 0) {
+  @percent(@citations[at].quote else return 0, passage)
+}
+
+pub fn Commentary.percent(self, quoted: Span, passage: Passage) -> Int {
+  match @quotations.get(quoted) {
     some(known) => @words.percent(known, passage)
-    none => @words.percent(@words.quotation(@quoted_words(at)), passage)
+    none => @words.percent(@words.quotation(@words_at(quoted)), passage)
   }
 }
 
@@ -211,8 +240,12 @@ pub fn Commentary.quoted_percent(self, at: Size, passage: Passage) -> Int {
 pub fn Commentary.found_by_quote(self, at: Size) -> List<Passage> {
   claim every passage in result { is_supplied(@texts, passage) }
 
-  match @searches.get(@citations[at].quote else return []) {
+  @found_by(@citations[at].quote else return [])
+}
+
+pub fn Commentary.found_by(self, quoted: Span) -> List<Passage> {
+  match @searches.get(quoted) {
     some(known) => known
-    none => @words.search(@words.quotation(@quoted_words(at)))
+    none => @words.search(@words.quotation(@words_at(quoted)))
   }
 }

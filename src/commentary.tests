@@ -57,6 +57,16 @@ test "a mark takes the quotation that its reading would, and gives it back" {
   expect marked.without_mark(1).0.quoted_words(0) == "The Lord is my shepherd"
 }
 
+test "a mark gives a later paragraph's back reference its quotation, however long the chain" {
+  between = each("", "Ibid.\n\n".repeat(20)) + "Job 1:1\n\n".repeat(each(0, 7))
+  work = commentary_of("David\n\n{between}Verse 3, “He restoreth my soul;” Gen. 1:1")
+  marked = work.marking("David", "Ps. 23")
+  expect marked.quoted_words(marked.citations.size - 2) == "He restoreth my soul;"
+  expect marked.citations == work.with_only([mark_on(work.text, "David", "Ps. 23")]).citations
+  expect marked.marking("Gen. 1:1").quoted_words(marked.citations.size - 1) == ""
+  expect marked.without_mark(0).0.citations == work.citations
+}
+
 test "a quotation that no found citation had leads to its verse" {
   work = commentary_of("David says, “The Lord is my shepherd”.").marking("David")
   verse = fixtures.passage("Psalms 23:1")

@@ -10,6 +10,8 @@ const sentence_end = 12
 // A capital or a figure after one of these and its period doesn't begin a sentence.
 const shortened_words = ["st", "cf", "cp", "comp", "viz", "p", "pp"]
 
+const brackets = ["(", "["]
+
 // Positions of tokens. Both ends are included.
 data Stretch { first: Size, last: Size }
 Stretch is Ordered
@@ -24,35 +26,85 @@ table closing_marks(opening: Str) -> Str {
   else => ""
 }
 
-// Returns the quoted words of each citation, if it has any. The closest pairs are made first, and
-// no quotation goes to two citations.
-pub fn attach(words: [Token], citations: [Span]) -> List<Span?> {
+// A quotation that's close enough to a citation to count. `words` leaves out its marks.
+pub data Nearby { words: Span, gap: Int, standing: Standing }
+
+// Where the citation stands. The first two are for a quotation between it and another citation.
+pub type Standing = first | second_in_bracket | other
+
+// Returns the quotations that each of a paragraph's citations could take.
+pub fn nearby(words: [Token], citations: [Span]) -> List<List<Nearby>> {
   by_end = find(words)
   by_start = by_end.sorted()
-  var pairs = List<(Int, Size, Stretch)>()
-  for citation, span in citations {
-    cited = Stretch {
-      first: words.partition_point(word => word.span.start < span.start),
-      last: words.partition_point(word => word.span.end < span.end),
+  cited = citations.map(span => Stretch {
+    first: words.partition_point(word => word.span.start < span.start),
+    last: words.partition_point(word => word.span.end < span.end),
+  })
+
+  List.filled_by(cited.size, at => {
+    // The nearest on each side is the outermost that doesn't have the citation inside it.
+    after = by_start[by_start.partition_point(quoted => quoted.first <= cited[at].last)..]
+    var around = last_before(by_end, cited[at]) + after.first_items(1)
+
+    // It may also have a right to the one that's nearest to the next citation.
+    if cited.get(at + 1) is some(next)
+        and last_before(by_end, next) is [quoted]
+        and is_between(cited, at, quoted) {
+      around.push_unique(quoted)
     }
 
-    // The nearest on each side is the outermost that doesn't have the citation inside it.
-    before = by_end[..by_end.partition_point(quoted => quoted.last < cited.first)]
-    after = by_start[by_start.partition_point(quoted => quoted.first <= cited.last)..]
-    for quoted in before.last_items(1) + after.first_items(1) {
-      gap = distance(words, cited, quoted) else continue
-      pairs.push((gap, citation, quoted))
+    around.filter_map(quoted => some(Nearby {
+      words: Span { start: words[quoted.first].span.end, end: words[quoted.last].span.start },
+      gap: try distance(words, cited[at], quoted),
+      standing: standing(words, cited, at, quoted),
+    }))
+  })
+}
+
+fn last_before(by_end: [Stretch], cited: Stretch) -> [Stretch] {
+  by_end[..by_end.partition_point(quoted => quoted.last < cited.first)].last_items(1)
+}
+
+fn standing(words: [Token], cited: [Stretch], at: Size, quoted: Stretch) -> Standing {
+  if is_between(cited, at, quoted) { return :first }
+  if not is_between(cited, at - 1, quoted) { return :other }
+
+  gap = words[quoted.last + 1..cited[at].first]
+  is_closed = gap.any(token => token.key == ")" or token.key == "]")
+  if tokens.is_one_of(gap, 0, brackets) and not is_closed { :second_in_bracket } else { :other }
+}
+
+// Whether the quotation is between this citation and the next.
+fn is_between(cited: [Stretch], at: Int, quoted: Stretch) -> Bool {
+  0 <= at < cited.size - 1 and cited[at].last < quoted.first and quoted.last < cited[at + 1].first
+}
+
+// Why a citation would have a quotation, with the strongest reason first.
+type Reason = quotes_its_passage | in_bracket | close
+
+// Returns the quoted words of each citation, if it has any. Pairs are made by their reasons, and
+// then the closest first. No quotation goes to two citations.
+pub fn attach(citations: [List<Nearby>], is_quoting: fn(Size, Span) -> Bool) -> List<Span?> {
+  var pairs = List<(Reason, Size, Nearby)>()
+  for citation, around in citations {
+    for near in around {
+      reason: Reason = match near.standing {
+        :first if is_quoting(citation, near.words) => :quotes_its_passage
+        :second_in_bracket => :in_bracket
+        :first | :other => :close
+      }
+
+      pairs.push((reason, citation, near))
     }
   }
 
-  pairs.sort()
-  var attached: List<Span?> = citations.map(_ => none), taken = Set<Stretch>()
-  for (_, citation, quoted) in pairs {
-    if attached[citation] is not none or not taken.add(quoted) { continue }
-    attached[citation] = Span {
-      start: words[quoted.first].span.end,
-      end: words[quoted.last].span.start,
-    }
+  pairs.sort_by(((reason, citation, near)) => (Int(reason), near.gap, citation, near.words.start))
+  var attached: List<Span?> = citations.map(_ => none), taken = Set<Span>()
+  for (reason, citation, near) in pairs {
+    if attached[citation] is none and taken.add(near.words) { attached[citation] = near.words }
+
+    // One that belongs to a citation goes to no other, even if its own has two.
+    if reason is not :close { taken.add(near.words) }
   }
 
   attached
@@ -95,7 +147,7 @@ fn distance(words: [Token], cited: Stretch, quoted: Stretch) -> Int? {
   // A sentence may end inside the closing mark, but a citation in brackets still belongs to it.
   ends_inside = is_quoted_first
     and is_stop(words, quoted.last - 1)
-    and not tokens.is_one_of(words, from, ["(", "["])
+    and not tokens.is_one_of(words, from, brackets)
   var total = to - from + if ends_inside { sentence_end } else { 0 }
   for at in from..to {
     if ends_sentence(words, at) { total += sentence_end }

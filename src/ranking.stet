@@ -16,6 +16,13 @@ const same_chapter_points = 8
 // Below this, shared words are taken for chance.
 const min_quoted_percent = 30
 
+// Whether words quote a passage that has this percent of them. They don't if another has so much
+// more that it could be proposed in place of the one that's cited.
+pub fn is_quoted(percent: Int, rival: Int) -> Bool {
+  percent >= min_quoted_percent
+    and percent + as_written_points >= rival + same_book_points + same_chapter_points
+}
+
 // Where a citation's target comes from.
 pub type Basis =
   | nothing
