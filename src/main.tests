@@ -153,6 +153,26 @@ test "stale decisions are dropped only on request" with scenarios {
   })
 }
 
+test "a list's links aren't published once its book is edited to a name that isn't read"
+    with scenarios {
+  (first, list, count, from, to) = each(
+    ("John 1:1", "Compare John i. 1, 2, 3; ii. 1 on this.", 5, "Compare John", "Compare Romans"),
+    ("Psalm 23:1", "Read verses 1, 2, 3, 4, 5 and 6 of Psalm 23.", 7, "of Psalm 23", "of Rom. 8"),
+  )
+  text = "He begins at {first} and goes on.\n\n{list}"
+  with_files(() => {
+    write_file("in/prose", text)
+    sitting("\r".repeat(count))
+    sitting("")
+    expect linked().split(';').count() == count
+
+    write_file("in/prose", text.replace(from, to))
+    press(start_command("{arguments} --drop-stale", has_terminal: true), "", "linked")
+    expect linked() == first.replace("Psalm", "Psalms")
+    expect read_file("out/index.txt")?.count("line ") == 1
+  })
+}
+
 test "a deleted twin's link isn't published for the one that's left" with scenarios {
   twin = "As it is written in Jo. 1:3 and so we believe.\n\n"
   with_files(() => {
