@@ -126,6 +126,35 @@ test "after any change of a list's book or chapter, no link is left that its wor
   }
 }
 
+// A ~ is a book, and a # a list of numbers. The last two pass over even a known name.
+const book_forms = [
+  "~ 1:#",
+  "~ i. #; ii. 1",
+  "~ 1.#; 2.1",
+  "~ (1:#)",
+  "~, chapter 1, verses #",
+  "~, chapters #",
+  "verses # of ~ 1",
+  "verses # of chapter 1 of ~",
+  "chapters # of the book of ~",
+  "verses # of ~",
+  "~, verses #",
+]
+
+test "whatever other book a list is edited to, read or not, none of its links stays" {
+  form = each(book_forms).replace("#", "1" + ", 2".repeat(each(1, 5, 11)))
+  text = prose(["John 1:3", form, "Gen. 1:1"])
+  before = confirmed(text.replace("~", "John"))
+  for name in ["Jonah", "Ecclus.", "Romans", "Rom.", "romans", "Song of Songs", "2nd John"] {
+    edited = text.replace("~", name)
+    for saved in [encode(before), encode(with_list_typed(before))] {
+      links = restored(saved, edited).0.entries.filter_map(entry => entry.link())
+      expect (edited, links.map(link => fixtures.label_of(link)).join("; "))
+        == (edited, "John 1:3; Genesis 1:1")
+    }
+  }
+}
+
 test "a quotation doesn't keep a list's links in the book that it no longer names" {
   text = "“Three days and three nights,” chapters 1, 2, 2, 2, 2, 2 of Jonah."
   (queue, _) = restored(encode(confirmed(text)), text.replace("Jonah", "John"))
