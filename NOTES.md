@@ -108,6 +108,12 @@ A mark is a citation in all of these.
 - If a list's first item or its book is edited, each later item is reopened, unless it follows the
   item before, comes to the same passage and is in a book that the list may mean. So a typed one is
   always reopened. That holds from this release's first run, since earlier ones didn't save the words.
+- If a list named its book and no longer names one that's read, its items are reopened with no target.
+  So are the links that follow them.
+- A list is also tied to the figures and capitalized words beside it in its sentence, up to eight words
+  or marks away, since they could be a name that isn't read. If they change, all its items are
+  reopened. "See" and the like don't count. If it names a book, only that end counts, and a
+  sentence's first word straight before the name doesn't. Earlier releases didn't save these either.
 - Twins are citations with the same wording and the same four words on each side. A twin's decision
   goes with its paragraph. Spacing, and a number such as "12." that begins it, don't count.
 - A twin's decision is never guessed. If one of two identical paragraphs in a row is deleted, both

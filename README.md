@@ -193,7 +193,6 @@ size of a Bible. Tests with generated inputs check that:
   look like a different edit, and NOTES.md says what happens then.
 - No such edit moves a mark to other words, and a selection is always whole words of one paragraph.
 - A link keeps its passage, or is stale, when verses are dropped or reordered.
-- If a list's book or chapter is edited, no link is left that the new words don't mean, even one
-  that was typed. That's checked only for known names. A wrong link can stay if the new name isn't
-  read at all, as in "Romans i. 1, 2, 3; ii. 1" (see REVIEWS.md).
+- If a list's book or chapter is edited, none of its links is left that the new words don't mean,
+  even one that was typed, and even if the new name isn't read.
 - Typing a passage as it's shown links that passage, whatever else the list says its title means.

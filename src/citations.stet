@@ -17,14 +17,16 @@ pub data Citation {
   // For a later item of a list, or a mark on one of its items, the first, which has the list's
   // book. It's a position among the citations that were found, whatever has been marked since.
   first_item: Size?,
+  // For a list's first item, the words beside the list that could name its book, but weren't read.
+  unread_name: Text? = none,
   // Only a mark has one. It's empty if the marked words are read as they stand.
   reading: Text? = none,
 }
 
 pub fn Citation.is_mark(self) -> Bool { @reading is not none }
 
-// `first_item` is a position among the paragraph's citations.
-data Scanned { span: Span, cited: Parsed<Reference>, first_item: Size? }
+// `start` is its first token, and `first_item` is a position among the paragraph's citations.
+data Scanned { span: Span, start: Size, cited: Parsed<Reference>, first_item: Size? }
 
 // A list such as "3:16, 18; 4:2", after a separator.
 data OpenList {
@@ -46,10 +48,11 @@ pub fn find(commentary: Str, names: Abbreviations) -> List<Citation> {
 
     // The commentary's first word begins a line too, even after a byte-order mark.
     if edit words.get(skip(words, 0, "\u{feff}")) is some(first) { first.gap = :line_break }
-    scanned = scan(Reader(words, names))
+    reader = Reader(words, names)
+    scanned = scan(reader)
     nearby = quotes.nearby(words, scanned.map(item => item.span))
     earlier = found.size
-    for at, Scanned { span, cited, first_item } in scanned {
+    for at, Scanned { span, cited, first_item, .. } in scanned {
       line += commentary[counted_to..span.start].count("\n")
       counted_to = span.start
       found.push(Citation {
@@ -59,11 +62,27 @@ pub fn find(commentary: Str, names: Abbreviations) -> List<Citation> {
         nearby_quotes: nearby[at],
         chapter_words: cited.chapter_words,
         first_item: first_item.map(first => earlier + first),
+        unread_name: unread_name(reader, scanned, at),
       })
     }
   }
 
   found
+}
+
+// If a name was read at one end of the list, only that end counts.
+fn unread_name(reader: Reader, scanned: [Scanned], first: Size) -> Text? {
+  var last = first
+  while scanned.get(last + 1)?.first_item == first { last += 1 }
+  if last == first { return none }
+
+  Scanned { start, cited, .. } = scanned[first]
+  is_named = cited.value is :named(_, _)
+  before = reader.name_before(start, scanned.get(first - 1)?.cited.end else 0, is_named)
+  after =
+    reader.name_after(scanned[last].cited.end, scanned.get(last + 1)?.start else reader.words.size)
+  if not is_named { return "{before} {after}".trim() }
+  if cited.chapter_words is none { before } else { after }
 }
 
 // Reads text that's a reference and nothing else, as when an editor types one.
@@ -132,6 +151,7 @@ fn scan(reader: Reader) -> List<Scanned> {
     if not is_later_item { list_start = found.size }
     found.push(Scanned {
       span: reader.span(at, cited.end),
+      start: at,
       cited,
       first_item: if is_later_item { list_start } else { none },
     })

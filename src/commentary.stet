@@ -223,6 +223,11 @@ pub fn Commentary.list_words(self, at: Size) -> Text {
   single_spaced("{@words_at(first.span)} {@words_at(first.chapter_words)}")
 }
 
+// That of the list that the citation is in, if it's in one.
+pub fn Commentary.unread_name(self, at: Size) -> Text? {
+  @found[@citations[at].first_item else return @citations[at].unread_name].unread_name
+}
+
 pub fn Commentary.quoted_words(self, at: Size) -> Str { @words_at(@citations[at].quote) }
 
 pub fn Commentary.quoted_percent(self, at: Size, passage: Passage) -> Int {

@@ -3,6 +3,7 @@
 // The inputs may be edited in between, and one new abbreviation can add citations anywhere. So a
 // citation is known by the words around it, and a passage by its name, and neither by a position.
 import json { Json }
+import ./citations
 import ./commentary { Commentary }
 import ./library { Library, Passage, Place }
 import ./marks { Mark }
@@ -16,13 +17,14 @@ data Saved { paragraphs: List<Text> = [], citations: List<Record> }
 Saved is Json { is_saved = true }
 
 // Each place has one. It's open if no citation is there, since it then only tells others apart.
-// `line` is only for messages. Earlier releases saved no `spot`, `chapter_words` or `list_words`.
+// `line` is only for messages. Earlier releases saved none of the optional fields.
 data Record {
   line: Int,
   site: Site,
   spot: Spot? = none,
   chapter_words: Text? = none,
   list_words: Text? = none,
+  unread_name: Text? = none,
   // Only a mark has one.
   reading: Text? = none,
   state: State,
@@ -67,6 +69,7 @@ pub fn encode(queue: Review) -> Text {
     edit record = records[indexes[at]]
     record.chapter_words = work.chapter_words(at)
     record.list_words = list_words_of(work, at)
+    record.unread_name = work.unread_name(at)
     record.reading = work.citations[at].reading
     record.state = state_of(work.texts, entry, indexes)
   }
@@ -281,19 +284,38 @@ fn fit_to_list(
   claim result == entry or (entry.link() is some(was) and result.status == :reopened(was))
 
   link = entry.link() else return entry
-  if record.list_words is none or record.list_words == work.list_words(at) { return entry }
-
   reopened = Entry { status: :reopened(link), basis: :previous }
-  if work.citations[at].is_mark() { return reopened }
+  if record.list_words is some(words) and words != work.list_words(at) {
+    // The book before the list isn't the one that's meant, so nothing is proposed from it. That
+    // reopens the links that follow this one too.
+    if has_lost_book(work, at, words) { return Entry { ..reopened, basis: :nothing } }
+    if entry.basis is not :previous or not is_in_list_book(work, at, link, marked_lists) {
+      return reopened
+    }
+  }
 
-  first = work.citations[at].first_item else return entry
-  is_in_book = match work.found[first].reference {
+  if record.unread_name is none or record.unread_name == work.unread_name(at) {
+    entry
+  } else {
+    reopened
+  }
+}
+
+// Whether a citation is in no list that names a book, though the one that had these words did.
+fn has_lost_book(work: Commentary, at: Size, list_words: Str) -> Bool {
+  is_named =
+    work.citations[at].first_item is some(first) and work.found[first].reference is :named(_, _)
+  not is_named
+    and not list_words.is_empty()
+    and citations.parse_any(list_words, work.names) is not some(:back(_))
+}
+
+fn is_in_list_book(work: Commentary, at: Size, link: Passage, marked_lists: Set<Size>) -> Bool {
+  first = work.citations[at].first_item else return false
+  not marked_lists.has(first) and match work.found[first].reference {
     :named(meanings, _) => meanings.books.has(work.texts.start(link).book)
     :back(_) | :unread => true
   }
-
-  if entry.basis is :previous and is_in_book and not marked_lists.has(first) { return entry }
-  reopened
 }
 
 // The first item of each.

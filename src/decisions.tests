@@ -155,6 +155,35 @@ test "whatever other book a list is edited to, read or not, none of its links st
   }
 }
 
+test "a list that loses its book proposes nothing, even if the last release saved it" {
+  text = prose(["Psalm 23:1", "verses 1, 2, 3, 4, 5 and 6 of Psalm 23", "ibid."])
+  saved = encode(confirmed(text)).replace(each(`"unread_name":"",`, "~"), "")
+  (queue, _) = restored(saved, text.replace("of Psalm 23", "of Rom. 8"))
+  expect summary(queue)
+    == "Psalms 23:1; Psalms 23:1?; nothing!; nothing!; nothing!; nothing?; nothing?; nothing!"
+}
+
+test "a list with no book is reopened if it's given one that isn't read" {
+  list = "chapter 1, verses 1, 2, 3, 4, 5, 1, 2, 3"
+  edited = each("{list} of Romans", "{list} of the Epistle of St. James", "Rom. {list}")
+  (queue, _) = restored(encode(confirmed(prose(["John 1:1", list]))), prose(["John 1:1", edited]))
+  expect queue.entries.count(entry => entry.link() is not none) == 1
+}
+
+test "a list's far items keep their links through an edit that can't be of its book" {
+  (form, from, to) = each(
+    ("Compare John 1:#.", "Compare", "Consider"),
+    ("See John 1:#, as Paul does.", "Paul", "Peter"),
+    ("Read verses # of John 1.", "Read", "So Paul reads"),
+    ("See verses #.", "verses", "vv."),
+    ("See verses # on this.", "on this", "for that"),
+    ("See verses #. Paul does.", "Paul", "Peter"),
+    ("See verses #.", "See", "Compare"),
+  )
+  text = prose(["John 1:1"]) + form.replace("#", "1, 1, 1, 1, 1, 1, 4, 1, 1, 1, 1, 1")
+  expect summary(restored(encode(confirmed(text)), text.replace(from, to)).0).contains("John 1:4;")
+}
+
 test "a quotation doesn't keep a list's links in the book that it no longer names" {
   text = "“Three days and three nights,” chapters 1, 2, 2, 2, 2, 2 of Jonah."
   (queue, _) = restored(encode(confirmed(text)), text.replace("Jonah", "John"))
