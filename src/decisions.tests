@@ -163,6 +163,20 @@ test "a list that loses its book proposes nothing, even if the last release save
     == "Psalms 23:1; Psalms 23:1?; nothing!; nothing!; nothing!; nothing?; nothing?; nothing!"
 }
 
+test "a link that follows a list doesn't stay in a book that the list has lost" {
+  form = each(book_forms[..book_forms.size - 2]).replace("#", "1" + ", 2".repeat(each(1, 5)))
+  text = prose(["John 1:3", form, "ch. 1:4", "ibid."])
+  edited = text.replace("~", each("Romans", "Rom."))
+  (queue, _) = restored(encode(confirmed(text.replace("~", "John"))), edited)
+  expect (edited, queue.entries.count(entry => entry.link() is not none)) == (edited, 1)
+}
+
+test "a link that follows a list stays if that's deleted or rewritten in the same book" {
+  list = each("", "John 1:1-2", "Jo. 1:1, 2", "John 1:1", "also John 1:1, 2")
+  expect after_editing(["John 1:2", "John 1:1, 2", "verse 4"], ["John 1:2", list, "verse 4"])
+    .ends_with("; John 1:4")
+}
+
 test "a list with no book is reopened if it's given one that isn't read" {
   list = "chapter 1, verses 1, 2, 3, 4, 5, 1, 2, 3"
   edited = each("{list} of Romans", "{list} of the Epistle of St. James", "Rom. {list}")
