@@ -109,7 +109,8 @@ A mark is a citation in all of these.
   item before, comes to the same passage and is in a book that the list may mean. So a typed one is
   always reopened. That holds from this release's first run, since earlier ones didn't save the words.
 - If a list named its book and no longer names one that's read, its items are reopened with no target.
-  So are the links that follow them.
+  So are the links that follow them. If the number of its last item has gone too, it counts as
+  deleted, and those are reopened only if they resolve differently.
 - A list is also tied to the figures and capitalized words beside it in its sentence, up to eight words
   or marks away, since they could be a name that isn't read. If they change, all its items are
   reopened. "See" and the like don't count. If it names a book, only that end counts, and a

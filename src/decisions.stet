@@ -12,6 +12,7 @@ import ./ranking { Basis }
 import ./references
 import ./review { Entry, Review }
 import ./sites { Outline, Site, Spot }
+import ./tokens
 
 data Saved { paragraphs: List<Text> = [], citations: List<Record> }
 Saved is Json { is_saved = true }
@@ -32,6 +33,11 @@ data Record {
 
 // Whether the editor has left anything here that could be lost.
 fn Record.has_work(self) -> Bool { @state is not :open or @reading is not none }
+
+// A place with no citation has no chapter words.
+fn Record.could_be_followed(self) -> Bool {
+  @chapter_words is not none and @state is not :dismissed
+}
 
 type State = open | reopened(Link) | confirmed(Link) | outside | dismissed
 
@@ -195,8 +201,12 @@ fn carry_over(
     }
 
     match (position, entry_of(work.texts, record.state, positions)) {
-      (some(at), some(entry)) => entries[at] =
-        fit_to_list(work.value, at, record, fit_to_citation(work.value, at, entry), marked_lists)
+      (some(at), some(entry)) => {
+        is_adrift = has_lost_book(work.value, at, record)
+          or follows_lost_book(work.value, entries[..at], entry.basis, records[..index])
+        fitted = fit_to_citation(work.value, at, entry)
+        entries[at] = fit_to_list(work.value, at, record, fitted, is_adrift, marked_lists)
+      }
       (at, _) => stale.push(Stale {
         line: record.line,
         wording: record.site.wording,
@@ -279,35 +289,52 @@ fn fit_to_list(
   at: Size,
   record: Record,
   entry: Entry,
+  is_adrift: Bool,
   marked_lists: Set<Size>,
 ) -> Entry {
   claim result == entry or (entry.link() is some(was) and result.status == :reopened(was))
 
   link = entry.link() else return entry
-  reopened = Entry { status: :reopened(link), basis: :previous }
-  if record.list_words is some(words) and words != work.list_words(at) {
-    // The book before the list isn't the one that's meant, so nothing is proposed from it. That
-    // reopens the links that follow this one too.
-    if has_lost_book(work, at, words) { return Entry { ..reopened, basis: :nothing } }
-    if entry.basis is not :previous or not is_in_list_book(work, at, link, marked_lists) {
-      return reopened
-    }
-  }
 
-  if record.unread_name is none or record.unread_name == work.unread_name(at) {
-    entry
-  } else {
-    reopened
-  }
+  // The book before the list isn't the one that's meant, so nothing is proposed from it. That
+  // reopens the links that follow this one too.
+  if is_adrift { return Entry { status: :reopened(link) } }
+
+  is_same_list = record.list_words is none or record.list_words == work.list_words(at)
+  follows_list = entry.basis is :previous and is_in_list_book(work, at, link, marked_lists)
+  is_same_name = record.unread_name is none or record.unread_name == work.unread_name(at)
+  if is_same_name and (is_same_list or follows_list) { return entry }
+  Entry { status: :reopened(link), basis: :previous }
 }
 
-// Whether a citation is in no list that names a book, though the one that had these words did.
-fn has_lost_book(work: Commentary, at: Size, list_words: Str) -> Bool {
+// Whether the record's list named a book, and this citation is in no list that does.
+fn has_lost_book(work: Commentary, at: Size, record: Record) -> Bool {
+  words = record.list_words else return false
+  if words.is_empty() or words == work.list_words(at) { return false }
+
   is_named =
     work.citations[at].first_item is some(first) and work.found[first].reference is :named(_, _)
-  not is_named
-    and not list_words.is_empty()
-    and citations.parse_any(list_words, work.names) is not some(:back(_))
+  not is_named and citations.parse_any(words, work.names) is not some(:back(_))
+}
+
+// Whether a link followed such a list. That may not be found at all now, as with "Romans i. 1, 2",
+// so only its last number tells it from one that was deleted.
+fn follows_lost_book(
+  work: Commentary,
+  before: [Entry],
+  basis: Basis,
+  saved_before: [Record],
+) -> Bool {
+  if basis is not :previous { return false }
+  nearest = review.antecedent(before, basis) else return false
+  followed = saved_before.last_where(record => record.could_be_followed()) else return false
+  if not has_lost_book(work, nearest, followed) { return false }
+
+  citation = work.citations[nearest]
+  from = if citation.reference is :back(_) { citation.span.start } else { citation.span.end }
+  number = tokens.split(followed.site.wording).first()?.key
+  tokens.split(work.text[from..work.citations[before.size].span.start])
+    .any(word => word.key == number)
 }
 
 fn is_in_list_book(work: Commentary, at: Size, link: Passage, marked_lists: Set<Size>) -> Bool {
