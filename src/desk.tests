@@ -219,6 +219,26 @@ test "a link that followed a repeat is reopened, even before the current citatio
   expect label_of(desk.queue.entries[3].link()) == "Psalms 23:4"
 }
 
+const misprint = "See Jo. 1:9 for this, and ibid. for that, and the next verse."
+
+fn all_outside(text: Str) -> Desk {
+  var desk = Desk.new(review_of(text))
+  for _ in 0..desk.queue.entries.size { desk.decide(:mark_outside) }
+  desk.go_to(0)
+  desk
+}
+
+test "a correction reopens the back references outside the texts that it gives a passage" {
+  var desk = all_outside(misprint)
+  desk.confirm_typed("Joel 1:3")
+  expect summary(desk.queue) == "Joel 1:3; Joel 1:3!; Joel 1:4!"
+  expect desk.at == 1 and desk.notice == "That reopened 2 later citations."
+  desk.undo()
+  expect summary(desk.queue) == "outside; outside; outside"
+  desk.confirm_typed("Joel 1:5")
+  expect summary(desk.queue) == "Joel 1:5; Joel 1:5!; outside"
+}
+
 type Act =
   | go_to(u8)
   | choose(u8)
