@@ -49,6 +49,12 @@ spec fn is_reopened_exactly(before: Entry, after: Entry) -> Bool {
   }
 }
 
+// Whether a change has made a back reference come to a passage that it didn't before. `origin` is
+// where the citation was then.
+spec fn has_new_passage(before: Review, origin: Size, after: Review, at: Size) -> Bool {
+  after.meaning(at, :previous) is some(passage) and before.meaning(origin, :previous) != passage
+}
+
 // Only an undecided citation can be given another basis.
 spec fn keeps_choice(before: Entry, after: Entry) -> Bool {
   before.status is :open or after.basis == before.basis
@@ -113,6 +119,11 @@ pub fn Review.decide(edit self, at: Size, decision: Decision) {
       followed(@entries[..other], @entries[other].basis)
         != followed((old @entries)[..other], @entries[other].basis)
     }
+  }
+
+  // No link is lost by staying outside the texts once it has a passage.
+  claim every other in at + 1..@entries.size {
+    if @entries[other].status is :outside { not has_new_passage(old self, other, self, other) }
   }
 
   entry = decided(@work.value, @entries[..at], decision) else fail NoSuchPassage {}
