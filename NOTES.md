@@ -6,7 +6,8 @@
 
 ## Rules that must always hold
 1. Every link points to a passage that exists in the supplied texts.
-2. Changing a citation reopens exactly those that depended on it and now resolve differently.
+2. Changing a citation reopens exactly those that depended on it and now resolve differently,
+   including those outside the texts that now have a new passage.
 3. The wording of the commentary and its sources is never altered.
 4. Nothing is published as a link unless an editor confirmed that very passage.
 5. The file of links and the reverse index list the same links.
@@ -18,8 +19,8 @@
     mean.
 11. A mark stays on the very words that were marked, or is listed as stale. It's never lost
     unannounced.
-12. Marking, replacing or removing reopens exactly the links that now resolve differently, and no
-    link appears or moves. Each is one step to undo.
+12. Marking, replacing or removing reopens exactly the citations that now resolve differently, and
+    no link appears or moves. Each is one step to undo.
 13. `X` never dismisses a citation with other wording. Apart from the current one, it dismisses only
     those that are undecided and aren't marks.
 14. One `u` takes back all that an `X` did.
@@ -59,7 +60,10 @@ A mark is a citation in all of these.
   that's on offer is the same as choosing it.
 - A typed title means that book alone, even if the list has "1 Kings = 1 Samuel, 1 Kings".
 - A reopened citation is out of the results until it's confirmed again, or the change is undone.
-- `X` is one change, so it reopens only the links that resolve differently once all of its citations
+- A back reference that's outside the texts goes by the nearest citation, whatever its quotation says.
+  Its passage is new if it didn't come to that just before the change. An edit between sittings doesn't
+  reopen it.
+- `X` is one change, so it reopens only those that resolve differently once all of its citations
   are dismissed. Those may be before the current one. It says how many, after its own count.
 - For `X`, capitals are those of any alphabet, letter for letter, so "ß" isn't "SS". A tab or a
   no-break space is space. Accents and punctuation count. On a mark, it goes by the marked words, and

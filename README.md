@@ -3,7 +3,8 @@
 A full-screen review queue for the citations in a commentary. It finds references such as
 "Jo. 1:3", "in the same place" and "the next verse", ranks their possible targets by context and by
 quoted words, and shows each beside the commentary. You confirm or change the target. If you correct
-a citation, the later ones that followed it and now resolve differently come back to the queue.
+a citation, the later ones that followed it and now resolve differently come back to the queue. So
+does a back reference that you set outside the texts, if a change gives it a new supplied passage.
 
     stet build
     tmp/main sample/commentary.txt --texts sample/texts.txt \
@@ -147,9 +148,9 @@ Proved:
 - **Confirming** links the citation to the selected target. If that target came from an earlier
   citation, the link follows that one. With no target selected, nothing changes.
 - **Reopening.** When you decide a citation, dismiss repeats, or add or remove a mark, exactly those
-  other links that now resolve differently are reopened. No other link appears or moves. Only links
-  are reopened: an "ibid." that you set outside the texts stays there, even if you then correct the
-  citation before it. Which citation a phrase follows, and which verse it comes to, are only tested.
+  other links that now resolve differently are reopened. So are exactly those back references outside
+  the texts that now come to a passage that they didn't before. No other link appears or moves. Which
+  citation a phrase follows, and which verse it comes to, are only tested.
 - **Dismissing repeats** takes the current citation, each undecided one with the same wording that
   isn't a mark, and no other. It's one step to undo. Which wordings count as the same is only tested.
 - **Adding or removing a mark** leaves the other citations on their words. A new mark is undecided,

@@ -39,7 +39,7 @@ fn Record.could_be_followed(self) -> Bool {
   @chapter_words is not none and @state is not :dismissed
 }
 
-type State = open | reopened(Link) | confirmed(Link) | outside | dismissed
+type State = open | reopened(Link) | confirmed(Link) | outside | dismissed | reopened_from_outside
 
 // `from` and `to` are a chapter and a verse.
 data Link { book: Text, from: (Size, Size), to: (Size, Size), follows: Follows? }
@@ -93,7 +93,8 @@ fn list_words_of(work: Commentary, at: Size) -> Text? {
 fn state_of(texts: Library, entry: Entry, indexes: [Size]) -> State {
   match entry.status {
     :open => :open
-    :reopened(was) => :reopened(link_of(texts, was, entry.basis, indexes))
+    :reopened(some(was)) => :reopened(link_of(texts, was, entry.basis, indexes))
+    :reopened(none) => :reopened_from_outside
     :confirmed => {
       target = entry.target else panic("a confirmed citation has a target")
       :confirmed(link_of(texts, target, entry.basis, indexes))
@@ -233,7 +234,8 @@ fn is_read_as_before(work: Commentary, at: Size, record: Record) -> Bool {
 spec fn is_carried(texts: Library, state: State, entry: Entry) -> Bool {
   match (state, entry.status) {
     (:confirmed(link), :confirmed) => entry.target is some(target) and names(texts, link, target)
-    (:confirmed(link) | :reopened(link), :reopened(was)) => names(texts, link, was)
+    (:confirmed(link) | :reopened(link), :reopened(some(was))) => names(texts, link, was)
+    (:reopened_from_outside, :reopened(none)) => true
     (:open, :open) | (:outside, :outside) | (:dismissed, :dismissed) => true
     else => false
   }
@@ -264,6 +266,7 @@ fn entry_of(texts: Library, state: State, positions: [Size?]) -> Entry? {
       target = try link.passage(texts)
       Entry { status: :confirmed, basis: link.basis(positions) else :fixed(target), target }
     }
+    :reopened_from_outside => Entry { status: :reopened(none), basis: :previous }
     :outside => Entry { status: :outside }
     :dismissed => Entry { status: :dismissed }
   }

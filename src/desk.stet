@@ -263,7 +263,7 @@ fn count_reopened(before: Review, after: Review) -> Int {
   for at, entry in after.entries {
     if entry.status is not :reopened(_) { continue }
     (origin, _) = marks.overlapped(before.work.citations, after.work.citations[at].span)
-    if before.entries[origin].status is :confirmed { reopened += 1 }
+    if before.entries[origin].status is :confirmed | :outside { reopened += 1 }
   }
 
   reopened

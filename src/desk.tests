@@ -239,6 +239,36 @@ test "a correction reopens the back references outside the texts that it gives a
   expect summary(desk.queue) == "Joel 1:5; Joel 1:5!; outside"
 }
 
+test "a citation stays outside if it names its book, or comes to the same passage or to none" {
+  var desk = Desk.new(review_of("Jo. 1:1, ibid., and verse 4, Jo. 1:2"))
+  desk.confirm()
+  for decision in [Decision.dismiss, :mark_outside, :mark_outside] { desk.decide(decision) }
+  (target, fourth) =
+    each(("John 1:2", "outside"), ("Job 1:1", "outside"), ("Joel 1:1", "Joel 1:4!"))
+  desk.go_to(0)
+  desk.confirm_typed(target)
+  expect summary(desk.queue) == "{target}; dismissed; {fourth}; outside"
+}
+
+test "X, a mark and its removal bring back references in from outside the texts too" {
+  var desk = Desk.new(review_of("Gen. 1:1, then David, then ibid., Sir. 1:1, ibid."))
+  desk.confirm()
+  for _ in 0..3 { desk.decide(:mark_outside) }
+  desk.mark_as("David", "Ps. 23:1")
+  expect summary(desk.queue) == "Genesis 1:1; Psalms 23:1?; Psalms 23:1!; outside; outside"
+  expect desk.notice == "That reopened 1 later citation."
+
+  desk.go_to(2)
+  desk.decide(:mark_outside)
+  desk.remove_mark()
+  expect summary(desk.queue) == "Genesis 1:1; Genesis 1:1!; outside; outside"
+
+  desk.go_to(2)
+  desk.dismiss_alike()
+  expect summary(desk.queue) == "Genesis 1:1; Genesis 1:1!; dismissed; Genesis 1:1!"
+  expect desk.notice == "Dismissed 1 citation. That reopened 1 link."
+}
+
 type Act =
   | go_to(u8)
   | choose(u8)

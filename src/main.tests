@@ -93,6 +93,20 @@ test "a correction in a later sitting revises the results, and the inputs never 
   })
 }
 
+test "a correction brings back what an earlier sitting set outside the texts" with scenarios {
+  with_files(() => {
+    write_file("in/prose", "See Jo. 1:9 for this, and ibid. for that, and the next verse.")
+    sitting("ooo")
+    sitting("eJoel 1:3\r")
+    expect linked() == "Joel 1:3"
+
+    program = start()
+    for part in ["(2 reopened)", "! the next verse → Joel 1:4", "This one was outside the texts."] {
+      press(program, "", part)
+    }
+  })
+}
+
 test "work is saved at a hangup, and within moments anyway" with scenarios {
   is_killed = each(false, true)
   with_files(() => {

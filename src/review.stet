@@ -10,7 +10,8 @@ pub type Status =
   // Nobody has decided, so its target is the best candidate.
   | open
   // It was confirmed, and then what it follows changed. It keeps the basis that the editor chose.
-  | reopened(was: Passage)
+  // If it was outside the texts, `was` is none, and it follows the nearest citation.
+  | reopened(was: Passage?)
   | confirmed
   // It cites something that isn't in the texts, so a back reference to it has no target either.
   | outside
@@ -40,10 +41,13 @@ spec fn is_sound(texts: Library, entry: Entry) -> Bool {
   }
 }
 
-// A citation is reopened if it was confirmed and now resolves differently. No other status changes.
-spec fn is_reopened_exactly(before: Entry, after: Entry) -> Bool {
+// A citation is reopened if it was confirmed and now resolves differently, or was outside the texts
+// and has been given a passage. No other status changes.
+spec fn is_reopened_exactly(before: Entry, after: Entry, is_given_passage: Bool) -> Bool {
   if before.status is :confirmed and before.target is some(was) and after.target != was {
     after.status == :reopened(was)
+  } else if before.status is :outside and is_given_passage {
+    after.status == :reopened(none) and after.basis is :previous
   } else {
     after.status == before.status
   }
@@ -55,9 +59,21 @@ spec fn has_new_passage(before: Review, origin: Size, after: Review, at: Size) -
   after.meaning(at, :previous) is some(passage) and before.meaning(origin, :previous) != passage
 }
 
-// Only an undecided citation can be given another basis.
+// Whether a change to other citations has left this one as it was, or reopened it as it should.
+spec fn is_revised(before: Review, origin: Size, after: Review, at: Size) -> Bool {
+  is_reopened_exactly(
+    before.entries[origin],
+    after.entries[at],
+    has_new_passage(before, origin, after, at),
+  )
+}
+
+// Only an undecided citation, or one that's no longer outside the texts, can be given another
+// basis.
 spec fn keeps_choice(before: Entry, after: Entry) -> Bool {
-  before.status is :open or after.basis == before.basis
+  before.status is :open
+    or (before.status is :outside and after.status is :reopened(_))
+    or after.basis == before.basis
 }
 
 pub fn Review.new(work: Frozen<Commentary>) -> Review {
@@ -66,12 +82,14 @@ pub fn Review.new(work: Frozen<Commentary>) -> Review {
   Review.resume(work, List.filled(work.citations.size, Entry {}))
 }
 
-// Carries on from entries that may be out of date.
+// Carries on from entries that may be out of date. Those outside the texts stay there.
 pub fn Review.resume(work: Frozen<Commentary>, earlier: [Entry]) -> Review {
   require earlier.size == work.citations.size
   require earlier.all(entry => entry.status is not :confirmed or entry.target is not none)
   claim identical(result.work, work) and result.entries.size == earlier.size
-  claim every at in 0..earlier.size { is_reopened_exactly(earlier[at], result.entries[at]) }
+  claim every at in 0..earlier.size {
+    is_reopened_exactly(earlier[at], result.entries[at], is_given_passage: false)
+  }
 
   var entries = List<Entry>()
   for entry in earlier {
@@ -102,7 +120,7 @@ pub fn Review.decide(edit self, at: Size, decision: Decision) {
 
   claim every other in 0..at { @entries[other] == (old @entries)[other] }
   claim every other in at + 1..@entries.size {
-    is_reopened_exactly((old @entries)[other], @entries[other])
+    is_revised(old self, other, self, other)
       and keeps_choice((old @entries)[other], @entries[other])
   }
 
@@ -127,6 +145,7 @@ pub fn Review.decide(edit self, at: Size, decision: Decision) {
   }
 
   entry = decided(@work.value, @entries[..at], decision) else fail NoSuchPassage {}
+  meant = @outside_meanings()
   var entries = copy @entries[..at]
   entries.push(entry)
 
@@ -141,12 +160,16 @@ pub fn Review.decide(edit self, at: Size, decision: Decision) {
     }
 
     invariant every other in at + 1..later {
-      is_reopened_exactly(@entries[other], entries[other])
-        and keeps_choice(@entries[other], entries[other])
+      is_reopened_exactly(
+        @entries[other],
+        entries[other],
+        gains_passage(@work.value, entries[..other], meant[other]),
+      ) and keeps_choice(@entries[other], entries[other])
     }
 
     is_context_new = since_change < ranking.context_size
-    next = revised(@work.value, entries, @entries[later], is_context_new)
+    current = recalled(@work.value, entries, @entries[later], meant[later])
+    next = revised(@work.value, entries, current, is_context_new)
     since_change = count_since_change(since_change, @entries[later], next)
     entries.push(next)
   }
@@ -171,7 +194,7 @@ pub fn Review.dismiss_alike(edit self, at: Size) {
     if goes_with(old self, at, other) {
       @entries[other].status is :dismissed and @entries[other].target is none
     } else {
-      is_reopened_exactly((old @entries)[other], @entries[other])
+      is_revised(old self, other, self, other)
         and keeps_choice((old @entries)[other], @entries[other])
     }
   }
@@ -191,7 +214,8 @@ pub fn Review.dismiss_alike(edit self, at: Size) {
   // No other decision has to be made again, unless the passage that it follows has changed.
   claim every other, was in old @entries {
     if other != at and was.status is not :open and @entries[other].status != was.status {
-      followed(@entries[..other], was.basis) != followed((old @entries)[..other], was.basis)
+      followed(@entries[..other], @entries[other].basis)
+        != followed((old @entries)[..other], @entries[other].basis)
     }
   }
 
@@ -201,7 +225,7 @@ pub fn Review.dismiss_alike(edit self, at: Size) {
     if chosen[other] { Entry { status: :dismissed } } else { @entries[other] }
   })
 
-  self = rechained(@work, entries, other => chosen[other])
+  self = rechained(@work, entries, @outside_meanings(), other => chosen[other])
 }
 
 fn Review.is_repeat(self, at: Size, key: Str) -> Bool {
@@ -210,14 +234,13 @@ fn Review.is_repeat(self, at: Size, key: Str) -> Bool {
     and @work.wording_key(at) == key
 }
 
-// Whether the citations that a splice left are as they were, apart from exactly those links that
-// now resolve differently, and the ones that it added are undecided.
+// Whether the citations that a splice left are as they were, apart from exactly those that now
+// resolve differently, and the ones that it added are undecided.
 spec fn is_rechained(before: Review, after: Review, splice: Splice) -> Bool {
   marks.is_spliced(before.work.citations, after.work.citations, splice)
     and (every at in splice.from..splice.end { after.entries[at].status is :open })
     and every at in 0..before.entries.size {
-      splice.from <= at < splice.old_end
-        or is_reopened_exactly(before.entries[at], after.entries[moved(splice, at)])
+      splice.from <= at < splice.old_end or is_revised(before, at, after, moved(splice, at))
     }
 }
 
@@ -269,9 +292,12 @@ fn Review.across(self, splice: Splice, work: Frozen<Commentary>, paragraph: Span
   claim identical(result.work, work) and is_rechained(self, result, splice)
   claim has_no_new_link(self, result)
 
+  var meant = @outside_meanings()
+  meant.replace_range(splice.from, splice.old_end, List.filled(splice.end - splice.from, none))
+
   // Any of the paragraph's citations may have another quotation now.
   (from, end) = marks.overlapped(work.citations, paragraph)
-  rechained(work, spliced(@entries, splice), at => from <= at <= end)
+  rechained(work, spliced(@entries, splice), meant, at => from <= at <= end)
 }
 
 // Each citation that's left keeps its entry, and the new ones are undecided.
@@ -290,22 +316,36 @@ fn rebased(basis: Basis, splice: Splice) -> Basis {
   if splice.mark is some(mark) { :earlier(mark) } else { :previous }
 }
 
-// Brings entries up to date after changes at any number of positions.
-fn rechained(work: Frozen<Commentary>, earlier: [Entry], is_changed: fn(Size) -> Bool) -> Review {
-  proved require earlier.size == work.citations.size
+// Brings entries up to date after changes at any number of positions. `meant` has their outside
+// meanings from before those.
+fn rechained(
+  work: Frozen<Commentary>,
+  earlier: [Entry],
+  meant: [Passage?],
+  is_changed: fn(Size) -> Bool,
+) -> Review {
+  proved require earlier.size == work.citations.size and meant.size == earlier.size
   proved require every entry in earlier {
     entry.status is not :confirmed or entry.target is not none
   }
 
   claim identical(result.work, work)
-  claim every at in 0..earlier.size { is_reopened_exactly(earlier[at], result.entries[at]) }
+  claim every at in 0..earlier.size {
+    is_reopened_exactly(
+      earlier[at],
+      result.entries[at],
+      gains_passage(work.value, result.entries[..at], meant[at]),
+    )
+  }
+
   claim every at in 0..earlier.size { keeps_choice(earlier[at], result.entries[at]) }
 
   // As after a decision, ranking is only done again while a change is still within the context.
   var entries = List<Entry>(), since_change = ranking.context_size
   for at, entry in earlier {
     if is_changed(at) { since_change = 0 }
-    next = revised(work.value, entries, entry, since_change < ranking.context_size)
+    current = recalled(work.value, entries, entry, meant[at])
+    next = revised(work.value, entries, current, since_change < ranking.context_size)
     since_change = count_since_change(since_change, entry, next)
     entries.push(next)
   }
@@ -390,9 +430,26 @@ fn decided(work: Commentary, before: [Entry], decision: Decision) -> Entry? {
   }
 }
 
+// What each citation outside the texts would come to, if it followed the nearest one.
+fn Review.outside_meanings(self) -> List<Passage?> {
+  List.filled_by(@entries.size, at => {
+    if @entries[at].status is :outside { @meaning(at, :previous) } else { none }
+  })
+}
+
+// Brings an entry back from outside the texts, if a change has given it a passage.
+fn recalled(work: Commentary, before: [Entry], entry: Entry, meant: Passage?) -> Entry {
+  if entry.status is not :outside or not gains_passage(work, before, meant) { return entry }
+  Entry { status: :reopened(none), basis: :previous }
+}
+
+fn gains_passage(work: Commentary, before: [Entry], meant: Passage?) -> Bool {
+  resolve(work, before, :previous) is some(passage) and meant != passage
+}
+
 // Brings an entry up to date.
 fn revised(work: Commentary, before: [Entry], entry: Entry, is_context_new: Bool) -> Entry {
-  claim is_reopened_exactly(entry, result) and keeps_choice(entry, result)
+  claim is_reopened_exactly(entry, result, is_given_passage: false) and keeps_choice(entry, result)
   claim result.target == resolve(work, before, result.basis)
 
   basis = if entry.status is :open and is_context_new {

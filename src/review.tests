@@ -147,6 +147,15 @@ fn check_dismiss_alike(take queue: Review, wordings: [Wording], current: Size) {
     }
   }
 
+  // One that comes back from outside the texts may bring back the next.
+  for at in 0..expected.size {
+    if expected[at].status is :outside
+        and Review.resume(queue.work, expected).meaning(at, :previous) is some(now)
+        and queue.meaning(at, :previous) != now {
+      expected[at] = Entry { status: :reopened(none), basis: :previous }
+    }
+  }
+
   queue.dismiss_alike(current)
   expect queue.entries == Review.resume(queue.work, expected).entries
 }
@@ -230,6 +239,14 @@ fn check_carried(before: Review, after: Review, mark: Size?) {
   for at, entry in after.entries {
     origin = if mark == at { none } else { earlier.find(present[at]) }
     was = if origin is some(position) { before.entries[position] } else { Entry {} }
+    if was.status is :outside
+        and after.meaning(at, :previous) is some(now)
+        and origin is some(from)
+        and before.meaning(from, :previous) != now {
+      expect entry == Entry { status: :reopened(none), basis: :previous, target: now }
+      continue
+    }
+
     expect entry.status == match was.link() {
       some(link) if entry.target != link => Status.reopened(link)
       else => was.status
@@ -247,7 +264,7 @@ fn check_carried(before: Review, after: Review, mark: Size?) {
   }
 }
 
-type Marking = mark(DrawnMark) | remove(u8) | choose(at: u8, choice: u8) | dismiss(u8)
+type Marking = mark(DrawnMark) | remove(u8) | choose(at: u8, choice: u8) | dismiss(u8) | outside(u8)
 
 test "marking and removing reopen just the links that change, and leave no proposal out of date" (
   is_confirmed: Bool,
@@ -275,6 +292,7 @@ test "marking and removing reopen just the links that change, and leave no propo
         queue.decide(at % count, :confirm(candidate.basis))
       }
       :dismiss(at) => queue.decide(at % count, :dismiss)
+      :outside(at) => queue.decide(at % count, :mark_outside)
     }
   }
 }
@@ -356,6 +374,16 @@ fn meaning(phrases: [Phrase], memories: [Memory], proposed: [Entry], at: Int) ->
   }
 }
 
+fn if_followed(
+  phrases: [Phrase],
+  take memories: List<Memory>,
+  proposed: [Entry],
+  at: Int,
+) -> Spot? {
+  memories[at].action = :follow
+  meaning(phrases, memories, proposed, at)
+}
+
 fn small_review(phrases: [Phrase]) -> Review {
   var texts = library.Library.new()
   for chapter in ["A 1", "A 2", "B 1", "B 2"] {
@@ -396,11 +424,21 @@ test "any decisions leave the links that the model has" (
       continue
     }
 
+    proposed = copy queue.entries
     queue.decide(at, decision)
+    for other in at + 1..phrases.size {
+      if tried[other].action is :outside
+          and if_followed(phrases, tried, queue.entries, other) is some(now)
+          and if_followed(phrases, memories, proposed, other) != now {
+        tried[other] = Memory { action: :follow }
+      }
+    }
+
     memories = tried
     for index, entry in queue.entries {
       now = meaning(phrases, memories, queue.entries, index)
       if now != memories[index].approved { memories[index].approved = none }
+      expect (entry.status is :outside) == (memories[index].action is :outside)
       expect entry.target == now.map(spot => passage_at(spot))
       expect entry.link() == memories[index].approved.map(spot => passage_at(spot))
     }

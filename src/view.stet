@@ -246,7 +246,10 @@ fn status_line(editor: Desk) -> Text {
   work = editor.queue.work
   var parts = List<Text>()
   if not editor.notice.is_empty() { parts.push(editor.notice) }
-  if editor.entry().status is :reopened(was) { parts.push("This one was {work.texts.label(was)}.") }
+  if editor.entry().status is :reopened(was) {
+    parts.push("This one was {was.map(link => work.texts.label(link)) else "outside the texts"}.")
+  }
+
   if work.citations[editor.at].reference is :named(meanings, _) {
     if not meanings.missing.is_empty() {
       parts.push("It may mean a book that wasn't supplied: {meanings.missing.join(", ")}.")
