@@ -1055,3 +1055,10 @@ test "citations that each quote their own verse are proposed as written, in any 
 
   expect (text, proposed(text)) == (text, labels.join("; "))
 }
+
+test "spaced numbers are read as the first chapter and verse are" {
+  expect proposed(each("See John 1: 3, 2: 1.", "See John 1 : 3 and 2 : 1.")) == "John 1:3; John 2:1"
+  expect proposed(each("See John 1: 1-3: 16.", "See John 1. 1-3. 16.")) == "John 1:1-3:16"
+  expect proposed("See John 1:1-3. 16 men came.") == "John 1:1-3"
+  expect proposed("See John 1:3, 4: 2 things follow.") == "John 1:3; John 1:4"
+}
