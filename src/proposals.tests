@@ -39,7 +39,7 @@ test "a name before a comma or a bracket is the book that's cited" {
   expect after_typing(text, "Job 1:1") == "Job 1:1; Joel 1:3; Joel 1:4; Jonah 2:1"
 }
 
-type Style = colon | point | roman | comma
+type Style = colon | point | roman | comma | spaced_colon | wide_colon | spaced_point
 
 const numerals = ["", "i", "ii", "iii", "iv", "v", "vi", "vii", "viii", "ix", "x"]
 
@@ -49,6 +49,9 @@ fn written(style: Style, chapter: Int, verse: Int) -> Text {
     :point => "{chapter}.{verse}"
     :roman => "{numerals[chapter]}. {verse}"
     :comma => "{chapter}, {verse}"
+    :spaced_colon => "{chapter}: {verse}"
+    :wide_colon => "{chapter} : {verse}"
+    :spaced_point => "{chapter}. {verse}"
   }
 }
 
@@ -230,7 +233,7 @@ fn write_list(style: Style, items: [Item]) -> (Text, Text) {
 }
 
 test "any list of passages reads back, in each style" (items: List<Item>) {
-  for style in [Style.colon, :point, :roman] {
+  for style in [Style.colon, :point, :roman, :spaced_colon, :wide_colon, :spaced_point] {
     (text, labels) = write_list(style, items)
     expect (text, proposed("See {text}. So")) == (text, labels)
   }
@@ -1061,4 +1064,40 @@ test "spaced numbers are read as the first chapter and verse are" {
   expect proposed(each("See John 1: 1-3: 16.", "See John 1. 1-3. 16.")) == "John 1:1-3:16"
   expect proposed("See John 1:1-3. 16 men came.") == "John 1:1-3"
   expect proposed("See John 1:3, 4: 2 things follow.") == "John 1:3; John 1:4"
+}
+
+const colon_forms = [
+  "John 1:1, 3, 4-2:1; 3:16f., 10:11",
+  "John 1:1 to 3:16",
+  "John iii:16, 1:1",
+  "John (1:1-2:1)",
+  "John (1:3), 2:1",
+  "John, 1:3 and 2:1",
+  "2 John (1:5, 2:1)",
+  "John 1-2:1, 3:16",
+  "Ps. 22, 23:1",
+  "Ps. 22 and 23:1, 4",
+  "Jonah, chs. 1, 2:1",
+  "ch. 1:17-2:1 of Jonah",
+  "John 1:1, ibid. 4-2:1",
+  "John 1:1. See vv. 4-2:2, 3:16",
+  "John 2. Ibid. 1:3, 2:1",
+  "John 2. See 1:1-2:1",
+  "John 2. See 1:3; 2:1",
+  "John 2. See verses 1:3 and 2:1",
+  "John 1:1, Lv. 3:4",
+  "John 1:1 to Lv. 3:4",
+  "John 1:1, 2 Cor. 5:17",
+  "John 1:1, Romans 1:3, 2:1",
+  "John 1:1, Sir. 2, 3:16",
+]
+
+test "any list or range means the same with spaced colons" {
+  colon = each(": ", " : ", ":\n", "\u{a0}: ")
+  for form in colon_forms {
+    text = form.replace(":", colon)
+    expect (text, proposed("Gen. 1:1, {text}; ibid."))
+      == (text, proposed("Gen. 1:1, {form}; ibid."))
+    expect wordings(text).replace(colon, ":") == wordings(form)
+  }
 }
