@@ -31,6 +31,12 @@ A mark is a citation in all of these.
 - The commentary is in English, and passages are numbered by book, chapter and verse.
 - "Ps. 23, 24" is chapter 23, verse 24, and not two chapters. But "Ps. 22, 23:1" and
   "Ps. 22, 23.1" are lists of a chapter and a verse, if there's a space after the comma.
+- Either kind of spaced colon allows the other later in its list, and a tight one. It doesn't allow a
+  spaced full stop, and nor does "i. 1". "John 1 :3" is the whole chapter.
+- After whole chapters, a spaced colon gives the first chapter and verse, as in "John 1-2: 1" and
+  "Ps. 22, 23: 1". "vv. 4-2: 2" goes by the last chapter and verse in its paragraph.
+- With no listed name, "chapter" or "ibid." before it, "3: 16" is a chapter and a verse only if it begins
+  a list or a range, or follows a number and a semicolon. "3 : 16" needs neither.
 - A list of chapters keeps to one kind of numeral, so "chs. i, 2" is a chapter and a verse. Each item
   is whole, so "chapters 1 and 2, verse 3" is three citations, and so is "verse 3 of chapters 1, 2".
 - In a bracket, whole chapters go with the name only after the plural, as in "Jonah (chapters 1-2)".

@@ -78,6 +78,7 @@ All are UTF-8 text, and sample/ has one of each.
 | another chapter in a list | "John 1.1, 3.16", "John i. 1 and iii. 16", "John i. 1f.; iii. 16" |
 | a range | John 1:1-3, John 1:1—3, John i. 1 through 3, verses 2 to 4 of Psalm 23 |
 | another chapter in a range | John 1.4-2.2, John i. 4-ii. 2, John i.-ii., John 1-2:1, vv. 4-2:2 |
+| spaced numbers | "John 1: 3, 2: 1", "John 1 : 3 and 2 : 1", "John 1: 1-3: 16", "John 1. 1-3. 16" |
 
 You can also type any one citation that names a book as a target. Some of the rules are guesses:
 - A name before a comma or a bracket is taken for the book, though in "the baptism of John (21:25)"
@@ -96,6 +97,8 @@ You can also type any one citation that names a book as a target. Some of the ru
 - "To", "through" and an em dash with no spaces join a range, so "compare John 1:1 to 3:16" is one.
   They don't if the numbers run backwards, as in "he read John 3:16 to 12 men", or if the second
   begins a numbered book's name, as in "John 1:1 to 1 John 1:5".
+- A later item, or a range's end, may be spaced as the first chapter and verse are. So the 4 of
+  "John 1:3, 4: 2 things" is a verse, but that of "John 1: 3, 4: 2 things" is a chapter.
 - A decimal that follows a citation, as in "John 1:1, 2.5 times", is taken for a chapter and a verse.
 - A known name after a numbered chapter and "of" is taken for the book, even in "chapter 1 of John
   the Baptist". Only "the book of", "the Gospel of", "the First Epistle of" or the like, and "St."

@@ -38,7 +38,7 @@ fn Reader.continues_chapters(self, at: Size, like: Size, last: Size) -> Bool {
   (chapter, end) = @chapter_number(at) else return false
   is_alike =
     @numerals(at) == @numerals(like) and @words[at].is_capitalized == @words[like].is_capitalized
-  has_verse = @is_worded_verse(at) or @chapter_and_verse(at) is not none
+  has_verse = @is_worded_verse(at) or @chapter_and_verse(at, :colon) is not none
 
   // As in a list of verses, "2, 1. John 1:5" cites 1 John, since it doesn't go up.
   is_book = @starts_citation(at) or (chapter <= last and @names.name_at(@words, at) is not none)

@@ -1,6 +1,8 @@
 // Finds the citations in a commentary. Each is a span of the text, which is never rewritten.
 import ./abbreviations { Abbreviations }
-import ./numbering { Numerals, Parsed, Reader, Sharer, verse_joiners }
+import ./numbering {
+  Latest, Numerals, Parsed, Reader, Sharer, Spacing, list_joiners, verse_joiners,
+}
 import ./quotes { Nearby }
 import ./references { Reference, Step, back_phrases }
 import ./tokens { Span, is_one_of, skip }
@@ -36,6 +38,8 @@ data OpenList {
   verse: Size? = none,
   // How its latest chapter was written.
   numerals: Numerals? = none,
+  // That of its first chapter and verse, if it has had any.
+  spacing: Spacing? = none,
   // Its next item, if that's already known, as in "verses 1, 3 and 5 of chapter 2".
   sharer: Sharer? = none,
 }
@@ -111,7 +115,7 @@ pub fn parse(typed: Str, names: Abbreviations) -> Reference? {
 // Like parse, but for any one citation that a commentary could have, such as a back reference.
 pub fn parse_any(typed: Str, names: Abbreviations) -> Reference? {
   words = tokens.split(typed)
-  if reference_at(Reader(words, names), 0, none, 1) is some(found)
+  if reference_at(Reader(words, names), 0, none, Latest {}) is some(found)
       and skip(words, found.end, ".") == words.size {
     return found.value
   }
@@ -137,17 +141,22 @@ pub fn paragraphs(text: Str) -> List<Span> {
 
 fn scan(reader: Reader) -> List<Scanned> {
   var found = List<Scanned>(), at: Size = 0, open: OpenList? = none
-  var chapter: Size = 1, list_start: Size = 0
+  var latest = Latest {}, list_start: Size = 0
   while at < reader.words.size {
     list = if open?.next == at { open } else { none }
-    cited = reference_at(reader, at, list, chapter) else {
+    cited = reference_at(reader, at, list, latest) else {
       at += 1
       continue
     }
 
-    open = list_after(reader, cited, cited.numerals else list?.numerals)
-    chapter = chapter_after(cited.value, chapter)
     is_later_item = list is not none and cited.value is :back(_) and cited.chapter_words is none
+    spacing = if is_later_item { list?.spacing else cited.spacing } else { cited.spacing }
+    open = list_after(reader, cited, cited.numerals else list?.numerals, spacing)
+    latest = Latest {
+      chapter: chapter_after(cited.value, latest.chapter),
+      spacing: spacing else latest.spacing,
+    }
+
     if not is_later_item { list_start = found.size }
     found.push(Scanned {
       span: reader.span(at, cited.end),
@@ -162,8 +171,15 @@ fn scan(reader: Reader) -> List<Scanned> {
   found
 }
 
-fn list_after(reader: Reader, cited: Parsed<Reference>, numerals: Numerals?) -> OpenList? {
-  if cited.next_sharer is some(sharer) { return OpenList { next: sharer.at, numerals, sharer } }
+fn list_after(
+  reader: Reader,
+  cited: Parsed<Reference>,
+  numerals: Numerals?,
+  spacing: Spacing?,
+) -> OpenList? {
+  if cited.next_sharer is some(sharer) {
+    return OpenList { next: sharer.at, numerals, spacing, sharer }
+  }
 
   verse = last_verse(cited.value)
   if verse is none and cited.numerals is none { return none }
@@ -171,7 +187,7 @@ fn list_after(reader: Reader, cited: Parsed<Reference>, numerals: Numerals?) -> 
   // The period of "1f.;" or "iii.," doesn't end the sentence.
   starts_sentence = reader.words.get(cited.end + 1)?.is_capitalized == true
   separator = if starts_sentence { cited.end } else { skip(reader.words, cited.end, ".") }
-  if not is_one_of(reader.words, separator, [",", ";", "and", "&"]) { return none }
+  if not is_one_of(reader.words, separator, list_joiners) { return none }
 
   takes_verse =
     is_one_of(reader.words, reader.after_range(cited.end), verse_joiners) and not cited.is_closed
@@ -179,6 +195,7 @@ fn list_after(reader: Reader, cited: Parsed<Reference>, numerals: Numerals?) -> 
     next: skip(reader.words, separator + 1, "and"),
     verse: if takes_verse { verse } else { none },
     numerals,
+    spacing,
   }
 }
 
@@ -202,11 +219,11 @@ fn chapter_after(reference: Reference, before: Size) -> Size {
 }
 
 // Like those below it, this returns what starts at a token.
-fn reference_at(reader: Reader, at: Size, list: OpenList?, chapter: Size) -> Parsed<Reference>? {
+fn reference_at(reader: Reader, at: Size, list: OpenList?, latest: Latest) -> Parsed<Reference>? {
   if reader.numbers_first.get(at) is some(found) { return found }
-  if list is some(open) and list_item(reader, at, open, chapter) is some(step) { return back(step) }
-  if (named(reader, at) else phrase(reader, at, chapter)) is some(found) { return found }
-  if (worded_step(reader, at, chapter) else bare_step(reader, at)) is some(step) {
+  if list is some(open) and list_item(reader, at, open, latest) is some(step) { return back(step) }
+  if (named(reader, at) else phrase(reader, at, latest)) is some(found) { return found }
+  if (worded_step(reader, at, latest) else bare_step(reader, at, list)) is some(step) {
     return back(step)
   }
 
@@ -216,24 +233,32 @@ fn reference_at(reader: Reader, at: Size, list: OpenList?, chapter: Size) -> Par
 fn back(step: Parsed<Step>) -> Parsed<Reference> { step.with_value(Reference.back(step.value)) }
 
 // "18", "4.2" or "iv. 2"
-fn list_item(reader: Reader, at: Size, list: OpenList, chapter: Size) -> Parsed<Step>? {
+fn list_item(reader: Reader, at: Size, list: OpenList, latest: Latest) -> Parsed<Step>? {
   if list.sharer is some(next) { return reader.sharer(next) }
   if reader.starts_citation(at) { return none }
+
+  // After whole chapters, a lone number can't be a verse.
+  spacing: Spacing = if list.spacing is none and list.verse is none {
+    :colon
+  } else {
+    latest.spacing
+  }
 
   gives_chapter = if reader.is_worded_verse(at) {
     reader.words[at - 1].key == ";" and list.numerals == :roman
   } else {
-    reader.chapter_and_verse(at) is not none
+    reader.chapter_and_verse(at, spacing) is not none
   }
 
   // The "Lv." of "Lv. 3:4" is a book, and not chapter 55.
-  if gives_chapter and not reader.has_colon(at + 2) and verses_in_book(reader, at) is some(found) {
+  is_name = reader.has_tight_colon(at + 2) or reader.is_numeral_name(at, spacing)
+  if gives_chapter and not is_name and verses_in_book(reader, at, spacing) is some(found) {
     return found
   }
 
   // A list's verses go up, so "1:2, 3. John" ends with verse 3, and "1:2, 1. John" cites 1 John.
   before = try list.verse
-  found = try reader.range(at, chapter)
+  found = try reader.range(at, latest)
   goes_back = found.value is :in_chapter(verse, _) and verse <= before
   if goes_back and named(reader, at) is not none { none } else { found }
 }
@@ -246,7 +271,7 @@ fn named(reader: Reader, at: Size) -> Parsed<Reference>? {
 }
 
 // "the next verse", "ibid.", "ibid., v. 18" or "ibid., v. 2 of chapter 4"
-fn phrase(reader: Reader, at: Size, chapter: Size) -> Parsed<Reference>? {
+fn phrase(reader: Reader, at: Size, latest: Latest) -> Parsed<Reference>? {
   (step, end) = try back_phrases.longest(reader.words, at)
   alone = Parsed { value: step, end }
   next = skip(reader.words, skip(reader.words, end, "."), ",")
@@ -256,27 +281,35 @@ fn phrase(reader: Reader, at: Size, chapter: Size) -> Parsed<Reference>? {
   if reader.numbers_first.get(next) is some(found) { return found }
 
   back(
-    worded_step(reader, next, chapter)
+    worded_step(reader, next, latest)
       else verses_in_book(reader, next)
-      else reader.range(next, chapter)
+      else reader.range(next, latest)
       else alone
   )
 }
 
 // "verse 18" or "ch. 4:2"
-fn worded_step(reader: Reader, at: Size, chapter: Size) -> Parsed<Step>? {
-  if reader.worded_range(at, chapter) is some(verses) { return verses }
+fn worded_step(reader: Reader, at: Size, latest: Latest) -> Parsed<Step>? {
+  if reader.worded_range(at, latest) is some(verses) { return verses }
   found = try reader.worded_locator(at)
   found.with_value(Step.in_book(found.value))
 }
 
 // "4:2". Outside a list, forms with no colon, such as "iv. 2", need a number and a semicolon first.
-fn bare_step(reader: Reader, at: Size) -> Parsed<Step>? {
+fn bare_step(reader: Reader, at: Size, list: OpenList?) -> Parsed<Step>? {
   is_listed = is_one_of(reader.words, at - 1, [";"]) and reader.words.get(at - 2)?.kind == :number
-  if is_listed or reader.has_colon(at) { verses_in_book(reader, at) } else { none }
+
+  // Of the spaced forms, a list that began with no space takes only that of "1:3; 2: 1".
+  is_cited = if list?.spacing == :tight {
+    reader.has_tight_colon(at) or (is_listed and not reader.has_wide_colon(at))
+  } else {
+    reader.has_colon(at) or is_listed
+  }
+
+  if is_cited { verses_in_book(reader, at) } else { none }
 }
 
-fn verses_in_book(reader: Reader, at: Size) -> Parsed<Step>? {
-  found = try reader.locator(at)
+fn verses_in_book(reader: Reader, at: Size, spacing: Spacing = :tight) -> Parsed<Step>? {
+  found = try reader.locator(at, spacing)
   if found.value is :verses(_, _) { found.with_value(Step.in_book(found.value)) } else { none }
 }

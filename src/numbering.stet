@@ -1,7 +1,7 @@
 // Reads the numbers of a citation, such as "3:16-18", "iii. 16" or "chapter 3, verse 16".
 //
 // Each function takes the position of a token, and returns what it read with the position after it.
-part chapter_lists, numbers_first, unlisted
+part chapter_lists, numbers_first, spacing, unlisted
 
 import ./abbreviations { Abbreviations, Meanings }
 import ./library
@@ -12,6 +12,7 @@ const verse_words = ["v", "vv", "vs", "ver", "verse", "verses"]
 const chapter_words = ["ch", "chs", "chap", "cap", "chapter", "chapters"]
 const onward_words = ["f", "ff", "sq", "sqq"]
 pub const verse_joiners = [",", "and", "&"]
+pub const list_joiners = [",", ";", "and", "&"]
 const dashes = ["-", "‐", "‑", "‒", "–"]
 const range_words = ["to", "through"]
 
@@ -44,6 +45,8 @@ pub data Parsed<T> {
   end: Size,
   // How its last chapter was written, if it gave one.
   numerals: Numerals? = none,
+  // That of its first chapter and verse, if it gave any.
+  spacing: Spacing? = none,
   // Whether a bracket or a chapter came after its verses, so that no more of them can be listed.
   is_closed: Bool = false,
   // The next item of a list that's read as a whole: "vv. 1, 3 of Psalm 23" or "chapters 1 and 2".
@@ -62,6 +65,7 @@ pub fn Parsed.with_value<T, U>(self, take value: U) -> Parsed<U> {
     value,
     end: @end,
     numerals: @numerals,
+    spacing: @spacing,
     is_closed: @is_closed,
     next_sharer: @next_sharer,
     chapter_words: @chapter_words,
@@ -95,25 +99,32 @@ pub fn Reader.is_note_number(self, at: Size) -> Bool {
     and @words.get(at + 2)?.kind == :word
 }
 
-// Reads a chapter and its verses, or whole chapters.
-pub fn Reader.locator(self, at: Size) -> Parsed<Locator>? {
+// Reads a chapter and its verses, or whole chapters. `listed` is the spacing of its list.
+pub fn Reader.locator(self, at: Size, listed: Spacing = :tight) -> Parsed<Locator>? {
   if @has_book_last(at) { return none }
   (chapter, after_chapter) = try @chapter_number(at)
   (verse, after) = @verse_of_chapter(after_chapter) else return @chapters(at)
   from = Point { chapter, verse }
-  if @end_in_chapter(from, after) is some(to) {
-    return to.with_value(Locator.verses(from, to.value))
+  own = @spacing_at(after_chapter)
+  spacing = if own is :tight { listed } else { own }
+  if @end_in_chapter(from, after, spacing) is some(to) {
+    return Parsed { ..to.with_value(Locator.verses(from, to.value)), spacing }
   }
 
-  (last, end) = @range_end(verse, after)
-  Parsed { value: :verses(from, Point { chapter, verse: last }), end, numerals: @numerals(at) }
+  (last, end) = @range_end(verse, after, spacing)
+  Parsed {
+    value: :verses(from, Point { chapter, verse: last }),
+    end,
+    numerals: @numerals(at),
+    spacing,
+  }
 }
 
 // Reads "22", "22-23", "i.-ii" or "22-23:1".
 fn Reader.chapters(self, at: Size) -> Parsed<Locator>? {
   (first, after) = try @chapter_number(at)
   dash = @roman_dash(at) else after
-  if @end_in_chapter(Point { chapter: first, verse: 0 }, dash) is some(to) {
+  if @end_in_chapter(Point { chapter: first, verse: 0 }, dash, :colon) is some(to) {
     return to.with_value(Locator.from_chapter(first, to.value))
   }
 
@@ -125,7 +136,7 @@ fn Reader.chapters(self, at: Size) -> Parsed<Locator>? {
   }
 
   if @is_lone_capital(at) { return none }
-  (last, end) = @range_end(first, after)
+  (last, end) = @range_end(first, after, :colon)
   value: Locator = if @numerals(at) is :roman {
     :chapters(first, last)
   } else {
@@ -164,8 +175,7 @@ fn Reader.after_locator_word(self, at: Size) -> Size? {
 // Where the numbers of "verse 3:16" start. Only a colon counts, since "vv. 3.4" may be two verses.
 fn Reader.full_verse(self, at: Size) -> Size? {
   digits = try @after_word(at, verse_words)
-  is_full =
-    @number(digits) is not none and @has_colon(digits) and @words[digits + 1].gap is :nothing
+  is_full = @number(digits) is not none and @has_colon(digits) and @is_separator(digits + 1)
   if is_full and @number(digits + 2) is not none { digits } else { none }
 }
 
@@ -185,22 +195,26 @@ fn Reader.after_set_off(self, at: Size) -> Size? {
   if is_one_of(@words, at, [",", "("]) and not @is_verse_alone(at + 1) { at + 1 } else { none }
 }
 
+// What was written last in the paragraph. It only tells whether "36 to 4:2" runs backwards, and
+// whether "36-4: 2" has a chapter.
+pub data Latest { chapter: Size = 1, spacing: Spacing = :tight }
+
 // Reads verses that begin in a chapter that was cited before: "16", "16-18" or "36-4:2".
-// `chapter` is which that seems to be, and only tells whether "36 to 4:2" runs backwards.
-pub fn Reader.range(self, at: Size, chapter: Size) -> Parsed<Step>? {
+pub fn Reader.range(self, at: Size, latest: Latest) -> Parsed<Step>? {
   (first, after) = try @number(at)
-  if @end_in_chapter(Point { chapter, verse: first }, after) is some(to) {
+  if @end_in_chapter(Point { chapter: latest.chapter, verse: first }, after, latest.spacing)
+      is some(to) {
     return to.with_value(Step.from_verse(first, to.value))
   }
 
-  (last, end) = @range_end(first, after)
+  (last, end) = @range_end(first, after, latest.spacing)
   Parsed { value: :in_chapter(first, last), end }
 }
 
 // Reads a range after "verse" or the like.
-pub fn Reader.worded_range(self, at: Size, chapter: Size) -> Parsed<Step>? {
+pub fn Reader.worded_range(self, at: Size, latest: Latest) -> Parsed<Step>? {
   if not @is_verse_alone(at) { return none }
-  @range(try @after_word(at, verse_words), chapter)
+  @range(try @after_word(at, verse_words), latest)
 }
 
 // Whether this is "verse 3", and not "verse 3:16".
@@ -213,21 +227,23 @@ pub fn Reader.is_worded_verse(self, at: Size) -> Bool {
 }
 
 // Reads "3:16", "3.16" or "iii. 16", where a verse alone could also stand. So this leaves out
-// "3, 16", "3. 16" and "v. 3".
-pub fn Reader.chapter_and_verse(self, at: Size) -> Parsed<Point>? {
+// "3, 16" and "v. 3". It takes "3: 16" or "3. 16" only with that spacing.
+pub fn Reader.chapter_and_verse(self, at: Size, spacing: Spacing) -> Parsed<Point>? {
   (chapter, after) = try @chapter_number(at)
   if not is_one_of(@words, after, [":", "."]) or @is_worded_verse(at) { return none }
   (verse, end) = match @numerals(at) {
     :roman => try @verse_of_chapter(after)
     :arabic if @words.get(after + 1)?.gap == :nothing => try @number(after + 1)
+    :arabic if @is_spaced_as(after, spacing) => try @verse_of_chapter(after)
     else => return none
   }
 
-  Parsed { value: Point { chapter, verse }, end, numerals: @numerals(at) }
-}
-
-pub fn Reader.has_colon(self, at: Size) -> Bool {
-  is_one_of(@words, at + 1, [":"]) and @words.get(at + 2)?.gap == :nothing
+  Parsed {
+    value: Point { chapter, verse },
+    end,
+    numerals: @numerals(at),
+    spacing: @spacing_at(after),
+  }
 }
 
 // The 1 of "1 Cor. 13" isn't a number of the citation before it, but that of "i. 1. John" is.
@@ -277,7 +293,7 @@ fn Reader.verse_of_chapter(self, at: Size) -> (Size, Size)? {
 
 // Where the verse would be, after a chapter's number.
 fn Reader.verse_digits(self, at: Size) -> Size? {
-  has_separator = is_one_of(@words, at, [":", ".", ","]) and @words[at].gap is :nothing
+  has_separator = @is_separator(at)
   next = if has_separator { at + 1 } else { at }
   starts_sentence = is_one_of(@words, at, ["."]) and (try @words.get(next)).is_capitalized
   if not starts_sentence and @is_verse_alone(next) and not @numbers_first.has(next) {
@@ -288,7 +304,9 @@ fn Reader.verse_digits(self, at: Size) -> Size? {
 
   // "Ps. 22, 23:1" is a list.
   gap = @words[next].gap
-  if @words[at].key == "," and gap is not :nothing and @chapter_and_verse(next) is not none {
+  if @words[at].key == ","
+      and gap is not :nothing
+      and @chapter_and_verse(next, :colon) is not none {
     return none
   }
 
@@ -298,17 +316,17 @@ fn Reader.verse_digits(self, at: Size) -> Size? {
 }
 
 // Reads the end of a range that gives its chapter, such as "-4:2" or "-iv. 2".
-fn Reader.end_in_chapter(self, from: Point, at: Size) -> Parsed<Point>? {
+fn Reader.end_in_chapter(self, from: Point, at: Size, spacing: Spacing) -> Parsed<Point>? {
   if not @is_range_mark(at) { return none }
-  to = try @chapter_and_verse(at + 1)
-  if @joins(at, from, to.value) { to } else { none }
+  to = try @chapter_and_verse(at + 1, spacing)
+  if @joins(at, from, to.value, spacing) { to } else { none }
 }
 
 // Reads what may follow a range's first number. "f." adds one, and "ff." doesn't say how many.
-fn Reader.range_end(self, first: Size, at: Size) -> (Size, Size) {
+fn Reader.range_end(self, first: Size, at: Size, spacing: Spacing) -> (Size, Size) {
   if @number(at + 1) is some((last, end))
       and @joins(at, first, last)
-      and @chapter_and_verse(at + 1) is none {
+      and @chapter_and_verse(at + 1, spacing) is none {
     return (last, end)
   }
 
@@ -321,7 +339,7 @@ fn Reader.range_end(self, first: Size, at: Size) -> (Size, Size) {
 
 // Whether this token makes a range of the numbers on each side. Unlike a hyphen, "to" and an em
 // dash are also prose, as in "he read John 3:16 to 12 men" and "compare John 1:1 to 1 John 1:5".
-fn Reader.joins<T: Ordered>(self, at: Size, from: T, to: T) -> Bool {
+fn Reader.joins<T: Ordered>(self, at: Size, from: T, to: T, spacing: Spacing = :tight) -> Bool {
   if is_one_of(@words, at, dashes) { return true }
   if not @is_range_mark(at) or to < from { return false }
 
@@ -329,12 +347,14 @@ fn Reader.joins<T: Ordered>(self, at: Size, from: T, to: T) -> Bool {
   next = at + 1
   ends_sentence = abbreviations.is_stopped_figure(@words, next) and from < to
   is_book = @names.name_at(@words, next) is not none and not ends_sentence
-  not is_book and not @starts_citation(next) and not @is_numeral_name(next)
+  not is_book and not @starts_citation(next) and not @is_numeral_name(next, spacing)
 }
 
 // The "Lv." of "Lv. 3:4" is a book, and not chapter 55.
-fn Reader.is_numeral_name(self, at: Size) -> Bool {
-  @roman_number(at) is not none and is_one_of(@words, at + 1, ["."]) and @has_colon(at + 2)
+pub fn Reader.is_numeral_name(self, at: Size, spacing: Spacing) -> Bool {
+  @roman_number(at) is not none
+    and is_one_of(@words, at + 1, ["."])
+    and (@has_tight_colon(at + 2) or (spacing is :colon and @is_spaced_as(at + 3, :colon)))
 }
 
 fn Reader.is_range_mark(self, at: Size) -> Bool {

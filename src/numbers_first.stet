@@ -102,7 +102,7 @@ fn Reader.next_verses(self, end: Size) -> Sharer? {
 // Returns the first verse, the last, and the position after them.
 fn Reader.verse_range(self, at: Size) -> (Size, Size, Size)? {
   (first, after) = try @number(at)
-  (last, end) = @range_end(first, after)
+  (last, end) = @range_end(first, after, :tight)
   (first, last, end)
 }
 
@@ -136,7 +136,7 @@ fn Reader.of_chapter(self, at: Size) -> Parsed<Chapter>? {
 
   // "chapters 2-3", "chapters 2, 3" and "chapter 2:1" aren't one chapter.
   is_range = @chapters(numeral) is some(found) and found.end > after
-  has_verse = @numerals(numeral) is :arabic and @chapter_and_verse(numeral) is not none
+  has_verse = @numerals(numeral) is :arabic and @chapter_and_verse(numeral, :tight) is not none
   if is_range or has_verse or @chapter_list(of + 1) is not none { return none }
 
   (value, end) = match @of_book(after) {

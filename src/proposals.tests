@@ -1101,3 +1101,20 @@ test "any list or range means the same with spaced colons" {
     expect wordings(text).replace(colon, ":") == wordings(form)
   }
 }
+
+test "a list takes no other spacing than that of its first chapter and verse" {
+  expect wordings("John 1:3, 4 : 2 things. John 1:3; 2 : 1") == "John 1:3|4|John 1:3"
+  for first in ["John 1: 1-3", "John i. 1-3", "John 1, 1-3"] {
+    expect wordings("{first}. 16 men came") == first
+  }
+
+  expect proposed("Joel 1: 1, John 1:3, 4: 2 things") == "Joel 1:1; John 1:3; John 1:4"
+  expect proposed("John 1: 3, 2:1-3 : 16, 10: 11") == "John 1:3; John 2:1-3:16; John 10:11"
+}
+
+test "spaced numbers don't take in a book's number, a note's, or prose" {
+  expect wordings("John 1: 1-3: 1 John 1: 5") == "John 1: 1-3|1 John 1: 5"
+  expect wordings("John 1. 1, 3.\n2. A note") == "John 1. 1|3"
+  expect wordings("Verses 1-3: 2 things, and verse 4: 5,000 men. In 1611: 47 men")
+    == "Verses 1-3|verse 4"
+}

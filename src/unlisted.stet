@@ -20,7 +20,8 @@ fn Reader.unlisted_name(self, at: Size) -> Parsed<Locator>? {
   found = try @locator(next)
   is_abbreviated = next > at + 1
   has_verse = found.value.last_verse() is not none
-    or (is_one_of(@words, found.end, [","]) and @chapter_and_verse(found.end + 1) is not none)
+    or (is_one_of(@words, found.end, [","])
+      and @chapter_and_verse(found.end + 1, :colon) is not none)
   if has_verse and (is_abbreviated or @has_colon(next)) { found } else { none }
 }
 
