@@ -1118,3 +1118,19 @@ test "spaced numbers don't take in a book's number, a note's, or prose" {
   expect wordings("Verses 1-3: 2 things, and verse 4: 5,000 men. In 1611: 47 men")
     == "Verses 1-3|verse 4"
 }
+
+test "a named book or chapter isn't passed over" {
+  expect proposed("See Gen. 1:1. Read John, chapter I, and above all verse 3.")
+    == "Genesis 1:1; John 1:1-5; John 1:3"
+  expect proposed("See John 3:16. In this chapter I find verse 17 hard.") == "John 3:16; John 3:17"
+  expect proposed("See John 1:1 and Jonah (chapter 2).") == "John 1:1; Jonah 2:1-2"
+  expect proposed("See John 1:1. He then cites 2:1 of Jonah.") == "John 1:1; Jonah 2:1"
+  expect proposed("See John 1:1 and chapter 2 of Jonah. Chapter 1 tells more.")
+    == "John 1:1; Jonah 2:1-2; Jonah 1:1-17"
+  expect proposed("See John 1:1 and verse 21 of Jude.") == "John 1:1; Jude 1:21"
+}
+
+test "a heading gives its chapter to the verses under it" {
+  expect proposed("See John 3:16.\n\nCHAPTER I{each(".", "")}\n\nVerse 2 says so.")
+    == "John 3:16; John 1:1-5; John 1:2"
+}
