@@ -1134,3 +1134,61 @@ test "a heading gives its chapter to the verses under it" {
   expect proposed("See John 3:16.\n\nCHAPTER I{each(".", "")}\n\nVerse 2 says so.")
     == "John 3:16; John 1:1-5; John 1:2"
 }
+
+// A ~ is a book, and a # a chapter.
+const named_forms = [
+  "~, chapter #",
+  "~ ch. #",
+  "~ (chapter #)",
+  "~ (chap. #, verse 1)",
+  "chapter # of ~",
+  "#:1 of ~",
+  "#: 1 of ~",
+  "#.1 of ~",
+  "verse 1 of chapter # of ~",
+]
+
+test "a citation that names its book and chapter is in them, whatever stands around it" {
+  (name, chapter, numeral) = each(
+    ("John", 1, "I"),
+    ("Jonah", 2, "II"),
+    ("John", 5, "V"),
+    ("John", 10, "X"),
+    ("Psalms", 50, "L"),
+    ("Jo.", 100, "C"),
+    ("Jo.", 2, "2"),
+    ("1 John", 1, "1"),
+    ("2 John", 1, "i"),
+  )
+  for form in named_forms {
+    // "V. 1" is a verse.
+    if numeral == "V" and form.starts_with("#.") { continue }
+    plain = "{name}, chapter {chapter}{if form.contains("1") { ":1" } else { "" }}"
+    cited = form.replace("~", name).replace("#", numeral)
+    for before in [
+      "Joel 1:1. He cites", "Joel 1:1,", "Joel 1:1;", "ch. 1 of Joel,", "Joel 1:1, ibid.,",
+    ] {
+      for after in [". Chapter 1 tells more", ", and above all verse 2", ", 1:2 of Job"] {
+        text = "{before} {cited.trim_suffix(".")}{after}"
+        expect (text, proposed(text)) == (text, proposed("{before} then {plain} too{after}"))
+      }
+    }
+  }
+}
+
+test "any verses of a book that has only chapter 1 are in that chapter" (
+  first: Listed,
+  later: List<Listed>,
+  name: u8,
+) {
+  var list = first.spellings().0
+  for item in later {
+    list.add(verse_joiners[item.joiner % verse_joiners.size] + item.spellings().0)
+  }
+
+  book = ["Jude", "Jud.", "Joel", "1 John", "the First Epistle of John"][name % 5]
+  for before in ["John 1:1 and", "John 1:1,", "John 1,", "John 1:1, ibid.,", "ch. 1 of John,"] {
+    text = "{before} verses {list} of {book}; ibid."
+    expect (text, offers(text)) == (text, offers("{before} then {book} 1:{list}; ibid."))
+  }
+}
