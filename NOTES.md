@@ -39,7 +39,7 @@ A mark is a citation in all of these.
   a list or a range, or follows a number and a semicolon. "3 : 16" needs neither.
 - A list of chapters keeps to one kind of numeral, so "chs. i, 2" is a chapter and a verse. Each item
   is whole, so "chapters 1 and 2, verse 3" is three citations, and so is "verse 3 of chapters 1, 2".
-- In a bracket, whole chapters go with the name only after the plural, as in "Jonah (chapters 1-2)".
+- In a bracket, whole chapters go with the name only after "chapter" or the like, so not in "Jonah (2)".
 - Only a citation with numbers begins a list, so "the next verse, 2.5 times" is one citation.
 - A lone number isn't a list's next verse after a semicolon or a closing bracket.
 - The "v. 3" of "John (v. 3)" or "John, v. 3" is verse 3 of the chapter that was cited last, but
@@ -52,8 +52,10 @@ A mark is a citation in all of these.
 - Whether "verse 17 to 2:1" runs backwards goes by the last chapter that's written in its paragraph.
   With none, it starts from chapter 1. A decision never changes where a citation ends.
 - Numbers that have their book after them don't go with a name or an "ibid." before them. So
-  "chapter 1 of John, chapter 2 of Jonah" and "ibid., v. 4 of Psalm 23" are two citations each.
-- A lone capital is a chapter in "chapter I of John" and "verse 11 of John X". But an I after the
+  "chapter 1 of John, chapter 2 of Jonah" and "ibid., v. 4 of Psalm 23" are two citations each. But
+  a name keeps a chapter's number that's straight after it, as in "he speaks in Matt. 12:40 of Jonah".
+- "Verse 3 of Jo." takes the name only if each supplied book that it may mean has just chapter 1.
+- A lone capital is a chapter in "chapter I" and "verse 11 of John X". But an I after the
   name is the pronoun if an apostrophe or any word but "and" follows, as in "verse 3 of John I
   find".
 - Only back references depend on other citations. Once "Jo. 3:16" is confirmed as John, a change of
@@ -161,8 +163,8 @@ A mark is a citation in all of these.
 - If a mark's passage is gone, only its decision is stale. If its reading can no longer be read, as
   when an abbreviation is taken off the list, the mark stays, with its link.
 - A links.csv or an index.txt that's edited by hand is made again from decisions.json.
-- "Verse 3.16" is verse 3, and "Jude 1" is the whole book. "Jonah (chapter 2)", "2:1 of Jonah" and
-  "chapters 1:17 and 2:1 of Jonah" are in the book cited last. A mark can mend them.
+- "Verse 3.16" is verse 3, and "Jude 1" is the whole book. The 1:17 of "chapters 1:17 and 2:1 of
+  Jonah" is in the book cited last. A mark can mend it.
 - One run at a time may use an output folder. Undo goes back to the start of the sitting.
 - A save that's cut short may leave no index.txt, until the next save or run.
 - If a save fails, the screen says so and q won't quit, though Ctrl-C will.

@@ -63,15 +63,17 @@ All are UTF-8 text, and sample/ has one of each.
 |-|-|
 | a book and its numbers | Jo. 3:16, Jo. 3.16, Jo. 3, 16, John iii. 16, Ps. 23, Jo. 3:16-4:2 |
 | a book, a comma or a bracket, and a chapter and verse | Joel, 1:3; Joel, i. 3; Joel (1:3) |
+| the same, with a whole chapter | John, chapter I; Jonah (chapter 2) |
 | a numbered book, from 1 to 4 | 1 Jo. 1:5, 1. John 1:5, I. John i. 5, First John 1:5, 1 St. John i. 5 |
 | the same, in full | the First Epistle of John 1:5, second letter to the Corinthians 5:17, ch. 1 of the Third Book of Kings |
 | the same place | ibid., loc. cit., in the same place, ibid. 18 |
 | a step | the next verse, the preceding verse, the same chapter, the following chapter |
-| numbers alone | verse 18, vv. 3-5, ch. 4, 4:2, verse 4:2, and each item of "Jo. 1:1, 3; 3:16" |
+| numbers alone | verse 18, vv. 3-5, ch. 4, CHAPTER I, 4:2, verse 4:2, and each item of "Jo. 1:1, 3; 3:16" |
 | verses of a chapter | verse 2 of chapter 2, vv. 1-2 of the next chapter |
 | a book after its chapter | chapter 2 of Jonah, chs. 1-2 of Jon., ch. 2:1 of the book of Jonah |
-| the same, with a verse | chapter 2, verse 1 of St. John; verse 2 of chapter 2 of the Gospel of John |
+| the same, with a verse | 2:1 of Jonah; chapter 2, verse 1 of St. John; verse 2 of chapter 2 of the Gospel of John |
 | a book and a chapter after a verse | verse 4 of Psalm 23, vv. 1-2 of Jonah ii. |
+| a book after a verse, if only its chapter 1 is supplied | verse 21 of Jude |
 | each verse of a list before its chapter | verses 1 and 2 of the next chapter; vv. 1, 3 & 5-6 of Psalm 23 |
 | the same, before its book | chapter 2, verses 1 and 2 of Jonah; ch. 2:1, 2 of Jonah |
 | each chapter of a list | chapters 1 and 2 of Jonah; Jonah, chs. i, ii; Jonah (chapters 1 & 2); chapters 1, 3-4 |
@@ -102,18 +104,20 @@ You can also type any one citation that names a book as a target. Some of the ru
 - A decimal that follows a citation, as in "John 1:1, 2.5 times", is taken for a chapter and a verse.
 - A known name after a numbered chapter and "of" is taken for the book, even in "chapter 1 of John
   the Baptist". Only "the book of", "the Gospel of", "the First Epistle of" or the like, and "St."
-  may come between. The name is passed over if the verse has no chapter ("verse 3 of John") or the
-  chapter no number ("the next chapter of John"), and so is an unknown one ("chapter 1 of Adam").
-  Those are back references.
+  may come between. The name is passed over if the verse has no chapter and more than chapter 1 is
+  supplied ("verse 3 of John"), or if the chapter has no number ("the next chapter of John"). So is
+  an unknown one ("chapter 1 of Adam"). Those are back references.
 - So are the numbers before a name that begins a citation of its own, as in "verse 4 of John 3:16".
-  That includes "verse 4 of Psalm 23, 3 days later" and "chapter 2 of Jonah. Chapter 1 tells".
+  That includes "verse 4 of Psalm 23, 3 days later" and "chapter 2 of Jonah, chapter 1".
+- The I of "chapter I" is the pronoun if an apostrophe, or any word but "and" or "of", comes next in
+  its paragraph. So "chapter I tells" isn't found, and "in this chapter I, too, find" is.
 - In "verses 1 and 2 of Psalm 23", the first item gets the chapter, and each later one follows the
   item before it. So correct the first, and the rest come right. The list has to be of plain verses
   and ranges, with its chapter or book straight after it. "Verse 1 and verse 2 of Psalm 23" puts
   only verse 2 in the psalm, and "vv. 4-2:2 of John 1" is two citations.
 - So it is with a list of chapters, which needs the plural: "chs. 1, 2" is two chapters, but
   "chapter 1, 2" and "Ps. 23, 24" are each a chapter and a verse. With no book straight before or
-  after it, it's in the book cited last. So is "chapters 1 and 2:1 of Jonah", which isn't plain.
+  after it, it's in the book cited last. So is the 1 of "chapters 1 and 2:1 of Jonah".
 
 ### Whose quotation it is
 A quotation between two citations belongs to the first, if it's close enough to count and quotes a

@@ -17,6 +17,8 @@ pub type Abbreviations {
   // For each number from 1 to 4, what a name means after it. They all have the same names, so that
   // if only 1 John is known, "2 John" means nothing and isn't read as John.
   numbered: List<Phrases<Name>>,
+  // For each book, whether only its chapter 1 is supplied.
+  is_short: List<Bool>,
 }
 
 pub data BadLine { line: Int }
@@ -63,6 +65,7 @@ fn with_titles(from_list: [Definition], library: Library) -> Abbreviations {
   var all = Abbreviations {
     names: Phrases.new<Name>(),
     numbered: List.filled(numerals.size, Phrases.new<Name>()),
+    is_short: List.filled_by(library.books.size, book => library.has_one_chapter(book)),
   }
 
   // The list has its say first. Each implied meaning then goes to the front, so they go in reverse.
@@ -168,6 +171,10 @@ pub fn skip_saint(words: [Token], at: Size) -> Size {
 // Whether there's a number such as "1." here, which may also end a sentence or number a note.
 pub fn is_stopped_figure(words: [Token], at: Size) -> Bool {
   words.get(at)?.kind == :number and is_one_of(words, at + 1, ["."])
+}
+
+pub fn Abbreviations.has_one_chapter(self, meanings: Meanings) -> Bool {
+  not meanings.books.is_empty() and meanings.books.all(book => @is_short[book])
 }
 
 // Returns the meanings of the name that starts at `from`, and the position after it.

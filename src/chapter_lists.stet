@@ -33,6 +33,12 @@ fn Reader.listed_chapters(self, at: Size) -> Parsed<Locator>? {
   Parsed { ..item, next_sharer: Sharer { at: next, listing: :chapters } }
 }
 
+// Unlike a locator, this takes the V of "chapters IV and V".
+fn Reader.lone_chapter(self, at: Size) -> Parsed<Locator>? {
+  (chapter, end) = try @chapter_number(at)
+  Parsed { value: :chapters(chapter, chapter), end, numerals: @numerals(at) }
+}
+
 // Whether there's another plain chapter here, in the same numerals as the one at `like`.
 fn Reader.continues_chapters(self, at: Size, like: Size, last: Size) -> Bool {
   (chapter, end) = @chapter_number(at) else return false

@@ -104,6 +104,12 @@ pub fn Library.chapters(self, book: Size, from: Int, to: Int) -> Passage? {
   if @start(passage).chapter == from and @end(passage).chapter == to { passage } else { none }
 }
 
+// Whether only chapter 1 of the book is supplied.
+pub fn Library.has_one_chapter(self, book: Size) -> Bool {
+  opening = @chapters(book, 1, 1) else return false
+  @verses.get(opening.last + 1)?.place.book != book
+}
+
 // Such as "John 3:16", "John 3:16-18" or "John 3:36-4:2".
 pub fn Library.label(self, passage: Passage) -> Text {
   "{@books[@start(passage).book]} {@numbers(passage)}"

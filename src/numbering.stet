@@ -22,6 +22,8 @@ pub type Reader {
   pub readonly names: read Abbreviations,
   // The citations whose chapter or book comes after an "of", by where they start.
   pub readonly numbers_first: Map<Size, Parsed<Reference>>,
+  // Those of them that have their chapter after it, such as "v. 4 of Psalm 23".
+  chapter_last: Set<Size>,
   // The figures that number a book that isn't listed, as in "2 Cor. 5:17".
   unlisted_figures: Set<Size>,
 }
@@ -29,11 +31,24 @@ pub type Reader {
 pub fn Reader.new(words: [Token], names: Abbreviations) -> Reader {
   // Where one of these ends depends on the next, as in "chapter 1 of John, chapter 2 of Jonah". So
   // they're read from the last to the first.
-  var reader = Reader { words, names, numbers_first: Map(), unlisted_figures: Set() }
+  var reader = Reader {
+    words,
+    names,
+    numbers_first: Map(),
+    chapter_last: Set(),
+    unlisted_figures: Set(),
+  }
+
   for at in reverse 0..words.size {
     if reader.numbers_unlisted_name(at) { reader.unlisted_figures.add(at) }
-    found = reader.verses_first(at) else reader.chapter_first(at) else continue
-    reader.numbers_first[at] = found
+    if reader.verses_first(at, end => reader.shared_chapter(end)) is some(found) {
+      reader.numbers_first[at] = found
+      reader.chapter_last.add(at)
+    } else if (reader.verses_first(at, end => reader.of_short_book(end))
+          else reader.chapter_first(at))
+        is some(found) {
+      reader.numbers_first[at] = found
+    }
   }
 
   reader
@@ -101,7 +116,8 @@ pub fn Reader.is_note_number(self, at: Size) -> Bool {
 
 // Reads a chapter and its verses, or whole chapters. `listed` is the spacing of its list.
 pub fn Reader.locator(self, at: Size, listed: Spacing = :tight) -> Parsed<Locator>? {
-  if @has_book_last(at) { return none }
+  // A name keeps the numbers straight after it in "he speaks in Matt. 12:40 of Jonah".
+  if @has_book_last(at) and @chapter_last.has(at) { return none }
   (chapter, after_chapter) = try @chapter_number(at)
   (verse, after) = @verse_of_chapter(after_chapter) else return @chapters(at)
   from = Point { chapter, verse }
@@ -135,7 +151,7 @@ fn Reader.chapters(self, at: Size) -> Parsed<Locator>? {
     return Parsed { value: :chapters(first, last), end, numerals: :roman }
   }
 
-  if @is_lone_capital(at) { return none }
+  if @is_lone_capital(at) and (@is_pronoun(at) or not @follows_chapter_word(at)) { return none }
   (last, end) = @range_end(first, after, :colon)
   value: Locator = if @numerals(at) is :roman {
     :chapters(first, last)
@@ -161,6 +177,17 @@ fn Reader.is_lone_capital(self, at: Size) -> Bool {
   @words[at].is_capitalized and @words[at].key.size == 1
 }
 
+// As in "in this chapter I find".
+fn Reader.is_pronoun(self, at: Size) -> Bool {
+  runs_on = @words.get(at + 1)?.kind == :word or is_one_of(@words, at + 1, ["'", "’"])
+  @words[at].key == "i" and runs_on and not is_one_of(@words, at + 1, ["and", "of"])
+}
+
+fn Reader.follows_chapter_word(self, at: Size) -> Bool {
+  word = Size.of(if is_one_of(@words, at - 1, ["."]) { at - 2 } else { at - 1 }) else return false
+  @after_word(word, chapter_words) == at
+}
+
 // Reads a locator that has a word before it, such as "chapter 3" or "verse 3:16".
 pub fn Reader.worded_locator(self, at: Size) -> Parsed<Locator>? {
   if @has_book_last(at) { return none }
@@ -179,20 +206,29 @@ fn Reader.full_verse(self, at: Size) -> Size? {
   if is_full and @number(digits + 2) is not none { digits } else { none }
 }
 
-// Reads the ", 1:3", "(1:3)" or "(chs. 1, 2)" after a name. A lone number there isn't a citation.
+// Reads the ", 1:3", "(1:3)" or "(ch. 2)" after a name. A lone number there isn't a citation.
 fn Reader.set_off_locator(self, at: Size) -> Parsed<Locator>? {
   start = try @after_set_off(at)
   found = try (@worded_locator(start) else @locator(start))
-  if found.value.last_verse() is none and not is_one_of(@words, start, plural_words) { return none }
+  if found.value.last_verse() is none and not is_one_of(@words, start, chapter_words) {
+    return none
+  }
 
   closing = @after_range(found.end)
   is_bracketed = @words[at].key == "(" and is_one_of(@words, closing, [")"])
   if is_bracketed { Parsed { ..found, end: closing + 1, is_closed: true } } else { found }
 }
 
-// The "v. 3" of "John (v. 3)" is a verse, and not chapter 5.
+// The "v. 3" of "John (v. 3)" is a verse, and not chapter 5. "John, 2:1 of Jonah" doesn't cite
+// John.
 fn Reader.after_set_off(self, at: Size) -> Size? {
-  if is_one_of(@words, at, [",", "("]) and not @is_verse_alone(at + 1) { at + 1 } else { none }
+  if is_one_of(@words, at, [",", "("])
+      and not @is_verse_alone(at + 1)
+      and not @has_book_last(at + 1) {
+    at + 1
+  } else {
+    none
+  }
 }
 
 // What was written last in the paragraph. It only tells whether "36 to 4:2" runs backwards, and
@@ -265,7 +301,7 @@ pub fn Reader.starts_citation(self, at: Size, only_plain: Bool = false) -> Bool 
   if start == next { return true }
 
   has_verse = @verse_digits(@after_last_chapter(end)) is not none
-  not only_plain and (has_verse or is_one_of(@words, start, plural_words))
+  not only_plain and (has_verse or is_one_of(@words, start, chapter_words))
 }
 
 // Goes from the 1 of "1-2:1" to the colon.
@@ -296,7 +332,11 @@ fn Reader.verse_digits(self, at: Size) -> Size? {
   has_separator = @is_separator(at)
   next = if has_separator { at + 1 } else { at }
   starts_sentence = is_one_of(@words, at, ["."]) and (try @words.get(next)).is_capitalized
-  if not starts_sentence and @is_verse_alone(next) and not @numbers_first.has(next) {
+
+  // "Ps. 23, verse 1 of Jude" is two citations, but "chapter 2, verse 1 of Jude" is one.
+  is_another =
+    @chapter_last.has(next) or (@has_book_last(next) and not @follows_chapter_word(at - 1))
+  if not starts_sentence and @is_verse_alone(next) and not is_another {
     return @after_word(next, verse_words)
   }
 

@@ -18,32 +18,28 @@ fn verses_of(chapter: Size, first: Size, last: Size) -> Locator {
   :verses(Point { chapter, verse: first }, Point { chapter, verse: last })
 }
 
-// Whether a citation such as "chapter 2 of Jonah" starts here. Nothing before it may take it in.
+// Whether a citation such as "chapter 2 of Jonah" starts here.
 pub fn Reader.has_book_last(self, at: Size) -> Bool {
   @numbers_first.get(at) is some(found) and found.value is :named(_, _)
 }
 
-// Reads "chapter 2 of Jonah" or "ch. 2:1 of Jonah". Of a list, such as "chs. 1, 2 of Jonah" or
+// Reads "chapter 2 of Jonah" or "2:1 of Jonah". Of a list, such as "chs. 1, 2 of Jonah" or
 // "ch. 2, vv. 1, 2 of Jonah", it returns the first item.
 fn Reader.chapter_first(self, at: Size) -> Parsed<Reference>? {
   if @chapter_list(at) is some(first) {
     return @with_book_last(first, list_end: try @after_chapter_list(first))
   }
 
-  numeral = try @after_locator_word(at)
-  found = try (@locator(numeral) else @lone_chapter(numeral))
+  numeral = try (@after_locator_word(at) else @chapter_and_verse(at, :colon).map(_ => at))
+  found = try @locator(numeral)
   if found.value.last_verse() is not none and @next_verses(found.end) is some(next_sharer) {
     list_end = try @after_verse_list(found.end)
     return @with_book_last(Parsed { ..found, next_sharer }, list_end)
   }
 
   (meanings, end) = try @of_book(found.end)
-  Parsed {
-    value: :named(meanings, found.value.as_chapters()),
-    end,
-    numerals: found.numerals,
-    is_closed: true,
-  }
+  cited = found.with_value(Reference.named(meanings, found.value.as_chapters()))
+  Parsed { ..cited, end, is_closed: true }
 }
 
 // Gives a list's first item the book that comes after the list.
@@ -53,18 +49,16 @@ fn Reader.with_book_last(self, first: Parsed<Locator>, list_end: Size) -> Parsed
   Parsed { ..item, chapter_words: @span(list_end, end) }
 }
 
-// Unlike a locator, this takes the I of "chapter I".
-fn Reader.lone_chapter(self, at: Size) -> Parsed<Locator>? {
-  (chapter, end) = try @chapter_number(at)
-  Parsed { value: :chapters(chapter, chapter), end, numerals: @numerals(at) }
-}
-
 // Reads "verse 2 of the next chapter" or "vv. 1-2 of Jonah ii". Of a list, such as
 // "vv. 1, 3 of Psalm 23", it returns the first item.
-fn Reader.verses_first(self, at: Size) -> Parsed<Reference>? {
+fn Reader.verses_first(
+  self,
+  at: Size,
+  chapter_at: fn(Size) -> Parsed<Chapter>?,
+) -> Parsed<Reference>? {
   (first, last, end) = try @verse_range(try @after_word(at, verse_words))
   list_end = try @after_verse_list(end)
-  chapter = try @shared_chapter(list_end)
+  chapter = try chapter_at(list_end)
   value = chapter.value.verses(first, last)
   if list_end == end { return chapter.with_value(value) }
 
@@ -157,20 +151,33 @@ fn Reader.of_name_and_chapter(self, at: Size) -> Parsed<Chapter>? {
   Parsed { value: :named(meanings, chapter), end, numerals: @numerals(numeral), is_closed: true }
 }
 
+// Reads "of Jude", if only chapter 1 is supplied of each book that the name may mean.
+fn Reader.of_short_book(self, at: Size) -> Parsed<Chapter>? {
+  (meanings, end) = try @of_book(at)
+  if not @names.has_one_chapter(meanings) { return none }
+  Parsed { value: :named(meanings, 1), end, is_closed: true }
+}
+
 // Whether a letter after a name only looks like a chapter, as in "verse 3 of John I find". It may
 // also begin the next citation, such as "I. John 1:5" or "V. 4 of Psalm 23".
 fn Reader.is_other_letter(self, at: Size) -> Bool {
   if @has_book_last(at) { return true }
   if not @is_lone_capital(at) or @words[at].key != "i" { return false }
-
-  runs_on = @words.get(at + 1)?.kind == :word or is_one_of(@words, at + 1, ["'", "’"])
-  @starts_citation(at) or (runs_on and not is_one_of(@words, at + 1, ["and"]))
+  @starts_citation(at) or @is_pronoun(at) or is_one_of(@words, at + 1, ["of"])
 }
 
-// Reads "of Jonah", unless the name begins a citation of its own.
+// Reads "of Jonah", unless the name begins a citation of its own. It doesn't begin one with the
+// next sentence, or with one whole chapter in a bracket, and that citation then follows this one.
 fn Reader.of_book(self, at: Size) -> (Meanings, Size)? {
   (meanings, end) = try @of_name(at)
-  if @locator_after_name(end) is none { (meanings, end) } else { none }
+  own = @locator_after_name(end) else return (meanings, end)
+  next = skip(@words, end, ".")
+  says_chapter = @words[next].is_capitalized and is_one_of(@words, next, chapter_words)
+  starts_sentence = next > end and (says_chapter or @has_book_last(next))
+  is_aside = @words[next].key == "("
+    and own.value.last_verse() is none
+    and not is_one_of(@words, next + 1, plural_words)
+  if starts_sentence or is_aside { (meanings, end) } else { none }
 }
 
 // Reads "of Jonah", "of the book of Job", "of the Gospel of St. John" or "of the First Epistle of

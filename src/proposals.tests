@@ -1192,3 +1192,25 @@ test "any verses of a book that has only chapter 1 are in that chapter" (
     expect (text, offers(text)) == (text, offers("{before} then {book} 1:{list}; ibid."))
   }
 }
+
+test "the I of chapter I is the pronoun only before an apostrophe or most words" {
+  expect wordings("In this chapter I{each(" find", "\nfind", "'m sure", "’ll say")}") == ""
+  expect wordings("In chapter I{each(" and so", " of Adam", ", he says", "\n\nSo")}") == "chapter I"
+  expect wordings("In chapter X he ends the chapter. I. So, John X") == "chapter X"
+}
+
+test "a name or a chapter keeps the numbers straight after it, though a book follows them" {
+  for cited in ["John 1:3", "Jo. i. 3", "John v. 3", "Sir. 1:3"] {
+    expect wordings("He speaks in {cited} of Job") == cited
+  }
+
+  expect proposed(each("chapter 2, verse 1 of Job", "ch. v. 1 of Job")) == "nothing"
+  expect proposed("John 1:1 and chapter 1 of Jonah (chapter 2 too)")
+    == "John 1:1; Jonah 1:1-17; Jonah 2:1-2"
+}
+
+test "a verse takes a name with no chapter only if each book that it may mean has just the one" {
+  expect wordings("verse 3 of {each("Jonah", "Jo.", "Ecclus.", "2 John")}") == "verse 3"
+  expect after_typing("John 1:1", "verse 21 of jude") == "Jude 1:21"
+  expect after_typing("John 1:1", "2:1 of jonah") == "Jonah 2:1"
+}

@@ -85,8 +85,7 @@ pub fn locate(texts: Library, book: Size, locator: Locator) -> Passage? {
     :from_chapter(from, to) =>
       texts.between(texts.start(try texts.chapters(book, from, from)), to.in_book(book))
     // "Jude 21" is a verse, since Jude has just one chapter.
-    :figures(from, to) if to > 1 and has_one_chapter(texts, book) =>
-      verses(texts, book, 1, from, to)
+    :figures(from, to) if to > 1 and texts.has_one_chapter(book) => verses(texts, book, 1, from, to)
     :chapters(from, to) | :figures(from, to) => texts.chapters(book, from, to)
   }
 }
@@ -122,11 +121,6 @@ fn single(position: Size) -> Passage { Passage { first: position, last: position
 
 fn verses(texts: Library, book: Size, chapter: Size, from: Size, to: Size) -> Passage? {
   texts.between(Place { book, chapter, verse: from }, Place { book, chapter, verse: to })
-}
-
-fn has_one_chapter(texts: Library, book: Size) -> Bool {
-  opening = texts.chapters(book, 1, 1) else return false
-  texts.verses.get(opening.last + 1)?.place.book != book
 }
 
 // Whether the verse after this position comes straight after it by number too. In excerpts it may
