@@ -1,8 +1,10 @@
 # Notes
 
 ## Open questions
-- **For `X`, is no space at all an amount of space?** Taken as no, since dismissing too few is the
-  safer mistake. So "Ps.23" and "Ps. 23" are different wordings, and each needs its own `X`.
+- **Is "3: 16" a citation by itself?** Taken as no, since it's as likely to be prose, as in "verse 3:
+  16 men". A list or a range that begins so is read as it is with no spaces.
+- **Should a typed correction move a quotation?** Taken as no, since the rule goes by what a citation
+  may mean as written. README.md gives that as its limit.
 
 ## Rules that must always hold
 1. Every link points to a passage that exists in the supplied texts.
@@ -35,11 +37,12 @@ A mark is a citation in all of these.
   spaced full stop, and nor does "i. 1". "John 1 :3" is the whole chapter.
 - After whole chapters, a spaced colon gives the first chapter and verse, as in "John 1-2: 1" and
   "Ps. 22, 23: 1". "vv. 4-2: 2" goes by the last chapter and verse in its paragraph.
-- With no listed name, "chapter" or "ibid." before it, "3: 16" is a chapter and a verse only if it begins
-  a list or a range, or follows a number and a semicolon. "3 : 16" needs neither.
+- With no listed name, "chapter" or "ibid." before it, "3: 16" is a chapter and a verse only if it
+  begins a list or a range, or follows a number and a semicolon. "3 : 16" needs neither.
 - A list of chapters keeps to one kind of numeral, so "chs. i, 2" is a chapter and a verse. Each item
   is whole, so "chapters 1 and 2, verse 3" is three citations, and so is "verse 3 of chapters 1, 2".
-- In a bracket, whole chapters go with the name only after "chapter" or the like, so not in "Jonah (2)".
+- In a bracket, whole chapters go with the name only after "chapter" or the like, so not in "Jonah
+  (2)".
 - Only a citation with numbers begins a list, so "the next verse, 2.5 times" is one citation.
 - A lone number isn't a list's next verse after a semicolon or a closing bracket.
 - The "v. 3" of "John (v. 3)" or "John, v. 3" is verse 3 of the chapter that was cited last, but
@@ -68,19 +71,21 @@ A mark is a citation in all of these.
   that's on offer is the same as choosing it.
 - A typed title means that book alone, even if the list has "1 Kings = 1 Samuel, 1 Kings".
 - A reopened citation is out of the results until it's confirmed again, or the change is undone.
-- A back reference that's outside the texts goes by the nearest citation, whatever its quotation says.
-  Its passage is new if it didn't come to that just before the change. An edit between sittings doesn't
-  reopen it.
+- A back reference that's outside the texts goes by the nearest citation, whatever its quotation
+  says. Its passage is new if it didn't come to that just before the change. An edit between
+  sittings doesn't reopen it.
 - `X` is one change, so it reopens only those that resolve differently once all of its citations
   are dismissed. Those may be before the current one. It says how many, after its own count.
 - For `X`, capitals are those of any alphabet, letter for letter, so "ß" isn't "SS". A tab or a
-  no-break space is space. Accents and punctuation count. On a mark, it goes by the marked words, and
-  not by their reading.
-- An `X` with nothing left to dismiss says "Dismissed 0 citations." and moves on. It's no step to undo.
+  no-break space is space. Accents and punctuation count, and "Ps.23" and "Ps. 23" differ. On a
+  mark, it goes by the marked words, and not by their reading.
+- An `X` with nothing left to dismiss says "Dismissed 0 citations." and moves on. It's no step to
+  undo.
 - Quoted words outweigh context, and can propose a verse other than the one cited. They count if
-  they're in quotation marks, close to the citation and in its paragraph. A quotation that has the
-  citation inside it doesn't count, but a shorter one within that does. In single marks, an
-  apostrophe such as that of "fathers’" ends the quotation.
+  they're in quotation marks, close to the citation and in its paragraph, and haven't gone to
+  another citation, even a dismissed one. A quotation that has the citation inside it doesn't count,
+  but a shorter one within that does. In single marks, an apostrophe such as that of "fathers’" ends
+  the quotation.
 - Words "quote" a passage if it has 30% of them, by weight, and isn't over 20 points behind a verse
   that they find by themselves, or a passage of the next citation. So "In the beginning was the
   Word" doesn't quote Genesis 1:1.
@@ -90,9 +95,10 @@ A mark is a citation in all of these.
   decision can.
 - A citation has one quotation. If two belong to it, it takes the one of its passage, or else the
   closer, and the other counts for nobody.
-- A name before "24:3" that isn't in the list is queued too. Only a quotation can give it a
-  proposal. A figure from 1 to 4 straight before it goes with it, as it would with a numbered book.
-  So "Ps. 23, 2 Cor. 5:17" cites the whole psalm, but "John 1:2 Sir. 24:3" keeps its verse.
+- A name before "24:3" that isn't in the list is queued too, even if it's an ordinary word. Only a
+  quotation can give it a proposal. A figure from 1 to 4 straight before it goes with it, as it
+  would with a numbered book. So "Ps. 23, 2 Cor. 5:17" cites the whole psalm, but "John 1:2 Sir.
+  24:3" keeps its verse.
 - A figure with no full stop goes with a numbered book's name if that begins a citation, so
   "Gen. i. 1 John 1:5" is Genesis 1 and 1 John 1:5. But a Roman chapter keeps its verse before
   "St. John 1:5" or "John (1:5)". A small "i." never numbers a book.
@@ -123,8 +129,8 @@ A mark is a citation in all of these.
 - If a list named its book and no longer names one that's read, its items are reopened with no target.
   So are the links that follow them. If the number of its last item has gone too, it counts as
   deleted, and those are reopened only if they resolve differently.
-- A list is also tied to the figures and capitalized words beside it in its sentence, up to eight words
-  or marks away, since they could be a name that isn't read. If they change, all its items are
+- A list is also tied to the figures and capitalized words beside it in its sentence, up to eight
+  words or marks away, since they could be a name that isn't read. If they change, all its items are
   reopened. "See" and the like don't count. If it names a book, only that end counts, and a
   sentence's first word straight before the name doesn't. Earlier releases didn't save these either.
 - Twins are citations with the same wording and the same four words on each side. A twin's decision
@@ -146,7 +152,8 @@ A mark is a citation in all of these.
   the saved passage. Otherwise it's reopened, with the first passage that it does name.
 - A reading is read by itself, with the commentary's abbreviations, and a listed name needs no
   capitals. So are marked words that have no reading, and the "3" of "John 1:1, 3" is then no
-  citation. A reading is taken even if its book or passage wasn't supplied.
+  citation. A reading is taken even if its passage wasn't supplied, but an unlisted name only in a
+  form that would be found in the commentary, such as "Romans 8:1".
 - A mark takes a quotation from its neighbor as a found citation would. It doesn't change how
   the words around it are read, so it begins no list.
 - If the mark that a link follows is removed, it follows the nearest citation before the link.

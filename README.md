@@ -43,7 +43,7 @@ one to the queue. The wording isn't remembered, so one that's added later is que
 | Enter | mark the selection, or else the cursor's word |
 | Esc, q | back out, quit |
 
-You're then asked what to read the words as. Type any one citation, such as "Ps. 23", "verse 5" or
+You're then asked what to read the words as. Type one citation, such as "Ps. 23", "verse 5" or
 "ibid.", or nothing to read them as they stand. The mark joins the queue, and is treated as if its
 reading were written there, but the links and the index give the commentary's own wording. If words
 with no reading aren't a citation, only a quotation can give them a proposal.
@@ -89,7 +89,8 @@ You can also type any one citation that names a book as a target. Some of the ru
 - If the texts or the list have numbered books of a name, a number before that name or its
   abbreviation means the numbered book, even in "on p. 2. John 1:5". If that book wasn't supplied,
   the unnumbered one isn't proposed instead. But a number that ends a citation stays with it, as in
-  "Gen. i. 1. John 1:5", and a figure with a full stop that begins a line is a note's number.
+  "Gen. i. 1. John 1:5", and a figure with a full stop that begins a line doesn't number a book.
+  Only the spellings in the table count.
 - In a list or a range, "v. 3" is chapter 5 only straight after a semicolon, and only if the list's
   latest chapter was in Roman numerals, as in "John i. 1; v. 3". Otherwise it's verse 3, even in
   "John iv. 1-v. 3". It's also a verse in "John (v. 3)" and "John, v. 3".
@@ -130,6 +131,19 @@ The rule's limit is that it trusts the first citation as it's written, even afte
   next. In `Ps. 22:1, “The Lord is my shepherd;” John 1:1`, Psalms 23:1 is proposed for "John 1:1".
 - One that happens to fit takes the next one's. In `Jo. 1:3 is like “All things were made by him”
   (John 1:3)`, John is proposed for the first, even if Joel was meant.
+
+### Known limits
+- A dismissed citation keeps its quotation. So if a running head comes between a quotation and its
+  citation, the words may count for neither, even after `x` or `X`.
+- "Ibid." at the end of a note takes the next note's number for its verse, unless that note begins
+  with a word. So "2. Ibid." is read as verse 3 if the next line is "3. 1 John 1:5."
+- "2nd John 1:5", "3rd John 1:2", "1 S. John i. 5" and "the First Epistle of Saint John 1:5" are
+  proposed in the Gospel.
+- An ordinary word with a capital can be taken for an unlisted book, as in "The Word was God. V. 3"
+  and "Then 2:1". That has no proposal, and nor have the back references after it.
+- A mark's reading is refused if its book isn't in the texts or the list, and it's written like
+  "Rom. 8", "Sirach 24", "Romans viii. 1", "II Kings 2:1" or "Song of Songs 1:1". "Romans 8:1" is
+  taken.
 
 ## What it writes
 These are saved in the `--out` folder about a second after each change, and when you quit.
@@ -187,8 +201,10 @@ Also only tested: reading the inputs, finding citations and quotations, the rank
 and readings, the cursor and the search, that wording is shown and exported as it was written, and
 writing and reading decisions.json. One test runs 30,000 citations and 1,000 marks against texts the
 size of a Bible. Tests with generated inputs check that:
-- Citations never overlap, a list or a range gives the same passages as 3:16, 3.16 or iii. 16, and
-  the passages are the same whether the book and chapter come before the numbers or after them.
+- Citations never overlap, a list or a range gives the same passages as 3:16, 3.16 or iii. 16,
+  spaced or not, and the passages are the same whether the book and chapter come before the numbers
+  or after them.
+- In a run of citations that each quote their own verse, none is proposed as its neighbor's.
 - A range means the same with "to", "through" or an em dash as with a hyphen, each listed chapter is
   whole and in the list's book, and "the First Epistle of John" means what "1 John" does.
 - Dismissing repeats leaves the same proposals as ranking every citation afresh.

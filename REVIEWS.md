@@ -1,4 +1,6 @@
 # Reviews
+These describe the program as it was at each commit. Bugs 1, 2 and 6 to 9 have since been fixed, and
+README.md gives 3, 4, 5, 10 and 11 as limits.
 
 ## 2027-01-08, at 0795f2d
 I ran the built program on a pseudo-terminal. Each case below uses the sample's texts and
