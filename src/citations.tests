@@ -135,3 +135,8 @@ test "a list before its chapter, or a run of books that come last, may be of any
   found = find(text, sample_names())
   expect found.size == 10_000 and found[0].reference is :named(_, _)
 }
+
+// Whether each 1 is a verse depends on the bracket after it.
+test "a run of spaced numbers before numbered books may be of any length" {
+  expect find("1, 2: 1 John (".repeat(10_000), sample_names()).size == 9999
+}

@@ -342,12 +342,12 @@ fn Reader.verse_digits(self, at: Size) -> Size? {
 
   if not has_separator or @number(next) is none { return none }
 
-  // "Ps. 22, 23:1" is a list.
+  // "Ps. 22, 23:1" is a list, but "John 3, 16: 1 John" isn't. Reading a spaced verse here could ask
+  // in turn about every citation after it.
   gap = @words[next].gap
-  if @words[at].key == ","
-      and gap is not :nothing
-      and @chapter_and_verse(next, :colon) is not none {
-    return none
+  if @words[at].key == "," and gap is not :nothing {
+    is_spaced = @is_spaced_as(next + 1, :colon) and @names.name_at(@words, next + 2) is none
+    if is_spaced or @chapter_and_verse(next, :tight) is not none { return none }
   }
 
   // "Ps. 23." may end a line, and the next may begin with the number of a note.
