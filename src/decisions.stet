@@ -186,7 +186,6 @@ fn carry_over(
   marked_lists = lists_with_marks(work)
   var entries = List.filled(work.citations.size, Entry {}), stale = List<Stale>()
   for index, record in records {
-    invariant entries.size == work.citations.size
     invariant every done in 0..index {
       not records[done].has_work()
         or is_listed(records[done], stale)

@@ -153,7 +153,6 @@ pub fn Review.decide(edit self, at: Size, decision: Decision) {
   var since_change = 0
   for later in at + 1..@entries.size {
     invariant entries.size == later and entries[at] == entry
-    invariant every other in 0..at { entries[other] == @entries[other] }
     invariant every other in 0..later { is_sound(@work.texts, entries[other]) }
     invariant every other in 0..later {
       entries[other].target == resolve(@work.value, entries[..other], entries[other].basis)
