@@ -7,32 +7,10 @@ import sys
 from pathlib import Path
 
 sys.dont_write_bytecode = True
-from sittings import books, rng, sitting, texts, verses, vocabulary, words
+from largest import CHAINS, abbreviation, expected, inputs, paragraphs
+from sittings import books, sitting
 
-CHAINS = 10_000  # of three citations each
-MARKS = 1_000
 signal.alarm(300)
-
-abbreviation = {book: "B" + vocabulary[at // 4] for at, book in enumerate(books)}
-
-# Each abbreviation has four meanings, and only the quotation tells them apart.
-paragraphs, expected = [], []
-for _ in range(CHAINS):
-    book, chapter, verse = rng.choice(books), rng.randint(2, 20), rng.randint(1, 25)
-    quoted = " ".join(verses[book, chapter, verse][:12])
-    paragraphs.append(
-        f"{' '.join(words(80))} “{quoted}” ({abbreviation[book]}. {chapter}:{verse}), "
-        f"and in the same place {' '.join(words(40))}, and in the next verse."
-    )
-    expected += [f"{book} {chapter}:{number}" for number in (verse, verse, verse + 1)]
-
-inputs = {
-    "commentary": "\n\n".join(paragraphs),
-    "texts": texts,
-    "list": "".join(f"{short}. = {book}\n" for book, short in abbreviation.items()),
-}
-for name, text in inputs.items():
-    Path(name).write_bytes(text.encode())
 
 
 def count_undecided():
@@ -56,32 +34,12 @@ assert sitting(f"g99999\re{books[2]} 1:3\rg99999\rhe{books[1]} 1:3\r") == linked
 Path("commentary").write_text("\n\n".join([twin] * 5000 + paragraphs), encoding="utf-8")
 assert sitting("") == linked
 
-# A mark near the start is made, removed and brought back. Then a thousand are saved, many of them on
-# common words, and are all found again after an edit.
-shutil.rmtree("out")
-Path("commentary").write_text("The Shepherd Psalm. " + inputs["commentary"], encoding="utf-8")
-reading = f"{books[0]} 1:1"
-steps = [
-    ("open for reading", "m", "Reading, line 1 "),
-    ("search all of it", "/shepherd psalm\r\r", "be read as"),
-    ("mark", f"{reading}\r", "Citation 1 of 30001"),
-    ("remove", "d", "Citation 1 of 30000"),
-    ("undo", "u", "Citation 1 of 30001"),
-] + [
-    ("make each further mark", f"\rmg{count * 20 + 1}\r\rib\r", f" of {30001 + count} ")
-    for count in range(1, MARKS)
-]
-linked = [reading] + expected[29::30][: MARKS - 1]
-assert sitting("\r", steps) == linked
-with open("commentary", "a", encoding="utf-8") as commentary:
-    commentary.write("\n\nThe end of it all.")
-assert sitting("") == linked
-
 # One key dismisses a citation in every paragraph, and one takes that back. That's done among the
 # quotations, and then in paragraphs that are all alike.
 dismiss = ("dismiss 10,000 repeats", "lX", "Dismissed")
 undo = ("undo that", "u", "Undone.")
 shutil.rmtree("out")
+Path("commentary").write_text(inputs["commentary"], encoding="utf-8")
 assert sitting("X\r\r", [dismiss, undo]) == expected[2:4]
 
 shutil.rmtree("out")
