@@ -1,11 +1,5 @@
 # Notes
 
-## Open questions
-- **Is "3: 16" a citation by itself?** Taken as no, since it's as likely to be prose, as in "verse 3:
-  16 men". A list or a range that begins so is read as it is with no spaces.
-- **Should a typed correction move a quotation?** Taken as no, since the rule goes by what a citation
-  may mean as written. README.md gives that as its limit.
-
 ## Rules that must always hold
 1. Every link points to a passage that exists in the supplied texts.
 2. Changing a citation reopens exactly those that depended on it and now resolve differently,
@@ -37,8 +31,9 @@ A mark is a citation in all of these.
   spaced full stop, and nor does "i. 1". "John 1 :3" is the whole chapter.
 - After whole chapters, a spaced colon gives the first chapter and verse, as in "John 1-2: 1" and
   "Ps. 22, 23: 1". "vv. 4-2: 2" goes by the last chapter and verse in its paragraph.
-- With no listed name, "chapter" or "ibid." before it, "3: 16" is a chapter and a verse only if it
-  begins a list or a range, or follows a number and a semicolon. "3 : 16" needs neither.
+- "3: 16" alone isn't a citation. With no listed name, "chapter" or "ibid." before it, it's a chapter
+  and a verse only if it begins a list or a range, or follows a number and a semicolon. "3 : 16"
+  needs neither.
 - A list of chapters keeps to one kind of numeral, so "chs. i, 2" is a chapter and a verse. Each item
   is whole, so "chapters 1 and 2, verse 3" is three citations, and so is "verse 3 of chapters 1, 2".
 - In a bracket, whole chapters go with the name only after "chapter" or the like, so not in "Jonah
@@ -92,7 +87,7 @@ A mark is a citation in all of these.
 - For that, a back reference may mean whatever it comes to from the citation before it, as that's
   written. What it comes to from the other seven, or from verses that their quotations find, counts
   only if the words fit that better than the next citation. A mark can move a quotation, but no
-  decision can.
+  decision can, not even a typed correction.
 - A citation has one quotation. If two belong to it, it takes the one of its passage, or else the
   closer, and the other counts for nobody.
 - A name before "24:3" that isn't in the list is queued too, even if it's an ordinary word. Only a
