@@ -58,14 +58,27 @@ test "an input that can't be used is named" with scenarios {
   })
 }
 
-fn start() -> HostProcess {
-  program = start_command(arguments, has_terminal: true)
+test "a wrong or missing option is named, and no folder is made" with scenarios {
+  (command, option) = each(
+    ("{arguments} --banana", "--banana"),
+    ("{arguments.replace(" --texts in/texts", "")}", "--texts"),
+  )
+  with_files(() => {
+    ended = run_command(command)
+    expect ended.exit_code == 2 and ended.stderr.contains(option)
+    scenarios.main_host()
+      .edit_disk(disk => { expect disk.is_folder("in") and not disk.is_folder("out") })
+  })
+}
+
+fn start(command: Str = arguments) -> HostProcess {
+  program = start_command(command, has_terminal: true)
   press(program, "", "citations")
   program
 }
 
-fn sitting(keys: Str) {
-  program = start()
+fn sitting(keys: Str, command: Str = arguments) {
+  program = start(command)
   program.type_text("{keys}q")
   expect program.wait_for_exit(5s) == 0
 }
@@ -74,6 +87,54 @@ fn sitting(keys: Str) {
 fn linked() -> Text {
   links = read_file("out/links.csv") else return "no file"
   csv.rows(links, ',')[1..].map(row => row[4]).join("; ")
+}
+
+test "correcting the sample's Jo. 1:3 reopens the three citations that follow it" with scenarios {
+  with_files(() => {
+    write_file("in/prose", sample_commentary)
+    program = start()
+    press(program, "\r".repeat(10) + "\x1b[D".repeat(4) + "2\r", "That reopened 3 later citations.")
+    program.type_text("q")
+    expect program.wait_for_exit(5s) == 0
+    expect shown(program).contains("19 citations: 7 linked, 12 waiting (3 reopened)")
+    expect linked()
+      == "Genesis 1:3; Genesis 1:4; John 1:1; John 1:1; Genesis 1:5; John 1:4; Joel 1:3"
+  })
+}
+
+test "several files of texts are one library, with its books in the order they were read"
+    with scenarios {
+  with_files(() => {
+    write_file("in/prose", "See Gen. 1:1 and John 1:1, and the next verse.")
+    write_file("in/texts", "John 1:2\tThe same\nGenesis 1:1\tIn the beginning God\n")
+    write_file("in/more", "John 1:1\tIn the beginning was\n")
+    sitting("\r\r\r", "{arguments} --texts in/more")
+    expect linked() == "Genesis 1:1; John 1:1; John 1:2"
+    expect read_file("out/index.txt") == """
+      John
+        1:1
+          line 1: John 1:1
+        1:2
+          line 1: the next verse
+
+      Genesis
+        1:1
+          line 1: Gen. 1:1
+
+      """
+  })
+}
+
+test "results that are edited or deleted by hand are made again" with scenarios {
+  with_files(() => {
+    write_file("in/prose", "See John 1:1 and Gen. 1:1.")
+    sitting("\r\r")
+    before = files_in_out()
+    write_file("out/links.csv", "{read_file("out/links.csv") else panic("it was saved")}Mine\n")
+    remove_file("out/index.txt")
+    sitting("")
+    expect files_in_out() == before and linked() == "John 1:1; Genesis 1:1"
+  })
 }
 
 test "a correction in a later sitting revises the results, and the inputs never change"
@@ -164,6 +225,39 @@ test "stale decisions are dropped only on request" with scenarios {
 
     press(start_command("{arguments} --drop-stale", has_terminal: true), "", "2 linked, 1 waiting")
     expect linked() == "John 1:3; John 1:4"
+  })
+}
+
+test "renumbering paragraphs makes only the decisions near their numbers stale" with scenarios {
+  (first, second) = ("See John 1:1 for all of this.", "He goes on at length to Gen. 1:1 here.")
+  with_files(() => {
+    write_file("in/prose", "1. {first}\n\n2. {second}")
+    sitting("\r\r")
+    write_file("in/prose", "2. {first}\n\n3. {second}")
+    listed = refusal()
+    expect listed.count("once on line") == 1 and listed.contains("John 1:1")
+    sitting("", "{arguments} --drop-stale")
+    expect linked() == "Genesis 1:1"
+  })
+}
+
+test "citations stay outside the texts once their book is supplied" with scenarios {
+  with_files(() => {
+    write_file("in/prose", "See Ecclus. 24:6, and ibid. too.")
+    sitting("oo")
+    write_file("in/texts", "{sample_texts}Sirach 24:6\tIn the waves of the sea\n")
+    program = start()
+    for part in ["0 linked, 0 waiting", "○ Ecclus. 24:6", "○ ibid"] { press(program, "", part) }
+  })
+}
+
+test "links stay as they are once their abbreviation means another book" with scenarios {
+  with_files(() => {
+    write_file("in/prose", "See Jon. 1:1, and the next verse.")
+    sitting("\r\r")
+    write_file("in/list", sample_list.replace("Jon. = Jonah", "Jon. = John"))
+    sitting("")
+    expect linked() == "Jonah 1:1; Jonah 1:2"
   })
 }
 

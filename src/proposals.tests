@@ -1214,3 +1214,35 @@ test "a verse takes a name with no chapter only if each book that it may mean ha
   expect after_typing("John 1:1", "verse 21 of jude") == "Jude 1:21"
   expect after_typing("John 1:1", "2:1 of jonah") == "Jonah 2:1"
 }
+
+test "a colon with a space only before it gives no verse" {
+  expect proposed("See John 1 :3.") == "John 1:1-5"
+}
+
+test "a list of chapters keeps to one kind of numeral, and each item is whole" {
+  expect proposed("See John, chs. i, 2.") == "John 1:2"
+  expect proposed("See John 1:1 and chapters 1 and 2, verse 2.")
+    == "John 1:1; John 1:1-5; John 2:1-2; John 2:2"
+}
+
+test "a whole chapter may be listed with a chapter and a verse" {
+  expect proposed("See Ps. 22, 23.1.") == "Psalms 22:1-31; Psalms 23:1"
+}
+
+test "the 1 of a book that has only chapter 1 is the whole book" {
+  expect proposed("See Jude 1.") == "Jude 1:2-21"
+}
+
+test "a lone number in a bracket isn't a chapter" {
+  expect proposed("See John 1:1 and Jonah (2).") == "John 1:1"
+}
+
+test "a book after a chapter and a verse isn't that of the ones listed before them" {
+  expect proposed("See John 1:1 and 1:2 and 2:1 of Jonah.") == "John 1:1; John 1:2; Jonah 2:1"
+}
+
+test "a list's item has no target if the one before it isn't supplied" {
+  expect proposed("See John 1:14; 3:16.") == "nothing; nothing"
+}
+
+test "a shortened range has no target" { expect proposed("See John 3:16-7.") == "nothing" }
