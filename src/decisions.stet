@@ -3,23 +3,19 @@
 // The inputs may be edited in between, and one new abbreviation can add citations anywhere. So a
 // citation is known by the words around it, and a passage by its name, and neither by a position.
 import json { Json }
-import ./citations
 import ./commentary { Commentary }
 import ./library { Library, Passage, Place }
-import ./marks { Mark }
 import ./places { Places }
 import ./ranking { Basis }
-import ./references
 import ./review { Entry, Review }
-import ./sites { Outline, Site, Spot }
-import ./tokens
+import ./sites { Site, Spot }
 
-data Saved { paragraphs: List<Text> = [], citations: List<Record> }
+pub data Saved { paragraphs: List<Text> = [], citations: List<Record> }
 Saved is Json { is_saved = true }
 
 // Each place has one. It's open if no citation is there, since it then only tells others apart.
 // `line` is only for messages. Earlier releases saved none of the optional fields.
-data Record {
+pub data Record {
   line: Int,
   site: Site,
   spot: Spot? = none,
@@ -32,30 +28,28 @@ data Record {
 }
 
 // Whether the editor has left anything here that could be lost.
-fn Record.has_work(self) -> Bool { @state is not :open or @reading is not none }
+pub fn Record.has_work(self) -> Bool { @state is not :open or @reading is not none }
 
 // A place with no citation has no chapter words.
-fn Record.could_be_followed(self) -> Bool {
+pub fn Record.could_be_followed(self) -> Bool {
   @chapter_words is not none and @state is not :dismissed
 }
 
-type State = open | reopened(Link) | confirmed(Link) | outside | dismissed | reopened_from_outside
+pub type State =
+  | open
+  | reopened(Link)
+  | confirmed(Link)
+  | outside
+  | dismissed
+  | reopened_from_outside
 
 // `from` and `to` are a chapter and a verse.
-data Link { book: Text, from: (Size, Size), to: (Size, Size), follows: Follows? }
+pub data Link { book: Text, from: (Size, Size), to: (Size, Size), follows: Follows? }
 
 // `earlier` is a position among the records.
 type Follows = previous | earlier(Size)
 
-pub table Reason | message: LogLine {
-  citation_gone  | "the commentary has changed there, or it's no longer read as a citation"
-  has_twin       | "another citation reads just like it, and the commentary has changed around them"
-  mark_gone      | "the commentary has changed around this mark, or around words just like it"
-  passage_gone   | "its passage is no longer in the texts"
-}
-
-// A decision or a mark that no longer fits the inputs.
-pub data Stale { line: Int, wording: Text, reason: Reason }
+pub fn decode(saved: [u8]) -> Saved { json.decode_saved<Saved>(saved) }
 
 pub fn encode(queue: Review) -> Text {
   work = queue.work
@@ -118,241 +112,7 @@ fn link_of(texts: Library, passage: Passage, basis: Basis, indexes: [Size]) -> L
   }
 }
 
-// Returns the review, without the decisions and marks that are stale, and lists those.
-pub fn restore(work: Frozen<Commentary>, saved: [u8]) -> (Review, List<Stale>) {
-  Saved { paragraphs, citations: records } = json.decode_saved<Saved>(saved)
-  earlier = Outline {
-    paragraphs,
-    sites: records.map(record => record.site),
-    spots: records.map(record => record.spot),
-  }
-
-  present = Places(work, records.filter_map(record => record.reading.map(_ => record.site)))
-  aligned = sites.align(earlier, present.outline)
-  var kept = List<Mark>()
-  for index, record in records {
-    if record.reading is some(reading) and aligned[index] is some(place) {
-      kept.push(Mark { span: present.spans[place], reading })
-    }
-  }
-
-  marked = Frozen.of(work.with_only(kept))
-  occupants = present.occupants(marked)
-  positions = aligned.map(place => occupants[try place])
-  carry_over(marked, records, positions, sites.unclaimed(present.outline.sites, aligned))
-}
-
-// Gives each record's decision to the citation at its position.
-fn carry_over(
-  work: Frozen<Commentary>,
-  records: [Record],
-  positions: [Size?],
-  unclaimed: Set<Site>,
-) -> (Review, List<Stale>) {
-  proved require positions.size == records.size
-  proved require every index in 0..records.size {
-    if positions[index] is some(at) {
-      at < work.citations.size
-        and sites.site_of(work.text, work.citations[at].span) == records[index].site
-    }
-  }
-
-  proved require every index in 0..records.size {
-    every other in 0..index {
-      positions[index] is none or positions[index] != positions[other]
-    }
-  }
-
-  claim identical(result.0.work, work)
-
-  // No decision or mark is lost unless it's listed.
-  claim every index in 0..records.size {
-    (records[index].state is :open and records[index].reading is none)
-      or is_listed(records[index], result.1)
-      or (positions[index] is some(at)
-        and result.0.work.citations[at].reading == records[index].reading
-        and is_carried(work.texts, records[index].state, result.0.entries[at]))
-  }
-
-  // And none is made up, so every link was confirmed, for that very passage.
-  claim every at in 0..result.0.entries.size {
-    result.0.entries[at].status is :open or any index in 0..records.size {
-      positions[index] == at
-        and is_read_as_before(work.value, at, records[index])
-        and is_carried(work.texts, records[index].state, result.0.entries[at])
-    }
-  }
-
-  marked_lists = lists_with_marks(work)
-  var entries = List.filled(work.citations.size, Entry {}), stale = List<Stale>()
-  for index, record in records {
-    invariant every done in 0..index {
-      not records[done].has_work()
-        or is_listed(records[done], stale)
-        or (positions[done] is some(at)
-          and work.citations[at].reading == records[done].reading
-          and is_carried(work.texts, records[done].state, entries[at]))
-    }
-
-    if not record.has_work() { continue }
-    position: Size? = match positions[index] {
-      some(at) if is_read_as_before(work.value, at, record) => at
-      else => none
-    }
-
-    match (position, entry_of(work.texts, record.state, positions)) {
-      (some(at), some(entry)) => {
-        is_adrift = has_lost_book(work.value, at, record)
-          or follows_lost_book(work.value, entries[..at], entry.basis, records[..index])
-        fitted = fit_to_citation(work.value, at, entry)
-        entries[at] = fit_to_list(work.value, at, record, fitted, is_adrift, marked_lists)
-      }
-      (at, _) => stale.push(Stale {
-        line: record.line,
-        wording: record.site.wording,
-        reason: match at {
-          some(_) => :passage_gone
-          none if record.reading is not none => :mark_gone
-          none if unclaimed.has(record.site) => :has_twin
-          none => :citation_gone
-        },
-      })
-    }
-  }
-
-  (Review.resume(work, entries), stale)
-}
-
-// A list's chapter may be further off than the words around its first verse.
-fn is_read_as_before(work: Commentary, at: Size, record: Record) -> Bool {
-  record.reading == work.citations[at].reading
-    and (record.chapter_words is none or record.chapter_words == work.chapter_words(at))
-}
-
-// A confirmation may come back reopened, but never as a link to another passage.
-spec fn is_carried(texts: Library, state: State, entry: Entry) -> Bool {
-  match (state, entry.status) {
-    (:confirmed(link), :confirmed) => entry.target is some(target) and names(texts, link, target)
-    (:confirmed(link) | :reopened(link), :reopened(some(was))) => names(texts, link, was)
-    (:reopened_from_outside, :reopened(none)) => true
-    (:open, :open) | (:outside, :outside) | (:dismissed, :dismissed) => true
-    else => false
-  }
-}
-
-spec fn names(texts: Library, link: Link, passage: Passage) -> Bool {
-  texts.verses.get(passage.first) is some(first)
-    and texts.verses.get(passage.last) is some(last)
-    and texts.find_book(link.book) == first.place.book
-    and (first.place.chapter, first.place.verse) == link.from
-    and (last.place.chapter, last.place.verse) == link.to
-}
-
-spec fn is_listed(record: Record, stale: [Stale]) -> Bool {
-  any listed in stale {
-    listed.line == record.line and listed.wording == record.site.wording
-  }
-}
-
-fn entry_of(texts: Library, state: State, positions: [Size?]) -> Entry? {
-  match state {
-    :open => Entry {}
-    :reopened(link) => Entry {
-      status: :reopened(try link.passage(texts)),
-      basis: link.basis(positions) else :nothing,
-    }
-    :confirmed(link) => {
-      target = try link.passage(texts)
-      Entry { status: :confirmed, basis: link.basis(positions) else :fixed(target), target }
-    }
-    :reopened_from_outside => Entry { status: :reopened(none), basis: :previous }
-    :outside => Entry { status: :outside }
-    :dismissed => Entry { status: :dismissed }
-  }
-}
-
-// A citation may have been saved as a back reference, and now name its book, so that it follows no
-// other. It keeps its link if it names that passage, and is otherwise reopened with one that it
-// does.
-fn fit_to_citation(work: Commentary, at: Size, entry: Entry) -> Entry {
-  :named(meanings, locator) = work.citations[at].reference else return entry
-  if entry.basis is :fixed(_) or entry.status is :outside | :dismissed { return entry }
-
-  meant = references.locate_each(work.texts, meanings, locator)
-  target = meant.first_where(passage => entry.target == passage) else meant.first()
-  Entry { ..entry, basis: if target is some(passage) { :fixed(passage) } else { :nothing } }
-}
-
-// A list's book may be edited far from its later items. Their links then stay only if they follow
-// the item before, and so are worked out again, and are in a book that the list may mean. A mark's
-// reading doesn't change with the list, so no link stays in a list that has one.
-fn fit_to_list(
-  work: Commentary,
-  at: Size,
-  record: Record,
-  entry: Entry,
-  is_adrift: Bool,
-  marked_lists: Set<Size>,
-) -> Entry {
-  claim result == entry or (entry.link() is some(was) and result.status == :reopened(was))
-
-  link = entry.link() else return entry
-
-  // The book before the list isn't the one that's meant, so nothing is proposed from it. That
-  // reopens the links that follow this one too.
-  if is_adrift { return Entry { status: :reopened(link) } }
-
-  is_same_list = record.list_words is none or record.list_words == work.list_words(at)
-  follows_list = entry.basis is :previous and is_in_list_book(work, at, link, marked_lists)
-  is_same_name = record.unread_name is none or record.unread_name == work.unread_name(at)
-  if is_same_name and (is_same_list or follows_list) { return entry }
-  Entry { status: :reopened(link), basis: :previous }
-}
-
-// Whether the record's list named a book, and this citation is in no list that does.
-fn has_lost_book(work: Commentary, at: Size, record: Record) -> Bool {
-  words = record.list_words else return false
-  if words.is_empty() or words == work.list_words(at) { return false }
-
-  is_named =
-    work.citations[at].first_item is some(first) and work.found[first].reference is :named(_, _)
-  not is_named and citations.parse_any(words, work.names) is not some(:back(_))
-}
-
-// Whether a link followed such a list. That may not be found at all now, as with "Romans i. 1, 2",
-// so only its last number tells it from one that was deleted.
-fn follows_lost_book(
-  work: Commentary,
-  before: [Entry],
-  basis: Basis,
-  saved_before: [Record],
-) -> Bool {
-  if basis is not :previous { return false }
-  nearest = review.antecedent(before, basis) else return false
-  followed = saved_before.last_where(record => record.could_be_followed()) else return false
-  if not has_lost_book(work, nearest, followed) { return false }
-
-  citation = work.citations[nearest]
-  from = if citation.reference is :back(_) { citation.span.start } else { citation.span.end }
-  number = tokens.split(followed.site.wording).first()?.key
-  tokens.split(work.text[from..work.citations[before.size].span.start])
-    .any(word => word.key == number)
-}
-
-fn is_in_list_book(work: Commentary, at: Size, link: Passage, marked_lists: Set<Size>) -> Bool {
-  first = work.citations[at].first_item else return false
-  not marked_lists.has(first) and match work.found[first].reference {
-    :named(meanings, _) => meanings.books.has(work.texts.start(link).book)
-    :back(_) | :unread => true
-  }
-}
-
-// The first item of each.
-fn lists_with_marks(work: Commentary) -> Set<Size> {
-  Set.of(work.citations.filter(citation => citation.is_mark()).filter_map(mark => mark.first_item))
-}
-
-fn Link.passage(self, texts: Library) -> Passage? {
+pub fn Link.passage(self, texts: Library) -> Passage? {
   book = try texts.find_book(@book)
   texts.between(
     Place { book, chapter: @from.0, verse: @from.1 },
@@ -362,7 +122,7 @@ fn Link.passage(self, texts: Library) -> Passage? {
 
 // Returns none if the link follows no citation. If the one that it followed is gone, it has nothing
 // to go on, and is reopened.
-fn Link.basis(self, positions: [Size?]) -> Basis? {
+pub fn Link.basis(self, positions: [Size?]) -> Basis? {
   match try @follows {
     :previous => Basis.previous
     :earlier(index) => if positions.get(index) is some(some(at)) {

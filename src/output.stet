@@ -6,6 +6,7 @@ import ./decisions
 import ./exports
 import ./inputs { Failure, Inputs }
 import ./review { Review }
+import ./restoring
 
 // Makes the folder, and keeps other runs out of it until the result is dropped.
 pub fn reserve(folder: Path, sources: Inputs) -> io.Lock {
@@ -29,7 +30,7 @@ pub fn load(folder: Path, work: Frozen<Commentary>, drops_stale: Bool) -> Review
     return Review.new(work)
   }
 
-  (queue, stale) = decisions.restore(work, saved) catch json.Error(problem) {
+  (queue, stale) = restoring.restore(work, saved) catch json.Error(problem) {
     fail Failure { message: "{path.display()} is damaged: {problem}" }
   }
 

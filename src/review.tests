@@ -1,6 +1,7 @@
 import ./abbreviations
 import ./decisions
 import ./fixtures { DrawnMark, confirmed, mark_on, passage, review_of, summary, tangle }
+import ./restoring
 
 fn Review.change(edit self, at: Size, label: Str) { @decide(at, :confirm(:fixed(passage(label)))) }
 
@@ -444,6 +445,6 @@ test "any decisions leave the links that the model has" (
     }
 
     // Ranking everything afresh changes nothing, and nor does saving and restoring.
-    expect decisions.restore(queue.work, decisions.encode(queue)).0.entries == queue.entries
+    expect restoring.restore(queue.work, decisions.encode(queue)).0.entries == queue.entries
   }
 }

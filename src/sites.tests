@@ -6,6 +6,7 @@ import ./fixtures
 import ./library
 import ./marks { Mark }
 import ./review { Review }
+import ./restoring
 
 const cited = "Jo. 1:3"
 
@@ -131,7 +132,7 @@ test "no single edit moves a mark to other words, or loses it unannounced" (
   saved = decisions.encode(queue)
   for after in single_edits(before, draft_of([added], 100)) {
     if written(after) == written(before) { continue }
-    (restored, stale) = decisions.restore(with_none_found(after).work, saved)
+    (restored, stale) = restoring.restore(with_none_found(after).work, saved)
     expect restored.entries.size + stale.size == 1
     for mark in restored.work.citations {
       expect spans_in(written(after)).find(mark.span).map(at => ids_of(after)[at])

@@ -1,4 +1,6 @@
+import json
 import ./abbreviations
+import ./decisions { encode }
 import ./fixtures {
   DrawnMark, commentary_of, confirmed, confirming, marking, passage, review_of, summary,
 }
