@@ -1,5 +1,6 @@
 // Finds the citations in a commentary. Each is a span of the text, which is never rewritten.
 import ./abbreviations { Abbreviations }
+import ./list_ties { Role }
 import ./numbering {
   Latest, Numerals, Parsed, Reader, Sharer, Spacing, list_joiners, verse_joiners,
 }
@@ -14,13 +15,7 @@ pub data Citation {
   nearby_quotes: List<Nearby> = [],
   // Which of those is its own. That depends on the texts, so a Commentary fills it in.
   quote: Span? = none,
-  // A part of the reference that's outside the span: the "of Psalm 23" of "vv. 1, 3 of Psalm 23".
-  chapter_words: Span?,
-  // For a later item of a list, or a mark on one of its items, the first, which has the list's
-  // book. It's a position among the citations that were found, whatever has been marked since.
-  first_item: Size?,
-  // For a list's first item, the words beside the list that could name its book, but weren't read.
-  unread_name: Text? = none,
+  role: Role,
   // Only a mark has one. It's empty if the marked words are read as they stand.
   reading: Text? = none,
 }
@@ -28,7 +23,7 @@ pub data Citation {
 pub fn Citation.is_mark(self) -> Bool { @reading is not none }
 
 // `start` is its first token, and `first_item` is a position among the paragraph's citations.
-data Scanned { span: Span, start: Size, cited: Parsed<Reference>, first_item: Size? }
+pub data Scanned { span: Span, start: Size, cited: Parsed<Reference>, first_item: Size? }
 
 // A list such as "3:16, 18; 4:2", after a separator.
 data OpenList {
@@ -56,7 +51,7 @@ pub fn find(commentary: Str, names: Abbreviations) -> List<Citation> {
     scanned = scan(reader)
     nearby = quotes.nearby(words, scanned.map(item => item.span))
     earlier = found.size
-    for at, Scanned { span, cited, first_item, .. } in scanned {
+    for at, Scanned { span, cited, .. } in scanned {
       line += commentary[counted_to..span.start].count("\n")
       counted_to = span.start
       found.push(Citation {
@@ -64,29 +59,12 @@ pub fn find(commentary: Str, names: Abbreviations) -> List<Citation> {
         line,
         reference: cited.value,
         nearby_quotes: nearby[at],
-        chapter_words: cited.chapter_words,
-        first_item: first_item.map(first => earlier + first),
-        unread_name: unread_name(reader, scanned, at),
+        role: list_ties.role_of_found(reader, scanned, at, earlier),
       })
     }
   }
 
   found
-}
-
-// If a name was read at one end of the list, only that end counts.
-fn unread_name(reader: Reader, scanned: [Scanned], first: Size) -> Text? {
-  var last = first
-  while scanned.get(last + 1)?.first_item == first { last += 1 }
-  if last == first { return none }
-
-  Scanned { start, cited, .. } = scanned[first]
-  is_named = cited.value is :named(_, _)
-  before = reader.name_before(start, scanned.get(first - 1)?.cited.end else 0, is_named)
-  after =
-    reader.name_after(scanned[last].cited.end, scanned.get(last + 1)?.start else reader.words.size)
-  if not is_named { return "{before} {after}".trim() }
-  if cited.chapter_words is none { before } else { after }
 }
 
 // Reads text that's a reference and nothing else, as when an editor types one.
@@ -149,7 +127,7 @@ fn scan(reader: Reader) -> List<Scanned> {
       continue
     }
 
-    is_later_item = list is not none and cited.value is :back(_) and cited.chapter_words is none
+    is_later_item = list is not none and cited.value is :back(_) and cited.trailing_words is none
     spacing = if is_later_item { list?.spacing else cited.spacing } else { cited.spacing }
     open = list_after(reader, cited, cited.numerals else list?.numerals, spacing)
     latest = Latest {

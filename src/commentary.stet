@@ -5,10 +5,11 @@ import ./attribution
 import ./citations { Citation }
 import ./concordance { Concordance, Quotation }
 import ./library { Library, Passage, is_supplied }
+import ./list_ties
 import ./marks { Mark, Splice, is_in_order, is_same, is_spliced }
 import ./quotes
 import ./sites { Outline }
-import ./tokens { Span, single_spaced }
+import ./tokens { Span }
 
 // No method changes a Commentary, and no other module can. Marking makes another, which shares all
 // that's frozen.
@@ -131,17 +132,9 @@ fn Commentary.citation_of(self, mark: Mark) -> Citation {
     line: @line_at(span.start),
     reference: citations.parse_any(written, @names) else :unread,
     quote: none,
-    chapter_words: none,
-    first_item: @list_under(span),
+    role: list_ties.role_of_mark(@found, span),
     reading,
   }
-}
-
-// The first item of any list whose book or chapter a mark here would have been in.
-fn Commentary.list_under(self, span: Span) -> Size? {
-  (from, end) = marks.overlapped(@found, span)
-  hidden = try @found[from..end].first()
-  if hidden.chapter_words is none { hidden.first_item } else { from }
 }
 
 // A mark may take a quotation from its neighbor, which may then take another. It also changes what
@@ -200,7 +193,7 @@ fn find_line_starts(text: Str) -> List<Size> {
   starts
 }
 
-fn Commentary.words_at(self, place: Span?) -> Str {
+pub fn Commentary.words_at(self, place: Span?) -> Str {
   if place is some(span) { @text[span.start..span.end] } else { "" }
 }
 
@@ -210,22 +203,6 @@ pub fn Commentary.wording(self, at: Size) -> Str { @words_at(@citations[at].span
 // their words. Unlike a token's key, it keeps accents.
 pub fn Commentary.wording_key(self, at: Size) -> Text {
   unicode.fold_simple(unicode.words(@wording(at)).join(" "))
-}
-
-// With single spaces. It's empty unless the citation begins a list whose chapter or book is last.
-pub fn Commentary.chapter_words(self, at: Size) -> Text {
-  single_spaced(@words_at(@citations[at].chapter_words))
-}
-
-// The wording and chapter words of the citation's first item. It's empty if that's none.
-pub fn Commentary.list_words(self, at: Size) -> Text {
-  first = @found[@citations[at].first_item else return ""]
-  single_spaced("{@words_at(first.span)} {@words_at(first.chapter_words)}")
-}
-
-// That of the list that the citation is in, if it's in one.
-pub fn Commentary.unread_name(self, at: Size) -> Text? {
-  @found[@citations[at].first_item else return @citations[at].unread_name].unread_name
 }
 
 pub fn Commentary.quoted_words(self, at: Size) -> Str { @words_at(@citations[at].quote) }

@@ -3,8 +3,8 @@
 // The inputs may be edited in between, and one new abbreviation can add citations anywhere. So a
 // citation is known by the words around it, and a passage by its name, and neither by a position.
 import json { Json }
-import ./commentary { Commentary }
 import ./library { Library, Passage, Place }
+import ./list_ties { Tie }
 import ./places { Places }
 import ./ranking { Basis }
 import ./review { Entry, Review }
@@ -19,21 +19,35 @@ pub data Record {
   line: Int,
   site: Site,
   spot: Spot? = none,
-  chapter_words: Text? = none,
-  list_words: Text? = none,
+  // These three are its Tie. A format.Flat<Tie> would save the same, but is slower to read.
+  trailing_words: Text? = none,
+  first_item: Text? = none,
   unread_name: Text? = none,
   // Only a mark has one.
   reading: Text? = none,
   state: State,
 }
 
+Record is Json {
+  trailing_words as "chapter_words"
+  first_item as "list_words"
+}
+
+pub fn Record.tie(self) -> Tie {
+  Tie { trailing_words: @trailing_words, first_item: @first_item, unread_name: @unread_name }
+}
+
+// Whether any part of a tie was saved here. Every release that saves one saves this part, for each
+// citation and for nothing else.
+pub fn Record.has_tie(self) -> Bool { @trailing_words is not none }
+
+fn Record.set_tie(edit self, take tie: Tie) {
+  Tie { trailing_words, first_item, unread_name } = take tie
+  (@trailing_words, @first_item, @unread_name) = (trailing_words, first_item, unread_name)
+}
+
 // Whether the editor has left anything here that could be lost.
 pub fn Record.has_work(self) -> Bool { @state is not :open or @reading is not none }
-
-// A place with no citation has no chapter words.
-pub fn Record.could_be_followed(self) -> Bool {
-  @chapter_words is not none and @state is not :dismissed
-}
 
 pub type State =
   | open
@@ -67,20 +81,12 @@ pub fn encode(queue: Review) -> Text {
   )
   for at, entry in queue.entries {
     edit record = records[indexes[at]]
-    record.chapter_words = work.chapter_words(at)
-    record.list_words = list_words_of(work, at)
-    record.unread_name = work.unread_name(at)
+    record.set_tie(list_ties.tie_of(work, at))
     record.reading = work.citations[at].reading
     record.state = state_of(work.texts, entry, indexes)
   }
 
   json.encode(Saved { paragraphs: present.outline.paragraphs, citations: records }) + "\n"
-}
-
-// A mark that's in no list isn't tied to one that's found under it later.
-fn list_words_of(work: Commentary, at: Size) -> Text? {
-  citation = work.citations[at]
-  if citation.is_mark() and citation.first_item is none { none } else { work.list_words(at) }
 }
 
 // `indexes` has the position of each citation's record.

@@ -67,7 +67,7 @@ pub data Parsed<T> {
   // The next item of a list that's read as a whole: "vv. 1, 3 of Psalm 23" or "chapters 1 and 2".
   next_sharer: Sharer? = none,
   // For that list's first item, any words after the list that give its chapter or book.
-  chapter_words: Span? = none,
+  trailing_words: Span? = none,
 }
 
 pub data Sharer { at: Size, listing: Listing }
@@ -83,7 +83,7 @@ pub fn Parsed.with_value<T, U>(self, take value: U) -> Parsed<U> {
     spacing: @spacing,
     is_closed: @is_closed,
     next_sharer: @next_sharer,
-    chapter_words: @chapter_words,
+    trailing_words: @trailing_words,
   }
 }
 

@@ -46,7 +46,7 @@ fn Reader.chapter_first(self, at: Size) -> Parsed<Reference>? {
 fn Reader.with_book_last(self, first: Parsed<Locator>, list_end: Size) -> Parsed<Reference>? {
   (meanings, end) = try @of_book(list_end)
   item = first.with_value(Reference.named(meanings, first.value))
-  Parsed { ..item, chapter_words: @span(list_end, end) }
+  Parsed { ..item, trailing_words: @span(list_end, end) }
 }
 
 // Reads "verse 2 of the next chapter" or "vv. 1-2 of Jonah ii". Of a list, such as
@@ -62,7 +62,12 @@ fn Reader.verses_first(
   value = chapter.value.verses(first, last)
   if list_end == end { return chapter.with_value(value) }
 
-  Parsed { value, end, next_sharer: @next_verses(end), chapter_words: @span(list_end, chapter.end) }
+  Parsed {
+    value,
+    end,
+    next_sharer: @next_verses(end),
+    trailing_words: @span(list_end, chapter.end),
+  }
 }
 
 // Goes from the end of a list's first item to the end of its last.

@@ -1,15 +1,13 @@
 // Puts a saved review back on the inputs as they are now, and lists what no longer fits.
-import ./citations
 import ./commentary { Commentary }
 import ./decisions { Link, Record, Saved, State }
 import ./library { Library, Passage }
+import ./list_ties
 import ./marks { Mark }
 import ./places { Places }
-import ./ranking { Basis }
 import ./references
 import ./review { Entry, Review }
 import ./sites { Outline, Site }
-import ./tokens
 
 pub table Reason | message: LogLine {
   citation_gone  | "the commentary has changed there, or it's no longer read as a citation"
@@ -86,7 +84,7 @@ fn carry_over(
     }
   }
 
-  marked_lists = lists_with_marks(work)
+  marked_lists = list_ties.marked_lists(work)
   var entries = List.filled(work.citations.size, Entry {}), stale = List<Stale>()
   for index, record in records {
     invariant every done in 0..index {
@@ -105,10 +103,15 @@ fn carry_over(
 
     match (position, entry_of(work.texts, record.state, positions)) {
       (some(at), some(entry)) => {
-        is_adrift = has_lost_book(work.value, at, record)
-          or follows_lost_book(work.value, entries[..at], entry.basis, records[..index])
-        fitted = fit_to_citation(work.value, at, entry)
-        entries[at] = fit_to_list(work.value, at, record, fitted, is_adrift, marked_lists)
+        verdict = list_ties.verdict(
+          work.value,
+          record.tie(),
+          entry,
+          entries[..at],
+          records[..index],
+          marked_lists,
+        )
+        entries[at] = verdict.applied_to(fit_to_citation(work.value, at, entry))
       }
       (at, _) => stale.push(Stale {
         line: record.line,
@@ -126,10 +129,8 @@ fn carry_over(
   (Review.resume(work, entries), stale)
 }
 
-// A list's chapter may be further off than the words around its first verse.
 fn is_read_as_before(work: Commentary, at: Size, record: Record) -> Bool {
-  record.reading == work.citations[at].reading
-    and (record.chapter_words is none or record.chapter_words == work.chapter_words(at))
+  record.reading == work.citations[at].reading and record.tie().has_same_trailing_words(work, at)
 }
 
 // A confirmation may come back reopened, but never as a link to another passage.
@@ -184,73 +185,4 @@ fn fit_to_citation(work: Commentary, at: Size, entry: Entry) -> Entry {
   meant = references.locate_each(work.texts, meanings, locator)
   target = meant.first_where(passage => entry.target == passage) else meant.first()
   Entry { ..entry, basis: if target is some(passage) { :fixed(passage) } else { :nothing } }
-}
-
-// A list's book may be edited far from its later items. Their links then stay only if they follow
-// the item before, and so are worked out again, and are in a book that the list may mean. A mark's
-// reading doesn't change with the list, so no link stays in a list that has one.
-fn fit_to_list(
-  work: Commentary,
-  at: Size,
-  record: Record,
-  entry: Entry,
-  is_adrift: Bool,
-  marked_lists: Set<Size>,
-) -> Entry {
-  claim result == entry or (entry.link() is some(was) and result.status == :reopened(was))
-
-  link = entry.link() else return entry
-
-  // The book before the list isn't the one that's meant, so nothing is proposed from it. That
-  // reopens the links that follow this one too.
-  if is_adrift { return Entry { status: :reopened(link) } }
-
-  is_same_list = record.list_words is none or record.list_words == work.list_words(at)
-  follows_list = entry.basis is :previous and is_in_list_book(work, at, link, marked_lists)
-  is_same_name = record.unread_name is none or record.unread_name == work.unread_name(at)
-  if is_same_name and (is_same_list or follows_list) { return entry }
-  Entry { status: :reopened(link), basis: :previous }
-}
-
-// Whether the record's list named a book, and this citation is in no list that does.
-fn has_lost_book(work: Commentary, at: Size, record: Record) -> Bool {
-  words = record.list_words else return false
-  if words.is_empty() or words == work.list_words(at) { return false }
-
-  is_named =
-    work.citations[at].first_item is some(first) and work.found[first].reference is :named(_, _)
-  not is_named and citations.parse_any(words, work.names) is not some(:back(_))
-}
-
-// Whether a link followed such a list. That may not be found at all now, as with "Romans i. 1, 2",
-// so only its last number tells it from one that was deleted.
-fn follows_lost_book(
-  work: Commentary,
-  before: [Entry],
-  basis: Basis,
-  saved_before: [Record],
-) -> Bool {
-  if basis is not :previous { return false }
-  nearest = review.antecedent(before, basis) else return false
-  followed = saved_before.last_where(record => record.could_be_followed()) else return false
-  if not has_lost_book(work, nearest, followed) { return false }
-
-  citation = work.citations[nearest]
-  from = if citation.reference is :back(_) { citation.span.start } else { citation.span.end }
-  number = tokens.split(followed.site.wording).first()?.key
-  tokens.split(work.text[from..work.citations[before.size].span.start])
-    .any(word => word.key == number)
-}
-
-fn is_in_list_book(work: Commentary, at: Size, link: Passage, marked_lists: Set<Size>) -> Bool {
-  first = work.citations[at].first_item else return false
-  not marked_lists.has(first) and match work.found[first].reference {
-    :named(meanings, _) => meanings.books.has(work.texts.start(link).book)
-    :back(_) | :unread => true
-  }
-}
-
-// The first item of each.
-fn lists_with_marks(work: Commentary) -> Set<Size> {
-  Set.of(work.citations.filter(citation => citation.is_mark()).filter_map(mark => mark.first_item))
 }

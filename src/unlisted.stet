@@ -3,7 +3,7 @@
 part of numbering
 
 // Capitalized words that may stand before "4:2" without being the name of a book.
-const lead_ins = [
+pub const lead_ins = [
   "see", "cf", "cp", "comp", "compare", "in", "at", "and", "also", "but", "so", "thus", "from",
   "on",
 ]
@@ -36,41 +36,13 @@ fn Reader.numbers_unlisted_name(self, at: Size) -> Bool {
     and not is_one_of(@words, name, verse_words)
 }
 
-// How many tokens may stand between a list and the far end of its book's name, as in "of the First
-// Epistle of St. Peter".
-const name_reach = 8
-
-// Like the next, this returns the words beside a list that could be a name that wasn't read, or the
-// rest of one that was, as in "2nd John". `limit` is where the neighboring citation is.
-pub fn Reader.name_before(self, start: Size, limit: Size, is_named: Bool) -> Text {
-  var from = start
-  while from > max(limit, start - name_reach) and not @ends_sentence(from - 1) { from -= 1 }
-
-  // The capital of "Consider John 1:1" is the sentence's.
-  opens_sentence = from == 0 or is_one_of(@words, from - 1, stops)
-  if is_named and opens_sentence and from + 1 == start { "" } else { @name_words(from, start) }
-}
-
-pub fn Reader.name_after(self, end: Size, limit: Size) -> Text {
-  var to = end
-  while to < min(limit, end + name_reach) and not @ends_sentence(to) { to += 1 }
-  @name_words(end, to)
-}
-
-fn Reader.name_words(self, from: Size, end: Size) -> Text {
-  @words[from..end]
-    .filter(word => (word.is_capitalized or word.kind is :number) and not lead_ins.has(word.key))
-    .map(word => word.key)
-    .join(" ")
-}
-
-const stops = [".", "!", "?"]
+pub fn Reader.is_stop(self, at: Size) -> Bool { is_one_of(@words, at, [".", "!", "?"]) }
 
 // The period of "Rom.", "viii." or "6f." may not.
-fn Reader.ends_sentence(self, at: Size) -> Bool {
+pub fn Reader.ends_sentence(self, at: Size) -> Bool {
   is_shortened = at > 0
     and (@words[at - 1].is_capitalized
       or @roman_number(at - 1) is not none
       or @after_range(at) > at)
-  is_one_of(@words, at, stops) and not is_shortened
+  @is_stop(at) and not is_shortened
 }
