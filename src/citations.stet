@@ -162,9 +162,7 @@ fn list_after(
   verse = last_verse(cited.value)
   if verse is none and cited.numerals is none { return none }
 
-  // The period of "1f.;" or "iii.," doesn't end the sentence.
-  starts_sentence = reader.words.get(cited.end + 1)?.is_capitalized == true
-  separator = if starts_sentence { cited.end } else { skip(reader.words, cited.end, ".") }
+  separator = reader.after_period(cited.end)
   if not is_one_of(reader.words, separator, list_joiners) { return none }
 
   takes_verse =

@@ -18,7 +18,7 @@ import ./library { Passage }
 import ./marks
 import ./numbering { Reader, lead_ins }
 import ./review { Entry }
-import ./tokens { Span, Token, single_spaced }
+import ./tokens { Span, Token, is_one_of, single_spaced, stops }
 
 // The part that a citation has in a list.
 pub type Role =
@@ -30,11 +30,9 @@ pub type Role =
 
 // The words outside a list's first item that bear on its book.
 pub data Heading {
-  // Those after the list that give its chapter or book: the "of Psalm 23" of "vv. 1, 3 of Psalm
-  // 23".
+  // Those after the list that give its chapter or book, such as "of Psalm 23".
   trailing_words: Span?,
-  // Those beside it that could name its book, but weren't read. It's none if no later item was
-  // read.
+  // Those beside it that could name its book, but weren't read. It's none if no item follows.
   unread_name: Text?,
 }
 
@@ -96,17 +94,17 @@ const name_reach = 8
 // rest of one that was, as in "2nd John". `limit` is where the neighboring citation is.
 fn name_before(reader: Reader, start: Size, limit: Size, is_named: Bool) -> Text {
   var from = start
-  while from > max(limit, start - name_reach) and not reader.ends_sentence(from - 1) { from -= 1 }
+  while from > max(limit, start - name_reach) and not reader.is_certain_stop(from - 1) { from -= 1 }
 
   // The capital of "Consider John 1:1" is the sentence's.
-  opens_sentence = from == 0 or reader.is_stop(from - 1)
+  opens_sentence = from == 0 or is_one_of(reader.words, from - 1, stops)
   if is_named and opens_sentence and from + 1 == start { return "" }
   name_words(reader.words[from..start])
 }
 
 fn name_after(reader: Reader, end: Size, limit: Size) -> Text {
   var to = end
-  while to < min(limit, end + name_reach) and not reader.ends_sentence(to) { to += 1 }
+  while to < min(limit, end + name_reach) and not reader.is_certain_stop(to) { to += 1 }
   name_words(reader.words[end..to])
 }
 

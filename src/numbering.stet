@@ -1,12 +1,12 @@
 // Reads the numbers of a citation, such as "3:16-18", "iii. 16" or "chapter 3, verse 16".
 //
 // Each function takes the position of a token, and returns what it read with the position after it.
-part chapter_lists, numbers_first, spacing, unlisted
+part chapter_lists, numbers_first, sentences, spacing, unlisted
 
 import ./abbreviations { Abbreviations, Meanings }
 import ./library
 import ./references { Locator, Point, Reference, Step, back_phrases }
-import ./tokens { Span, Token, is_one_of, skip }
+import ./tokens { Span, Token, is_one_of, skip, stops }
 
 const verse_words = ["v", "vv", "vs", "ver", "verse", "verses"]
 const chapter_words = ["ch", "chs", "chap", "cap", "chapter", "chapters"]
@@ -93,12 +93,9 @@ pub fn Reader.locator_after_name(self, at: Size) -> Parsed<Locator>? {
   @worded_locator(skip(@words, next, ",")) else @locator(next) else @set_off_locator(next)
 }
 
-// Goes past a name's period, unless that ends a sentence before "4. A note" or "Verse 3:16".
+// Goes past a name's period, unless that ends a sentence.
 fn Reader.after_name(self, at: Size) -> Size? {
-  next = skip(@words, at, ".")
-  starts_sentence =
-    @is_note_number(next) or (@full_verse(next) is not none and @words[next].is_capitalized)
-  if next > at and starts_sentence { none } else { next }
+  if @is_stop_after_name(at) { none } else { skip(@words, at, ".") }
 }
 
 // The text of these tokens. `end` isn't included.
@@ -331,12 +328,11 @@ fn Reader.verse_of_chapter(self, at: Size) -> (Size, Size)? {
 fn Reader.verse_digits(self, at: Size) -> Size? {
   has_separator = @is_separator(at)
   next = if has_separator { at + 1 } else { at }
-  starts_sentence = is_one_of(@words, at, ["."]) and (try @words.get(next)).is_capitalized
 
   // "Ps. 23, verse 1 of Jude" is two citations, but "chapter 2, verse 1 of Jude" is one.
   is_another =
     @chapter_last.has(next) or (@has_book_last(next) and not @follows_chapter_word(at - 1))
-  if not starts_sentence and @is_verse_alone(next) and not is_another {
+  if not @is_full_stop(at) and @is_verse_alone(next) and not is_another {
     return @after_word(next, verse_words)
   }
 
@@ -402,8 +398,8 @@ fn Reader.is_range_mark(self, at: Size) -> Bool {
     return @words[at].gap is :nothing and @words.get(at + 1)?.gap == :nothing
   }
 
-  starts_sentence = is_one_of(@words, at - 1, ["."]) and @words.get(at)?.is_capitalized == true
-  is_one_of(@words, at, dashes) or (is_one_of(@words, at, range_words) and not starts_sentence)
+  is_one_of(@words, at, dashes)
+    or (is_one_of(@words, at, range_words) and not @is_full_stop(at - 1))
 }
 
 // Goes from the end of a range past the period of its "f.", if it has one.

@@ -177,12 +177,10 @@ fn Reader.of_book(self, at: Size) -> (Meanings, Size)? {
   (meanings, end) = try @of_name(at)
   own = @locator_after_name(end) else return (meanings, end)
   next = skip(@words, end, ".")
-  says_chapter = @words[next].is_capitalized and is_one_of(@words, next, chapter_words)
-  starts_sentence = next > end and (says_chapter or @has_book_last(next))
   is_aside = @words[next].key == "("
     and own.value.last_verse() is none
     and not is_one_of(@words, next + 1, plural_words)
-  if starts_sentence or is_aside { (meanings, end) } else { none }
+  if @is_stop_after_last_name(end) or is_aside { (meanings, end) } else { none }
 }
 
 // Reads "of Jonah", "of the book of Job", "of the Gospel of St. John" or "of the First Epistle of
@@ -200,10 +198,4 @@ fn Reader.of_name(self, at: Size) -> (Meanings, Size)? {
   @names.name_at(@words, of + 1)
     else @names.name_at(@words, abbreviations.skip_article(@words, after_title))
     else @names.name_at(@words, abbreviations.skip_saint(@words, after_title))
-}
-
-// Goes past the period of "3f." or "ii.", unless it ends a sentence.
-fn Reader.after_shortened(self, end: Size) -> Size {
-  starts_sentence = @words.get(end + 1)?.is_capitalized == true
-  if @words[end - 1].kind is :word and not starts_sentence { skip(@words, end, ".") } else { end }
 }

@@ -164,4 +164,4 @@ fn ends_sentence(words: [Token], at: Int) -> Bool {
   is_stop(words, at) and next.gap is not :nothing and not is_shortening
 }
 
-fn is_stop(words: [Token], at: Int) -> Bool { tokens.is_one_of(words, at, [".", "!", "?"]) }
+fn is_stop(words: [Token], at: Int) -> Bool { tokens.is_one_of(words, at, tokens.stops) }

@@ -12,6 +12,9 @@ pub type Gap = nothing | space | line_break
 // `key` is the token without its case or accents.
 pub data Token { kind: Kind, span: Span, gap: Gap, key: Text, is_capitalized: Bool }
 
+// What may end a sentence.
+pub const stops = [".", "!", "?"]
+
 // `offset` is where `text` starts in the whole that it's a part of.
 pub fn split(text: Str, offset: Size = 0) -> List<Token> {
   var tokens = List<Token>(), rest = text, gap = Gap.space

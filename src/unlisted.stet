@@ -35,14 +35,3 @@ fn Reader.numbers_unlisted_name(self, at: Size) -> Bool {
     and not is_one_of(@words, name, chapter_words)
     and not is_one_of(@words, name, verse_words)
 }
-
-pub fn Reader.is_stop(self, at: Size) -> Bool { is_one_of(@words, at, [".", "!", "?"]) }
-
-// The period of "Rom.", "viii." or "6f." may not.
-pub fn Reader.ends_sentence(self, at: Size) -> Bool {
-  is_shortened = at > 0
-    and (@words[at - 1].is_capitalized
-      or @roman_number(at - 1) is not none
-      or @after_range(at) > at)
-  @is_stop(at) and not is_shortened
-}
