@@ -227,7 +227,7 @@ fn list_item(reader: Reader, at: Size, list: OpenList, latest: Latest) -> Parsed
   }
 
   // The "Lv." of "Lv. 3:4" is a book, and not chapter 55.
-  is_name = reader.has_tight_colon(at + 2) or reader.is_numeral_name(at, spacing)
+  is_name = reader.is_tight_colon(at + 3) or reader.is_numeral_name(at, spacing)
   if gives_chapter and not is_name and verses_in_book(reader, at, spacing) is some(found) {
     return found
   }
@@ -273,13 +273,14 @@ fn worded_step(reader: Reader, at: Size, latest: Latest) -> Parsed<Step>? {
 
 // "4:2". Outside a list, forms with no colon, such as "iv. 2", need a number and a semicolon first.
 fn bare_step(reader: Reader, at: Size, list: OpenList?) -> Parsed<Step>? {
+  colon = at + 1
   is_listed = is_one_of(reader.words, at - 1, [";"]) and reader.words.get(at - 2)?.kind == :number
 
   // Of the spaced forms, a list that began with no space takes only that of "1:3; 2: 1".
   is_cited = if list?.spacing == :tight {
-    reader.has_tight_colon(at) or (is_listed and not reader.has_wide_colon(at))
+    reader.is_tight_colon(colon) or (is_listed and not reader.is_wide_colon(colon))
   } else {
-    reader.has_colon(at) or is_listed
+    reader.is_chapter_colon(colon) or is_listed
   }
 
   if is_cited { verses_in_book(reader, at) } else { none }

@@ -199,8 +199,9 @@ fn Reader.after_locator_word(self, at: Size) -> Size? {
 // Where the numbers of "verse 3:16" start. Only a colon counts, since "vv. 3.4" may be two verses.
 fn Reader.full_verse(self, at: Size) -> Size? {
   digits = try @after_word(at, verse_words)
-  is_full = @number(digits) is not none and @has_colon(digits) and @is_separator(digits + 1)
-  if is_full and @number(digits + 2) is not none { digits } else { none }
+  colon = digits + 1
+  is_full = @number(digits) is not none and @is_chapter_colon(colon) and @is_separator(colon)
+  if is_full and @number(colon + 1) is not none { digits } else { none }
 }
 
 // Reads the ", 1:3", "(1:3)" or "(ch. 2)" after a name. A lone number there isn't a citation.
@@ -388,9 +389,10 @@ fn Reader.joins<T: Ordered>(self, at: Size, from: T, to: T, spacing: Spacing = :
 
 // The "Lv." of "Lv. 3:4" is a book, and not chapter 55.
 pub fn Reader.is_numeral_name(self, at: Size, spacing: Spacing) -> Bool {
+  colon = at + 3
   @roman_number(at) is not none
     and is_one_of(@words, at + 1, ["."])
-    and (@has_tight_colon(at + 2) or (spacing is :colon and @is_spaced_as(at + 3, :colon)))
+    and (@is_tight_colon(colon) or (spacing is :colon and @is_spaced_as(colon, :colon)))
 }
 
 fn Reader.is_range_mark(self, at: Size) -> Bool {

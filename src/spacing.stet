@@ -1,4 +1,6 @@
 // Tells a spaced chapter and verse, such as "2: 1", from prose, such as "1:3, 4: 2 things follow".
+//
+// A colon or any other separator is always given by its own position, and not by its number's.
 part of numbering
 
 // Which separator has a space after it: none, that of "2: 1" or "2 : 1", or that of "2. 1".
@@ -20,26 +22,29 @@ fn Reader.is_spaced_as(self, separator: Size, spacing: Spacing) -> Bool {
 }
 
 // Whether this may part a chapter from its verse. Only a colon may have a space on both sides.
-fn Reader.is_separator(self, at: Size) -> Bool {
-  is_one_of(@words, at, [":", ".", ","])
-    and (@words[at].gap is :nothing or @is_spaced_as(at, :colon))
+fn Reader.is_separator(self, separator: Size) -> Bool {
+  is_one_of(@words, separator, [":", ".", ","])
+    and (@words[separator].gap is :nothing or @is_spaced_as(separator, :colon))
 }
 
-pub fn Reader.has_tight_colon(self, at: Size) -> Bool {
-  is_one_of(@words, at + 1, [":"]) and @words.get(at + 2)?.gap == :nothing
+// That of "3:16".
+pub fn Reader.is_tight_colon(self, separator: Size) -> Bool {
+  is_one_of(@words, separator, [":"]) and @words.get(separator + 1)?.gap == :nothing
 }
 
-pub fn Reader.has_wide_colon(self, at: Size) -> Bool {
-  @is_spaced_as(at + 1, :colon) and @words[at + 1].gap is not :nothing
+// That of "3 : 16".
+pub fn Reader.is_wide_colon(self, separator: Size) -> Bool {
+  @is_spaced_as(separator, :colon) and @words[separator].gap is not :nothing
 }
 
-// Whether a colon makes this a chapter, though no known name says so. With a space only after it,
-// as in "verse 3: 16 men", the numbers have to go on as a list or a range.
-pub fn Reader.has_colon(self, at: Size) -> Bool {
-  if not @is_spaced_as(at + 1, :colon) { return @has_tight_colon(at) }
-  @has_wide_colon(at) or (@number(at + 2) is some((_, end)) and @goes_on(end))
+// Whether a colon makes the number before it a chapter, though no known name says so. With a space
+// only after it, as in "verse 3: 16 men", the numbers have to go on as a list or a range.
+pub fn Reader.is_chapter_colon(self, separator: Size) -> Bool {
+  if not @is_spaced_as(separator, :colon) { return @is_tight_colon(separator) }
+  @is_wide_colon(separator) or (@number(separator + 1) is some((_, end)) and @goes_on(end))
 }
 
+// Whether a list or a range goes on from a number that ends here.
 fn Reader.goes_on(self, end: Size) -> Bool {
   if is_one_of(@words, end, onward_words) { return true }
 

@@ -22,7 +22,7 @@ fn Reader.unlisted_name(self, at: Size) -> Parsed<Locator>? {
   has_verse = found.value.last_verse() is not none
     or (is_one_of(@words, found.end, [","])
       and @chapter_and_verse(found.end + 1, :colon) is not none)
-  if has_verse and (is_abbreviated or @has_colon(next)) { found } else { none }
+  if has_verse and (is_abbreviated or @is_chapter_colon(next + 1)) { found } else { none }
 }
 
 // Whether this is the 2 of "2 Cor. 5:17". It's not if the next word is read as something else.
