@@ -7,7 +7,7 @@ const plural_words = ["chs", "chapters"]
 // Reads the first item, if there's a second.
 fn Reader.chapter_list(self, at: Size) -> Parsed<Locator>? {
   first = try @listed_chapters(try @after_word(at, plural_words))
-  if first.next_sharer is none { none } else { first }
+  if first.next_item is none { none } else { first }
 }
 
 // Reads a later item, which follows the one before it. The last takes in a book that comes after.
@@ -20,7 +20,7 @@ fn Reader.later_chapters(self, at: Size) -> Parsed<Step>? {
 // Where the list ends, apart from any book.
 fn Reader.after_chapter_list(self, first: Parsed<Locator>) -> Size? {
   var item = first
-  while item.next_sharer is some(next) { item = try @listed_chapters(next.at) }
+  while item.next_item is some(next) { item = try @listed_chapters(next.at) }
   item.end
 }
 
@@ -30,7 +30,7 @@ fn Reader.listed_chapters(self, at: Size) -> Parsed<Locator>? {
   :chapters(_, last) = item.value else return item
   next = @after_joiner(item.end) else return item
   if not @continues_chapters(next, like: at, last) { return item }
-  Parsed { ..item, next_sharer: Sharer { at: next, listing: :chapters } }
+  Parsed { ..item, next_item: NextItem { at: next, kind: :chapters } }
 }
 
 // Unlike a locator, this takes the V of "chapters IV and V".

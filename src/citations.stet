@@ -2,7 +2,7 @@
 import ./abbreviations { Abbreviations }
 import ./list_ties { Role }
 import ./numbering {
-  Latest, Numerals, Parsed, Reader, Sharer, Spacing, list_joiners, verse_joiners,
+  ItemKind, Latest, Numerals, Parsed, Reader, Spacing, list_joiners, verse_joiners,
 }
 import ./quotes { Nearby }
 import ./references { Reference, Step, back_phrases }
@@ -33,11 +33,21 @@ data OpenList {
   verse: Size? = none,
   // How its latest chapter was written.
   numerals: Numerals? = none,
-  // That of its first chapter and verse, if it has had any.
-  spacing: Spacing? = none,
-  // Its next item, if that's already known, as in "verses 1, 3 and 5 of chapter 2".
-  sharer: Sharer? = none,
+  // Whether it has had a chapter and a verse. If so, Latest has the spacing of the first of those.
+  has_own_spacing: Bool = false,
+  // What its next item is, if that's already known, as in "verses 1, 3 and 5 of chapter 2".
+  known_kind: ItemKind? = none,
 }
+
+// How the next item may space a chapter and a verse. A list with no spacing of its own goes by its
+// paragraph, unless it's of whole chapters, after which a lone number can't be a verse.
+fn OpenList.item_spacing(self, latest: Latest) -> Spacing {
+  if not @has_own_spacing and @verse is none { :colon } else { latest.spacing }
+}
+
+// Whether it rules out spaced numbers that would be a citation outside a list. Only its own spacing
+// can do that, and not its paragraph's.
+fn OpenList.is_tight(self, latest: Latest) -> Bool { @has_own_spacing and latest.spacing is :tight }
 
 // Returns the citations in the order of the text.
 pub fn find(commentary: Str, names: Abbreviations) -> List<Citation> {
@@ -128,11 +138,12 @@ fn scan(reader: Reader) -> List<Scanned> {
     }
 
     is_later_item = list is not none and cited.value is :back(_) and cited.trailing_words is none
-    spacing = if is_later_item { list?.spacing else cited.spacing } else { cited.spacing }
-    open = list_after(reader, cited, cited.numerals else list?.numerals, spacing)
+    keeps_spacing = is_later_item and list?.has_own_spacing == true
+    has_own_spacing = keeps_spacing or cited.spacing is not none
+    open = list_after(reader, cited, cited.numerals else list?.numerals, has_own_spacing)
     latest = Latest {
       chapter: chapter_after(cited.value, latest.chapter),
-      spacing: spacing else latest.spacing,
+      spacing: if keeps_spacing { latest.spacing } else { cited.spacing else latest.spacing },
     }
 
     if not is_later_item { list_start = found.size }
@@ -153,10 +164,10 @@ fn list_after(
   reader: Reader,
   cited: Parsed<Reference>,
   numerals: Numerals?,
-  spacing: Spacing?,
+  has_own_spacing: Bool,
 ) -> OpenList? {
-  if cited.next_sharer is some(sharer) {
-    return OpenList { next: sharer.at, numerals, spacing, sharer }
+  if cited.next_item is some(item) {
+    return OpenList { next: item.at, numerals, has_own_spacing, known_kind: item.kind }
   }
 
   verse = last_verse(cited.value)
@@ -171,7 +182,7 @@ fn list_after(
     next: skip(reader.words, separator + 1, "and"),
     verse: if takes_verse { verse } else { none },
     numerals,
-    spacing,
+    has_own_spacing,
   }
 }
 
@@ -199,7 +210,7 @@ fn reference_at(reader: Reader, at: Size, list: OpenList?, latest: Latest) -> Pa
   if reader.numbers_first.get(at) is some(found) { return found }
   if list is some(open) and list_item(reader, at, open, latest) is some(step) { return back(step) }
   if (named(reader, at) else phrase(reader, at, latest)) is some(found) { return found }
-  if (worded_step(reader, at, latest) else bare_step(reader, at, list)) is some(step) {
+  if (worded_step(reader, at, latest) else bare_step(reader, at, list, latest)) is some(step) {
     return back(step)
   }
 
@@ -210,16 +221,10 @@ fn back(step: Parsed<Step>) -> Parsed<Reference> { step.with_value(Reference.bac
 
 // "18", "4.2" or "iv. 2"
 fn list_item(reader: Reader, at: Size, list: OpenList, latest: Latest) -> Parsed<Step>? {
-  if list.sharer is some(next) { return reader.sharer(next) }
+  if list.known_kind is some(kind) { return reader.later_item(at, kind) }
   if reader.starts_citation(at) { return none }
 
-  // After whole chapters, a lone number can't be a verse.
-  spacing: Spacing = if list.spacing is none and list.verse is none {
-    :colon
-  } else {
-    latest.spacing
-  }
-
+  spacing = list.item_spacing(latest)
   gives_chapter = if reader.is_worded_verse(at) {
     reader.words[at - 1].key == ";" and list.numerals == :roman
   } else {
@@ -272,12 +277,12 @@ fn worded_step(reader: Reader, at: Size, latest: Latest) -> Parsed<Step>? {
 }
 
 // "4:2". Outside a list, forms with no colon, such as "iv. 2", need a number and a semicolon first.
-fn bare_step(reader: Reader, at: Size, list: OpenList?) -> Parsed<Step>? {
+fn bare_step(reader: Reader, at: Size, list: OpenList?, latest: Latest) -> Parsed<Step>? {
   colon = at + 1
   is_listed = is_one_of(reader.words, at - 1, [";"]) and reader.words.get(at - 2)?.kind == :number
 
   // Of the spaced forms, a list that began with no space takes only that of "1:3; 2: 1".
-  is_cited = if list?.spacing == :tight {
+  is_cited = if list is some(open) and open.is_tight(latest) {
     reader.is_tight_colon(colon) or (is_listed and not reader.is_wide_colon(colon))
   } else {
     reader.is_chapter_colon(colon) or is_listed

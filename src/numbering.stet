@@ -65,13 +65,14 @@ pub data Parsed<T> {
   // Whether a bracket or a chapter came after its verses, so that no more of them can be listed.
   is_closed: Bool = false,
   // The next item of a list that's read as a whole: "vv. 1, 3 of Psalm 23" or "chapters 1 and 2".
-  next_sharer: Sharer? = none,
+  next_item: NextItem? = none,
   // For that list's first item, any words after the list that give its chapter or book.
   trailing_words: Span? = none,
 }
 
-pub data Sharer { at: Size, listing: Listing }
-pub type Listing = verses | chapters
+// Where a list's next item starts, and what its numbers are.
+pub data NextItem { at: Size, kind: ItemKind }
+pub type ItemKind = verses | chapters
 
 pub type Numerals = arabic | roman | words
 
@@ -82,7 +83,7 @@ pub fn Parsed.with_value<T, U>(self, take value: U) -> Parsed<U> {
     numerals: @numerals,
     spacing: @spacing,
     is_closed: @is_closed,
-    next_sharer: @next_sharer,
+    next_item: @next_item,
     trailing_words: @trailing_words,
   }
 }
@@ -229,9 +230,14 @@ fn Reader.after_set_off(self, at: Size) -> Size? {
   }
 }
 
-// What was written last in the paragraph. It only tells whether "36 to 4:2" runs backwards, and
-// whether "36-4: 2" has a chapter.
-pub data Latest { chapter: Size = 1, spacing: Spacing = :tight }
+// What the paragraph has had so far.
+pub data Latest {
+  // The chapter that was written last. It only tells whether "36 to 4:2" runs backwards.
+  chapter: Size = 1,
+  // That of the last chapter and verse, or of the first if they were in a list. It tells whether
+  // "36-4: 2" and "3, 4: 2" have a chapter.
+  spacing: Spacing = :tight,
+}
 
 // Reads verses that begin in a chapter that was cited before: "16", "16-18" or "36-4:2".
 pub fn Reader.range(self, at: Size, latest: Latest) -> Parsed<Step>? {

@@ -32,9 +32,9 @@ fn Reader.chapter_first(self, at: Size) -> Parsed<Reference>? {
 
   numeral = try (@after_locator_word(at) else @chapter_and_verse(at, :colon).map(_ => at))
   found = try @locator(numeral)
-  if found.value.last_verse() is not none and @next_verses(found.end) is some(next_sharer) {
+  if found.value.last_verse() is not none and @next_verses(found.end) is some(next_item) {
     list_end = try @after_verse_list(found.end)
-    return @with_book_last(Parsed { ..found, next_sharer }, list_end)
+    return @with_book_last(Parsed { ..found, next_item }, list_end)
   }
 
   (meanings, end) = try @of_book(found.end)
@@ -62,12 +62,7 @@ fn Reader.verses_first(
   value = chapter.value.verses(first, last)
   if list_end == end { return chapter.with_value(value) }
 
-  Parsed {
-    value,
-    end,
-    next_sharer: @next_verses(end),
-    trailing_words: @span(list_end, chapter.end),
-  }
+  Parsed { value, end, next_item: @next_verses(end), trailing_words: @span(list_end, chapter.end) }
 }
 
 // Goes from the end of a list's first item to the end of its last.
@@ -77,10 +72,11 @@ fn Reader.after_verse_list(self, first_end: Size) -> Size? {
   end
 }
 
-pub fn Reader.sharer(self, next: Sharer) -> Parsed<Step>? {
-  match next.listing {
-    :verses => @later_verses(next.at)
-    :chapters => @later_chapters(next.at)
+// Reads an item that the one before it has announced.
+pub fn Reader.later_item(self, at: Size, kind: ItemKind) -> Parsed<Step>? {
+  match kind {
+    :verses => @later_verses(at)
+    :chapters => @later_chapters(at)
   }
 }
 
@@ -91,11 +87,11 @@ fn Reader.later_verses(self, at: Size) -> Parsed<Step>? {
   value = Step.in_chapter(first, last)
   if @shared_chapter(end) is some(chapter) { return chapter.with_value(value) }
   if @of_book(end) is some((_, after)) { return Parsed { value, end: after, is_closed: true } }
-  Parsed { value, end, next_sharer: @next_verses(end) }
+  Parsed { value, end, next_item: @next_verses(end) }
 }
 
-fn Reader.next_verses(self, end: Size) -> Sharer? {
-  Sharer { at: try @after_joiner(end), listing: :verses }
+fn Reader.next_verses(self, end: Size) -> NextItem? {
+  NextItem { at: try @after_joiner(end), kind: :verses }
 }
 
 // Returns the first verse, the last, and the position after them.
