@@ -145,35 +145,9 @@ pub fn Review.decide(edit self, at: Size, decision: Decision) {
   }
 
   entry = decided(@work.value, @entries[..at], decision) else fail NoSuchPassage {}
-  meant = @outside_meanings()
-  var entries = copy @entries[..at]
-  entries.push(entry)
-
-  // Ranking is the slow part, so it's only done again while a change is still within the context.
-  var since_change = 0
-  for later in at + 1..@entries.size {
-    invariant entries.size == later and entries[at] == entry
-    invariant every other in 0..later { is_sound(@work.texts, entries[other]) }
-    invariant every other in 0..later {
-      entries[other].target == resolve(@work.value, entries[..other], entries[other].basis)
-    }
-
-    invariant every other in at + 1..later {
-      is_reopened_exactly(
-        @entries[other],
-        entries[other],
-        gains_passage(@work.value, entries[..other], meant[other]),
-      ) and keeps_choice(@entries[other], entries[other])
-    }
-
-    is_context_new = since_change < ranking.context_size
-    current = recalled(@work.value, entries, @entries[later], meant[later])
-    next = revised(@work.value, entries, current, is_context_new)
-    since_change = count_since_change(since_change, @entries[later], next)
-    entries.push(next)
-  }
-
-  @entries = entries
+  var settled = copy @entries[..at]
+  settled.push(entry)
+  self = carry_down(@work, settled, @entries, @outside_meanings(), later => later == at + 1)
 }
 
 // Whether dismissing the citation at `at` with its repeats takes this one.
@@ -224,7 +198,7 @@ pub fn Review.dismiss_alike(edit self, at: Size) {
     if chosen[other] { Entry { status: :dismissed } } else { @entries[other] }
   })
 
-  self = rechained(@work, entries, @outside_meanings(), other => chosen[other])
+  self = carry_down(@work, [], entries, @outside_meanings(), other => chosen[other])
 }
 
 fn Review.is_repeat(self, at: Size, key: Str) -> Bool {
@@ -296,7 +270,7 @@ fn Review.across(self, splice: Splice, work: Frozen<Commentary>, paragraph: Span
 
   // Any of the paragraph's citations may have another quotation now.
   (from, end) = marks.overlapped(work.citations, paragraph)
-  rechained(work, spliced(@entries, splice), meant, at => from <= at <= end)
+  carry_down(work, [], spliced(@entries, splice), meant, at => from <= at <= end)
 }
 
 // Each citation that's left keeps its entry, and the new ones are undecided.
@@ -315,21 +289,32 @@ fn rebased(basis: Basis, splice: Splice) -> Basis {
   if splice.mark is some(mark) { :earlier(mark) } else { :previous }
 }
 
-// Brings entries up to date after changes at any number of positions. `meant` has their outside
-// meanings from before those.
-fn rechained(
+// Carries changes down the queue. The `settled` entries begin it, and stay as they are. Each one
+// after them is brought up to date from its `earlier` one.
+//
+// `meant` has the outside meanings from before the changes. `is_changed` says where a citation, or
+// the one just before it, is no longer as it was ranked.
+fn carry_down(
   work: Frozen<Commentary>,
+  take settled: List<Entry>,
   earlier: [Entry],
   meant: [Passage?],
   is_changed: fn(Size) -> Bool,
 ) -> Review {
+  proved require settled.size <= earlier.size
   proved require earlier.size == work.citations.size and meant.size == earlier.size
+  proved require every entry in settled { is_sound(work.texts, entry) }
+  proved require every at in 0..settled.size {
+    settled[at].target == resolve(work.value, settled[..at], settled[at].basis)
+  }
+
   proved require every entry in earlier {
     entry.status is not :confirmed or entry.target is not none
   }
 
   claim identical(result.work, work)
-  claim every at in 0..earlier.size {
+  claim every at in 0..settled.size { result.entries[at] == settled[at] }
+  claim every at in settled.size..earlier.size {
     is_reopened_exactly(
       earlier[at],
       result.entries[at],
@@ -337,15 +322,16 @@ fn rechained(
     )
   }
 
-  claim every at in 0..earlier.size { keeps_choice(earlier[at], result.entries[at]) }
+  claim every at in settled.size..earlier.size { keeps_choice(earlier[at], result.entries[at]) }
 
-  // As after a decision, ranking is only done again while a change is still within the context.
-  var entries = List<Entry>(), since_change = ranking.context_size
-  for at, entry in earlier {
+  // Ranking is the slow part, so it's only done again while a change is still within the context.
+  from = settled.size
+  var entries = settled, since_change = ranking.context_size
+  for at in from..earlier.size {
     if is_changed(at) { since_change = 0 }
-    current = recalled(work.value, entries, entry, meant[at])
+    current = recalled(work.value, entries, earlier[at], meant[at])
     next = revised(work.value, entries, current, since_change < ranking.context_size)
-    since_change = count_since_change(since_change, entry, next)
+    since_change = count_since_change(since_change, earlier[at], next)
     entries.push(next)
   }
 
