@@ -60,7 +60,7 @@ spec fn has_new_passage(before: Review, origin: Size, after: Review, at: Size) -
 }
 
 // Whether a change to other citations has left this one as it was, or reopened it as it should.
-spec fn is_revised(before: Review, origin: Size, after: Review, at: Size) -> Bool {
+spec fn is_kept_or_reopened(before: Review, origin: Size, after: Review, at: Size) -> Bool {
   is_reopened_exactly(
     before.entries[origin],
     after.entries[at],
@@ -93,7 +93,7 @@ pub fn Review.resume(work: Frozen<Commentary>, earlier: [Entry]) -> Review {
 
   var entries = List<Entry>()
   for entry in earlier {
-    entries.push(revised(work.value, entries, entry, is_context_new: true))
+    entries.push(brought_up_to_date(work.value, entries, entry, is_context_new: true))
   }
 
   Review { work, entries }
@@ -120,7 +120,7 @@ pub fn Review.decide(edit self, at: Size, decision: Decision) {
 
   claim every other in 0..at { @entries[other] == (old @entries)[other] }
   claim every other in at + 1..@entries.size {
-    is_revised(old self, other, self, other)
+    is_kept_or_reopened(old self, other, self, other)
       and keeps_choice((old @entries)[other], @entries[other])
   }
 
@@ -167,7 +167,7 @@ pub fn Review.dismiss_alike(edit self, at: Size) {
     if goes_with(old self, at, other) {
       @entries[other].status is :dismissed and @entries[other].target is none
     } else {
-      is_revised(old self, other, self, other)
+      is_kept_or_reopened(old self, other, self, other)
         and keeps_choice((old @entries)[other], @entries[other])
     }
   }
@@ -209,11 +209,12 @@ fn Review.is_repeat(self, at: Size, key: Str) -> Bool {
 
 // Whether the citations that a splice left are as they were, apart from exactly those that now
 // resolve differently, and the ones that it added are undecided.
-spec fn is_rechained(before: Review, after: Review, splice: Splice) -> Bool {
+spec fn is_carried_across(before: Review, after: Review, splice: Splice) -> Bool {
   marks.is_spliced(before.work.citations, after.work.citations, splice)
     and (every at in splice.from..splice.end { after.entries[at].status is :open })
     and every at in 0..before.entries.size {
-      splice.from <= at < splice.old_end or is_revised(before, at, after, moved(splice, at))
+      splice.from <= at < splice.old_end
+        or is_kept_or_reopened(before, at, after, moved(splice, at))
     }
 }
 
@@ -229,7 +230,7 @@ pub spec fn has_no_new_link(before: Review, after: Review) -> Bool {
 }
 
 pub fn Review.mark(edit self, mark: Mark) -> Splice {
-  claim is_rechained(old self, self, result)
+  claim is_carried_across(old self, self, result)
   claim has_no_new_link(old self, self)
   claim @work.has_inputs_of(old @work)
   claim result.mark is some(at) and @work.has_mark(at, mark) and @entries[at].status is :open
@@ -243,26 +244,26 @@ pub fn Review.mark(edit self, mark: Mark) -> Splice {
   }
 
   (work, splice) = @work.with_mark(mark)
-  self = @across(splice, Frozen.of(work), @work.paragraph_at(mark.span.start))
+  self = @after_splice(splice, Frozen.of(work), @work.paragraph_at(mark.span.start))
   splice
 }
 
 pub fn Review.remove_mark(edit self, at: Size) -> ignorable Splice {
   require at < @entries.size and @work.citations[at].is_mark()
-  claim is_rechained(old self, self, result)
+  claim is_carried_across(old self, self, result)
   claim has_no_new_link(old self, self)
   claim @work.has_inputs_of(old @work)
   claim result.from == at and result.old_end == at + 1
 
   (work, splice) = @work.without_mark(at)
-  self = @across(splice, Frozen.of(work), @work.paragraph_at(@work.citations[at].span.start))
+  self = @after_splice(splice, Frozen.of(work), @work.paragraph_at(@work.citations[at].span.start))
   splice
 }
 
 // This review, for the commentary that a splice in one paragraph has made.
-fn Review.across(self, splice: Splice, work: Frozen<Commentary>, paragraph: Span) -> Review {
+fn Review.after_splice(self, splice: Splice, work: Frozen<Commentary>, paragraph: Span) -> Review {
   proved require marks.is_spliced(@work.citations, work.citations, splice)
-  claim identical(result.work, work) and is_rechained(self, result, splice)
+  claim identical(result.work, work) and is_carried_across(self, result, splice)
   claim has_no_new_link(self, result)
 
   var meant = @outside_meanings()
@@ -270,19 +271,22 @@ fn Review.across(self, splice: Splice, work: Frozen<Commentary>, paragraph: Span
 
   // Any of the paragraph's citations may have another quotation now.
   (from, end) = marks.overlapped(work.citations, paragraph)
-  carry_down(work, [], spliced(@entries, splice), meant, at => from <= at <= end)
+  carry_down(work, [], entries_after_splice(@entries, splice), meant, at => from <= at <= end)
 }
 
 // Each citation that's left keeps its entry, and the new ones are undecided.
-fn spliced(entries: [Entry], splice: Splice) -> List<Entry> {
-  later =
-    entries[splice.old_end..].map(entry => Entry { ..entry, basis: rebased(entry.basis, splice) })
+fn entries_after_splice(entries: [Entry], splice: Splice) -> List<Entry> {
+  later = entries[splice.old_end..].map(entry => Entry {
+    ..entry,
+    basis: basis_after_splice(entry.basis, splice),
+  })
+
   entries[..splice.from] + List.filled(splice.end - splice.from, Entry {}) + later
 }
 
 // A link keeps to the citation that it follows. If that goes, it follows the mark that replaced it,
 // or else the nearest citation.
-fn rebased(basis: Basis, splice: Splice) -> Basis {
+fn basis_after_splice(basis: Basis, splice: Splice) -> Basis {
   :earlier(at) = basis else return basis
   if at < splice.from { return basis }
   if at >= splice.old_end { return :earlier(at - splice.old_end + splice.end) }
@@ -329,8 +333,8 @@ fn carry_down(
   var entries = settled, since_change = ranking.context_size
   for at in from..earlier.size {
     if is_changed(at) { since_change = 0 }
-    current = recalled(work.value, entries, earlier[at], meant[at])
-    next = revised(work.value, entries, current, since_change < ranking.context_size)
+    current = reopened_if_given_passage(work.value, entries, earlier[at], meant[at])
+    next = brought_up_to_date(work.value, entries, current, since_change < ranking.context_size)
     since_change = count_since_change(since_change, earlier[at], next)
     entries.push(next)
   }
@@ -338,7 +342,7 @@ fn carry_down(
   Review { work, entries }
 }
 
-// How many citations of the context have kept their targets, once this one has been revised too.
+// How many citations of the context have kept their targets, counting this one.
 fn count_since_change(count: Int, entry: Entry, next: Entry) -> Int {
   if next.target != entry.target { return 0 }
   if next.status is :dismissed { count } else { count + 1 }
@@ -411,7 +415,7 @@ fn decided(work: Commentary, before: [Entry], decision: Decision) -> Entry? {
     :confirm(basis) => Entry { status: :confirmed, basis, target: try resolve(work, before, basis) }
     :mark_outside => Entry { status: :outside }
     :dismiss => Entry { status: :dismissed }
-    :reset => revised(work, before, Entry {}, is_context_new: true)
+    :reset => brought_up_to_date(work, before, Entry {}, is_context_new: true)
   }
 }
 
@@ -423,7 +427,12 @@ fn Review.outside_meanings(self) -> List<Passage?> {
 }
 
 // Brings an entry back from outside the texts, if a change has given it a passage.
-fn recalled(work: Commentary, before: [Entry], entry: Entry, meant: Passage?) -> Entry {
+fn reopened_if_given_passage(
+  work: Commentary,
+  before: [Entry],
+  entry: Entry,
+  meant: Passage?,
+) -> Entry {
   if entry.status is not :outside or not gains_passage(work, before, meant) { return entry }
   Entry { status: :reopened(none), basis: :previous }
 }
@@ -433,7 +442,12 @@ fn gains_passage(work: Commentary, before: [Entry], meant: Passage?) -> Bool {
 }
 
 // Brings an entry up to date.
-fn revised(work: Commentary, before: [Entry], entry: Entry, is_context_new: Bool) -> Entry {
+fn brought_up_to_date(
+  work: Commentary,
+  before: [Entry],
+  entry: Entry,
+  is_context_new: Bool,
+) -> Entry {
   claim is_reopened_exactly(entry, result, is_given_passage: false) and keeps_choice(entry, result)
   claim result.target == resolve(work, before, result.basis)
 
