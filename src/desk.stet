@@ -161,10 +161,7 @@ pub fn Desk.decide(edit self, decision: Decision) {
 
   var next = copy @queue
   next.decide(@at, decision) catch _ { panic("only passages that exist are offered") }
-  reopened = count_reopened(@queue, next)
-  if next.entries != @queue.entries { @advance(next, @at) }
-  if decision is :reset { @go_to(@at) } else { @go_to_next_waiting() }
-  @report(reopened)
+  @finish(if decision is :reset { :reset } else { :decide }, next, @at)
 }
 
 // Dismisses the current citation, and the undecided ones with the same wording.
@@ -186,15 +183,7 @@ pub fn Desk.dismiss_alike(edit self) {
   var next = copy @queue
   next.dismiss_alike(@at)
   dismissed = count_dismissed(next) - count_dismissed(@queue)
-  reopened = count_reopened(@queue, next)
-  if next.entries != @queue.entries { @advance(next, @at) }
-  @go_to_next_waiting()
-
-  // These links may be before the current citation, so they aren't reported as later ones.
-  if reopened > 0 {
-    @notice = "That reopened {reopened.with_noun("link", "links")}."
-  }
-
+  @finish(:dismiss_alike, next, @at)
   @notice = "Dismissed {dismissed.with_noun("citation", "citations")}. {@notice}".trim_end()
 }
 
@@ -218,9 +207,7 @@ pub fn Desk.mark(edit self, span: Span, typed: Str) {
 
   var next = copy @queue
   at = next.mark(Mark { span, reading }).mark else panic("the mark was placed")
-  reopened = count_reopened(@queue, next)
-  @advance(next, at)
-  @report(reopened)
+  @finish(:mark, next, at)
 }
 
 pub fn Desk.remove_mark(edit self) {
@@ -238,23 +225,50 @@ pub fn Desk.remove_mark(edit self) {
 
   var next = copy @queue
   next.remove_mark(@at)
-  reopened = count_reopened(@queue, next)
 
   // Whatever has taken its place comes next, unless it was the last.
-  @advance(next, if @at == next.entries.size and @at > 0 { @at - 1 } else { @at })
-  @notice = "The mark is removed."
-  @report(reopened)
+  @finish(:remove_mark, next, if @at == next.entries.size and @at > 0 { @at - 1 } else { @at })
+  if @notice.is_empty() { @notice = "The mark is removed." }
 }
 
-// Moves on to another review, as one step to undo.
+// How each action ends. One that changes the marks is a step to undo even if no entry differs. The
+// links that dismissing repeats reopens may be before the current citation, so they aren't "later".
+table Action    | changes_marks: Bool | moves_on: Bool | reopened_noun: Str {
+  decide        | false               | true           | "later citation"
+  reset         | false               | false          | "later citation"
+  dismiss_alike | false               | true           | "link"
+  mark          | true                | false          | "later citation"
+  remove_mark   | true                | false          | "later citation"
+}
+
+// Takes up the review that an action has made, goes to `at` or on from there, and says what was
+// reopened.
+fn Desk.finish(edit self, action: Action, take next: Review, at: Size) {
+  require at < next.entries.size or at == 0
+  claim if action.changes_marks or next.entries != old @queue.entries {
+    identical(@queue, next) and is_one_step(old self, self)
+  } else {
+    identical(@queue, old @queue) and identical(@history, old @history)
+  }
+
+  claim if action.changes_marks { @at == at }
+
+  reopened = count_reopened(@queue, next)
+  if action.changes_marks or next.entries != @queue.entries { @advance(next, at) }
+  if action.moves_on { @go_to_next_waiting() } else { @go_to(at) }
+  if reopened > 0 {
+    @notice = "That reopened {reopened.with_noun(action.reopened_noun, "{action.reopened_noun}s")}."
+  }
+}
+
+// Moves on to another review, as one step to undo. That leaves no choices until the next go_to.
 fn Desk.advance(edit self, take next: Review, at: Size) {
   require at < next.entries.size or at == 0
   claim identical(@queue, next) and @at == at and is_one_step(old self, self)
 
   @history.push(Frozen.of(Undo { at: @at, change: next.change_since(@queue) }))
-  (@queue, @at, @choices, @selected) = (next, at, [], none)
+  (@queue, @at, @choices, @selected, @notice) = (next, at, [], none, "")
   @revision += 1
-  @go_to(at)
 }
 
 // Positions shift as marks come and go, so this knows a citation by where it starts.
@@ -267,12 +281,6 @@ fn count_reopened(before: Review, after: Review) -> Int {
   }
 
   reopened
-}
-
-fn Desk.report(edit self, reopened: Int) {
-  if reopened > 0 {
-    @notice = "That reopened {reopened.with_noun("later citation", "later citations")}."
-  }
 }
 
 pub fn Desk.undo(edit self) {
