@@ -1,18 +1,14 @@
 import ./fixtures { sample_names }
-
-// The wording of each citation in the text.
-fn cited(text: Str) -> Text {
-  find(text, sample_names()).map(found => text[found.span.start..found.span.end]).join("|")
-}
+import ./proposals/helpers { wordings }
 
 fn step_of(text: Str) -> Step? {
   if find(text, sample_names()).last()?.reference is some(:back(step)) { step } else { none }
 }
 
-expect cited("As Jo. 3:16 and Ps.\n23 say (cf. I John i. 5).") == "Jo. 3:16|Ps.\n23|I John i. 5"
-expect cited("In John, chapter 3, verse 16, he says") == "John, chapter 3, verse 16"
-expect cited("Job did his job 3 times, and John I think 2.5 times. In 1611, 47 men") == ""
-expect cited("He ends the verse. 3 things follow") == ""
+expect wordings("As Jo. 3:16 and Ps.\n23 say (cf. I John i. 5).") == "Jo. 3:16|Ps.\n23|I John i. 5"
+expect wordings("In John, chapter 3, verse 16, he says") == "John, chapter 3, verse 16"
+expect wordings("Job did his job 3 times, and John I think 2.5 times. In 1611, 47 men") == ""
+expect wordings("He ends the verse. 3 things follow") == ""
 
 expect step_of("Ibid.") == :same
 expect step_of("and in the\nsame place he says") == :same
@@ -24,28 +20,28 @@ expect step_of("chap. iv") == :in_book(:chapters(4, 4))
 test "ibid. may be followed by a verse, or by a chapter and a verse" {
   expect step_of(each("ibid. 18", "ibid., v. 18", "Ib., verse 18")) == :in_chapter(18, 18)
   expect step_of(each("ibid. 4:2", "ibid., iv. 2")) is some(:in_book(:verses(_, _)))
-  expect cited("ibid., 1 Jo. 1:5") == "ibid|1 Jo. 1:5"
+  expect wordings("ibid., 1 Jo. 1:5") == "ibid|1 Jo. 1:5"
 }
 
 test "each item of a list is a citation" {
-  expect cited("Jo. 1:1, 3, and 5; 3:16, 1 Jo. 1:5") == "Jo. 1:1|3|5|3:16|1 Jo. 1:5"
-  expect cited("Jo. i. 1; iii. 16; 7 others") == "Jo. i. 1|iii. 16"
+  expect wordings("Jo. 1:1, 3, and 5; 3:16, 1 Jo. 1:5") == "Jo. 1:1|3|5|3:16|1 Jo. 1:5"
+  expect wordings("Jo. i. 1; iii. 16; 7 others") == "Jo. i. 1|iii. 16"
   expect step_of("Jo. 1:1, 3-4") == :in_chapter(3, 4)
 }
 
 test "the numbers of notes aren't verses" {
-  expect cited("1. John 1:1.\n2. Ibid.\n3. So says John.\n4. Ibid.") == "John 1:1|Ibid|Ibid"
+  expect wordings("1. John 1:1.\n2. Ibid.\n3. So says John.\n4. Ibid.") == "John 1:1|Ibid|Ibid"
 }
 
 test "a book that isn't in the list is still a citation" {
-  expect cited("See 4:2, and Sir. xxiv. 3, and Wisdom 7:26") == "4:2|Sir. xxiv. 3|Wisdom 7:26"
+  expect wordings("See 4:2, and Sir. xxiv. 3, and Wisdom 7:26") == "4:2|Sir. xxiv. 3|Wisdom 7:26"
   expect step_of("Sir. 24:3") is none
 }
 
 test "a number goes with a book's name only if that begins a citation" {
-  expect cited("2 John 1:5 and III Jo. 4") == "2 John 1:5|III Jo. 4"
-  expect cited("Of Gen. i. 1 John says") == "Gen. i. 1"
-  expect cited("Ps. 23, 1 John, chapter 1") == "Ps. 23|1 John, chapter 1"
+  expect wordings("2 John 1:5 and III Jo. 4") == "2 John 1:5|III Jo. 4"
+  expect wordings("Of Gen. i. 1 John says") == "Gen. i. 1"
+  expect wordings("Ps. 23, 1 John, chapter 1") == "Ps. 23|1 John, chapter 1"
 }
 
 test "a citation knows its line, and stays within its paragraph" {

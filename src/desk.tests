@@ -1,5 +1,6 @@
 import ./fixtures {
-  DrawnMark, confirmed, label_of, mark_on, review_of, review_with_list, sermon, summary, tangle,
+  DrawnMark, confirmable_tangle, confirmed, label_of, review_of, review_with_list, sermon, span_of,
+  summary, tangle,
 }
 import ./library
 
@@ -88,24 +89,25 @@ test "going to a line finds the first citation from there on" {
   expect desk.at == at
 }
 
-fn Desk.mark_as(edit self, wording: Str, typed: Str = "") {
-  @mark(mark_on(@queue.work.text, wording).span, typed)
-}
-
 test "a reading has to be one citation, and its mark becomes the current one" {
-  var desk = Desk.new(confirmed("See Jo. 1:1, then the fourth verse, and the next verse."))
-  expect desk.mark_as("the fourth verse", each("banana", "John 1:1, 3")) fails :not_a_reading
+  text = "See Jo. 1:1, then the fourth verse, and the next verse."
+  var desk = Desk.new(confirmed(text))
+  expect desk.mark(
+    span_of(text, "the fourth verse"),
+    each("banana", "John 1:1, 3"),
+  ) fails :not_a_reading
   expect desk.revision == 0
-  desk.mark_as("the fourth verse", " verse 4 ")
+  desk.mark(span_of(text, "the fourth verse"), " verse 4 ")
   expect summary(desk.queue) == "John 1:1; John 1:4?; John 1:5!"
   expect desk.at == 1 and desk.notice == "That reopened 1 later citation."
 }
 
 test "a range is cut in two and put back, and undo restores its link" {
-  var desk = Desk.new(confirmed("Compare John 1:1 to 3:16, and the next verse."))
-  desk.mark_as("3:16", "John 3:16")
+  text = "Compare John 1:1 to 3:16, and the next verse."
+  var desk = Desk.new(confirmed(text))
+  desk.mark(span_of(text, "3:16"), "John 3:16")
   expect summary(desk.queue) == "John 3:16?; John 3:17"
-  desk.mark_as("John 1:1")
+  desk.mark(span_of(text, "John 1:1"), "")
   expect summary(desk.queue) == "John 1:1?; John 3:16?; John 3:17"
   desk.remove_mark()
   expect summary(desk.queue) == "John 3:16?; John 3:17"
@@ -118,8 +120,9 @@ test "a range is cut in two and put back, and undo restores its link" {
 }
 
 test "the only citation can be removed, and brought back" {
-  var desk = Desk.new(review_of("The Shepherd Psalm"))
-  desk.mark_as("Psalm", "Ps. 23")
+  text = "The Shepherd Psalm"
+  var desk = Desk.new(review_of(text))
+  desk.mark(span_of(text, "Psalm"), "Ps. 23")
   desk.confirm()
   desk.remove_mark()
   expect desk.is_empty()
@@ -154,7 +157,7 @@ test "a repeat that's confirmed or outside the texts is passed over" {
 
 test "a marked repeat is passed over, and one that was already dismissed isn't counted" {
   var desk = Desk.new(review_of(sermon))
-  desk.mark_as("Psalm  23")
+  desk.mark(span_of(sermon, "Psalm  23"), "")
   desk.go_to_line(5)
   desk.decide(:dismiss)
   desk.go_to_line(5)
@@ -192,9 +195,10 @@ test "a repeat may have a line break in it" {
 }
 
 test "the current citation goes with its repeats, whatever its state" {
-  var desk = Desk.new(review_of("Jo. 1:1, ibid., Ibid."))
+  text = "Jo. 1:1, ibid., Ibid."
+  var desk = Desk.new(review_of(text))
   desk.go_to(1)
-  if each(false, true) { desk.mark_as("ibid", "verse 4") }
+  if each(false, true) { desk.mark(span_of(text, "ibid"), "verse 4") }
   desk.decide(each(Decision.reset, :confirm(:previous), :mark_outside))
 
   // Changing this one reopens the other, if that was confirmed.
@@ -251,10 +255,11 @@ test "a citation stays outside if it names its book, or comes to the same passag
 }
 
 test "X, a mark and its removal bring back references in from outside the texts too" {
-  var desk = Desk.new(review_of("Gen. 1:1, then David, then ibid., Sir. 1:1, ibid."))
+  text = "Gen. 1:1, then David, then ibid., Sir. 1:1, ibid."
+  var desk = Desk.new(review_of(text))
   desk.confirm()
   for _ in 0..3 { desk.decide(:mark_outside) }
-  desk.mark_as("David", "Ps. 23:1")
+  desk.mark(span_of(text, "David"), "Ps. 23:1")
   expect summary(desk.queue) == "Genesis 1:1; Psalms 23:1?; Psalms 23:1!; outside; outside"
   expect desk.notice == "That reopened 1 later citation."
 
@@ -291,7 +296,7 @@ test "undo goes back through every review that there has been" (
   is_confirmed: Bool,
   acts: List<Act>,
 ) {
-  start = if is_confirmed { confirmed(tangle.replace("Sir.", "Job")) } else { review_of(tangle) }
+  start = if is_confirmed { confirmed(confirmable_tangle) } else { review_of(tangle) }
   var desk = Desk.new(start), past = List<Desk>()
   for act in acts.first_items(40) {
     before = copy desk

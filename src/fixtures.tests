@@ -16,6 +16,9 @@ pub const tangle =
   "Jo. 1:1, ibid., the next verse, Gen. 1:1, and verse 4, “In him was life”. Then Jo. 1:3, "
     + "Sir. 1:2, ibid., Ps. 22:1 “The Lord is my shepherd”, v. 2, Jo. 1:2, the preceding verse, Jo. 1:4"
 
+// The same with no unknown book. Every citation then has a proposal, as `confirmed` needs.
+pub const confirmable_tangle: Text = tangle.replace("Sir.", "Job")
+
 // It has a running head on lines 1, 5 and 9.
 pub const sermon = "PSALM 23\n\nHe begins at John 1:1 and goes on.\n\nPsalm 23\n\n"
   + "Then verse 4 speaks of life, as do Ps. 23 and Psalm 23:1 in their way.\n\n"
@@ -50,10 +53,10 @@ pub fn commentary_of(text: Str) -> Commentary {
   Commentary.new(text, sample_library(), sample_names())
 }
 
-// A mark on the first place where the text has these words.
-pub fn mark_on(text: Str, wording: Str, reading: Str = "") -> Mark {
+// Where the text first has these words.
+pub fn span_of(text: Str, wording: Str) -> Span {
   start = text.find_bytes(wording) else panic("the text has no {wording}")
-  Mark { span: Span { start, end: start + wording.size }, reading }
+  Span { start, end: start + wording.size }
 }
 
 const readings = ["", "Jo. 1:2", "Ps. 23", "ibid.", "verse 4", "the next verse"]
@@ -87,8 +90,9 @@ pub fn confirming(take queue: Review) -> Review {
   queue
 }
 
+// The review with a mark where its text first has these words.
 pub fn marking(take queue: Review, wording: Str, reading: Str = "") -> Review {
-  _ = queue.mark(mark_on(queue.work.text, wording, reading))
+  _ = queue.mark(Mark { span: span_of(queue.work.text, wording), reading })
   queue
 }
 

@@ -1,9 +1,9 @@
-import ./fixtures { mark_on }
+import ./fixtures { span_of }
 import ./citations
 
 // The lines that have a lookalike of the first "Shepherd Psalm".
 fn lines_of(text: Str) -> List<Int> {
-  site = sites.site_of(text, mark_on(text, "Shepherd Psalm").span)
+  site = sites.site_of(text, span_of(text, "Shepherd Psalm"))
   find(text, [site]).map(span => text[..span.start].count("\n") + 1).sorted()
 }
 

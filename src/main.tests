@@ -359,14 +359,14 @@ fn files_in_out() -> Map<Text, List<u8>> {
 test "a marked citation is linked by its own words, until those around it change" with scenarios {
   text = "For all of this see John 1:1. David sings so in the Shepherd Psalm, and in verse 4 he is "
     + "unafraid. See Gen. 1:1 and the next verse."
-  marking = "m/shepherd psalm\r\rPs. 23\r"
+  mark_keys = "m/shepherd psalm\r\rPs. 23\r"
   with_files(() => {
     write_file("in/prose", text)
-    sitting("\r\r\r\r{marking}u")
+    sitting("\r\r\r\r{mark_keys}u")
     expect linked() == "John 1:1; John 1:4; Genesis 1:1; Genesis 1:2"
 
     program = start()
-    press(program, marking, "5 citations: 3 linked, 2 waiting (1 reopened)")
+    press(program, mark_keys, "5 citations: 3 linked, 2 waiting (1 reopened)")
     for part in ["Citation 2 of 5", "· Shepherd Psalm → Psalms 23:1-6", "! verse 4 → Psalms 23:4"] {
       expect shown(program).contains(part)
     }

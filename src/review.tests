@@ -1,6 +1,6 @@
 import ./abbreviations
 import ./decisions
-import ./fixtures { DrawnMark, confirmed, mark_on, passage, review_of, summary, tangle }
+import ./fixtures { DrawnMark, confirmable_tangle, confirmed, marking, passage, review_of, summary }
 import ./restoring
 
 fn Review.change(edit self, at: Size, label: Str) { @decide(at, :confirm(:fixed(passage(label)))) }
@@ -116,7 +116,7 @@ table Wording | text: Str                    | group: Int {
 
 type Preparation = leave | choose(u8) | outside | dismiss | mark
 
-test "dismissing repeats takes just what the ticket says, and leaves nothing out of date" (
+test "dismissing repeats takes just the undecided ones, and leaves nothing out of date" (
   wordings: [Wording; 24],
   steps: List<(u8, Preparation)>,
 ) {
@@ -161,13 +161,9 @@ fn check_dismiss_alike(take queue: Review, wordings: [Wording], current: Size) {
   expect queue.entries == Review.resume(queue.work, expected).entries
 }
 
-fn Review.mark_as(edit self, wording: Str, reading: Str) {
-  _ = @mark(mark_on(@work.text, wording, reading))
-}
-
 test "a mark reopens the links that it changes, and they stay reopened once it's removed" {
   var queue = confirmed("John 1:1, the Shepherd Psalm, verse 4, and Gen. 1:1, the next verse")
-  queue.mark_as("Shepherd Psalm", "Ps. 23")
+  queue = marking(queue, "Shepherd Psalm", "Ps. 23")
   expect summary(queue) == "John 1:1; Psalms 23:1-6?; Psalms 23:4!; Genesis 1:1; Genesis 1:2"
   queue.remove_mark(1)
   expect summary(queue) == "John 1:1; John 1:4!; Genesis 1:1; Genesis 1:2"
@@ -182,7 +178,7 @@ test "a mark is ranked and followed as if its reading were written there" {
   )
   reading = each("Jo. 1:2", "Ps. 22:2", "verse 4", "ibid", "the next verse", "Sir. 24:3")
   var queue = review_of(text.replace("#", "those very words"))
-  queue.mark_as("those very words", reading)
+  queue = marking(queue, "those very words", reading)
   written = review_of(text.replace("#", reading))
   expect queue.entries == written.entries
   for at in 0..queue.entries.size { expect queue.candidates(at) == written.candidates(at) }
@@ -193,7 +189,10 @@ const aside =
 
 test "a link past an aside keeps to its citation, however many marks come before or between" {
   var queue = confirmed(aside)
-  for wording in "Take aa bb cc dd ee ff gg hh jj kk".words() { queue.mark_as(wording, "Ps. 23") }
+  for wording in "Take aa bb cc dd ee ff gg hh jj kk".words() {
+    queue = marking(queue, wording, "Ps. 23")
+  }
+
   expect summary(queue).ends_with("Genesis 1:1; John 1:4")
   queue.change(1, "Joel 1:1")
   expect summary(queue).ends_with("Genesis 1:1; Joel 1:4!")
@@ -201,9 +200,9 @@ test "a link past an aside keeps to its citation, however many marks come before
 
 test "such a link follows the mark that replaces its citation, and the nearest if that's removed" {
   var queue = confirmed(aside)
-  queue.mark_as("Take Jo", "John 1:2")
+  queue = marking(queue, "Take Jo", "John 1:2")
   expect summary(queue) == "John 1:2?; Genesis 1:1; John 1:4"
-  queue.mark_as("Take", "Joel 1:1")
+  queue = marking(queue, "Take", "Joel 1:1")
   expect summary(queue) == "Joel 1:1?; Joel 1:1?; Genesis 1:1; Joel 1:4!"
   expect queue.entries[3].basis == :earlier(0)
   queue.remove_mark(0)
@@ -213,8 +212,8 @@ test "such a link follows the mark that replaces its citation, and the nearest i
 test "marks in the sample leave its chains as they were" {
   var queue = review_of(fixtures.sample_commentary)
   for at in 0..10 { queue.decide(at, :confirm(queue.entries[at].basis)) }
-  queue.mark_as("The evangelist", "John 2:1")
-  queue.mark_as("our author", "Jude 21")
+  queue = marking(queue, "The evangelist", "John 2:1")
+  queue = marking(queue, "our author", "Jude 21")
   expect queue.entries.count(entry => entry.status is :confirmed) == 10
 
   queue.change(3, "Jonah 1:1")
@@ -265,13 +264,13 @@ fn check_carried(before: Review, after: Review, mark: Size?) {
   }
 }
 
-type Marking = mark(DrawnMark) | remove(u8) | choose(at: u8, choice: u8) | dismiss(u8) | outside(u8)
+type Edit = mark(DrawnMark) | remove(u8) | choose(at: u8, choice: u8) | dismiss(u8) | outside(u8)
 
 test "marking and removing reopen just the links that change, and leave no proposal out of date" (
   is_confirmed: Bool,
-  steps: List<Marking>,
+  steps: List<Edit>,
 ) {
-  text = tangle.replace("Sir.", "Job").replace(" Then", "\n\nThen").replace(" ibid.,", "\n\nibid.,")
+  text = confirmable_tangle.replace(" Then", "\n\nThen").replace(" ibid.,", "\n\nibid.,")
   var queue = if is_confirmed { confirmed(text) } else { review_of(text) }
   for step in steps {
     before = copy queue

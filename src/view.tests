@@ -1,4 +1,4 @@
-import ./fixtures { DrawnMark, confirmed, review_of, sermon, summary, tangle }
+import ./fixtures { DrawnMark, confirmable_tangle, confirmed, review_of, sermon, summary, tangle }
 
 const down = "\x1b[B"
 const page_up = "\x1b[5~"
@@ -170,7 +170,7 @@ test "Enter confirms the target that's on the screen, whatever came before" (
   is_confirmed: Bool,
   inputs: List<Input>,
 ) {
-  start = if is_confirmed { confirmed(tangle.replace("Sir.", "Job")) } else { review_of(tangle) }
+  start = if is_confirmed { confirmed(confirmable_tangle) } else { review_of(tangle) }
   var screen = Screen { desk: Desk.new(start) }, session = ui.Session.new((80, 24))
   _ = render(edit session, edit screen)
   for input in inputs.first_items(20) {

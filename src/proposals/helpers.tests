@@ -7,6 +7,7 @@ import ../fixtures { sample_library, sample_list, summary }
 import ../ranking
 import ../review { Review }
 
+// The sample, with a chapter that can be written "v." and an abbreviation that means only John.
 pub fn queue_of(text: Str) -> Review {
   var texts = sample_library()
   texts.add_texts("John 5:3\tIn these lay a great multitude of impotent folk.")
@@ -16,6 +17,7 @@ pub fn queue_of(text: Str) -> Review {
 
 pub fn proposed(text: Str) -> Text { summary(queue_of(text)).replace("?", "") }
 
+// The wording of each citation in the text.
 pub fn wordings(text: Str) -> Text {
   work = queue_of(text).work
   work.citations.map(found => text[found.span.start..found.span.end]).join("|")
@@ -91,17 +93,3 @@ pub const places = [
 pub const separators = ["; ", ", ", " and ", ", and ", "; and ", " & "]
 
 pub const verse_joiners = [", ", ",", " and ", ", and ", " & ", ",\n"]
-
-pub type Verse = Int where 1 <= it <= 5
-pub data Listed { joiner: u8, verse: Verse, extent: u8 }
-
-// As it's written, and without "f." or "ff.".
-pub fn Listed.spellings(self) -> (Text, Text) {
-  (one, two) = ("{@verse}", "{@verse}-{@verse + 1}")
-  match @extent % 4 {
-    0 => (one, one)
-    1 => (two, two)
-    2 => ("{one}f.", two)
-    else => ("{one}ff.", one)
-  }
-}

@@ -2,8 +2,8 @@
 import ../desk { Desk }
 import ../fixtures { summary }
 import ./helpers {
-  Listed, Style, after_typing, offers, places, proposed, queue_of, separators, verse_joiners,
-  wordings, written,
+  Style, after_typing, offers, places, proposed, queue_of, separators, verse_joiners, wordings,
+  written,
 }
 
 test "a list or a range keeps its second chapter" {
@@ -139,6 +139,29 @@ test "the first listed verse names the book, and the others follow it" {
   expect summary(editor.queue) == "Genesis 1:1; Psalms 23:1; Psalms 23:3; Psalms 23:5-6"
 }
 
+type Verse = Int where 1 <= it <= 5
+data Listed { joiner: u8, verse: Verse, extent: u8 }
+
+// As it's written, and without "f." or "ff.".
+fn Listed.spellings(self) -> (Text, Text) {
+  (one, two) = ("{@verse}", "{@verse}-{@verse + 1}")
+  match @extent % 4 {
+    0 => (one, one)
+    1 => (two, two)
+    2 => ("{one}f.", two)
+    else => ("{one}ff.", one)
+  }
+}
+
+fn write_verses(first: Listed, later: [Listed]) -> Text {
+  var list = first.spellings().0
+  for item in later {
+    list.add(verse_joiners[item.joiner % verse_joiners.size] + item.spellings().0)
+  }
+
+  list
+}
+
 // Each comes after John 2, and has the chapter that it means there.
 const shared_chapters: List<(Text, Text)> = [
   ("the same chapter", "John 2"),
@@ -159,22 +182,19 @@ test "any list of verses means the same before its chapter as after it" (
   lead: u8,
 ) {
   (wording, meant) = shared_chapters[chapter % shared_chapters.size]
-  var chapter_last = "vv. {first.spellings().0}", chapter_first = "{meant}:{first.spellings().1}"
-  var expected = chapter_last
-  for item in later {
-    (spelled, plain) = item.spellings()
-    chapter_last.add(verse_joiners[item.joiner % verse_joiners.size] + spelled)
-    chapter_first.add(", {plain}")
-    expected = "{expected.trim_suffix(".")}|{spelled}"
-  }
+  (list, items) = (write_verses(first, later), [first] + later)
+  chapter_first = "{meant}:{items.map(item => item.spellings().1).join(", ")}"
+
+  // An item's wording leaves out the period of its "f.", unless the chapter comes after that.
+  expected = "vv. {items.map(item => item.spellings().0).join("|")}".replace(".|", "|")
 
   leads = ["John 2:1-2 and", "John 2,", "John ii. 1f.;", "chapter 2 of John,", "v. 1f. of John 2,"]
-  text = "{leads[lead % leads.size]} {chapter_last} of {wording} and 3 more, ibid."
+  text = "{leads[lead % leads.size]} vv. {list} of {wording} and 3 more, ibid."
   expect (text, proposed(text)) == (text, proposed("John 2; {chapter_first}; ibid."))
   expect wordings(text).ends_with("|{expected} of {wording}|ibid")
 
   // The same again, with the very same spelling of the list in both orders.
-  reordered = "John 2; {meant}:{chapter_last.trim_prefix("vv. ")}; ibid."
+  reordered = "John 2; {meant}:{list}; ibid."
   expect (reordered, proposed(reordered)) == (reordered, proposed(text))
 }
 
@@ -216,11 +236,7 @@ test "any list of a chapter's verses means the same before its book as after it"
   later: List<Listed>,
   name: u8,
 ) {
-  var list = first.spellings().0
-  for item in later {
-    list.add(verse_joiners[item.joiner % verse_joiners.size] + item.spellings().0)
-  }
-
+  list = write_verses(first, later)
   book = ["John", "Jo.", "Joel", "1 John", "the First Epistle of John"][name % 5]
   for opening in chapter_openings {
     cited = opening.replace("#", list)
@@ -235,11 +251,7 @@ test "any verses of a book that has only chapter 1 are in that chapter" (
   later: List<Listed>,
   name: u8,
 ) {
-  var list = first.spellings().0
-  for item in later {
-    list.add(verse_joiners[item.joiner % verse_joiners.size] + item.spellings().0)
-  }
-
+  list = write_verses(first, later)
   book = ["Jude", "Jud.", "Joel", "1 John", "the First Epistle of John"][name % 5]
   for before in ["John 1:1 and", "John 1:1,", "John 1,", "John 1:1, ibid.,", "ch. 1 of John,"] {
     text = "{before} verses {list} of {book}; ibid."

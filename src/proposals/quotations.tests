@@ -1,5 +1,5 @@
 // Which citation a quotation counts for.
-import ./helpers { Verse, proposed }
+import ./helpers { proposed }
 
 test "a quotation between two citations goes to the first, if it's of that one's passage" {
   expect proposed(

@@ -1,5 +1,5 @@
 // What may stand between a chapter and its verse, and before them.
-import ./helpers { Verse, offers, proposed, wordings }
+import ./helpers { offers, proposed, wordings }
 
 test "spaced numbers are read as the first chapter and verse are" {
   expect proposed(each("See John 1: 3, 2: 1.", "See John 1 : 3 and 2 : 1.")) == "John 1:3; John 2:1"
