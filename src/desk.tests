@@ -4,6 +4,8 @@ import ./fixtures {
 }
 import ./library
 
+// Confirming, and moving on.
+
 test "confirming moves on to the next citation that's waiting" {
   var desk = Desk.new(review_of("Jo. 1:1, ibid., Gen. 1:1"))
   desk.go_to(1)
@@ -39,6 +41,15 @@ test "with no proposal, nothing is confirmed until the editor chooses" {
   desk.confirm()
   expect summary(desk.queue) == "John 1:1?; nothing?; John 1:1"
 }
+
+test "going to a line finds the first citation from there on" {
+  var desk = Desk.new(review_of("Jo. 1:1\n\nGen. 1:1\nibid."))
+  (line, at) = each((-1, 0), (2, 1), (3, 1), (99, 2))
+  desk.go_to_line(line)
+  expect desk.at == at
+}
+
+// Typed targets.
 
 test "a typed target has to be one passage of the texts" {
   var desk = Desk.new(review_of("Jo. 1:1"))
@@ -82,12 +93,7 @@ test "typing what a back reference comes to keeps it in its chain" {
   expect desk.queue.entries[1].basis is :previous
 }
 
-test "going to a line finds the first citation from there on" {
-  var desk = Desk.new(review_of("Jo. 1:1\n\nGen. 1:1\nibid."))
-  (line, at) = each((-1, 0), (2, 1), (3, 1), (99, 2))
-  desk.go_to_line(line)
-  expect desk.at == at
-}
+// Marks.
 
 test "a reading has to be one citation, and its mark becomes the current one" {
   text = "See Jo. 1:1, then the fourth verse, and the next verse."
@@ -129,6 +135,8 @@ test "the only citation can be removed, and brought back" {
   desk.undo()
   expect summary(desk.queue) == "Psalms 23:1-6"
 }
+
+// Dismissing repeats.
 
 test "running heads are dismissed together, and one undo takes it all back" {
   before = review_of(sermon)
@@ -223,6 +231,8 @@ test "a link that followed a repeat is reopened, even before the current citatio
   expect label_of(desk.queue.entries[3].link()) == "Psalms 23:4"
 }
 
+// Citations outside the texts.
+
 const misprint = "See Jo. 1:9 for this, and ibid. for that, and the next verse."
 
 fn all_outside(text: Str) -> Desk {
@@ -273,6 +283,8 @@ test "X, a mark and its removal bring back references in from outside the texts 
   expect summary(desk.queue) == "Genesis 1:1; Genesis 1:1!; dismissed; Genesis 1:1!"
   expect desk.notice == "Dismissed 1 citation. That reopened 1 link."
 }
+
+// Undo.
 
 type Act =
   | go_to(u8)

@@ -1,8 +1,10 @@
-// The sample library, for other modules' tests.
+// The sample library, and the helpers that several modules' tests share.
 import ./abbreviations { Abbreviations }
 import ./commentary { Commentary }
+import ./decisions { encode }
 import ./library { Library, Passage }
 import ./marks { Mark }
+import ./restoring { Stale, restore }
 import ./review { Review }
 import ./tokens { Span }
 
@@ -107,4 +109,18 @@ pub fn summary(queue: Review) -> Text {
       :dismissed => "dismissed"
     })
     .join("; ")
+}
+
+// A commentary with these citations, far enough apart not to be in each other's surroundings.
+pub fn prose(cited: [Str]) -> Text {
+  cited.map(citation => "And so we read {citation} as the author says.\n").join("")
+}
+
+pub fn restored(saved: Str, text: Str) -> (Review, List<Stale>) {
+  restore(Frozen.of(commentary_of(text)), saved)
+}
+
+// Confirms the first citations, and gives the summary of what comes back for the second.
+pub fn after_editing(before: [Str], after: [Str]) -> Text {
+  summary(restored(encode(confirmed(prose(before))), prose(after)).0)
 }

@@ -36,6 +36,37 @@ fn refusal(command: Str = arguments) -> Text {
   ended.stderr
 }
 
+fn start(command: Str = arguments) -> HostProcess {
+  program = start_command(command, has_terminal: true)
+  press(program, "", "citations")
+  program
+}
+
+fn sitting(keys: Str, command: Str = arguments) {
+  program = start(command)
+  program.type_text("{keys}q")
+  expect program.wait_for_exit(5s) == 0
+}
+
+// The passages in the file of links.
+fn linked() -> Text {
+  links = read_file("out/links.csv") else return "no file"
+  csv.rows(links, ',')[1..].map(row => row[4]).join("; ")
+}
+
+fn files_in_out() -> Map<Text, List<u8>> {
+  var found = Map<Text, List<u8>>()
+  scenarios.main_host().edit_disk(disk => {
+    for path, contents in disk.files {
+      if path.starts_with("out/") { found[path] = contents }
+    }
+  })
+
+  found
+}
+
+// Starting and quitting.
+
 test "q quits, and Ctrl-C isn't a success" with scenarios {
   (key, code) = each(("q", 0), ("\x03", 130))
   with_files(() => {
@@ -71,23 +102,7 @@ test "a wrong or missing option is named, and no folder is made" with scenarios 
   })
 }
 
-fn start(command: Str = arguments) -> HostProcess {
-  program = start_command(command, has_terminal: true)
-  press(program, "", "citations")
-  program
-}
-
-fn sitting(keys: Str, command: Str = arguments) {
-  program = start(command)
-  program.type_text("{keys}q")
-  expect program.wait_for_exit(5s) == 0
-}
-
-// The passages in the file of links.
-fn linked() -> Text {
-  links = read_file("out/links.csv") else return "no file"
-  csv.rows(links, ',')[1..].map(row => row[4]).join("; ")
-}
+// Deciding, in one sitting or several.
 
 test "correcting the sample's Jo. 1:3 reopens the three citations that follow it" with scenarios {
   with_files(() => {
@@ -125,18 +140,6 @@ test "several files of texts are one library, with its books in the order they w
   })
 }
 
-test "results that are edited or deleted by hand are made again" with scenarios {
-  with_files(() => {
-    write_file("in/prose", "See John 1:1 and Gen. 1:1.")
-    sitting("\r\r")
-    before = files_in_out()
-    write_file("out/links.csv", "{read_file("out/links.csv") else panic("it was saved")}Mine\n")
-    remove_file("out/index.txt")
-    sitting("")
-    expect files_in_out() == before and linked() == "John 1:1; Genesis 1:1"
-  })
-}
-
 test "a correction in a later sitting revises the results, and the inputs never change"
     with scenarios {
   with_files(() => {
@@ -167,6 +170,57 @@ test "a correction brings back what an earlier sitting set outside the texts" wi
     }
   })
 }
+
+test "what X dismissed is saved as ordinary dismissals, and its wording isn't" with scenarios {
+  with_files(() => {
+    write_file("in/prose", sermon)
+    sitting("g5\rX")
+    write_file("in/prose", "{sermon}\nPsalm 23\n")
+
+    program = start()
+    press(program, "g13\r", "Citation 8 of 8")
+    for part in ["0 linked, 5 waiting", "× PSALM 23", "× Psalm 23", "× Psalm  23", "· Psalm 23 →"] {
+      expect shown(program).contains(part)
+    }
+
+    press(program, "g5\rr", "0 linked, 6 waiting")
+    expect shown(program).contains("× PSALM 23") and shown(program).contains("× Psalm  23")
+    expect not shown(program).contains("× Psalm 23")
+  })
+}
+
+test "a marked back reference stays in its chain in a later sitting" with scenarios {
+  with_files(() => {
+    write_file("in/prose", "See Jo. 1:1, then the fourth verse, and the next verse.")
+    sitting("m/the fourth verse\r\rverse 4\r\r\r\r")
+    expect linked() == "John 1:1; John 1:4; John 1:5"
+    sitting("2\r")
+    expect linked() == "Joel 1:1"
+    sitting("\r\r")
+    expect linked() == "Joel 1:1; Joel 1:4; Joel 1:5"
+  })
+}
+
+test "a commentary with no citations opens for reading, and its marks are saved" with scenarios {
+  sentence = "As it is written in the Shepherd Psalm and so we all believe."
+  (david, prayer) = ("{sentence} Thus far David.", "{sentence} Let us pray.")
+  with_files(() => {
+    write_file("in/prose", "{david}\n\n{prayer}")
+    sitting("")
+    sitting("/shepherd psalm\r/\r\rPs. 23\r")
+
+    write_file("in/prose", david)
+    expect refusal().contains("once on line 3: the commentary has changed around this mark")
+
+    write_file("in/prose", "{prayer}\n\n{david}")
+    program = start_command(arguments, has_terminal: true)
+    for part in ["1 citation: 0 linked", "Commentary, line 1", "· Shepherd Psalm → Psalms 23:1-6"] {
+      press(program, "", part)
+    }
+  })
+}
+
+// Saving, and what may be in the output folder.
 
 test "work is saved at a hangup, and within moments anyway" with scenarios {
   is_killed = each(false, true)
@@ -209,12 +263,76 @@ test "an input may not be in the output folder" with scenarios {
   })
 }
 
+test "results that are edited or deleted by hand are made again" with scenarios {
+  with_files(() => {
+    write_file("in/prose", "See John 1:1 and Gen. 1:1.")
+    sitting("\r\r")
+    before = files_in_out()
+    write_file("out/links.csv", "{read_file("out/links.csv") else panic("it was saved")}Mine\n")
+    remove_file("out/index.txt")
+    sitting("")
+    expect files_in_out() == before and linked() == "John 1:1; Genesis 1:1"
+  })
+}
+
 test "damaged decisions are left alone" with scenarios {
   with_files(() => {
     write_file("out/decisions.json", "[")
     expect refusal().contains("is damaged") and read_file("out/decisions.json") == "["
   })
 }
+
+test "results whose decisions are gone are left alone" with scenarios {
+  option = each("", " --drop-stale")
+  with_files(() => {
+    write_file("in/prose", sample_commentary)
+    sitting("\r".repeat(10))
+    results = (read_file("out/links.csv"), read_file("out/index.txt"))
+    expect linked().split(';').count() == 10
+    remove_file("out/decisions.json")
+
+    message = refusal("{arguments}{option}")
+    expect (read_file("out/links.csv"), read_file("out/index.txt")) == results
+    expect read_file("out/decisions.json") is none
+    expect message.contains("links.csv") and message.contains("Move it, or choose another folder")
+  })
+}
+
+test "a file of the editor's own stops the start only if it would be replaced" with scenarios {
+  with_files(() => {
+    write_file("out/notes.txt", "Mine")
+    write_file("other/index.txt", "Mine")
+    sitting("\r")
+    message = refusal(arguments.replace("--out out", "--out other"))
+    expect read_file("out/notes.txt") == "Mine" and read_file("other/index.txt") == "Mine"
+    expect message.contains("index.txt")
+  })
+}
+
+// The names come from a real run, so that a result that's added later is covered too.
+test "with no saved decisions, a run changes no file that's already there" with scenarios {
+  option = each("", " --drop-stale")
+  with_files(() => {
+    sitting("\r")
+    remove_file("out/decisions.json")
+    results = files_in_out().keys()
+    var kept = Map<Text, List<u8>>()
+    for path in results {
+      remove_file(path)
+      contents: Str? = each(none, "", "Mine")
+      if contents is some(text) { kept[path] = copy text.bytes }
+    }
+
+    for path, contents in kept { write_file(path, contents) }
+    if kept.is_empty() { return sitting("") }
+
+    message = refusal("{arguments}{option}")
+    expect files_in_out() == kept
+    expect kept.any((path, _) => message.contains(path))
+  })
+}
+
+// Editing the inputs between sittings.
 
 test "stale decisions are dropped only on request" with scenarios {
   with_files(() => {
@@ -295,67 +413,6 @@ test "a deleted twin's link isn't published for the one that's left" with scenar
   })
 }
 
-test "results whose decisions are gone are left alone" with scenarios {
-  option = each("", " --drop-stale")
-  with_files(() => {
-    write_file("in/prose", sample_commentary)
-    sitting("\r".repeat(10))
-    results = (read_file("out/links.csv"), read_file("out/index.txt"))
-    expect linked().split(';').count() == 10
-    remove_file("out/decisions.json")
-
-    message = refusal("{arguments}{option}")
-    expect (read_file("out/links.csv"), read_file("out/index.txt")) == results
-    expect read_file("out/decisions.json") is none
-    expect message.contains("links.csv") and message.contains("Move it, or choose another folder")
-  })
-}
-
-test "a file of the editor's own stops the start only if it would be replaced" with scenarios {
-  with_files(() => {
-    write_file("out/notes.txt", "Mine")
-    write_file("other/index.txt", "Mine")
-    sitting("\r")
-    message = refusal(arguments.replace("--out out", "--out other"))
-    expect read_file("out/notes.txt") == "Mine" and read_file("other/index.txt") == "Mine"
-    expect message.contains("index.txt")
-  })
-}
-
-// The names come from a real run, so that a result that's added later is covered too.
-test "with no saved decisions, a run changes no file that's already there" with scenarios {
-  option = each("", " --drop-stale")
-  with_files(() => {
-    sitting("\r")
-    remove_file("out/decisions.json")
-    results = files_in_out().keys()
-    var kept = Map<Text, List<u8>>()
-    for path in results {
-      remove_file(path)
-      contents: Str? = each(none, "", "Mine")
-      if contents is some(text) { kept[path] = copy text.bytes }
-    }
-
-    for path, contents in kept { write_file(path, contents) }
-    if kept.is_empty() { return sitting("") }
-
-    message = refusal("{arguments}{option}")
-    expect files_in_out() == kept
-    expect kept.any((path, _) => message.contains(path))
-  })
-}
-
-fn files_in_out() -> Map<Text, List<u8>> {
-  var found = Map<Text, List<u8>>()
-  scenarios.main_host().edit_disk(disk => {
-    for path, contents in disk.files {
-      if path.starts_with("out/") { found[path] = contents }
-    }
-  })
-
-  found
-}
-
 test "a marked citation is linked by its own words, until those around it change" with scenarios {
   text = "For all of this see John 1:1. David sings so in the Shepherd Psalm, and in verse 4 he is "
     + "unafraid. See Gen. 1:1 and the next verse."
@@ -386,54 +443,5 @@ test "a marked citation is linked by its own words, until those around it change
     expect refusal().contains("once on line 3: the commentary has changed around this mark")
     press(start_command("{arguments} --drop-stale", has_terminal: true), "", "! verse 4 → John 1:4")
     expect linked() == "John 1:1; Genesis 1:1; Genesis 1:2"
-  })
-}
-
-test "a marked back reference stays in its chain in a later sitting" with scenarios {
-  with_files(() => {
-    write_file("in/prose", "See Jo. 1:1, then the fourth verse, and the next verse.")
-    sitting("m/the fourth verse\r\rverse 4\r\r\r\r")
-    expect linked() == "John 1:1; John 1:4; John 1:5"
-    sitting("2\r")
-    expect linked() == "Joel 1:1"
-    sitting("\r\r")
-    expect linked() == "Joel 1:1; Joel 1:4; Joel 1:5"
-  })
-}
-
-test "a commentary with no citations opens for reading, and its marks are saved" with scenarios {
-  sentence = "As it is written in the Shepherd Psalm and so we all believe."
-  (david, prayer) = ("{sentence} Thus far David.", "{sentence} Let us pray.")
-  with_files(() => {
-    write_file("in/prose", "{david}\n\n{prayer}")
-    sitting("")
-    sitting("/shepherd psalm\r/\r\rPs. 23\r")
-
-    write_file("in/prose", david)
-    expect refusal().contains("once on line 3: the commentary has changed around this mark")
-
-    write_file("in/prose", "{prayer}\n\n{david}")
-    program = start_command(arguments, has_terminal: true)
-    for part in ["1 citation: 0 linked", "Commentary, line 1", "· Shepherd Psalm → Psalms 23:1-6"] {
-      press(program, "", part)
-    }
-  })
-}
-
-test "what X dismissed is saved as ordinary dismissals, and its wording isn't" with scenarios {
-  with_files(() => {
-    write_file("in/prose", sermon)
-    sitting("g5\rX")
-    write_file("in/prose", "{sermon}\nPsalm 23\n")
-
-    program = start()
-    press(program, "g13\r", "Citation 8 of 8")
-    for part in ["0 linked, 5 waiting", "× PSALM 23", "× Psalm 23", "× Psalm  23", "· Psalm 23 →"] {
-      expect shown(program).contains(part)
-    }
-
-    press(program, "g5\rr", "0 linked, 6 waiting")
-    expect shown(program).contains("× PSALM 23") and shown(program).contains("× Psalm  23")
-    expect not shown(program).contains("× Psalm 23")
   })
 }

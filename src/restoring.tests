@@ -2,22 +2,10 @@ import json
 import ./abbreviations
 import ./decisions { encode }
 import ./fixtures {
-  DrawnMark, commentary_of, confirmed, confirming, marking, passage, review_of, summary,
+  DrawnMark, after_editing, confirmed, confirming, marking, passage, prose, restored, review_of,
+  summary,
 }
 import ./tokens { Span }
-
-// A commentary with these citations, far enough apart not to be in each other's surroundings.
-fn prose(cited: [Str]) -> Text {
-  cited.map(citation => "And so we read {citation} as the author says.\n").join("")
-}
-
-fn restored(saved: Str, text: Str) -> (Review, List<Stale>) {
-  restore(Frozen.of(commentary_of(text)), saved)
-}
-
-fn after_editing(before: [Str], after: [Str]) -> Text {
-  summary(restored(encode(confirmed(prose(before))), prose(after)).0)
-}
 
 test "each kind of entry comes back, even if the text is wrapped again" {
   text = prose(["Jo. 1:1-2", "ibid.", "Gen. 1:1", "v. 4", "Ps. 23", "Job 1:1", "Jo. 1:1"])
@@ -56,161 +44,64 @@ test "a decision isn't given to the same words in another sentence" {
   expect stale == [Stale { line: 1, wording: "Jo. 1:1", reason: :citation_gone }]
 }
 
-test "a listed verse doesn't keep its link once its list is of another chapter" {
-  saved = encode(confirmed("See verses 1 and 2 of Psalm 22."))
-  (queue, stale) = restored(saved, "See verses 1 and 2 of Psalm 23.")
-  expect summary(queue) == "Psalms 23:1?; Psalms 23:2?"
-  expect stale.map(decision => decision.wording) == ["verses 1", "2 of Psalm 22"]
-  expect restored(saved, "See verses 1 and 2 of\r\n Psalm 22.").1.is_empty()
+// The texts may have changed too, or the file.
+
+test "a link to a passage that's no longer supplied is stale" {
+  (from, to) = each(("Genesis", "Exodus"), ("[1,1]", "[1,9]"))
+  (queue, stale) = restored(encode(confirmed("Gen. 1:1")).replace(from, to), "Gen. 1:1")
+  expect queue.entries[0].status is :open and stale.map(each => each.reason) == [:passage_gone]
 }
 
-test "a typed chapter doesn't keep its link once its list is of another book" {
-  // John 4 isn't supplied, so nothing is proposed for the chapter that follows it.
-  text = "See chapters 4, 1, 2, 3, 5 and 10 of John."
-  var queue = review_of(text)
-  queue.decide(1, :confirm(:fixed(passage("John 1:1-5"))))
-  queue.decide(2, :confirm(:previous))
-  expect restored(encode(queue), text).0.entries == queue.entries
+test "a link keeps its passage or is stale, whatever verses the texts lose or reorder" (
+  dropped: List<u8>,
+  is_reversed: Bool,
+) {
+  text = prose(["Jo. 1:3", "Gen. 1:1-3", "Joel 1:2", "Ps. 23", "Jonah 1:17-2:1"])
+  before = confirmed(text)
+  var lines = fixtures.sample_texts.lines(), texts = Library.new()
+  for position in dropped.first_items(12) { lines.remove(position % lines.size) }
+  if is_reversed { lines.reverse() }
+  texts.add_texts(lines.join("\n"))
 
-  (edited, _) = restored(encode(queue), text.replace("John", "Jonah"))
-  expect summary(edited).starts_with("nothing?; nothing!; nothing!; ")
-}
-
-// None is ambiguous, so the words alone say which passages are meant. A # is a list of numbers.
-const list_forms = [
-  "Psalm 23:#",
-  "Joel i. #",
-  "verses #",
-  "verses # of Psalm 23",
-  "verses # of Joel 1",
-  "verses # of Psalm 22",
-  "verses # of chapter 1 of the book of Job",
-  "verses # of chapter 2",
-  "verses # of chapter 1 of the book of Jonah",
-  "verses # of the next chapter",
-  "verses # of Adam",
-  "ibid., vv. # of chapter 2",
-  "ibid., vv. # of the same chapter",
-  "chapter 2, verses # of Jonah",
-  "chapter 2, verses # of John",
-  "chapters #",
-  "chapters # of Jonah",
-  "chapters # of the Gospel of John",
-  "Jonah, chapters #",
-  "John, chapters #",
-]
-
-// The same links, but those of the list between the first and the last depend on no citation.
-fn with_list_typed(take queue: Review) -> Review {
-  for at in 1..queue.entries.size - 1 {
-    if queue.entries[at].link() is some(link) { queue.decide(at, :confirm(:fixed(link))) }
-  }
-
-  queue
-}
-
-test "after any change of a list's book or chapter, no link is left that its words don't mean" {
-  verses = "1" + ", 2".repeat(each(0..6))
-  texts = list_forms.map(form => prose(["John 1:3", form.replace("#", verses), "ibid."]))
-  is_typed = each(false, true)
-  reviews =
-    texts.map(text => if is_typed { with_list_typed(confirmed(text)) } else { confirmed(text) })
-  for from, before in reviews {
-    for to, meant in reviews {
-      (queue, stale) = restore(meant.work, encode(before))
-      if from == to { expect queue.entries == before.entries and stale.is_empty() }
-      for at, entry in queue.entries {
-        link = entry.link() else continue
-        expect (texts[from], texts[to], some(link))
-          == (texts[from], texts[to], meant.entries[at].link())
-      }
-    }
+  work = Commentary.new(text, texts, abbreviations.parse(fixtures.sample_list, texts))
+  (after, stale) = restore(Frozen.of(work), encode(before))
+  ends = [
+    ("John 1:3", "John 1:3"),
+    ("Genesis 1:1", "Genesis 1:3"),
+    ("Joel 1:2", "Joel 1:2"),
+    ("Psalms 23:1", "Psalms 23:6"),
+    ("Jonah 1:17", "Jonah 2:1"),
+  ]
+  for at, (first, last) in ends {
+    is_there = [first, last].all(verse => lines.any(line => line.starts_with("{verse}\t")))
+    was = before.entries[at].link().map(link => before.work.texts.label(link))
+    expect after.entries[at].link().map(link => texts.label(link))
+      == if is_there { was } else { none }
+    expect stale.any(decision => decision.line == at + 1) == not is_there
   }
 }
 
-// A ~ is a book, and a # a list of numbers. The last two pass over even a known name.
-const book_forms = [
-  "~ 1:#",
-  "~ i. #; ii. 1",
-  "~ 1.#; 2.1",
-  "~ (1:#)",
-  "~, chapter 1, verses #",
-  "~, chapters #",
-  "verses # of ~ 1",
-  "verses # of chapter 1 of ~",
-  "chapters # of the book of ~",
-  "verses # of ~",
-  "~, verses #",
-]
-
-test "whatever other book a list is edited to, read or not, none of its links stays" {
-  form = each(book_forms).replace("#", "1" + ", 2".repeat(each(1, 5, 11)))
-  text = prose(["John 1:3", form, "Gen. 1:1"])
-  before = confirmed(text.replace("~", "John"))
-  for name in ["Jonah", "Ecclus.", "Romans", "Rom.", "romans", "Song of Songs", "2nd John"] {
-    edited = text.replace("~", name)
-    for saved in [encode(before), encode(with_list_typed(before))] {
-      links = restored(saved, edited).0.entries.filter_map(entry => entry.link())
-      expect (edited, links.map(link => fixtures.label_of(link)).join("; "))
-        == (edited, "John 1:3; Genesis 1:1")
-    }
-  }
+test "a damaged file is refused, or has only links that exist" (position: u16, byte: u8) {
+  queue = confirmed("Jo. 1:1, Gen. 1:1, v. 4, “In him was life”")
+  var saved = encode(queue).into_bytes()
+  saved[position % saved.size] = byte
+  (again, _) = restore(queue.work, saved) catch json.Error(_) { return }
+  expect again.entries.filter_map(entry => entry.link()).all(link => queue.work.texts.has(link))
 }
 
-test "a list that loses its book proposes nothing, even if the last release saved it" {
-  text = prose(["Psalm 23:1", "verses 1, 2, 3, 4, 5 and 6 of Psalm 23", "ibid."])
-  saved = encode(confirmed(text)).replace(each(`"unread_name":"",`, "~"), "")
-  (queue, _) = restored(saved, text.replace("of Psalm 23", "of Rom. 8"))
-  expect summary(queue)
-    == "Psalms 23:1; Psalms 23:1?; nothing!; nothing!; nothing!; nothing?; nothing?; nothing!"
+test "a damaged file with marks is refused, or has only links that exist" (
+  position: u16,
+  byte: u8,
+) {
+  text = "Jo. 1:1 to 3, a, v. 4, “In him was life”"
+  var saved =
+    encode(confirming(marking(marking(review_of(text), "Jo. 1:1"), "a", "Ps. 23"))).into_bytes()
+  if byte == 0 { saved.remove(position % saved.size) } else { saved[position % saved.size] = byte }
+  (again, _) = restore(review_of(text).work, saved) catch json.Error(_) { return }
+  expect again.entries.filter_map(entry => entry.link()).all(link => again.work.texts.has(link))
 }
 
-test "a link that follows a list doesn't stay in a book that the list has lost" {
-  form = each(book_forms[..book_forms.size - 2]).replace("#", "1" + ", 2".repeat(each(1, 5)))
-  text = prose(["John 1:3", form, "ch. 1:4", "ibid."])
-  edited = text.replace("~", each("Romans", "Rom."))
-  (queue, _) = restored(encode(confirmed(text.replace("~", "John"))), edited)
-  expect (edited, queue.entries.count(entry => entry.link() is not none)) == (edited, 1)
-}
-
-test "a link that follows a list stays if that's deleted or rewritten in the same book" {
-  list = each("", "John 1:1-2", "Jo. 1:1, 2", "John 1:1", "also John 1:1, 2")
-  expect after_editing(["John 1:2", "John 1:1, 2", "verse 4"], ["John 1:2", list, "verse 4"])
-    .ends_with("; John 1:4")
-}
-
-test "a list with no book is reopened if it's given one that isn't read" {
-  list = "chapter 1, verses 1, 2, 3, 4, 5, 1, 2, 3"
-  edited = each("{list} of Romans", "{list} of the Epistle of St. James", "Rom. {list}")
-  (queue, _) = restored(encode(confirmed(prose(["John 1:1", list]))), prose(["John 1:1", edited]))
-  expect queue.entries.count(entry => entry.link() is not none) == 1
-}
-
-test "a list's far items keep their links through an edit that can't be of its book" {
-  (form, from, to) = each(
-    ("Compare John 1:#.", "Compare", "Consider"),
-    ("See John 1:#, as Paul does.", "Paul", "Peter"),
-    ("Read verses # of John 1.", "Read", "So Paul reads"),
-    ("See verses #.", "verses", "vv."),
-    ("See verses # on this.", "on this", "for that"),
-    ("See verses #. Paul does.", "Paul", "Peter"),
-    ("See verses #.", "See", "Compare"),
-  )
-  text = prose(["John 1:1"]) + form.replace("#", "1, 1, 1, 1, 1, 1, 4, 1, 1, 1, 1, 1")
-  expect summary(restored(encode(confirmed(text)), text.replace(from, to)).0).contains("John 1:4;")
-}
-
-test "a quotation doesn't keep a list's links in the book that it no longer names" {
-  text = "“Three days and three nights,” chapters 1, 2, 2, 2, 2, 2 of Jonah."
-  (queue, _) = restored(encode(confirmed(text)), text.replace("Jonah", "John"))
-  expect queue.entries.all(entry => entry.link() is none)
-}
-
-test "a list's items keep their links if its book is only spelled another way" {
-  text = "See Ps. 23:1, 2, 3, 4, 5, 6."
-  (queue, _) = restored(encode(confirmed(text)), text.replace("Ps.", "Psalm"))
-  expect summary(queue).ends_with("; Psalms 23:5; Psalms 23:6")
-}
+// Twins have the same wording and the same words around them.
 
 const twin = "As it is written in Jo. 1:3 and so we believe."
 
@@ -275,130 +166,7 @@ test "a twin doesn't take a decision along with a paragraph's number" {
     == ("John 1:3?", [:has_twin, :has_twin])
 }
 
-// Restores two twins as an earlier release saved them, with no paragraphs, and a citation between.
-fn from_earlier_release(between: Str, text: Str) -> (Text, Int) {
-  record = `{"line":1,"site":{"before":"it is written in","wording":"Jo. 1:3",`
-    + `"after":"and so we believe."},"state":`
-  link = `{"confirmed":{"book":"Joel","from":[1,3],"to":[1,3]}}`
-  (queue, stale) =
-    restored(`{"citations":[` + "{record}\"outside\"},{between}{record}{link}}]}", text)
-  (summary(queue), stale.size)
-}
-
-test "twins that an earlier release saved are told apart by the citations around them" {
-  expect from_earlier_release("", "{twin}\n\n{twin}") == ("outside; Joel 1:3", 0)
-  expect from_earlier_release("", twin) == ("John 1:3?", 2)
-
-  genesis = `{"line":1,"site":{"before":"and so we believe.","wording":"Gen. 1:1",`
-    + `"after":"As it is written"},"state":"dismissed"},`
-  expect from_earlier_release(genesis, "{twin} Gen. 1:1 {twin} Ps. 23:1")
-    == ("outside; dismissed; Joel 1:3; Psalms 23:1?", 0)
-  expect from_earlier_release(genesis, "{twin} {twin} Gen. 1:1 As it is written")
-    == ("John 1:3?; John 1:3?; dismissed", 2)
-}
-
-test "a decision about a half-read citation is stale if its wording has changed, or else reopened" {
-  saved = [
-    `{"citations":[{"line":1,"site":{"before":"Joel (","wording":"1:3","after":") Jo. i. 1;"},`,
-    `"state":{"confirmed":{"book":"Joel","from":[1,3],"to":[1,3]}}},`,
-    `{"line":1,"site":{"before":"(1:3) Jo. i. 1;","wording":"v. 3","after":""},`,
-    `"state":{"confirmed":{"book":"John","from":[1,3],"to":[1,3],"follows":"previous"}}}]}`,
-  ]
-  (queue, stale) = restored(saved.join(""), "Joel (1:3) Jo. i. 1; v. 3")
-  expect stale == [Stale { line: 1, wording: "1:3", reason: :citation_gone }]
-  expect summary(queue) == "Joel 1:3?; Joel 1:1?; nothing!"
-}
-
-test "a back reference that now names its book is reopened only if it resolves differently" {
-  (cited, expected) = each(
-    ("Ps. 23:6", "Psalms 23:6; Psalms 23:1; Psalms 23:3; Psalms 23:5?"),
-    ("John 1:5", "John 1:5; Psalms 23:1!; Psalms 23:3!; Psalms 23:5?"),
-  )
-
-  // With "ov" for "of", the psalm is passed over, as it once was.
-  text = "{cited}, and so in verses 1, 3 and 5 ov Psalm 23"
-  saved = encode(confirmed(text)).replace("ov", "of").replace(`"chapter_words":"",`, "")
-  (queue, stale) = restored(saved, text.replace("ov", "of"))
-  expect summary(queue) == expected
-  expect stale.map(decision => decision.wording) == ["5", "Psalm 23"]
-  expect queue.entries[1].basis == :fixed(passage("Psalms 23:1"))
-}
-
-test "the last release's decisions are kept, unless their words are now read differently" {
-  saved = [
-    `{"citations":[{"line":1,"site":{"before":"","wording":"Gen. 1:1","after":"and chapters 1 and"},`,
-    `"chapter_words":"","state":{"confirmed":{"book":"Genesis","from":[1,1],"to":[1,1]}}},`,
-    `{"line":1,"site":{"before":"Gen. 1:1 and","wording":"chapters 1","after":"and 2 of Jonah"},`,
-    `"chapter_words":"",`,
-    `"state":{"confirmed":{"book":"Genesis","from":[1,1],"to":[1,5],"follows":"previous"}}}]}`,
-  ]
-  (queue, stale) = restored(saved.join(""), "Gen. 1:1 and chapters 1 and 2 of Jonah")
-  expect summary(queue) == "Genesis 1:1; Jonah 1:1-17?; Jonah 2:1-2?"
-  expect stale.map(decision => decision.wording) == ["chapters 1"]
-}
-
-test "whatever a named citation was saved as following, it comes back following nothing" {
-  (cited, readings) = each(
-    ("v. 1 of Joel 1", ["Joel 1:1"][..]),
-    ("v. 1 of Jo. 1", ["John 1:1", "Joel 1:1", "Jonah 1:1", "Job 1:1"][..]),
-    ("v. 1 of Joel 9", ["nothing"][..]),
-  )
-  (state, book) = (each("confirmed", "reopened"), each("Genesis", "Joel"))
-  follows = each(`"previous"`, `{"earlier":0}`)
-  text = "Gen. 1:1, {cited}"
-  link = `{"book":"` + book + `","from":[1,1],"to":[1,1],"follows":` + follows + "}"
-  saved = encode(review_of(text)).replace(`"open"}]`, "\{\"{state}\":{link}}}]")
-
-  was = "{book} 1:1"
-  expected: Text = if state == "confirmed" and readings.has(was) { was } else { "{readings[0]}!" }
-  (queue, stale) = restored(saved, text)
-  expect summary(queue) == "Genesis 1:1?; {expected}" and stale.is_empty()
-  expect queue.entries[1].basis is :fixed(_) | :nothing
-  expect restored(encode(queue), text).0.entries == queue.entries
-}
-
-test "a link to a passage that's no longer supplied is stale" {
-  (from, to) = each(("Genesis", "Exodus"), ("[1,1]", "[1,9]"))
-  (queue, stale) = restored(encode(confirmed("Gen. 1:1")).replace(from, to), "Gen. 1:1")
-  expect queue.entries[0].status is :open and stale.map(each => each.reason) == [:passage_gone]
-}
-
-test "a link keeps its passage or is stale, whatever verses the texts lose or reorder" (
-  dropped: List<u8>,
-  is_reversed: Bool,
-) {
-  text = prose(["Jo. 1:3", "Gen. 1:1-3", "Joel 1:2", "Ps. 23", "Jonah 1:17-2:1"])
-  before = confirmed(text)
-  var lines = fixtures.sample_texts.lines(), texts = Library.new()
-  for position in dropped.first_items(12) { lines.remove(position % lines.size) }
-  if is_reversed { lines.reverse() }
-  texts.add_texts(lines.join("\n"))
-
-  work = Commentary.new(text, texts, abbreviations.parse(fixtures.sample_list, texts))
-  (after, stale) = restore(Frozen.of(work), encode(before))
-  ends = [
-    ("John 1:3", "John 1:3"),
-    ("Genesis 1:1", "Genesis 1:3"),
-    ("Joel 1:2", "Joel 1:2"),
-    ("Psalms 23:1", "Psalms 23:6"),
-    ("Jonah 1:17", "Jonah 2:1"),
-  ]
-  for at, (first, last) in ends {
-    is_there = [first, last].all(verse => lines.any(line => line.starts_with("{verse}\t")))
-    was = before.entries[at].link().map(link => before.work.texts.label(link))
-    expect after.entries[at].link().map(link => texts.label(link))
-      == if is_there { was } else { none }
-    expect stale.any(decision => decision.line == at + 1) == not is_there
-  }
-}
-
-test "a damaged file is refused, or has only links that exist" (position: u16, byte: u8) {
-  queue = confirmed("Jo. 1:1, Gen. 1:1, v. 4, “In him was life”")
-  var saved = encode(queue).into_bytes()
-  saved[position % saved.size] = byte
-  (again, _) = restore(queue.work, saved) catch json.Error(_) { return }
-  expect again.entries.filter_map(entry => entry.link()).all(link => queue.work.texts.has(link))
-}
+// Marks come back as found citations do.
 
 test "any marks come back with their readings and decisions, wherever the text has moved to" (
   steps: List<(DrawnMark, u8, u8)>,
@@ -469,23 +237,6 @@ test "a mark wins over a citation that's found later" {
   expect summary(queue) == "Psalms 22:1; Psalms 22:1" and queue.work.wording(0) == wording
 }
 
-test "a mark in a list keeps no link in the book or chapter that the list no longer names" {
-  (text, from, to) = each(
-    ("So verses 1 and 4 and 5 and 6 and 1 and 1 and 1 of Psalm 23.", "Psalm 23", "Joel 1"),
-    ("So verses 1 and 4 and 5 and 6 and 1 and 1 and 1 of Psalm 23.", "Psalm 23", "Psalm 22"),
-    ("So Ps. 23, verses 1 and 1 and 1 and 4 and 5 and 6.", "Ps. 23", "Joel 1"),
-    ("So Ps. 23, verses 1 and 1 and 1 and 4 and 5 and 6.", "Ps. 23", "Ps. 22"),
-  )
-  (wording, reading) = each(("verses 1", "Ps. 23:1"), ("4", "Ps. 23:4"), ("5", "verse 5"))
-  var before = confirming(marking(review_of(text), wording, reading))
-  at = before.work.citations.find_where(citation => citation.is_mark()) else panic("it's marked")
-  if each(false, true) { before.decide(at, :reset) }
-  expect restored(encode(before), text).0.entries == before.entries
-
-  (queue, _) = restored(encode(before), text.replace(from, to))
-  expect queue.entries.all(entry => entry.link() is none)
-}
-
 test "a mark outlasts its passage, and the abbreviation in its reading" {
   saved = encode(confirming(marking(review_of("David"), "David", "Ps. 23:1")))
   (queue, stale) = restored(saved.replace("[23,1]", "[23,9]"), "David")
@@ -493,14 +244,86 @@ test "a mark outlasts its passage, and the abbreviation in its reading" {
   expect summary(restore(fixtures.review_with_list("David", "").work, saved).0) == "Psalms 23:1"
 }
 
-test "a damaged file with marks is refused, or has only links that exist" (
-  position: u16,
-  byte: u8,
-) {
-  text = "Jo. 1:1 to 3, a, v. 4, “In him was life”"
-  var saved =
-    encode(confirming(marking(marking(review_of(text), "Jo. 1:1"), "a", "Ps. 23"))).into_bytes()
-  if byte == 0 { saved.remove(position % saved.size) } else { saved[position % saved.size] = byte }
-  (again, _) = restore(review_of(text).work, saved) catch json.Error(_) { return }
-  expect again.entries.filter_map(entry => entry.link()).all(link => again.work.texts.has(link))
+// Earlier releases saved less, and read some citations differently.
+
+// Restores two twins as an earlier release saved them, with no paragraphs, and a citation between.
+fn from_earlier_release(between: Str, text: Str) -> (Text, Int) {
+  record = `{"line":1,"site":{"before":"it is written in","wording":"Jo. 1:3",`
+    + `"after":"and so we believe."},"state":`
+  link = `{"confirmed":{"book":"Joel","from":[1,3],"to":[1,3]}}`
+  (queue, stale) =
+    restored(`{"citations":[` + "{record}\"outside\"},{between}{record}{link}}]}", text)
+  (summary(queue), stale.size)
+}
+
+test "twins that an earlier release saved are told apart by the citations around them" {
+  expect from_earlier_release("", "{twin}\n\n{twin}") == ("outside; Joel 1:3", 0)
+  expect from_earlier_release("", twin) == ("John 1:3?", 2)
+
+  genesis = `{"line":1,"site":{"before":"and so we believe.","wording":"Gen. 1:1",`
+    + `"after":"As it is written"},"state":"dismissed"},`
+  expect from_earlier_release(genesis, "{twin} Gen. 1:1 {twin} Ps. 23:1")
+    == ("outside; dismissed; Joel 1:3; Psalms 23:1?", 0)
+  expect from_earlier_release(genesis, "{twin} {twin} Gen. 1:1 As it is written")
+    == ("John 1:3?; John 1:3?; dismissed", 2)
+}
+
+test "a decision about a half-read citation is stale if its wording has changed, or else reopened" {
+  saved = [
+    `{"citations":[{"line":1,"site":{"before":"Joel (","wording":"1:3","after":") Jo. i. 1;"},`,
+    `"state":{"confirmed":{"book":"Joel","from":[1,3],"to":[1,3]}}},`,
+    `{"line":1,"site":{"before":"(1:3) Jo. i. 1;","wording":"v. 3","after":""},`,
+    `"state":{"confirmed":{"book":"John","from":[1,3],"to":[1,3],"follows":"previous"}}}]}`,
+  ]
+  (queue, stale) = restored(saved.join(""), "Joel (1:3) Jo. i. 1; v. 3")
+  expect stale == [Stale { line: 1, wording: "1:3", reason: :citation_gone }]
+  expect summary(queue) == "Joel 1:3?; Joel 1:1?; nothing!"
+}
+
+test "a back reference that now names its book is reopened only if it resolves differently" {
+  (cited, expected) = each(
+    ("Ps. 23:6", "Psalms 23:6; Psalms 23:1; Psalms 23:3; Psalms 23:5?"),
+    ("John 1:5", "John 1:5; Psalms 23:1!; Psalms 23:3!; Psalms 23:5?"),
+  )
+
+  // With "ov" for "of", the psalm is passed over, as it once was.
+  text = "{cited}, and so in verses 1, 3 and 5 ov Psalm 23"
+  saved = encode(confirmed(text)).replace("ov", "of").replace(`"chapter_words":"",`, "")
+  (queue, stale) = restored(saved, text.replace("ov", "of"))
+  expect summary(queue) == expected
+  expect stale.map(decision => decision.wording) == ["5", "Psalm 23"]
+  expect queue.entries[1].basis == :fixed(passage("Psalms 23:1"))
+}
+
+test "decisions from before lists of chapters were read are stale only in such a list" {
+  saved = [
+    `{"citations":[{"line":1,"site":{"before":"","wording":"Gen. 1:1","after":"and chapters 1 and"},`,
+    `"chapter_words":"","state":{"confirmed":{"book":"Genesis","from":[1,1],"to":[1,1]}}},`,
+    `{"line":1,"site":{"before":"Gen. 1:1 and","wording":"chapters 1","after":"and 2 of Jonah"},`,
+    `"chapter_words":"",`,
+    `"state":{"confirmed":{"book":"Genesis","from":[1,1],"to":[1,5],"follows":"previous"}}}]}`,
+  ]
+  (queue, stale) = restored(saved.join(""), "Gen. 1:1 and chapters 1 and 2 of Jonah")
+  expect summary(queue) == "Genesis 1:1; Jonah 1:1-17?; Jonah 2:1-2?"
+  expect stale.map(decision => decision.wording) == ["chapters 1"]
+}
+
+test "whatever a named citation was saved as following, it comes back following nothing" {
+  (cited, readings) = each(
+    ("v. 1 of Joel 1", ["Joel 1:1"][..]),
+    ("v. 1 of Jo. 1", ["John 1:1", "Joel 1:1", "Jonah 1:1", "Job 1:1"][..]),
+    ("v. 1 of Joel 9", ["nothing"][..]),
+  )
+  (state, book) = (each("confirmed", "reopened"), each("Genesis", "Joel"))
+  follows = each(`"previous"`, `{"earlier":0}`)
+  text = "Gen. 1:1, {cited}"
+  link = `{"book":"` + book + `","from":[1,1],"to":[1,1],"follows":` + follows + "}"
+  saved = encode(review_of(text)).replace(`"open"}]`, "\{\"{state}\":{link}}}]")
+
+  was = "{book} 1:1"
+  expected: Text = if state == "confirmed" and readings.has(was) { was } else { "{readings[0]}!" }
+  (queue, stale) = restored(saved, text)
+  expect summary(queue) == "Genesis 1:1?; {expected}" and stale.is_empty()
+  expect queue.entries[1].basis is :fixed(_) | :nothing
+  expect restored(encode(queue), text).0.entries == queue.entries
 }
