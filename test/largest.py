@@ -1,7 +1,5 @@
-"""Writes the largest commentary, its texts and its abbreviations to the working folder."""
-from pathlib import Path
-
-from sittings import books, rng, texts, verses, vocabulary, words
+"""The largest commentary, its abbreviations, and the passage that each of its citations means."""
+from sittings import books, rng, verses, vocabulary, words
 
 CHAINS = 10_000  # of three citations each
 
@@ -18,10 +16,5 @@ for _ in range(CHAINS):
     )
     expected += [f"{book} {chapter}:{number}" for number in (verse, verse, verse + 1)]
 
-inputs = {
-    "commentary": "\n\n".join(paragraphs),
-    "texts": texts,
-    "list": "".join(f"{short}. = {book}\n" for book, short in abbreviation.items()),
-}
-for name, text in inputs.items():
-    Path(name).write_bytes(text.encode())
+commentary = "\n\n".join(paragraphs)
+abbreviations = "".join(f"{short}. = {book}\n" for book, short in abbreviation.items())

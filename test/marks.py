@@ -2,18 +2,18 @@
 """Marks words in a very large commentary."""
 import signal
 import sys
-from pathlib import Path
 
 sys.dont_write_bytecode = True
-from largest import expected, inputs
-from sittings import books, sitting
+from largest import abbreviations, commentary, expected
+from sittings import books, sitting, write_inputs
 
 MARKS = 1_000
 signal.alarm(300)
 
 # A mark near the start is made, removed and brought back. Then a thousand are saved, many of them on
 # common words, and are all found again after an edit.
-Path("commentary").write_text("The Shepherd Psalm. " + inputs["commentary"], encoding="utf-8")
+text = "The Shepherd Psalm. " + commentary
+write_inputs(text, abbreviations)
 reading = f"{books[0]} 1:1"
 steps = [
     ("open for reading", "m", "Reading, line 1 "),
@@ -27,6 +27,5 @@ steps = [
 ]
 linked = [reading] + expected[29::30][: MARKS - 1]
 assert sitting("\r", steps) == linked
-with open("commentary", "a", encoding="utf-8") as commentary:
-    commentary.write("\n\nThe end of it all.")
+write_inputs(text + "\n\nThe end of it all.", abbreviations)
 assert sitting("") == linked

@@ -2,18 +2,15 @@
 """Reviews one chain of 30,000 back references, each with a quotation that the next stands closer to."""
 import signal
 import sys
-from pathlib import Path
 
 sys.dont_write_bytecode = True
-from sittings import books, sitting, texts, verses
+from sittings import books, sitting, verses, write_inputs
 
 signal.alarm(120)
 
 numbers = [at % 26 + 1 for at in range(30_000)]
 chain = " ".join(f"verse {n}, “{' '.join(verses[books[0], 1, n][:12])};”" for n in numbers)
-Path("commentary").write_text(f"So David. In {chain}", encoding="utf-8")
-Path("texts").write_text(texts, encoding="utf-8")
-Path("list").write_text("")
+write_inputs(f"So David. In {chain}", abbreviations="")
 
 # Only the mark at its head says what they may mean.
 linked = sitting(f"m/david\r\r{books[0]} 1:9\r" + "\r" * 31)

@@ -10,6 +10,7 @@ import struct
 import subprocess
 import termios
 import time
+from pathlib import Path
 
 # Texts the size of a Bible, whose words are about as unevenly used as real ones.
 rng = random.Random(1)
@@ -24,6 +25,14 @@ def words(count):
 
 verses = {place: words(25) for place in itertools.product(books, range(1, 21), range(1, 27))}
 texts = "".join(f"{b} {c}:{v}\t{' '.join(text)}\n" for (b, c, v), text in verses.items())
+
+
+def write_inputs(commentary, abbreviations, library=texts):
+    """Writes the files that a sitting reads. Returns the contents of each, by its name."""
+    inputs = {"commentary": commentary, "texts": library, "list": abbreviations}
+    for name, text in inputs.items():
+        Path(name).write_bytes(text.encode())
+    return inputs
 
 
 def wait_for(keyboard, text):
