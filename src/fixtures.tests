@@ -67,7 +67,7 @@ const readings = ["", "Jo. 1:2", "Ps. 23", "ibid.", "verse 4", "the next verse"]
 pub data DrawnMark { first: u8, length: u8, reading: u8 }
 
 pub fn DrawnMark.in_text(self, work: Commentary) -> Mark {
-  words = tokens.split(work.text).filter(token => token.kind is not :mark)
+  words = tokens.split(work.text).filter(token => token.kind is not :punctuation)
   chosen = words[@first % words.size..].first_items(@length % 6 + 1)
   start = chosen[0].span.start
   last = chosen.count(word => word.span.end <= work.paragraph_at(start).end) - 1

@@ -311,7 +311,7 @@ pub fn Reader.starts_citation(self, at: Size, only_plain: Bool = false) -> Bool 
 // Goes from the 1 of "1-2:1" to the colon.
 fn Reader.after_last_chapter(self, end: Size) -> Size {
   dash = skip(@words, end, ".")
-  if @is_range_mark(dash) and @chapter_number(dash + 1) is some((_, after)) { after } else { end }
+  if @is_range_sign(dash) and @chapter_number(dash + 1) is some((_, after)) { after } else { end }
 }
 
 // Only a shortened word takes a period. After "verse", one ends the sentence.
@@ -324,7 +324,7 @@ fn Reader.after_word(self, at: Size, keys: [Str]) -> Size? {
 fn Reader.verse_of_chapter(self, at: Size) -> (Size, Size)? {
   digits = try @verse_digits(at)
   stands_apart =
-    digits == at + 1 and @words[at].kind is :mark and @words[digits].gap is not :nothing
+    digits == at + 1 and @words[at].kind is :punctuation and @words[digits].gap is not :nothing
 
   // A figure after "i." is nearly always its verse.
   only_plain = @words[at].key == "." and @numerals(at - 1) is :roman
@@ -360,7 +360,7 @@ fn Reader.verse_digits(self, at: Size) -> Size? {
 
 // Reads the end of a range that gives its chapter, such as "-4:2" or "-iv. 2".
 fn Reader.end_in_chapter(self, from: Point, at: Size, spacing: Spacing) -> Parsed<Point>? {
-  if not @is_range_mark(at) { return none }
+  if not @is_range_sign(at) { return none }
   to = try @chapter_and_verse(at + 1, spacing)
   if @joins(at, from, to.value, spacing) { to } else { none }
 }
@@ -384,7 +384,7 @@ fn Reader.range_end(self, first: Size, at: Size, spacing: Spacing) -> (Size, Siz
 // dash are also prose, as in "he read John 3:16 to 12 men" and "compare John 1:1 to 1 John 1:5".
 fn Reader.joins<T: Ordered>(self, at: Size, from: T, to: T, spacing: Spacing = :tight) -> Bool {
   if is_one_of(@words, at, dashes) { return true }
-  if not @is_range_mark(at) or to < from { return false }
+  if not @is_range_sign(at) or to < from { return false }
 
   // As in a list, the figure of "1:1 to 3. John 1:5" ends the citation, since it goes up.
   next = at + 1
@@ -401,7 +401,7 @@ pub fn Reader.is_numeral_name(self, at: Size, spacing: Spacing) -> Bool {
     and (@is_tight_colon(colon) or (spacing is :colon and @is_spaced_as(colon, :colon)))
 }
 
-fn Reader.is_range_mark(self, at: Size) -> Bool {
+fn Reader.is_range_sign(self, at: Size) -> Bool {
   if is_one_of(@words, at, ["—"]) {
     return @words[at].gap is :nothing and @words.get(at + 1)?.gap == :nothing
   }

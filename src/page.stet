@@ -49,10 +49,10 @@ fn draw(edit frame: Frame, cursor: Cursor) {
 
 fn styles_in(work: Commentary, row: Span, selection: Span) -> List<StyledRange> {
   (from, end) = marks.overlapped(work.citations, row)
-  var styles: List<StyledRange> = [reading.marked(selection, Style { reverse: true })]
+  var styles: List<StyledRange> = [reading.highlight(selection, Style { reverse: true })]
   for citation in work.citations[from..end] {
     style = if citation.is_mark() { mark_style } else { found_style }
-    styles.push(reading.marked(citation.span, style))
+    styles.push(reading.highlight(citation.span, style))
 
     // A citation still stands out where it's selected.
     both = Span {
@@ -61,7 +61,7 @@ fn styles_in(work: Commentary, row: Span, selection: Span) -> List<StyledRange> 
     }
 
     if both.start < both.end {
-      styles.push(reading.marked(both, Style { ..style, reverse: true }))
+      styles.push(reading.highlight(both, Style { ..style, reverse: true }))
     }
   }
 

@@ -66,15 +66,16 @@ pub fn stretches<K: Key + Copy>(before: [K], after: [K]) -> (List<Stretch>, List
   (between(own_origins(positions)), between(origins(positions, after.size)))
 }
 
-fn between(marks: [Size?]) -> List<Stretch> {
+// `landmark_origins` has the origin of each item that's a landmark.
+fn between(landmark_origins: [Size?]) -> List<Stretch> {
   var found = List<Stretch>(), from: Size? = none, to: Size? = none
-  for mark in marks {
-    from = mark else from
+  for origin in landmark_origins {
+    from = origin else from
     found.push(Stretch { from })
   }
 
-  for at, mark in reverse marks {
-    to = mark else to
+  for at, origin in reverse landmark_origins {
+    to = origin else to
     found[at].to = to
   }
 

@@ -16,7 +16,8 @@ const brackets = ["(", "["]
 data Stretch { first: Size, last: Size }
 Stretch is Ordered
 
-table closing_marks(opening: Str) -> Str {
+// The delimiters that may close a quotation, by the one that opens it.
+table closers(opener: Str) -> Str {
   "“"  => "”"
   "‘"  => "’"
   "«"  => "»"
@@ -26,7 +27,7 @@ table closing_marks(opening: Str) -> Str {
   else => ""
 }
 
-// A quotation that's close enough to a citation to count. `words` leaves out its marks.
+// A quotation that's close enough to a citation to count. `words` is without the delimiters.
 pub data Nearby { words: Span, gap: Int, standing: Standing }
 
 // Where the citation stands. The first two are for a quotation between it and another citation.
@@ -110,21 +111,22 @@ pub fn attach(citations: [List<Nearby>], is_quoting: fn(Size, Span) -> Bool) -> 
   attached
 }
 
-// Returns the quotations, with their marks, in the order of their ends. One may be inside another.
+// Returns the quotations, with their delimiters, in the order of their ends. One may be inside
+// another.
 fn find(words: [Token]) -> List<Stretch> {
   var found = List<Stretch>(), open = List<Size>()
   for at, token in words {
-    if token.kind is not :mark { continue }
+    if token.kind is not :punctuation { continue }
 
-    // A mark that's joined to a word on the wrong side is an apostrophe.
-    follows_word = token.gap is :nothing and words[at - 1].kind is not :mark
+    // A delimiter that's joined to a word on the wrong side is an apostrophe.
+    follows_word = token.gap is :nothing and words[at - 1].kind is not :punctuation
     precedes_word = words.get(at + 1) is some(next) and next.gap is :nothing and next.kind is :word
-    closed = open.find_last_where(first => closing_marks(words[first].key).contains(token.key))
+    closed = open.find_last_where(first => closers(words[first].key).contains(token.key))
     if closed is some(depth) and not precedes_word {
       found.push(Stretch { first: open[depth], last: at })
       open.truncate(depth)
-    } else if not follows_word and not closing_marks(token.key).is_empty() {
-      // A second opening mark of one kind means that the first was never closed.
+    } else if not follows_word and not closers(token.key).is_empty() {
+      // A second opener of one kind means that the first was never closed.
       open.retain(first => words[first].key != token.key)
       open.push(at)
     }
@@ -144,7 +146,7 @@ fn distance(words: [Token], cited: Stretch, quoted: Stretch) -> Int? {
 
   if to - from > reach { return none }
 
-  // A sentence may end inside the closing mark, but a citation in brackets still belongs to it.
+  // A sentence may end inside the quotation, but a citation in brackets still belongs to it.
   ends_inside = is_quoted_first
     and is_stop(words, quoted.last - 1)
     and not tokens.is_one_of(words, from, brackets)

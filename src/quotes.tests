@@ -7,10 +7,10 @@ fn quoted(text: Str) -> Text {
     .join("|")
 }
 
-const marks = [("“", "”"), ("‘", "’"), ("«", "»"), ("„", "“"), ("\"", "\""), ("'", "'")]
+const delimiters = [("“", "”"), ("‘", "’"), ("«", "»"), ("„", "“"), ("\"", "\""), ("'", "'")]
 
-test "each kind of quotation mark" {
-  (open, close) = each(marks)
+test "each kind of delimiter" {
+  (open, close) = each(delimiters)
   expect quoted("John's {open}his name's sake{close} (Ps. 23:3)") == "his name's sake"
 }
 
@@ -26,7 +26,7 @@ expect quoted("“A”\n\nJo. 1:1") == "-"
 expect quoted("“A”. So it is. And then Jo. 1:1") == "-"
 expect quoted("“As Jo. 1:1 says”") == "-"
 
-test "a quotation isn't hidden by a mark that's still open" {
+test "a quotation isn't hidden by a delimiter that's still open" {
   expect quoted("{each("'Tis said,", "The word is ‘olam:")} “A” (Jo. 1:3)") == "A"
   expect quoted("Augustine writes: “It says ‘A’ (Jo. 1:3), and so we believe.”") == "A"
 }
@@ -111,23 +111,23 @@ test "a citation is never a part of its own quotation" (choices: List<u8>) {
   }
 }
 
-// Words with any quotation marks before or after them, whether those pair up or not.
-fn stray_marks(choices: [u8]) -> Text {
+// Words with any delimiters before or after them, whether those pair up or not.
+fn stray_delimiters(choices: [u8]) -> Text {
   var text = ""
   for choice in choices {
-    (open, close) = marks[choice / 2 % marks.size]
+    (open, close) = delimiters[choice / 2 % delimiters.size]
     text.add(if choice % 2 == 0 { " {open}so" } else { " so{close}" })
   }
 
   text
 }
 
-test "a quotation beside its citation counts, whatever marks are around them" (
+test "a quotation beside its citation counts, whatever delimiters are around them" (
   before: List<u8>,
   after: List<u8>,
 ) {
-  for (open, close) in marks {
-    text = "{stray_marks(before)} {open}A{close} (Jo. 1:3) and so{stray_marks(after)}"
+  for (open, close) in delimiters {
+    text = "{stray_delimiters(before)} {open}A{close} (Jo. 1:3) and so{stray_delimiters(after)}"
     expect (text, quoted(text)) == (text, "A")
   }
 }

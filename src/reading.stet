@@ -16,18 +16,19 @@ const bytes_per_cell = 8
 // Shows the text around a citation, which is in the middle of the frame unless it's near the start.
 pub fn draw_commentary(edit frame: Frame, work: Commentary, at: Size, antecedent: Size?) {
   citation = work.citations[at]
-  var marks = List<StyledRange>()
-  if citation.quote is some(span) { marks.push(marked(span, quoted_style)) }
+  var highlights = List<StyledRange>()
+  if citation.quote is some(span) { highlights.push(highlight(span, quoted_style)) }
   if antecedent is some(earlier) {
-    marks.push(marked(work.citations[earlier].span, antecedent_style))
+    highlights.push(highlight(work.citations[earlier].span, antecedent_style))
   }
 
-  marks.push(marked(citation.span, citation_style))
+  highlights.push(highlight(citation.span, citation_style))
 
   reach = frame.columns * frame.rows * bytes_per_cell
   before = work.text[..citation.span.start].last_bytes(reach)
   excerpt = unwrapped(before + work.text[citation.span.start..].first_bytes(reach))
-  rows = tui.wrap(tui.styled_runs(excerpt, marks, citation.span.start - before.size), frame.columns)
+  rows =
+    tui.wrap(tui.styled_runs(excerpt, highlights, citation.span.start - before.size), frame.columns)
 
   // A frame with no room has no rows.
   middle = rows.find_where(row => row.any(run => run.style == citation_style)) else return
@@ -52,7 +53,7 @@ pub fn unwrapped(text: Str) -> Text {
   out
 }
 
-// Shows a passage with its quoted words marked. It comes first, and the next few verses are dimmed.
+// Shows a passage with its quoted words highlighted, and then the next few verses dimmed.
 pub fn show_passage(work: Commentary, at: Size, passage: Passage) {
   quoted = concordance.words_of(work.quoted_words(at))
   book = work.texts.start(passage).book
@@ -74,11 +75,11 @@ fn verse_runs(verse: Verse, quoted: Set<Text>, is_cited: Bool) -> List<Run> {
   shared_words = tokens.split(verse.text).filter(word => quoted.has(word.key))
   var runs: List<Run> = [Run { text: number, style: Style { color: :cyan } }]
   runs.append(
-    tui.styled_runs(verse.text, shared_words.map(word => marked(word.span, quoted_style)))
+    tui.styled_runs(verse.text, shared_words.map(word => highlight(word.span, quoted_style)))
   )
   runs
 }
 
-pub fn marked(span: Span, style: Style) -> StyledRange {
+pub fn highlight(span: Span, style: Style) -> StyledRange {
   StyledRange { start: span.start, end: span.end, style }
 }

@@ -7,7 +7,7 @@ fn drawn(text: Str, size: (Int, Int)) -> Frame {
   frame
 }
 
-test "a paragraph is wrapped to the frame, with the citation marked" {
+test "a paragraph is wrapped to the frame, with the citation highlighted" {
   frame = drawn("Title\n\nAs it\nsays in\nJo. 1:1, ἐν ἀρχῇ.", (14, 6))
   expect frame.text().trim().lines() == ["Title", "", "As it says in", "Jo. 1:1, ἐν", "ἀρχῇ."]
   expect ui.highlighted_text(frame).trim() == "Jo. 1:1"
@@ -29,7 +29,7 @@ test "a verse is shown as it was written" (text: Text, is_cited: Bool) {
     == "1:2 {text}"
 }
 
-test "the quoted words of a verse are marked" {
+test "the quoted words of a verse are highlighted" {
   verse = Verse { place: Place { book: 0, chapter: 1, verse: 2 }, text: "The LORD is my shepherd;" }
   runs = verse_runs(verse, concordance.words_of("Lord, our shepherd"), true)
   expect runs.filter(run => run.style == quoted_style).map(run => run.text) == ["LORD", "shepherd"]

@@ -51,6 +51,6 @@ fn Reader.goes_on(self, end: Size) -> Bool {
   // "5,000" isn't a list.
   next = skip(@words, end + 1, "and")
   @number(next) is not none
-    and (@is_range_mark(end)
+    and (@is_range_sign(end)
       or (is_one_of(@words, end, list_joiners) and @words[next].gap is not :nothing))
 }

@@ -1,10 +1,10 @@
-// Splits prose into words, numbers and marks, which remember where they stand.
+// Splits prose into words, numbers and punctuation, which remember where they stand.
 import unicode
 
 // A range of bytes. `end` isn't included.
 pub data Span { start: Size, end: Size }
 
-pub type Kind = word | number | mark
+pub type Kind = word | number | punctuation
 
 // What stands between a token and the one before it.
 pub type Gap = nothing | space | line_break
@@ -28,7 +28,7 @@ pub fn split(text: Str, offset: Size = 0) -> List<Token> {
     kind = kind_of(first)
     (written, after) = match kind {
       :word | :number => unicode.split_prefix_where(rest, char => kind_of(char) == kind)
-      :mark => (rest[..size], rest[size..])
+      :punctuation => (rest[..size], rest[size..])
     }
 
     start = offset + text.size - rest.size
@@ -53,7 +53,7 @@ pub fn kind_of(char: Char) -> Kind {
   if unicode.is_letter(char) or unicode.category(char).label.starts_with("M") {
     :word
   } else {
-    :mark
+    :punctuation
   }
 }
 

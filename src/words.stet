@@ -3,7 +3,7 @@ import unicode
 import ./citations
 import ./tokens { Span }
 
-fn is_in_word(char: Char) -> Bool { tokens.kind_of(char) is not :mark }
+fn is_in_word(char: Char) -> Bool { tokens.kind_of(char) is not :punctuation }
 
 // The first word that ends after this offset.
 pub fn first_from(text: Str, offset: Size) -> Span? {
