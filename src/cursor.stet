@@ -1,4 +1,4 @@
-// Where an editor is while reading the commentary, and which words they've selected.
+// Where an editor is on the page, and which words they've selected.
 import ./commentary { Commentary }
 import ./layout { Layout, Row }
 import ./tokens { Span }

@@ -38,7 +38,7 @@ const keys = [
   ("q", "quit"),
 ]
 
-// Returns true once the dialog should close. There's a cursor while the commentary is being read.
+// Returns true once the dialog should close. There's a cursor while the page is shown.
 pub fn show(
   edit dialog: Dialog,
   edit editor: Desk,

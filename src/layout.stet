@@ -1,7 +1,6 @@
 // Breaks the whole commentary into rows, but only ever wraps the few that are asked for.
 import extra/tui { Run }
 import ./commentary { Commentary }
-import ./reading
 import ./tokens { Span }
 import ./words
 
@@ -35,7 +34,7 @@ fn first_block_size(text: Str) -> Size {
 fn Layout.rows_of(self, block: Size, columns: Size) -> List<Row> {
   span = @blocks[block]
   var rows = List<Row>(), start = span.start
-  for runs in tui.wrap([Run { text: reading.unwrapped(@text[span.start..span.end]) }], columns) {
+  for runs in tui.wrap([Run { text: unwrapped(@text[span.start..span.end]) }], columns) {
     text = runs.map(run => run.text).join("")
     end = start + text.size
     rows.push(Row { span: Span { start, end }, text })
@@ -80,4 +79,20 @@ pub fn Layout.row_at(self, offset: Size, columns: Size) -> Row {
 
 pub fn Row.column_of(self, offset: Size) -> Size {
   tui.display_width(@text[..offset - @span.start])
+}
+
+// Turns the line breaks within a paragraph into spaces, and leaves every byte in its position.
+pub fn unwrapped(text: Str) -> Text {
+  spaced = text.replace("\r", " ").replace("\t", " ")
+  lines = spaced.split('\n').list()
+  var out = ""
+  for at, line in lines {
+    if at > 0 {
+      out.add(if line.is_blank() or lines[at - 1].is_blank() { "\n" } else { " " })
+    }
+
+    out.add(line)
+  }
+
+  out
 }

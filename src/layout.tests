@@ -40,3 +40,8 @@ test "a long paragraph is wrapped in parts, between its words" {
   expect layout.blocks.size == 5
   expect layout.rows_around(0, 76, 0, 999).all(row => row.text.starts_with("lórem "))
 }
+
+test "unwrapping changes nothing but spacing" (text: Text) {
+  expect unwrapped(text).size == text.size
+  expect unwrapped(text).words().list() == text.words().list()
+}

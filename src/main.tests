@@ -201,7 +201,7 @@ test "a marked back reference stays in its chain in a later sitting" with scenar
   })
 }
 
-test "a commentary with no citations opens for reading, and its marks are saved" with scenarios {
+test "a commentary with no citations opens on the page, and its marks are saved" with scenarios {
   sentence = "As it is written in the Shepherd Psalm and so we all believe."
   (david, prayer) = ("{sentence} Thus far David.", "{sentence} Let us pray.")
   with_files(() => {

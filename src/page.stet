@@ -1,10 +1,11 @@
-// The whole commentary on the screen, and the keys that move the cursor through it.
+// The page is the screen that shows the whole commentary. This draws it, and has the keys that move
+// the cursor through it.
 import extra/term_ui as ui
 import extra/tui { Frame, Style, StyledRange }
 import ./commentary { Commentary }
 import ./cursor { Cursor }
 import ./marks
-import ./reading
+import ./panels
 import ./tokens { Span }
 
 // They're underlined so that they stand out without color too.
@@ -49,10 +50,10 @@ fn draw(edit frame: Frame, cursor: Cursor) {
 
 fn styles_in(work: Commentary, row: Span, selection: Span) -> List<StyledRange> {
   (from, end) = marks.overlapped(work.citations, row)
-  var styles: List<StyledRange> = [reading.highlight(selection, Style { reverse: true })]
+  var styles: List<StyledRange> = [panels.highlight(selection, Style { reverse: true })]
   for citation in work.citations[from..end] {
     style = if citation.is_mark() { mark_style } else { found_style }
-    styles.push(reading.highlight(citation.span, style))
+    styles.push(panels.highlight(citation.span, style))
 
     // A citation still stands out where it's selected.
     both = Span {
@@ -61,7 +62,7 @@ fn styles_in(work: Commentary, row: Span, selection: Span) -> List<StyledRange> 
     }
 
     if both.start < both.end {
-      styles.push(reading.highlight(both, Style { ..style, reverse: true }))
+      styles.push(panels.highlight(both, Style { ..style, reverse: true }))
     }
   }
 

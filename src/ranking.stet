@@ -74,7 +74,7 @@ pub fn rank(work: Commentary, at: Size, recent: [Cited]) -> List<Candidate> {
   quoted = work.found_by_quote(at)
     .map(target => Candidate { target, basis: :fixed(target), is_as_written: false })
 
-  for candidate in readings(work, at, recent) + quoted {
+  for candidate in as_written(work, at, recent) + quoted {
     if ranked.any(other => other.target == candidate.target) { continue }
     ranked.push(scored(work, at, recent, candidate))
   }
@@ -92,7 +92,7 @@ pub fn proposal(ranked: [Candidate]) -> Basis {
 }
 
 // Each passage that the citation's own words could stand for.
-fn readings(work: Commentary, at: Size, recent: [Cited]) -> List<Candidate> {
+fn as_written(work: Commentary, at: Size, recent: [Cited]) -> List<Candidate> {
   claim every candidate in result { is_grounded(work, at, recent, candidate) }
 
   var found = List<Candidate>()

@@ -6,7 +6,7 @@ import ./desk { Desk }
 import ./dialogs { Dialog }
 import ./page
 import ./ranking { Candidate }
-import ./reading
+import ./panels
 import ./review { Review, Status }
 
 const muted = Style { dim: true }
@@ -141,7 +141,7 @@ fn commentary_panel(editor: Desk) {
     padding: (1, 0),
     () => {
       ui.canvas(
-        (edit frame) => reading.draw_commentary(
+        (edit frame) => panels.draw_commentary(
           edit frame,
           work.value,
           editor.at,
@@ -157,7 +157,7 @@ fn passage_panel(editor: Desk) {
   target = editor.choice()?.target
   title = if target is some(passage) { work.texts.label(passage) } else { "Passage" }
   ui.panel(title, width: :fill, padding: (1, 0), () => match target {
-    some(passage) => reading.show_passage(work.value, editor.at, passage)
+    some(passage) => panels.show_passage(work.value, editor.at, passage)
     // This takes PgUp and PgDn as a passage does, or they'd go to the queue.
     none => ui.scroll("no passage", takes_focus: false, () => {
       ui.text("No target is selected.", style: muted)

@@ -236,7 +236,7 @@ test "the question names what the mark would replace" {
   expect typing("{keys}banana\r", text).1.contains("Type just one citation")
 }
 
-test "removing the only citation goes back to reading, where it can be undone" {
+test "removing the only citation goes back to the page, where it can be undone" {
   (text, keys) = ("The Shepherd Psalm", "{escape}{right}\rPs. 23\r\r")
   expect selected_by(keys + each("d", "uu"), text) == "Shepherd"
   (queue, shown) = typing("{keys}du", text)

@@ -16,7 +16,7 @@ text = "The Shepherd Psalm. " + commentary
 write_inputs(text, abbreviations)
 reading = f"{books[0]} 1:1"
 steps = [
-    ("open for reading", "m", "Reading, line 1 "),
+    ("open the page", "m", "Reading, line 1 "),
     ("search all of it", "/shepherd psalm\r\r", "be read as"),
     ("mark", f"{reading}\r", "Citation 1 of 30001"),
     ("remove", "d", "Citation 1 of 30000"),

@@ -18,11 +18,6 @@ test "a citation deep in a paragraph is in the middle of the frame" {
   expect drawn("{filler}Jo. 1:1 {filler}", (40, 9)).text().lines()[4].contains("Jo.")
 }
 
-test "unwrapping changes nothing but spacing" (text: Text) {
-  expect unwrapped(text).size == text.size
-  expect unwrapped(text).words().list() == text.words().list()
-}
-
 test "a verse is shown as it was written" (text: Text, is_cited: Bool) {
   verse = Verse { place: Place { book: 0, chapter: 1, verse: 2 }, text }
   expect verse_runs(verse, concordance.words_of(text), is_cited).map(run => run.text).join("")

@@ -1,10 +1,12 @@
-// Draws the commentary and its sources. Only their styles and line breaks are chosen here.
+// Draws the two panels above the queue: the commentary around a citation, and its passage. Only
+// their styles and line breaks are chosen here.
 import extra/term_ui as ui
 import extra/tui { Frame, Run, Style, StyledRange }
 import ./commentary { Commentary }
 import ./concordance
 import ./library { Passage, Verse }
 import ./tokens { Span }
+import ./layout
 
 const citation_style = Style { color: :yellow, reverse: true }
 const antecedent_style = Style { color: :yellow, underline: true }
@@ -26,7 +28,7 @@ pub fn draw_commentary(edit frame: Frame, work: Commentary, at: Size, antecedent
 
   reach = frame.columns * frame.rows * bytes_per_cell
   before = work.text[..citation.span.start].last_bytes(reach)
-  excerpt = unwrapped(before + work.text[citation.span.start..].first_bytes(reach))
+  excerpt = layout.unwrapped(before + work.text[citation.span.start..].first_bytes(reach))
   rows =
     tui.wrap(tui.styled_runs(excerpt, highlights, citation.span.start - before.size), frame.columns)
 
@@ -35,22 +37,6 @@ pub fn draw_commentary(edit frame: Frame, work: Commentary, at: Size, antecedent
   for row, runs in rows[max(middle - frame.rows / 2, 0)..].first_items(frame.rows) {
     frame.put_row(0, row, runs.map(run => Run { ..run, text: tui.without_line_break(run.text) }))
   }
-}
-
-// Turns the line breaks within a paragraph into spaces, and leaves every byte in its position.
-pub fn unwrapped(text: Str) -> Text {
-  spaced = text.replace("\r", " ").replace("\t", " ")
-  lines = spaced.split('\n').list()
-  var out = ""
-  for at, line in lines {
-    if at > 0 {
-      out.add(if line.is_blank() or lines[at - 1].is_blank() { "\n" } else { " " })
-    }
-
-    out.add(line)
-  }
-
-  out
 }
 
 // Shows a passage with its quoted words highlighted, and then the next few verses dimmed.
