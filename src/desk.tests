@@ -155,7 +155,7 @@ test "a repeat that's confirmed or outside the texts is passed over" {
   var desk = Desk.new(review_of(sermon))
   desk.confirm()
   desk.go_to_line(9)
-  desk.decide(:mark_outside)
+  desk.decide(:set_outside)
   desk.go_to_line(5)
   desk.dismiss_alike()
   expect summary(desk.queue)
@@ -207,7 +207,7 @@ test "the current citation goes with its repeats, whatever its state" {
   var desk = Desk.new(review_of(text))
   desk.go_to(1)
   if each(false, true) { desk.mark(span_of(text, "ibid"), "verse 4") }
-  desk.decide(each(Decision.reset, :confirm(:previous), :mark_outside))
+  desk.decide(each(Decision.reset, :confirm(:previous), :set_outside))
 
   // Changing this one reopens the other, if that was confirmed.
   desk.go_to(0)
@@ -237,7 +237,7 @@ const misprint = "See Jo. 1:9 for this, and ibid. for that, and the next verse."
 
 fn all_outside(text: Str) -> Desk {
   var desk = Desk.new(review_of(text))
-  for _ in 0..desk.queue.entries.size { desk.decide(:mark_outside) }
+  for _ in 0..desk.queue.entries.size { desk.decide(:set_outside) }
   desk.go_to(0)
   desk
 }
@@ -256,7 +256,7 @@ test "a correction reopens the back references outside the texts that it gives a
 test "a citation stays outside if it names its book, or comes to the same passage or to none" {
   var desk = Desk.new(review_of("Jo. 1:1, ibid., and verse 4, Jo. 1:2"))
   desk.confirm()
-  for decision in [Decision.dismiss, :mark_outside, :mark_outside] { desk.decide(decision) }
+  for decision in [Decision.dismiss, :set_outside, :set_outside] { desk.decide(decision) }
   (target, fourth) =
     each(("John 1:2", "outside"), ("Job 1:1", "outside"), ("Joel 1:1", "Joel 1:4!"))
   desk.go_to(0)
@@ -268,13 +268,13 @@ test "X, a mark and its removal bring back references in from outside the texts 
   text = "Gen. 1:1, then David, then ibid., Sir. 1:1, ibid."
   var desk = Desk.new(review_of(text))
   desk.confirm()
-  for _ in 0..3 { desk.decide(:mark_outside) }
+  for _ in 0..3 { desk.decide(:set_outside) }
   desk.mark(span_of(text, "David"), "Ps. 23:1")
   expect summary(desk.queue) == "Genesis 1:1; Psalms 23:1?; Psalms 23:1!; outside; outside"
   expect desk.notice == "That reopened 1 later citation."
 
   desk.go_to(2)
-  desk.decide(:mark_outside)
+  desk.decide(:set_outside)
   desk.remove_mark()
   expect summary(desk.queue) == "Genesis 1:1; Genesis 1:1!; outside; outside"
 
@@ -319,7 +319,7 @@ test "undo goes back through every review that there has been" (
       :type_in(is_joel) => desk.confirm_typed(if is_joel { "Joel 1:2" } else { "John 1:1" })
       :dismiss => desk.decide(:dismiss)
       :dismiss_alike => desk.dismiss_alike()
-      :outside => desk.decide(:mark_outside)
+      :outside => desk.decide(:set_outside)
       :reset => desk.decide(:reset)
       :undo => desk.undo()
       :mark(drawn) => {

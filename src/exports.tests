@@ -35,7 +35,7 @@ test "only what's confirmed is exported" {
   queue.decide(0, :confirm(:fixed(passage("Job 1:1"))))
   queue.decide(2, :reset)
   queue.decide(3, :dismiss)
-  queue.decide(4, :mark_outside)
+  queue.decide(4, :set_outside)
   expect links_csv(queue).lines()[1..] == ["1,0,7,Jo. 1:1,Job 1:1,Job,1,1,1,1"]
   expect reverse_index(queue) == "Job\n  1:1\n    line 1: Jo. 1:1\n"
 }
@@ -134,7 +134,7 @@ test "the file of links and the index both list just what was confirmed" (
         last: book * 4 + max(one, other),
       }))
       :open => :reset
-      :outside => :mark_outside
+      :outside => :set_outside
       :dismissed => :dismiss
     })
   }

@@ -13,7 +13,7 @@ test "each kind of entry comes back, even if the text is wrapped again" {
   queue.decide(0, :confirm(:fixed(passage("Joel 1:1-2"))))
   queue.decide(3, :confirm(:earlier(0)))
   queue.decide(4, :dismiss)
-  queue.decide(5, :mark_outside)
+  queue.decide(5, :set_outside)
   queue.decide(6, :reset)
   (again, stale) = restored(encode(queue), text.replace(" ", each(" ", "\r\n ")))
   expect again.entries == queue.entries and stale.is_empty()

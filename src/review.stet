@@ -20,7 +20,7 @@ pub type Status =
 
 pub data Entry { status: Status = :open, basis: Basis = :nothing, target: Passage? = none }
 
-pub type Decision = confirm(Basis) | mark_outside | dismiss | reset
+pub type Decision = confirm(Basis) | set_outside | dismiss | reset
 
 pub data NoSuchPassage {}
 
@@ -108,7 +108,7 @@ pub fn Review.decide(edit self, at: Size, decision: Decision) {
   claim if succeeds {
     match decision {
       :confirm(_) => @entries[at].status is :confirmed
-      :mark_outside => @entries[at].status is :outside and @entries[at].target is none
+      :set_outside => @entries[at].status is :outside and @entries[at].target is none
       :dismiss => @entries[at].status is :dismissed and @entries[at].target is none
       :reset => @entries[at].status is :open
     }
@@ -413,7 +413,7 @@ pub fn Review.take_back(edit self, change: Change) {
 fn decided(work: Commentary, before: [Entry], decision: Decision) -> Entry? {
   match decision {
     :confirm(basis) => Entry { status: :confirmed, basis, target: try resolve(work, before, basis) }
-    :mark_outside => Entry { status: :outside }
+    :set_outside => Entry { status: :outside }
     :dismiss => Entry { status: :dismissed }
     :reset => brought_up_to_date(work, before, Entry {}, is_context_new: true)
   }

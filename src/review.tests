@@ -43,7 +43,7 @@ test "back references pass over what isn't a citation, but not over an outside w
   queue.decide(1, :dismiss)
   expect summary(queue) == "Genesis 1:1; dismissed; Genesis 1:1!"
   queue.decide(2, :confirm(:previous))
-  queue.decide(1, :mark_outside)
+  queue.decide(1, :set_outside)
   expect summary(queue) == "Genesis 1:1; outside; nothing!"
 }
 
@@ -129,7 +129,7 @@ test "dismissing repeats takes just the undecided ones, and leaves nothing out o
       :choose(choice) => if queue.candidates(at).get(choice % 2) is some(candidate) {
         queue.decide(at, :confirm(candidate.basis))
       }
-      :outside => queue.decide(at, :mark_outside)
+      :outside => queue.decide(at, :set_outside)
       :dismiss => queue.decide(at, :dismiss)
       :mark => _ = queue.mark(Mark { span: queue.work.citations[at].span, reading: "Psalm 23" })
     }
@@ -292,7 +292,7 @@ test "marking and removing reopen just the links that change, and leave no propo
         queue.decide(at % count, :confirm(candidate.basis))
       }
       :dismiss(at) => queue.decide(at % count, :dismiss)
-      :outside(at) => queue.decide(at % count, :mark_outside)
+      :outside(at) => queue.decide(at % count, :set_outside)
     }
   }
 }
@@ -408,7 +408,7 @@ test "any decisions leave the links that the model has" (
       :set(spot) => :confirm(:fixed(passage_at(spot)))
       :follow => :confirm(:previous)
       :follow_one(from) => :confirm(:earlier(from % phrases.size))
-      :outside => :mark_outside
+      :outside => :set_outside
       :dismiss => :dismiss
       :reset => :reset
     }

@@ -106,7 +106,7 @@ fn handle_keys(edit editor: Desk) {
   if ui.is_pressed(:enter, help: "confirm") { editor.confirm() }
   if ui.is_pressed(:char('x'), help: "dismiss") { editor.decide(:dismiss) }
   if ui.is_pressed(:char('X')) { editor.dismiss_alike() }
-  if ui.is_pressed(:char('o'), help: "outside") { editor.decide(:mark_outside) }
+  if ui.is_pressed(:char('o'), help: "outside") { editor.decide(:set_outside) }
   if ui.is_pressed(:char('r')) { editor.decide(:reset) }
   if ui.is_pressed(:char('d')) { editor.remove_mark() }
   if ui.is_pressed(:char('u'), help: "undo") { editor.undo() }

@@ -116,7 +116,7 @@ test "at any citation, the page keys change nothing, and a click selects the tar
   var screen = Screen { desk: Desk.new(review_of(tangle)) }, session = ui.Session.new((80, 24))
   at = each(0..screen.desk.queue.entries.size)
   screen.desk.go_to(at)
-  screen.desk.decide(each(review.Decision.reset, :dismiss, :mark_outside))
+  screen.desk.decide(each(review.Decision.reset, :dismiss, :set_outside))
   screen.desk.go_to(at)
 
   selected = screen.desk.selected
