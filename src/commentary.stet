@@ -94,7 +94,7 @@ pub fn Commentary.with_mark(self, mark: Mark) -> (Commentary, Splice) {
     and result.0.has_mark(at, mark)
 
   var cited = copy @citations
-  splice = marks.place(edit cited, @found, Frozen.of(@citation_of(mark)))
+  splice = marks.add(edit cited, @found, Frozen.of(@citation_of(mark)))
   @revise_quotes(edit cited, [@paragraph_at(mark.span.start)])
   (Commentary { ..self, citations: cited }, splice)
 }
@@ -117,7 +117,7 @@ pub fn Commentary.with_only(self, wanted: [Mark]) -> Commentary {
 
   var cited = copy @found.value
   for mark in wanted {
-    _ = marks.place(edit cited, @found, Frozen.of(@citation_of(mark)))
+    _ = marks.add(edit cited, @found, Frozen.of(@citation_of(mark)))
   }
 
   @revise_quotes(edit cited, Set.of(wanted.map(mark => @paragraph_at(mark.span.start))).keys())
@@ -193,8 +193,8 @@ fn find_line_starts(text: Str) -> List<Size> {
   starts
 }
 
-pub fn Commentary.words_at(self, place: Span?) -> Str {
-  if place is some(span) { @text[span.start..span.end] } else { "" }
+pub fn Commentary.words_at(self, wanted: Span?) -> Str {
+  if wanted is some(span) { @text[span.start..span.end] } else { "" }
 }
 
 pub fn Commentary.wording(self, at: Size) -> Str { @words_at(@citations[at].span) }

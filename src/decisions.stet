@@ -5,15 +5,15 @@
 import json { Json }
 import ./library { Library, Passage, Place }
 import ./list_ties { Tie }
-import ./places { Places }
 import ./ranking { Basis }
 import ./review { Entry, Review }
 import ./sites { Site, Spot }
+import ./slots { Slots }
 
 pub data Saved { paragraphs: List<Text> = [], citations: List<Record> }
 Saved is Json { is_saved = true }
 
-// Each place has one. It's open if no citation is there, since it then only tells others apart.
+// Each slot has one. It's open if no citation is there, since it then only tells others apart.
 // `line` is only for messages. Earlier releases saved none of the optional fields.
 pub data Record {
   line: Int,
@@ -68,7 +68,7 @@ pub fn decode(saved: [u8]) -> Saved { json.decode_saved<Saved>(saved) }
 pub fn encode(queue: Review) -> Text {
   work = queue.work
   marked = work.citations.filter(citation => citation.is_mark())
-  present = Places(work, marked.map(mark => sites.site_of(work.text, mark.span)))
+  present = Slots(work, marked.map(mark => sites.site_of(work.text, mark.span)))
   var records = List.filled_by(present.spans.size, index => Record {
     line: work.line_at(present.spans[index].start),
     site: present.outline.sites[index],
@@ -77,7 +77,7 @@ pub fn encode(queue: Review) -> Text {
   })
 
   indexes = work.citations.map(
-    citation => present.find(citation.span) else panic("each citation has a place")
+    citation => present.find(citation.span) else panic("each citation has a slot")
   )
   for at, entry in queue.entries {
     edit record = records[indexes[at]]

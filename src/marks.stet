@@ -59,7 +59,7 @@ pub fn overlapped(cited: [Frozen<Citation>], span: Span) -> (Size, Size) {
 }
 
 // The mark replaces whatever it overlaps. That may be a longer mark, which hid other citations.
-pub fn place(
+pub fn add(
   edit cited: List<Frozen<Citation>>,
   found: [Frozen<Citation>],
   mark: Frozen<Citation>,

@@ -13,8 +13,8 @@ const shortened_words = ["st", "cf", "cp", "comp", "viz", "p", "pp"]
 const brackets = ["(", "["]
 
 // Positions of tokens. Both ends are included.
-data Stretch { first: Size, last: Size }
-Stretch is Ordered
+data TokenRange { first: Size, last: Size }
+TokenRange is Ordered
 
 // The delimiters that may close a quotation, by the one that opens it.
 table closers(opener: Str) -> Str {
@@ -37,7 +37,7 @@ pub type Standing = first | second_in_bracket | other
 pub fn nearby(words: [Token], citations: [Span]) -> List<List<Nearby>> {
   by_end = find(words)
   by_start = by_end.sorted()
-  cited = citations.map(span => Stretch {
+  cited = citations.map(span => TokenRange {
     first: words.partition_point(word => word.span.start < span.start),
     last: words.partition_point(word => word.span.end < span.end),
   })
@@ -62,11 +62,11 @@ pub fn nearby(words: [Token], citations: [Span]) -> List<List<Nearby>> {
   })
 }
 
-fn last_before(by_end: [Stretch], cited: Stretch) -> [Stretch] {
+fn last_before(by_end: [TokenRange], cited: TokenRange) -> [TokenRange] {
   by_end[..by_end.partition_point(quoted => quoted.last < cited.first)].last_items(1)
 }
 
-fn standing(words: [Token], cited: [Stretch], at: Size, quoted: Stretch) -> Standing {
+fn standing(words: [Token], cited: [TokenRange], at: Size, quoted: TokenRange) -> Standing {
   if is_between(cited, at, quoted) { return :first }
   if not is_between(cited, at - 1, quoted) { return :other }
 
@@ -76,7 +76,7 @@ fn standing(words: [Token], cited: [Stretch], at: Size, quoted: Stretch) -> Stan
 }
 
 // Whether the quotation is between this citation and the next.
-fn is_between(cited: [Stretch], at: Int, quoted: Stretch) -> Bool {
+fn is_between(cited: [TokenRange], at: Int, quoted: TokenRange) -> Bool {
   0 <= at < cited.size - 1 and cited[at].last < quoted.first and quoted.last < cited[at + 1].first
 }
 
@@ -113,8 +113,8 @@ pub fn attach(citations: [List<Nearby>], is_quoting: fn(Size, Span) -> Bool) -> 
 
 // Returns the quotations, with their delimiters, in the order of their ends. One may be inside
 // another.
-fn find(words: [Token]) -> List<Stretch> {
-  var found = List<Stretch>(), open = List<Size>()
+fn find(words: [Token]) -> List<TokenRange> {
+  var found = List<TokenRange>(), open = List<Size>()
   for at, token in words {
     if token.kind is not :punctuation { continue }
 
@@ -123,7 +123,7 @@ fn find(words: [Token]) -> List<Stretch> {
     precedes_word = words.get(at + 1) is some(next) and next.gap is :nothing and next.kind is :word
     closed = open.find_last_where(first => closers(words[first].key).contains(token.key))
     if closed is some(depth) and not precedes_word {
-      found.push(Stretch { first: open[depth], last: at })
+      found.push(TokenRange { first: open[depth], last: at })
       open.truncate(depth)
     } else if not follows_word and not closers(token.key).is_empty() {
       // A second opener of one kind means that the first was never closed.
@@ -136,7 +136,7 @@ fn find(words: [Token]) -> List<Stretch> {
 }
 
 // Returns none if they're too far apart.
-fn distance(words: [Token], cited: Stretch, quoted: Stretch) -> Int? {
+fn distance(words: [Token], cited: TokenRange, quoted: TokenRange) -> Int? {
   is_quoted_first = quoted.first < cited.first
   (from, to) = if is_quoted_first {
     (quoted.last + 1, cited.first)

@@ -4,10 +4,10 @@ import ./decisions { Link, Record, Saved, State }
 import ./library { Library, Passage }
 import ./list_ties
 import ./marks { Mark }
-import ./places { Places }
 import ./references
 import ./review { Entry, Review }
 import ./sites { Outline, Site }
+import ./slots { Slots }
 
 pub table Reason | message: LogLine {
   citation_gone  | "the commentary has changed there, or it's no longer read as a citation"
@@ -28,18 +28,18 @@ pub fn restore(work: Frozen<Commentary>, saved: [u8]) -> (Review, List<Stale>) {
     spots: records.map(record => record.spot),
   }
 
-  present = Places(work, records.filter_map(record => record.reading.map(_ => record.site)))
+  present = Slots(work, records.filter_map(record => record.reading.map(_ => record.site)))
   aligned = sites.align(earlier, present.outline)
   var kept = List<Mark>()
   for index, record in records {
-    if record.reading is some(reading) and aligned[index] is some(place) {
-      kept.push(Mark { span: present.spans[place], reading })
+    if record.reading is some(reading) and aligned[index] is some(slot) {
+      kept.push(Mark { span: present.spans[slot], reading })
     }
   }
 
   marked = Frozen.of(work.with_only(kept))
   occupants = present.occupants(marked)
-  positions = aligned.map(place => occupants[try place])
+  positions = aligned.map(slot => occupants[try slot])
   carry_over(marked, records, positions, sites.unclaimed(present.outline.sites, aligned))
 }
 

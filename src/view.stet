@@ -5,8 +5,8 @@ import ./cursor { Cursor }
 import ./desk { Desk }
 import ./dialogs { Dialog }
 import ./page
-import ./ranking { Candidate }
 import ./panels
+import ./ranking { Candidate }
 import ./review { Review, Status }
 
 const muted = Style { dim: true }
