@@ -104,6 +104,7 @@ test "a wrong or missing option is named, and no folder is made" with scenarios 
 
 // Deciding, in one sitting or several.
 
+// This is the example in README.md.
 test "correcting the sample's Jo. 1:3 reopens the three citations that follow it" with scenarios {
   with_files(() => {
     write_file("in/prose", sample_commentary)
@@ -112,8 +113,38 @@ test "correcting the sample's Jo. 1:3 reopens the three citations that follow it
     program.type_text("q")
     expect program.wait_for_exit(5s) == 0
     expect shown(program).contains("19 citations: 7 linked, 12 waiting (3 reopened)")
-    expect linked()
-      == "Genesis 1:3; Genesis 1:4; John 1:1; John 1:1; Genesis 1:5; John 1:4; Joel 1:3"
+    expect read_file("out/links.csv") == """
+      line,start_byte,end_byte,citation,passage,book,chapter,verse,last_chapter,last_verse
+      3,101,110,Gen. i. 3,Genesis 1:3,Genesis,1,3,1,3
+      4,116,130,the next verse,Genesis 1:4,Genesis,1,4,1,4
+      6,301,308,Jo. 1:1,John 1:1,John,1,1,1,1
+      7,315,332,in the same place,John 1:1,John,1,1,1,1
+      7,405,413,Gen. 1:5,Genesis 1:5,Genesis,1,5,1,5
+      8,466,473,verse 4,John 1:4,John,1,4,1,4
+      10,566,573,Jo. 1:3,Joel 1:3,Joel,1,3,1,3
+
+      """
+    expect read_file("out/index.txt") == """
+      Genesis
+        1:3
+          line 3: Gen. i. 3
+        1:4
+          line 4: the next verse
+        1:5
+          line 7: Gen. 1:5
+
+      Joel
+        1:3
+          line 10: Jo. 1:3
+
+      John
+        1:1
+          line 6: Jo. 1:1
+          line 7: in the same place
+        1:4
+          line 8: verse 4
+
+      """
   })
 }
 

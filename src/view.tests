@@ -149,6 +149,10 @@ test "keys in a dialog decide nothing, and Esc closes it" {
   expect typing("{each("e", "g", "?")}xXo\x1b") == typing("")
 }
 
+test "Alt-Backspace closes a dialog, and later keys act on the queue" {
+  expect typing("eJo{escape}{backspace}o") == typing("o")
+}
+
 test "g goes to a line, and ? lists the keys" {
   expect typing("g3\r", "Jo. 1:1\n\nGen. 1:1").1.contains("Commentary, line 3")
   expect typing("gthree\r").1.contains("Type the number")
